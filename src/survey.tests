@@ -1,0 +1,55 @@
+const header = "farm,district,enrolled,earlier_yield,tree_age,acreage,later_harvest\n"
+
+fn refusal(text: Str) -> Text {
+  _ = parse(text) catch problem { return problem.message() }
+  "accepted"
+}
+
+test "farms are sorted by district and id, and their harvests follow them" {
+  survey = parse(
+    header + "c,West,no,1,2,3,10\nb,East,no,4,5,6,\na,West,no,7,8,9,30\nd,East,yes,0,1,2.5,40"
+  )
+  expect survey.farms.outside.map(farm => farm.id) == ["b", "a", "c"]
+  expect survey.farms.enrolled
+    == [Farm { id: "d", district: "East", measurements: [0.0, 1.0, 2.5] }]
+  expect survey.harvests
+    == [Harvest { name: "later_harvest", enrolled: [40.0], outside: [none, 30.0, 10.0] }]
+}
+
+test "columns are found by name, and unknown ones aren't matched on" {
+  survey = parse(
+    "\u{feff}Later Harvest 27, Acreage ,yield_27,Farm,Earlier yield 24,earlier_yield_25,tree_age,"
+      + "enrolled,district\r\n9, 1 ,9, a ,2,3,4, Yes , East \r\n,,,,,,,,\r\n"
+  )
+  expect survey.farms.measurement_names
+    == ["earlier_yield_24", "earlier_yield_25", "tree_age", "acreage"]
+  expect survey.farms.enrolled
+    == [Farm { id: "a", district: "East", measurements: [2.0, 3.0, 4.0, 1.0] }]
+  expect survey.harvests.map(harvest => harvest.name) == ["later_harvest_27"]
+  expect survey.ignored_columns == ["yield_27"]
+}
+
+test "a farm with a blank measurement or district is kept apart" {
+  farms = parse(header + "a,East,1,5,NA,,9\nb,,0,5,6,7,9\n").farms
+  expect farms.enrolled.is_empty() and farms.outside.is_empty()
+  expect farms.incomplete_enrolled
+    == [Incomplete { id: "a", district: "East", blank_column: "tree_age" }]
+  expect farms.incomplete_outside
+    == [Incomplete { id: "b", district: "", blank_column: "district" }]
+}
+
+test "a mistake is refused with its place" {
+  expect refusal("") == "there is no farm column"
+  expect refusal("farm,district,enrolled,tree_age,acreage") == "there is no earlier_yield column"
+  expect refusal(header + ",East,yes,1,2,3,4") == "line 2: farm should be an id"
+  expect refusal(header + "a,East,maybe,1,2,3,4") == "line 2: enrolled should be yes or no"
+  expect refusal(header + "a,East,yes,1,2,3,nan")
+    == "line 2: later_harvest should be a number such as 12.5, or a blank"
+  expect refusal(header + "a,East,yes,,-99,3,4")
+    == "line 2: tree_age should be 0 or more (leave an unknown value blank)"
+  expect refusal(header + "a,East,yes,1,2,{each("1e101", "1e-101")},4")
+    == "line 2: acreage should be 0, or a number from 1e-100 to 1e100"
+  expect refusal(header + "a,East,yes,1,2,3,4\na,West,no,1,2,3,4")
+    == "line 3: farm a is also on line 2"
+  expect parse(header + "a,East,yes,1,2,3") fails Problem.not_csv(_)
+}
