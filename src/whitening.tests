@@ -1,0 +1,63 @@
+import random
+import ./farms { Farm }
+
+// The first row is the one enrolled farm.
+fn space_of(rows: [List<F64>]) -> Space {
+  all = rows.map(row => Farm { id: "", district: "", measurements: row })
+  whiten(Farms {
+    measurement_names: ["a", "b", "c"],
+    enrolled: copy all[..1],
+    outside: copy all[1..],
+  })
+}
+
+fn Space.squared_distance_to(self, outside: Size) -> F64 {
+  math.sum_of_pairs(@enrolled.at(0), @outside.at(outside), (a, b) => F64(a - b).powi(2))
+}
+
+// The textbook's formula, with the covariance matrix inverted by its cofactors.
+fn squared_mahalanobis(rows: [List<F64>], first: Int, second: Int) -> F64 {
+  count = F64(rows.size)
+  means = List.filled_by(3, i => math.sum_of(rows, row => row[i]) / count)
+  covariance = List.filled_by(3, i => List.filled_by(3, j => {
+    math.sum_of(rows, row => (row[i] - means[i]) * (row[j] - means[j])) / (count - 1.0)
+  }))
+
+  cofactors = List.filled_by(3, i => List.filled_by(3, j => {
+    (p, q, r, s) = ((i + 1) % 3, (i + 2) % 3, (j + 1) % 3, (j + 2) % 3)
+    covariance[p][r] * covariance[q][s] - covariance[p][s] * covariance[q][r]
+  }))
+
+  gaps = List.filled_by(3, i => rows[first][i] - rows[second][i])
+  math.dot(gaps, cofactors.map(row => math.dot(row, gaps))) / math.dot(covariance[0], cofactors[0])
+}
+
+fn correlated_rows(seed: Int) -> List<List<F64>> {
+  var rng = random.new(seed)
+  List.filled_by(30, _ => {
+    vigor = rng.normal()
+    [500.0 + 100.0 * vigor, 480.0 + 90.0 * vigor + 20.0 * rng.normal(), 9.0 - vigor + rng.normal()]
+  })
+}
+
+test "distances are Mahalanobis distances, in any units" (seed: Int) {
+  rows = correlated_rows(seed)
+  unit = each(1.0, 1e-90, 1e90)
+  space = space_of(rows.map(row => [row[0], row[1] * unit, row[2]]))
+  expect space.redundant.is_empty()
+  for other in 1..rows.size {
+    expect space.squared_distance_to(other - 1).is_near(squared_mahalanobis(rows, 0, other), 1e-4)
+  }
+}
+
+test "a measurement that repeats another, or never varies, counts for nothing" {
+  space = space_of([1.0, 2.0, 6.0].map(acres => [acres, 0.1, acres * 0.404686]))
+  expect space.redundant == ["b", "c"]
+  expect space.squared_distance_to(1).is_near(25.0 / 7.0, 1e-6)
+}
+
+test "farms that are all alike are at one point" {
+  space = space_of(List.filled_by(each(1, 3), _ => [0.1, 0.2, 0.3]))
+  expect space.redundant == ["a", "b", "c"]
+  expect space.enrolled.coordinates == [0.0] and space.outside.coordinates.all(x => x == 0.0)
+}
