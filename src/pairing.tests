@@ -1,0 +1,69 @@
+import random
+import ./samples { grid_points, squared_distance }
+
+// Lists every pair, sorts them, and takes each one that's still allowed.
+fn plain_closest_first(enrolled: Points, outside: Points, limits: Limits) -> List<Outcome> {
+  var pairs = List<(F64, Size, Size)>()
+  for first in 0..enrolled.count() {
+    for second in 0..outside.count() {
+      distance = F64(squared_distance(enrolled.at(first), outside.at(second))).sqrt()
+      pairs.push((distance, first, second))
+    }
+  }
+
+  pairs.sort_by(pair => pair)
+  var outcomes = List.filled(enrolled.count(), Outcome.unmatched(:no_outside_farms))
+  for (distance, first, second) in pairs {
+    if outcomes[first] is :matched(_, _) { continue }
+    if distance > limits.max_distance {
+      if outcomes[first] == :unmatched(:no_outside_farms) {
+        outcomes[first] = :unmatched(:none_close_enough(distance))
+      }
+    } else if outcomes.count(each => each is :matched(used, _) and used == second) < limits.reuse {
+      outcomes[first] = :matched(second, distance)
+    } else {
+      outcomes[first] = :unmatched(:close_ones_used_up)
+    }
+  }
+
+  outcomes
+}
+
+type Count = Int where 0 <= it <= 30
+type Small = Int where 1 <= it <= 4
+type Spread = Int where 1 <= it <= 12
+
+test "gives what sorting all the pairs would" (
+  seed: Int,
+  counts: (Count, Count),
+  dimensions: Small,
+  spread: Spread,
+  reuse: Small,
+  reach: Count,
+) {
+  var rng = random.new(seed)
+  enrolled = grid_points(edit rng, counts.0, dimensions, spread)
+  outside = grid_points(edit rng, counts.1, dimensions, spread)
+  limits = Limits { reuse, max_distance: F64(reach) / 2.0 }
+  expect closest_first(enrolled, outside, limits) == plain_closest_first(enrolled, outside, limits)
+}
+
+test "gives what sorting would when the points fill several blocks" {
+  var rng = random.new(3)
+  enrolled = grid_points(edit rng, 150, 3, 9)
+  outside = grid_points(edit rng, 140, 3, 9)
+  limits = Limits { reuse: each(1, 2), max_distance: 2.0 }
+  expect closest_first(enrolled, outside, limits) == plain_closest_first(enrolled, outside, limits)
+}
+
+fn on_a_line(take coordinates: List<F32>) -> Points { Points { dimensions: 1, coordinates } }
+
+test "the closer farm wins, and a farm just at the greatest distance is in reach" {
+  enrolled = on_a_line([0.0, 1.0, 5.0])
+  outside = on_a_line([2.0])
+  too_far = Outcome.unmatched(:none_close_enough(3.0))
+  expect closest_first(enrolled, outside, Limits { reuse: 1, max_distance: 2.0 })
+    == [:unmatched(:close_ones_used_up), :matched(0, 1.0), too_far]
+  expect closest_first(enrolled, outside, Limits { reuse: 2, max_distance: 2.0 })
+    == [:matched(0, 2.0), :matched(0, 1.0), too_far]
+}
