@@ -1,5 +1,6 @@
 // Made-up data that several modules' tests use.
 import random
+import ./farms { Farm, Farms }
 import ./points { Points }
 
 // Coordinates are whole numbers below `spread`, so a small spread gives many ties.
@@ -18,4 +19,19 @@ pub fn squared_distance(first: [F32], second: [F32]) -> F32 {
   }
 
   sum
+}
+
+// Each farm is given as its district and its one measurement.
+pub fn farms_with_acres(enrolled: [(Str, F64)], outside: [(Str, F64)]) -> Farms {
+  Farms {
+    measurement_names: ["acreage"],
+    enrolled: numbered_farms("e", enrolled),
+    outside: numbered_farms("o", outside),
+  }
+}
+
+fn numbered_farms(prefix: Str, rows: [(Str, F64)]) -> List<Farm> {
+  List.filled_by(rows.size, index => {
+    Farm { id: "{prefix}{index}", district: rows[index].0, measurements: [rows[index].1] }
+  })
 }

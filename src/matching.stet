@@ -1,0 +1,99 @@
+// Decides who is compared with whom. It's given the farms, and never their later harvests.
+import parallel
+import ./farms { Farm, Farms }
+import ./nearest { Cloud, Hit }
+import ./pairing { Limits, Outcome }
+import ./whitening { Space }
+
+// Both lists are in the order of `Farms.enrolled`, and refer to positions in `Farms.outside`.
+// `nearest_anywhere` takes no account of districts or limits.
+pub data Matching {
+  outcomes: List<Outcome>,
+  nearest_anywhere: List<Hit?>,
+  redundant_measurements: List<Text>,
+}
+
+// The positions of a district's farms in a sorted list.
+fn bounds_of(farms: [Farm], district: Str) -> (Size, Size) {
+  (
+    farms.partition_point(farm => farm.district < district),
+    farms.partition_point(farm => farm.district <= district),
+  )
+}
+
+fn pair_district(farms: Farms, space: Space, district: Str, limits: Limits) -> List<Outcome> {
+  (enrolled_start, enrolled_end) = bounds_of(farms.enrolled, district)
+  (outside_start, outside_end) = bounds_of(farms.outside, district)
+  var outcomes = pairing.closest_first(
+    space.enrolled.between(enrolled_start, enrolled_end),
+    space.outside.between(outside_start, outside_end),
+    limits,
+  )
+
+  for edit outcome in outcomes {
+    if edit outcome is :matched(outside, _) { outside += outside_start }
+  }
+
+  outcomes
+}
+
+fn pair_districts(farms: Farms, space: Space, limits: Limits) -> List<Outcome> {
+  districts = farms.enrolled.chunks_by(farm => farm.district[..])
+  parallel
+    .map(districts, members => pair_district(farms, space, members[0].district, limits))
+    .flat_map(outcomes => outcomes)
+}
+
+spec fn times_used(outcomes: [Outcome], outside: Int) -> Int {
+  outcomes.count(outcome => outcome is :matched(used, _) and used == outside)
+}
+
+// The search is tuned for speed, so its answer is checked by plain counting before it's used.
+fn obeys_limits(outcomes: [Outcome], farms: Farms, limits: Limits) -> Bool {
+  if outcomes.size != farms.enrolled.size { return false }
+
+  var uses = List.filled(farms.outside.size, 0)
+  for enrolled, outcome in outcomes {
+    invariant uses.size == farms.outside.size
+    invariant every outside in 0..uses.size {
+      uses[outside] == times_used(outcomes[..enrolled], outside) and uses[outside] <= limits.reuse
+    }
+
+    :matched(outside, distance) = outcome else continue
+    if outside >= uses.size or uses[outside] >= limits.reuse { return false }
+    if farms.outside[outside].district != farms.enrolled[enrolled].district { return false }
+    if not distance <= limits.max_distance { return false }
+    uses[outside] += 1
+  }
+
+  true
+}
+
+pub fn match_farms(farms: Farms, limits: Limits) -> Matching {
+  // Every enrolled farm is matched, or has a reason.
+  claim result.outcomes.size == farms.enrolled.size
+
+  // No outside farm exceeds the reuse limit.
+  claim every outside in 0..farms.outside.size {
+    times_used(result.outcomes, outside) <= limits.reuse
+  }
+
+  // A pair is close, and within one district.
+  claim every enrolled, outcome in result.outcomes {
+    if outcome is :matched(outside, distance) {
+      outside < farms.outside.size
+        and farms.outside[outside].district == farms.enrolled[enrolled].district
+        and distance <= limits.max_distance
+    }
+  }
+
+  space = whitening.whiten(farms)
+  outcomes = pair_districts(farms, space, limits)
+  if not obeys_limits(outcomes, farms, limits) { panic("the pairing broke its limits") }
+
+  Matching {
+    outcomes,
+    nearest_anywhere: Cloud.of(space.outside).nearest_to_each(space.enrolled),
+    redundant_measurements: space.redundant,
+  }
+}
