@@ -1,0 +1,76 @@
+// Says how alike two groups of farms are.
+import ./farms { Farms }
+import ./moments
+
+// `max_variance_ratio` applies in both directions.
+pub data Standard { max_difference: F64, max_variance_ratio: F64 }
+
+// `difference` is the gap between the means, in standard deviations. Both it and `variance_ratio`
+// are enrolled against outside.
+pub data Contrast {
+  name: Text,
+  enrolled_mean: F64,
+  outside_mean: F64,
+  difference: F64,
+  variance_ratio: F64,
+}
+
+pub data Balance { contrasts: List<Contrast> }
+
+// The standard deviation comes from just these two groups. If it came from all the farms, one wild
+// value in a farm that was never matched could make any gap look small.
+fn contrast(name: Str, enrolled: [F64], outside: [F64]) -> Contrast {
+  (enrolled_mean, outside_mean) = (moments.mean(enrolled), moments.mean(outside))
+  (enrolled_variance, outside_variance) = (moments.variance(enrolled), moments.variance(outside))
+  spread = ((enrolled_variance + outside_variance) / 2.0).sqrt()
+
+  // Groups with no spread are alike if they're equal, and otherwise infinitely far apart.
+  gap = enrolled_mean - outside_mean
+  Contrast {
+    name,
+    enrolled_mean,
+    outside_mean,
+    difference: if gap == 0.0 { 0.0 } else { gap / spread },
+    variance_ratio: if spread == 0.0 { 1.0 } else { enrolled_variance / outside_variance },
+  }
+}
+
+// Compares the farms at these positions. One that's listed twice counts twice. Returns none if a
+// group is too small to have a variance.
+pub fn compare(farms: Farms, enrolled: [Size], outside: [Size]) -> Balance? {
+  // No measurement is left out.
+  claim if result is some(found) { found.contrasts.size == farms.measurement_names.size }
+
+  if enrolled.size < 2 or outside.size < 2 { return none }
+
+  var contrasts = List<Contrast>()
+  for index, name in farms.measurement_names {
+    enrolled_values = enrolled.map(farm => farms.enrolled[farm].measurements[index])
+    outside_values = outside.map(farm => farms.outside[farm].measurements[index])
+    contrasts.push(contrast(name, enrolled_values, outside_values))
+  }
+
+  Balance { contrasts }
+}
+
+pub fn compare_all(farms: Farms) -> Balance? {
+  compare(farms, positions(farms.enrolled.size), positions(farms.outside.size))
+}
+
+fn positions(count: Size) -> List<Size> { List.filled_by(count, position => Size(position)) }
+
+pub fn Contrast.has_close_means(self, standard: Standard) -> Bool {
+  @difference.abs() <= standard.max_difference
+}
+
+pub fn Contrast.has_close_variances(self, standard: Standard) -> Bool {
+  1.0 / standard.max_variance_ratio <= @variance_ratio <= standard.max_variance_ratio
+}
+
+pub fn Contrast.meets(self, standard: Standard) -> Bool {
+  @has_close_means(standard) and @has_close_variances(standard)
+}
+
+pub fn Balance.meets(self, standard: Standard) -> Bool {
+  @contrasts.all(each => each.meets(standard))
+}
