@@ -1,0 +1,56 @@
+import random
+
+fn pair(outside: Size, enrolled_harvest: F64, outside_harvest: F64) -> PairHarvests {
+  PairHarvests { outside, enrolled_harvest, outside_harvest }
+}
+
+fn estimated(pairs: [PairHarvests]) -> Effect { estimate(pairs) else panic("too few clusters") }
+
+// Student's sleep data, whose paired t interval is in many textbooks.
+fn sleep_pairs() -> List<PairHarvests> {
+  first = [0.7, -1.6, -0.2, -1.2, -0.1, 3.4, 3.7, 0.8, 0.0, 2.0]
+  second = [1.9, 0.8, 1.1, 0.1, -0.1, 4.4, 5.5, 1.6, 4.6, 3.4]
+  List.filled_by(10, index => pair(index, second[index], first[index]))
+}
+
+test "with no reuse, it's the paired t interval" {
+  found = estimated(sleep_pairs())
+  expect found.enrolled_mean.is_near(2.33, 1e-9) and found.outside_mean.is_near(0.75, 1e-9)
+  expect found.difference.is_near(1.58, 1e-9)
+  expect found.low.is_near(0.7001142, 1e-6) and found.high.is_near(2.4598858, 1e-6)
+}
+
+test "using the same outside farms again doesn't narrow the interval" {
+  once = estimated(sleep_pairs())
+  thrice = estimated(sleep_pairs() + sleep_pairs() + sleep_pairs())
+  expect thrice.low.is_near(once.low, 1e-9) and thrice.high.is_near(once.high, 1e-9)
+}
+
+test "clusters of different sizes, worked by hand" {
+  // The residuals are -3 and 3, so the variance is (9 / (1/3) + 9 / (2/3)) / 9.
+  found = estimated([pair(0, 1.0, 0.0), pair(1, 6.0, 0.0), pair(0, 2.0, 0.0)])
+  expect found.difference == 3.0 and found.standard_error.is_near(4.5.sqrt(), 1e-9)
+}
+
+test "one outside farm isn't enough, however often it's used" {
+  expect estimate([]) is none
+  expect estimate([pair(7, 1.0, 0.0), pair(7, 2.0, 0.0), pair(7, 4.0, 0.0)]) is none
+}
+
+test "about 95% of intervals hold the true difference when farms are reused" {
+  var rng = random.new(4), covered = 0
+  for _ in 0..1000 {
+    var pairs = List<PairHarvests>()
+    for outside in 0..20 {
+      outside_harvest = 500.0 + 50.0 * rng.normal()
+      for _ in 0..rng.between(1, 5) {
+        pairs.push(pair(outside, 540.0 + 50.0 * rng.normal(), outside_harvest))
+      }
+    }
+
+    found = estimated(pairs)
+    if found.low <= 40.0 <= found.high { covered += 1 }
+  }
+
+  expect 930 <= covered <= 970
+}
