@@ -35,3 +35,29 @@ fn numbered_farms(prefix: Str, rows: [(Str, F64)]) -> List<Farm> {
     Farm { id: "{prefix}{index}", district: rows[index].0, measurements: [rows[index].1] }
   })
 }
+
+pub const header = "farm,district,enrolled,earlier_yield,tree_age,acreage,later_harvest\n"
+
+// `known` is a farm's line of CSV, up to its harvest.
+pub data SampleFarm { known: Text, harvest: F64? }
+
+// Better farms are likelier to enroll, and the lessons add 40 to a harvest. The measurements are
+// coarse, so that there are ties.
+pub fn sample_farms(edit rng: random.Rng, count: Size) -> List<SampleFarm> {
+  List.filled_by(count, index => {
+    grade = rng.below(8)
+    is_enrolled = rng.chance(0.02 + 0.04 * F64(grade))
+    district = ["East", "West"][rng.below(2)]
+    earlier_yield = 300 + 50 * grade
+    tree_age = 20 - grade + rng.below(2)
+    SampleFarm {
+      known: "f{index},{district},{is_enrolled},{earlier_yield},{tree_age},{1 + rng.below(3)}",
+      harvest: F64(earlier_yield) + 20.0 * rng.normal() + if is_enrolled { 40.0 } else { 0.0 },
+    }
+  })
+}
+
+pub fn as_csv(sample: [SampleFarm]) -> Text {
+  lines = sample.map(farm => "{farm.known},{farm.harvest.map(amount => "{amount}") else ""}\n")
+  header + lines.join("")
+}

@@ -1,0 +1,101 @@
+// Runs the comparison in its order: match, check the balance, and only then look at harvests.
+import ./balance { Balance, Standard }
+import ./effect { Effect, PairHarvests }
+import ./farms { Farms }
+import ./matching { Matching }
+import ./pairing { Limits, Outcome }
+import ./survey { Harvest, Survey }
+
+// Positions in `Farms.enrolled` and `Farms.outside`.
+pub data Pair { enrolled: Size, outside: Size }
+
+// `pairs` counts the pairs in which both farms have this harvest. Those are the ones that an
+// estimate rests on, so they have to meet the standard too.
+pub type Finding =
+  | estimated(pairs: Size, effect: Effect)
+  | too_few_pairs
+  | groups_too_different
+  | harvested_too_different(pairs: Size, balance: Balance)
+
+// `before` compares all the complete farms, and `after` the pairs. `findings` has one item for each
+// of the survey's harvests.
+pub data Study { matching: Matching, before: Balance?, after: Balance?, findings: List<Finding> }
+
+fn pairs_in(outcomes: [Outcome]) -> List<Pair> {
+  var pairs = List<Pair>()
+  for enrolled, outcome in outcomes {
+    if outcome is :matched(outside, _) { pairs.push(Pair { enrolled, outside }) }
+  }
+
+  pairs
+}
+
+fn balance_of(farms: Farms, pairs: [Pair]) -> Balance? {
+  balance.compare(farms, pairs.map(pair => pair.enrolled), pairs.map(pair => pair.outside))
+}
+
+fn Pair.harvests(self, harvest: Harvest) -> PairHarvests? {
+  PairHarvests {
+    outside: @outside,
+    enrolled_harvest: try harvest.enrolled[@enrolled],
+    outside_harvest: try harvest.outside[@outside],
+  }
+}
+
+fn with_both_harvests(pairs: [Pair], harvest: Harvest) -> List<Pair> {
+  pairs.filter(pair => pair.harvests(harvest) is not none)
+}
+
+spec fn is_within(found: Balance?, standard: Standard) -> Bool {
+  found is some(checked) and every contrast in checked.contrasts {
+    contrast.difference.abs() <= standard.max_difference
+      and 1.0 / standard.max_variance_ratio <= contrast.variance_ratio
+      and contrast.variance_ratio <= standard.max_variance_ratio
+  }
+}
+
+// `after` is the balance of all the pairs.
+fn finding_for(
+  harvest: Harvest,
+  farms: Farms,
+  pairs: [Pair],
+  after: Balance?,
+  standard: Standard,
+) -> Finding {
+  claim if result is :estimated(_, _) {
+    is_within(after, standard)
+      and is_within(balance_of(farms, with_both_harvests(pairs, harvest)), standard)
+  }
+
+  // Groups that meet the standard aren't called too different.
+  claim if is_within(after, standard) { result is not :groups_too_different }
+
+  all_pairs = after else return :too_few_pairs
+  if not all_pairs.meets(standard) { return :groups_too_different }
+
+  harvested = with_both_harvests(pairs, harvest)
+  remaining = balance_of(farms, harvested) else return :too_few_pairs
+  if not remaining.meets(standard) { return :harvested_too_different(harvested.size, remaining) }
+
+  found =
+    effect.estimate(harvested.filter_map(pair => pair.harvests(harvest))) else return :too_few_pairs
+  :estimated(harvested.size, found)
+}
+
+pub fn run(survey: Survey, limits: Limits, standard: Standard) -> Study {
+  // The matching is the one that the farms would get with no harvests at all.
+  claim identical(result.matching, matching.match_farms(survey.farms, limits))
+
+  // There's no estimate unless the pairs meet the standard on every measurement.
+  claim identical(result.after, balance_of(survey.farms, pairs_in(result.matching.outcomes)))
+  claim every finding in result.findings {
+    if finding is :estimated(_, _) { is_within(result.after, standard) }
+  }
+
+  farms = survey.farms
+  matched = matching.match_farms(farms, limits)
+  pairs = pairs_in(matched.outcomes)
+  after = balance_of(farms, pairs)
+  findings = survey.harvests.map(harvest => finding_for(harvest, farms, pairs, after, standard))
+  Study { matching: matched, before: balance.compare_all(farms), after, findings }
+}

@@ -1,0 +1,105 @@
+import random
+import ./samples { as_csv, farms_with_acres, sample_farms }
+
+const usual = Standard { max_difference: 0.1, max_variance_ratio: 2.0 }
+const twice = Limits { reuse: 2, max_distance: 1.0 }
+
+// Any one interval may miss, so this judges many surveys.
+test "recovers the true effect from farms that chose to enroll" {
+  var total = 0.0, covered = 0
+  for seed in 0..100 {
+    var rng = random.new(seed)
+    found = run(survey.parse(as_csv(sample_farms(edit rng, 1000))), twice, usual)
+    expect found.before is some(before) and before.contrasts[0].difference > 0.5
+    [:estimated(_, gain)] = found.findings else panic("no estimate")
+    expect gain.high - gain.low < 15.0
+    total += gain.difference
+    if gain.low <= 40.0 <= gain.high { covered += 1 }
+  }
+
+  expect (total / 100.0).is_near(40.0, 1.0) and covered >= 90
+}
+
+test "changing, blanking or sorting by the harvests changes no pair" (seed: Int, count: u8) {
+  var rng = random.new(seed)
+  var sample = sample_farms(edit rng, count / 2)
+  first = run(survey.parse(as_csv(sample)), twice, usual)
+
+  for edit farm in sample {
+    farm.harvest = if rng.chance(0.3) { none } else { rng.float() }
+  }
+
+  sample.sort_by(farm => farm.harvest else 0.0)
+  second = run(survey.parse(as_csv(sample)), twice, usual)
+  expect second.matching == first.matching and second.after == first.after
+}
+
+// Works from the farms themselves, with whole numbers and none of the program's statistics.
+fn is_gap_over_a_tenth(farms: Farms, pairs: [Pair], measurement: Int) -> Bool {
+  whole = pairs.map(
+    pair => (
+      farms.enrolled[pair.enrolled].measurements[measurement].to_int() else panic("not whole"),
+      farms.outside[pair.outside].measurements[measurement].to_int() else panic("not whole"),
+    )
+  )
+
+  n = whole.size
+  (first, second) = (whole.sum(pair => pair.0), whole.sum(pair => pair.1))
+  scatter = n * whole.sum(((a, b)) => a * a + b * b) - first * first - second * second
+  200 * (n - 1) * (first - second) * (first - second) > n * scatter
+}
+
+test "an estimate never rests on groups whose means are far apart" (seed: Int, count: u8) {
+  var rng = random.new(seed)
+  var sample = sample_farms(edit rng, count)
+  for edit farm in sample {
+    if rng.chance(0.1) { farm.harvest = none }
+  }
+
+  given = survey.parse(as_csv(sample))
+  found = run(given, twice, usual)
+  if found.findings[0] is :estimated(used, _) {
+    pairs = pairs_in(found.matching.outcomes)
+    harvest = given.harvests[0]
+    harvested = pairs.filter(pair => {
+      harvest.enrolled[pair.enrolled] is not none and harvest.outside[pair.outside] is not none
+    })
+
+    expect used == harvested.size
+    for measurement in 0..3 {
+      expect not is_gap_over_a_tenth(given.farms, pairs, measurement)
+      expect not is_gap_over_a_tenth(given.farms, harvested, measurement)
+    }
+  }
+}
+
+test "pairs that lack a harvest are left out, and the rest are checked again" {
+  // The first two pairs lean one way and the last two the other, so only all four are balanced.
+  farms = farms_with_acres(
+    [("A", 2.0), ("B", 4.0), ("C", 1.0), ("D", 3.0)],
+    [("A", 1.0), ("B", 3.0), ("C", 2.0), ("D", 4.0)],
+  )
+
+  outside: List<F64?> = [1.0, 1.0, 1.0, 1.0]
+  harvests = [
+    Harvest { name: "all", enrolled: [2.0, 3.0, 4.0, 7.0], outside },
+    Harvest { name: "level", enrolled: [2.0, none, 4.0, none], outside },
+    Harvest { name: "leaning", enrolled: [2.0, 3.0, none, none], outside },
+    Harvest { name: "one", enrolled: [2.0, none, none, none], outside },
+  ]
+
+  findings = run(Survey { farms, harvests, ignored_columns: [] }, twice, usual).findings
+  expect findings[0] is :estimated(4, gain) and gain.difference == 3.0
+  expect findings[1] is :estimated(2, gain) and gain.difference == 2.0
+  expect findings[2] is :harvested_too_different(2, _)
+  expect findings[3] is :too_few_pairs
+}
+
+test "missing harvests can't rescue pairs that fail the standard" {
+  farms =
+    farms_with_acres([("A", 1.0), ("B", 5.0), ("C", 4.0)], [("A", 1.0), ("B", 5.0), ("C", 3.0)])
+
+  harvests = [Harvest { name: "", enrolled: [2.0, 3.0, none], outside: [1.0, 1.0, 1.0] }]
+  expect run(Survey { farms, harvests, ignored_columns: [] }, twice, usual).findings
+    == [:groups_too_different]
+}
