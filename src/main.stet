@@ -1,15 +1,32 @@
 import cli
 import io
 import system
+import ./balance { Standard }
+import ./pairing { Limits, ReuseLimit }
+import ./report
+import ./roll_call
+import ./study
 import ./survey
 
-// Pairs enrolled farms with similar farms outside the program.
-data Options { file: cli.FileOrDash }
+type NotNegative = F64 where it >= 0.0, "must be 0 or more"
+type Factor = F64 where it >= 1.0, "must be 1 or more"
+
+// Pairs enrolled farms with similar farms outside the program, and compares their later harvests if
+// the two groups are alike. FARMS is a CSV file with the columns farm, district, enrolled,
+// earlier_yield..., tree_age, acreage and later_harvest...
+data Options {
+  file: cli.FileOrDash,
+  reuse: ReuseLimit = 1,              // the most pairs that one outside farm may be in
+  max_distance: NotNegative = 2.0,    // the greatest Mahalanobis distance in a pair
+  max_difference: NotNegative = 0.1,  // the greatest gap between means, in standard deviations
+  max_variance_ratio: Factor = 2.0,   // the greatest ratio between variances, either way
+}
 
 Options is cli.Cli { file as "FARMS" }
 
 table Exit    | code: u8 {
   done        | 0
+  withheld    | 1
   bad_input   | 2
   output_lost | 3
 }
@@ -28,12 +45,21 @@ fn read_survey(file: cli.FileOrDash) -> survey.Survey {
 }
 
 fn run(options: Options) -> Exit {
-  farms = read_survey(options.file).farms
-  io.write_stdout("{farms.enrolled.size} enrolled, {farms.outside.size} outside\n") catch e {
+  limits = Limits { reuse: options.reuse, max_distance: options.max_distance }
+  standard = Standard {
+    max_difference: options.max_difference,
+    max_variance_ratio: options.max_variance_ratio,
+  }
+
+  given = read_survey(options.file)
+  found = study.run(given, limits, standard)
+  entries = roll_call.entries(given.farms, found.matching)
+  io.write_stdout(report.text(given, found, entries, limits, standard)) catch e {
     fail Failure { exit: :output_lost, message: "the report is incomplete: {e}" }
   }
 
-  :done
+  has_all_estimates = found.findings.all(finding => finding is :estimated(_, _))
+  if found.is_balanced(standard) and has_all_estimates { :done } else { :withheld }
 }
 
 fn main() -> u8 {

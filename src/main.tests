@@ -1,7 +1,66 @@
 // These tests run the real main on a simulated machine.
+import random
 import server/scenarios { CommandResult, run_command }
+import ./samples { as_csv, header, sample_farms }
 
-const header = "farm,district,enrolled,earlier_yield,tree_age,acreage,later_harvest\n"
+// Only the acreages differ. The first two pairs lean one way and the last two the other.
+const small_survey = header + """
+  a,East,yes,300,10,2,320
+  b,East,yes,300,10,14,330
+  c,West,yes,300,10,1,340
+  d,West,yes,300,10,13,370
+  e,North,yes,300,10,7,900
+  f,East,yes,300,,7,900
+  p,East,no,300,10,1,300
+  q,East,no,300,10,13,300
+  r,West,no,300,10,2,300
+  s,West,no,300,10,14,300
+  t,West,no,300,10,,300
+  """
+
+// The acreages' standard deviation is 6.023, and the harvests differ by 20, 30, 40 and 70.
+const small_report = """
+  Farms
+    6 enrolled, 5 outside the program
+    Measured on: earlier_yield, tree_age, acreage
+    Constant or redundant: earlier_yield, tree_age
+    Set aside for a blank acreage: 1 outside farm
+
+  Matching (reuse limit 1, distance at most 2)
+    district  enrolled  matched  usable outside  used
+    East             3        2               2     2
+    North            1        0               0     0
+    West             2        2               2     2
+    Matched 4 of 6 enrolled farms.
+    Pairs are 0.166 apart on average, and 0.166 at most.
+    With no districts or reuse limit, the average would be 0.000.
+
+  Unmatched enrolled farms: 2
+    e  North  its district has no usable outside farm
+    f  East   tree_age is blank
+
+  Balance before matching
+    mean of        enrolled  outside  difference  variance ratio
+    earlier_yield     300.0    300.0       0.000           1.000  alike
+    tree_age          10.00    10.00       0.000           1.000  alike
+    acreage           7.400    7.500      -0.015           0.751  alike
+
+  Balance after matching
+    mean of        enrolled  outside  difference  variance ratio
+    earlier_yield     300.0    300.0       0.000           1.000  alike
+    tree_age          10.00    10.00       0.000           1.000  alike
+    acreage           7.500    7.500       0.000           1.000  alike
+    The standard: means within 0.1 standard deviations, variances within a factor of 2.
+    The pairs meet it.
+
+  Difference in later_harvest
+    Over 4 pairs, enrolled farms averaged 340.00 and their comparisons 300.00.
+    Estimated difference: +40.00 (standard error 10.80)
+    95% confidence interval: +5.63 to +74.37
+
+  An estimate is for the matched farms, and allows only for what was measured.
+
+  """
 
 fn with_farms(text: Str, scene: fn()) {
   scenarios.run(main, autostart: false, files: [("farms.csv", text)], scene)
@@ -11,9 +70,67 @@ fn refused(message: Str) -> CommandResult {
   CommandResult { exit_code: 2, stderr: "farm-match: {message}\n" }
 }
 
-test "counts the farms" with scenarios {
-  with_farms(header + "a,East,yes,1,2,3,4\n", () => {
-    expect run_command("farms.csv") == CommandResult { stdout: "1 enrolled, 0 outside\n" }
+test "a whole report" with scenarios {
+  with_farms(small_survey, () => {
+    expect run_command("farms.csv") == CommandResult { stdout: small_report }
+  })
+}
+
+test "the chosen standard decides whether there's an estimate" with scenarios {
+  // The means are now 0.07 standard deviations apart, and the variances 1.17 times.
+  with_farms(small_survey.replace("10,14,330", "10,16,330"), () => {
+    expect run_command("farms.csv").exit_code == 0
+    strict = run_command("farms.csv {each("--max-difference 0.05", "--max-variance-ratio 1.1")}")
+    expect strict.exit_code == 1
+    expect strict.stdout.contains(
+      "don't meet it.\n\nDifference in later_harvest\n  No estimate: the groups"
+    )
+  })
+}
+
+test "a withheld report gives away nothing about the harvests" (seed: Int) with scenarios {
+  var rng = random.new(seed)
+  var sample = sample_farms(edit rng, 60)
+  with_farms(as_csv(sample), () => {
+    first = run_command("farms.csv")
+    for edit farm in sample {
+      farm.harvest = if rng.chance(0.3) { none } else { rng.float() }
+    }
+
+    if first.stdout.contains("don't meet it") {
+      expect first.exit_code == 1 and run_command("-", input: as_csv(sample)) == first
+    }
+  })
+}
+
+test "blank harvests are reported" with scenarios {
+  with_farms(small_survey.replace("1,340", "1,").replace("13,370", "13,NA"), () => {
+    result = run_command("farms.csv")
+    expect result.exit_code == 1
+    expect result.stdout.contains(
+      "Left out for a blank harvest: 2 pairs.\n  No estimate: the pairs that remain are too different."
+    )
+
+    expect run_command("farms.csv --max-difference 0.2").stdout.contains(
+      "Left out for a blank harvest: 2 pairs.\n  Over 2 pairs, enrolled farms averaged 325.00"
+    )
+  })
+}
+
+test "the balance can be checked before there are any harvests" with scenarios {
+  with_farms(small_survey.replace("later_harvest", "notes"), () => {
+    result = run_command("farms.csv")
+    expect result.exit_code == 0 and result.stdout.contains("Ignored columns: notes\n")
+    expect result.stdout.ends_with("meet it.\n\nThere is no later_harvest column to compare.\n")
+  })
+}
+
+test "with no pairs there's no estimate" with scenarios {
+  (text, options) = each((header[..], ""), (small_survey[..], " --max-distance 0.1"))
+  with_farms(text, () => {
+    result = run_command("farms.csv{options}")
+    expect result.exit_code == 1 and result.stdout.contains("Matched 0 of")
+    expect result.stdout.ends_with("it needs harvested pairs with two different outside farms.\n")
   })
 }
 
@@ -23,5 +140,26 @@ test "bad input is refused" with scenarios {
     expect run_command("x") == refused("\"x\": no such file or folder")
     expect run_command("-", input: header + "a,East,yes,1\n")
       == refused("a row has a different number of cells than the header, on line 2")
+    expect run_command("farms.csv --reuse 0") == refused("--reuse must be at least 1 (see --help)")
+    expect run_command("farms.csv --max-variance-ratio 0.5")
+      == refused("--max-variance-ratio: must be 1 or more (see --help)")
+  })
+}
+
+test "damaged input is refused or reported on" (position: u16, new_byte: u8?) with scenarios {
+  var input = copy small_survey.bytes
+  index = Int(position) % input.size
+  if new_byte is some(byte) { input[index] = byte } else { input.truncate(index) }
+  with_farms("", () => {
+    scenarios.write_file("farms.csv", input)
+    result = run_command("farms.csv")
+    if result.stdout.is_empty() {
+      expect result.exit_code == 2 and result.stderr.starts_with("farm-match: ")
+    } else {
+      is_done =
+        result.stdout.contains("pairs meet it") and not result.stdout.contains("No estimate")
+      expect result.exit_code == if is_done { 0 } else { 1 }
+      expect result.stderr.is_empty() and not result.stdout.contains("NaN")
+    }
   })
 }

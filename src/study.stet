@@ -99,3 +99,9 @@ pub fn run(survey: Survey, limits: Limits, standard: Standard) -> Study {
   findings = survey.harvests.map(harvest => finding_for(harvest, farms, pairs, after, standard))
   Study { matching: matched, before: balance.compare_all(farms), after, findings }
 }
+
+pub fn Study.is_balanced(self, standard: Standard) -> Bool {
+  claim result == is_within(@after, standard)
+
+  @after is some(found) and found.meets(standard)
+}

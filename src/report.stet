@@ -1,0 +1,234 @@
+// Puts a study into words and tables.
+import math
+import printf
+import unicode
+import ./balance { Balance, Contrast, Standard }
+import ./effect { Effect }
+import ./farms { Farms }
+import ./pairing { Limits }
+import ./roll_call { Entry }
+import ./study { Finding, Study }
+import ./survey { Survey }
+
+fn safe(text: Str) -> Text { printf.replace_control_chars(text) }
+
+fn counted(count: Int, noun: Str) -> Text {
+  "{count.with_commas()} {noun}{if count == 1 { "" } else { "s" }}"
+}
+
+// The officers choose the units, so this gives four significant digits at any scale.
+fn places_for(scale: F64) -> Int {
+  if scale == 0.0 { 0 } else { (3.0 - scale.log10().floor()).to_int_clamped(0, 100) }
+}
+
+fn fixed(number: F64, places: Int) -> Text {
+  text = number.to_fixed(places)
+  if text.to_float() == 0.0 { text.trim_prefix("-") } else { text }
+}
+
+fn signed(number: F64, places: Int) -> Text {
+  "{if number > 0.0 { "+" } else { "" }}{fixed(number, places)}"
+}
+
+fn add_table(edit out: Text, rows: [List<Text>], alignments: [unicode.Align]) {
+  for line in unicode.format_table(rows, alignments).lines() { out.add("  {line}\n") }
+}
+
+fn add_names(edit out: Text, label: Str, names: [Text]) {
+  if not names.is_empty() { out.add("  {label}: {safe(names.join(", "))}\n") }
+}
+
+fn add_farms(edit out: Text, given: Survey, found: Study) {
+  farms = given.farms
+  enrolled = farms.enrolled.size + farms.incomplete_enrolled.size
+  outside = farms.outside.size + farms.incomplete_outside.size
+  out.add(
+    "Farms\n  {enrolled.with_commas()} enrolled, {outside.with_commas()} outside the program\n"
+  )
+  add_names(edit out, "Measured on", farms.measurement_names)
+  add_names(edit out, "Constant or redundant", found.matching.redundant_measurements)
+  add_names(edit out, "Ignored columns", given.ignored_columns)
+  var blanks = Map<Text, Int>()
+  for farm in farms.incomplete_outside { blanks.increment(farm.blank_column) }
+  for column, count in blanks {
+    out.add("  Set aside for a blank {safe(column)}: {counted(count, "outside farm")}\n")
+  }
+}
+
+type Tally { enrolled: Int = 0, matched: Int = 0, outside: Int = 0, used: Set<Text> = Set() }
+
+fn tally_districts(farms: Farms, entries: [Entry]) -> Map<Text, Tally> {
+  var tallies = Map<Text, Tally>()
+  for farm in farms.outside { tallies.get_or_insert(farm.district, Tally {}).outside += 1 }
+  for entry in entries {
+    edit tally = tallies.get_or_insert(entry.district, Tally {})
+    tally.enrolled += 1
+    if entry.comparison() is some(partner) {
+      tally.matched += 1
+      tally.used.add(partner.id)
+    }
+  }
+
+  tallies
+}
+
+fn add_districts(edit out: Text, farms: Farms, entries: [Entry]) {
+  tallies = tally_districts(farms, entries)
+  var rows: List<List<Text>> = [["district", "enrolled", "matched", "usable outside", "used"]]
+  for name in tallies.keys().sorted() {
+    tally = tallies.get(name) else panic("the name is one of the keys")
+    counts = [tally.enrolled, tally.matched, tally.outside, tally.used.size]
+    rows.push([name] + counts.map(count => count.with_commas()))
+  }
+
+  add_table(edit out, rows, [:left, :right, :right, :right, :right])
+}
+
+fn add_matching(edit out: Text, farms: Farms, entries: [Entry], limits: Limits) {
+  out.add("\nMatching (reuse limit {limits.reuse}, distance at most {limits.max_distance})\n")
+  add_districts(edit out, farms, entries)
+  distances = entries.filter_map(entry => entry.comparison()?.distance)
+  out.add("  Matched {distances.size.with_commas()} of {counted(entries.size, "enrolled farm")}.\n")
+  furthest = distances.max() else return
+
+  count = F64(distances.size)
+  average = math.sum(distances) / count
+  unrestricted = entries.filter_map(entry => {
+    if entry.status is :matched(_) { entry.nearest_anywhere?.distance } else { none }
+  })
+
+  out.add(
+    "  Pairs are {average.to_fixed(3)} apart on average, and {furthest.to_fixed(3)} at most.\n"
+  )
+  out.add("  With no districts or reuse limit, the average would be ")
+  out.add("{(math.sum(unrestricted) / count).to_fixed(3)}.\n")
+}
+
+fn add_unmatched(edit out: Text, entries: [Entry]) {
+  var rows = List<List<Text>>()
+  for entry in entries {
+    if entry.reason() is some(reason) { rows.push([entry.id, entry.district, reason]) }
+  }
+
+  out.add("\nUnmatched enrolled farms: {rows.size.with_commas()}\n")
+  add_table(edit out, rows, [])
+}
+
+fn verdict(contrast: Contrast, standard: Standard) -> Str {
+  match (contrast.has_close_means(standard), contrast.has_close_variances(standard)) {
+    (true, true) => "alike"
+    (false, true) => "means differ"
+    (true, false) => "spreads differ"
+    (false, false) => "both differ"
+  }
+}
+
+fn add_contrasts(edit out: Text, found: Balance, standard: Standard) {
+  var rows: List<List<Text>> = [["mean of", "enrolled", "outside", "difference", "variance ratio"]]
+  for contrast in found.contrasts {
+    places = places_for(max(contrast.enrolled_mean, contrast.outside_mean))
+    rows.push([
+      contrast.name,
+      fixed(contrast.enrolled_mean, places),
+      fixed(contrast.outside_mean, places),
+      signed(contrast.difference, 3),
+      fixed(contrast.variance_ratio, 3),
+      verdict(contrast, standard),
+    ])
+  }
+
+  add_table(edit out, rows, [:left, :right, :right, :right, :right])
+}
+
+fn add_balance(edit out: Text, title: Str, found: Balance?, standard: Standard) {
+  out.add("\n{title}\n")
+  match found {
+    some(known) => add_contrasts(edit out, known, standard)
+    none => out.add("  There are too few farms to judge.\n")
+  }
+}
+
+fn add_standard(edit out: Text, found: Study, standard: Standard) {
+  out.add("  The standard: means within {standard.max_difference} standard deviations, ")
+  out.add("variances within a factor of {standard.max_variance_ratio}.\n")
+  out.add("  The pairs {if found.is_balanced(standard) { "meet" } else { "don't meet" }} it.\n")
+}
+
+fn add_effect(edit out: Text, found: Effect, pairs: Int) {
+  places = places_for(max(found.difference.abs(), found.standard_error))
+  out.add("  Over {counted(pairs, "pair")}, enrolled farms averaged ")
+  out.add("{fixed(found.enrolled_mean, places)} and their comparisons ")
+  out.add("{fixed(found.outside_mean, places)}.\n")
+  out.add("  Estimated difference: {signed(found.difference, places)} ")
+  out.add("(standard error {fixed(found.standard_error, places)})\n")
+  out.add(
+    "  95% confidence interval: {signed(found.low, places)} to {signed(found.high, places)}\n"
+  )
+}
+
+fn add_left_out(edit out: Text, pairs: Int) {
+  if pairs > 0 {
+    out.add("  Left out for a blank harvest: {counted(pairs, "pair")}.\n")
+  }
+}
+
+fn add_finding(edit out: Text, finding: Finding, all_pairs: Int, standard: Standard) {
+  match finding {
+    :estimated(pairs, found) => {
+      add_left_out(edit out, all_pairs - pairs)
+      add_effect(edit out, found, pairs)
+    }
+    :too_few_pairs =>
+      out.add("  No estimate: it needs harvested pairs with two different outside farms.\n")
+    :groups_too_different => {
+      out.add("  No estimate: the groups remain too different.\n")
+      out.add("  A smaller --max-distance or a larger --reuse may bring them closer.\n")
+    }
+    :harvested_too_different(pairs, remaining) => {
+      add_left_out(edit out, all_pairs - pairs)
+      out.add("  No estimate: the pairs that remain are too different.\n")
+      add_contrasts(edit out, remaining, standard)
+    }
+  }
+}
+
+fn add_findings(edit out: Text, given: Survey, found: Study, all_pairs: Int, standard: Standard) {
+  if given.harvests.is_empty() { out.add("\nThere is no later_harvest column to compare.\n") }
+  for index, harvest in given.harvests {
+    out.add("\nDifference in {safe(harvest.name)}\n")
+    add_finding(edit out, found.findings[index], all_pairs, standard)
+  }
+
+  if found.findings.any(finding => finding is :estimated(_, _)) {
+    out.add("\nAn estimate is for the matched farms, and allows only for what was measured.\n")
+  }
+}
+
+pub fn text(
+  given: Survey,
+  found: Study,
+  entries: [Entry],
+  limits: Limits,
+  standard: Standard,
+) -> Text {
+  var out = ""
+  add_farms(edit out, given, found)
+  add_matching(edit out, given.farms, entries, limits)
+  add_unmatched(edit out, entries)
+  add_balance(edit out, "Balance before matching", found.before, standard)
+  add_balance(edit out, "Balance after matching", found.after, standard)
+  add_standard(edit out, found, standard)
+  add_findings(
+    edit out,
+    given,
+    found,
+    entries.count(entry => entry.status is :matched(_)),
+    standard,
+  )
+  out
+}
+
+expect [0.0, 0.01234, 5.0, 512.0, 12345.0].map(scale => places_for(scale)) == [0, 5, 3, 1, 0]
+
+expect [0.25, 0.0, -0.001, -0.25].map(number => signed(number, 2))
+  == ["+0.25", "0.00", "0.00", "-0.25"]
