@@ -3,6 +3,7 @@ import io
 import system
 import ./balance { Standard }
 import ./pairing { Limits, ReuseLimit }
+import ./pairs_file
 import ./report
 import ./roll_call
 import ./study
@@ -15,7 +16,8 @@ type Factor = F64 where it >= 1.0, "must be 1 or more"
 // the two groups are alike. FARMS is a CSV file with the columns farm, district, enrolled,
 // earlier_yield..., tree_age, acreage and later_harvest...
 data Options {
-  file: cli.FileOrDash,
+  file: cli.File,
+  pairs: cli.File?,                   // save each enrolled farm's comparison or reason here, as CSV
   reuse: ReuseLimit = 1,              // the most pairs that one outside farm may be in
   max_distance: NotNegative = 2.0,    // the greatest Mahalanobis distance in a pair
   max_difference: NotNegative = 0.1,  // the greatest gap between means, in standard deviations
@@ -33,14 +35,22 @@ table Exit    | code: u8 {
 
 type Failure { exit: Exit, message: Text }
 
-fn read_survey(file: cli.FileOrDash) -> survey.Survey {
-  bytes = io.reader_or_stdin(file.path()).read_all() catch e {
-    fail Failure { exit: :bad_input, message: "{e}" }
-  }
-
-  text = bytes.utf8() else fail Failure { exit: :bad_input, message: "the file isn't UTF-8 text" }
+fn read_survey(path: Path) -> survey.Survey {
+  text = io.read_text(path) catch e { fail Failure { exit: :bad_input, message: "{e}" } }
   survey.parse(text) catch problem {
     fail Failure { exit: :bad_input, message: problem.message() }
+  }
+}
+
+fn save_pairs(path: Path, input: Path, entries: [roll_call.Entry]) {
+  {
+    if io.is_same_file(path, input) {
+      fail Failure { exit: :bad_input, message: "--pairs would overwrite the farms" }
+    }
+
+    io.save_or_print(path, add => add(pairs_file.text(entries)))
+  } catch io.Error(e) {
+    fail Failure { exit: :output_lost, message: "the pairs weren't saved: {e}" }
   }
 }
 
@@ -51,9 +61,10 @@ fn run(options: Options) -> Exit {
     max_variance_ratio: options.max_variance_ratio,
   }
 
-  given = read_survey(options.file)
+  given = read_survey(options.file.path())
   found = study.run(given, limits, standard)
   entries = roll_call.entries(given.farms, found.matching)
+  if options.pairs is some(file) { save_pairs(file.path(), options.file.path(), entries) }
   io.write_stdout(report.text(given, found, entries, limits, standard)) catch e {
     fail Failure { exit: :output_lost, message: "the report is incomplete: {e}" }
   }

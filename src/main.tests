@@ -1,6 +1,6 @@
 // These tests run the real main on a simulated machine.
 import random
-import server/scenarios { CommandResult, run_command }
+import server/scenarios { CommandResult, read_file, run_command, write_file }
 import ./samples { as_csv, header, sample_farms }
 
 // Only the acreages differ. The first two pairs lean one way and the last two the other.
@@ -98,7 +98,8 @@ test "a withheld report gives away nothing about the harvests" (seed: Int) with 
     }
 
     if first.stdout.contains("don't meet it") {
-      expect first.exit_code == 1 and run_command("-", input: as_csv(sample)) == first
+      write_file("farms.csv", as_csv(sample))
+      expect first.exit_code == 1 and run_command("farms.csv") == first
     }
   })
 }
@@ -134,11 +135,38 @@ test "with no pairs there's no estimate" with scenarios {
   })
 }
 
+test "the pairs file has a row for each enrolled farm" with scenarios {
+  with_farms(small_survey.replace("f,East", "\"=f,1\",East"), () => {
+    expect run_command("farms.csv --pairs pairs.csv").exit_code == 0
+    expect read_file("pairs.csv") == """
+      farm,district,comparison,distance,unmatched_reason,nearest_anywhere,nearest_district,nearest_distance
+      a,East,p,0.1660,,r,West,0.0000
+      b,East,q,0.1660,,s,West,0.0000
+      e,North,,,its district has no usable outside farm,r,West,0.8301
+      c,West,r,0.1660,,p,East,0.0000
+      d,West,s,0.1660,,q,East,0.0000
+      "'=f,1","East","","","tree_age is blank","","",""
+
+      """
+  })
+}
+
+test "the pairs file can't replace the farms, and a failure to save it is reported" with scenarios {
+  with_farms(small_survey, () => {
+    expect run_command("farms.csv --pairs ./farms.csv")
+      == refused("--pairs would overwrite the farms")
+    expect read_file("farms.csv") == small_survey
+    lost = run_command("farms.csv --pairs missing/pairs.csv")
+    expect lost.exit_code == 3 and lost.stderr.starts_with("farm-match: the pairs weren't saved: ")
+  })
+}
+
 test "bad input is refused" with scenarios {
   with_farms("farm\n", () => {
     expect run_command("farms.csv") == refused("there is no district column")
     expect run_command("x") == refused("\"x\": no such file or folder")
-    expect run_command("-", input: header + "a,East,yes,1\n")
+    write_file("short.csv", header + "a,East,yes,1\n")
+    expect run_command("short.csv")
       == refused("a row has a different number of cells than the header, on line 2")
     expect run_command("farms.csv --reuse 0") == refused("--reuse must be at least 1 (see --help)")
     expect run_command("farms.csv --max-variance-ratio 0.5")
@@ -151,7 +179,7 @@ test "damaged input is refused or reported on" (position: u16, new_byte: u8?) wi
   index = Int(position) % input.size
   if new_byte is some(byte) { input[index] = byte } else { input.truncate(index) }
   with_farms("", () => {
-    scenarios.write_file("farms.csv", input)
+    write_file("farms.csv", input)
     result = run_command("farms.csv")
     if result.stdout.is_empty() {
       expect result.exit_code == 2 and result.stderr.starts_with("farm-match: ")
