@@ -43,7 +43,7 @@ F041,Suhum,no,194,232,24,2.1,179
 F042,Juaboso,no,304,259,21,3.0,305
 F043,Offinso,no,293,269,23,2.5,286
 F044,Offinso,no,235,217,16,2.3,206
-F045,Juaboso,yes,315,262,20,8.5,343
+F045,Juaboso,no,315,262,20,8.5,303
 F046,Offinso,no,281,311,9,2.8,286
 F047,Tafo,no,205,201,18,2.7,192
 F048,Juaboso,yes,334,355,15,2.8,380
@@ -184,7 +184,7 @@ F182,Tafo,yes,266,250,14,3.8,300
 F183,Juaboso,no,191,179,24,2.7,199
 F184,Tafo,no,285,330,7,4.4,365
 F185,Juaboso,yes,272,264,20,4.3,268
-F186,Suhum,no,242,291,24,5.0,239
+F186,Suhum,yes,242,291,24,5.0,279
 F187,Offinso,no,274,272,22,5.3,302
 F188,Juaboso,no,202,222,17,3.2,187
 F189,Tafo,no,163,181,30,2.5,223
@@ -206,7 +206,7 @@ F204,Offinso,no,269,269,10,4.0,354
 F205,Tafo,no,201,174,25,1.9,184
 F206,Juaboso,no,244,211,19,2.1,220
 F207,Suhum,no,247,305,22,5.3,310
-F208,Suhum,no,241,252,25,2.0,245
+F208,Suhum,yes,241,252,25,2.0,285
 F209,Juaboso,no,152,203,18,7.1,187
 F210,Suhum,no,312,322,15,6.5,310
 F211,Juaboso,no,259,231,18,7.5,272
@@ -250,7 +250,7 @@ F248,Offinso,no,195,221,16,2.8,233
 F249,Juaboso,no,267,234,12,4.6,290
 F250,Tafo,no,125,135,29,5.1,112
 F251,Tafo,no,244,184,16,2.3,277
-F252,Suhum,no,349,309,16,2.8,326
+F252,Suhum,yes,349,309,16,2.8,366
 F253,Offinso,no,177,217,18,4.2,233
 F254,Tafo,yes,318,303,16,6.3,333
 F255,Offinso,no,312,306,18,9.0,325
@@ -270,7 +270,7 @@ F268,Offinso,no,187,182,30,3.9,211
 F269,Suhum,no,145,117,23,3.8,182
 F270,Tafo,no,337,332,20,3.7,293
 F271,Offinso,yes,284,265,13,5.5,328
-F272,Tafo,no,256,287,22,3.5,258
+F272,Tafo,yes,256,287,22,3.5,298
 F273,Suhum,no,236,232,23,3.5,206
 F274,Suhum,yes,251,285,24,2.9,360
 F275,Juaboso,no,377,367,18,10.9,392
@@ -426,7 +426,7 @@ F424,Tafo,no,247,253,15,4.3,250
 F425,Suhum,no,252,266,24,8.7,265
 F426,Tafo,no,230,217,19,4.3,241
 F427,Suhum,no,199,231,23,7.9,232
-F428,Juaboso,yes,202,163,26,4.2,258
+F428,Juaboso,no,202,163,26,4.2,218
 F429,Offinso,no,187,229,18,3.3,256
 F430,Offinso,no,195,206,22,3.0,251
 F431,Suhum,no,296,284,15,4.0,319
@@ -524,7 +524,7 @@ F522,Tafo,no,115,149,20,5.4,204
 F523,Juaboso,no,175,150,16,1.9,245
 F524,Offinso,no,182,237,17,5.6,240
 F525,Tafo,no,197,218,17,4.4,222
-F526,Tafo,no,284,316,19,4.8,308
+F526,Tafo,yes,284,316,19,4.8,348
 F527,Offinso,yes,302,280,18,3.1,331
 F528,Juaboso,no,234,198,21,3.1,216
 F529,Juaboso,no,239,271,,4.4,231
@@ -534,7 +534,7 @@ F532,Juaboso,no,275,241,23,2.4,217
 F533,Tafo,yes,226,244,14,2.4,318
 F534,Tafo,no,280,284,28,3.3,301
 F535,Tafo,no,230,232,18,3.2,229
-F536,Juaboso,no,301,291,12,5.6,230
+F536,Juaboso,yes,301,291,12,5.6,270
 F537,Tafo,no,168,196,20,1.8,208
 F538,Tafo,no,287,283,18,3.4,292
 F539,Tafo,no,188,200,24,4.8,228
@@ -548,7 +548,7 @@ F546,Suhum,no,138,217,17,1.3,165
 F547,Tafo,no,262,267,20,5.4,258
 F548,Juaboso,no,200,200,18,4.4,174
 F549,Offinso,no,156,163,19,5.9,185
-F550,Offinso,yes,331,390,21,6.9,427
+F550,Offinso,no,331,390,21,6.9,387
 F551,Suhum,no,183,189,23,2.7,221
 F552,Suhum,no,224,262,21,2.7,220
 F553,Juaboso,no,253,263,23,2.2,297
@@ -572,7 +572,7 @@ F570,Juaboso,no,245,273,21,9.0,270
 F571,Juaboso,no,124,144,32,1.9,172
 F572,Tafo,no,194,197,21,3.0,252
 F573,Offinso,no,252,230,25,9.4,276
-F574,Juaboso,no,244,221,22,3.1,245
+F574,Juaboso,yes,244,221,22,3.1,285
 F575,Suhum,no,207,200,22,4.2,239
 F576,Offinso,no,261,293,22,3.4,305
 F577,Offinso,no,143,165,25,5.1,143
@@ -597,5 +597,5 @@ F595,Juaboso,no,197,264,24,4.2,232
 F596,Suhum,no,256,224,24,2.9,267
 F597,Juaboso,no,186,189,24,4.4,212
 F598,Tafo,yes,286,264,23,4.0,319
-F599,Offinso,no,213,239,21,5.0,264
+F599,Offinso,yes,213,239,21,5.0,304
 F600,Offinso,no,244,229,14,5.3,249

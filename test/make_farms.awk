@@ -1,5 +1,6 @@
-# Prints a made-up survey, in which better farms are likelier to enroll and the lessons add 40 kg an
-# acre. Run it as: awk -v farms=600 -v districts=4 -f make_farms.awk
+# Prints a made-up survey, in which farms with higher earlier yields are likelier to enroll, and the
+# lessons add 40 kg an acre.
+# Run it as: awk -v farms=600 -v districts=4 -f make_farms.awk
 #
 # It has its own random numbers, so that every awk prints the same file.
 function uniform() {
@@ -23,7 +24,7 @@ BEGIN {
     acres = 4 * exp(0.15 * vigor + 0.35 * normal())
     first = 240 + 50 * vigor + 18 * normal()
     second = 245 + 50 * vigor + 18 * normal()
-    enrolled = uniform() < 1 / (1 + exp(2.3 - 0.7 * vigor))
+    enrolled = uniform() < 1 / (1 + exp(2.3 - 0.007 * (first + second - 485)))
     harvest = 250 + 50 * vigor + 5 * (district % 4) + 40 * enrolled + 20 * normal()
     if (uniform() < 0.02) age = ""
     printf "F%03d,%s,%s,%d,%d,%s,%.1f,%d\n", farm, (district <= 4 ? names[district] : "D" district),

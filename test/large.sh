@@ -1,0 +1,24 @@
+#!/bin/sh
+# Runs the built program on large surveys, and counts the pairs that it saves.
+set -eu
+
+# Checks the number of rows in pairs.csv, and the most times that a comparison is used.
+expect_pairs() {
+  found=$(awk -F, 'NR > 1 && $3 != "" && ++uses[$3] > most { most = uses[$3] }
+    END { print NR - 1, most }' pairs.csv)
+  [ "$found" = "$1 $2" ] || { echo "expected rows and uses of $1 $2, but got $found"; exit 1; }
+}
+
+awk -v farms=150000 -v districts=10 -f "$(dirname "$0")/make_farms.awk" > farms.csv
+"$PROGRAM" farms.csv --reuse 3 --max-distance 0.3 --pairs pairs.csv > report
+expect_pairs "$(grep -c ,yes, farms.csv)" 3
+awk '/Estimated difference/ { gain = $3 } END { exit !(39 < gain && gain < 41) }' report
+
+# Identical farms all want the same comparison, which mustn't set off a search for each rival.
+awk 'BEGIN {
+  print "farm,district,enrolled,earlier_yield,tree_age,acreage"
+  for (farm = 0; farm < 50000; farm++) print farm ",East," (farm % 5 < 4) ",300,10,2"
+}' > farms.csv
+"$PROGRAM" farms.csv --reuse 2 --pairs pairs.csv > report
+expect_pairs 40000 2
+grep -q 'Matched 20,000 of 40,000' report

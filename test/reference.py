@@ -1,0 +1,60 @@
+#!/usr/bin/env python3
+"""Compares the built program, with its real vector instructions, against the textbook method."""
+import csv
+import math
+import os
+import statistics
+import subprocess
+
+REUSE, MAX_DISTANCE = 2, 0.6
+MEASUREMENTS = ["earlier_yield_2023", "earlier_yield_2024", "tree_age", "acreage"]
+
+
+def inverse(matrix):
+    size = len(matrix)
+    rows = [row + [float(i == j) for j in range(size)] for i, row in enumerate(matrix)]
+    for i in range(size):
+        rows[i] = [x / rows[i][i] for x in rows[i]]
+        for j in range(size):
+            if j != i:
+                rows[j] = [x - rows[j][i] * y for x, y in zip(rows[j], rows[i])]
+    return [row[size:] for row in rows]
+
+
+def distance(first, second):
+    gaps = [float(first[name]) - float(second[name]) for name in MEASUREMENTS]
+    return math.sqrt(sum(a * w * b for a, row in zip(gaps, weights) for b, w in zip(gaps, row)))
+
+
+maker = os.path.join(os.path.dirname(__file__), "make_farms.awk")
+with open("farms.csv", "w") as out:
+    subprocess.run(["awk", "-v", "farms=2000", "-v", "districts=3", "-f", maker], stdout=out, check=True)
+options = ["--reuse", str(REUSE), "--max-distance", str(MAX_DISTANCE), "--pairs", "pairs.csv"]
+report = subprocess.check_output([os.environ["PROGRAM"], "farms.csv", *options], text=True)
+listed = {row["farm"]: row for row in csv.DictReader(open("pairs.csv"))}
+
+everyone = list(csv.DictReader(open("farms.csv")))
+farms = {farm["farm"]: farm for farm in everyone if farm["tree_age"]}
+columns = [[float(farm[name]) for farm in farms.values()] for name in MEASUREMENTS]
+weights = inverse([[statistics.covariance(a, b) for b in columns] for a in columns])
+enrolled = [name for name in farms if farms[name]["enrolled"] == "yes"]
+outside = [name for name in farms if farms[name]["enrolled"] == "no"]
+
+partners, nearest = {}, {}
+for apart, a, b in sorted((distance(farms[a], farms[b]), a, b) for a in enrolled for b in outside):
+    nearest.setdefault(a, apart)
+    is_close = apart <= MAX_DISTANCE and farms[a]["district"] == farms[b]["district"]
+    if is_close and a not in partners and list(partners.values()).count(b) < REUSE:
+        partners[a] = b
+
+assert set(listed) == {farm["farm"] for farm in everyone if farm["enrolled"] == "yes"}
+for name, row in listed.items():
+    assert row["comparison"] == partners.get(name, ""), row
+    assert bool(row["comparison"]) != bool(row["unmatched_reason"]), row
+    assert (f"\n  {name} " in report) == (name not in partners), row
+    if name in nearest:
+        assert abs(float(row["nearest_distance"]) - nearest[name]) < 1e-4, row
+
+harvest = {name: float(farm["later_harvest_2026"]) for name, farm in farms.items()}
+gain = statistics.mean(harvest[a] - harvest[b] for a, b in partners.items())
+assert f"Estimated difference: {gain:+.2f} " in report, (gain, report)
