@@ -4,7 +4,7 @@ fn pair(outside: Size, enrolled_harvest: F64, outside_harvest: F64) -> PairHarve
   PairHarvests { outside, enrolled_harvest, outside_harvest }
 }
 
-fn estimated(pairs: [PairHarvests]) -> Effect { estimate(pairs) else panic("too few clusters") }
+fn estimated(pairs: [PairHarvests]) -> Effect { estimate(pairs, []) else panic("too few clusters") }
 
 // Student's sleep data, whose paired t interval is in many textbooks.
 fn sleep_pairs() -> List<PairHarvests> {
@@ -32,9 +32,27 @@ test "clusters of different sizes, worked by hand" {
   expect found.difference == 3.0 and found.standard_error.is_near(4.5.sqrt(), 1e-9)
 }
 
+test "what's left of the gap between the measurements doesn't pass for an effect" {
+  // A harvest is 10 for each acre, less 2 for each year, and the lessons add 5.
+  acres = Measured { enrolled: [2.0, 2.5, 4.0, 7.0], outside: [1.0, 2.0, 4.0, 6.0] }
+  years = Measured { enrolled: [1.0, 4.0, 2.0, 8.0], outside: [2.0, 3.0, 3.0, 9.0] }
+  pairs = List.filled_by(
+    4,
+    index => pair(
+      index,
+      10.0 * acres.enrolled[index] - 2.0 * years.enrolled[index] + 5.0,
+      10.0 * acres.outside[index] - 2.0 * years.outside[index],
+    ),
+  )
+
+  found = estimate(pairs, [acres, acres, years]) else panic("there are four clusters")
+  expect found.explained.is_near(7.25, 1e-9) and found.difference.is_near(5.0, 1e-9)
+  expect found.standard_error < 1e-9
+}
+
 test "one outside farm isn't enough, however often it's used" {
-  expect estimate([]) is none
-  expect estimate([pair(7, 1.0, 0.0), pair(7, 2.0, 0.0), pair(7, 4.0, 0.0)]) is none
+  expect estimate([], []) is none
+  expect estimate([pair(7, 1.0, 0.0), pair(7, 2.0, 0.0), pair(7, 4.0, 0.0)], []) is none
 }
 
 test "about 95% of intervals hold the true difference when farms are reused" {

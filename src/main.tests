@@ -55,6 +55,7 @@ const small_report = """
 
   Difference in later_harvest
     Over 4 pairs, enrolled farms averaged 340.00 and their comparisons 300.00.
+    The pairs' remaining differences explain 0.00 of that gap.
     Estimated difference: +40.00 (standard error 10.80)
     95% confidence interval: +5.63 to +74.37
 

@@ -159,6 +159,9 @@ fn add_effect(edit out: Text, found: Effect, pairs: Int) {
   out.add("  Over {counted(pairs, "pair")}, enrolled farms averaged ")
   out.add("{fixed(found.enrolled_mean, places)} and their comparisons ")
   out.add("{fixed(found.outside_mean, places)}.\n")
+  out.add(
+    "  The pairs' remaining differences explain {signed(found.explained, places)} of that gap.\n"
+  )
   out.add("  Estimated difference: {signed(found.difference, places)} ")
   out.add("(standard error {fixed(found.standard_error, places)})\n")
   out.add(

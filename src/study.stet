@@ -1,6 +1,6 @@
 // Runs the comparison in its order: match, check the balance, and only then look at harvests.
 import ./balance { Balance, Standard }
-import ./effect { Effect, PairHarvests }
+import ./effect { Effect, Measured, PairHarvests }
 import ./farms { Farms }
 import ./matching { Matching }
 import ./pairing { Limits, Outcome }
@@ -46,6 +46,16 @@ fn with_both_harvests(pairs: [Pair], harvest: Harvest) -> List<Pair> {
   pairs.filter(pair => pair.harvests(harvest) is not none)
 }
 
+fn effect_of(harvest: Harvest, farms: Farms, harvested: [Pair]) -> Effect? {
+  measurements = List.filled_by(farms.measurement_names.size, index => Measured {
+    enrolled: harvested.map(pair => farms.enrolled[pair.enrolled].measurements[index]),
+    outside: harvested.map(pair => farms.outside[pair.outside].measurements[index]),
+  })
+
+  harvests = harvested.map(pair => pair.harvests(harvest) else panic("it has both harvests"))
+  effect.estimate(harvests, measurements)
+}
+
 spec fn is_within(found: Balance?, standard: Standard) -> Bool {
   found is some(checked) and every contrast in checked.contrasts {
     contrast.difference.abs() <= standard.max_difference
@@ -77,8 +87,7 @@ fn finding_for(
   remaining = balance_of(farms, harvested) else return :too_few_pairs
   if not remaining.meets(standard) { return :harvested_too_different(harvested.size, remaining) }
 
-  found =
-    effect.estimate(harvested.filter_map(pair => pair.harvests(harvest))) else return :too_few_pairs
+  found = effect_of(harvest, farms, harvested) else return :too_few_pairs
   :estimated(harvested.size, found)
 }
 

@@ -13,25 +13,30 @@ pub data Space { enrolled: Points, outside: Points, redundant: List<Text> }
 const least_own_variance = 1e-12
 
 // Takes out of `column` all that the earlier axes explain (modified Gram-Schmidt), and scales the
-// rest. Returns none if nothing is left.
-fn next_axis(take column: List<F64>, axes: [List<F64>]) -> List<F64>? {
-  if column.size < 2 { return none }
+// rest. Returns none if nothing is left. The variances and correlations are those of the first
+// `fitted` values, and any others are just converted alike.
+pub fn next_axis(take column: List<F64>, axes: [List<F64>], fitted: Size) -> List<F64>? {
+  if fitted < 2 { return none }
 
-  degrees = F64(column.size - 1)
-  center = moments.mean(column)
+  center = moments.mean(column[..fitted])
   for edit value in column { value -= center }
-  whole_variance = math.dot(column, column) / degrees
+  whole_variance = covariance(column, column, fitted)
   for axis in axes {
-    slope = math.dot(column, axis) / degrees
+    slope = covariance(column, axis, fitted)
     for farm, edit value in column { value -= slope * axis[farm] }
   }
 
-  own_variance = math.dot(column, column) / degrees
+  own_variance = covariance(column, column, fitted)
   if own_variance <= least_own_variance * whole_variance { return none }
 
   spread = own_variance.sqrt()
   for edit value in column { value /= spread }
   column
+}
+
+// The covariance of the first `count` values of two columns, whose means are 0.
+pub fn covariance(first: [F64], second: [F64], count: Size) -> F64 {
+  math.dot(first[..count], second[..count]) / F64(count - 1)
 }
 
 // With no axes, all the farms are at one point on a line.
@@ -50,17 +55,17 @@ fn points_of(axes: [List<F64>], start: Size, end: Size) -> Points {
 
 // The variances and correlations are those of all the complete farms together.
 pub fn whiten(farms: Farms) -> Space {
+  split = farms.enrolled.size
+  count = split + farms.outside.size
   var axes = List<List<F64>>(), redundant = List<Text>()
   for index, name in farms.measurement_names {
     column = farms.enrolled.map(farm => farm.measurements[index])
       + farms.outside.map(farm => farm.measurements[index])
-    if next_axis(column, axes) is some(axis) { axes.push(axis) } else { redundant.push(name) }
+    match next_axis(column, axes, count) {
+      some(axis) => axes.push(axis)
+      none => redundant.push(name)
+    }
   }
 
-  split = farms.enrolled.size
-  Space {
-    enrolled: points_of(axes, 0, split),
-    outside: points_of(axes, split, split + farms.outside.size),
-    redundant,
-  }
+  Space { enrolled: points_of(axes, 0, split), outside: points_of(axes, split, count), redundant }
 }

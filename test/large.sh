@@ -14,6 +14,10 @@ awk -v farms=150000 -v districts=10 -f "$(dirname "$0")/make_farms.awk" > farms.
 expect_pairs "$(grep -c ,yes, farms.csv)" 3
 awk '/Estimated difference/ { gain = $3 } END { exit !(39 < gain && gain < 41) }' report
 
+# These pairs are looser, so the interval misses unless their remaining differences are allowed for.
+"$PROGRAM" farms.csv > report
+awk '/confidence interval/ { low = $4; high = $6 } END { exit !(low < 40 && 40 < high) }' report
+
 # Identical farms all want the same comparison, which mustn't set off a search for each rival.
 awk 'BEGIN {
   print "farm,district,enrolled,earlier_yield,tree_age,acreage"

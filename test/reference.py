@@ -56,5 +56,17 @@ for name, row in listed.items():
         assert abs(float(row["nearest_distance"]) - nearest[name]) < 1e-4, row
 
 harvest = {name: float(farm["later_harvest_2026"]) for name, farm in farms.items()}
-gain = statistics.mean(harvest[a] - harvest[b] for a, b in partners.items())
+used = [[float(farms[b][name]) for b in partners.values()] for name in MEASUREMENTS]
+links = [statistics.covariance(column, [harvest[b] for b in partners.values()]) for column in used]
+slopes = [
+    sum(w * link for w, link in zip(row, links))
+    for row in inverse([[statistics.covariance(a, b) for b in used] for a in used])
+]
+
+
+def residual(farm):
+    return harvest[farm] - sum(s * float(farms[farm][name]) for s, name in zip(slopes, MEASUREMENTS))
+
+
+gain = statistics.mean(residual(a) - residual(b) for a, b in partners.items())
 assert f"Estimated difference: {gain:+.2f} " in report, (gain, report)
