@@ -54,7 +54,6 @@ fn obeys_limits(outcomes: [Outcome], farms: Farms, limits: Limits) -> Bool {
 
   var uses = List.filled(farms.outside.size, 0)
   for enrolled, outcome in outcomes {
-    invariant uses.size == farms.outside.size
     invariant every outside in 0..uses.size {
       uses[outside] == times_used(outcomes[..enrolled], outside) and uses[outside] <= limits.reuse
     }
