@@ -18,3 +18,24 @@
 5. A farm is only paired with a close one in its own district, and is never passed over for a
    pair that is further apart.
 6. Reusing a comparison farm doesn't pass for fresh evidence in the uncertainty.
+
+## Other rules that a user would notice
+- Column names ignore case, and a space counts as `_`. Cells are trimmed. Ids and districts are
+  otherwise compared exactly, so a misspelled district shows up as its own row in the report.
+- `enrolled` may also be `true`, `false`, `1` or `0`. `NA` counts as a blank number, and a wholly blank
+  row is skipped.
+- A number has to be 0, or from 1e-100 to 1e100. A cell that can't be read, even a harvest, or a
+  repeated id refuses the whole file.
+- A farm with a blank district or measurement takes no part. It's listed if it's enrolled, and
+  otherwise counted.
+- A blank harvest doesn't change the matching. Its pair is left out of that estimate, and the
+  remaining pairs have to meet the standard too.
+- The order of the rows changes nothing. A tie in distance goes to the id that sorts first as text,
+  the enrolled farm's and then the outside farm's. Distances have about seven significant digits.
+- Distance uses the variances and correlations of all the complete farms. A measurement that's
+  constant, or follows from the others, is left out of it, but still has to meet the standard.
+- A balance table's standard deviation is pooled from the two groups that it compares, and a reused
+  farm counts once for each pair. A value exactly at a limit passes.
+- An estimate needs pairs with at least two different outside farms.
+- The pairs file holds no harvests, is saved even if the estimate is withheld, and can't be the input.
+  A cell that a spreadsheet would run as a formula gets a `'` in front.

@@ -18,6 +18,18 @@ expect_text() {
   grep -qF -- "$2" "$1" || { echo "expected '$2' in $1, but got: $(cat "$1")"; exit 1; }
 }
 
+# The examples in README.md.
+cp "$(dirname "$0")/../examples/farms.csv" .
+expect_exit 1 "$PROGRAM" farms.csv
+expect_text out 'No estimate: the groups remain too different.'
+expect_exit 0 "$PROGRAM" farms.csv --reuse 2 --max-distance 1 --pairs pairs.csv
+expect_text out 'Over 52 pairs'
+expect_text pairs.csv 'F382,Juaboso,,,tree_age is blank'
+
+ln -s farms.csv link.csv
+expect_exit 2 "$PROGRAM" --pairs link.csv farms.csv
+expect_text err 'would overwrite the farms'
+
 expect_exit 2 "$PROGRAM" missing
 expect_text err 'no such file or folder'
 
