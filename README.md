@@ -63,7 +63,7 @@ input or options, and 3 if output couldn't be written.
   cluster. It can't allow for what wasn't measured, such as a farmer's keenness.
 
 On four 2 GHz cores with AVX-512, 100,000 farms take 0.3 s. A million farms in 50 districts, a tenth of
-them enrolled, make 92 billion distances, and take 11 s and 290 MB. In one district they take 46 s.
+them enrolled, make 93 billion distances, and take 11 s and 290 MB. In one district they take 46 s.
 
 ## What's proved, and what isn't
 **Proved**
