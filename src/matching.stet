@@ -1,8 +1,9 @@
 // Decides who is compared with whom. It's given the farms, and never their later harvests.
 import parallel
 import ./farms { Farm, Farms }
-import ./nearest { Cloud, Hit }
+import ./nearest
 import ./pairing { Limits, Outcome }
+import ./points { Hit }
 import ./whitening { Space }
 
 // Both lists are in the order of `Farms.enrolled`, and refer to positions in `Farms.outside`.
@@ -92,7 +93,7 @@ pub fn match_farms(farms: Farms, limits: Limits) -> Matching {
 
   Matching {
     outcomes,
-    nearest_anywhere: Cloud.of(space.outside).nearest_to_each(space.enrolled),
+    nearest_anywhere: nearest.to_each(space.enrolled, take space.outside),
     redundant_measurements: space.redundant,
   }
 }

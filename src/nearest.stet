@@ -1,111 +1,293 @@
-// Finds the nearest point by measuring the distance to every one, 64 at a time.
-import ./points { Points }
+// Finds each query's nearest point by measuring its distance to every point, with SIMD.
+//
+// Every distance is first worked out in one byte, from the point's cell in a grid. That is rounded
+// down, so it never hides a near point. The few that come out no further than the query's nearest
+// so far are measured again in full, and only those measurements decide the answer.
+import hint
+import masks
+import parallel
+import ./buckets
+import ./grid { Grid, Ruler, run_size }
+import ./points { Hit, Points, no_hit }
 
-// This is four AVX-512 vectors or eight AVX2 ones, so a sum is never kept waiting for its last
-// step.
+// A batch of queries fills `depth` vectors. That and their running results fit in the registers.
 const lanes = 64
+const depth = 6
+const batch_size = lanes * depth
 
-// A tile of this many rows is 24 KB, which stays in the first-level cache while a batch of queries
-// goes over it.
-const tile_rows = 96
-const batch_size = 128
+// This many queries with similar heads are sorted by their tails, and then cut into batches.
+const slab_size = 8 * batch_size
 
-// One coordinate of each of the points in a block.
-type Row = [F32; lanes]
+// With fewer queries or points than this, it's quicker to measure them all in full.
+const least_for_a_grid = 32
 
-pub data Hit { index: Size, squared_distance: F32 }
+type Row = [u8; lanes]
 
-const no_hit = Hit { index: 0, squared_distance: F32.infinity() }
+// A byte for each query of a batch.
+type Rows = [Row; depth]
 
-pub fn Hit.distance(self) -> F64 { F64(@squared_distance).sqrt() }
+// A query's distances are scaled so that its first guess is at most this many steps away. Its byte
+// starts at 127 less the steps to its nearest so far, so a point is too far if the top bit is set.
+const most_steps: F32 = 126.0
+const too_far: u8 = 128
 
-fn Hit.if_found(self) -> Hit? {
-  if @squared_distance.is_finite() { self } else { none }
+// This is far more than rounding can add to the steps of a point that's exactly as near.
+const rounding_margin: F32 = 0.01
+
+// Smaller squared distances may have underflowed, and all count as 0 steps.
+const least_scaled: F32 = 1e-28
+
+// The queries of one lane share a scale, unless that would make one's steps this much coarser.
+const most_coarsening: F32 = 4.0
+
+// Query `lane + lanes * row` is in that lane and row. Those of one lane have similar tails.
+type Batch {
+  axes: List<[F32; batch_size]>,
+  scales: [F32; batch_size] = [0.0; batch_size],
+  best: [Hit; batch_size] = [no_hit; batch_size],
+  starts: Rows = [[too_far; lanes]; depth],
 }
 
-// A set of points, in blocks of `dimensions` rows. Removed points, and the spare lanes of the last
-// block, are infinitely far away, so the search needs no mask and no scalar tail.
-pub type Cloud { dimensions: Size, rows: List<Row> } where dimensions > 0
+// Where a batch keeps the query that comes `nth` in the order of their tails.
+inline fn slot_of(nth: Size) -> Size { nth % depth * lanes + nth / depth }
 
-pub fn Cloud.of(points: Points) -> Cloud {
-  dimensions = points.dimensions
-  var rows = List.filled(points.count().ceil_div(lanes) * dimensions, [F32.infinity(); lanes])
-  for index in 0..points.count() {
-    for axis, coordinate in points.at(index) {
-      rows[index / lanes * dimensions + axis][index % lanes] = coordinate
+// Measures one query against a run of points in full.
+inline fn Batch.measure(edit self, query: Size, points: Grid, start: Size) {
+  var sums = [F32(0); run_size]
+  for axis, coordinates in points.sorted {
+    (run, coordinate) = (coordinates[start..start + run_size], @axes[axis][query])
+    for point in 0..run_size {
+      gap = run[point] - coordinate
+      sums[point] = gap.mul_add(gap, sums[point])
     }
   }
 
-  Cloud { dimensions, rows }
+  var best = @best[query]
+  var nearer = u32(0)
+  for point in 0..run_size {
+    nearer |= if sums[point] <= best.squared_distance { 1 } else { 0 }
+  }
+
+  if nearer == 0 { return }
+
+  // Distances aren't negative, so they're in the order of their bits.
+  indexes = points.indexes[start..start + run_size]
+  var least = u32.max_value(), first = u32.max_value()
+  var bits = [u32(0); run_size]
+  for point in 0..run_size { bits[point] = sums[point].bits() }
+  for point in 0..run_size { least = min(least, bits[point]) }
+  for point in 0..run_size {
+    first = min(first, if bits[point] == least { indexes[point] } else { u32.max_value() })
+  }
+
+  found = Hit { index: first, squared_distance: F32.from_bits(least) }
+  @best[query] = if found.is_before(best) { found } else { best }
 }
 
-// The other points keep their indexes.
-pub fn Cloud.remove(edit self, index: Size) {
-  @rows[index / lanes * @dimensions][index % lanes] = F32.infinity()
+inline fn Batch.restart(edit self, query: Size) {
+  steps = @best[query].squared_distance * @scales[query] + rounding_margin
+  @starts[query / lanes][query % lanes] = u8(127 - steps.to_int_clamped(0, 127))
 }
 
-// Returns the first of the nearest points in `rows` if it's nearer than `so_far`, or else `so_far`.
-// Swapping a query with a point gives exactly the same distance, which the pairing relies on.
-simd fn scan(rows: [Row], first_index: Size, query: [F32], so_far: Hit) -> Hit {
-  require query.size > 0
+// Each query's first guess is the nearest of the points around its own cell.
+simd fn Batch.new(queries: Points, chosen: [Query], points: Grid) -> Batch {
+  var batch = Batch { axes: List.filled(queries.axes.size, [F32(0); batch_size]) }
+  for axis, edit coordinates in batch.axes {
+    for nth in 0..batch_size {
+      coordinates[slot_of(nth)] = queries.axes[axis][chosen[min(nth, chosen.size - 1)].index]
+    }
+  }
 
-  var best = so_far, index = first_index, at: Size = 0
-  while at + query.size <= rows.size {
-    block = rows[at..at + query.size]
-    var sums = [F32(0); lanes]
-    for axis, coordinate in query {
+  var furthest = [least_scaled; lanes]
+  for nth, query in chosen {
+    batch.measure(slot_of(nth), points, points.run_around(query.cell))
+    furthest[nth / depth] = max(furthest[nth / depth], batch.best[slot_of(nth)].squared_distance)
+  }
+
+  for nth in 0..batch_size {
+    own = max(batch.best[slot_of(nth)].squared_distance, least_scaled)
+    batch.scales[slot_of(nth)] = most_steps / min(furthest[nth / depth], most_coarsening * own)
+    if nth < chosen.size { batch.restart(slot_of(nth)) }
+  }
+
+  batch
+}
+
+// Returns the steps from each query to each level of an axis, rounded down.
+simd fn steps_to_levels(
+  ruler: Ruler,
+  coordinates: [F32; batch_size],
+  scales: [F32; batch_size],
+) -> List<Rows> {
+  var table = List.filled(ruler.levels(), [[u8(0); lanes]; depth])
+  for level, edit rows in table {
+    (low, high) = (ruler.edges[level], ruler.edges[level + 1])
+    for row in 0..depth {
       for lane in 0..lanes {
-        gap = block[axis][lane] - coordinate
-        sums[lane] = gap.mul_add(gap, sums[lane])
+        coordinate = coordinates[row * lanes + lane]
+        below = if coordinate < low { low - coordinate } else { 0.0 }
+        gap = if coordinate > high { coordinate - high } else { below }
+        rows[row][lane] = u8((gap * gap * scales[row * lanes + lane]).to_int_clamped(0, 127))
+      }
+    }
+  }
+
+  table
+}
+
+// Returns the steps to each tail from each lane, which are the fewest from any of its queries.
+simd fn steps_to_tails(axes: [List<Rows>]) -> [Row; 256] {
+  var table = [[u8(0); lanes]; 256], count = 1
+  for axis in axes {
+    for level, rows in reverse axis {
+      var least = rows[0]
+      for row in 1..depth {
+        for lane in 0..lanes { least[lane] = min(least[lane], rows[row][lane]) }
+      }
+
+      for earlier in 0..count {
+        var sums = table[earlier]
+        for lane in 0..lanes { sums[lane] = min(sums[lane] +% least[lane], 127) }
+        table[level * count + earlier] = sums
       }
     }
 
-    // Few blocks hold a new best, so one vector test spares the rest a search of their lanes.
-    var any_nearer: u32 = 0
-    for lane in 0..lanes {
-      any_nearer |= if sums[lane] < best.squared_distance { 1 } else { 0 }
-    }
+    count *= axis.size
+  }
 
-    if any_nearer != 0 {
-      for lane in 0..lanes {
-        if sums[lane] < best.squared_distance {
-          best = Hit { index: index + lane, squared_distance: sums[lane] }
+  table
+}
+
+// Measures the batch against every point. Points with one head share that part of their sums.
+// It starts at `home`, since an early near point spares many others from being measured in full.
+simd fn Batch.scan(
+  edit self,
+  points: Grid,
+  to_heads: [List<Rows>],
+  to_tails: [Row; 256],
+  home: Size,
+) {
+  for turn in 0..points.heads.size {
+    number = if turn <= home { home - turn } else { turn }
+    head = points.heads[number]
+    var shared = copy @starts
+    for axis, table in to_heads {
+      steps = table[points.head_levels[number * to_heads.size + axis]]
+      for row in 0..depth {
+        for lane in 0..lanes {
+          shared[row][lane] = min(shared[row][lane] +% steps[row][lane], too_far)
         }
       }
     }
 
-    at += query.size
-    index += lanes
-  }
+    var start: Size = head.start
+    while start < head.end {
+      tails = points.tails[start..start + run_size]
+      count = min(head.end - start, run_size)
 
-  best
-}
+      // The points go four at a time. Any past the head's end can only cause a needless look.
+      var all = [[u8(255); lanes]; depth], at: Size = 0
+      while at < count {
+        for pair in 0..2 {
+          first = to_tails[tails[at + 2 * pair]]
+          second = to_tails[tails[at + 2 * pair + 1]]
+          for row in 0..depth {
+            for lane in 0..lanes {
+              all[row][lane] &= (shared[row][lane] +% first[lane])
+                & (shared[row][lane] +% second[lane])
+            }
+          }
+        }
 
-// A tie goes to the lowest index. Returns none if no points are left.
-pub fn Cloud.nearest(self, query: [F32]) -> Hit? {
-  require query.size == @dimensions
-
-  scan(@rows, 0, query, no_hit).if_found()
-}
-
-// Returns what `nearest` would for each query, using all the cores.
-pub fn Cloud.nearest_to_each(self, queries: Points) -> List<Hit?> {
-  require queries.dimensions == @dimensions
-
-  tile_size = tile_rows.ceil_div(@dimensions) * @dimensions
-  var hits = List.filled(queries.count(), no_hit)
-  hits.parallel_chunks(batch_size, (first_query, edit batch) => {
-    var start: Size = 0
-    while start < @rows.size {
-      tile = @rows[start..].first_items(tile_size)
-      first_index = start / @dimensions * lanes
-      for offset, edit hit in batch {
-        hit = scan(tile, first_index, queries.at(first_query + offset), hit)
+        at += 4
       }
 
-      start += tile_size
+      var near = [u64(0); depth], any: u64 = 0
+      for row in 0..depth {
+        near[row] = masks.bitmask_x64(lane => all[row][lane] < too_far)
+        any |= near[row]
+      }
+
+      if any != 0 { @measure_each(near, points, start) }
+      start += run_size
     }
+  }
+}
+
+simd fn Batch.measure_each(edit self, near: [u64; depth], points: Grid, start: Size) {
+  hint.no_inline()
+  for row, lanes_near in near {
+    var left = lanes_near
+    while left != 0 {
+      query = row * lanes + masks.first_set_bit(left)
+      @measure(query, points, start)
+      @restart(query)
+      left = masks.clear_first_set_bit(left)
+    }
+  }
+}
+
+type Query { index: u32, cell: u32, nearest: Hit = no_hit }
+
+fn search_batch(queries: Points, edit chosen: [Query], points: Grid) {
+  var batch = Batch.new(queries, chosen, points)
+  tables = List.filled_by(points.rulers.size, axis => {
+    steps_to_levels(points.rulers[axis], batch.axes[axis], batch.scales)
   })
 
-  hits.map(hit => hit.if_found())
+  batch.scan(
+    points,
+    tables[..points.head_axes],
+    steps_to_tails(tables[points.head_axes..].reversed()),
+    points.head_around(chosen.map(query => query.cell).max() else 0),
+  )
+  for nth, edit query in chosen { query.nearest = batch.best[slot_of(nth)] }
+}
+
+// Goes back and forth along the rows of tails, so that each is beside the last.
+fn winding(tail: u8) -> u8 {
+  if tail & 16 == 0 { tail } else { tail ^ 15 }
+}
+
+fn search_grid(queries: Points, points: Grid) -> List<Hit?> {
+  cells = points.cells_of(queries)
+  by_head = buckets.sort(cells.size, points.row_count(), query => points.row_of(cells[query]))
+  var sorted = by_head.order.map(index => Query { index, cell: cells[index] })
+  sorted.parallel_chunks(slab_size, (_, edit slab) => {
+    by_tail = buckets.sort(slab.size, 256, nth => winding(points.tail_of(slab[nth].cell)))
+    slab.copy_from(by_tail.order.map(nth => slab[nth]))
+  })
+
+  sorted.parallel_chunks(batch_size, (_, edit chosen) => search_batch(queries, edit chosen, points))
+  var hits = List.filled<Hit?>(queries.count(), none)
+  for query in sorted { hits[query.index] = query.nearest }
+  hits
+}
+
+simd fn search_in_full(query: [F32], candidates: Points) -> Hit? {
+  var sums = List.filled(candidates.count(), F32(0))
+  for axis, coordinates in candidates.axes {
+    (run, coordinate) = (coordinates[..sums.size], query[axis])
+    for point, edit sum in sums {
+      gap = run[point] - coordinate
+      sum = gap.mul_add(gap, sum)
+    }
+  }
+
+  index = try sums.find_min_by(sum => sum.bits())
+  Hit { index: u32(index), squared_distance: sums[index] }
+}
+
+// A tie goes to the lowest index. It uses all the cores.
+pub fn to_each(queries: Points, take candidates: Points) -> List<Hit?> {
+  require queries.axes.size == candidates.axes.size
+
+  if min(queries.count(), candidates.count()) < least_for_a_grid {
+    return parallel.filled_by(
+      queries.count(),
+      query => search_in_full(queries.at(query), candidates),
+    )
+  }
+
+  search_grid(queries, Grid.of(candidates))
 }

@@ -1,6 +1,7 @@
 // Pairs the points of one district, closest pair first.
-import ./nearest { Cloud, Hit }
-import ./points { Points }
+import ./cloud { Cloud }
+import ./nearest
+import ./points { Hit, Points }
 
 pub type ReuseLimit = Int where it >= 1
 
@@ -25,7 +26,7 @@ type Pairing {
 // Settles at once the points that have nobody in reach.
 fn Pairing.new(enrolled: Points, outside: Points, limits: Limits) -> Pairing {
   available = Cloud.of(outside)
-  favorites = available.nearest_to_each(enrolled)
+  favorites = nearest.to_each(enrolled, outside)
   var waiting = Cloud.of(enrolled), outcomes = List.filled<Outcome?>(enrolled.count(), none)
   for index, favorite in favorites {
     reason: Reason = match favorite {

@@ -56,7 +56,7 @@ test "gives what sorting would when the points fill several blocks" {
   expect closest_first(enrolled, outside, limits) == plain_closest_first(enrolled, outside, limits)
 }
 
-fn on_a_line(take coordinates: List<F32>) -> Points { Points { dimensions: 1, coordinates } }
+fn on_a_line(take coordinates: List<F32>) -> Points { Points { axes: [coordinates] } }
 
 test "the closer farm wins, and a farm just at the greatest distance is in reach" {
   enrolled = on_a_line([0.0, 1.0, 5.0])

@@ -1,12 +1,26 @@
-// Points with the same number of coordinates, stored one after another.
-pub data Points { dimensions: Size, coordinates: List<F32> } where dimensions > 0
+// Points, and the distances between them.
 
-pub fn Points.count(self) -> Size { @coordinates.size / @dimensions }
+// Each axis has one coordinate of every point.
+pub data Points { axes: List<List<F32>> } where axes.size > 0
 
-pub fn Points.at(self, index: Size) -> [F32] {
-  @coordinates[index * @dimensions..(index + 1) * @dimensions]
-}
+pub fn Points.count(self) -> Size { @axes[0].size }
+
+pub fn Points.at(self, index: Size) -> List<F32> { @axes.map(axis => axis[index]) }
 
 pub fn Points.between(self, start: Size, end: Size) -> Points {
-  Points { ..self, coordinates: copy @coordinates[start * @dimensions..end * @dimensions] }
+  Points { axes: @axes.map(axis => copy axis[start..end]) }
+}
+
+// A point that a search has found.
+pub data Hit { index: u32, squared_distance: F32 }
+
+// Every point comes before this.
+pub const no_hit = Hit { index: u32.max_value(), squared_distance: F32.infinity() }
+
+pub fn Hit.distance(self) -> F64 { F64(@squared_distance).sqrt() }
+
+// A tie goes to the lowest index.
+pub inline fn Hit.is_before(self, other: Hit) -> Bool {
+  (@squared_distance < other.squared_distance)
+    | ((@squared_distance == other.squared_distance) & (@index < other.index))
 }

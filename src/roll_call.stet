@@ -1,8 +1,8 @@
 // Accounts for each enrolled farm, whether or not it was complete enough to be measured.
 import ./farms { Farms, Incomplete }
 import ./matching { Matching }
-import ./nearest { Hit }
 import ./pairing { Outcome, Reason }
+import ./points { Hit }
 
 pub data Neighbor { id: Text, district: Text, distance: F64 }
 

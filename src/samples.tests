@@ -1,24 +1,51 @@
 // Made-up data that several modules' tests use.
 import random
 import ./farms { Farm, Farms }
-import ./points { Points }
+import ./points { Hit, Points }
 
 // Coordinates are whole numbers below `spread`, so a small spread gives many ties.
 pub fn grid_points(edit rng: random.Rng, count: Size, dimensions: Size, spread: Int) -> Points {
   Points {
-    dimensions,
-    coordinates: List.filled_by(count * dimensions, _ => F32(rng.below(spread))),
+    axes: List.filled_by(dimensions, _ => List.filled_by(count, _ => F32(rng.below(spread)))),
   }
 }
 
-// This is exact for points on a small grid.
+// Each axis is even, lopsided, coarse, in two tight clumps, or so small that its squares underflow.
+pub fn awkward_points(edit rng: random.Rng, count: Size, dimensions: Size) -> Points {
+  axes = List.filled_by(dimensions, _ => {
+    shape = rng.below(5)
+    List.filled_by(count, _ => F32(match shape {
+      0 => rng.normal()
+      1 => (3.0 * rng.normal()).exp()
+      2 => 0.1 * F64(rng.below(4))
+      3 => 50.0 * F64(rng.below(2)) + 1e-4 * rng.normal()
+      else => 1e-22 * rng.normal()
+    }))
+  })
+
+  Points { axes }
+}
+
+// This rounds just as the program does.
 pub fn squared_distance(first: [F32], second: [F32]) -> F32 {
   var sum = F32(0)
   for axis, coordinate in first {
-    sum += (coordinate - second[axis]) * (coordinate - second[axis])
+    gap = coordinate - second[axis]
+    sum = gap.mul_add(gap, sum)
   }
 
   sum
+}
+
+pub fn plain_nearest(points: Points, removed: [Size], query: [F32]) -> Hit? {
+  var best: Hit? = none
+  for index in 0..points.count() {
+    distance = squared_distance(points.at(index), query)
+    if removed.has(index) or (best is some(hit) and hit.squared_distance <= distance) { continue }
+    best = Hit { index: u32(index), squared_distance: distance }
+  }
+
+  best
 }
 
 // Each farm is given as its district and its one measurement.

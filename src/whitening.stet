@@ -41,16 +41,9 @@ pub fn covariance(first: [F64], second: [F64], count: Size) -> F64 {
 
 // With no axes, all the farms are at one point on a line.
 fn points_of(axes: [List<F64>], start: Size, end: Size) -> Points {
-  if axes.is_empty() {
-    return Points { dimensions: 1, coordinates: List.filled(end - start, F32(0)) }
-  }
+  if axes.is_empty() { return Points { axes: [List.filled(end - start, F32(0))] } }
 
-  var coordinates = List<F32>()
-  for farm in start..end {
-    for axis in axes { coordinates.push(F32(axis[farm])) }
-  }
-
-  Points { dimensions: axes.size, coordinates }
+  Points { axes: axes.map(axis => axis[start..end].map(value => F32(value))) }
 }
 
 // The variances and correlations are those of all the complete farms together.

@@ -59,5 +59,5 @@ test "a measurement that repeats another, or never varies, counts for nothing" {
 test "farms that are all alike are at one point" {
   space = space_of(List.filled_by(each(1, 3), _ => [0.1, 0.2, 0.3]))
   expect space.redundant == ["a", "b", "c"]
-  expect space.enrolled.coordinates == [0.0] and space.outside.coordinates.all(x => x == 0.0)
+  expect space.enrolled.axes == [[0.0]] and space.outside.axes.flatten().all(x => x == 0.0)
 }
