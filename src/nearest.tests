@@ -2,7 +2,7 @@ import random
 import ./samples { awkward_points, grid_points, plain_nearest }
 
 fn plain_to_each(queries: Points, candidates: Points) -> List<Hit?> {
-  List.filled_by(queries.count(), index => plain_nearest(candidates, [], queries.at(index)))
+  List.filled_by(queries.count(), index => plain_nearest(candidates, queries.at(index)))
 }
 
 type Dimensions = Int where 1 <= it <= 7

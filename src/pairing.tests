@@ -56,6 +56,14 @@ test "gives what sorting would when the points fill several blocks" {
   expect closest_first(enrolled, outside, limits) == plain_closest_first(enrolled, outside, limits)
 }
 
+test "gives what sorting would when many want the same few, with any limits" {
+  var rng = random.new(4)
+  enrolled = grid_points(edit rng, 120, 2, each(1, 3, 20))
+  outside = grid_points(edit rng, 7, 2, 5)
+  limits = Limits { reuse: each(1, 15, Int.max_value()), max_distance: each(0.0, 1e300) }
+  expect closest_first(enrolled, outside, limits) == plain_closest_first(enrolled, outside, limits)
+}
+
 fn on_a_line(take coordinates: List<F32>) -> Points { Points { axes: [coordinates] } }
 
 test "the closer farm wins, and a farm just at the greatest distance is in reach" {

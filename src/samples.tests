@@ -37,11 +37,11 @@ pub fn squared_distance(first: [F32], second: [F32]) -> F32 {
   sum
 }
 
-pub fn plain_nearest(points: Points, removed: [Size], query: [F32]) -> Hit? {
+pub fn plain_nearest(points: Points, query: [F32]) -> Hit? {
   var best: Hit? = none
   for index in 0..points.count() {
     distance = squared_distance(points.at(index), query)
-    if removed.has(index) or (best is some(hit) and hit.squared_distance <= distance) { continue }
+    if best is some(hit) and hit.squared_distance <= distance { continue }
     best = Hit { index: u32(index), squared_distance: distance }
   }
 
