@@ -37,16 +37,16 @@ fn contrast(name: Str, enrolled: [F64], outside: [F64]) -> Contrast {
 
 // Compares the farms at these positions. One that's listed twice counts twice. Returns none if a
 // group is too small to have a variance.
-pub fn compare(farms: Farms, enrolled: [Size], outside: [Size]) -> Balance? {
+pub fn compare(farms: Farms, enrolled: [u32], outside: [u32]) -> Balance? {
   // No measurement is left out.
-  claim if result is some(found) { found.contrasts.size == farms.measurement_names.size }
+  tested claim if result is some(found) { found.contrasts.size == farms.measurement_names.size }
 
   if enrolled.size < 2 or outside.size < 2 { return none }
 
   var contrasts = List<Contrast>()
   for index, name in farms.measurement_names {
-    enrolled_values = enrolled.map(farm => farms.enrolled[farm].measurements[index])
-    outside_values = outside.map(farm => farms.outside[farm].measurements[index])
+    enrolled_values = farms.enrolled.measurements[index].select(enrolled).amounts()
+    outside_values = farms.outside.measurements[index].select(outside).amounts()
     contrasts.push(contrast(name, enrolled_values, outside_values))
   }
 
@@ -54,10 +54,10 @@ pub fn compare(farms: Farms, enrolled: [Size], outside: [Size]) -> Balance? {
 }
 
 pub fn compare_all(farms: Farms) -> Balance? {
-  compare(farms, positions(farms.enrolled.size), positions(farms.outside.size))
+  compare(farms, positions(farms.enrolled.size()), positions(farms.outside.size()))
 }
 
-fn positions(count: Size) -> List<Size> { List.filled_by(count, position => Size(position)) }
+fn positions(count: Size) -> List<u32> { List.filled_by(count, position => u32(position)) }
 
 pub fn Contrast.has_close_means(self, standard: Standard) -> Bool {
   @difference.abs() <= standard.max_difference

@@ -1,18 +1,35 @@
 // What was known about the farms before the lessons. The matching sees these types and nothing
 // else, so no later harvest may be added to them.
+import ./columns { Column }
+import ./ids { Ids }
 
-// `measurements` has a value for each of `Farms.measurement_names`.
-pub data Farm { id: Text, district: Text, measurements: List<F64> }
+// A position in `Farms.district_names`.
+pub type District = Size
+
+// The complete farms that are enrolled, or those that aren't. District `d` has the farms from
+// `starts[d]` to `starts[d + 1]`, and there's a column for each of `Farms.measurement_names`.
+pub data Group { ids: Ids, starts: List<Size>, measurements: List<Column> }
+
+pub fn Group.size(self) -> Size { @ids.size() }
+
+pub fn Group.bounds_of(self, district: District) -> (Size, Size) {
+  (@starts[district], @starts[district + 1])
+}
+
+pub fn Group.district_of(self, farm: Size) -> District {
+  @starts[1..].partition_point(end => end <= farm)
+}
 
 // A farm that can't be compared, with the first of the needed columns that it leaves blank.
-pub data Incomplete { id: Text, district: Text, blank_column: Text }
+pub data Incomplete { id: Text, district: District, blank_column: Text }
 
-// Each list is sorted by district and then by id. Ties in the matching go by this order. The file's
-// own order wouldn't do, since the file may have been sorted by harvest.
+// The districts are sorted by name, and the farms by district and then by id. Ties in the matching
+// go by this order. The file's own order wouldn't do, since it may have been sorted by harvest.
 pub data Farms {
   measurement_names: List<Text>,
-  enrolled: List<Farm>,
-  outside: List<Farm>,
+  district_names: List<Text>,
+  enrolled: Group,
+  outside: Group,
   incomplete_enrolled: List<Incomplete> = [],
-  incomplete_outside: List<Incomplete> = [],
+  incomplete_outside: Map<Text, Int> = Map(),  // how many are set aside for each blank column
 }

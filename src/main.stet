@@ -5,7 +5,7 @@ import ./balance { Standard }
 import ./pairing { Limits, ReuseLimit }
 import ./pairs_file
 import ./report
-import ./roll_call
+import ./roll_call { RollCall }
 import ./study
 import ./survey
 
@@ -42,13 +42,13 @@ fn read_survey(path: Path) -> survey.Survey {
   }
 }
 
-fn save_pairs(path: Path, input: Path, entries: [roll_call.Entry]) {
+fn save_pairs(path: Path, input: Path, roll: RollCall) {
   {
     if io.is_same_file(path, input) {
       fail Failure { exit: :bad_input, message: "--pairs would overwrite the farms" }
     }
 
-    io.save_or_print(path, add => add(pairs_file.text(entries)))
+    io.save_or_print(path, add => add(pairs_file.text(roll)))
   } catch io.Error(e) {
     fail Failure { exit: :output_lost, message: "the pairs weren't saved: {e}" }
   }
@@ -63,9 +63,9 @@ fn run(options: Options) -> Exit {
 
   given = read_survey(options.file.path())
   found = study.run(given, limits, standard)
-  entries = roll_call.entries(given.farms, found.matching)
-  if options.pairs is some(file) { save_pairs(file.path(), options.file.path(), entries) }
-  io.write_stdout(report.text(given, found, entries, limits, standard)) catch e {
+  roll = RollCall { farms: given.farms, found: found.matching }
+  if options.pairs is some(file) { save_pairs(file.path(), options.file.path(), roll) }
+  io.write_stdout(report.text(given, found, roll, limits, standard)) catch e {
     fail Failure { exit: :output_lost, message: "the report is incomplete: {e}" }
   }
 

@@ -1,6 +1,6 @@
 // Decides who is compared with whom. It's given the farms, and never their later harvests.
 import parallel
-import ./farms { Farm, Farms }
+import ./farms { District, Farms }
 import ./nearest
 import ./pairing { Limits, Outcome }
 import ./points { Hit }
@@ -14,17 +14,9 @@ pub data Matching {
   redundant_measurements: List<Text>,
 }
 
-// The positions of a district's farms in a sorted list.
-fn bounds_of(farms: [Farm], district: Str) -> (Size, Size) {
-  (
-    farms.partition_point(farm => farm.district < district),
-    farms.partition_point(farm => farm.district <= district),
-  )
-}
-
-fn pair_district(farms: Farms, space: Space, district: Str, limits: Limits) -> List<Outcome> {
-  (enrolled_start, enrolled_end) = bounds_of(farms.enrolled, district)
-  (outside_start, outside_end) = bounds_of(farms.outside, district)
+fn pair_district(farms: Farms, space: Space, district: District, limits: Limits) -> List<Outcome> {
+  (enrolled_start, enrolled_end) = farms.enrolled.bounds_of(district)
+  (outside_start, outside_end) = farms.outside.bounds_of(district)
   var outcomes = pairing.closest_first(
     space.enrolled.between(enrolled_start, enrolled_end),
     space.outside.between(outside_start, outside_end),
@@ -39,9 +31,8 @@ fn pair_district(farms: Farms, space: Space, district: Str, limits: Limits) -> L
 }
 
 fn pair_districts(farms: Farms, space: Space, limits: Limits) -> List<Outcome> {
-  districts = farms.enrolled.chunks_by(farm => farm.district[..])
   parallel
-    .map(districts, members => pair_district(farms, space, members[0].district, limits))
+    .filled_by(farms.district_names.size, district => pair_district(farms, space, district, limits))
     .flat_map(outcomes => outcomes)
 }
 
@@ -51,9 +42,9 @@ spec fn times_used(outcomes: [Outcome], outside: Int) -> Int {
 
 // The search is tuned for speed, so its answer is checked by plain counting before it's used.
 fn obeys_limits(outcomes: [Outcome], farms: Farms, limits: Limits) -> Bool {
-  if outcomes.size != farms.enrolled.size { return false }
+  if outcomes.size != farms.enrolled.size() { return false }
 
-  var uses = List.filled(farms.outside.size, 0)
+  var uses = List.filled(farms.outside.size(), 0)
   for enrolled, outcome in outcomes {
     invariant every outside in 0..uses.size {
       uses[outside] == times_used(outcomes[..enrolled], outside) and uses[outside] <= limits.reuse
@@ -61,7 +52,7 @@ fn obeys_limits(outcomes: [Outcome], farms: Farms, limits: Limits) -> Bool {
 
     :matched(outside, distance) = outcome else continue
     if outside >= uses.size or uses[outside] >= limits.reuse { return false }
-    if farms.outside[outside].district != farms.enrolled[enrolled].district { return false }
+    if farms.outside.district_of(outside) != farms.enrolled.district_of(enrolled) { return false }
     if not distance <= limits.max_distance { return false }
     uses[outside] += 1
   }
@@ -71,18 +62,18 @@ fn obeys_limits(outcomes: [Outcome], farms: Farms, limits: Limits) -> Bool {
 
 pub fn match_farms(farms: Farms, limits: Limits) -> Matching {
   // Every enrolled farm is matched, or has a reason.
-  claim result.outcomes.size == farms.enrolled.size
+  tested claim result.outcomes.size == farms.enrolled.size()
 
   // No outside farm exceeds the reuse limit.
-  claim every outside in 0..farms.outside.size {
+  tested claim every outside in 0..farms.outside.size() {
     times_used(result.outcomes, outside) <= limits.reuse
   }
 
   // A pair is close, and within one district.
-  claim every enrolled, outcome in result.outcomes {
+  tested claim every enrolled, outcome in result.outcomes {
     if outcome is :matched(outside, distance) {
-      outside < farms.outside.size
-        and farms.outside[outside].district == farms.enrolled[enrolled].district
+      outside < farms.outside.size()
+        and farms.outside.district_of(outside) == farms.enrolled.district_of(enrolled)
         and distance <= limits.max_distance
     }
   }

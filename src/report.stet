@@ -6,7 +6,7 @@ import ./balance { Balance, Contrast, Standard }
 import ./effect { Effect }
 import ./farms { Farms }
 import ./pairing { Limits }
-import ./roll_call { Entry }
+import ./roll_call { RollCall }
 import ./study { Finding, Study }
 import ./survey { Survey }
 
@@ -40,76 +40,80 @@ fn add_names(edit out: Text, label: Str, names: [Text]) {
 
 fn add_farms(edit out: Text, given: Survey, found: Study) {
   farms = given.farms
-  enrolled = farms.enrolled.size + farms.incomplete_enrolled.size
-  outside = farms.outside.size + farms.incomplete_outside.size
+  enrolled = farms.enrolled.size() + farms.incomplete_enrolled.size
+  outside = farms.outside.size() + farms.incomplete_outside.values().sum()
   out.add(
     "Farms\n  {enrolled.with_commas()} enrolled, {outside.with_commas()} outside the program\n"
   )
   add_names(edit out, "Measured on", farms.measurement_names)
   add_names(edit out, "Constant or redundant", found.matching.redundant_measurements)
   add_names(edit out, "Ignored columns", given.ignored_columns)
-  var blanks = Map<Text, Int>()
-  for farm in farms.incomplete_outside { blanks.increment(farm.blank_column) }
-  for column, count in blanks {
+  for column, count in farms.incomplete_outside {
     out.add("  Set aside for a blank {safe(column)}: {counted(count, "outside farm")}\n")
   }
 }
 
-type Tally { enrolled: Int = 0, matched: Int = 0, outside: Int = 0, used: Set<Text> = Set() }
+type Tally { enrolled: Int = 0, matched: Int = 0, used: Int = 0 }
 
-fn tally_districts(farms: Farms, entries: [Entry]) -> Map<Text, Tally> {
-  var tallies = Map<Text, Tally>()
-  for farm in farms.outside { tallies.get_or_insert(farm.district, Tally {}).outside += 1 }
-  for entry in entries {
-    edit tally = tallies.get_or_insert(entry.district, Tally {})
+// `distances` and `unrestricted` have an item for each pair, and `unmatched` is a table's rows.
+type Summary {
+  districts: List<Tally>,
+  distances: List<F64> = [],
+  unrestricted: List<F64> = [],
+  unmatched: List<List<Text>> = [],
+}
+
+fn Summary.of(roll: RollCall) -> Summary {
+  var summary = Summary { districts: List.filled(roll.farms.district_names.size, Tally {}) }
+  var is_used = List.filled(roll.farms.outside.size(), false)
+  for number in 0..roll.size() {
+    entry = roll.entry(number)
+    edit tally = summary.districts[entry.district]
     tally.enrolled += 1
     if entry.comparison() is some(partner) {
       tally.matched += 1
-      tally.used.add(partner.id)
+      tally.used += Int(not is_used[partner.outside])
+      is_used[partner.outside] = true
+      summary.distances.push(partner.distance)
+      if entry.nearest_anywhere is some(nearest) { summary.unrestricted.push(nearest.distance) }
+    } else if entry.reason() is some(reason) {
+      summary.unmatched.push([entry.id_text(), roll.farms.district_names[entry.district], reason])
     }
   }
 
-  tallies
+  summary
 }
 
-fn add_districts(edit out: Text, farms: Farms, entries: [Entry]) {
-  tallies = tally_districts(farms, entries)
+fn add_districts(edit out: Text, farms: Farms, tallies: [Tally]) {
   var rows: List<List<Text>> = [["district", "enrolled", "matched", "usable outside", "used"]]
-  for name in tallies.keys().sorted() {
-    tally = tallies.get(name) else panic("the name is one of the keys")
-    counts = [tally.enrolled, tally.matched, tally.outside, tally.used.size]
-    rows.push([name] + counts.map(count => count.with_commas()))
+  for district, tally in tallies {
+    (start, end) = farms.outside.bounds_of(district)
+    if tally.enrolled == 0 and start == end { continue }
+
+    counts = [tally.enrolled, tally.matched, end - start, tally.used]
+    rows.push([farms.district_names[district]] + counts.map(count => count.with_commas()))
   }
 
   add_table(edit out, rows, [:left, :right, :right, :right, :right])
 }
 
-fn add_matching(edit out: Text, farms: Farms, entries: [Entry], limits: Limits) {
+fn add_matching(edit out: Text, roll: RollCall, summary: Summary, limits: Limits) {
   out.add("\nMatching (reuse limit {limits.reuse}, distance at most {limits.max_distance})\n")
-  add_districts(edit out, farms, entries)
-  distances = entries.filter_map(entry => entry.comparison()?.distance)
-  out.add("  Matched {distances.size.with_commas()} of {counted(entries.size, "enrolled farm")}.\n")
+  add_districts(edit out, roll.farms, summary.districts)
+  distances = summary.distances
+  out.add("  Matched {distances.size.with_commas()} of {counted(roll.size(), "enrolled farm")}.\n")
   furthest = distances.max() else return
 
   count = F64(distances.size)
   average = math.sum(distances) / count
-  unrestricted = entries.filter_map(entry => {
-    if entry.status is :matched(_) { entry.nearest_anywhere?.distance } else { none }
-  })
-
   out.add(
     "  Pairs are {average.to_fixed(3)} apart on average, and {furthest.to_fixed(3)} at most.\n"
   )
   out.add("  With no districts or reuse limit, the average would be ")
-  out.add("{(math.sum(unrestricted) / count).to_fixed(3)}.\n")
+  out.add("{(math.sum(summary.unrestricted) / count).to_fixed(3)}.\n")
 }
 
-fn add_unmatched(edit out: Text, entries: [Entry]) {
-  var rows = List<List<Text>>()
-  for entry in entries {
-    if entry.reason() is some(reason) { rows.push([entry.id, entry.district, reason]) }
-  }
-
+fn add_unmatched(edit out: Text, rows: [List<Text>]) {
   out.add("\nUnmatched enrolled farms: {rows.size.with_commas()}\n")
   add_table(edit out, rows, [])
 }
@@ -210,24 +214,19 @@ fn add_findings(edit out: Text, given: Survey, found: Study, all_pairs: Int, sta
 pub fn text(
   given: Survey,
   found: Study,
-  entries: [Entry],
+  roll: RollCall,
   limits: Limits,
   standard: Standard,
 ) -> Text {
   var out = ""
   add_farms(edit out, given, found)
-  add_matching(edit out, given.farms, entries, limits)
-  add_unmatched(edit out, entries)
+  summary = Summary.of(roll)
+  add_matching(edit out, roll, summary, limits)
+  add_unmatched(edit out, summary.unmatched)
   add_balance(edit out, "Balance before matching", found.before, standard)
   add_balance(edit out, "Balance after matching", found.after, standard)
   add_standard(edit out, found, standard)
-  add_findings(
-    edit out,
-    given,
-    found,
-    entries.count(entry => entry.status is :matched(_)),
-    standard,
-  )
+  add_findings(edit out, given, found, summary.distances.size, standard)
   out
 }
 

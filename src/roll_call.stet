@@ -1,57 +1,56 @@
 // Accounts for each enrolled farm, whether or not it was complete enough to be measured.
-import ./farms { Farms, Incomplete }
+import ./farms { District, Farms }
 import ./matching { Matching }
-import ./pairing { Outcome, Reason }
-import ./points { Hit }
+import ./pairing { Reason }
 
-pub data Neighbor { id: Text, district: Text, distance: F64 }
+// `outside` is a position in `Farms.outside`.
+pub data Neighbor { outside: Size, distance: F64 }
 
-pub type Status = matched(Neighbor) | unmatched(Reason) | incomplete(blank_column: Text)
+pub type Status = matched(Neighbor) | unmatched(Reason) | incomplete(blank_column: Str)
 
-pub data Entry { id: Text, district: Text, status: Status, nearest_anywhere: Neighbor? }
+pub data Entry { id: [u8], district: District, status: Status, nearest_anywhere: Neighbor? }
 
-fn neighbor(farms: Farms, outside: Size, distance: F64) -> Neighbor {
-  farm = farms.outside[outside]
-  Neighbor { id: farm.id, district: farm.district, distance }
+// The entries are made as they're asked for, and the incomplete farms come last.
+pub data RollCall { farms: read Farms, found: read Matching }
+
+pub fn RollCall.size(self) -> Size {
+  // There's an entry for each enrolled farm.
+  tested claim result == @farms.enrolled.size() + @farms.incomplete_enrolled.size
+
+  @farms.enrolled.size() + @farms.incomplete_enrolled.size
 }
 
-fn measured_entry(farms: Farms, enrolled: Size, outcome: Outcome, nearest: Hit?) -> Entry {
-  farm = farms.enrolled[enrolled]
+pub fn RollCall.entry(self, number: Size) -> Entry {
+  tested claim if number < @farms.enrolled.size() {
+    result.id == @farms.enrolled.ids.bytes_at(number)
+  } else {
+    result.id == @farms.incomplete_enrolled[number - @farms.enrolled.size()].id.bytes
+  }
+
+  if number >= @farms.enrolled.size() {
+    farm = @farms.incomplete_enrolled[number - @farms.enrolled.size()]
+    return Entry {
+      id: farm.id.bytes,
+      district: farm.district,
+      status: :incomplete(farm.blank_column),
+      nearest_anywhere: none,
+    }
+  }
+
   Entry {
-    id: farm.id,
-    district: farm.district,
-    status: match outcome {
-      :matched(outside, distance) => :matched(neighbor(farms, outside, distance))
+    id: @farms.enrolled.ids.bytes_at(number),
+    district: @farms.enrolled.district_of(number),
+    status: match @found.outcomes[number] {
+      :matched(outside, distance) => :matched(Neighbor { outside, distance })
       :unmatched(reason) => :unmatched(reason)
     },
-    nearest_anywhere: nearest.map(hit => neighbor(farms, hit.index, hit.distance())),
+    nearest_anywhere: @found.nearest_anywhere[number].map(hit => {
+      Neighbor { outside: hit.index, distance: hit.distance() }
+    }),
   }
 }
 
-fn incomplete_entry(farm: Incomplete) -> Entry {
-  Entry {
-    id: farm.id,
-    district: farm.district,
-    status: :incomplete(farm.blank_column),
-    nearest_anywhere: none,
-  }
-}
-
-pub fn entries(farms: Farms, found: Matching) -> List<Entry> {
-  // Each enrolled farm has exactly one entry, and the incomplete ones come last.
-  claim result.size == farms.enrolled.size + farms.incomplete_enrolled.size
-  claim every index, farm in farms.enrolled { result[index].id == farm.id }
-  claim every index, farm in farms.incomplete_enrolled {
-    result[farms.enrolled.size + index].id == farm.id
-  }
-
-  var all = List<Entry>()
-  for index in 0..farms.enrolled.size {
-    all.push(measured_entry(farms, index, found.outcomes[index], found.nearest_anywhere[index]))
-  }
-
-  all + farms.incomplete_enrolled.map(farm => incomplete_entry(farm))
-}
+pub fn Entry.id_text(self) -> Str { @id.utf8() else panic("an id is text") }
 
 pub fn Entry.comparison(self) -> Neighbor? {
   if @status is :matched(partner) { partner } else { none }
@@ -59,7 +58,7 @@ pub fn Entry.comparison(self) -> Neighbor? {
 
 // Says why the farm has no comparison.
 pub fn Entry.reason(self) -> Text? {
-  claim (result is none) == (@status is :matched(_))
+  tested claim (result is none) == (@status is :matched(_))
 
   match @status {
     :matched(_) => none

@@ -1,3 +1,4 @@
+import ./farms { Incomplete }
 import ./pairing { Limits }
 import ./samples { farms_with_acres }
 
@@ -8,15 +9,21 @@ test "each enrolled farm has a comparison or a reason" {
     [("Coast", 7.0), ("East", 4.0), ("North", 7.0)],
   )
 
-  farms.incomplete_enrolled.push(Incomplete { id: "x", district: "East", blank_column: "acreage" })
-  all = entries(farms, matching.match_farms(farms, Limits { reuse: 1, max_distance: 1.0 }))
-  expect all.map(entry => "{entry.id}: {entry.comparison()?.id else entry.reason() else ""}") == [
-    "e0: o1",
-    "e1: the close farms all reached the reuse limit",
-    "e2: the nearest in its district is too far (2.500)",
-    "e3: its district has no usable outside farm",
-    "x: acreage is blank",
-  ]
+  farms.incomplete_enrolled.push(Incomplete { id: "x", district: 1, blank_column: "acreage" })
+  found = matching.match_farms(farms, Limits { reuse: 1, max_distance: 1.0 })
+  roll = RollCall { farms, found }
+  all = List.filled_by(roll.size(), number => roll.entry(number))
+  expect all.map(entry => {
+    partner = entry.comparison().map(farm => farms.outside.ids.at(farm.outside))
+    "{entry.id_text()}: {partner else ""}{entry.reason() else ""}"
+  })
+    == [
+      "e0: o1",
+      "e1: the close farms all reached the reuse limit",
+      "e2: the nearest in its district is too far (2.500)",
+      "e3: its district has no usable outside farm",
+      "x: acreage is blank",
+    ]
 
-  expect all[2].nearest_anywhere == Neighbor { id: "o0", district: "Coast", distance: 1.0 }
+  expect all[2].nearest_anywhere == Neighbor { outside: 0, distance: 1.0 }
 }

@@ -1,6 +1,8 @@
 // Made-up data that several modules' tests use.
 import random
-import ./farms { Farm, Farms }
+import ./columns { Column }
+import ./farms { Farms, Group }
+import ./ids { Ids }
 import ./points { Hit, Points }
 
 // Coordinates are whole numbers below `spread`, so a small spread gives many ties.
@@ -48,19 +50,36 @@ pub fn plain_nearest(points: Points, query: [F32]) -> Hit? {
   best
 }
 
-// Each farm is given as its district and its one measurement.
+// Each farm is given as its district and its one measurement, in the order of the districts.
 pub fn farms_with_acres(enrolled: [(Str, F64)], outside: [(Str, F64)]) -> Farms {
+  var district_names = List<Text>()
+  for (district, _) in enrolled + outside { district_names.push_unique(district) }
+  district_names.sort()
   Farms {
     measurement_names: ["acreage"],
-    enrolled: numbered_farms("e", enrolled),
-    outside: numbered_farms("o", outside),
+    district_names,
+    enrolled: numbered_farms("e", enrolled, district_names),
+    outside: numbered_farms("o", outside, district_names),
   }
 }
 
-fn numbered_farms(prefix: Str, rows: [(Str, F64)]) -> List<Farm> {
-  List.filled_by(rows.size, index => {
-    Farm { id: "{prefix}{index}", district: rows[index].0, measurements: [rows[index].1] }
-  })
+fn numbered_farms(prefix: Str, rows: [(Str, F64)], district_names: [Text]) -> Group {
+  Group {
+    ids: numbered_ids(prefix, rows.size),
+    starts: district_names.map(name => Size(rows.count(row => row.0 < name))) + [rows.size],
+    measurements: [Column.of(rows.map(row => row.1))],
+  }
+}
+
+pub fn numbered_ids(prefix: Str, count: Size) -> Ids {
+  var ids = Ids.new()
+  for index in 0..count { ids.push("{prefix}{index}") }
+  ids
+}
+
+// None stands for a blank.
+pub fn column_of(amounts: [F64?]) -> Column {
+  Column.of(amounts.map(amount => amount else F64.nan()))
 }
 
 pub const header = "farm,district,enrolled,earlier_yield,tree_age,acreage,later_harvest\n"

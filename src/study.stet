@@ -7,7 +7,7 @@ import ./pairing { Limits, Outcome }
 import ./survey { Harvest, Survey }
 
 // Positions in `Farms.enrolled` and `Farms.outside`.
-pub data Pair { enrolled: Size, outside: Size }
+pub data Pair { enrolled: u32, outside: u32 }
 
 // `pairs` counts the pairs in which both farms have this harvest. Those are the ones that an
 // estimate rests on, so they have to meet the standard too.
@@ -24,7 +24,9 @@ pub data Study { matching: Matching, before: Balance?, after: Balance?, findings
 fn pairs_in(outcomes: [Outcome]) -> List<Pair> {
   var pairs = List<Pair>()
   for enrolled, outcome in outcomes {
-    if outcome is :matched(outside, _) { pairs.push(Pair { enrolled, outside }) }
+    if outcome is :matched(outside, _) {
+      pairs.push(Pair { enrolled: u32(enrolled), outside: u32(outside) })
+    }
   }
 
   pairs
@@ -34,25 +36,27 @@ fn balance_of(farms: Farms, pairs: [Pair]) -> Balance? {
   balance.compare(farms, pairs.map(pair => pair.enrolled), pairs.map(pair => pair.outside))
 }
 
-fn Pair.harvests(self, harvest: Harvest) -> PairHarvests? {
-  PairHarvests {
-    outside: @outside,
-    enrolled_harvest: try harvest.enrolled[@enrolled],
-    outside_harvest: try harvest.outside[@outside],
-  }
-}
-
 fn with_both_harvests(pairs: [Pair], harvest: Harvest) -> List<Pair> {
-  pairs.filter(pair => pair.harvests(harvest) is not none)
+  pairs.filter(pair => {
+    not harvest.enrolled.is_blank(pair.enrolled) and not harvest.outside.is_blank(pair.outside)
+  })
 }
 
 fn effect_of(harvest: Harvest, farms: Farms, harvested: [Pair]) -> Effect? {
+  (enrolled, outside) = (harvested.map(pair => pair.enrolled), harvested.map(pair => pair.outside))
   measurements = List.filled_by(farms.measurement_names.size, index => Measured {
-    enrolled: harvested.map(pair => farms.enrolled[pair.enrolled].measurements[index]),
-    outside: harvested.map(pair => farms.outside[pair.outside].measurements[index]),
+    enrolled: farms.enrolled.measurements[index].select(enrolled).amounts(),
+    outside: farms.outside.measurements[index].select(outside).amounts(),
   })
 
-  harvests = harvested.map(pair => pair.harvests(harvest) else panic("it has both harvests"))
+  enrolled_harvests = harvest.enrolled.select(enrolled).amounts()
+  outside_harvests = harvest.outside.select(outside).amounts()
+  harvests = List.filled_by(harvested.size, index => PairHarvests {
+    outside: outside[index],
+    enrolled_harvest: enrolled_harvests[index],
+    outside_harvest: outside_harvests[index],
+  })
+
   effect.estimate(harvests, measurements)
 }
 
@@ -72,13 +76,13 @@ fn finding_for(
   after: Balance?,
   standard: Standard,
 ) -> Finding {
-  claim if result is :estimated(_, _) {
+  tested claim if result is :estimated(_, _) {
     is_within(after, standard)
       and is_within(balance_of(farms, with_both_harvests(pairs, harvest)), standard)
   }
 
   // Groups that meet the standard aren't called too different.
-  claim if is_within(after, standard) { result is not :groups_too_different }
+  tested claim if is_within(after, standard) { result is not :groups_too_different }
 
   all_pairs = after else return :too_few_pairs
   if not all_pairs.meets(standard) { return :groups_too_different }
@@ -93,11 +97,11 @@ fn finding_for(
 
 pub fn run(survey: Survey, limits: Limits, standard: Standard) -> Study {
   // The matching is the one that the farms would get with no harvests at all.
-  claim identical(result.matching, matching.match_farms(survey.farms, limits))
+  tested claim identical(result.matching, matching.match_farms(survey.farms, limits))
 
   // There's no estimate unless the pairs meet the standard on every measurement.
-  claim identical(result.after, balance_of(survey.farms, pairs_in(result.matching.outcomes)))
-  claim every finding in result.findings {
+  tested claim identical(result.after, balance_of(survey.farms, pairs_in(result.matching.outcomes)))
+  tested claim every finding in result.findings {
     if finding is :estimated(_, _) { is_within(result.after, standard) }
   }
 
@@ -110,7 +114,7 @@ pub fn run(survey: Survey, limits: Limits, standard: Standard) -> Study {
 }
 
 pub fn Study.is_balanced(self, standard: Standard) -> Bool {
-  claim result == is_within(@after, standard)
+  tested claim result == is_within(@after, standard)
 
   @after is some(found) and found.meets(standard)
 }

@@ -1,5 +1,5 @@
 import random
-import ./samples { as_csv, farms_with_acres, sample_farms }
+import ./samples { as_csv, column_of, farms_with_acres, sample_farms }
 
 const usual = Standard { max_difference: 0.1, max_variance_ratio: 2.0 }
 const twice = Limits { reuse: 2, max_distance: 1.0 }
@@ -36,10 +36,12 @@ test "changing, blanking or sorting by the harvests changes no pair" (seed: Int,
 
 // Works from the farms themselves, with whole numbers and none of the program's statistics.
 fn is_gap_over_a_tenth(farms: Farms, pairs: [Pair], measurement: Int) -> Bool {
+  enrolled = farms.enrolled.measurements[measurement].amounts()
+  outside = farms.outside.measurements[measurement].amounts()
   whole = pairs.map(
     pair => (
-      farms.enrolled[pair.enrolled].measurements[measurement].to_int() else panic("not whole"),
-      farms.outside[pair.outside].measurements[measurement].to_int() else panic("not whole"),
+      enrolled[pair.enrolled].to_int() else panic("not whole"),
+      outside[pair.outside].to_int() else panic("not whole"),
     )
   )
 
@@ -61,8 +63,9 @@ test "an estimate never rests on groups whose means are far apart" (seed: Int, c
   if found.findings[0] is :estimated(used, _) {
     pairs = pairs_in(found.matching.outcomes)
     harvest = given.harvests[0]
+    (enrolled, outside) = (harvest.enrolled.amounts(), harvest.outside.amounts())
     harvested = pairs.filter(pair => {
-      harvest.enrolled[pair.enrolled] is not none and harvest.outside[pair.outside] is not none
+      enrolled[pair.enrolled].is_finite() and outside[pair.outside].is_finite()
     })
 
     expect used == harvested.size
@@ -80,12 +83,12 @@ test "pairs that lack a harvest are left out, and the rest are checked again" {
     [("A", 1.0), ("B", 3.0), ("C", 2.0), ("D", 4.0)],
   )
 
-  outside: List<F64?> = [1.0, 1.0, 1.0, 1.0]
+  outside = column_of([1.0, 1.0, 1.0, 1.0])
   harvests = [
-    Harvest { name: "all", enrolled: [2.0, 3.0, 4.0, 7.0], outside },
-    Harvest { name: "level", enrolled: [2.0, none, 4.0, none], outside },
-    Harvest { name: "leaning", enrolled: [2.0, 3.0, none, none], outside },
-    Harvest { name: "one", enrolled: [2.0, none, none, none], outside },
+    Harvest { name: "all", enrolled: column_of([2.0, 3.0, 4.0, 7.0]), outside },
+    Harvest { name: "level", enrolled: column_of([2.0, none, 4.0, none]), outside },
+    Harvest { name: "leaning", enrolled: column_of([2.0, 3.0, none, none]), outside },
+    Harvest { name: "one", enrolled: column_of([2.0, none, none, none]), outside },
   ]
 
   findings = run(Survey { farms, harvests, ignored_columns: [] }, twice, usual).findings
@@ -99,7 +102,13 @@ test "missing harvests can't rescue pairs that fail the standard" {
   farms =
     farms_with_acres([("A", 1.0), ("B", 5.0), ("C", 4.0)], [("A", 1.0), ("B", 5.0), ("C", 3.0)])
 
-  harvests = [Harvest { name: "", enrolled: [2.0, 3.0, none], outside: [1.0, 1.0, 1.0] }]
+  harvests = [
+    Harvest {
+      name: "",
+      enrolled: column_of([2.0, 3.0, none]),
+      outside: column_of([1.0, 1.0, 1.0]),
+    },
+  ]
   expect run(Survey { farms, harvests, ignored_columns: [] }, twice, usual).findings
     == [:groups_too_different]
 }

@@ -1,3 +1,6 @@
+import ./rows { Problem }
+import ./samples { column_of }
+
 const header = "farm,district,enrolled,earlier_yield,tree_age,acreage,later_harvest\n"
 
 fn refusal(text: Str) -> Text {
@@ -5,15 +8,28 @@ fn refusal(text: Str) -> Text {
   "accepted"
 }
 
+// Each farm's id, district and measurements.
+fn Farms.listed(self, group: Group) -> List<Text> {
+  List.filled_by(group.size(), farm => {
+    amounts = group.measurements.map(column => column.amounts()[farm])
+    "{group.ids.at(farm)} {@district_names[group.district_of(farm)]} {amounts}"
+  })
+}
+
 test "farms are sorted by district and id, and their harvests follow them" {
   survey = parse(
     header + "c,West,no,1,2,3,10\nb,East,no,4,5,6,\na,West,no,7,8,9,30\nd,East,yes,0,1,2.5,40"
   )
-  expect survey.farms.outside.map(farm => farm.id) == ["b", "a", "c"]
-  expect survey.farms.enrolled
-    == [Farm { id: "d", district: "East", measurements: [0.0, 1.0, 2.5] }]
-  expect survey.harvests
-    == [Harvest { name: "later_harvest", enrolled: [40.0], outside: [none, 30.0, 10.0] }]
+  farms = survey.farms
+  expect farms.listed(farms.outside) == ["b East [4, 5, 6]", "a West [7, 8, 9]", "c West [1, 2, 3]"]
+  expect farms.listed(farms.enrolled) == ["d East [0, 1, 2.5]"]
+  expect survey.harvests == [
+    Harvest {
+      name: "later_harvest",
+      enrolled: column_of([40.0]),
+      outside: column_of([none, 30.0, 10.0]),
+    },
+  ]
 }
 
 test "columns are found by name, and unknown ones aren't matched on" {
@@ -23,19 +39,18 @@ test "columns are found by name, and unknown ones aren't matched on" {
   )
   expect survey.farms.measurement_names
     == ["earlier_yield_24", "earlier_yield_25", "tree_age", "acreage"]
-  expect survey.farms.enrolled
-    == [Farm { id: "a", district: "East", measurements: [2.0, 3.0, 4.0, 1.0] }]
+  expect survey.farms.listed(survey.farms.enrolled) == ["a East [2, 3, 4, 1]"]
   expect survey.harvests.map(harvest => harvest.name) == ["later_harvest_27"]
   expect survey.ignored_columns == ["yield_27"]
 }
 
 test "a farm with a blank measurement or district is kept apart" {
   farms = parse(header + "a,East,1,5,NA,,9\nb,,0,5,6,7,9\n").farms
-  expect farms.enrolled.is_empty() and farms.outside.is_empty()
+  expect farms.enrolled.size() == 0 and farms.outside.size() == 0
+  expect farms.district_names == ["", "East"]
   expect farms.incomplete_enrolled
-    == [Incomplete { id: "a", district: "East", blank_column: "tree_age" }]
-  expect farms.incomplete_outside
-    == [Incomplete { id: "b", district: "", blank_column: "district" }]
+    == [Incomplete { id: "a", district: 1, blank_column: "tree_age" }]
+  expect farms.incomplete_outside == Map.of_pairs([("district", 1)])
 }
 
 test "a mistake is refused with its place" {

@@ -48,12 +48,12 @@ fn points_of(axes: [List<F64>], start: Size, end: Size) -> Points {
 
 // The variances and correlations are those of all the complete farms together.
 pub fn whiten(farms: Farms) -> Space {
-  split = farms.enrolled.size
-  count = split + farms.outside.size
+  split = farms.enrolled.size()
+  count = split + farms.outside.size()
   var axes = List<List<F64>>(), redundant = List<Text>()
   for index, name in farms.measurement_names {
-    column = farms.enrolled.map(farm => farm.measurements[index])
-      + farms.outside.map(farm => farm.measurements[index])
+    column =
+      farms.enrolled.measurements[index].amounts() + farms.outside.measurements[index].amounts()
     match next_axis(column, axes, count) {
       some(axis) => axes.push(axis)
       none => redundant.push(name)

@@ -1,13 +1,23 @@
 import random
-import ./farms { Farm }
+import ./columns { Column }
+import ./farms { Group }
+import ./samples { numbered_ids }
+
+fn group_of(rows: [List<F64>]) -> Group {
+  Group {
+    ids: numbered_ids("", rows.size),
+    starts: [0, rows.size],
+    measurements: List.filled_by(3, index => Column.of(rows.map(row => row[index]))),
+  }
+}
 
 // The first row is the one enrolled farm.
 fn space_of(rows: [List<F64>]) -> Space {
-  all = rows.map(row => Farm { id: "", district: "", measurements: row })
   whiten(Farms {
     measurement_names: ["a", "b", "c"],
-    enrolled: copy all[..1],
-    outside: copy all[1..],
+    district_names: [""],
+    enrolled: group_of(rows[..1]),
+    outside: group_of(rows[1..]),
   })
 }
 

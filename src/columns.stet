@@ -1,0 +1,69 @@
+// A column of amounts, any of which may be blank.
+
+// Most surveys have amounts such as 512 or 4.5, which fit in two bytes as a count of ones or
+// tenths. That's only used if it gives back every amount exactly. Otherwise a blank is a NaN.
+pub type Column = counted(counts: List<u16>, per_unit: F64) | full(amounts: List<F64>)
+
+const blank_count = u16.max_value()
+const subdivisions = [1.0, 10.0, 100.0, 1000.0]
+
+inline fn amount_of(count: u16, per_unit: F64) -> F64 {
+  if count == blank_count { F64.nan() } else { F64(count) / per_unit }
+}
+
+simd fn counts_of(amounts: [F64], per_unit: F64) -> List<u16>? {
+  var counts = List.filled(amounts.size, blank_count), inexact: u32 = 0
+  for row, edit count in counts {
+    amount = amounts[row]
+    nearest = u16((amount * per_unit + 0.5).to_int_clamped(0, blank_count - 1))
+    count = if amount.is_nan() { blank_count } else { nearest }
+    inexact |= if amount.is_nan() | (F64(nearest) / per_unit == amount) { 0 } else { 1 }
+  }
+
+  if inexact == 0 { counts } else { none }
+}
+
+// A NaN stands for a blank.
+pub fn Column.of(amounts: [F64]) -> Column {
+  for per_unit in subdivisions {
+    if counts_of(amounts, per_unit) is some(counts) { return :counted(counts, per_unit) }
+  }
+
+  :full(amounts)
+}
+
+pub fn Column.size(self) -> Size {
+  match self {
+    :counted(counts, _) => counts.size
+    :full(amounts) => amounts.size
+  }
+}
+
+pub inline fn Column.is_blank(self, row: Size) -> Bool {
+  match self {
+    :counted(counts, _) => counts[row] == blank_count
+    :full(amounts) => amounts[row].is_nan()
+  }
+}
+
+// A blank comes out as a NaN.
+pub simd fn Column.add_to(self, edit all: List<F64>) {
+  match self {
+    :counted(counts, per_unit) => for count in counts { all.push(amount_of(count, per_unit)) }
+    :full(amounts) => all.extend(amounts)
+  }
+}
+
+pub fn Column.amounts(self) -> List<F64> {
+  var all = List<F64>()
+  all.reserve_exact(@size())
+  @add_to(edit all)
+  all
+}
+
+pub fn Column.select(self, rows: [u32]) -> Column {
+  match self {
+    :counted(counts, per_unit) => :counted(rows.map(row => counts[row]), per_unit)
+    :full(amounts) => :full(rows.map(row => amounts[row]))
+  }
+}

@@ -1,0 +1,54 @@
+// The farms' ids, without an allocation for each.
+
+// UTF-8 has neither of these bytes.
+const end_mark: u8 = 0xff
+const long_mark: u8 = 0xfe
+
+// A slot holds an id of up to eight bytes, padded with `end_mark`. For a longer one it holds a
+// position in `long`, and then `long_mark`. Each id in `long` is followed by `end_mark`.
+type Slot = [u8; 8]
+
+// Selections share `long`.
+pub type Ids { slots: List<Slot> = [], long: Frozen<List<u8>> = Frozen.of([]) }
+
+fn long_slot(position: Size) -> Slot { (u64(long_mark) << 56 | u64(position)).le_bytes() }
+
+inline fn position_in(slot: Slot) -> Size { Size(slot.load_le64(0) & 0xff_ffff_ffff_ffff) }
+
+pub fn Ids.new() -> Ids { Ids {} }
+
+pub fn Ids.size(self) -> Size { @slots.size }
+
+pub fn Ids.push(edit self, id: Str) {
+  if id.size <= 8 {
+    var slot = [end_mark; 8]
+    slot[..id.size].copy_from(id.bytes)
+    @slots.push(slot)
+  } else {
+    @slots.push(long_slot(@long.size))
+    @long.edit_value(long => {
+      long.extend(id.bytes)
+      long.push(end_mark)
+    })
+  }
+}
+
+pub inline fn Ids.bytes_at(self, row: Size) -> [u8] {
+  if @slots[row][7] != long_mark {
+    return @slots[row][..8 - (~@slots[row].load_le64(0)).leading_zeros() / 8]
+  }
+
+  rest = @long[position_in(@slots[row])..]
+  rest[..rest.find_or_end(end_mark)]
+}
+
+pub fn Ids.at(self, row: Size) -> Str { @bytes_at(row).utf8() else panic("an id is text") }
+
+pub fn Ids.select(self, rows: [u32]) -> Ids {
+  Ids { slots: rows.map(row => @slots[row]), long: @long }
+}
+
+// Returns the rows in the order of their ids as text.
+pub fn Ids.order(self) -> List<u32> {
+  List.filled_by(@size(), row => u32(row)).sorted_by(row => @bytes_at(row))
+}

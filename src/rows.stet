@@ -1,0 +1,153 @@
+// Reads the rows of the officers' CSV file into columns, in the file's own order.
+import csv
+import ./columns { Column }
+import ./ids { Ids }
+
+pub type Problem =
+  | not_csv(csv.ParseError)
+  | missing_column(name: Text)
+  | bad_cell(line: Int, column: Text, expected: Expected)
+  | repeated_farm(line: Int, id: Text, first_line: Int)
+
+// Within these amounts, sums of squares neither overflow nor vanish.
+const smallest_amount = 1e-100
+const largest_amount = 1e100
+
+pub table Expected | description: Str {
+  id               | "an id"
+  yes_or_no        | "yes or no"
+  number           | "a number such as 12.5, or a blank"
+  not_negative     | "0 or more (leave an unknown value blank)"
+  in_range         | "0, or a number from 1e-100 to 1e100"
+}
+
+pub fn Problem.message(self) -> Text {
+  match self {
+    :not_csv(error) => "{error}"
+    :missing_column(name) => "there is no {name} column"
+    :bad_cell(line, column, expected) => "line {line}: {column} should be {expected.description}"
+    :repeated_farm(line, id, first_line) => "line {line}: farm {id} is also on line {first_line}"
+  }
+}
+
+// The columns' names, and the positions of those that are used.
+pub data Layout {
+  names: List<Text>,
+  farm: Int,
+  district: Int,
+  enrolled: Int,
+  measurements: List<Int>,
+  harvests: List<Int>,
+}
+
+// A column is only matched on if its name says that it's from before the lessons.
+fn Layout.of(names: [Text]) -> Layout {
+  farm = find_column(names, "farm")
+  district = find_column(names, "district")
+  enrolled = find_column(names, "enrolled")
+  yields = columns_starting(names, "earlier_yield")
+  if yields.is_empty() { fail Problem.missing_column("earlier_yield") }
+
+  measurements = yields + [find_column(names, "tree_age"), find_column(names, "acreage")]
+  Layout {
+    names,
+    farm,
+    district,
+    enrolled,
+    measurements,
+    harvests: columns_starting(names, "later_harvest"),
+  }
+}
+
+fn find_column(names: [Text], wanted: Str) -> Int {
+  names.find_where(name => name == wanted) else fail Problem.missing_column(wanted)
+}
+
+fn columns_starting(names: [Text], prefix: Str) -> List<Int> {
+  List.filled_by(names.size, column => column).filter(column => names[column].starts_with(prefix))
+}
+
+pub fn Layout.is_used(self, column: Int) -> Bool {
+  [@farm, @district, @enrolled].has(column) or @measurements.has(column) or @harvests.has(column)
+}
+
+fn bad_cell(reader: csv.Reader, column: Int, expected: Expected) -> Problem {
+  :bad_cell(reader.line, reader.names[column], expected)
+}
+
+// Returns a NaN if the value wasn't recorded.
+fn read_amount(reader: csv.Reader, column: Int) -> F64 {
+  cell = reader.row[column].trim()
+  if cell.is_empty() or cell == "NA" { return F64.nan() }
+
+  amount = cell.to_float() else fail bad_cell(reader, column, :number)
+  if amount < 0.0 { fail bad_cell(reader, column, :not_negative) }
+  if amount != 0.0 and not smallest_amount <= amount <= largest_amount {
+    fail bad_cell(reader, column, :in_range)
+  }
+
+  amount
+}
+
+fn read_yes_or_no(reader: csv.Reader, column: Int) -> Bool {
+  match reader.row[column].trim().lower_ascii() {
+    "yes" | "true" | "1" => true
+    "no" | "false" | "0" => false
+    else => fail bad_cell(reader, column, :yes_or_no)
+  }
+}
+
+// A row's district is a position in `district_names`, which are in the order that they were met.
+pub data Rows {
+  ids: Ids = Ids.new(),
+  district_names: Map<Text, u32> = Map(),
+  districts: List<u32> = [],
+  enrolled: List<Bool> = [],
+  measurements: List<Column> = [],
+  harvests: List<Column> = [],
+}
+
+pub fn Rows.number_of(edit self, district: Str) -> u32 {
+  next = u32(@district_names.size)
+  @district_names.get_or_insert(district, next)
+}
+
+fn read_rows(edit reader: csv.Reader, layout: Layout) -> Rows {
+  var rows = Rows {}, lines = Map<Text, Int>()
+  var measurements = layout.measurements.map(_ => List<F64>())
+  var harvests = layout.harvests.map(_ => List<F64>())
+  while reader.next() {
+    if reader.row.all(cell => cell.is_blank()) { continue }
+
+    id = reader.row[layout.farm].trim()
+    if id.is_empty() { fail bad_cell(reader, layout.farm, :id) }
+    first_line = lines.get_or_insert(id, reader.line)
+    if first_line != reader.line { fail Problem.repeated_farm(reader.line, id, first_line) }
+
+    rows.ids.push(id)
+    rows.enrolled.push(read_yes_or_no(reader, layout.enrolled))
+    district = rows.number_of(reader.row[layout.district].trim())
+    rows.districts.push(district)
+    for index, column in layout.measurements {
+      measurements[index].push(read_amount(reader, column))
+    }
+
+    for index, column in layout.harvests { harvests[index].push(read_amount(reader, column)) }
+  }
+
+  rows.measurements = measurements.map(amounts => Column.of(amounts))
+  rows.harvests = harvests.map(amounts => Column.of(amounts))
+  rows
+}
+
+pub fn parse(text: Str) -> (Layout, Rows) {
+  {
+    var reader = csv.named_reader(text, ',')
+    reader.rename_columns(name => name.trim().lower_ascii().replace(" ", "_"))
+    layout = Layout.of(reader.names)
+    rows = read_rows(edit reader, layout)
+    (layout, rows)
+  } catch csv.ParseError(error) {
+    fail Problem.not_csv(error)
+  }
+}
