@@ -48,7 +48,14 @@ pub fn Ids.select(self, rows: [u32]) -> Ids {
   Ids { slots: rows.map(row => @slots[row]), long: @long }
 }
 
-// Returns the rows in the order of their ids as text.
-pub fn Ids.order(self) -> List<u32> {
-  List.filled_by(@size(), row => u32(row)).sorted_by(row => @bytes_at(row))
+// Returns the id's eight bytes from `start` on as a big-endian number, with zeros after its end.
+pub inline fn Ids.word_at(self, row: Size, start: Size) -> u64 {
+  if @slots[row][7] != long_mark and start == 0 {
+    word = @slots[row].load_be64(0)
+    padding = (~word).trailing_zeros() / 8 * 8
+    return if padding == 64 { 0 } else { word >> padding << padding }
+  }
+
+  id = @bytes_at(row)
+  id[min(start, id.size)..].first_items(8).load_le64_padded().swap_bytes()
 }

@@ -1,8 +1,4 @@
-fn ids_of(texts: [Text]) -> Ids {
-  var ids = Ids.new()
-  for text in texts { ids.push(text) }
-  ids
-}
+import ./samples { ids_of }
 
 test "ids of any length are kept as they are" (others: List<Text>) {
   texts = others + ["", "1234567", "12345678", "123456789", "\u{0}\u{10ffff}"]

@@ -71,10 +71,14 @@ fn numbered_farms(prefix: Str, rows: [(Str, F64)], district_names: [Text]) -> Gr
   }
 }
 
-pub fn numbered_ids(prefix: Str, count: Size) -> Ids {
+pub fn ids_of(texts: [Text]) -> Ids {
   var ids = Ids.new()
-  for index in 0..count { ids.push("{prefix}{index}") }
+  for text in texts { ids.push(text) }
   ids
+}
+
+pub fn numbered_ids(prefix: Str, count: Size) -> Ids {
+  ids_of(List.filled_by(count, index => "{prefix}{index}"))
 }
 
 // None stands for a blank.

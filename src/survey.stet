@@ -3,6 +3,7 @@ import parallel
 import ./buckets { Buckets }
 import ./columns { Column }
 import ./farms { District, Farms, Group, Incomplete }
+import ./id_order
 import ./rows { Layout, Rows }
 
 // One season's harvests, in the order of `Farms.enrolled` and `Farms.outside`.
@@ -102,7 +103,7 @@ fn Sorted.farms(self, given: Rows, layout: Layout) -> Farms {
 }
 
 fn Survey.of(layout: Layout, given: Rows) -> Survey {
-  sorted = Sorted.of(given, layout, given.ids.order())
+  sorted = Sorted.of(given, layout, id_order.rows_of(given.ids))
   harvests = parallel.filled_by(layout.harvests.size, season => Harvest {
     name: layout.names[layout.harvests[season]],
     enrolled: given.harvests[season].select(sorted.rows_of(:enrolled)),
@@ -119,5 +120,5 @@ fn Survey.of(layout: Layout, given: Rows) -> Survey {
 
 pub fn parse(text: Str) -> Survey {
   (layout, given) = rows.parse(text)
-  Survey.of(layout, given)
+  Survey.of(layout, given) catch id_order.Repeated {} { panic("the reader refuses a repeated id") }
 }
