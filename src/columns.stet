@@ -67,3 +67,17 @@ pub fn Column.select(self, rows: [u32]) -> Column {
     :full(amounts) => :full(rows.map(row => amounts[row]))
   }
 }
+
+// The whole column is only rewritten if its unit can't count the new amounts.
+pub fn Column.append(edit self, more: Column) {
+  if edit self is :full(amounts) { return more.add_to(edit amounts) }
+  if edit self is :counted(counts, per_unit) {
+    if more is :counted(others, their_unit) and their_unit == per_unit {
+      return counts.extend(others)
+    }
+
+    if counts_of(more.amounts(), per_unit) is some(others) { return counts.extend(others) }
+  }
+
+  self = Column.of(@amounts() + more.amounts())
+}

@@ -33,4 +33,12 @@ test "a column gives back just what it was given" (seed: Int) {
   }
 }
 
+test "appending loses nothing, whatever the two columns count in" (seed: Int) {
+  var rng = random.new(seed)
+  (first, second) = (any_amounts(edit rng), any_amounts(edit rng))
+  var column = Column.of(first)
+  column.append(Column.of(second))
+  expect bits_of(column.amounts()) == bits_of(first + second)
+}
+
 expect Column.of([4.5, F64.nan(), 12.0]) == :counted([45, blank_count, 120], 10.0)

@@ -19,11 +19,12 @@ pub fn Ids.new() -> Ids { Ids {} }
 
 pub fn Ids.size(self) -> Size { @slots.size }
 
-pub fn Ids.push(edit self, id: Str) {
+pub fn Ids.reserve(edit self, more: Size) { @slots.reserve(more) }
+
+pub inline fn Ids.push(edit self, id: Str) {
   if id.size <= 8 {
-    var slot = [end_mark; 8]
-    slot[..id.size].copy_from(id.bytes)
-    @slots.push(slot)
+    padding = u64.max_value() <<% (4 * id.size) <<% (4 * id.size)
+    @slots.push((id.bytes.load_le64_padded() | padding).le_bytes())
   } else {
     @slots.push(long_slot(@long.size))
     @long.edit_value(long => {
@@ -31,6 +32,16 @@ pub fn Ids.push(edit self, id: Str) {
       long.push(end_mark)
     })
   }
+}
+
+pub fn Ids.append(edit self, more: Ids) {
+  if more.long.is_empty() { return @slots.extend(more.slots) }
+
+  for slot in more.slots {
+    @slots.push(if slot[7] == long_mark { long_slot(@long.size + position_in(slot)) } else { slot })
+  }
+
+  @long.edit_value(long => long.extend(more.long[..]))
 }
 
 pub inline fn Ids.bytes_at(self, row: Size) -> [u8] {

@@ -4,6 +4,7 @@ import system
 import ./balance { Standard }
 import ./pairing { Limits, ReuseLimit }
 import ./pairs_file
+import ./pieces
 import ./report
 import ./roll_call { RollCall }
 import ./study
@@ -35,7 +36,24 @@ table Exit    | code: u8 {
 
 type Failure { exit: Exit, message: Text }
 
+// A piece's text and cells fit in a core's own cache.
+const piece_size = 256 << 10
+
+fn read_in_pieces(path: Path) -> survey.Survey {
+  stat = io.stat(path) else fail pieces.NotInPieces {}
+  if stat.kind != :file or stat.size <= piece_size { fail pieces.NotInPieces {} }
+
+  file = io.open(path)
+  (layout, rows) = file.fail_if_changed(() => pieces.parse(file, piece_size))
+  survey.Survey.of(layout, rows)
+}
+
 fn read_survey(path: Path) -> survey.Survey {
+  // Reading it whole gets past whatever stopped the pieces, or else finds the first mistake.
+  read_in_pieces(path) catch _ { read_whole(path) }
+}
+
+fn read_whole(path: Path) -> survey.Survey {
   text = io.read_text(path) catch e { fail Failure { exit: :bad_input, message: "{e}" } }
   survey.parse(text) catch problem {
     fail Failure { exit: :bad_input, message: problem.message() }

@@ -175,6 +175,22 @@ test "bad input is refused" with scenarios {
   })
 }
 
+test "a file of several pieces is refused, or read, just as a small one is" with scenarios {
+  set_time_limit(120s)
+  lines = small_survey.lines()
+  notes = "x".repeat(piece_size / 4)
+  large = lines[0] + ",\n" + lines[1..].map(line => "{line},{notes}\n").join("")
+  with_farms(large, () => {
+    expect run_command("farms.csv") == CommandResult { stdout: small_report }
+    write_file("farms.csv", large.replace(notes, "\"{notes}\n\""))
+    expect run_command("farms.csv") == CommandResult { stdout: small_report }
+    write_file("farms.csv", large.replace("s,West", "a,West"))
+    expect run_command("farms.csv") == refused("line 11: farm a is also on line 2")
+    write_file("farms.csv", large.replace("s,West,no", "s,West,maybe"))
+    expect run_command("farms.csv") == refused("line 11: enrolled should be yes or no")
+  })
+}
+
 test "damaged input is refused or reported on" (position: u16, new_byte: u8?) with scenarios {
   var input = copy small_survey.bytes
   index = Int(position) % input.size

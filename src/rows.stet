@@ -76,24 +76,25 @@ fn bad_cell(reader: csv.Reader, column: Int, expected: Expected) -> Problem {
 }
 
 // Returns a NaN if the value wasn't recorded.
-fn read_amount(reader: csv.Reader, column: Int) -> F64 {
-  cell = reader.row[column].trim()
+pub fn amount_in(untrimmed: Str) -> F64 {
+  cell = untrimmed.trim()
   if cell.is_empty() or cell == "NA" { return F64.nan() }
 
-  amount = cell.to_float() else fail bad_cell(reader, column, :number)
-  if amount < 0.0 { fail bad_cell(reader, column, :not_negative) }
-  if amount != 0.0 and not smallest_amount <= amount <= largest_amount {
-    fail bad_cell(reader, column, :in_range)
-  }
-
+  amount = cell.to_float() else fail Expected.number
+  if amount < 0.0 { fail Expected.not_negative }
+  if amount != 0.0 and not smallest_amount <= amount <= largest_amount { fail Expected.in_range }
   amount
 }
 
-fn read_yes_or_no(reader: csv.Reader, column: Int) -> Bool {
-  match reader.row[column].trim().lower_ascii() {
+fn read_amount(reader: csv.Reader, column: Int) -> F64 {
+  amount_in(reader.row[column]) catch expected { fail bad_cell(reader, column, expected) }
+}
+
+pub fn yes_or_no_in(cell: Str) -> Bool? {
+  match cell.trim().lower_ascii() {
     "yes" | "true" | "1" => true
     "no" | "false" | "0" => false
-    else => fail bad_cell(reader, column, :yes_or_no)
+    else => none
   }
 }
 
@@ -112,6 +113,15 @@ pub fn Rows.number_of(edit self, district: Str) -> u32 {
   @district_names.get_or_insert(district, next)
 }
 
+pub fn Rows.append(edit self, more: Rows) {
+  numbers = more.district_names.map((name, _) => @number_of(name))
+  for district in more.districts { @districts.push(numbers[district]) }
+  @ids.append(more.ids)
+  @enrolled.extend(more.enrolled)
+  for index, edit column in @measurements { column.append(more.measurements[index]) }
+  for index, edit column in @harvests { column.append(more.harvests[index]) }
+}
+
 fn read_rows(edit reader: csv.Reader, layout: Layout) -> Rows {
   var rows = Rows {}, lines = Map<Text, Int>()
   var measurements = layout.measurements.map(_ => List<F64>())
@@ -125,7 +135,9 @@ fn read_rows(edit reader: csv.Reader, layout: Layout) -> Rows {
     if first_line != reader.line { fail Problem.repeated_farm(reader.line, id, first_line) }
 
     rows.ids.push(id)
-    rows.enrolled.push(read_yes_or_no(reader, layout.enrolled))
+    is_enrolled = yes_or_no_in(reader.row[layout.enrolled])
+      else fail bad_cell(reader, layout.enrolled, :yes_or_no)
+    rows.enrolled.push(is_enrolled)
     district = rows.number_of(reader.row[layout.district].trim())
     rows.districts.push(district)
     for index, column in layout.measurements {

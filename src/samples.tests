@@ -4,6 +4,7 @@ import ./columns { Column }
 import ./farms { Farms, Group }
 import ./ids { Ids }
 import ./points { Hit, Points }
+import ./rows { Rows }
 
 // Coordinates are whole numbers below `spread`, so a small spread gives many ties.
 pub fn grid_points(edit rng: random.Rng, count: Size, dimensions: Size, spread: Int) -> Points {
@@ -110,4 +111,48 @@ pub fn sample_farms(edit rng: random.Rng, count: Size) -> List<SampleFarm> {
 pub fn as_csv(sample: [SampleFarm]) -> Text {
   lines = sample.map(farm => "{farm.known},{farm.harvest.map(amount => "{amount}") else ""}\n")
   header + lines.join("")
+}
+
+fn one_of(edit rng: random.Rng, choices: [Str]) -> Text { choices[rng.below(choices.size)] }
+
+fn any_amount(edit rng: random.Rng) -> Text {
+  match rng.below(8) {
+    0 => one_of(edit rng, [
+      "", "NA", " 7 ", "+3", "1e3", "-0", ".5", "5.", "00.10", "123456789", "65535",
+    ])
+    1 => (F64(rng.below(10_000_000)) / 1000.0).to_fixed(rng.below(5))
+    2 | 3 => (F64(rng.below(200)) / 10.0).to_fixed(1)
+    else => "{rng.below(1000)}"
+  }
+}
+
+// Lines to follow `header`, in all the spellings that are allowed without quotes.
+pub fn varied_lines(edit rng: random.Rng, count: Size) -> List<Text> {
+  List.filled_by(count, index => {
+    id = one_of(edit rng, ["", "F", " F", "GH-ASH-", "Ɛ"]) + "{index}"
+    long = "a district whose name is too long "
+    district = one_of(edit rng, [
+      "East",
+      "East ",
+      "West",
+      "",
+      "Ahafo Ano South-Éast",
+      long[..32],
+      long + "1",
+      long + "2",
+    ])
+    enrolled = one_of(edit rng, ["yes", "no", "TRUE", "false", "1", "0", " No"])
+    amounts = List.filled_by(4, _ => any_amount(edit rng)).join(",")
+    "{id},{district},{enrolled},{amounts}{one_of(edit rng, ["\n", "\r\n"])}"
+  })
+}
+
+// Shows all that was read, whichever way the columns are stored.
+pub fn listed(rows: Rows) -> List<Text> {
+  names = rows.district_names.keys()
+  columns = (rows.measurements + rows.harvests).map(column => column.amounts())
+  List.filled_by(rows.ids.size(), row => {
+    amounts = columns.map(column => column[row])
+    "{rows.ids.at(row)}|{names[rows.districts[row]]}|{rows.enrolled[row]}|{amounts}"
+  })
 }

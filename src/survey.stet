@@ -102,7 +102,8 @@ fn Sorted.farms(self, given: Rows, layout: Layout) -> Farms {
   }
 }
 
-fn Survey.of(layout: Layout, given: Rows) -> Survey {
+// Fails if an id is repeated.
+pub fn Survey.of(layout: Layout, given: Rows) -> Survey {
   sorted = Sorted.of(given, layout, id_order.rows_of(given.ids))
   harvests = parallel.filled_by(layout.harvests.size, season => Harvest {
     name: layout.names[layout.harvests[season]],
