@@ -53,6 +53,8 @@ pub inline fn Ids.bytes_at(self, row: Size) -> [u8] {
   rest[..rest.find_or_end(end_mark)]
 }
 
+pub inline fn Ids.prefetch(self, row: Size) { @slots.prefetch(row) }
+
 pub fn Ids.at(self, row: Size) -> Str { @bytes_at(row).utf8() else panic("an id is text") }
 
 pub fn Ids.select(self, rows: [u32]) -> Ids {

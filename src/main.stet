@@ -66,7 +66,7 @@ fn save_pairs(path: Path, input: Path, roll: RollCall) {
       fail Failure { exit: :bad_input, message: "--pairs would overwrite the farms" }
     }
 
-    io.save_or_print(path, add => add(pairs_file.text(roll)))
+    io.save_or_print(path, add => pairs_file.write(roll, add))
   } catch io.Error(e) {
     fail Failure { exit: :output_lost, message: "the pairs weren't saved: {e}" }
   }

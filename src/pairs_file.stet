@@ -1,4 +1,5 @@
 // The list that officers take to the field, with a row for each enrolled farm.
+import arrays
 import csv
 import ./farms { Farms }
 import ./roll_call { Entry, RollCall }
@@ -22,9 +23,101 @@ fn row(entry: Entry, farms: Farms) -> List<Text> {
   ]
 }
 
-pub fn text(roll: RollCall) -> Text {
+// Quotes the cells that need it, and guards any that a spreadsheet would run.
+fn escaped(cells: [Text]) -> Text {
   var writer = csv.Writer.for_people(',', line_ending: :lf)
-  writer.write_row(columns)
-  for number in 0..roll.size() { writer.write_row(row(roll.entry(number), roll.farms)) }
+  writer.write_row(cells)
   writer.take_text()
+}
+
+const letter_or_digit = ascii_set_where(c => c is 'a'..='z' | 'A'..='Z' | '0'..='9')
+const joiner = ascii_set("-_./")
+
+// True of ids such as F0123 and GH-ASH/12, which `escaped` would leave as they are. It quotes
+// a cell that starts with ID, which Excel could take for another kind of file.
+inline fn is_ordinary(id: [u8]) -> Bool {
+  var all_fit = true, may_join = false
+  for byte in id {
+    is_word = letter_or_digit.has(byte)
+    all_fit = all_fit & (is_word | (may_join & joiner.has(byte)))
+    may_join = is_word
+  }
+
+  all_fit and not id.starts_with("ID")
+}
+
+// Adds `distance.to_fixed(4)`, which is only called if it's large or too near a tie to be sure of.
+inline fn add_distance(edit out: List<u8>, distance: F64) {
+  scaled = distance * 10_000.0
+  rounded = scaled.round()
+  if not 0.0 <= rounded < 100_000.0 or (scaled - rounded).abs() > 0.4999 {
+    return out.extend(distance.to_fixed(4))
+  }
+
+  units = rounded.to_int() else panic("it's small")
+  digits = arrays.map([10_000, 1000, 100, 10, 1], place => u8('0' + units / place % 10))
+  out.extend([digits[0], '.', digits[1], digits[2], digits[3], digits[4]])
+}
+
+// `ordinary_districts` says whose names `escaped` would leave as they are.
+type Sheet { roll: read RollCall, ordinary_districts: List<Bool> }
+
+// Adds the row without making a Text of each cell. Returns false if one of them may need escaping.
+inline fn Sheet.add_unescaped(self, edit out: List<u8>, entry: Entry) -> Bool {
+  (outside, district_names) = (@roll.farms.outside, @roll.farms.district_names)
+  nearest = entry.nearest_anywhere else return false
+  partner = entry.comparison()
+  partner_id = if partner is some(farm) { outside.ids.bytes_at(farm.outside) } else { "".bytes }
+  nearest_id = outside.ids.bytes_at(nearest.outside)
+  nearest_district = outside.district_of(nearest.outside)
+  if not (is_ordinary(entry.id)
+      and is_ordinary(partner_id)
+      and is_ordinary(nearest_id)
+      and @ordinary_districts[entry.district]
+      and @ordinary_districts[nearest_district]) {
+    return false
+  }
+
+  add_cell(edit out, entry.id)
+  add_cell(edit out, district_names[entry.district])
+  add_cell(edit out, partner_id)
+  if partner is some(farm) { add_distance(edit out, farm.distance) }
+  out.push(',')
+  if partner is none { out.extend(entry.reason() else "") }
+  out.push(',')
+  add_cell(edit out, nearest_id)
+  add_cell(edit out, district_names[nearest_district])
+  add_distance(edit out, nearest.distance)
+  out.push('\n')
+  true
+}
+
+inline fn add_cell(edit out: List<u8>, cell: [u8]) {
+  out.extend(cell)
+  out.push(',')
+}
+
+const rows_per_part = 1024
+const parts_at_once = 32
+const rows_ahead = 16
+
+fn Sheet.fill(self, edit out: List<u8>, start: Size) {
+  out.clear()
+  for number in start..min(start + rows_per_part, @roll.size()) {
+    @roll.prefetch(number + rows_ahead)
+    entry = @roll.entry(number)
+    if not @add_unescaped(edit out, entry) { out.extend(escaped(row(entry, @roll.farms))) }
+  }
+}
+
+// Passes on the file a part at a time. The parts are made on all cores.
+pub fn write<E>(roll: RollCall, add: fn([u8]) fails E) {
+  ordinary_districts = roll.farms.district_names.map(name => escaped([name, ""]) == "{name},\n")
+  sheet = Sheet { roll, ordinary_districts }
+  add(escaped(columns))
+  var parts = List.filled(min(parts_at_once, roll.size().ceil_div(rows_per_part)), List<u8>())
+  for start in 0..roll.size() by parts_at_once * rows_per_part {
+    parts.parallel_each((part, edit out) => sheet.fill(edit out, start + part * rows_per_part))
+    for part in parts { add(part) }
+  }
 }

@@ -50,6 +50,15 @@ pub fn RollCall.entry(self, number: Size) -> Entry {
   }
 }
 
+// Starts to load the ids of the outside farms that an entry names, which are all over memory.
+pub inline fn RollCall.prefetch(self, number: Size) {
+  ids = @farms.outside.ids
+  if @found.outcomes.get(number) is some(:matched(outside, _)) { ids.prefetch(outside) }
+  if number < @farms.enrolled.size() and @found.nearest_anywhere[number] is some(hit) {
+    ids.prefetch(hit.index)
+  }
+}
+
 pub fn Entry.id_text(self) -> Str { @id.utf8() else panic("an id is text") }
 
 pub fn Entry.comparison(self) -> Neighbor? {

@@ -1,0 +1,90 @@
+import random
+import ./farms { Incomplete }
+import ./matching
+import ./pairing { Limits }
+import ./samples { farms_with_acres, ids_of }
+
+// Has the CSV library write every row.
+fn plain_text(roll: RollCall) -> Text {
+  var writer = csv.Writer.for_people(',', line_ending: :lf)
+  writer.write_row(columns)
+  for number in 0..roll.size() { writer.write_row(row(roll.entry(number), roll.farms)) }
+  writer.take_text()
+}
+
+fn expect_plain_text(farms: Farms) {
+  found = matching.match_farms(farms, Limits { reuse: 1, max_distance: 0.5 })
+  roll = RollCall { farms, found }
+  var bytes = List<u8>()
+  write(roll, part => bytes.extend(part))
+  expect bytes.utf8() == plain_text(roll)
+}
+
+fn any_name(edit rng: random.Rng) -> Text {
+  odd = [
+    "-",
+    "_",
+    ".",
+    "/",
+    " ",
+    "+",
+    "=",
+    "@",
+    ",",
+    ";",
+    "\"",
+    "\t",
+    "é",
+    "\u{feff}",
+    "sep=",
+    "ID",
+  ]
+  List
+    .filled_by(1 + rng.below(4), _ => {
+      if rng.chance(0.8) { ["a", "E", "1"][rng.below(3)] } else { odd[rng.below(odd.size)] }
+    })
+    .join("")
+}
+
+test "the file is what the CSV library would write, whatever the names" (seed: Int) {
+  var rng = random.new(seed)
+  var farms = farms_with_acres(
+    [("A", 1.0), ("A", 1.0), ("A", 9.0), ("B", 9.0 * rng.float()), ("C", 2.0)],
+    [("A", 1.0 + rng.float()), ("B", 2.0), ("B", 9.0 * rng.float())],
+  )
+
+  farms.enrolled.ids = ids_of(List.filled_by(5, _ => any_name(edit rng)))
+  farms.outside.ids = ids_of(List.filled_by(3, _ => any_name(edit rng)))
+  farms.district_names = List.filled_by(3, _ => any_name(edit rng))
+  farms.incomplete_enrolled.push(Incomplete {
+    id: "x",
+    district: 0,
+    blank_column: any_name(edit rng),
+  })
+
+  expect_plain_text(farms)
+}
+
+test "a row with an id that starts with ID is quoted" {
+  var farms = farms_with_acres([("A", 1.0)], [("A", 1.0)])
+  farms.outside.ids = ids_of([each("ID", "ID0001")])
+  expect_plain_text(farms)
+}
+
+test "no row is lost between parts" {
+  set_time_limit(120s)
+  var farms = farms_with_acres([], [("A", 1.0)])
+  farms.incomplete_enrolled = List.filled_by(each(0, parts_at_once * rows_per_part + 1), number => {
+    Incomplete { id: "{number}", district: 0, blank_column: "acreage" }
+  })
+
+  expect_plain_text(farms)
+}
+
+test "a distance is rounded as to_fixed rounds it" (twentieths: u32) {
+  tie = F64(twentieths % 300_000) / 20_000.0
+  distance = each(tie, tie + 1e-15, tie + 1e-7, tie * 0.999_999, 9.99995, 0.03125)
+  var out = List<u8>()
+  add_distance(edit out, distance)
+  expect out.utf8() == distance.to_fixed(4)
+}
