@@ -1,6 +1,7 @@
 // Says how alike two groups of farms are.
+import parallel
+import ./columns { Column }
 import ./farms { Farms }
-import ./moments
 
 // `max_variance_ratio` applies in both directions.
 pub data Standard { max_difference: F64, max_variance_ratio: F64 }
@@ -19,9 +20,10 @@ pub data Balance { contrasts: List<Contrast> }
 
 // The standard deviation comes from just these two groups. If it came from all the farms, one wild
 // value in a farm that was never matched could make any gap look small.
-fn contrast(name: Str, enrolled: [F64], outside: [F64]) -> Contrast {
-  (enrolled_mean, outside_mean) = (moments.mean(enrolled), moments.mean(outside))
-  (enrolled_variance, outside_variance) = (moments.variance(enrolled), moments.variance(outside))
+fn contrast(name: Str, enrolled: Column, outside: Column) -> Contrast {
+  (enrolled_mean, outside_mean) = (enrolled.mean(), outside.mean())
+  (enrolled_variance, outside_variance) =
+    (enrolled.variance(enrolled_mean), outside.variance(outside_mean))
   spread = ((enrolled_variance + outside_variance) / 2.0).sqrt()
 
   // Groups with no spread are alike if they're equal, and otherwise infinitely far apart.
@@ -43,21 +45,32 @@ pub fn compare(farms: Farms, enrolled: [u32], outside: [u32]) -> Balance? {
 
   if enrolled.size < 2 or outside.size < 2 { return none }
 
-  var contrasts = List<Contrast>()
-  for index, name in farms.measurement_names {
-    enrolled_values = farms.enrolled.measurements[index].select(enrolled).amounts()
-    outside_values = farms.outside.measurements[index].select(outside).amounts()
-    contrasts.push(contrast(name, enrolled_values, outside_values))
-  }
+  contrasts = parallel.filled_by(
+    farms.measurement_names.size,
+    index => contrast(
+      farms.measurement_names[index],
+      farms.enrolled.measurements[index].select(enrolled),
+      farms.outside.measurements[index].select(outside),
+    ),
+  )
 
   Balance { contrasts }
 }
 
 pub fn compare_all(farms: Farms) -> Balance? {
-  compare(farms, positions(farms.enrolled.size()), positions(farms.outside.size()))
-}
+  if farms.enrolled.size() < 2 or farms.outside.size() < 2 { return none }
 
-fn positions(count: Size) -> List<u32> { List.filled_by(count, position => u32(position)) }
+  contrasts = parallel.filled_by(
+    farms.measurement_names.size,
+    index => contrast(
+      farms.measurement_names[index],
+      farms.enrolled.measurements[index],
+      farms.outside.measurements[index],
+    ),
+  )
+
+  Balance { contrasts }
+}
 
 pub fn Contrast.has_close_means(self, standard: Standard) -> Bool {
   @difference.abs() <= standard.max_difference

@@ -1,4 +1,5 @@
 // A column of amounts, any of which may be blank.
+import ./moments
 
 // Most surveys have amounts such as 512 or 4.5, which fit in two bytes as a count of ones or
 // tenths. That's only used if it gives back every amount exactly. Otherwise a blank is a NaN.
@@ -7,8 +8,13 @@ pub type Column = counted(counts: List<u16>, per_unit: F64) | full(amounts: List
 const blank_count = u16.max_value()
 const subdivisions = [1.0, 10.0, 100.0, 1000.0]
 
-inline fn amount_of(count: u16, per_unit: F64) -> F64 {
-  if count == blank_count { F64.nan() } else { F64(count) / per_unit }
+inline fn amount_of(count: u16) -> F64 {
+  if count == blank_count { F64.nan() } else { F64(count) }
+}
+
+inline fn divide(edit amounts: [F64], per_unit: F64) {
+  if per_unit == 1.0 { return }
+  for edit amount in amounts { amount /= per_unit }
 }
 
 simd fn counts_of(amounts: [F64], per_unit: F64) -> List<u16>? {
@@ -46,19 +52,56 @@ pub inline fn Column.is_blank(self, row: Size) -> Bool {
   }
 }
 
-// A blank comes out as a NaN.
-pub simd fn Column.add_to(self, edit all: List<F64>) {
+// Fills `amounts` from the row `start` on. A blank comes out as a NaN.
+pub simd fn Column.copy_to(self, edit amounts: [F64], start: Size) {
   match self {
-    :counted(counts, per_unit) => for count in counts { all.push(amount_of(count, per_unit)) }
-    :full(amounts) => all.extend(amounts)
+    :counted(counts, per_unit) => {
+      part = counts[start..][..amounts.size]
+      for row, edit amount in amounts { amount = amount_of(part[row]) }
+      divide(edit amounts, per_unit)
+    }
+    :full(all) => amounts.copy_from(all[start..][..amounts.size])
+  }
+}
+
+// Does the same with runs of `n` rows, which start `stride` rows apart.
+pub simd fn Column.copy_runs_to<n>(self, edit amounts: [F64], start: Size, stride: Size) {
+  match self {
+    :counted(counts, per_unit) => {
+      for run in 0..amounts.size / n {
+        part = counts[start + run * stride..][..n]
+        edit out = amounts[run * n..][..n]
+        for row in 0..n { out[row] = amount_of(part[row]) }
+      }
+
+      divide(edit amounts, per_unit)
+    }
+    :full(all) => for run in 0..amounts.size / n {
+      amounts.chunk(run, n).copy_from(all[start + run * stride..][..n])
+    }
   }
 }
 
 pub fn Column.amounts(self) -> List<F64> {
-  var all = List<F64>()
-  all.reserve_exact(@size())
-  @add_to(edit all)
+  var all = List.filled(@size(), 0.0)
+  @copy_to(edit all, 0)
   all
+}
+
+pub fn Column.mean(self) -> F64 {
+  match self {
+    :counted(counts, per_unit) => moments.mean_of(counts, count => amount_of(count) / per_unit)
+    :full(amounts) => moments.mean(amounts)
+  }
+}
+
+// The sample variance, given the mean.
+pub fn Column.variance(self, mean: F64) -> F64 {
+  match self {
+    :counted(counts, per_unit) =>
+      moments.variance_of(counts, mean, count => amount_of(count) / per_unit)
+    :full(amounts) => moments.variance_of(amounts, mean, amount => amount)
+  }
 }
 
 pub fn Column.select(self, rows: [u32]) -> Column {
@@ -70,7 +113,7 @@ pub fn Column.select(self, rows: [u32]) -> Column {
 
 // The whole column is only rewritten if its unit can't count the new amounts.
 pub fn Column.append(edit self, more: Column) {
-  if edit self is :full(amounts) { return more.add_to(edit amounts) }
+  if edit self is :full(amounts) { return amounts.append(more.amounts()) }
   if edit self is :counted(counts, per_unit) {
     if more is :counted(others, their_unit) and their_unit == per_unit {
       return counts.extend(others)
@@ -80,4 +123,10 @@ pub fn Column.append(edit self, more: Column) {
   }
 
   self = Column.of(@amounts() + more.amounts())
+}
+
+pub fn Column.followed_by(self, more: Column) -> Column {
+  var all = self
+  all.append(more)
+  all
 }

@@ -1,13 +1,18 @@
 // Estimates the difference in harvest, and its uncertainty.
+import ./basis { Basis, Block, block_size }
+import ./columns { Column }
 import ./moments
 import ./student_t
-import ./whitening
 
-// `outside` says which outside farm the pair uses.
-pub data PairHarvests { outside: Size, enrolled_harvest: F64, outside_harvest: F64 }
+// One side of the pairs: a column for each measurement, and then one for the harvest.
+pub data Side { columns: List<Column> } where columns.size > 0
 
-// One measurement of the farms in each pair.
-pub data Measured { enrolled: List<F64>, outside: List<F64> }
+fn Side.measurements(self) -> [Column] { @columns[..@columns.size - 1] }
+
+fn Side.harvests(self) -> read Column { @columns[@columns.size - 1] }
+
+// `outside_farms` says which outside farm each pair uses.
+pub data Pairs { outside_farms: List<u32>, enrolled: Side, outside: Side }
 
 // `difference` is the gap between the two means, less `explained`, which is the part of it that the
 // measurements account for. `low` and `high` are the ends of its 95% confidence interval.
@@ -24,17 +29,24 @@ pub data Effect {
 // Even pairs that meet the standard differ a little, mostly in the same direction, and in a large
 // survey that would pass for an effect. So this fits a line to the outside farms' harvests by least
 // squares, and returns the difference that it predicts in each pair (Abadie and Imbens, 2011).
-fn explained_differences(pairs: [PairHarvests], measurements: [Measured]) -> List<F64> {
-  count = pairs.size
-  center = moments.mean(pairs.map(pair => pair.outside_harvest))
-  harvests = pairs.map(pair => pair.outside_harvest - center)
-  var axes = List<List<F64>>(), explained = List.filled(count, 0.0)
-  for measured in measurements {
-    axis = whitening.next_axis(measured.outside + measured.enrolled, axes, count) else continue
-    slope = whitening.covariance(harvests, axis, count)
-    for pair, edit amount in explained { amount += slope * (axis[count + pair] - axis[pair]) }
-    axes.push(axis)
-  }
+fn explained_differences(pairs: Pairs) -> List<F64> {
+  basis = Basis.of(pairs.outside.measurements())
+  slopes = basis.slopes_of_last(pairs.outside.columns)
+  var explained = List.filled(pairs.outside_farms.size, 0.0)
+  explained.parallel_chunks(32 * block_size, (first, edit part) => {
+    var enrolled = Block.new(pairs.enrolled.measurements().size), outside = copy enrolled
+    for start in 0..part.size by block_size {
+      edit amounts = part[start..].first_items(block_size)
+      basis.convert(edit enrolled, pairs.enrolled.columns, first + start, amounts.size)
+      basis.convert(edit outside, pairs.outside.columns, first + start, amounts.size)
+      for nth, axis in basis.axes {
+        slope = slopes[nth]
+        (ahead, behind) =
+          (enrolled.columns[axis][..amounts.size], outside.columns[axis][..amounts.size])
+        for pair, edit amount in amounts { amount += slope * (ahead[pair] - behind[pair]) }
+      }
+    }
+  })
 
   explained
 }
@@ -42,38 +54,50 @@ fn explained_differences(pairs: [PairHarvests], measurements: [Measured]) -> Lis
 // The pairs that share an outside farm.
 type Cluster { pairs: Int = 0, residual: F64 = 0.0 }
 
+// The clusters are in the order of their first pairs.
+fn clusters_of(outside_farms: [u32], differences: [F64], mean: F64) -> List<Cluster> {
+  var clusters = List.filled(outside_farms.size + 1, Cluster {}), count: u32 = 0
+  var numbers = List.filled(Int(outside_farms.max() else 0) + 1, u32(0))
+  for pair, farm in outside_farms {
+    // A farm's number is 0 until it's met.
+    count += u32(Int(numbers[farm] == 0))
+    numbers[farm] = if numbers[farm] == 0 { count } else { numbers[farm] }
+    edit cluster = clusters[numbers[farm] - 1]
+    cluster.pairs += 1
+    cluster.residual += differences[pair] - mean
+  }
+
+  clusters.truncate(count)
+  clusters
+}
+
 // Pairs that share an outside farm share its luck, so they count as one cluster. The variance is
 // Bell and McCaffrey's bias-reduced one (CR2), and with no reuse this is the paired t interval.
 // Returns none if there aren't two clusters to judge the uncertainty by.
-pub fn estimate(pairs: [PairHarvests], measurements: [Measured]) -> Effect? {
-  if pairs.is_empty() { return none }
+pub fn estimate(pairs: Pairs) -> Effect? {
+  if pairs.outside_farms.is_empty() { return none }
 
-  explained = explained_differences(pairs, measurements)
-  differences = List.filled_by(pairs.size, index => {
-    pairs[index].enrolled_harvest - pairs[index].outside_harvest - explained[index]
-  })
-
-  difference = moments.mean(differences)
-  var clusters = Map<Size, Cluster>()
-  for index, pair in pairs {
-    edit cluster = clusters.get_or_insert(pair.outside, Cluster {})
-    cluster.pairs += 1
-    cluster.residual += differences[index] - difference
+  explained = explained_differences(pairs)
+  var differences = pairs.enrolled.harvests().amounts()
+  for pair, harvest in pairs.outside.harvests().amounts() {
+    differences[pair] = differences[pair] - harvest - explained[pair]
   }
 
+  difference = moments.mean(differences)
+  clusters = clusters_of(pairs.outside_farms, differences, difference)
   if clusters.size < 2 { return none }
 
-  count = F64(pairs.size)
+  count = F64(differences.size)
   var squares = 0.0
-  for _, cluster in clusters {
+  for cluster in clusters {
     squares += cluster.residual * cluster.residual / (1.0 - F64(cluster.pairs) / count)
   }
 
   standard_error = squares.sqrt() / count
   margin = student_t.multiplier_95(clusters.size - 1) * standard_error
   Effect {
-    enrolled_mean: moments.mean(pairs.map(pair => pair.enrolled_harvest)),
-    outside_mean: moments.mean(pairs.map(pair => pair.outside_harvest)),
+    enrolled_mean: pairs.enrolled.harvests().mean(),
+    outside_mean: pairs.outside.harvests().mean(),
     explained: moments.mean(explained),
     difference,
     standard_error,

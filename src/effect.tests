@@ -1,10 +1,33 @@
 import random
 
+type PairHarvests { outside: Size, enrolled_harvest: F64, outside_harvest: F64 }
+
+// One measurement of the farms in each pair.
+type Measured { enrolled: List<F64>, outside: List<F64> }
+
+fn side_of(columns: [List<F64>]) -> Side {
+  Side { columns: columns.map(amounts => Column.of(amounts)) }
+}
+
+fn estimate_from(pairs: [PairHarvests], measurements: [Measured]) -> Effect? {
+  estimate(Pairs {
+    outside_farms: pairs.map(each => u32(each.outside)),
+    enrolled: side_of(
+      measurements.map(each => each.enrolled) + [pairs.map(each => each.enrolled_harvest)]
+    ),
+    outside: side_of(
+      measurements.map(each => each.outside) + [pairs.map(each => each.outside_harvest)]
+    ),
+  })
+}
+
 fn pair(outside: Size, enrolled_harvest: F64, outside_harvest: F64) -> PairHarvests {
   PairHarvests { outside, enrolled_harvest, outside_harvest }
 }
 
-fn estimated(pairs: [PairHarvests]) -> Effect { estimate(pairs, []) else panic("too few clusters") }
+fn estimated(pairs: [PairHarvests]) -> Effect {
+  estimate_from(pairs, []) else panic("too few clusters")
+}
 
 // Student's sleep data, whose paired t interval is in many textbooks.
 fn sleep_pairs() -> List<PairHarvests> {
@@ -45,14 +68,14 @@ test "what's left of the gap between the measurements doesn't pass for an effect
     ),
   )
 
-  found = estimate(pairs, [acres, acres, years]) else panic("there are four clusters")
+  found = estimate_from(pairs, [acres, acres, years]) else panic("there are four clusters")
   expect found.explained.is_near(7.25, 1e-9) and found.difference.is_near(5.0, 1e-9)
   expect found.standard_error < 1e-9
 }
 
 test "one outside farm isn't enough, however often it's used" {
-  expect estimate([], []) is none
-  expect estimate([pair(7, 1.0, 0.0), pair(7, 2.0, 0.0), pair(7, 4.0, 0.0)], []) is none
+  expect estimate_from([], []) is none
+  expect estimate_from([pair(7, 1.0, 0.0), pair(7, 2.0, 0.0), pair(7, 4.0, 0.0)], []) is none
 }
 
 test "about 95% of intervals hold the true difference when farms are reused" {

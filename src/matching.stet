@@ -18,8 +18,8 @@ fn pair_district(farms: Farms, space: Space, district: District, limits: Limits)
   (enrolled_start, enrolled_end) = farms.enrolled.bounds_of(district)
   (outside_start, outside_end) = farms.outside.bounds_of(district)
   var outcomes = pairing.closest_first(
-    space.enrolled.between(enrolled_start, enrolled_end),
-    space.outside.between(outside_start, outside_end),
+    space.points_of(farms.enrolled, enrolled_start, enrolled_end),
+    space.points_of(farms.outside, outside_start, outside_end),
     limits,
   )
 
@@ -34,6 +34,13 @@ fn pair_districts(farms: Farms, space: Space, limits: Limits) -> List<Outcome> {
   parallel
     .filled_by(farms.district_names.size, district => pair_district(farms, space, district, limits))
     .flat_map(outcomes => outcomes)
+}
+
+fn nearest_anywhere(farms: Farms, space: Space) -> List<Hit?> {
+  nearest.to_each(
+    space.points_of(farms.enrolled, 0, farms.enrolled.size()),
+    space.points_of(farms.outside, 0, farms.outside.size()),
+  )
 }
 
 spec fn times_used(outcomes: [Outcome], outside: Int) -> Int {
@@ -78,13 +85,13 @@ pub fn match_farms(farms: Farms, limits: Limits) -> Matching {
     }
   }
 
-  space = whitening.whiten(farms)
+  space = Space.of(farms)
   outcomes = pair_districts(farms, space, limits)
   if not obeys_limits(outcomes, farms, limits) { panic("the pairing broke its limits") }
 
   Matching {
     outcomes,
-    nearest_anywhere: nearest.to_each(space.enrolled, take space.outside),
+    nearest_anywhere: nearest_anywhere(farms, space),
     redundant_measurements: space.redundant,
   }
 }

@@ -1,5 +1,5 @@
 import random
-import ./samples { awkward_points, grid_points, plain_nearest }
+import ./samples { awkward_points, between, grid_points, plain_nearest }
 
 fn plain_to_each(queries: Points, candidates: Points) -> List<Hit?> {
   List.filled_by(queries.count(), index => plain_nearest(candidates, queries.at(index)))
@@ -24,7 +24,7 @@ test "agrees with a plain search, through ties" (
 test "rounding to the grid never hides the nearest point" (seed: Int, dimensions: Dimensions) {
   var rng = random.new(seed)
   all = awkward_points(edit rng, 640, dimensions)
-  (queries, candidates) = (all.between(0, 40), all.between(40, 640))
+  (queries, candidates) = (between(all, 0, 40), between(all, 40, 640))
   expect to_each(queries, candidates) == plain_to_each(queries, candidates)
 }
 

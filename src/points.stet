@@ -7,10 +7,6 @@ pub fn Points.count(self) -> Size { @axes[0].size }
 
 pub fn Points.at(self, index: Size) -> List<F32> { @axes.map(axis => axis[index]) }
 
-pub fn Points.between(self, start: Size, end: Size) -> Points {
-  Points { axes: @axes.map(axis => copy axis[start..end]) }
-}
-
 // A point that a search has found.
 pub data Hit { index: u32, squared_distance: F32 }
 

@@ -29,6 +29,10 @@ pub fn awkward_points(edit rng: random.Rng, count: Size, dimensions: Size) -> Po
   Points { axes }
 }
 
+pub fn between(points: Points, start: Size, end: Size) -> Points {
+  Points { axes: points.axes.map(axis => copy axis[start..end]) }
+}
+
 // This rounds just as the program does.
 pub fn squared_distance(first: [F32], second: [F32]) -> F32 {
   var sum = F32(0)

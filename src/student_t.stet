@@ -15,10 +15,7 @@ fn probability_within(angle: F64, degrees: Int) -> F64 {
   if is_odd { (angle + angle.sin() * sum) * 2.0 / pi } else { angle.sin() * sum }
 }
 
-// Returns how many standard errors a 95% interval reaches to each side.
-pub fn multiplier_95(degrees: Int) -> F64 {
-  require degrees >= 1
-
+fn multiplier_by_halving(degrees: Int) -> F64 {
   var low = 0.0, high = pi / 2.0
   for _ in 0..50 {
     middle = (low + high) / 2.0
@@ -26,6 +23,41 @@ pub fn multiplier_95(degrees: Int) -> F64 {
   }
 
   F64(degrees).sqrt() * low.sin() / low.cos()
+}
+
+// The series has a term for every two degrees. From here on, this is quicker and just as exact.
+const least_degrees_to_expand = 2000
+
+// Abramowitz and Stegun, 26.7.5.
+fn multiplier_by_expansion(degrees: Int) -> F64 {
+  normal = 1.959963984540054
+  square = normal * normal
+  terms = [
+    (square + 1.0) / 4.0,
+    ((5.0 * square + 16.0) * square + 3.0) / 96.0,
+    (((3.0 * square + 19.0) * square + 17.0) * square - 15.0) / 384.0,
+    ((((79.0 * square + 776.0) * square + 1482.0) * square - 1920.0) * square - 945.0) / 92160.0,
+  ]
+
+  var excess = 0.0
+  for term in reverse terms { excess = (excess + term) / F64(degrees) }
+  normal * (1.0 + excess)
+}
+
+// Returns how many standard errors a 95% interval reaches to each side.
+pub fn multiplier_95(degrees: Int) -> F64 {
+  require degrees >= 1
+
+  if degrees < least_degrees_to_expand {
+    multiplier_by_halving(degrees)
+  } else {
+    multiplier_by_expansion(degrees)
+  }
+}
+
+test "the expansion agrees with the series" {
+  degrees = each(least_degrees_to_expand, 2001, 20_000)
+  expect multiplier_95(degrees).is_near(multiplier_by_halving(degrees), 1e-11)
 }
 
 test "agrees with the printed tables" {

@@ -1,7 +1,9 @@
 // Runs the comparison in its order: match, check the balance, and only then look at harvests.
+import parallel
 import ./balance { Balance, Standard }
-import ./effect { Effect, Measured, PairHarvests }
-import ./farms { Farms }
+import ./columns { Column }
+import ./effect { Effect, Pairs, Side }
+import ./farms { Farms, Group }
 import ./matching { Matching }
 import ./pairing { Limits, Outcome }
 import ./survey { Harvest, Survey }
@@ -42,22 +44,18 @@ fn with_both_harvests(pairs: [Pair], harvest: Harvest) -> List<Pair> {
   })
 }
 
+fn side_of(group: Group, harvests: Column, members: [u32]) -> Side {
+  Side {
+    columns: parallel.map(group.measurements, column => column.select(members))
+      + [harvests.select(members)],
+  }
+}
+
 fn effect_of(harvest: Harvest, farms: Farms, harvested: [Pair]) -> Effect? {
-  (enrolled, outside) = (harvested.map(pair => pair.enrolled), harvested.map(pair => pair.outside))
-  measurements = List.filled_by(farms.measurement_names.size, index => Measured {
-    enrolled: farms.enrolled.measurements[index].select(enrolled).amounts(),
-    outside: farms.outside.measurements[index].select(outside).amounts(),
-  })
-
-  enrolled_harvests = harvest.enrolled.select(enrolled).amounts()
-  outside_harvests = harvest.outside.select(outside).amounts()
-  harvests = List.filled_by(harvested.size, index => PairHarvests {
-    outside: outside[index],
-    enrolled_harvest: enrolled_harvests[index],
-    outside_harvest: outside_harvests[index],
-  })
-
-  effect.estimate(harvests, measurements)
+  outside_farms = harvested.map(pair => pair.outside)
+  enrolled = side_of(farms.enrolled, harvest.enrolled, harvested.map(pair => pair.enrolled))
+  outside = side_of(farms.outside, harvest.outside, outside_farms)
+  effect.estimate(Pairs { outside_farms, enrolled, outside })
 }
 
 spec fn is_within(found: Balance?, standard: Standard) -> Bool {
@@ -109,7 +107,8 @@ pub fn run(survey: Survey, limits: Limits, standard: Standard) -> Study {
   matched = matching.match_farms(farms, limits)
   pairs = pairs_in(matched.outcomes)
   after = balance_of(farms, pairs)
-  findings = survey.harvests.map(harvest => finding_for(harvest, farms, pairs, after, standard))
+  findings =
+    parallel.map(survey.harvests, harvest => finding_for(harvest, farms, pairs, after, standard))
   Study { matching: matched, before: balance.compare_all(farms), after, findings }
 }
 

@@ -1,5 +1,5 @@
 import random
-import ./samples { awkward_points, grid_points, squared_distance }
+import ./samples { awkward_points, between, grid_points, squared_distance }
 
 fn plain_nearest_accepting(
   points: Points,
@@ -61,5 +61,5 @@ test "agrees with a plain search on awkward points, at the edges of leaves and l
   (count, dimensions) = each((32, 1), (33, 7), (512, 2), (513, 5), (8193, 4))
   var rng = random.new(count)
   all = awkward_points(edit rng, count + 30, dimensions)
-  ask_in_turn(edit rng, all.between(0, count), all.between(count, count + 30), F32.infinity())
+  ask_in_turn(edit rng, between(all, 0, count), between(all, count, count + 30), F32.infinity())
 }

@@ -1,6 +1,6 @@
+import math
 import random
 import ./columns { Column }
-import ./farms { Group }
 import ./samples { numbered_ids }
 
 fn group_of(rows: [List<F64>]) -> Group {
@@ -11,17 +11,21 @@ fn group_of(rows: [List<F64>]) -> Group {
   }
 }
 
+type Whitened { enrolled: Points, outside: Points, redundant: List<Text> }
+
 // The first row is the one enrolled farm.
-fn space_of(rows: [List<F64>]) -> Space {
-  whiten(Farms {
-    measurement_names: ["a", "b", "c"],
-    district_names: [""],
-    enrolled: group_of(rows[..1]),
-    outside: group_of(rows[1..]),
-  })
+fn space_of(rows: [List<F64>]) -> Whitened {
+  (enrolled, outside) = (group_of(rows[..1]), group_of(rows[1..]))
+  space =
+    Space.of(Farms { measurement_names: ["a", "b", "c"], district_names: [""], enrolled, outside })
+  Whitened {
+    enrolled: space.points_of(enrolled, 0, 1),
+    outside: space.points_of(outside, 0, outside.size()),
+    redundant: space.redundant,
+  }
 }
 
-fn Space.squared_distance_to(self, outside: Size) -> F64 {
+fn Whitened.squared_distance_to(self, outside: Size) -> F64 {
   math.sum_of_pairs(@enrolled.at(0), @outside.at(outside), (a, b) => F64(a - b).powi(2))
 }
 
