@@ -67,6 +67,12 @@ fn obeys_limits(outcomes: [Outcome], farms: Farms, limits: Limits) -> Bool {
   true
 }
 
+fn checked_pairs(farms: Farms, space: Space, limits: Limits) -> List<Outcome> {
+  outcomes = pair_districts(farms, space, limits)
+  if not obeys_limits(outcomes, farms, limits) { panic("the pairing broke its limits") }
+  outcomes
+}
+
 pub fn match_farms(farms: Farms, limits: Limits) -> Matching {
   // Every enrolled farm is matched, or has a reason.
   tested claim result.outcomes.size == farms.enrolled.size()
@@ -86,12 +92,10 @@ pub fn match_farms(farms: Farms, limits: Limits) -> Matching {
   }
 
   space = Space.of(farms)
-  outcomes = pair_districts(farms, space, limits)
-  if not obeys_limits(outcomes, farms, limits) { panic("the pairing broke its limits") }
+  (outcomes, anywhere) = parallel.both_complete(
+    () => checked_pairs(farms, space, limits),
+    () => nearest_anywhere(farms, space),
+  )
 
-  Matching {
-    outcomes,
-    nearest_anywhere: nearest_anywhere(farms, space),
-    redundant_measurements: space.redundant,
-  }
+  Matching { outcomes, nearest_anywhere: anywhere, redundant_measurements: space.redundant }
 }
