@@ -4,6 +4,7 @@ import ./points { Points }
 
 // The points are measured this many at a time.
 pub const run_size = 64
+pub const per_cache_line = 16
 
 // A point's place on the last two axes, its tail, is stored as one byte.
 const tail_levels = 16
@@ -162,6 +163,14 @@ pub fn Grid.of(take points: Points) -> Grid {
   }
 }
 
+pub inline fn Grid.prefetch(self, run_start: Size) {
+  for coordinates in @sorted {
+    for line in 0..run_size / per_cache_line {
+      coordinates.prefetch(run_start + line * per_cache_line)
+    }
+  }
+}
+
 // Returns the cell that each of these other points falls in.
 pub fn Grid.cells_of(self, others: Points) -> List<u32> { cells_of(@rulers, others) }
 
@@ -181,5 +190,6 @@ pub fn Grid.row_of(self, cell: u32) -> Size { cell >> row_bits(@tail_count) }
 pub fn Grid.run_around(self, cell: u32) -> Size {
   row = @row_of(cell)
   middle = (Int(@starts[row]) + @starts[row + 1]) / 2
-  max(0, min(middle - run_size / 2, @indexes.size - 2 * run_size))
+  start = max(0, min(middle - (run_size - per_cache_line) / 2, @indexes.size - 2 * run_size))
+  start - start % per_cache_line
 }

@@ -7,7 +7,7 @@ import hint
 import masks
 import parallel
 import ./buckets
-import ./grid { Grid, Ruler, run_size }
+import ./grid { Grid, Ruler, per_cache_line, run_size }
 import ./points { Hit, Points, no_hit }
 
 // A batch of queries fills `depth` vectors. That and their running results fit in the registers.
@@ -62,7 +62,7 @@ inline fn Batch.measure(edit self, query: Size, points: Grid, start: Size) {
     }
   }
 
-  var best = @best[query]
+  best = @best[query]
   var nearer = u32(0)
   for point in 0..run_size {
     nearer |= if sums[point] <= best.squared_distance { 1 } else { 0 }
@@ -167,6 +167,7 @@ simd fn Batch.scan(
   to_tails: [Row; 256],
   home: Size,
 ) {
+  var looks = Looks { all: [Look {}; looks_at_once + batch_size + 4] }
   for turn in 0..points.heads.size {
     number = if turn <= home { home - turn } else { turn }
     head = points.heads[number]
@@ -180,13 +181,13 @@ simd fn Batch.scan(
       }
     }
 
-    var start: Size = head.start
+    var start: Size = head.start - head.start % per_cache_line
     while start < head.end {
       tails = points.tails[start..start + run_size]
       count = min(head.end - start, run_size)
 
-      // The points go four at a time. Any past the head's end can only cause a needless look.
-      var all = [[u8(255); lanes]; depth], at: Size = 0
+      // The points go four at a time. Any from other heads can only cause a needless look.
+      var all = [[u8(255); lanes]; depth], at: Size = max(head.start - start, 0) & ~3
       while at < count {
         for pair in 0..2 {
           first = to_tails[tails[at + 2 * pair]]
@@ -208,23 +209,59 @@ simd fn Batch.scan(
         any |= near[row]
       }
 
-      if any != 0 { @measure_each(near, points, start) }
+      if any != 0 {
+        if looks.count >= looks_at_once { @take_looks(edit looks, points) }
+        looks.add(near, start)
+        points.prefetch(start)
+      }
+
       start += run_size
     }
   }
+
+  @take_looks(edit looks, points)
 }
 
-simd fn Batch.measure_each(edit self, near: [u64; depth], points: Grid, start: Size) {
-  hint.no_inline()
+// A query, and the start of a run that has to be measured against it in full.
+type Look { query: u32 = 0, start: u32 = 0 }
+
+// Looks wait in line while their points are loaded. There's room for one run's more than this.
+const looks_at_once = 64
+
+type Looks { all: [Look; looks_at_once + batch_size + 4], count: Size = 0 }
+
+// Writing four at a time, whether or not there are that many, saves a branch for each.
+inline fn Looks.add(edit self, near: [u64; depth], start: Size) {
+  var count = @count
   for row, lanes_near in near {
-    var left = lanes_near
-    while left != 0 {
-      query = row * lanes + masks.first_set_bit(left)
-      @measure(query, points, start)
-      @restart(query)
-      left = masks.clear_first_set_bit(left)
+    var left = lanes_near, at = count
+    count += left.count_ones()
+    loop {
+      for nth in 0..4 {
+        @all[at + nth] = Look {
+          query: u32(row * lanes + masks.first_set_bit(left)),
+          start: u32(start),
+        }
+
+        left = masks.clear_first_set_bit(left)
+      }
+
+      if left == 0 { break }
+      at += 4
     }
   }
+
+  @count = count
+}
+
+simd fn Batch.take_looks(edit self, edit looks: Looks, points: Grid) {
+  hint.no_inline()
+  for look in looks.all[..looks.count] {
+    @measure(look.query, points, look.start)
+    @restart(look.query)
+  }
+
+  looks.count = 0
 }
 
 type Query { index: u32, cell: u32, nearest: Hit = no_hit }
