@@ -1,4 +1,5 @@
 // A column of amounts, any of which may be blank.
+import parallel
 import ./moments
 
 // Most surveys have amounts such as 512 or 4.5, which fit in two bytes as a count of ones or
@@ -17,8 +18,8 @@ inline fn divide(edit amounts: [F64], per_unit: F64) {
   for edit amount in amounts { amount /= per_unit }
 }
 
-simd fn counts_of(amounts: [F64], per_unit: F64) -> List<u16>? {
-  var counts = List.filled(amounts.size, blank_count), inexact: u32 = 0
+inline fn count_each(amounts: [F64], per_unit: F64) -> List<u16>? {
+  var counts = List.filled(amounts.size, blank_count), inexact: u64 = 0
   for row, edit count in counts {
     amount = amounts[row]
     nearest = u16((amount * per_unit + 0.5).to_int_clamped(0, blank_count - 1))
@@ -29,9 +30,16 @@ simd fn counts_of(amounts: [F64], per_unit: F64) -> List<u16>? {
   if inexact == 0 { counts } else { none }
 }
 
+simd fn counts_of(amounts: [F64], per_unit: F64) -> List<u16>? {
+  // Whole numbers get a loop of their own, which needn't divide.
+  if per_unit == 1.0 { count_each(amounts, 1.0) } else { count_each(amounts, per_unit) }
+}
+
 // A NaN stands for a blank.
 pub fn Column.of(amounts: [F64]) -> Column {
   for per_unit in subdivisions {
+    // A unit that won't do usually fails at once.
+    if counts_of(amounts.first_items(32), per_unit) is none { continue }
     if counts_of(amounts, per_unit) is some(counts) { return :counted(counts, per_unit) }
   }
 
@@ -49,6 +57,17 @@ pub inline fn Column.is_blank(self, row: Size) -> Bool {
   match self {
     :counted(counts, _) => counts[row] == blank_count
     :full(amounts) => amounts[row].is_nan()
+  }
+}
+
+// Sets the flag of each blank row, from the row `start` on.
+pub simd fn Column.flag_blanks(self, edit flags: [Bool], start: Size) {
+  match self {
+    :counted(counts, _) => {
+      part = counts[start..][..flags.size]
+      for row, edit flag in flags { flag = flag | (part[row] == blank_count) }
+    }
+    :full(amounts) => for row, edit flag in flags { flag = flag | amounts[start + row].is_nan() }
   }
 }
 
@@ -106,8 +125,8 @@ pub fn Column.variance(self, mean: F64) -> F64 {
 
 pub fn Column.select(self, rows: [u32]) -> Column {
   match self {
-    :counted(counts, per_unit) => :counted(rows.map(row => counts[row]), per_unit)
-    :full(amounts) => :full(rows.map(row => amounts[row]))
+    :counted(counts, per_unit) => :counted(parallel.map(rows, row => counts[row]), per_unit)
+    :full(amounts) => :full(parallel.map(rows, row => amounts[row]))
   }
 }
 

@@ -1,4 +1,5 @@
 // The farms' ids, without an allocation for each.
+import parallel
 
 // UTF-8 has neither of these bytes.
 const end_mark: u8 = 0xff
@@ -58,7 +59,7 @@ pub inline fn Ids.prefetch(self, row: Size) { @slots.prefetch(row) }
 pub fn Ids.at(self, row: Size) -> Str { @bytes_at(row).utf8() else panic("an id is text") }
 
 pub fn Ids.select(self, rows: [u32]) -> Ids {
-  Ids { slots: rows.map(row => @slots[row]), long: @long }
+  Ids { slots: parallel.map(rows, row => @slots[row]), long: @long }
 }
 
 // Returns the id's eight bytes from `start` on as a big-endian number, with zeros after its end.

@@ -1,6 +1,7 @@
 // The list that officers take to the field, with a row for each enrolled farm.
 import arrays
 import csv
+import parallel
 import ./farms { Farms }
 import ./roll_call { Entry, RollCall }
 
@@ -101,13 +102,16 @@ const rows_per_part = 1024
 const parts_at_once = 32
 const rows_ahead = 16
 
-fn Sheet.fill(self, edit out: List<u8>, start: Size) {
-  out.clear()
+fn Sheet.part_from(self, start: Size) -> List<u8> {
+  var out = List<u8>()
+  out.reserve(64 * rows_per_part)
   for number in start..min(start + rows_per_part, @roll.size()) {
     @roll.prefetch(number + rows_ahead)
     entry = @roll.entry(number)
     if not @add_unescaped(edit out, entry) { out.extend(escaped(row(entry, @roll.farms))) }
   }
+
+  out
 }
 
 // Passes on the file a part at a time. The parts are made on all cores.
@@ -115,9 +119,10 @@ pub fn write<E>(roll: RollCall, add: fn([u8]) fails E) {
   ordinary_districts = roll.farms.district_names.map(name => escaped([name, ""]) == "{name},\n")
   sheet = Sheet { roll, ordinary_districts }
   add(escaped(columns))
-  var parts = List.filled(min(parts_at_once, roll.size().ceil_div(rows_per_part)), List<u8>())
   for start in 0..roll.size() by parts_at_once * rows_per_part {
-    parts.parallel_each((part, edit out) => sheet.fill(edit out, start + part * rows_per_part))
-    for part in parts { add(part) }
+    count = min(parts_at_once, (roll.size() - start).ceil_div(rows_per_part))
+    for part in parallel.filled_by(count, nth => sheet.part_from(start + nth * rows_per_part)) {
+      add(part)
+    }
   }
 }
