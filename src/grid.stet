@@ -10,7 +10,7 @@ pub const per_cache_line = 16
 const tail_levels = 16
 
 // The other axes are its head. They get enough levels that about this many points share one.
-const points_per_head = 150
+const points_per_head = 300
 const most_head_levels = 256
 
 const samples_per_level = 16

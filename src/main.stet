@@ -1,5 +1,7 @@
 import cli
+import cores
 import io
+import parallel
 import system
 import ./balance { Standard }
 import ./pairing { Limits, ReuseLimit }
@@ -39,10 +41,14 @@ type Failure { exit: Exit, message: Text }
 // A piece's text and cells fit in a core's own cache.
 const piece_size = 256 << 10
 
+// With a smaller file they'd only cost memory.
+const least_size_for_huge_pages = 16 << 20
+
 fn read_in_pieces(path: Path) -> survey.Survey {
   stat = io.stat(path) else fail pieces.NotInPieces {}
   if stat.kind != :file or stat.size <= piece_size { fail pieces.NotInPieces {} }
 
+  if stat.size >= least_size_for_huge_pages { cores.use_huge_pages() }
   file = io.open(path)
   (layout, rows) = file.fail_if_changed(() => pieces.parse(file, piece_size))
   survey.Survey.of(layout, rows)
@@ -60,13 +66,13 @@ fn read_whole(path: Path) -> survey.Survey {
   }
 }
 
-fn save_pairs(path: Path, input: Path, roll: RollCall) {
+fn save_pairs(path: Path, input: Path, parts: [List<u8>]) {
   {
     if io.is_same_file(path, input) {
       fail Failure { exit: :bad_input, message: "--pairs would overwrite the farms" }
     }
 
-    io.save_or_print(path, add => pairs_file.write(roll, add))
+    io.save_or_print(path, add => for part in parts { add(part) })
   } catch io.Error(e) {
     fail Failure { exit: :output_lost, message: "the pairs weren't saved: {e}" }
   }
@@ -81,14 +87,19 @@ fn run(options: Options) -> Exit {
 
   given = read_survey(options.file.path())
   found = study.run(given, limits, standard)
-  roll = RollCall { farms: given.farms, found: found.matching }
-  if options.pairs is some(file) { save_pairs(file.path(), options.file.path(), roll) }
-  io.write_stdout(report.text(given, found, roll, limits, standard)) catch e {
+  roll = RollCall.of(given.farms, found)
+  (text, pairs) = parallel.both_complete(
+    () => report.text(given, found, roll, limits, standard),
+    () => if options.pairs is none { [] } else { pairs_file.parts_of(roll) },
+  )
+
+  if options.pairs is some(file) { save_pairs(file.path(), options.file.path(), pairs) }
+  io.write_stdout(text) catch e {
     fail Failure { exit: :output_lost, message: "the report is incomplete: {e}" }
   }
 
-  has_all_estimates = found.findings.all(finding => finding is :estimated(_, _))
-  if found.is_balanced(standard) and has_all_estimates { :done } else { :withheld }
+  has_all_estimates = found.comparison.findings.all(finding => finding is :estimated(_, _))
+  if found.comparison.is_balanced(standard) and has_all_estimates { :done } else { :withheld }
 }
 
 fn main() -> u8 {

@@ -6,14 +6,6 @@ import ./pairing { Limits, Outcome }
 import ./points { Hit }
 import ./whitening { Space }
 
-// Both lists are in the order of `Farms.enrolled`, and refer to positions in `Farms.outside`.
-// `nearest_anywhere` takes no account of districts or limits.
-pub data Matching {
-  outcomes: List<Outcome>,
-  nearest_anywhere: List<Hit?>,
-  redundant_measurements: List<Text>,
-}
-
 fn pair_district(farms: Farms, space: Space, district: District, limits: Limits) -> List<Outcome> {
   (enrolled_start, enrolled_end) = farms.enrolled.bounds_of(district)
   (outside_start, outside_end) = farms.outside.bounds_of(district)
@@ -36,7 +28,9 @@ fn pair_districts(farms: Farms, space: Space, limits: Limits) -> List<Outcome> {
     .flat_map(outcomes => outcomes)
 }
 
-fn nearest_anywhere(farms: Farms, space: Space) -> List<Hit?> {
+// Measures every enrolled farm against every outside farm, with no regard to districts or limits.
+// The hits are in the order of `Farms.enrolled`, and refer to positions in `Farms.outside`.
+pub fn nearest_anywhere(farms: Farms, space: Space) -> List<Hit?> {
   nearest.to_each(
     space.points_of(farms.enrolled, 0, farms.enrolled.size()),
     space.points_of(farms.outside, 0, farms.outside.size()),
@@ -67,23 +61,18 @@ fn obeys_limits(outcomes: [Outcome], farms: Farms, limits: Limits) -> Bool {
   true
 }
 
-fn checked_pairs(farms: Farms, space: Space, limits: Limits) -> List<Outcome> {
-  outcomes = pair_districts(farms, space, limits)
-  if not obeys_limits(outcomes, farms, limits) { panic("the pairing broke its limits") }
-  outcomes
-}
-
-pub fn match_farms(farms: Farms, limits: Limits) -> Matching {
+// The outcomes are in the order of `Farms.enrolled`, and refer to positions in `Farms.outside`.
+pub fn match_farms(farms: Farms, space: Space, limits: Limits) -> List<Outcome> {
   // Every enrolled farm is matched, or has a reason.
-  tested claim result.outcomes.size == farms.enrolled.size()
+  tested claim result.size == farms.enrolled.size()
 
   // No outside farm exceeds the reuse limit.
   tested claim every outside in 0..farms.outside.size() {
-    times_used(result.outcomes, outside) <= limits.reuse
+    times_used(result, outside) <= limits.reuse
   }
 
   // A pair is close, and within one district.
-  tested claim every enrolled, outcome in result.outcomes {
+  tested claim every enrolled, outcome in result {
     if outcome is :matched(outside, distance) {
       outside < farms.outside.size()
         and farms.outside.district_of(outside) == farms.enrolled.district_of(enrolled)
@@ -91,11 +80,7 @@ pub fn match_farms(farms: Farms, limits: Limits) -> Matching {
     }
   }
 
-  space = Space.of(farms)
-  (outcomes, anywhere) = parallel.both_complete(
-    () => checked_pairs(farms, space, limits),
-    () => nearest_anywhere(farms, space),
-  )
-
-  Matching { outcomes, nearest_anywhere: anywhere, redundant_measurements: space.redundant }
+  outcomes = pair_districts(farms, space, limits)
+  if not obeys_limits(outcomes, farms, limits) { panic("the pairing broke its limits") }
+  outcomes
 }

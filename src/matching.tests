@@ -1,5 +1,7 @@
 import ./samples { farms_with_acres }
 
+fn outcomes_of(farms: Farms) -> List<Outcome> { match_farms(farms, Space.of(farms), single_use) }
+
 const single_use = Limits { reuse: 1, max_distance: 1.0 }
 
 test "farms are measured across districts, but only paired within them" {
@@ -8,20 +10,21 @@ test "farms are measured across districts, but only paired within them" {
     [("Coast", 1.0), ("East", 9.0), ("East", 2.0), ("West", 4.0)],
   )
 
-  found = match_farms(farms, single_use)
-  expect found.outcomes[0] is :matched(2, _)
-  expect found.outcomes[1] == :unmatched(:no_outside_farms)
-  expect found.outcomes[2] == :unmatched(:close_ones_used_up)
-  expect found.outcomes[3] is :matched(3, _)
-  expect found.outcomes[4] is :unmatched(:none_close_enough(_))
-  expect found.nearest_anywhere[0] == Hit { index: 0, squared_distance: 0.0 }
-  expect found.nearest_anywhere[4]?.index == 1
+  (outcomes, anywhere) = (outcomes_of(farms), nearest_anywhere(farms, Space.of(farms)))
+  expect outcomes[0] is :matched(2, _)
+  expect outcomes[1] == :unmatched(:no_outside_farms)
+  expect outcomes[2] == :unmatched(:close_ones_used_up)
+  expect outcomes[3] is :matched(3, _)
+  expect outcomes[4] is :unmatched(:none_close_enough(_))
+  expect anywhere[0] == Hit { index: 0, squared_distance: 0.0 }
+  expect anywhere[4]?.index == 1
 }
 
 test "either group may be empty" {
-  expect match_farms(farms_with_acres([], [("East", 1.0)]), single_use).outcomes.is_empty()
-  alone = match_farms(farms_with_acres([("East", 1.0)], []), single_use)
-  expect alone.outcomes == [:unmatched(:no_outside_farms)] and alone.nearest_anywhere == [none]
+  expect outcomes_of(farms_with_acres([], [("East", 1.0)])).is_empty()
+  alone = farms_with_acres([("East", 1.0)], [])
+  expect outcomes_of(alone) == [:unmatched(:no_outside_farms)]
+  expect nearest_anywhere(alone, Space.of(alone)) == [none]
 }
 
 test "the last check refuses each kind of wrong answer" {

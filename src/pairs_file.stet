@@ -99,12 +99,12 @@ inline fn add_cell(edit out: List<u8>, cell: [u8]) {
 }
 
 const rows_per_part = 1024
-const parts_at_once = 32
+const usual_row_size = 80
 const rows_ahead = 16
 
 fn Sheet.part_from(self, start: Size) -> List<u8> {
   var out = List<u8>()
-  out.reserve(64 * rows_per_part)
+  out.reserve_exact(usual_row_size * rows_per_part)
   for number in start..min(start + rows_per_part, @roll.size()) {
     @roll.prefetch(number + rows_ahead)
     entry = @roll.entry(number)
@@ -114,15 +114,14 @@ fn Sheet.part_from(self, start: Size) -> List<u8> {
   out
 }
 
-// Passes on the file a part at a time. The parts are made on all cores.
-pub fn write<E>(roll: RollCall, add: fn([u8]) fails E) {
+// Returns the file in parts, which are made on all cores.
+pub fn parts_of(roll: RollCall) -> List<List<u8>> {
   ordinary_districts = roll.farms.district_names.map(name => escaped([name, ""]) == "{name},\n")
   sheet = Sheet { roll, ordinary_districts }
-  add(escaped(columns))
-  for start in 0..roll.size() by parts_at_once * rows_per_part {
-    count = min(parts_at_once, (roll.size() - start).ceil_div(rows_per_part))
-    for part in parallel.filled_by(count, nth => sheet.part_from(start + nth * rows_per_part)) {
-      add(part)
-    }
-  }
+  var parts = parallel.filled_by(
+    roll.size().ceil_div(rows_per_part),
+    nth => sheet.part_from(nth * rows_per_part),
+  )
+  parts.insert(0, escaped(columns).into_bytes())
+  parts
 }

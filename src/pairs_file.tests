@@ -1,8 +1,7 @@
 import random
 import ./farms { Incomplete }
-import ./matching
 import ./pairing { Limits }
-import ./samples { farms_with_acres, ids_of }
+import ./samples { farms_with_acres, ids_of, study_of }
 
 // Has the CSV library write every row.
 fn plain_text(roll: RollCall) -> Text {
@@ -13,11 +12,9 @@ fn plain_text(roll: RollCall) -> Text {
 }
 
 fn expect_plain_text(farms: Farms) {
-  found = matching.match_farms(farms, Limits { reuse: 1, max_distance: 0.5 })
-  roll = RollCall { farms, found }
-  var bytes = List<u8>()
-  write(roll, part => bytes.extend(part))
-  expect bytes.utf8() == plain_text(roll)
+  found = study_of(farms, Limits { reuse: 1, max_distance: 0.5 })
+  roll = RollCall.of(farms, found)
+  expect parts_of(roll).flatten().utf8() == plain_text(roll)
 }
 
 fn any_name(edit rng: random.Rng) -> Text {
@@ -72,11 +69,13 @@ test "a row with an id that starts with ID is quoted" {
 }
 
 test "no row is lost between parts" {
-  set_time_limit(120s)
   var farms = farms_with_acres([], [("A", 1.0)])
-  farms.incomplete_enrolled = List.filled_by(each(0, parts_at_once * rows_per_part + 1), number => {
-    Incomplete { id: "{number}", district: 0, blank_column: "acreage" }
-  })
+  farms.incomplete_enrolled = List.filled_by(
+    each(0, rows_per_part, 2 * rows_per_part + 1),
+    number => {
+      Incomplete { id: "{number}", district: 0, blank_column: "acreage" }
+    },
+  )
 
   expect_plain_text(farms)
 }

@@ -7,7 +7,7 @@ import ./effect { Effect }
 import ./farms { Farms }
 import ./pairing { Limits }
 import ./roll_call { RollCall }
-import ./study { Finding, Study }
+import ./study { Comparison, Finding, Study }
 import ./survey { Survey }
 
 fn safe(text: Str) -> Text { printf.replace_control_chars(text) }
@@ -46,7 +46,7 @@ fn add_farms(edit out: Text, given: Survey, found: Study) {
     "Farms\n  {enrolled.with_commas()} enrolled, {outside.with_commas()} outside the program\n"
   )
   add_names(edit out, "Measured on", farms.measurement_names)
-  add_names(edit out, "Constant or redundant", found.matching.redundant_measurements)
+  add_names(edit out, "Constant or redundant", found.redundant_measurements)
   add_names(edit out, "Ignored columns", given.ignored_columns)
   for column, count in farms.incomplete_outside {
     out.add("  Set aside for a blank {safe(column)}: {counted(count, "outside farm")}\n")
@@ -152,7 +152,7 @@ fn add_balance(edit out: Text, title: Str, found: Balance?, standard: Standard) 
   }
 }
 
-fn add_standard(edit out: Text, found: Study, standard: Standard) {
+fn add_standard(edit out: Text, found: Comparison, standard: Standard) {
   out.add("  The standard: means within {standard.max_difference} standard deviations, ")
   out.add("variances within a factor of {standard.max_variance_ratio}.\n")
   out.add("  The pairs {if found.is_balanced(standard) { "meet" } else { "don't meet" }} it.\n")
@@ -199,7 +199,13 @@ fn add_finding(edit out: Text, finding: Finding, all_pairs: Int, standard: Stand
   }
 }
 
-fn add_findings(edit out: Text, given: Survey, found: Study, all_pairs: Int, standard: Standard) {
+fn add_findings(
+  edit out: Text,
+  given: Survey,
+  found: Comparison,
+  all_pairs: Int,
+  standard: Standard,
+) {
   if given.harvests.is_empty() { out.add("\nThere is no later_harvest column to compare.\n") }
   for index, harvest in given.harvests {
     out.add("\nDifference in {safe(harvest.name)}\n")
@@ -223,10 +229,10 @@ pub fn text(
   summary = Summary.of(roll)
   add_matching(edit out, roll, summary, limits)
   add_unmatched(edit out, summary.unmatched)
-  add_balance(edit out, "Balance before matching", found.before, standard)
-  add_balance(edit out, "Balance after matching", found.after, standard)
-  add_standard(edit out, found, standard)
-  add_findings(edit out, given, found, summary.distances.size, standard)
+  add_balance(edit out, "Balance before matching", found.comparison.before, standard)
+  add_balance(edit out, "Balance after matching", found.comparison.after, standard)
+  add_standard(edit out, found.comparison, standard)
+  add_findings(edit out, given, found.comparison, summary.distances.size, standard)
   out
 }
 

@@ -1,7 +1,8 @@
 // Accounts for each enrolled farm, whether or not it was complete enough to be measured.
 import ./farms { District, Farms }
-import ./matching { Matching }
-import ./pairing { Reason }
+import ./pairing { Outcome, Reason }
+import ./points { Hit }
+import ./study { Study }
 
 // `outside` is a position in `Farms.outside`.
 pub data Neighbor { outside: Size, distance: F64 }
@@ -11,7 +12,11 @@ pub type Status = matched(Neighbor) | unmatched(Reason) | incomplete(blank_colum
 pub data Entry { id: [u8], district: District, status: Status, nearest_anywhere: Neighbor? }
 
 // The entries are made as they're asked for, and the incomplete farms come last.
-pub data RollCall { farms: read Farms, found: read Matching }
+pub data RollCall { farms: read Farms, outcomes: [Outcome], nearest_anywhere: [Hit?] }
+
+pub fn RollCall.of(farms: Farms, found: Study) -> RollCall {
+  RollCall { farms, outcomes: found.comparison.outcomes, nearest_anywhere: found.nearest_anywhere }
+}
 
 pub fn RollCall.size(self) -> Size {
   // There's an entry for each enrolled farm.
@@ -40,11 +45,11 @@ pub fn RollCall.entry(self, number: Size) -> Entry {
   Entry {
     id: @farms.enrolled.ids.bytes_at(number),
     district: @farms.enrolled.district_of(number),
-    status: match @found.outcomes[number] {
+    status: match @outcomes[number] {
       :matched(outside, distance) => :matched(Neighbor { outside, distance })
       :unmatched(reason) => :unmatched(reason)
     },
-    nearest_anywhere: @found.nearest_anywhere[number].map(hit => {
+    nearest_anywhere: @nearest_anywhere[number].map(hit => {
       Neighbor { outside: hit.index, distance: hit.distance() }
     }),
   }
@@ -53,8 +58,8 @@ pub fn RollCall.entry(self, number: Size) -> Entry {
 // Starts to load the ids of the outside farms that an entry names, which are all over memory.
 pub inline fn RollCall.prefetch(self, number: Size) {
   ids = @farms.outside.ids
-  if @found.outcomes.get(number) is some(:matched(outside, _)) { ids.prefetch(outside) }
-  if number < @farms.enrolled.size() and @found.nearest_anywhere[number] is some(hit) {
+  if @outcomes.get(number) is some(:matched(outside, _)) { ids.prefetch(outside) }
+  if number < @farms.enrolled.size() and @nearest_anywhere[number] is some(hit) {
     ids.prefetch(hit.index)
   }
 }

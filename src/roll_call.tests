@@ -1,6 +1,6 @@
 import ./farms { Incomplete }
 import ./pairing { Limits }
-import ./samples { farms_with_acres }
+import ./samples { farms_with_acres, study_of }
 
 test "each enrolled farm has a comparison or a reason" {
   // The seven acreages have a standard deviation of exactly 2.
@@ -10,8 +10,8 @@ test "each enrolled farm has a comparison or a reason" {
   )
 
   farms.incomplete_enrolled.push(Incomplete { id: "x", district: 1, blank_column: "acreage" })
-  found = matching.match_farms(farms, Limits { reuse: 1, max_distance: 1.0 })
-  roll = RollCall { farms, found }
+  found = study_of(farms, Limits { reuse: 1, max_distance: 1.0 })
+  roll = RollCall.of(farms, found)
   all = List.filled_by(roll.size(), number => roll.entry(number))
   expect all.map(entry => {
     partner = entry.comparison().map(farm => farms.outside.ids.at(farm.outside))

@@ -1,10 +1,14 @@
 // Made-up data that several modules' tests use.
 import random
+import ./balance { Standard }
 import ./columns { Column }
 import ./farms { Farms, Group }
 import ./ids { Ids }
 import ./points { Hit, Points }
+import ./pairing { Limits }
 import ./rows { Rows }
+import ./study { Study }
+import ./survey { Survey }
 
 // Coordinates are whole numbers below `spread`, so a small spread gives many ties.
 pub fn grid_points(edit rng: random.Rng, count: Size, dimensions: Size, spread: Int) -> Points {
@@ -84,6 +88,12 @@ pub fn ids_of(texts: [Text]) -> Ids {
 
 pub fn numbered_ids(prefix: Str, count: Size) -> Ids {
   ids_of(List.filled_by(count, index => "{prefix}{index}"))
+}
+
+// A study of farms that have no harvests.
+pub fn study_of(farms: Farms, limits: Limits) -> Study {
+  standard = Standard { max_difference: 0.1, max_variance_ratio: 2.0 }
+  study.run(Survey { farms, harvests: [], ignored_columns: [] }, limits, standard)
 }
 
 // None stands for a blank.

@@ -4,9 +4,11 @@ import ./balance { Balance, Standard }
 import ./columns { Column }
 import ./effect { Effect, Pairs, Side }
 import ./farms { Farms, Group }
-import ./matching { Matching }
+import ./matching
 import ./pairing { Limits, Outcome }
+import ./points { Hit }
 import ./survey { Harvest, Survey }
+import ./whitening { Space }
 
 // Positions in `Farms.enrolled` and `Farms.outside`.
 pub data Pair { enrolled: u32, outside: u32 }
@@ -21,7 +23,18 @@ pub type Finding =
 
 // `before` compares all the complete farms, and `after` the pairs. `findings` has one item for each
 // of the survey's harvests.
-pub data Study { matching: Matching, before: Balance?, after: Balance?, findings: List<Finding> }
+pub data Comparison {
+  outcomes: List<Outcome>,
+  before: Balance?,
+  after: Balance?,
+  findings: List<Finding>,
+}
+
+pub data Study {
+  comparison: Comparison,
+  nearest_anywhere: List<Hit?>,
+  redundant_measurements: List<Text>,
+}
 
 fn pairs_in(outcomes: [Outcome]) -> List<Pair> {
   var pairs = List<Pair>()
@@ -93,26 +106,46 @@ fn finding_for(
   :estimated(harvested.size, found)
 }
 
-pub fn run(survey: Survey, limits: Limits, standard: Standard) -> Study {
-  // The matching is the one that the farms would get with no harvests at all.
-  tested claim identical(result.matching, matching.match_farms(survey.farms, limits))
-
-  // There's no estimate unless the pairs meet the standard on every measurement.
-  tested claim identical(result.after, balance_of(survey.farms, pairs_in(result.matching.outcomes)))
-  tested claim every finding in result.findings {
-    if finding is :estimated(_, _) { is_within(result.after, standard) }
-  }
-
+fn compare(survey: Survey, space: Space, limits: Limits, standard: Standard) -> Comparison {
   farms = survey.farms
-  matched = matching.match_farms(farms, limits)
-  pairs = pairs_in(matched.outcomes)
+  outcomes = matching.match_farms(farms, space, limits)
+  pairs = pairs_in(outcomes)
   after = balance_of(farms, pairs)
-  findings =
-    parallel.map(survey.harvests, harvest => finding_for(harvest, farms, pairs, after, standard))
-  Study { matching: matched, before: balance.compare_all(farms), after, findings }
+  findings = survey.harvests.map(harvest => finding_for(harvest, farms, pairs, after, standard))
+  Comparison { outcomes, before: balance.compare_all(farms), after, findings }
 }
 
-pub fn Study.is_balanced(self, standard: Standard) -> Bool {
+pub fn run(survey: Survey, limits: Limits, standard: Standard) -> Study {
+  // The matching is the one that the farms would get with no harvests at all.
+  tested claim identical(
+    result.comparison.outcomes,
+    matching.match_farms(survey.farms, Space.of(survey.farms), limits),
+  )
+  tested claim identical(
+    result.nearest_anywhere,
+    matching.nearest_anywhere(survey.farms, Space.of(survey.farms)),
+  )
+
+  // There's no estimate unless the pairs meet the standard on every measurement.
+  tested claim identical(
+    result.comparison.after,
+    balance_of(survey.farms, pairs_in(result.comparison.outcomes)),
+  )
+  tested claim every finding in result.comparison.findings {
+    if finding is :estimated(_, _) { is_within(result.comparison.after, standard) }
+  }
+
+  // The national search takes longest, so it fills the cores that the rest leaves idle.
+  space = Space.of(survey.farms)
+  (comparison, nearest_anywhere) = parallel.both_complete(
+    () => compare(survey, space, limits, standard),
+    () => matching.nearest_anywhere(survey.farms, space),
+  )
+
+  Study { comparison, nearest_anywhere, redundant_measurements: space.redundant }
+}
+
+pub fn Comparison.is_balanced(self, standard: Standard) -> Bool {
   tested claim result == is_within(@after, standard)
 
   @after is some(found) and found.meets(standard)

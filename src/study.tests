@@ -9,7 +9,7 @@ test "recovers the true effect from farms that chose to enroll" {
   var total = 0.0, covered = 0
   for seed in 0..100 {
     var rng = random.new(seed)
-    found = run(survey.parse(as_csv(sample_farms(edit rng, 1000))), twice, usual)
+    found = run(survey.parse(as_csv(sample_farms(edit rng, 1000))), twice, usual).comparison
     expect found.before is some(before) and before.contrasts[0].difference > 0.5
     [:estimated(_, gain)] = found.findings else panic("no estimate")
     expect gain.high - gain.low < 15.0
@@ -31,7 +31,10 @@ test "changing, blanking or sorting by the harvests changes no pair" (seed: Int,
 
   sample.sort_by(farm => farm.harvest else 0.0)
   second = run(survey.parse(as_csv(sample)), twice, usual)
-  expect second.matching == first.matching and second.after == first.after
+  expect second.comparison.outcomes == first.comparison.outcomes
+  expect second.nearest_anywhere == first.nearest_anywhere
+  expect second.redundant_measurements == first.redundant_measurements
+  expect second.comparison.after == first.comparison.after
 }
 
 // Works from the farms themselves, with whole numbers and none of the program's statistics.
@@ -59,9 +62,9 @@ test "an estimate never rests on groups whose means are far apart" (seed: Int, c
   }
 
   given = survey.parse(as_csv(sample))
-  found = run(given, twice, usual)
+  found = run(given, twice, usual).comparison
   if found.findings[0] is :estimated(used, _) {
-    pairs = pairs_in(found.matching.outcomes)
+    pairs = pairs_in(found.outcomes)
     harvest = given.harvests[0]
     (enrolled, outside) = (harvest.enrolled.amounts(), harvest.outside.amounts())
     harvested = pairs.filter(pair => {
@@ -91,7 +94,7 @@ test "pairs that lack a harvest are left out, and the rest are checked again" {
     Harvest { name: "one", enrolled: column_of([2.0, none, none, none]), outside },
   ]
 
-  findings = run(Survey { farms, harvests, ignored_columns: [] }, twice, usual).findings
+  findings = run(Survey { farms, harvests, ignored_columns: [] }, twice, usual).comparison.findings
   expect findings[0] is :estimated(4, gain) and gain.difference == 3.0
   expect findings[1] is :estimated(2, gain) and gain.difference == 2.0
   expect findings[2] is :harvested_too_different(2, _)
@@ -109,6 +112,6 @@ test "missing harvests can't rescue pairs that fail the standard" {
       outside: column_of([1.0, 1.0, 1.0]),
     },
   ]
-  expect run(Survey { farms, harvests, ignored_columns: [] }, twice, usual).findings
+  expect run(Survey { farms, harvests, ignored_columns: [] }, twice, usual).comparison.findings
     == [:groups_too_different]
 }
