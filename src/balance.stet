@@ -41,7 +41,7 @@ fn contrast(name: Str, enrolled: Column, outside: Column) -> Contrast {
 // group is too small to have a variance.
 pub fn compare(farms: Farms, enrolled: [u32], outside: [u32]) -> Balance? {
   // No measurement is left out.
-  tested claim if result is some(found) { found.contrasts.size == farms.measurement_names.size }
+  claim if result is some(found) { found.contrasts.size == farms.measurement_names.size }
 
   if enrolled.size < 2 or outside.size < 2 { return none }
 

@@ -64,15 +64,13 @@ fn obeys_limits(outcomes: [Outcome], farms: Farms, limits: Limits) -> Bool {
 // The outcomes are in the order of `Farms.enrolled`, and refer to positions in `Farms.outside`.
 pub fn match_farms(farms: Farms, space: Space, limits: Limits) -> List<Outcome> {
   // Every enrolled farm is matched, or has a reason.
-  tested claim result.size == farms.enrolled.size()
+  claim result.size == farms.enrolled.size()
 
   // No outside farm exceeds the reuse limit.
-  tested claim every outside in 0..farms.outside.size() {
-    times_used(result, outside) <= limits.reuse
-  }
+  claim every outside in 0..farms.outside.size() { times_used(result, outside) <= limits.reuse }
 
   // A pair is close, and within one district.
-  tested claim every enrolled, outcome in result {
+  claim every enrolled, outcome in result {
     if outcome is :matched(outside, distance) {
       outside < farms.outside.size()
         and farms.outside.district_of(outside) == farms.enrolled.district_of(enrolled)

@@ -20,13 +20,13 @@ pub fn RollCall.of(farms: Farms, found: Study) -> RollCall {
 
 pub fn RollCall.size(self) -> Size {
   // There's an entry for each enrolled farm.
-  tested claim result == @farms.enrolled.size() + @farms.incomplete_enrolled.size
+  claim result == @farms.enrolled.size() + @farms.incomplete_enrolled.size
 
   @farms.enrolled.size() + @farms.incomplete_enrolled.size
 }
 
 pub fn RollCall.entry(self, number: Size) -> Entry {
-  tested claim if number < @farms.enrolled.size() {
+  claim if number < @farms.enrolled.size() {
     result.id == @farms.enrolled.ids.bytes_at(number)
   } else {
     result.id == @farms.incomplete_enrolled[number - @farms.enrolled.size()].id.bytes
@@ -72,7 +72,7 @@ pub fn Entry.comparison(self) -> Neighbor? {
 
 // Says why the farm has no comparison.
 pub fn Entry.reason(self) -> Text? {
-  tested claim (result is none) == (@status is :matched(_))
+  claim (result is none) == (@status is :matched(_))
 
   match @status {
     :matched(_) => none

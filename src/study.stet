@@ -87,13 +87,13 @@ fn finding_for(
   after: Balance?,
   standard: Standard,
 ) -> Finding {
-  tested claim if result is :estimated(_, _) {
+  claim if result is :estimated(_, _) {
     is_within(after, standard)
       and is_within(balance_of(farms, with_both_harvests(pairs, harvest)), standard)
   }
 
   // Groups that meet the standard aren't called too different.
-  tested claim if is_within(after, standard) { result is not :groups_too_different }
+  claim if is_within(after, standard) { result is not :groups_too_different }
 
   all_pairs = after else return :too_few_pairs
   if not all_pairs.meets(standard) { return :groups_too_different }
@@ -117,21 +117,21 @@ fn compare(survey: Survey, space: Space, limits: Limits, standard: Standard) -> 
 
 pub fn run(survey: Survey, limits: Limits, standard: Standard) -> Study {
   // The matching is the one that the farms would get with no harvests at all.
-  tested claim identical(
+  claim identical(
     result.comparison.outcomes,
     matching.match_farms(survey.farms, Space.of(survey.farms), limits),
   )
-  tested claim identical(
+  claim identical(
     result.nearest_anywhere,
     matching.nearest_anywhere(survey.farms, Space.of(survey.farms)),
   )
 
   // There's no estimate unless the pairs meet the standard on every measurement.
-  tested claim identical(
+  claim identical(
     result.comparison.after,
     balance_of(survey.farms, pairs_in(result.comparison.outcomes)),
   )
-  tested claim every finding in result.comparison.findings {
+  claim every finding in result.comparison.findings {
     if finding is :estimated(_, _) { is_within(result.comparison.after, standard) }
   }
 
@@ -146,7 +146,7 @@ pub fn run(survey: Survey, limits: Limits, standard: Standard) -> Study {
 }
 
 pub fn Comparison.is_balanced(self, standard: Standard) -> Bool {
-  tested claim result == is_within(@after, standard)
+  claim result == is_within(@after, standard)
 
   @after is some(found) and found.meets(standard)
 }
