@@ -31,7 +31,7 @@ fn Ruler.of(coordinates: [F32], levels: Size) -> Ruler {
   var edges = List.filled_by(levels, level => {
     even = F64(level) / F64(levels)
     share = even + thinning * (even * even * (3.0 - 2.0 * even) - even)
-    sample[(share * F64(count)).to_int_clamped(0, count - 1)]
+    sample[(share * F64(count)).to_int() else panic("a share is below 1")]
   })
 
   edges[0] = -F32.infinity()
@@ -39,7 +39,8 @@ fn Ruler.of(coordinates: [F32], levels: Size) -> Ruler {
   Ruler { edges }
 }
 
-// Adds each coordinate's level to its cell's number, as one more digit.
+// Adds each coordinate's level to its cell's number, as one more digit. Nothing wraps, since there
+// are no more than 256 cells, or else fewer cells than points, which a u32 counts.
 simd fn Ruler.add_levels(self, coordinates: [F32], edit cells: [u32]) {
   require coordinates.size == cells.size
 

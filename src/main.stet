@@ -41,7 +41,7 @@ type Failure { exit: Exit, message: Text }
 // A piece's text and cells fit in a core's own cache.
 const piece_size = 256 << 10
 
-// With a smaller file they'd only cost memory.
+// Huge pages save time on a file this large, and would only cost memory on a small one.
 const least_size_for_huge_pages = 16 << 20
 
 fn read_in_pieces(path: Path) -> survey.Survey {

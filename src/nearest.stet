@@ -3,7 +3,6 @@
 // Every distance is first worked out in one byte, from the point's cell in a grid. That is rounded
 // down, so it never hides a near point. The few that come out no further than the query's nearest
 // so far are measured again in full, and only those measurements decide the answer.
-import hint
 import masks
 import parallel
 import ./buckets
@@ -21,15 +20,21 @@ const slab_size = 8 * batch_size
 // With fewer queries or points than this, it's quicker to measure them all in full.
 const least_for_a_grid = 32
 
-type Row = [u8; lanes]
-
-// A byte for each query of a batch.
-type Rows = [Row; depth]
-
-// A query's distances are scaled so that its first guess is at most this many steps away. Its byte
-// starts at 127 less the steps to its nearest so far, so a point is too far if the top bit is set.
+// A query's squared distances are scaled so that its first guess is at most this many steps away.
 const most_steps: F32 = 126.0
+
+// A pair's byte starts at 127, less the steps to the query's nearest so far. Each axis then adds
+// its steps, so the point is too far if the top bit gets set. These ranges keep a sum within the
+// byte.
 const too_far: u8 = 128
+
+type Steps = u8 where it < too_far
+type Sum = u8 where it <= too_far
+
+type Row = [Steps; lanes]
+
+// An item for each query of a batch.
+type Rows = [Row; depth]
 
 // This is far more than rounding can add to the steps of a point that's exactly as near.
 const rounding_margin: F32 = 0.01
@@ -45,7 +50,7 @@ type Batch {
   axes: List<[F32; batch_size]>,
   scales: [F32; batch_size] = [0.0; batch_size],
   best: [Hit; batch_size] = [no_hit; batch_size],
-  starts: Rows = [[too_far; lanes]; depth],
+  starts: [[Sum; lanes]; depth] = [[too_far; lanes]; depth],
 }
 
 // Where a batch keeps the query that comes `nth` in the order of their tails.
@@ -84,6 +89,7 @@ inline fn Batch.measure(edit self, query: Size, points: Grid, start: Size) {
   @best[query] = if found.is_before(best) { found } else { best }
 }
 
+// Lets fewer points through, now that the query may have a nearer one.
 inline fn Batch.restart(edit self, query: Size) {
   steps = @best[query].squared_distance * @scales[query] + rounding_margin
   @starts[query / lanes][query % lanes] = u8(127 - steps.to_int_clamped(0, 127))
@@ -119,7 +125,7 @@ simd fn steps_to_levels(
   coordinates: [F32; batch_size],
   scales: [F32; batch_size],
 ) -> List<Rows> {
-  var table = List.filled(ruler.levels(), [[u8(0); lanes]; depth])
+  var table = List.filled(ruler.levels(), [[Steps(0); lanes]; depth])
   for level, edit rows in table {
     (low, high) = (ruler.edges[level], ruler.edges[level + 1])
     for row in 0..depth {
@@ -137,7 +143,7 @@ simd fn steps_to_levels(
 
 // Returns the steps to each tail from each lane, which are the fewest from any of its queries.
 simd fn steps_to_tails(axes: [List<Rows>]) -> [Row; 256] {
-  var table = [[u8(0); lanes]; 256], count = 1
+  var table = [[Steps(0); lanes]; 256], count = 1
   for axis in axes {
     for level, rows in reverse axis {
       var least = rows[0]
@@ -147,7 +153,7 @@ simd fn steps_to_tails(axes: [List<Rows>]) -> [Row; 256] {
 
       for earlier in 0..count {
         var sums = table[earlier]
-        for lane in 0..lanes { sums[lane] = min(sums[lane] +% least[lane], 127) }
+        for lane in 0..lanes { sums[lane] = min(sums[lane] + least[lane], 127) }
         table[level * count + earlier] = sums
       }
     }
@@ -176,7 +182,7 @@ simd fn Batch.scan(
       steps = table[points.head_levels[number * to_heads.size + axis]]
       for row in 0..depth {
         for lane in 0..lanes {
-          shared[row][lane] = min(shared[row][lane] +% steps[row][lane], too_far)
+          shared[row][lane] = min(shared[row][lane] + steps[row][lane], too_far)
         }
       }
     }
@@ -194,8 +200,8 @@ simd fn Batch.scan(
           second = to_tails[tails[at + 2 * pair + 1]]
           for row in 0..depth {
             for lane in 0..lanes {
-              all[row][lane] &= (shared[row][lane] +% first[lane])
-                & (shared[row][lane] +% second[lane])
+              all[row][lane] &= (shared[row][lane] + first[lane])
+                & (shared[row][lane] + second[lane])
             }
           }
         }
@@ -236,7 +242,7 @@ inline fn Looks.add(edit self, near: [u64; depth], start: Size) {
   for row, lanes_near in near {
     var left = lanes_near, at = count
     count += left.count_ones()
-    loop {
+    for _ in 0..lanes / 4 {
       for nth in 0..4 {
         @all[at + nth] = Look {
           query: u32(row * lanes + masks.first_set_bit(left)),
@@ -255,7 +261,6 @@ inline fn Looks.add(edit self, near: [u64; depth], start: Size) {
 }
 
 simd fn Batch.take_looks(edit self, edit looks: Looks, points: Grid) {
-  hint.no_inline()
   for look in looks.all[..looks.count] {
     @measure(look.query, points, look.start)
     @restart(look.query)

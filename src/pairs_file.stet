@@ -1,5 +1,4 @@
 // The list that officers take to the field, with a row for each enrolled farm.
-import arrays
 import csv
 import parallel
 import ./farms { Farms }
@@ -47,6 +46,8 @@ inline fn is_ordinary(id: [u8]) -> Bool {
   all_fit and not id.starts_with("ID")
 }
 
+inline fn digit(number: Int, place: Int) -> u8 { u8('0' + number / place % 10) }
+
 // Adds `distance.to_fixed(4)`, which is only called if it's large or too near a tie to be sure of.
 inline fn add_distance(edit out: List<u8>, distance: F64) {
   scaled = distance * 10_000.0
@@ -56,8 +57,14 @@ inline fn add_distance(edit out: List<u8>, distance: F64) {
   }
 
   units = rounded.to_int() else panic("it's small")
-  digits = arrays.map([10_000, 1000, 100, 10, 1], place => u8('0' + units / place % 10))
-  out.extend([digits[0], '.', digits[1], digits[2], digits[3], digits[4]])
+  out.extend([
+    digit(units, 10_000),
+    '.',
+    digit(units, 1000),
+    digit(units, 100),
+    digit(units, 10),
+    digit(units, 1),
+  ])
 }
 
 // `ordinary_districts` says whose names `escaped` would leave as they are.

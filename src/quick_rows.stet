@@ -13,6 +13,8 @@ type Cells { padded: [u8], starts: List<u32>, width: Size, row_count: Size }
 
 // Returns the cells' starts, and the number of lines.
 simd fn find_cells(padded: [u8]) -> (List<u32>, Size)? {
+  require padded.size <= u32.max_value()
+
   var starts = List.filled(padded.size / 4 + 66, u32(0)), count: Size = 1, lines = 0, odd: u64 = 0
   for at in 0..padded.size - padding by 64 {
     block = padded[at..at + 65]
@@ -27,7 +29,7 @@ simd fn find_cells(padded: [u8]) -> (List<u32>, Size)? {
     edit next = starts[count..count + 64]
     for group in 0..4 {
       for nth in 0..16 {
-        next[16 * group + nth] = u32.wrap(at + 1 + masks.first_set_bit(ends))
+        next[16 * group + nth] = u32(at + 1 + masks.first_set_bit(ends))
         ends = masks.clear_first_set_bit(ends)
       }
 
@@ -111,6 +113,9 @@ type Spelling { words: [u64; 4], meaning: u32 }
 
 const spelling_bits = 10
 
+// Setting these bits of whatever follows a cell makes bytes that can't be in text.
+const beyond: List<u8> = List.filled(32, u8(0)) + List.filled(32, u8(0xff))
+
 inline fn Cells.look_up(self, column: Size, meaning_of: fn(Str) -> u32?) -> List<u32>? {
   // No cell is all separators.
   var known = [Spelling { words: [',' * each_byte; 4], meaning: 0 }; 1 << spelling_bits]
@@ -141,9 +146,6 @@ inline fn Cells.look_up(self, column: Size, meaning_of: fn(Str) -> u32?) -> List
 
   meanings
 }
-
-// Setting these bits of whatever follows a cell makes bytes that can't be in text.
-const beyond: List<u8> = List.filled(32, u8(0)) + List.filled(32, u8(0xff))
 
 fn Cells.ids(self, column: Size, text: Str) -> Ids? {
   var ids = Ids.new()
