@@ -4,6 +4,10 @@
 - **Does "every other farm" reach past the district?** Taken to mean every farm outside the
   program, in any district. Pairs stay within a district, so the farms elsewhere only tell the
   officer what that restriction costs. Enrolled farms aren't measured against each other.
+- **How exactly does each pair have to be measured?** Every pair gets a distance with SIMD, and none
+  is skipped. But it's a rough one that's rounded down, unless the pair could be the nearest. The
+  answers are those of measuring them all in full. If far pairs needn't be measured at all, skipping
+  them would save up to half the time on a national survey.
 - **How many comparisons does an enrolled farm get?** One, since the spec says "pairs".
 - **What is "the chosen standard"?** Limits on how far the groups' means and variances may differ,
   which the officer can set. The defaults are the usual ones in published matching studies.

@@ -56,14 +56,29 @@ input or options, and 3 if output couldn't be written.
 
 ## Method
 - **Distance** is Mahalanobis distance, so two yields that mostly agree don't count twice. Every
-  enrolled farm is measured against every outside farm, 64 at a time with SIMD, on all cores.
+  enrolled farm is measured against every outside farm, 64 at a time with SIMD, on all cores. Each
+  distance is first worked out roughly, in one byte that's rounded down. Any that could be the
+  nearest is then measured in full, so the rounding never changes an answer.
 - **Pairs** are made within each district, closest first. That needn't give the most pairs possible.
+  A farm's first choice comes from measuring it against its whole district in that way. If that one
+  goes to closer rivals, its next choice is looked up in a tree.
 - **The estimate** is the mean difference within pairs, less what a regression on the comparison farms
   puts down to their remaining differences. Its interval treats pairs that share a comparison as one
   cluster. It can't allow for what wasn't measured, such as a farmer's keenness.
 
-On four 2 GHz cores with AVX-512, 100,000 farms take 0.3 s. A million farms in 50 districts, a tenth of
-them enrolled, make 93 billion distances, and take 11 s and 290 MB. In one district they take 46 s.
+## Speed
+On four 3.2 GHz cores with AVX-512:
+
+| Survey | Time | Memory |
+|-|-|-|
+| The example's 600 farms | 0.002 s | 3 MB |
+| 800,000 farms in 60 districts, with `--reuse 2 --pairs`, which make 95 billion distances | 0.14 s | 79 MB |
+| The same with only AVX2 | 0.24 s | 79 MB |
+| A million farms in one district, a tenth of them enrolled | 0.22 s | 97 MB |
+
+test/make_national.awk makes the second. A file takes a few times as long if it comes through a pipe
+or has a line break inside a cell. The slowest case that's known is a district whose enrolled farms
+are nearly, but not exactly, the same, and all want the same few comparisons: 30,000 of them take 2 s.
 
 ## What's proved, and what isn't
 **Proved**
@@ -71,14 +86,17 @@ them enrolled, make 93 billion distances, and take 11 s and 290 MB. In one distr
   and for those that have the harvest. Working out those figures is only tested.
 - The matching is the one that the farms get without their harvests. That reading the file keeps the
   harvests apart, even when it's sorted by them, is only tested.
-- Each enrolled farm that was read gets exactly one entry, with a comparison or a reason. That it's
-  the right one, and that it's printed, is only tested.
+- The list of enrolled farms has exactly one entry for each that was read, with its id and a
+  comparison or a reason. That those are the right ones, and that each entry is printed, is only tested.
 
 **Checked on every run,** by a check that's proved sufficient and can't be skipped: no outside farm
 exceeds the reuse limit, and each pair is in one district, with a measured distance within the limit.
+Looking up a farm's district for that check is only tested.
 
 **Only tested**
-- The distances, the SIMD search and the closest-first order, each against a plain version. The built
-  program is also compared with a separate one in Python (test/reference.py).
+- The distances, the SIMD search and its rounding, the tree and the closest-first order, each against
+  a plain version. The built program is also compared with a separate one in Python
+  (test/reference.py), and on the 800,000 farms with its answers from before it was tuned.
 - The estimate and its interval, against a textbook case and simulated surveys with a known effect.
-- Reading, the report and the pairs file.
+- Reading, the report and the pairs file. The quick ways to read and write CSV are compared with the
+  CSV library.
