@@ -72,7 +72,7 @@ On four 3.2 GHz cores with AVX-512:
 | Survey | Time | Memory |
 |-|-|-|
 | The example's 600 farms | 0.002 s | 3 MB |
-| 800,000 farms in 60 districts, with `--reuse 2 --pairs`, which make 95 billion distances | 0.14 s | 79 MB |
+| 800,000 farms in 60 districts, with `--reuse 2 --pairs`, which make 95 billion distances | 0.15 s | 79 MB |
 | The same with only AVX2 | 0.24 s | 79 MB |
 | A million farms in one district, a tenth of them enrolled | 0.22 s | 97 MB |
 
