@@ -1,6 +1,11 @@
 # Notes
 
 ## Open questions about the spec
+- **Should a tie between farms with different measurements go by id?** Today it may not. An enrolled
+  farm of 4 acres is equally far from farms of 3 and 5, but each farm's position is rounded to 32 bits
+  before it's measured, and that can settle which is nearer. The choice never depends on a harvest or
+  on the order of the rows. Settling it by id would take another way of measuring, and could change
+  the pairs that officers already have.
 - **Does "every other farm" reach past the district?** Taken to mean every farm outside the
   program, in any district. Pairs stay within a district, so the farms elsewhere only tell the
   officer what that restriction costs. Enrolled farms aren't measured against each other.
@@ -35,7 +40,11 @@
 - A blank harvest doesn't change the matching. Its pair is left out of that estimate, and the
   remaining pairs have to meet the standard too.
 - The order of the rows changes nothing. A tie in distance goes to the id that sorts first as text,
-  the enrolled farm's and then the outside farm's. Distances have about seven significant digits.
+  the enrolled farm's and then the outside farm's. Distances are good to about a millionth, so only
+  farms with the same measurements are sure to tie, and a distance exactly at the limit may fall
+  either side of it.
+- Of equally near farms in several districts, the pairs file's `nearest_anywhere` names the one whose
+  district sorts first.
 - Distance uses the variances and correlations of all the complete farms. A measurement that's
   constant, or follows from the others, is left out of it, but still has to meet the standard.
 - A balance table's standard deviation is pooled from the two groups that it compares, and a reused

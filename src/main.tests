@@ -1,6 +1,7 @@
 // These tests run the real main on a simulated machine.
 import random
 import server/scenarios { CommandResult, read_file, run_command, write_file }
+import ./audit { Row, any_rows }
 import ./samples { as_csv, header, sample_farms }
 
 // Only the acreages differ. The first two pairs lean one way and the last two the other.
@@ -206,5 +207,51 @@ test "damaged input is refused or reported on" (position: u16, new_byte: u8?) wi
       expect result.exit_code == if is_done { 0 } else { 1 }
       expect result.stderr.is_empty() and not result.stdout.contains("NaN")
     }
+  })
+}
+
+fn expect_sound_run(rows: [Row], reuse: Int, max_distance: F64) {
+  write_file("farms.csv", header + rows.map(row => "{row.known()},1\n").join(""))
+  result = run_command("farms.csv --reuse {reuse} --max-distance {max_distance} --pairs pairs.csv")
+  audit.expect_sound(rows, reuse, max_distance, result.stdout, read_file("pairs.csv") else "")
+}
+
+type Few = Int where 1 <= it <= 4
+
+test "every pair, tie and reason is borne out by the file's own rows" (
+  seed: Int,
+  count: u8,
+  spread: Few,
+  reuse: Few,
+  reach: u8,
+) with scenarios {
+  var rng = random.new(seed)
+  rows = any_rows(edit rng, count / 4, spread * spread)
+  with_farms("", () => expect_sound_run(rows, reuse, F64(reach % 12) / 4.0))
+}
+
+test "they're borne out in a district that's large enough for the grid and the tree"
+    with scenarios {
+  set_time_limit(120s)
+  var rng = random.new(each(0..3))
+  rows = any_rows(edit rng, 400, each(2, 9))
+  with_farms("", () => expect_sound_run(rows, each(1, 2), 1.5))
+}
+
+test "a tie goes to the id that sorts first as text, in any order of rows" (seed: Int)
+    with scenarios {
+  // As text, e10 comes before e2 and e9. The acreages' standard deviation is 1.9408.
+  var lines =
+    "e9,A,1,1,1,4 e10,A,1,1,1,4.0 e2,A,1,1,1,4 o9,A,0,1,1,5 o10,A,0,1,1,5e0 z,B,0,1,1,9".words()
+      .list()
+  var rng = random.new(seed)
+  rng.shuffle(edit lines)
+  with_farms(header + lines.map(line => "{line},{rng.below(9)}\n").join(""), () => {
+    _ = run_command("farms.csv --pairs pairs.csv")
+    expect (read_file("pairs.csv") else "").lines()[1..] == [
+      "e10,A,o10,0.5153,,o10,A,0.5153",
+      "e2,A,o9,0.5153,,o10,A,0.5153",
+      "e9,A,,,the close farms all reached the reuse limit,o10,A,0.5153",
+    ]
   })
 }

@@ -1,0 +1,224 @@
+// Judges what the program wrote by the rows that it was given, as an officer with a calculator
+// would. It uses none of the program's code.
+import csv
+import math
+import random
+
+// None stands for a blank.
+pub data Row { id: Text, district: Text, is_enrolled: Bool, amounts: List<Int?> }
+
+const measurements = ["earlier_yield", "tree_age", "acreage"]
+
+// The measurements take up to `spread` values each, so a small one makes many farms the same. The
+// ids are of several lengths, and their order as text isn't the order of the rows.
+pub fn any_rows(edit rng: random.Rng, count: Size, spread: Int) -> List<Row> {
+  enrolled_share = [0.2, 0.5, 0.8][rng.below(3)]
+  districts = ["West", "West", "West", "West", "West", "East", "East", "east", ""]
+  List.filled_by(count, number => {
+    vigor = rng.below(spread)
+    amounts = [300 + 50 * vigor, 9 + vigor + rng.below(spread), 1 + rng.below(spread)]
+    Row {
+      id: ["f", "F", "GH-ASH-0"][rng.below(3)] + "{number}",
+      district: districts[rng.below(districts.size)],
+      is_enrolled: rng.chance(enrolled_share),
+      amounts: amounts.map(amount => if rng.chance(0.02) { none } else { some(amount) }),
+    }
+  })
+}
+
+// The row's line of CSV, up to its harvest.
+pub fn Row.known(self) -> Text {
+  cells = @amounts.map(amount => amount.map(number => "{number}") else "")
+  "{@id},{@district},{if @is_enrolled { "yes" } else { "no" }},{cells.join(",")}"
+}
+
+fn Row.blank_column(self) -> Text? {
+  if @district.is_empty() { return "district" }
+
+  measurements[try @amounts.find_where(amount => amount is none)]
+}
+
+fn Row.amount(self, index: Int) -> F64 { F64(@amounts[index] else panic("it's complete")) }
+
+// Inverts the covariance matrix by Goodnight's sweeps, and leaves out any measurement that follows
+// from the earlier ones.
+fn weights_of(rows: [Row]) -> [[F64; 3]; 3] {
+  var matrix = [[0.0; 3]; 3], count = F64(rows.size), is_kept = [false; 3]
+  if rows.size < 2 { return matrix }
+
+  means = List.filled_by(3, i => math.sum_of(rows, row => row.amount(i)) / count)
+  for i in 0..3 {
+    for j in 0..3 {
+      products = math.sum_of(rows, row => (row.amount(i) - means[i]) * (row.amount(j) - means[j]))
+      matrix[i][j] = products / (count - 1.0)
+    }
+  }
+
+  for k in 0..3 {
+    (before, pivot) = (copy matrix, matrix[k][k])
+    is_kept[k] = pivot > 1e-9
+    if not is_kept[k] { continue }
+    for i in 0..3 {
+      for j in 0..3 { matrix[i][j] -= before[i][k] * before[k][j] / pivot }
+    }
+
+    for i in 0..3 {
+      (matrix[i][k], matrix[k][i]) = (-before[i][k] / pivot, before[k][i] / pivot)
+    }
+
+    matrix[k][k] = 1.0 / pivot
+  }
+
+  for i in 0..3 {
+    for j in 0..3 {
+      if not (is_kept[i] and is_kept[j]) { matrix[i][j] = 0.0 }
+    }
+  }
+
+  matrix
+}
+
+type Pair { enrolled: Row, outside: Row, distance: F64 }
+
+fn Pair.of(enrolled: Row, outside: Row, weights: [[F64; 3]; 3]) -> Pair {
+  gaps = List.filled_by(3, i => enrolled.amount(i) - outside.amount(i))
+  squared = math.dot(gaps, weights.map(row => math.dot(row, gaps)))
+  Pair { enrolled, outside, distance: max(squared, 0.0).sqrt() }
+}
+
+// The program measures in 32 bits, so it may put two distances this close in either order.
+const rounding = 2e-6
+
+// Pairs of farms with the same measurements tie exactly, so they go by their ids. The outside
+// farms are only in different districts when they compete to be the nearest anywhere.
+fn Pair.is_surely_before(self, other: Pair) -> Bool {
+  if @enrolled.amounts == other.enrolled.amounts and @outside.amounts == other.outside.amounts {
+    (@enrolled.id[..], @outside.district[..], @outside.id[..])
+      < (other.enrolled.id[..], other.outside.district[..], other.outside.id[..])
+  } else {
+    @distance < other.distance - rounding
+  }
+}
+
+// A row of the pairs file.
+type Line {
+  farm: Text,
+  district: Text,
+  comparison: Text,
+  distance: Text,
+  reason: Text,
+  nearest: Text,
+  nearest_district: Text,
+  nearest_distance: Text,
+}
+
+fn lines_of(pairs_file: Str) -> List<Line> {
+  var reader = csv.named_reader(pairs_file, ','), lines = List<Line>()
+  while reader.next() {
+    [farm, district, comparison, distance, reason, nearest, nearest_district, nearest_distance] =
+      List.filled_by<Text>(8, column => reader.row[column]) else panic("there are eight")
+    lines.push(Line {
+      farm,
+      district,
+      comparison,
+      distance,
+      reason,
+      nearest,
+      nearest_district,
+      nearest_distance,
+    })
+  }
+
+  lines
+}
+
+fn expect_printed(text: Str, places: Int, distance: F64) {
+  expect text.to_float() is some(printed)
+    and (printed - distance).abs() <= 0.5 / 10.0.powi(places) + rounding
+}
+
+// `made` holds the pairs that the program made.
+type Audit { reuse: Int, max_distance: F64, made: List<Pair> }
+
+// `nearby` pairs the line's farm with each outside farm in its district.
+fn Audit.expect_outcome(self, line: Line, nearby: [Pair]) {
+  own = @made.first_where(pair => pair.enrolled.id == line.farm)
+  least = nearby.map(pair => pair.distance).min()
+  if own is some(pair) {
+    expect line.reason == "" and pair.outside.district == pair.enrolled.district
+    expect pair.distance <= @max_distance + rounding
+    expect @made.count(other => other.outside.id == pair.outside.id) <= @reuse
+    expect_printed(line.distance, 4, pair.distance)
+  } else if least is some(distance) {
+    if line.reason.strip_prefix("the nearest in its district is too far (") is some(rest) {
+      expect distance > @max_distance - rounding
+      expect_printed(rest.trim_suffix(")"), 3, distance)
+    } else {
+      expect line.reason == "the close farms all reached the reuse limit"
+      expect distance <= @max_distance + rounding
+    }
+  } else {
+    expect line.reason == "its district has no usable outside farm"
+  }
+
+  // Each close farm that it would rather have had is full, of pairs that don't come later.
+  for pair in nearby {
+    if pair.distance > @max_distance - rounding { continue }
+    if own is some(chosen) and not pair.is_surely_before(chosen) { continue }
+    rivals = @made.filter(other => other.outside.id == pair.outside.id)
+    expect rivals.size == @reuse and not rivals.any(rival => pair.is_surely_before(rival))
+  }
+}
+
+fn expect_nearest(line: Line, anywhere: [Pair]) {
+  if anywhere.is_empty() {
+    expect line.nearest == ""
+    return
+  }
+
+  named = anywhere.first_where(pair => pair.outside.id == line.nearest) else panic("no such farm")
+  expect line.nearest_district == named.outside.district
+  expect not anywhere.any(pair => pair.is_surely_before(named))
+  expect_printed(line.nearest_distance, 4, named.distance)
+}
+
+fn expect_reported(report: Str, lines: [Line]) {
+  unmatched = lines.filter(line => line.comparison == "")
+  expect report.contains("Matched {lines.size - unmatched.size} of {lines.size} enrolled farm")
+  (_, some(rest)) = report.cut_text("Unmatched enrolled farms: {unmatched.size}\n")
+    else panic("the count of unmatched farms is wrong")
+  listed = rest.cut_text("\nBalance before").0.lines().map(line => line.words().list().join(" "))
+  expect listed == unmatched.map(line => {
+    "{line.farm} {line.district} {line.reason}".words().list().join(" ")
+  })
+}
+
+pub fn expect_sound(rows: [Row], reuse: Int, max_distance: F64, report: Str, pairs_file: Str) {
+  lines = lines_of(pairs_file)
+  enrolled = rows.filter(row => row.is_enrolled)
+  expect lines.map(line => line.farm).sorted() == enrolled.map(row => row.id).sorted()
+  expect_reported(report, lines)
+
+  complete = rows.filter(row => row.blank_column() is none)
+  (weights, outside) = (weights_of(complete), complete.filter(row => not row.is_enrolled))
+  by_id = Map.of(lines, line => (line.farm, line))
+  made = enrolled.filter_map(row => {
+    comparison = by_id[row.id].comparison
+    if comparison == "" { return none }
+    partner = outside.first_where(other => other.id == comparison) else panic("no such farm")
+    Pair.of(row, partner, weights)
+  })
+
+  audit = Audit { reuse, max_distance, made }
+  for row in enrolled {
+    line = by_id[row.id]
+    expect line.district == row.district
+    if row.blank_column() is some(column) {
+      expect line.reason == "{column} is blank" and line.nearest == ""
+    } else {
+      anywhere = outside.map(other => Pair.of(row, other, weights))
+      audit.expect_outcome(line, anywhere.filter(pair => pair.outside.district == row.district))
+      expect_nearest(line, anywhere)
+    }
+  }
+}
