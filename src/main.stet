@@ -39,12 +39,12 @@ table Exit    | code: u8 {
 type Failure { exit: Exit, message: Text }
 
 // A piece's text and cells fit in a core's own cache.
-const piece_size = 256 << 10
+const usual_piece_size = 256 << 10
 
 // Huge pages save time on a file this large, and would only cost memory on a small one.
 const least_size_for_huge_pages = 16 << 20
 
-fn read_in_pieces(path: Path) -> survey.Survey {
+fn read_in_pieces(path: Path, piece_size: Size) -> survey.Survey {
   stat = io.stat(path) else fail pieces.NotInPieces {}
   if stat.kind != :file or stat.size <= piece_size { fail pieces.NotInPieces {} }
 
@@ -54,9 +54,9 @@ fn read_in_pieces(path: Path) -> survey.Survey {
   survey.Survey.of(layout, rows)
 }
 
-fn read_survey(path: Path) -> survey.Survey {
+fn read_survey(path: Path, piece_size: Size) -> survey.Survey {
   // Reading it whole gets past whatever stopped the pieces, or else finds the first mistake.
-  read_in_pieces(path) catch _ { read_whole(path) }
+  read_in_pieces(path, piece_size) catch _ { read_whole(path) }
 }
 
 fn read_whole(path: Path) -> survey.Survey {
@@ -85,7 +85,7 @@ fn run(options: Options) -> Exit {
     max_variance_ratio: options.max_variance_ratio,
   }
 
-  given = read_survey(options.file.path())
+  given = read_survey(options.file.path(), usual_piece_size)
   found = study.run(given, limits, standard)
   roll = RollCall.of(given.farms, found)
   (text, pairs) = parallel.both_complete(

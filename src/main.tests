@@ -1,8 +1,9 @@
 // These tests run the real main on a simulated machine.
 import random
+import system { FakeDisk }
 import server/scenarios { CommandResult, read_file, run_command, write_file }
 import ./audit { Row, any_rows }
-import ./samples { as_csv, header, sample_farms }
+import ./samples { as_csv, header, sample_farms, varied_lines }
 
 // Only the acreages differ. The first two pairs lean one way and the last two the other.
 const small_survey = header + """
@@ -179,7 +180,7 @@ test "bad input is refused" with scenarios {
 test "a file of several pieces is refused, or read, just as a small one is" with scenarios {
   set_time_limit(120s)
   lines = small_survey.lines()
-  notes = "x".repeat(piece_size / 4)
+  notes = "x".repeat(usual_piece_size / 4)
   large = lines[0] + ",\n" + lines[1..].map(line => "{line},{notes}\n").join("")
   with_farms(large, () => {
     expect run_command("farms.csv") == CommandResult { stdout: small_report }
@@ -254,4 +255,61 @@ test "a tie goes to the id that sorts first as text, in any order of rows" (seed
       "e9,A,,,the close farms all reached the reuse limit,o10,A,0.5153",
     ]
   })
+}
+
+// Runs the study on these lines, and returns all that it says before it comes to the harvests.
+fn matching_of(lines: [Text], piece_size: Size) -> Text {
+  io.save("farms.csv", header + lines.join(""))
+  given = read_survey("farms.csv", piece_size)
+  limits = Limits { reuse: 2, max_distance: 1.0 }
+  standard = Standard { max_difference: 0.1, max_variance_ratio: 2.0 }
+  found = study.run(given, limits, standard)
+  roll = RollCall.of(given.farms, found)
+  text = report.text(given, found, roll, limits, standard).cut_text("Difference in").0
+  "{text}{pairs_file.parts_of(roll).flatten().utf8_lossy()}{found.comparison.outcomes}"
+}
+
+// Quotes hand a piece to the CSV library, and a line break that a piece ends at has the whole file
+// read again. The other spellings move the cuts, and change how a column is stored.
+table Spelling | cell: Str {
+  short        | "7"
+  blank        | ""
+  unknown      | "NA"
+  precise      | "0.1234567891"
+  huge         | "1e100"
+  padded       | "                                        7"
+  quoted       | "\"7\""
+  broken       | "\"7\n\n\n\n\n\n\n\n\n\n\n\n\n\n\n\n\n\n\n\n\""
+}
+
+type PieceSize = Int where 1 <= it <= 1000
+
+test "harvests change no pair, whichever reader they send the file to" (
+  seed: Int,
+  count: u8,
+  piece_size: PieceSize,
+  spellings: [Spelling; 2],
+) with Fs, Disk, FileInfo, FileControl = FakeDisk.new() {
+  var rng = random.new(seed)
+  known = if rng.chance(0.5) {
+    any_rows(edit rng, count, 4).map(row => row.known())
+  } else {
+    varied_lines(edit rng, count).map(line => "{line.cut_last(',').0}")
+  }
+
+  expected = matching_of(known.map(line => "{line},1\n"), usual_piece_size)
+  var lines = known.map(line => "{line},{spellings[Int(rng.chance(0.1))].cell}\n")
+  rng.shuffle(edit lines)
+  expect matching_of(lines, piece_size) == expected
+}
+
+test "a harvest cell can decide which reader is used"
+    with Fs, Disk, FileInfo, FileControl = FakeDisk.new() {
+  spelling = each(Spelling.all)
+  io.save("farms.csv", "{header}a,East,yes,1,2,3,{spelling.cell}\n")
+  if spelling is :broken {
+    expect read_in_pieces("farms.csv", 1) fails pieces.NotInPieces {}
+  } else {
+    expect read_in_pieces("farms.csv", 1) succeeds
+  }
 }
