@@ -48,7 +48,8 @@
 - Distance uses the variances and correlations of all the complete farms. A measurement that's
   constant, or follows from the others, is left out of it, but still has to meet the standard.
 - A balance table's standard deviation is pooled from the two groups that it compares, and a reused
-  farm counts once for each pair. A value exactly at a limit passes.
+  farm counts once for each pair. Its figures are judged to nine decimal places, so one that's
+  exactly at a limit passes.
 - An estimate needs pairs with at least two different outside farms.
 - The pairs file holds no harvests, is saved even if the estimate is withheld, and can't be the input.
   A cell that a spreadsheet would run as a formula gets a `'` in front.

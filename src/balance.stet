@@ -18,6 +18,17 @@ pub data Contrast {
 
 pub data Balance { contrasts: List<Contrast> }
 
+// Drops the places past the ninth, which are rounding error. Left in, they could push a figure
+// that's exactly at a limit past it.
+fn rounded(figure: F64) -> F64 {
+  if figure.abs() < 1e6 { (figure * 1e9).round() / 1e9 } else { figure }
+}
+
+// The limit applies both ways, so it's the larger variance over the smaller that's rounded.
+fn ratio_of(first: F64, second: F64) -> F64 {
+  if first >= second { rounded(first / second) } else { 1.0 / rounded(second / first) }
+}
+
 // The standard deviation comes from just these two groups. If it came from all the farms, one wild
 // value in a farm that was never matched could make any gap look small.
 fn contrast(name: Str, enrolled: Column, outside: Column) -> Contrast {
@@ -32,8 +43,8 @@ fn contrast(name: Str, enrolled: Column, outside: Column) -> Contrast {
     name,
     enrolled_mean,
     outside_mean,
-    difference: if gap == 0.0 { 0.0 } else { gap / spread },
-    variance_ratio: if spread == 0.0 { 1.0 } else { enrolled_variance / outside_variance },
+    difference: if gap == 0.0 { 0.0 } else { rounded(gap / spread) },
+    variance_ratio: if spread == 0.0 { 1.0 } else { ratio_of(enrolled_variance, outside_variance) },
   }
 }
 
