@@ -100,6 +100,22 @@ fn Pair.is_surely_before(self, other: Pair) -> Bool {
   }
 }
 
+// A group's amounts, added up in whole numbers.
+pub data Totals { n: Int, sum: Int, scatter: Int }
+
+pub fn Totals.of(amounts: [Int]) -> Totals {
+  (n, sum) = (amounts.size, amounts.sum())
+  Totals { n, sum, scatter: n * amounts.sum(amount => amount * amount) - sum * sum }
+}
+
+pub fn Totals.mean(self) -> F64 { F64(@sum) / F64(@n) }
+
+pub fn Totals.variance(self) -> F64 { F64(@scatter) / F64(@n * (@n - 1)) }
+
+fn totals_of(rows: [Row], index: Int) -> Totals {
+  Totals.of(rows.filter_map(row => row.amounts[index]))
+}
+
 // A row of the pairs file.
 type Line {
   farm: Text,
@@ -132,9 +148,9 @@ fn lines_of(pairs_file: Str) -> List<Line> {
   lines
 }
 
-fn expect_printed(text: Str, places: Int, distance: F64) {
+fn expect_printed(text: Str, places: Int, exact: F64) {
   expect text.to_float() is some(printed)
-    and (printed - distance).abs() <= 0.5 / 10.0.powi(places) + rounding
+    and (printed - exact).abs() <= 0.5 / 10.0.powi(places) + rounding
 }
 
 // `made` holds the pairs that the program made.
@@ -193,6 +209,46 @@ fn expect_reported(report: Str, lines: [Line]) {
   })
 }
 
+// Checks a balance table's figures, and returns whether the groups meet the usual standard. That's
+// decided in whole numbers, which needs groups of one size.
+fn expect_table(report: Str, title: Str, enrolled: [Row], outside: [Row]) -> Bool {
+  lines = (report.cut_text("{title}\n").1 else panic("there's no such table")).lines()
+  if min(enrolled.size, outside.size) < 2 {
+    expect lines[0] == "  There are too few farms to judge."
+    return false
+  }
+
+  var is_balanced = true
+  for index, name in measurements {
+    (a, b) = (totals_of(enrolled, index), totals_of(outside, index))
+    cells = lines[1 + index].words().list()
+    expect cells[0] == name
+    expect cells[1].to_float() is some(mean) and mean.is_near(a.mean(), 0.051)
+    expect cells[2].to_float() is some(mean) and mean.is_near(b.mean(), 0.051)
+    if b.scatter > 0 {
+      spread = ((a.variance() + b.variance()) / 2.0).sqrt()
+      expect_printed(cells[3], 3, (a.mean() - b.mean()) / spread)
+      expect_printed(cells[4], 3, a.variance() / b.variance())
+    }
+
+    gap = a.sum - b.sum
+    is_balanced = is_balanced
+      and 200 * (a.n - 1) * gap * gap <= a.n * (a.scatter + b.scatter)
+      and max(a.scatter, b.scatter) <= 2 * min(a.scatter, b.scatter)
+  }
+
+  is_balanced
+}
+
+// Every farm has to have a harvest.
+fn expect_verdict(report: Str, made: [Pair]) {
+  (enrolled, outside) = (made.map(pair => pair.enrolled), made.map(pair => pair.outside))
+  is_balanced = expect_table(report, "Balance after matching", enrolled, outside)
+  expect report.contains("The pairs meet it") == is_balanced
+  has_two_comparisons = outside.any(row => row.id != outside[0].id)
+  expect report.contains("Estimated difference") == (is_balanced and has_two_comparisons)
+}
+
 pub fn expect_sound(rows: [Row], reuse: Int, max_distance: F64, report: Str, pairs_file: Str) {
   lines = lines_of(pairs_file)
   enrolled = rows.filter(row => row.is_enrolled)
@@ -209,6 +265,13 @@ pub fn expect_sound(rows: [Row], reuse: Int, max_distance: F64, report: Str, pai
     Pair.of(row, partner, weights)
   })
 
+  _ = expect_table(
+    report,
+    "Balance before matching",
+    complete.filter(row => row.is_enrolled),
+    outside,
+  )
+  expect_verdict(report, made)
   audit = Audit { reuse, max_distance, made }
   for row in enrolled {
     line = by_id[row.id]

@@ -21,38 +21,86 @@ pub data Balance { contrasts: List<Contrast> }
 // Drops the places past the ninth, which are rounding error. Left in, they could push a figure
 // that's exactly at a limit past it.
 fn rounded(figure: F64) -> F64 {
+  claim if figure.abs() <= 1e40 { (result - figure).abs() <= 5.1e-10 + 1e-15 * figure.abs() }
+
   if figure.abs() < 1e6 { (figure * 1e9).round() / 1e9 } else { figure }
 }
 
 // The limit applies both ways, so it's the larger variance over the smaller that's rounded.
 fn ratio_of(first: F64, second: F64) -> F64 {
+  claim if 1e-18 <= first <= 1e18 and 1e-18 <= second <= 1e18 { is_about(result, first / second) }
+
   if first >= second { rounded(first / second) } else { 1.0 / rounded(second / first) }
+}
+
+type Moments { mean: F64, variance: F64 }
+
+fn Moments.of(column: Column) -> Moments {
+  mean = column.mean()
+  Moments { mean, variance: column.variance(mean) }
+}
+
+// The prover can only follow the rounding of numbers that are neither huge nor tiny.
+spec fn Moments.is_ordinary(self) -> Bool { 0.0 <= @mean <= 1e12 and 1e-18 <= @variance <= 1e18 }
+
+spec fn is_about(figure: F64, exact: F64) -> Bool {
+  (figure - exact).abs() <= 1e-9 + 1e-9 * exact.abs()
 }
 
 // The standard deviation comes from just these two groups. If it came from all the farms, one wild
 // value in a farm that was never matched could make any gap look small.
-fn contrast(name: Str, enrolled: Column, outside: Column) -> Contrast {
-  (enrolled_mean, outside_mean) = (enrolled.mean(), outside.mean())
-  (enrolled_variance, outside_variance) =
-    (enrolled.variance(enrolled_mean), outside.variance(outside_mean))
-  spread = ((enrolled_variance + outside_variance) / 2.0).sqrt()
+fn Contrast.of(name: Str, enrolled: Moments, outside: Moments) -> Contrast {
+  claim result.name == name
+  claim identical((result.enrolled_mean, result.outside_mean), (enrolled.mean, outside.mean))
+
+  // The figures are the textbook's, to nine places.
+  claim if enrolled.is_ordinary() and outside.is_ordinary() {
+    is_about(
+      result.difference,
+      (enrolled.mean - outside.mean) / ((enrolled.variance + outside.variance) / 2.0).sqrt(),
+    )
+  }
+
+  claim if enrolled.is_ordinary() and outside.is_ordinary() {
+    is_about(result.variance_ratio, enrolled.variance / outside.variance)
+  }
+
+  spread = ((enrolled.variance + outside.variance) / 2.0).sqrt()
 
   // Groups with no spread are alike if they're equal, and otherwise infinitely far apart.
-  gap = enrolled_mean - outside_mean
+  gap = enrolled.mean - outside.mean
   Contrast {
     name,
-    enrolled_mean,
-    outside_mean,
+    enrolled_mean: enrolled.mean,
+    outside_mean: outside.mean,
     difference: if gap == 0.0 { 0.0 } else { rounded(gap / spread) },
-    variance_ratio: if spread == 0.0 { 1.0 } else { ratio_of(enrolled_variance, outside_variance) },
+    variance_ratio: if spread == 0.0 { 1.0 } else { ratio_of(enrolled.variance, outside.variance) },
   }
+}
+
+fn contrast(name: Str, enrolled: Column, outside: Column) -> Contrast {
+  Contrast.of(name, Moments.of(enrolled), Moments.of(outside))
 }
 
 // Compares the farms at these positions. One that's listed twice counts twice. Returns none if a
 // group is too small to have a variance.
 pub fn compare(farms: Farms, enrolled: [u32], outside: [u32]) -> Balance? {
-  // No measurement is left out.
+  claim (result is none) == (enrolled.size < 2 or outside.size < 2)
+
+  // No measurement is left out, and each is judged by its own values for just these farms.
   claim if result is some(found) { found.contrasts.size == farms.measurement_names.size }
+  claim if result is some(found) {
+    every index, name in farms.measurement_names {
+      identical(
+        found.contrasts[index],
+        contrast(
+          name,
+          farms.enrolled.measurements[index].select(enrolled),
+          farms.outside.measurements[index].select(outside),
+        ),
+      )
+    }
+  }
 
   if enrolled.size < 2 or outside.size < 2 { return none }
 

@@ -1,4 +1,5 @@
 import random
+import ./audit { Totals }
 import ./samples { farms_with_acres }
 
 const usual = Standard { max_difference: 0.1, max_variance_ratio: 2.0 }
@@ -43,14 +44,6 @@ test "a reused farm counts each time, and a wild unmatched one hides no gap" {
   expect found.contrasts[0].outside_mean == 2.0 and found.contrasts[0].variance_ratio == 1.0
   expect not found.meets(usual)
   expect compare(farms, [0], [0]) is none
-}
-
-// A group's size, sum and variance in whole numbers. The variance is `scatter / (n * (n - 1))`.
-type Totals { n: Int, sum: Int, scatter: Int }
-
-fn Totals.of(amounts: [Int]) -> Totals {
-  (n, sum) = (amounts.size, amounts.sum())
-  Totals { n, sum, scatter: n * amounts.sum(amount => amount * amount) - sum * sum }
 }
 
 // Each unit is stored in another way. The offset makes the spread small beside the mean.
@@ -104,13 +97,9 @@ test "a large group's figures are those of exact arithmetic" {
   var rng = random.new(5)
   (enrolled, outside) =
     (List.filled_by(5003, _ => rng.below(900)), List.filled_by(20_001, _ => rng.below(800)))
-  variances = [enrolled, outside].map(amounts => {
-    exact = Totals.of(amounts)
-    F64(exact.scatter) / F64(exact.n * (exact.n - 1))
-  })
-
-  gap = F64(enrolled.sum()) / 5003.0 - F64(outside.sum()) / 20_001.0
+  (a, b) = (Totals.of(enrolled), Totals.of(outside))
+  spread = ((a.variance() + b.variance()) / 2.0).sqrt()
   found = contrast_in(enrolled, outside, each(1.0, 10.0, 7.0, 1e-90, 1e90), 0)
-  expect found.difference.is_near(gap / ((variances[0] + variances[1]) / 2.0).sqrt(), 1e-8)
-  expect found.variance_ratio.is_near(variances[0] / variances[1], 1e-8)
+  expect found.difference.is_near((a.mean() - b.mean()) / spread, 1e-8)
+  expect found.variance_ratio.is_near(a.variance() / b.variance(), 1e-8)
 }

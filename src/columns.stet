@@ -53,6 +53,14 @@ pub fn Column.size(self) -> Size {
   }
 }
 
+// What the column holds, however it's stored.
+pub spec fn Column.values(self) -> [F64] {
+  match self {
+    :counted(counts, per_unit) => counts.map(count => amount_of(count) / per_unit)
+    :full(amounts) => amounts
+  }
+}
+
 pub inline fn Column.is_blank(self, row: Size) -> Bool {
   match self {
     :counted(counts, _) => counts[row] == blank_count
@@ -124,6 +132,8 @@ pub fn Column.variance(self, mean: F64) -> F64 {
 }
 
 pub fn Column.select(self, rows: [u32]) -> Column {
+  claim identical(result.values(), rows.map(row => @values()[row]))
+
   match self {
     :counted(counts, per_unit) => :counted(parallel.map(rows, row => counts[row]), per_unit)
     :full(amounts) => :full(parallel.map(rows, row => amounts[row]))

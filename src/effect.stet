@@ -54,11 +54,51 @@ fn explained_differences(pairs: Pairs) -> List<F64> {
 // The pairs that share an outside farm.
 type Cluster { pairs: Int = 0, residual: F64 = 0.0 }
 
+// Each farm once, in the order that they first come.
+spec fn distinct(farms: [u32]) -> [u32] {
+  claim result.size <= farms.size
+  claim (result.size == 0) == (farms.size == 0)
+  claim (result.size >= 2) == has_two(farms)
+
+  last = farms.last() else return []
+  earlier = farms[..farms.size - 1]
+  if earlier.has(last) { distinct(earlier) } else { distinct(earlier) + [last] }
+}
+
+pub spec fn has_two(farms: [u32]) -> Bool {
+  any farm in farms { farm != farms[0] }
+}
+
 // The clusters are in the order of their first pairs.
 fn clusters_of(outside_farms: [u32], differences: [F64], mean: F64) -> List<Cluster> {
+  // An outside farm makes one cluster, however often it's used.
+  claim result.size == distinct(outside_farms).size
+  claim every nth, farm in distinct(outside_farms) {
+    result[nth].pairs == outside_farms.count_of(farm)
+  }
+
   var clusters = List.filled(outside_farms.size + 1, Cluster {}), count: u32 = 0
   var numbers = List.filled(Int(outside_farms.max() else 0) + 1, u32(0))
   for pair, farm in outside_farms {
+    invariant count == distinct(outside_farms[..pair]).size
+    invariant every other in 0..numbers.size {
+      (numbers[other] == 0) == not outside_farms[..pair].has(u32(other))
+    }
+
+    invariant every nth, other in distinct(outside_farms[..pair]) {
+      other < numbers.size
+        and numbers[other] == nth + 1
+        and clusters[nth].pairs == outside_farms[..pair].count_of(other)
+    }
+
+    invariant every other in 0..numbers.size {
+      if numbers[other] != 0 {
+        numbers[other] <= count and distinct(outside_farms[..pair])[numbers[other] - 1] == other
+      }
+    }
+
+    invariant every nth in count..clusters.size { clusters[nth].pairs == 0 }
+
     // A farm's number is 0 until it's met.
     count += u32(Int(numbers[farm] == 0))
     numbers[farm] = if numbers[farm] == 0 { count } else { numbers[farm] }
@@ -75,6 +115,8 @@ fn clusters_of(outside_farms: [u32], differences: [F64], mean: F64) -> List<Clus
 // Bell and McCaffrey's bias-reduced one (CR2), and with no reuse this is the paired t interval.
 // Returns none if there aren't two clusters to judge the uncertainty by.
 pub fn estimate(pairs: Pairs) -> Effect? {
+  claim (result is not none) == has_two(pairs.outside_farms)
+
   if pairs.outside_farms.is_empty() { return none }
 
   explained = explained_differences(pairs)

@@ -37,8 +37,27 @@ pub data Study {
 }
 
 fn pairs_in(outcomes: [Outcome]) -> List<Pair> {
+  // They're the pairs that were made, each once.
+  claim result.size == outcomes.count(outcome => outcome is :matched(_, _))
+  claim every pair in result {
+    pair.enrolled < outcomes.size
+      and outcomes[pair.enrolled] is :matched(outside, _)
+      and outside == pair.outside
+  }
+
+  claim every nth in 1..result.size { result[nth - 1].enrolled < result[nth].enrolled }
+
   var pairs = List<Pair>()
   for enrolled, outcome in outcomes {
+    invariant pairs.size == outcomes[..enrolled].count(each => each is :matched(_, _))
+    invariant every pair in pairs {
+      pair.enrolled < enrolled
+        and outcomes[pair.enrolled] is :matched(outside, _)
+        and outside == pair.outside
+    }
+
+    invariant every nth in 1..pairs.size { pairs[nth - 1].enrolled < pairs[nth].enrolled }
+
     if outcome is :matched(outside, _) {
       pairs.push(Pair { enrolled: u32(enrolled), outside: u32(outside) })
     }
@@ -79,6 +98,19 @@ spec fn is_within(found: Balance?, standard: Standard) -> Bool {
   }
 }
 
+spec fn earns_estimate(
+  harvest: Harvest,
+  farms: Farms,
+  pairs: [Pair],
+  after: Balance?,
+  standard: Standard,
+) -> Bool {
+  harvested = with_both_harvests(pairs, harvest)
+  is_within(after, standard)
+    and is_within(balance_of(farms, harvested), standard)
+    and any pair in harvested { pair.outside != harvested[0].outside }
+}
+
 // `after` is the balance of all the pairs.
 fn finding_for(
   harvest: Harvest,
@@ -91,6 +123,9 @@ fn finding_for(
     is_within(after, standard)
       and is_within(balance_of(farms, with_both_harvests(pairs, harvest)), standard)
   }
+
+  // Nothing else can keep an estimate back, but for having only one outside farm to go by.
+  claim (result is :estimated(_, _)) == earns_estimate(harvest, farms, pairs, after, standard)
 
   // Groups that meet the standard aren't called too different.
   claim if is_within(after, standard) { result is not :groups_too_different }
@@ -133,6 +168,18 @@ pub fn run(survey: Survey, limits: Limits, standard: Standard) -> Study {
   )
   claim every finding in result.comparison.findings {
     if finding is :estimated(_, _) { is_within(result.comparison.after, standard) }
+  }
+
+  // Each harvest whose pairs do meet it gets its estimate.
+  claim result.comparison.findings.size == survey.harvests.size
+  claim every index, harvest in survey.harvests {
+    (result.comparison.findings[index] is :estimated(_, _)) == earns_estimate(
+      harvest,
+      survey.farms,
+      pairs_in(result.comparison.outcomes),
+      result.comparison.after,
+      standard,
+    )
   }
 
   // The national search takes longest, so it fills the cores that the rest leaves idle.
