@@ -53,15 +53,27 @@ pub fn Column.size(self) -> Size {
   }
 }
 
-// What the column holds, however it's stored.
-pub spec fn Column.values(self) -> [F64] {
+// What a row holds, however it's stored. None stands for a blank.
+pub spec fn Column.value(self, row: Int) -> F64? {
   match self {
-    :counted(counts, per_unit) => counts.map(count => amount_of(count) / per_unit)
-    :full(amounts) => amounts
+    :counted(counts, per_unit) => {
+      count = try counts.get(row)
+      if count == blank_count { none } else { F64(count) / per_unit }
+    }
+    :full(amounts) => {
+      amount = try amounts.get(row)
+      if amount.is_nan() { none } else { amount }
+    }
   }
 }
 
+pub spec fn Column.is_selection(self, whole: Column, rows: [u32]) -> Bool {
+  @size() == rows.size and every nth, row in rows { identical(@value(nth), whole.value(row)) }
+}
+
 pub inline fn Column.is_blank(self, row: Size) -> Bool {
+  claim result == (@value(row) is none)
+
   match self {
     :counted(counts, _) => counts[row] == blank_count
     :full(amounts) => amounts[row].is_nan()
@@ -70,6 +82,8 @@ pub inline fn Column.is_blank(self, row: Size) -> Bool {
 
 // Sets the flag of each blank row, from the row `start` on.
 pub simd fn Column.flag_blanks(self, edit flags: [Bool], start: Size) {
+  claim every row, flag in flags { flag == ((old flags)[row] or @value(start + row) is none) }
+
   match self {
     :counted(counts, _) => {
       part = counts[start..][..flags.size]
@@ -132,7 +146,7 @@ pub fn Column.variance(self, mean: F64) -> F64 {
 }
 
 pub fn Column.select(self, rows: [u32]) -> Column {
-  claim identical(result.values(), rows.map(row => @values()[row]))
+  claim result.is_selection(self, rows)
 
   match self {
     :counted(counts, per_unit) => :counted(parallel.map(rows, row => counts[row]), per_unit)

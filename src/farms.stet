@@ -16,7 +16,24 @@ pub fn Group.bounds_of(self, district: District) -> (Size, Size) {
   (@starts[district], @starts[district + 1])
 }
 
+pub spec fn Group.is_in(self, farm: Int, district: Int) -> Bool {
+  0 <= district < @starts.size - 1 and @starts[district] <= farm < @starts[district + 1]
+}
+
+// Each farm is in exactly one of this many districts.
+pub spec fn Group.is_cut_into(self, districts: Int) -> Bool {
+  districts >= 0
+    and @starts.size == districts + 1
+    and @starts[0] == 0
+    and @starts[districts] == @size()
+    and every later, start in @starts {
+      every earlier in 0..later { @starts[earlier] <= start }
+    }
+}
+
 pub fn Group.district_of(self, farm: Size) -> District {
+  claim if @is_cut_into(@starts.size - 1) and farm < @size() { @is_in(farm, result) }
+
   @starts[1..].partition_point(end => end <= farm)
 }
 

@@ -45,7 +45,18 @@ pub fn Ids.append(edit self, more: Ids) {
   @long.edit_value(long => long.extend(more.long[..]))
 }
 
+// What `bytes_at` returns, for use in claims.
+pub spec fn Ids.id(self, row: Int) -> [u8] {
+  slot = @slots.get(row) else return []
+  if slot[7] != long_mark { return slot[..8 - (~slot.load_le64(0)).leading_zeros() / 8] }
+
+  rest = @long[min(position_in(slot), @long.size)..]
+  rest[..rest.find_where(byte => byte == end_mark) else rest.size]
+}
+
 pub inline fn Ids.bytes_at(self, row: Size) -> [u8] {
+  claim result == @id(row)
+
   if @slots[row][7] != long_mark {
     return @slots[row][..8 - (~@slots[row].load_le64(0)).leading_zeros() / 8]
   }
@@ -59,6 +70,9 @@ pub inline fn Ids.prefetch(self, row: Size) { @slots.prefetch(row) }
 pub fn Ids.at(self, row: Size) -> Str { @bytes_at(row).utf8() else panic("an id is text") }
 
 pub fn Ids.select(self, rows: [u32]) -> Ids {
+  claim result.size() == rows.size
+  claim every nth, row in rows { result.id(nth) == @id(row) }
+
   Ids { slots: parallel.map(rows, row => @slots[row]), long: @long }
 }
 

@@ -108,6 +108,12 @@ pub data Rows {
   harvests: List<Column> = [],
 }
 
+pub spec fn Rows.district_name(self, row: Int) -> Text {
+  @district_names.keys().get(@districts.get(row) else 0) else ""
+}
+
+pub spec fn Rows.is_enrolled(self, row: Int) -> Bool { @enrolled.get(row) else false }
+
 pub fn Rows.number_of(edit self, district: Str) -> u32 {
   next = u32(@district_names.size)
   @district_names.get_or_insert(district, next)

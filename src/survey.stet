@@ -1,8 +1,10 @@
 // Sorts the file's rows into groups, and separates the later harvests from everything else.
+part filing, proofs/survey
+
 import parallel
 import ./buckets { Buckets }
 import ./columns { Column }
-import ./farms { District, Farms, Group, Incomplete }
+import ./farms { Farms, Group, Incomplete }
 import ./id_order
 import ./ids { Ids }
 import ./rows { Layout, Rows }
@@ -12,7 +14,7 @@ pub data Harvest { name: Text, enrolled: Column, outside: Column }
 
 pub data Survey { farms: Farms, harvests: List<Harvest>, ignored_columns: List<Text> }
 
-type Standing = enrolled | outside | incomplete_enrolled | incomplete_outside
+pub type Standing = enrolled | outside | incomplete_enrolled | incomplete_outside
 
 // By whether a farm is incomplete, and then by whether it's enrolled.
 const standings: [[Standing; 2]; 2] = [
@@ -23,32 +25,65 @@ const standings: [[Standing; 2]; 2] = [
 // The rows' numbers, sorted by standing, then by district and then by id.
 type Sorted { district_names: List<Text>, rows: Buckets }
 
-// A blank harvest doesn't make a farm incomplete, or harvests would decide who can be matched.
-fn blank_column(given: Rows, layout: Layout, row: Size, district: Str) -> Int? {
-  if district.is_empty() { return layout.district }
+// `ranks` has the position in `district_names` of each of the rows' own districts.
+fn classify(edit classes: [u32], first: Size, given: Rows, ranks: [Int]) {
+  claim every offset, class in classes {
+    row = first + offset
+    row < given.districts.size
+      and given.districts[row] < ranks.size
+      and class == Int(standing_of(given, row)) * ranks.size + ranks[given.districts[row]]
+  }
 
-  layout.measurements[try given.measurements.find_where(column => column.is_blank(row))]
+  nameless = given.district_names.get("") else u32.max_value()
+  var incomplete = given.districts[first..][..classes.size].map(district => district == nameless)
+  for done, column in given.measurements {
+    invariant incomplete.size == classes.size
+    invariant every offset, flag in incomplete {
+      flag
+        == (given.districts[first + offset] == nameless
+          or any other in 0..done { given.measurements[other].value(first + offset) is none })
+    }
+
+    column.flag_blanks(edit incomplete, first)
+  }
+
+  for offset, edit class in classes {
+    standing = standings[Int(incomplete[offset])][Int(given.enrolled[first + offset])]
+    prove standing == standing_of(given, first + offset)
+    class = u32(Int(standing) * ranks.size + ranks[given.districts[first + offset]])
+  }
 }
 
 // Numbers each row's standing and district together, in the order that they're sorted in.
 fn classes_of(given: Rows, district_names: [Text]) -> List<u32> {
-  ranks =
-    given.district_names.map((name, _) => district_names.partition_point(other => other < name))
-  nameless = given.district_names.get("") else u32.max_value()
+  proved require district_names.size == given.district_names.size
+  claim every row, class in result { is_class_of(class, given, row, district_names) }
+
+  ranks = given.district_names.keys().map(name => rank_of(name, district_names))
   var classes = List.filled(given.districts.size, u32(0))
   classes.parallel_chunks(8192, (first, edit part) => {
-    var incomplete = given.districts[first..][..part.size].map(district => district == nameless)
-    for column in given.measurements { column.flag_blanks(edit incomplete, first) }
-    for offset, edit class in part {
-      standing = standings[Int(incomplete[offset])][Int(given.enrolled[first + offset])]
-      class = u32(Int(standing) * ranks.size + ranks[given.districts[first + offset]])
+    invariant every row in 0..min(first, classes.size) {
+      is_class_of(classes[row], given, row, district_names)
     }
+
+    classify(edit part, first, given, ranks)
   })
 
   classes
 }
 
+fn rank_of(name: Str, sorted_names: [Text]) -> Int {
+  claim 0 <= result < sorted_names.size and sorted_names[result] == name
+
+  rank = sorted_names.partition_point(other => other < name)
+  if sorted_names[rank] != name { panic("the names are sorted") }
+  rank
+}
+
 fn Sorted.of(given: Rows, by_id: [u32]) -> Sorted {
+  proved require is_permutation(by_id.map(row => Int(row)), range_list(0, given.ids.size()))
+  claim result.is_of(given) and are_distinct(result.district_names)
+
   district_names = given.district_names.keys().sorted()
   classes = {
     by_row = classes_of(given, district_names)
@@ -56,10 +91,16 @@ fn Sorted.of(given: Rows, by_id: [u32]) -> Sorted {
   }
 
   class_count = Standing.all.size * district_names.size
-  Sorted {
+  sorted = Sorted {
     district_names,
     rows: buckets.sort_as(by_id.size, class_count, nth => classes[nth], nth => by_id[nth]),
   }
+
+  spec keys = classes.map(class => Int(class))
+  prove keys == range_list(0, by_id.size).map(nth => Int(classes[nth]))
+  prove by_id == range_list(0, by_id.size).map(nth => by_id[nth])
+  proof classes_sort_rows(sorted, given, keys, by_id)
+  sorted
 }
 
 // Where each district's rows of this standing start, and where the last one's end.
@@ -68,6 +109,8 @@ fn Sorted.starts_of(self, standing: Standing) -> [u32] {
 }
 
 fn Sorted.rows_of(self, standing: Standing) -> [u32] {
+  claim result == @listed(standing)
+
   starts = @starts_of(standing)
   @rows.order[starts[0]..starts[starts.size - 1]]
 }
@@ -83,42 +126,102 @@ fn Sorted.group(self, standing: Standing, ids: Ids) -> Group {
 
 // Takes the ids, so that they're freed as soon as they've been shared out.
 fn Sorted.groups(self, take ids: Ids) -> (Group, Group) {
+  claim @has_ids_of(result.0, :enrolled, old ids) and @has_ids_of(result.1, :outside, old ids)
+
   (@group(:enrolled, ids), @group(:outside, ids))
 }
 
-fn Sorted.split(self, take column: Column) -> (Column, Column) {
-  (column.select(@rows_of(:enrolled)), column.select(@rows_of(:outside)))
+// Returns the enrolled farms' columns and the outside farms', and frees each one as it goes.
+fn Sorted.split(self, take columns: List<Column>) -> (List<Column>, List<Column>) {
+  claim @has_columns_of(result.0, :enrolled, old columns)
+    and @has_columns_of(result.1, :outside, old columns)
+
+  var enrolled = List<Column>(), outside = List<Column>()
+  for done, column in take columns {
+    invariant @has_columns_of(enrolled, :enrolled, (old columns)[..done])
+    invariant @has_columns_of(outside, :outside, (old columns)[..done])
+
+    enrolled.push(column.select(@rows_of(:enrolled)))
+    outside.push(column.select(@rows_of(:outside)))
+  }
+
+  (enrolled, outside)
 }
 
-fn Sorted.each_incomplete(
-  self,
-  given: Rows,
-  layout: Layout,
-  standing: Standing,
-  visit: fn(Size, District, Str),
-) {
-  starts = @starts_of(standing)
-  for district, name in @district_names {
-    for row in @rows.order[starts[district]..starts[district + 1]] {
-      column = blank_column(given, layout, row, name) else panic("it's incomplete")
-      visit(row, district, layout.names[column])
-    }
-  }
+// `names` are those of `given.district_names`.
+fn blank_column(given: Rows, layout: Layout, names: [Text], row: Size) -> Str {
+  proved require names == given.district_names.keys()
+  claim leaves_blank(given, layout, row, result)
+
+  if names[given.districts[row]].is_empty() { return layout.names[layout.district] }
+
+  index =
+    given.measurements.find_where(column => column.is_blank(row)) else panic("it's incomplete")
+  layout.names[layout.measurements[index]]
 }
 
 fn Sorted.incomplete_enrolled(self, given: Rows, layout: Layout) -> List<Incomplete> {
-  var farms = List<Incomplete>()
-  @each_incomplete(given, layout, :incomplete_enrolled, (row, district, column) => {
-    farms.push(Incomplete { id: given.ids.at(row), district, blank_column: column })
-  })
+  claim result.size == @listed(:incomplete_enrolled).size
+  claim every nth, row in @listed(:incomplete_enrolled) {
+    is_listing_of(result[nth], @district_names, given, layout, row)
+  }
 
-  farms
+  names = given.district_names.keys()
+  @rows_of(:incomplete_enrolled).map(row => Incomplete {
+    id: given.ids.at(row),
+    district: rank_of(names[given.districts[row]], @district_names),
+    blank_column: blank_column(given, layout, names, row),
+  })
 }
 
 fn Sorted.incomplete_outside(self, given: Rows, layout: Layout) -> Map<Text, Int> {
+  names = given.district_names.keys()
   var counts = Map<Text, Int>()
-  @each_incomplete(given, layout, :incomplete_outside, (_, _, column) => counts.increment(column))
+  for row in @rows_of(:incomplete_outside) {
+    counts.increment(blank_column(given, layout, names, row))
+  }
+
   counts
+}
+
+fn Sorted.farms(self, layout: Layout, take given: Rows) -> Farms {
+  proved require @is_of(given) and are_distinct(@district_names)
+  claim are_the_rows(result, old given, layout)
+
+  (incomplete_enrolled, incomplete_outside) = parallel.both_complete(
+    () => @incomplete_enrolled(given, layout),
+    () => @incomplete_outside(given, layout),
+  )
+
+  (given.districts, given.enrolled) = ([], [])
+  (enrolled, outside) = @groups(take given.ids)
+  (of_enrolled, of_outside) = @split(take given.measurements)
+  farms = Farms {
+    measurement_names: layout.measurements.map(column => layout.names[column]),
+    district_names: @district_names,
+    enrolled: Group { ..enrolled, measurements: of_enrolled },
+    outside: Group { ..outside, measurements: of_outside },
+    incomplete_enrolled,
+    incomplete_outside,
+  }
+
+  proof group_is_its_rows(self, old given, farms.enrolled, :enrolled)
+  proof group_is_its_rows(self, old given, farms.outside, :outside)
+  proof incomplete_are_their_rows(self, old given, layout, farms.incomplete_enrolled)
+  farms
+}
+
+fn Sorted.harvests(self, layout: Layout, take columns: List<Column>) -> List<Harvest> {
+  var harvests = List<Harvest>()
+  for nth, column in take columns {
+    harvests.push(Harvest {
+      name: layout.names[layout.harvests[nth]],
+      enrolled: column.select(@rows_of(:enrolled)),
+      outside: column.select(@rows_of(:outside)),
+    })
+  }
+
+  harvests
 }
 
 fn ignored_columns_of(layout: Layout) -> List<Text> {
@@ -132,37 +235,26 @@ fn ignored_columns_of(layout: Layout) -> List<Text> {
 
 // Fails if an id is repeated.
 pub fn Survey.of(layout: Layout, take given: Rows) -> Survey {
+  claim if succeeds {
+    are_the_rows(result.farms, without_harvests(old given), layout)
+  }
+
+  harvests = replace(edit given.harvests, [])
   sorted = Sorted.of(given, id_order.rows_of(given.ids))
-  (given.districts, given.enrolled) = ([], [])
-  (incomplete_enrolled, incomplete_outside) = parallel.both_complete(
-    () => sorted.incomplete_enrolled(given, layout),
-    () => sorted.incomplete_outside(given, layout),
-  )
-
-  (enrolled, outside) = sorted.groups(take given.ids)
-  var farms = Farms {
-    measurement_names: layout.measurements.map(column => layout.names[column]),
-    district_names: sorted.district_names,
-    enrolled,
-    outside,
-    incomplete_enrolled,
-    incomplete_outside,
+  Survey {
+    farms: sorted.farms(layout, given),
+    harvests: sorted.harvests(layout, harvests),
+    ignored_columns: ignored_columns_of(layout),
   }
+}
 
-  for column in take given.measurements {
-    (of_enrolled, of_outside) = sorted.split(column)
-    farms.enrolled.measurements.push(of_enrolled)
-    farms.outside.measurements.push(of_outside)
+// Whatever the harvests are, the rows give the same farms.
+pub proof fn harvests_change_no_farm(layout: Layout, given: Rows, others: List<Column>) {
+  claim if Survey.of(layout, given) returns first {
+    if Survey.of(layout, Rows { ..given, harvests: others }) returns second {
+      identical(first.farms, second.farms)
+    }
   }
-
-  var harvests = List<Harvest>()
-  for column in take given.harvests {
-    (of_enrolled, of_outside) = sorted.split(column)
-    name = layout.names[layout.harvests[harvests.size]]
-    harvests.push(Harvest { name, enrolled: of_enrolled, outside: of_outside })
-  }
-
-  Survey { farms, harvests, ignored_columns: ignored_columns_of(layout) }
 }
 
 pub fn parse(text: Str) -> Survey {

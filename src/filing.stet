@@ -1,0 +1,106 @@
+// What it means for the farms to be the file's rows, for use in claims.
+part of survey
+
+// A blank harvest doesn't make a farm incomplete, or harvests would decide who can be matched.
+spec fn standing_of(given: Rows, row: Int) -> Standing {
+  is_incomplete = given.districts.get(row) == (given.district_names.get("") else u32.max_value())
+    or any column in given.measurements { column.value(row) is none }
+  if given.is_enrolled(row) {
+    if is_incomplete { :incomplete_enrolled } else { :enrolled }
+  } else if is_incomplete {
+    :incomplete_outside
+  } else {
+    :outside
+  }
+}
+
+pub spec fn without_harvests(given: Rows) -> Rows { Rows { ..given, harvests: [] } }
+
+// The farm has the row's id and measurements, and is filed under the district that the row names.
+pub spec fn is_row(group: Group, farm: Int, district_names: [Text], given: Rows, row: Int) -> Bool {
+  group.ids.id(farm) == given.ids.id(row)
+    and (every district, name in district_names {
+      if group.is_in(farm, district) { name == given.district_name(row) }
+    })
+    and group.measurements.size == given.measurements.size
+    and every nth, column in given.measurements {
+      identical(group.measurements[nth].value(farm), column.value(row))
+    }
+}
+
+// The group has all the rows of this standing, and no others.
+pub spec fn is_group_of(
+  group: Group,
+  district_names: [Text],
+  given: Rows,
+  standing: Standing,
+) -> Bool {
+  group.is_cut_into(district_names.size)
+    and (every farm in 0..group.size() {
+      any row in 0..given.ids.size() {
+        standing_of(given, row) == standing and is_row(group, farm, district_names, given, row)
+      }
+    })
+    and every row in 0..given.ids.size() {
+      if standing_of(given, row) == standing {
+        any farm in 0..group.size() { is_row(group, farm, district_names, given, row) }
+      }
+    }
+}
+
+spec fn leaves_blank(given: Rows, layout: Layout, row: Int, name: Str) -> Bool {
+  (given.district_name(row) == "" and layout.names.get(layout.district) == name)
+    or any nth, column in given.measurements {
+      column.value(row) is none
+        and layout.measurements.get(nth) is some(place)
+        and layout.names.get(place) == name
+    }
+}
+
+// It has the row's id and district, and the column that it blames really is blank.
+spec fn is_listing_of(
+  farm: Incomplete,
+  district_names: [Text],
+  given: Rows,
+  layout: Layout,
+  row: Int,
+) -> Bool {
+  farm.id.bytes == given.ids.id(row)
+    and district_names.get(farm.district) == given.district_name(row)
+    and leaves_blank(given, layout, row, farm.blank_column)
+}
+
+spec fn are_incomplete_rows(
+  farms: [Incomplete],
+  district_names: [Text],
+  given: Rows,
+  layout: Layout,
+) -> Bool {
+  (every farm in farms {
+    any row in 0..given.ids.size() {
+      standing_of(given, row) is :incomplete_enrolled
+        and is_listing_of(farm, district_names, given, layout, row)
+    }
+  })
+    and every row in 0..given.ids.size() {
+      if standing_of(given, row) is :incomplete_enrolled {
+        any farm in farms { is_listing_of(farm, district_names, given, layout, row) }
+      }
+    }
+}
+
+spec fn are_distinct(names: [Text]) -> Bool {
+  every later, name in names {
+    every earlier in 0..later { names[earlier] != name }
+  }
+}
+
+// No enrolled row is lost or listed twice, and no farm is made up or filed in the wrong place.
+pub spec fn are_the_rows(farms: Farms, given: Rows, layout: Layout) -> Bool {
+  are_distinct(farms.district_names)
+    and is_group_of(farms.enrolled, farms.district_names, given, :enrolled)
+    and is_group_of(farms.outside, farms.district_names, given, :outside)
+    and are_incomplete_rows(farms.incomplete_enrolled, farms.district_names, given, layout)
+    and farms.enrolled.size() + farms.incomplete_enrolled.size
+      == range_list(0, given.ids.size()).count(row => given.is_enrolled(row))
+}
