@@ -50,6 +50,8 @@ inline fn digit(number: Int, place: Int) -> u8 { u8('0' + number / place % 10) }
 
 // Adds `distance.to_fixed(4)`, which is only called if it's large or too near a tie to be sure of.
 inline fn add_distance(edit out: List<u8>, distance: F64) {
+  claim (old out).is_prefix_of(out)
+
   scaled = distance * 10_000.0
   rounded = scaled.round()
   if not 0.0 <= rounded < 100_000.0 or (scaled - rounded).abs() > 0.4999 {
@@ -72,6 +74,8 @@ type Sheet { roll: read RollCall, ordinary_districts: List<Bool> }
 
 // Adds the row without making a Text of each cell. Returns false if one of them may need escaping.
 inline fn Sheet.add_unescaped(self, edit out: List<u8>, entry: Entry) -> Bool {
+  claim if result and (old out).is_empty() { out.starts_with(opening_of(entry, @roll.farms)) }
+
   (outside, district_names) = (@roll.farms.outside, @roll.farms.district_names)
   nearest = entry.nearest_anywhere else return false
   partner = entry.comparison()
@@ -105,26 +109,56 @@ inline fn add_cell(edit out: List<u8>, cell: [u8]) {
   out.push(',')
 }
 
+// How a row begins if nothing in it needs escaping.
+fn opening_of(entry: Entry, farms: Farms) -> List<u8> {
+  outcome = match entry.comparison() {
+    some(partner) => concat([farms.outside.ids.bytes_at(partner.outside)])
+    none => concat([",,", entry.reason() else ""])
+  }
+
+  concat([entry.id, ",", farms.district_names[entry.district], ",", outcome, ","])
+}
+
 const rows_per_part = 1024
 const usual_row_size = 80
 const rows_ahead = 16
 
+fn Sheet.line(self, number: Size) -> List<u8> {
+  // It has the farm's id and district, and its comparison or its reason.
+  claim result.starts_with(opening_of(@roll.entry(number), @roll.farms))
+    or result == escaped(row(@roll.entry(number), @roll.farms)).bytes
+
+  @roll.prefetch(number + rows_ahead)
+  entry = @roll.entry(number)
+  var out = List<u8>()
+  out.reserve_exact(usual_row_size)
+  if @add_unescaped(edit out, entry) { out } else { escaped(row(entry, @roll.farms)).into_bytes() }
+}
+
 fn Sheet.part_from(self, start: Size) -> List<u8> {
+  claim result
+    == range_list(start, min(start + rows_per_part, @roll.size())).flat_map(number => @line(number))
+
   var out = List<u8>()
   out.reserve_exact(usual_row_size * rows_per_part)
-  for number in start..min(start + rows_per_part, @roll.size()) {
-    @roll.prefetch(number + rows_ahead)
-    entry = @roll.entry(number)
-    if not @add_unescaped(edit out, entry) { out.extend(escaped(row(entry, @roll.farms))) }
-  }
-
+  for number in start..min(start + rows_per_part, @roll.size()) { out.extend(@line(number)) }
   out
+}
+
+fn Sheet.of(roll: RollCall) -> Sheet {
+  ordinary_districts = roll.farms.district_names.map(name => escaped([name, ""]) == "{name},\n")
+  Sheet { roll, ordinary_districts }
 }
 
 // Returns the file in parts, which are made on all cores.
 pub fn parts_of(roll: RollCall) -> List<List<u8>> {
-  ordinary_districts = roll.farms.district_names.map(name => escaped([name, ""]) == "{name},\n")
-  sheet = Sheet { roll, ordinary_districts }
+  // The parts after the header follow on from each other, and reach the last enrolled farm.
+  claim result.size > 0 and (result.size - 1) * rows_per_part >= roll.size()
+  claim every nth in 1..result.size {
+    result[nth] == Sheet.of(roll).part_from((nth - 1) * rows_per_part)
+  }
+
+  sheet = Sheet.of(roll)
   var parts = parallel.filled_by(
     roll.size().ceil_div(rows_per_part),
     nth => sheet.part_from(nth * rows_per_part),

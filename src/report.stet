@@ -6,7 +6,7 @@ import ./balance { Balance, Contrast, Standard }
 import ./effect { Effect }
 import ./farms { Farms }
 import ./pairing { Limits }
-import ./roll_call { RollCall }
+import ./roll_call { Entry, RollCall }
 import ./study { Comparison, Finding, Study }
 import ./survey { Survey }
 
@@ -63,10 +63,38 @@ type Summary {
   unmatched: List<List<Text>> = [],
 }
 
+spec fn unmatched_before(roll: RollCall, number: Int) -> Int {
+  range_list(0, number).count(earlier => not roll.is_matched(earlier))
+}
+
+fn unmatched_row(entry: Entry, farms: Farms) -> List<Text> {
+  reason = entry.reason() else panic("it's unmatched")
+  [entry.id_text(), farms.district_names[entry.district], reason]
+}
+
 fn Summary.of(roll: RollCall) -> Summary {
+  // Each enrolled farm is counted as matched, or else has its own row in the list.
+  claim result.distances.size + result.unmatched.size == roll.size()
+  claim result.unmatched.size == unmatched_before(roll, roll.size())
+  claim every number in 0..roll.size() {
+    if not roll.is_matched(number) {
+      result.unmatched.get(unmatched_before(roll, number))
+        == unmatched_row(roll.entry(number), roll.farms)
+    }
+  }
+
   var summary = Summary { districts: List.filled(roll.farms.district_names.size, Tally {}) }
   var is_used = List.filled(roll.farms.outside.size(), false)
   for number in 0..roll.size() {
+    invariant summary.distances.size + summary.unmatched.size == number
+    invariant summary.unmatched.size == unmatched_before(roll, number)
+    invariant every earlier in 0..number {
+      if not roll.is_matched(earlier) {
+        summary.unmatched.get(unmatched_before(roll, earlier))
+          == unmatched_row(roll.entry(earlier), roll.farms)
+      }
+    }
+
     entry = roll.entry(number)
     edit tally = summary.districts[entry.district]
     tally.enrolled += 1
@@ -76,8 +104,8 @@ fn Summary.of(roll: RollCall) -> Summary {
       is_used[partner.outside] = true
       summary.distances.push(partner.distance)
       if entry.nearest_anywhere is some(nearest) { summary.unrestricted.push(nearest.distance) }
-    } else if entry.reason() is some(reason) {
-      summary.unmatched.push([entry.id_text(), roll.farms.district_names[entry.district], reason])
+    } else {
+      summary.unmatched.push(unmatched_row(entry, roll.farms))
     }
   }
 

@@ -25,11 +25,34 @@ pub fn RollCall.size(self) -> Size {
   @farms.enrolled.size() + @farms.incomplete_enrolled.size
 }
 
+pub spec fn RollCall.is_matched(self, number: Int) -> Bool {
+  number < @farms.enrolled.size() and @outcomes.get(number) is some(:matched(_, _))
+}
+
+spec fn tells(status: Status, outcome: Outcome) -> Bool {
+  match outcome {
+    :matched(outside, distance) => status is :matched(partner)
+      and partner.outside == outside
+      and identical(partner.distance, distance)
+    :unmatched(reason) => status is :unmatched(given) and identical(given, reason)
+  }
+}
+
 pub fn RollCall.entry(self, number: Size) -> Entry {
+  claim (result.status is :matched(_)) == @is_matched(number)
+
+  // A farm's entry has its own id, district, outcome and nearest farm.
   claim if number < @farms.enrolled.size() {
-    result.id == @farms.enrolled.ids.bytes_at(number)
+    result.id == @farms.enrolled.ids.id(number)
+      and result.district == @farms.enrolled.district_of(number)
+      and tells(result.status, @outcomes[number])
+      and result.nearest_anywhere?.outside == @nearest_anywhere[number].map(hit => Int(hit.index))
   } else {
-    result.id == @farms.incomplete_enrolled[number - @farms.enrolled.size()].id.bytes
+    farm = @farms.incomplete_enrolled[number - @farms.enrolled.size()]
+    result.id == farm.id.bytes
+      and result.district == farm.district
+      and result.status is :incomplete(column)
+      and column == farm.blank_column
   }
 
   if number >= @farms.enrolled.size() {
