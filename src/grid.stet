@@ -10,7 +10,7 @@ pub const per_cache_line = 16
 const tail_levels = 16
 
 // The other axes are its head. They get enough levels that about this many points share one.
-const points_per_head = 300
+const usual_points_per_head = 300
 const most_head_levels = 256
 
 const samples_per_level = 16
@@ -109,7 +109,7 @@ fn in_order<T: Plain>(order: [u32], padding: T, item: pure fn(u32) -> T) -> List
   items
 }
 
-pub fn Grid.of(take points: Points) -> Grid {
+pub fn Grid.of(take points: Points, points_per_head: Size = usual_points_per_head) -> Grid {
   require points.count() > 0
 
   tail_axes = min(2, points.axes.size - 1)

@@ -45,3 +45,31 @@ test "a point is found wherever it's stored" {
   expect to_each(all, all)
     == List.filled_by<Hit?>(count, index => Hit { index: u32(index), squared_distance: 0.0 })
 }
+
+type PerHead = Int where 1 <= it <= 20
+
+test "nor does it when there are many heads" (
+  seed: Int,
+  dimensions: Dimensions,
+  per_head: PerHead,
+) {
+  var rng = random.new(seed)
+  all = if rng.chance(0.7) {
+    awkward_points(edit rng, 440, dimensions)
+  } else {
+    grid_points(edit rng, 440, dimensions, 2 + rng.below(40))
+  }
+
+  (queries, candidates) = (between(all, 0, 40), between(all, 40, 440))
+  points = Grid.of(candidates, per_head)
+  expect search_grid(queries, points) == plain_to_each(queries, candidates)
+}
+
+test "awkward points are found among as many heads as a large district has" {
+  set_time_limit(120s)
+  (count, dimensions) = each((80_000, 1), (20_000, 3), (20_000, 5))
+  var rng = random.new(each(0..3))
+  all = awkward_points(edit rng, count + 32, dimensions)
+  (queries, candidates) = (between(all, 0, 32), between(all, 32, count + 32))
+  expect to_each(queries, candidates) == plain_to_each(queries, candidates)
+}

@@ -1,5 +1,5 @@
 import random
-import ./samples { grid_points, squared_distance }
+import ./samples { awkward_points, between, grid_points, squared_distance }
 
 // Lists every pair, sorts them, and takes each one that's still allowed.
 fn plain_closest_first(enrolled: Points, outside: Points, limits: Limits) -> List<Outcome> {
@@ -13,13 +13,15 @@ fn plain_closest_first(enrolled: Points, outside: Points, limits: Limits) -> Lis
 
   pairs.sort_by(pair => pair)
   var outcomes = List.filled(enrolled.count(), Outcome.unmatched(:no_outside_farms))
+  var uses = List.filled(outside.count(), 0)
   for (distance, first, second) in pairs {
     if outcomes[first] is :matched(_, _) { continue }
     if distance > limits.max_distance {
       if outcomes[first] == :unmatched(:no_outside_farms) {
         outcomes[first] = :unmatched(:none_close_enough(distance))
       }
-    } else if outcomes.count(each => each is :matched(used, _) and used == second) < limits.reuse {
+    } else if uses[second] < limits.reuse {
+      uses[second] += 1
       outcomes[first] = :matched(second, distance)
     } else {
       outcomes[first] = :unmatched(:close_ones_used_up)
@@ -61,6 +63,27 @@ test "gives what sorting would when many want the same few, with any limits" {
   enrolled = grid_points(edit rng, 120, 2, each(1, 3, 20))
   outside = grid_points(edit rng, 7, 2, 5)
   limits = Limits { reuse: each(1, 15, Int.max_value()), max_distance: each(0.0, 1e300) }
+  expect closest_first(enrolled, outside, limits) == plain_closest_first(enrolled, outside, limits)
+}
+
+test "gives what sorting would for awkward points" (seed: Int, dimensions: Small, reuse: Small) {
+  var rng = random.new(seed)
+  all = awkward_points(edit rng, 110, dimensions)
+  cut = 1 + rng.below(109)
+  (enrolled, outside) = (between(all, 0, cut), between(all, cut, 110))
+
+  // The limit is exactly some pair's distance.
+  some_pair = squared_distance(enrolled.at(0), outside.at(rng.below(outside.count())))
+  limits = Limits { reuse, max_distance: F64(some_pair).sqrt() }
+  expect closest_first(enrolled, outside, limits) == plain_closest_first(enrolled, outside, limits)
+}
+
+test "gives what sorting would when there are several heads, and the tree has two levels" {
+  set_time_limit(120s)
+  var rng = random.new(each(0..3))
+  all = awkward_points(edit rng, 1300, 4)
+  (enrolled, outside) = (between(all, 0, 680), between(all, 680, 1300))
+  limits = Limits { reuse: 1, max_distance: 1e9 }
   expect closest_first(enrolled, outside, limits) == plain_closest_first(enrolled, outside, limits)
 }
 
