@@ -8,6 +8,7 @@ import parallel
 import ./buckets
 import ./grid { Grid, Ruler, per_cache_line, run_size }
 import ./points { Hit, Points, no_hit }
+import ./steps { Steps, Sum, least_scaled, most_steps, start_for, steps_to_level, too_far }
 
 // A batch of queries fills `depth` vectors. That and their running results fit in the registers.
 const lanes = 64
@@ -20,27 +21,10 @@ const slab_size = 8 * batch_size
 // With fewer queries or points than this, it's quicker to measure them all in full.
 const least_for_a_grid = 32
 
-// A query's squared distances are scaled so that its first guess is at most this many steps away.
-const most_steps: F32 = 126.0
-
-// A pair's byte starts at 127, less the steps to the query's nearest so far. Each axis then adds
-// its steps, so the point is too far if the top bit gets set. These ranges keep a sum within the
-// byte.
-const too_far: u8 = 128
-
-type Steps = u8 where it < too_far
-type Sum = u8 where it <= too_far
-
 type Row = [Steps; lanes]
 
 // An item for each query of a batch.
 type Rows = [Row; depth]
-
-// This is far more than rounding can add to the steps of a point that's exactly as near.
-const rounding_margin: F32 = 0.01
-
-// Smaller squared distances may have underflowed, and all count as 0 steps.
-const least_scaled: F32 = 1e-28
 
 // The queries of one lane share a scale, unless that would make one's steps this much coarser.
 const most_coarsening: F32 = 4.0
@@ -91,8 +75,7 @@ inline fn Batch.measure(edit self, query: Size, points: Grid, start: Size) {
 
 // Lets fewer points through, now that the query may have a nearer one.
 inline fn Batch.restart(edit self, query: Size) {
-  steps = @best[query].squared_distance * @scales[query] + rounding_margin
-  @starts[query / lanes][query % lanes] = u8(127 - steps.to_int_clamped(0, 127))
+  @starts[query / lanes][query % lanes] = start_for(@best[query].squared_distance, @scales[query])
 }
 
 // Each query's first guess is the nearest of the points around its own cell.
@@ -130,10 +113,8 @@ simd fn steps_to_levels(
     (low, high) = (ruler.edges[level], ruler.edges[level + 1])
     for row in 0..depth {
       for lane in 0..lanes {
-        coordinate = coordinates[row * lanes + lane]
-        below = if coordinate < low { low - coordinate } else { 0.0 }
-        gap = if coordinate > high { coordinate - high } else { below }
-        rows[row][lane] = u8((gap * gap * scales[row * lanes + lane]).to_int_clamped(0, 127))
+        query = row * lanes + lane
+        rows[row][lane] = steps_to_level(low, high, coordinates[query], scales[query])
       }
     }
   }
@@ -179,10 +160,10 @@ simd fn Batch.scan(
     head = points.heads[number]
     var shared = copy @starts
     for axis, table in to_heads {
-      steps = table[points.head_levels[number * to_heads.size + axis]]
+      more = table[points.head_levels[number * to_heads.size + axis]]
       for row in 0..depth {
         for lane in 0..lanes {
-          shared[row][lane] = min(shared[row][lane] + steps[row][lane], too_far)
+          shared[row][lane] = min(shared[row][lane] + more[row][lane], too_far)
         }
       }
     }

@@ -1,11 +1,16 @@
 // Points, and the distances between them.
+part proofs/points
 
 // Each axis has one coordinate of every point.
 pub data Points { axes: List<List<F32>> } where axes.size > 0
 
 pub fn Points.count(self) -> Size { @axes[0].size }
 
-pub fn Points.at(self, index: Size) -> List<F32> { @axes.map(axis => axis[index]) }
+pub fn Points.at(self, index: Size) -> List<F32> {
+  claim identical(result, point_in(@axes, index))
+
+  @axes.map(axis => axis[index])
+}
 
 // A point that a search has found.
 pub data Hit { index: u32, squared_distance: F32 }
@@ -19,4 +24,55 @@ pub fn Hit.distance(self) -> F64 { F64(@squared_distance).sqrt() }
 pub inline fn Hit.is_before(self, other: Hit) -> Bool {
   (@squared_distance < other.squared_distance)
     | ((@squared_distance == other.squared_distance) & (@index < other.index))
+}
+
+// What the searches claim.
+
+pub const most_axes = 1_000_000
+pub const largest_coordinate: F32 = 1e9
+
+// Within these limits, no squared distance overflows.
+pub spec fn is_moderate(point: [F32]) -> Bool {
+  point.size <= most_axes and every coordinate in point { coordinate.abs() <= largest_coordinate }
+}
+
+pub spec fn Points.are_moderate(self) -> Bool {
+  @axes.size <= most_axes and every axis in @axes {
+    axis.size == @count() and every coordinate in axis { coordinate.abs() <= largest_coordinate }
+  }
+}
+
+pub spec fn point_in(axes: [List<F32>], index: Int) -> [F32] {
+  axes.map(axis => axis.get(index) else 0.0)
+}
+
+pub spec fn gap_along(point: [F32], query: [F32], axis: Int) -> F32 {
+  (point.get(axis) else 0.0) - (query.get(axis) else 0.0)
+}
+
+// The squared distance along the first few axes, as it's rounded when it's measured in full.
+pub spec fn squared_along(point: [F32], query: [F32], axes: Int) -> F32 {
+  decreases max(axes, 0)
+
+  if axes <= 0 { return 0.0 }
+  gap = gap_along(point, query, axes - 1)
+  gap.mul_add(gap, squared_along(point, query, axes - 1))
+}
+
+pub spec fn Points.squared_to(self, index: Int, query: [F32]) -> F32 {
+  squared_along(point_in(@axes, index), query, @axes.size)
+}
+
+pub spec fn Hit.is_no_worse(self, index: Int, squared_distance: F32) -> Bool {
+  @squared_distance < squared_distance
+    or (@squared_distance == squared_distance and @index <= index)
+}
+
+// It's the first of the nearest points, with its distance. There's none only if there are no
+// points.
+pub spec fn Points.is_nearest(self, found: Hit?, query: [F32]) -> Bool {
+  hit = found else return @count() == 0
+  hit.index < @count()
+    and hit.squared_distance == @squared_to(hit.index, query)
+    and every index in 0..@count() { hit.is_no_worse(index, @squared_to(index, query)) }
 }
