@@ -31,7 +31,15 @@ pub inline fn sort(
   bucket_count: Size,
   bucket_of: pure fn(Int) -> Size,
 ) -> Buckets {
-  sort_as(item_count, bucket_count, bucket_of, item => u32(item))
+  require item_count <= 1 << 32
+  claim result.order.size == item_count and every item in result.order { item < item_count }
+  claim every item in 0..item_count {
+    any at in 0..item_count { result.order[at] == item }
+  }
+
+  sorted = sort_as(item_count, bucket_count, bucket_of, item => u32.wrap(item))
+  proof lists_each_item(sorted, range_list(0, item_count).map(item => Int(bucket_of(item))))
+  sorted
 }
 
 // Lists each item as the number that `name_of` gives it.

@@ -1,5 +1,6 @@
 // Rounds points to the cells of a grid, and stores them in the order of their cells.
-import ./buckets
+import parallel
+import ./buckets { Buckets }
 import ./points { Points }
 
 // The points are measured this many at a time.
@@ -70,8 +71,8 @@ fn head_levels(axes: Size, heads: Int) -> List<Size> {
 // The points from `start` to `end` have the same head.
 pub data Head { start: u32, end: u32 }
 
-// `sorted`, `indexes` and `tails` go on for `run_size` past the last point, with points that are
-// infinitely far away, so that a whole run can be read from anywhere.
+// `sorted`, `indexes` and `tails` go on for `run_size` past the last point, with copies of it, so
+// that a whole run can be read from anywhere.
 pub type Grid {
   pub readonly rulers: List<Ruler>,
   pub readonly head_axes: Size,
@@ -85,6 +86,8 @@ pub type Grid {
 }
 
 fn cells_of(rulers: [Ruler], points: Points) -> List<u32> {
+  claim result.size == points.count()
+
   var cells = List.filled(points.count(), u32(0))
   cells.parallel_chunks(2048, (first, edit part) => {
     for axis, ruler in rulers {
@@ -100,68 +103,221 @@ fn row_bits(tail_count: u32) -> Int {
   if tail_count > tail_levels { 4 } else { 0 }
 }
 
-fn in_order<T: Plain>(order: [u32], padding: T, item: pure fn(u32) -> T) -> List<T> {
-  var items = List.filled(order.size + run_size, padding)
-  items[..order.size].parallel_chunks(16384, (first, edit part) => {
-    for offset, edit found in part { found = item(order[first + offset]) }
-  })
+// Returns the points in the order of their rows of cells, and where each row starts.
+fn sort_by_row(cells: [u32], row_count: Size, shift: Int) -> Buckets {
+  require cells.size > 0
+  claim is_padded_order(result.order, cells.size)
 
-  items
+  var rows = buckets.sort(cells.size, row_count, point => cells[point] >> shift)
+  spec unpadded = rows.order
+  rows.order.reserve_exact(run_size)
+  rows.order.grow_by(run_size, rows.order[cells.size - 1])
+  prove every at in 0..cells.size { rows.order[at] == unpadded[at] }
+  rows
 }
 
-pub fn Grid.of(take points: Points, points_per_head: Size = usual_points_per_head) -> Grid {
-  require points.count() > 0
+spec fn is_padded_order(order: [u32], count: Int) -> Bool {
+  order.size == count + run_size
+    and (every point in order { point < count })
+    and every point in 0..count {
+      any at in 0..count { order[at] == point }
+    }
+}
+
+fn in_order(coordinates: [F32], order: [u32]) -> List<F32> {
+  claim identical(result, order.map(point => coordinates[point]))
+
+  parallel.map(order, point => coordinates[point])
+}
+
+// Frees each axis as soon as it's sorted.
+fn sort_axes(take points: Points, order: [u32]) -> List<List<F32>> {
+  claim are_in_order(result, (old points).axes, order)
+
+  var sorted = List<List<F32>>()
+  for done, axis in take points.axes {
+    invariant are_in_order(sorted, (old points).axes[..done], order)
+
+    sorted.push(in_order(axis, order))
+  }
+
+  sorted
+}
+
+spec fn are_in_order(sorted: [List<F32>], axes: [List<F32>], order: [u32]) -> Bool {
+  sorted.size == axes.size and every axis, coordinates in sorted {
+    coordinates.size == order.size and every at, point in order {
+      point < axes[axis].size and identical(coordinates[at], axes[axis][point])
+    }
+  }
+}
+
+// Returns the heads that have any points, and the levels of each. `levels` has each axis's count.
+fn heads_of(starts: [u32], levels: [Size], head_count: Size) -> (List<Head>, List<u8>) {
+  rows_per_head = (starts.size - 1) / head_count
+  var heads = List<Head>(), all_levels = List<u8>()
+  for number in 0..head_count {
+    head = Head { start: starts[number * rows_per_head], end: starts[(number + 1) * rows_per_head] }
+    if head.start == head.end { continue }
+    heads.push(head)
+    var digit = head_count
+    for count in levels {
+      digit /= count
+      all_levels.push(u8(number / digit % count))
+    }
+  }
+
+  (heads, all_levels)
+}
+
+fn Grid.unchecked(take points: Points, points_per_head: Size) -> Grid {
+  claim are_in_order(result.sorted, (old points).axes, result.indexes)
+  claim is_padded_order(result.indexes, (old points).count())
+  claim result.rulers.size == result.sorted.size
+  claim 1 <= result.head_axes <= result.sorted.size <= result.head_axes + 2
 
   tail_axes = min(2, points.axes.size - 1)
   head_axes = points.axes.size - tail_axes
   tail_count = u32(Int(tail_levels).pow(tail_axes))
   levels = head_levels(head_axes, points.count() / points_per_head)
     + List.filled<Size>(tail_axes, tail_levels)
-  rulers = List.filled_by(levels.size, axis => Ruler.of(points.axes[axis], levels[axis]))
+  rulers = List.filled_by(points.axes.size, axis => Ruler.of(points.axes[axis], levels[axis]))
   cells = cells_of(rulers, points)
 
   var head_count = 1
   for count in levels[..head_axes] { head_count *= count }
   shift = row_bits(tail_count)
-  rows_per_head = Int(tail_count) >> shift
-  rows = buckets.sort(cells.size, head_count * rows_per_head, point => cells[point] >> shift)
-
-  var heads = List<Head>(), all_levels = List<u8>()
-  for number in 0..head_count {
-    head = Head {
-      start: rows.starts[number * rows_per_head],
-      end: rows.starts[(number + 1) * rows_per_head],
-    }
-
-    if head.start == head.end { continue }
-    heads.push(head)
-    var digit = head_count
-    for count in levels[..head_axes] {
-      digit /= count
-      all_levels.push(u8(number / digit % count))
-    }
-  }
-
-  tails = in_order(rows.order, u8(0), point => u8(cells[point] & (tail_count - 1)))
-  var sorted = take points.axes
-  for edit axis in sorted {
-    axis = in_order(rows.order, F32.infinity(), point => axis[point])
-  }
-
-  var indexes = take rows.order
-  indexes.reserve_exact(run_size)
-  indexes.grow_by(run_size, u32.max_value())
+  var rows = sort_by_row(cells, head_count * (Int(tail_count) >> shift), shift)
+  (heads, all_levels) = heads_of(rows.starts, levels[..head_axes], head_count)
+  tails = parallel.map(rows.order, point => u8(cells[point] & (tail_count - 1)))
+  sorted = sort_axes(points, rows.order)
   Grid {
     rulers,
     head_axes,
     sorted,
-    indexes,
+    indexes: take rows.order,
     tails,
     heads,
     head_levels: all_levels,
     tail_count,
     starts: take rows.starts,
   }
+}
+
+pub spec fn Ruler.holds(self, level: Int, coordinate: F32) -> Bool {
+  0 <= level < @edges.size - 1 and @edges[level] <= coordinate <= @edges[level + 1]
+}
+
+pub spec fn Grid.count(self) -> Int { @indexes.size - run_size }
+
+// The level that's on record for the point at `at`, which has this head.
+pub spec fn Grid.level_of(self, head: Int, at: Int, axis: Int) -> Int {
+  if axis < @head_axes { return @head_levels.get(head * @head_axes + axis) else 0 }
+
+  tail = Int(@tails.get(at) else 0)
+  if axis == @sorted.size - 1 { tail % tail_levels } else { tail / tail_levels }
+}
+
+// The head's points are within their levels of this axis.
+pub spec fn Grid.is_within_levels(self, head: Int, axis: Int) -> Bool {
+  0 <= head < @heads.size
+    and 0 <= axis < min(@rulers.size, @sorted.size)
+    and every at in Int(@heads[head].start)..Int(@heads[head].end) {
+      @sorted[axis].get(at) is some(coordinate)
+        and @rulers[axis].holds(@level_of(head, at, axis), coordinate)
+    }
+}
+
+// Every point has a head, and is inside the cell that its head and its tail say.
+pub spec fn Grid.has_true_cells(self) -> Bool {
+  @rulers.size == @sorted.size
+    and 1 <= @head_axes <= @sorted.size <= @head_axes + 2
+    and (every axis in @head_axes..@rulers.size { @rulers[axis].edges.size == tail_levels + 1 })
+    and (every head in @heads { head.end <= @count() })
+    and (every at in 0..@count() {
+      any head in @heads { head.start <= at < head.end }
+    })
+    and every head in 0..@heads.size {
+      every axis in 0..@sorted.size { @is_within_levels(head, axis) }
+    }
+}
+
+simd fn are_between(coordinates: [F32], low: F32, high: F32) -> Bool {
+  claim if result {
+    every coordinate in coordinates { low <= coordinate <= high }
+  }
+
+  var strays: u32 = 0
+  for coordinate in coordinates {
+    strays |= if (low <= coordinate) & (coordinate <= high) { 0 } else { 1 }
+  }
+
+  strays == 0
+}
+
+fn Grid.checks_out(self, head: Size, axis: Size) -> Bool {
+  claim if result { @is_within_levels(head, axis) }
+
+  (start, end, edges) = (@heads[head].start, @heads[head].end, @rulers[axis].edges)
+  coordinates = @sorted[axis][start..end]
+  if axis < @head_axes {
+    level = Int(@head_levels[head * @head_axes + axis])
+    return are_between(coordinates, edges[level], edges[level + 1])
+  }
+
+  is_last = axis == @sorted.size - 1
+  for at, tail in @tails[start..end] {
+    level = Int(if is_last { tail % tail_levels } else { tail / tail_levels })
+    if not edges[level] <= coordinates[at] <= edges[level + 1] { return false }
+  }
+
+  true
+}
+
+// The cells are numbered by quick arithmetic, so they're checked before a search relies on them.
+fn Grid.check_cells(self) -> Bool {
+  proved require @rulers.size == @sorted.size and 1 <= @head_axes <= @sorted.size <= @head_axes + 2
+  claim if result { @has_true_cells() }
+
+  var covered = 0
+  for head in @heads {
+    invariant every at in 0..covered {
+      any other in @heads { other.start <= at < other.end }
+    }
+
+    if head.start > covered or head.end > @indexes.size - run_size { return false }
+    covered = head.end
+  }
+
+  covered == @indexes.size - run_size
+    and @rulers[@head_axes..].all(ruler => ruler.levels() == tail_levels)
+    and parallel.filled_by(@heads.size, head => @head_checks_out(head)).all(is_true => is_true)
+}
+
+fn Grid.head_checks_out(self, head: Size) -> Bool {
+  claim if result {
+    every axis in 0..@sorted.size { @is_within_levels(head, axis) }
+  }
+
+  for axis in 0..@sorted.size {
+    if not @checks_out(head, axis) { return false }
+  }
+
+  true
+}
+
+// It has each of these points, and no others.
+pub spec fn Grid.is_of(self, points: Points) -> Bool {
+  are_in_order(@sorted, points.axes, @indexes) and is_padded_order(@indexes, points.count())
+}
+
+pub fn Grid.of(take points: Points, points_per_head: Size = usual_points_per_head) -> Grid {
+  require points.count() > 0
+  claim result.is_of(old points) and result.has_true_cells()
+
+  grid = Grid.unchecked(points, points_per_head)
+  if not grid.check_cells() { panic("a point is outside its cell") }
+  grid
 }
 
 pub inline fn Grid.prefetch(self, run_start: Size) {

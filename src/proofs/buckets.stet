@@ -60,3 +60,38 @@ pub proof fn bucket_has_only_its_own(
   next_bucket(keys, bucket)
   prove place_of(keys, item) == at
 }
+
+// What `sort` returns has each item, and nothing else.
+pub proof fn lists_each_item(sorted: Buckets, keys: [Int]) {
+  require keys.size <= 1 << 32,
+    sorted.sorts(keys, range_list(0, keys.size).map(item => u32.wrap(item)))
+  claim sorted.order.size == keys.size
+  claim every item in sorted.order { item < keys.size }
+  claim every item in 0..keys.size {
+    any at in 0..keys.size { sorted.order[at] == item }
+  }
+
+  spec names = range_list(0, keys.size).map(item => u32.wrap(item))
+  prove every item in 0..keys.size { sorted.order[place_of(keys, item)] == item }
+  if keys.size > 0 {
+    spec last = sorted.starts.size - 1
+    prove 0 <= keys[0] < last
+    prove count_below(keys, 0) == 0 and count_below(keys, last) == keys.size
+    prove every at in 0..keys.size { sorted.order[at] < keys.size } by {
+      bucket_has_only_its_own(sorted, keys, names, bucket_at(keys, at, last), at)
+    }
+  }
+}
+
+spec fn bucket_at(keys: [Int], at: Int, below: Int) -> Int {
+  decreases max(below, 0)
+  claim if below >= 0 and count_below(keys, 0) <= at < count_below(keys, below) {
+    0 <= result < below and count_below(keys, result) <= at < count_below(keys, result + 1)
+  }
+
+  if below <= 0 or count_below(keys, below - 1) <= at {
+    below - 1
+  } else {
+    bucket_at(keys, at, below - 1)
+  }
+}
