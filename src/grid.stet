@@ -1,14 +1,14 @@
 // Rounds points to the cells of a grid, and stores them in the order of their cells.
 import parallel
 import ./buckets { Buckets }
-import ./points { Points }
+import ./points { Points, point_in, squared_along }
 
 // The points are measured this many at a time.
 pub const run_size = 64
 pub const per_cache_line = 16
 
 // A point's place on the last two axes, its tail, is stored as one byte.
-const tail_levels = 16
+pub const tail_levels = 16
 
 // The other axes are its head. They get enough levels that about this many points share one.
 const usual_points_per_head = 300
@@ -206,6 +206,12 @@ fn Grid.unchecked(take points: Points, points_per_head: Size) -> Grid {
 
 pub spec fn Ruler.holds(self, level: Int, coordinate: F32) -> Bool {
   0 <= level < @edges.size - 1 and @edges[level] <= coordinate <= @edges[level + 1]
+}
+
+pub spec fn Grid.index_at(self, at: Int) -> Int { @indexes.get(at) else 0 }
+
+pub spec fn Grid.squared_to(self, at: Int, query: [F32]) -> F32 {
+  squared_along(point_in(@sorted, at), query, @sorted.size)
 }
 
 pub spec fn Grid.count(self) -> Int { @indexes.size - run_size }

@@ -97,6 +97,8 @@ fn Pairing.ask_again(
 // Both sides rank a pair alike, so there's only one stable result, and it's the one that sorting
 // would give.
 pub fn closest_first(enrolled: Points, outside: Points, limits: Limits) -> List<Outcome> {
+  proved require enrolled.are_moderate() and outside.are_moderate()
+
   favorites = nearest.to_each(enrolled, outside)
   var pairing = Pairing {
     reuse: limits.reuse,

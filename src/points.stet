@@ -42,6 +42,23 @@ pub spec fn Points.are_moderate(self) -> Bool {
   }
 }
 
+pub simd fn Points.check_moderate(self) -> Bool {
+  claim if result { @are_moderate() }
+
+  for axis in @axes {
+    var strays: u32 = 0
+    for at, coordinate in axis {
+      invariant strays != 0 or every earlier in 0..at { axis[earlier].abs() <= largest_coordinate }
+
+      strays |= if coordinate.abs() <= largest_coordinate { 0 } else { 1 }
+    }
+
+    if strays != 0 or axis.size != @count() { return false }
+  }
+
+  @axes.size <= most_axes
+}
+
 pub spec fn point_in(axes: [List<F32>], index: Int) -> [F32] {
   axes.map(axis => axis.get(index) else 0.0)
 }

@@ -26,6 +26,8 @@ pub fn Space.of(farms: Farms) -> Space {
 
 // The points of the group's farms from `start` to `end`. With no axes, they're all at one point.
 pub fn Space.points_of(self, group: Group, start: Size, end: Size) -> Points {
+  claim result.are_moderate() and result.count() == end - start
+
   var axes = List.filled_by(max(@basis.axes.size, 1), _ => List.filled(end - start, F32(0)))
   var block = Block.new(group.measurements.size)
   for first in start..end by block_size {
@@ -39,5 +41,8 @@ pub fn Space.points_of(self, group: Group, start: Size, end: Size) -> Points {
     }
   }
 
-  Points { axes }
+  // Among n farms, none is more than the root of n standard deviations from the mean.
+  found = Points { axes }
+  if not found.check_moderate() { panic("a coordinate is far too large") }
+  found
 }
