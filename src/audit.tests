@@ -223,8 +223,11 @@ fn expect_table(report: Str, title: Str, enrolled: [Row], outside: [Row]) -> Boo
     (a, b) = (totals_of(enrolled, index), totals_of(outside, index))
     cells = lines[1 + index].words().list()
     expect cells[0] == name
-    expect cells[1].to_float() is some(mean) and mean.is_near(a.mean(), 0.051)
-    expect cells[2].to_float() is some(mean) and mean.is_near(b.mean(), 0.051)
+
+    // The larger mean gets four significant digits.
+    places = 4 - "{max(a.sum / a.n, b.sum / b.n)}".size
+    expect_printed(cells[1], places, a.mean())
+    expect_printed(cells[2], places, b.mean())
     if b.scatter > 0 {
       spread = ((a.variance() + b.variance()) / 2.0).sqrt()
       expect_printed(cells[3], 3, (a.mean() - b.mean()) / spread)
