@@ -2,7 +2,7 @@
 import parallel
 import ./farms { District, Farms }
 import ./nearest
-import ./pairing { Limits, Outcome }
+import ./pairing { Limits, Outcome, times_used }
 import ./points { Hit }
 import ./whitening { Space }
 
@@ -35,10 +35,6 @@ pub fn nearest_anywhere(farms: Farms, space: Space) -> List<Hit?> {
     space.points_of(farms.enrolled, 0, farms.enrolled.size()),
     space.points_of(farms.outside, 0, farms.outside.size()),
   )
-}
-
-spec fn times_used(outcomes: [Outcome], outside: Int) -> Int {
-  outcomes.count(outcome => outcome is :matched(used, _) and used == outside)
 }
 
 // The search is tuned for speed, so its answer is checked by plain counting before it's used.

@@ -98,3 +98,12 @@ test "the closer farm wins, and a farm just at the greatest distance is in reach
   expect closest_first(enrolled, outside, Limits { reuse: 2, max_distance: 2.0 })
     == [:matched(0, 2.0), :matched(0, 1.0), too_far]
 }
+
+test "the squared reach is the last one whose root is within the limit" (bits: u32) {
+  root = F64(F32.from_bits(bits % F32.infinity().bits())).sqrt()
+  max_distance =
+    each(root, root.nextafter(0.0), root.nextafter(1e300), 1.00000003 * root, 1e-300, 1e300)
+  reach = Limits { reuse: 1, max_distance }.squared_reach()
+  expect F64(reach).sqrt() <= max_distance
+  expect F64(reach.nextafter(F32.infinity())).sqrt() > max_distance
+}

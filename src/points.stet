@@ -12,6 +12,13 @@ pub fn Points.at(self, index: Size) -> List<F32> {
   @axes.map(axis => axis[index])
 }
 
+pub inline fn Points.copy_to(self, edit position: [F32], index: Size) {
+  require position.size == @axes.size
+  claim identical(position, point_in(@axes, index))
+
+  for axis, edit coordinate in position { coordinate = @axes[axis][index] }
+}
+
 // A point that a search has found.
 pub data Hit { index: u32, squared_distance: F32 }
 

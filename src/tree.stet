@@ -1,8 +1,14 @@
 // Finds second choices, for farms whose first has gone to closer rivals. Those are wanted one at a
 // time, so this keeps the points in nested boxes, and only looks in the boxes that could hold one.
+part proofs/tree
+
+import arrays
 import masks
 import sorted/numbers
-import ./points { Hit, Points, no_hit }
+import ./points {
+  Hit, Points, bits_are_in_order, distance_is_moderate, gap_along, is_moderate, most_axes, no_hit,
+  point_in, squared_along,
+}
 
 const leaf_size = 32
 const fan_out = 16
@@ -20,10 +26,32 @@ inline fn Bars.set<n>(edit self, slot: Int, bar: Hit) {
 }
 
 inline fn Bars.easiest<n>(self) -> Hit {
+  proved require @are_valid()
+  claim @are_within(result)
+
   var furthest: u32 = 0, last: u32 = 0
-  for slot in 0..n { furthest = max(furthest, @squared_distances[slot].bits()) }
+  spec var distance: F32 = 0.0
+  for slot in 0..n {
+    invariant distance >= 0.0 and furthest == distance.abs().bits()
+    invariant every earlier in 0..slot { @squared_distances[earlier] <= distance }
+
+    proof bits_are_in_order(@squared_distances[slot], distance)
+    spec distance = if @squared_distances[slot] <= distance {
+      distance
+    } else {
+      @squared_distances[slot]
+    }
+
+    furthest = max(furthest, @squared_distances[slot].abs().bits())
+  }
+
+  proof bits_are_in_order(distance, distance)
   squared_distance = F32.from_bits(furthest)
   for slot in 0..n {
+    invariant every earlier in 0..slot {
+      @squared_distances[earlier] != squared_distance or @askers[earlier] <= last
+    }
+
     last = max(last, if @squared_distances[slot] == squared_distance { @askers[slot] } else { 0 })
   }
 
@@ -74,30 +102,53 @@ fn widest_axis(points: Points, keys: [u64]) -> Size {
   widest
 }
 
+fn sort_along(coordinates: [F32], edit keys: [u64]) {
+  claim has_points_of(keys, old keys)
+
+  for at, edit key in keys {
+    invariant every done in 0..keys.size { u32.wrap(keys[done]) == u32.wrap((old keys)[done]) }
+
+    bits = coordinates[u32.wrap(key)].bits()
+    in_order = bits ^ (u32.wrap(i32.wrap(bits) >> 31) | 0x8000_0000)
+    key = u64(in_order) << 32 | key & 0xffff_ffff
+  }
+
+  spec unsorted = keys
+  numbers.sort_u64s(edit keys)
+  prove every at in 0..keys.size {
+    keys.has(unsorted[at]) and u32.wrap(unsorted[at]) == u32.wrap((old keys)[at])
+  }
+}
+
 // The low half of a key is a point's index. This sorts them along their widest axis, cuts them into
 // four parts of `part_size`, and goes on in each part until those are leaves.
 fn arrange(points: Points, edit keys: [u64], part_size: Size) {
+  claim has_points_of(keys, old keys)
+
   if part_size < leaf_size { return }
 
   if keys.size > part_size {
-    coordinates = points.axes[widest_axis(points, keys)]
-    for edit key in keys {
-      bits = coordinates[u32.wrap(key)].bits()
-      in_order = bits ^ (u32.wrap(i32.wrap(bits) >> 31) | 0x8000_0000)
-      key = u64(in_order) << 32 | key & 0xffff_ffff
-    }
-
-    numbers.sort_u64s(edit keys)
+    sort_along(points.axes[widest_axis(points, keys)], edit keys)
   }
 
   for start in 0..keys.size by part_size {
-    arrange(points, edit keys[start..min(start + part_size, keys.size)], part_size / 4)
+    invariant has_points_of(keys, old keys)
+
+    spec before = keys
+    end = min(start + part_size, keys.size)
+    arrange(points, edit keys[start..end], part_size / 4)
+    proof part_keeps_points(keys, before, start, end)
   }
 }
 
 inline fn bounds_of<n>(lows: [F32; n], highs: [F32; n]) -> (F32, F32) {
-  var low = lows[0], high = highs[0]
-  for slot in 1..n {
+  claim encloses(result.0, result.1, lows, highs)
+
+  var low = F32.infinity(), high = -F32.infinity()
+  for slot in 0..n {
+    invariant not low.is_nan() and not high.is_nan()
+    invariant every earlier in 0..slot { not lows[earlier] < low and not highs[earlier] > high }
+
     low = if lows[slot] < low { lows[slot] } else { low }
     high = if highs[slot] > high { highs[slot] } else { high }
   }
@@ -105,52 +156,85 @@ inline fn bounds_of<n>(lows: [F32; n], highs: [F32; n]) -> (F32, F32) {
   (low, high)
 }
 
-inline fn Level.above<n>(
-  children: [Slots<n>],
-  dimensions: Size,
-  bounds: fn(Int) -> (F32, F32),
-) -> Level {
-  count = children.size.ceil_div(fan_out)
-  nothing = Extents { low: [F32.infinity(); fan_out], high: [-F32.infinity(); fan_out] }
-  var nodes = List.filled(count, Slots.empty<fan_out>())
-  var extents = List.filled(count * dimensions, nothing)
-  for number, child in children {
-    (node, slot) = (number / fan_out, number % fan_out)
+inline fn node_above<n>(children: [Slots<n>], number: Size) -> Slots<fan_out> {
+  proved require every child in children { child.bars.are_valid() }
+  claim result.bars.are_valid()
+  claim every slot in 0..min(fan_out, children.size - number * fan_out) {
+    result.sums_up(slot, children[number * fan_out + slot])
+  }
+
+  var node = Slots.empty<fan_out>()
+  for slot in 0..min(fan_out, children.size - number * fan_out) {
+    invariant node.bars.are_valid()
+    invariant every done in 0..slot { node.sums_up(done, children[number * fan_out + done]) }
+
+    child = children[number * fan_out + slot]
     var lowest = u32.max_value()
     for index in child.indexes { lowest = min(lowest, index) }
-    nodes[node].indexes[slot] = lowest
-    nodes[node].bars.set(slot, child.bars.easiest())
-    for axis in 0..dimensions {
-      edit box = extents[node * dimensions + axis]
-      (box.low[slot], box.high[slot]) = bounds(number * dimensions + axis)
-    }
+    node.indexes[slot] = lowest
+    node.bars.set(slot, child.bars.easiest())
   }
 
-  Level { nodes, extents }
+  node
 }
 
-fn leaves_of(keys: [u64], bars: [Hit]) -> List<Slots<leaf_size>> {
-  var leaves = List.filled(keys.size.ceil_div(leaf_size), Slots.empty<leaf_size>())
-  for number, edit leaf in leaves {
-    for slot, key in keys[number * leaf_size..].first_items(leaf_size) {
-      leaf.indexes[slot] = u32.wrap(key)
-      leaf.bars.set(slot, bars[u32.wrap(key)])
+// Returns the boxes of a node's children along one axis.
+inline fn extents_of(children: Size, node: Size, bounds: pure fn(Int) -> (F32, F32)) -> Extents {
+  var extents = Extents { low: [F32.infinity(); fan_out], high: [-F32.infinity(); fan_out] }
+  for slot in 0..min(fan_out, children - node * fan_out) {
+    (extents.low[slot], extents.high[slot]) = bounds(node * fan_out + slot)
+  }
+
+  extents
+}
+
+fn leaf_of(keys: [u64], bars: [Hit], number: Size) -> Slots<leaf_size> {
+  claim every slot in 0..leaf_size {
+    if number * leaf_size + slot < keys.size {
+      index = u32.wrap(keys[number * leaf_size + slot])
+      result.indexes[slot] == index
+        and index < bars.size
+        and identical(result.bars.at(slot), bars[index])
+    } else {
+      result.indexes[slot] == no_hit.index
+        and identical(result.bars.at(slot), Hit { index: 0, squared_distance: 0.0 })
     }
   }
 
-  leaves
+  var leaf = Slots.empty<leaf_size>()
+  for slot in 0..min(leaf_size, keys.size - number * leaf_size) {
+    index = u32.wrap(keys[number * leaf_size + slot])
+    leaf.indexes[slot] = index
+    leaf.bars.set(slot, bars[index])
+  }
+
+  leaf
 }
 
 // Spare slots repeat a point, so that they don't stretch the leaf's box.
+inline fn row_of(coordinates: [F32], leaf: Slots<leaf_size>) -> [F32; leaf_size] {
+  claim is_row_of(result, coordinates, leaf)
+
+  arrays.map(
+    leaf.indexes,
+    index => coordinates[if index == no_hit.index { leaf.indexes[0] } else { index }],
+  )
+}
+
 fn coordinates_of(points: Points, leaves: [Slots<leaf_size>]) -> List<[F32; leaf_size]> {
-  var rows = List.filled(leaves.size * points.axes.size, [F32(0); leaf_size])
-  for axis, coordinates in points.axes {
-    for number, leaf in leaves {
-      edit row = rows[number * points.axes.size + axis]
-      for slot, index in leaf.indexes {
-        row[slot] = coordinates[if index == no_hit.index { leaf.indexes[0] } else { index }]
-      }
+  claim are_rows_of(result, points, leaves)
+
+  dimensions = points.axes.size
+  rows = List.filled_by(
+    leaves.size * dimensions,
+    at => row_of(points.axes[at % dimensions], leaves[at / dimensions]),
+  )
+  prove every number in 0..leaves.size {
+    every axis in 0..dimensions {
+      is_row_of(row_in(rows, dimensions, number, axis), points.axes[axis], leaves[number])
     }
+  } by {
+    position_splits(leaves.size, dimensions, number, axis)
   }
 
   rows
@@ -161,47 +245,206 @@ simd fn Level.above_leaves(
   rows: [[F32; leaf_size]],
   dimensions: Size,
 ) -> Level {
-  Level.above(leaves, dimensions, at => bounds_of(rows[at], rows[at]))
+  proved require every leaf in leaves { leaf.bars.are_valid() }
+  claim result.ranks(leaves) and result.boxes_leaves(leaves.size, rows, dimensions)
+
+  count = leaves.size.ceil_div(fan_out)
+  nodes = List.filled_by(count, node => node_above(leaves, node))
+  extents = List.filled_by(
+    count * dimensions,
+    at => leaf_extents(rows, leaves.size, dimensions, at / dimensions, at % dimensions),
+  )
+  level = Level { nodes, extents }
+  prove every child in 0..leaves.size {
+    level.nodes[child / fan_out].sums_up(child % fan_out, leaves[child])
+  }
+
+  prove every child in 0..leaves.size {
+    every axis in 0..dimensions {
+      level.boxes(
+        dimensions,
+        child,
+        axis,
+        row_in(rows, dimensions, child, axis),
+        row_in(rows, dimensions, child, axis),
+      )
+    }
+  } by {
+    position_splits(count, dimensions, child / fan_out, axis)
+  }
+
+  level
+}
+
+inline fn leaf_extents(
+  rows: [[F32; leaf_size]],
+  leaves: Size,
+  dimensions: Size,
+  node: Size,
+  axis: Size,
+) -> Extents {
+  claim every slot in 0..min(fan_out, leaves - node * fan_out) {
+    row = row_in(rows, dimensions, node * fan_out + slot, axis)
+    encloses(result.low[slot], result.high[slot], row, row)
+  }
+
+  extents_of(
+    leaves,
+    node,
+    leaf => bounds_of(rows[leaf * dimensions + axis], rows[leaf * dimensions + axis]),
+  )
+}
+
+inline fn Level.extents_above(self, dimensions: Size, node: Size, axis: Size) -> Extents {
+  claim every slot in 0..min(fan_out, @nodes.size - node * fan_out) {
+    below = @extents_at(dimensions, node * fan_out + slot, axis)
+    encloses(result.low[slot], result.high[slot], below.low, below.high)
+  }
+
+  extents_of(@nodes.size, node, child => {
+    below = @extents[child * dimensions + axis]
+    bounds_of(below.low, below.high)
+  })
 }
 
 fn Level.next(self, dimensions: Size) -> Level {
-  Level.above(@nodes, dimensions, at => bounds_of(@extents[at].low, @extents[at].high))
+  proved require every node in @nodes { node.bars.are_valid() }
+  claim result.ranks(@nodes) and result.boxes_level(self, dimensions)
+
+  count = @nodes.size.ceil_div(fan_out)
+  nodes = List.filled_by(count, node => node_above(@nodes, node))
+  extents = List.filled_by(
+    count * dimensions,
+    at => @extents_above(dimensions, at / dimensions, at % dimensions),
+  )
+  level = Level { nodes, extents }
+  prove every child in 0..@nodes.size {
+    level.nodes[child / fan_out].sums_up(child % fan_out, @nodes[child])
+  }
+
+  prove every child in 0..@nodes.size {
+    every axis in 0..dimensions {
+      level.boxes(
+        dimensions,
+        child,
+        axis,
+        @extents_at(dimensions, child, axis).low,
+        @extents_at(dimensions, child, axis).high,
+      )
+    }
+  } by {
+    position_splits(count, dimensions, child / fan_out, axis)
+  }
+
+  level
+}
+
+fn leaves_of(points: Points, bars: [Hit]) -> List<Slots<leaf_size>> {
+  require bars.size == points.count() <= u32.max_value()
+  proved require every bar in bars { bar.squared_distance >= 0.0 }
+  claim has_each_point(result, bars.size) and has_bars(result, bars)
+  claim every leaf in result { leaf.bars.are_valid() }
+
+  var keys = List.filled_by(points.count(), index => u64(index)), part_size: Size = leaf_size
+  prove every index in 0..bars.size { u32.wrap(keys[index]) == index }
+  while 4 * part_size < keys.size { part_size *= 4 }
+  arrange(points, edit keys, part_size)
+  leaves = List.filled_by(keys.size.ceil_div(leaf_size), number => leaf_of(keys, bars, number))
+  prove every place, key in keys { index_in(leaves, place) == u32.wrap(key) }
+  leaves
 }
 
 pub fn Tree.of(points: Points, bars: [Hit]) -> Tree {
   require points.count() > 0, bars.size == points.count()
-
-  var keys = List.filled_by(points.count(), index => u64(index)), part_size: Size = leaf_size
-  while 4 * part_size < keys.size { part_size *= 4 }
-  arrange(points, edit keys, part_size)
+  proved require points.are_moderate() and every bar in bars { bar.squared_distance >= 0.0 }
+  claim result.is_of(points, bars)
 
   dimensions = points.axes.size
-  leaves = leaves_of(keys, bars)
+  leaves = leaves_of(points, bars)
   coordinates = coordinates_of(points, leaves)
   var levels: List<Level> = [Level.above_leaves(leaves, coordinates, dimensions)]
-  while levels.last() is some(top) and top.nodes.size > 1 { levels.push(top.next(dimensions)) }
+  while levels[levels.size - 1].nodes.size > 1 {
+    invariant levels.size > 0
+      and are_ranked(levels, leaves)
+      and are_boxed(levels, leaves.size, coordinates, dimensions)
+
+    levels.push(levels[levels.size - 1].next(dimensions))
+  }
+
   Tree { dimensions, leaves, coordinates, levels }
 }
+
+// The tree has these points, and turns away no asker that these bars would accept.
+pub spec fn Tree.is_of(self, points: Points, bars: [Hit]) -> Bool {
+  points.are_moderate()
+    and @dimensions == points.axes.size
+    and bars.size == points.count() <= u32.max_value()
+    and has_each_point(@leaves, bars.size)
+    and has_bars(@leaves, bars)
+    and are_rows_of(@coordinates, points, @leaves)
+    and @is_nested()
+}
+
+pub spec fn accepts(bar: Hit, asker: Int, squared_distance: F32) -> Bool {
+  squared_distance < bar.squared_distance
+    or (squared_distance == bar.squared_distance and asker < bar.index)
+}
+
+pub spec fn Tree.index_at(self, place: Int) -> Int { index_in(@leaves, place) }
 
 // `place` is where the point is in the tree.
 pub data Found { hit: Hit, place: Size }
 
-inline fn Tree.search_leaf(self, number: Size, query: [F32], asker: u32, edit best: Found) {
+inline fn Tree.distances_to_leaf(self, number: Size, query: [F32]) -> [F32; leaf_size] {
+  proved require query.size == @dimensions
+  claim every slot, sum in result {
+    identical(sum, @squared_to(number * leaf_size + slot, query))
+  }
+
   rows = @coordinates[number * query.size..][..query.size]
   var sums = [F32(0); leaf_size]
   for axis, coordinate in query {
+    invariant every slot, sum in sums {
+      identical(sum, squared_along(@point_at(number * leaf_size + slot), query, axis))
+    }
+
     for slot in 0..leaf_size {
       gap = rows[axis][slot] - coordinate
       sums[slot] = gap.mul_add(gap, sums[slot])
     }
+
+    prove every slot in 0..leaf_size {
+      identical(
+        rows[axis][slot] - coordinate,
+        gap_along(@point_at(number * leaf_size + slot), query, axis),
+      )
+    }
   }
 
+  sums
+}
+
+inline fn Tree.search_leaf(self, number: Size, query: [F32], asker: u32, edit best: Found) {
+  proved require query.size == @dimensions and best.hit.squared_distance >= 0.0
+  claim @is_improved(best, old best, query, asker)
+  claim every place in number * leaf_size..(number + 1) * leaf_size {
+    @is_beaten(place, best.hit, query, asker)
+  }
+
+  sums = @distances_to_leaf(number, query)
   leaf = @leaves[number]
   var likely = u64(masks.bitmask_x32(slot => {
     (sums[slot] <= best.hit.squared_distance) & (sums[slot] <= leaf.bars.squared_distances[slot])
   }))
 
   while likely != 0 {
+    invariant @is_improved(best, old best, query, asker)
+    invariant every other in 0..leaf_size {
+      has_bit(likely, other)
+        or not accepts(leaf.bars.at(other), asker, sums[other])
+        or best.hit.is_no_worse(leaf.indexes[other], sums[other])
+    }
+
     slot = masks.first_set_bit(likely)
     hit = Hit { index: leaf.indexes[slot], squared_distance: sums[slot] }
     if hit.is_before(best.hit) & Hit { ..hit, index: asker }.is_before(leaf.bars.at(slot)) {
@@ -210,22 +453,90 @@ inline fn Tree.search_leaf(self, number: Size, query: [F32], asker: u32, edit be
 
     likely = masks.clear_first_set_bit(likely)
   }
+
+  prove every place in number * leaf_size..(number + 1) * leaf_size {
+    slot = place - number * leaf_size
+    identical(@squared_to(place, query), sums[slot])
+      and index_in(@leaves, place) == leaf.indexes[slot]
+      and identical(bar_in(@leaves, place), leaf.bars.at(slot))
+  }
+}
+
+inline fn gap_to_box(low: F32, high: F32, coordinate: F32) -> F32 {
+  raised = if coordinate < low { low } else { coordinate }
+  (if raised > high { high } else { raised }) - coordinate
 }
 
 // No point in a box can measure less than the box does, since the sums are rounded alike.
 inline fn Level.distances_to_boxes(self, node: Size, query: [F32]) -> [F32; fan_out] {
+  claim every slot, sum in result {
+    identical(sum, @squared_to_box(node * fan_out + slot, query, query.size))
+  }
+
   boxes = @extents[node * query.size..][..query.size]
   var sums = [F32(0); fan_out]
   for axis, coordinate in query {
+    invariant every slot, sum in sums {
+      identical(sum, @squared_to_box(node * fan_out + slot, query, axis))
+    }
+
     for slot in 0..fan_out {
-      (below, above) = (boxes[axis].low[slot] - coordinate, coordinate - boxes[axis].high[slot])
-      outside = if below > above { below } else { above }
-      gap = if outside > 0.0 { outside } else { 0.0 }
+      gap = gap_to_box(boxes[axis].low[slot], boxes[axis].high[slot], coordinate)
       sums[slot] = gap.mul_add(gap, sums[slot])
+    }
+
+    prove every slot in 0..fan_out {
+      identical(
+        gap_to_box(boxes[axis].low[slot], boxes[axis].high[slot], coordinate),
+        @gap_to(node * fan_out + slot, query, axis),
+      )
     }
   }
 
   sums
+}
+
+// A child's turn is its distance, with its slot in the last bits, so the nearest goes first.
+inline fn turn_of(squared_distance: F32, slot: Int) -> u32 {
+  squared_distance.abs().bits() & ~u32(fan_out - 1) | u32.wrap(slot)
+}
+
+const no_turn = u32.max_value()
+
+inline fn first_turns(sums: [F32; fan_out], bars: Bars<fan_out>) -> [u32; fan_out] {
+  claim every slot, turn in result {
+    turn
+      == if sums[slot] <= bars.squared_distances[slot] {
+        turn_of(sums[slot], slot)
+      } else {
+        no_turn
+      }
+  }
+
+  var turns = [u32(0); fan_out]
+  for slot in 0..fan_out {
+    turns[slot] = if sums[slot] <= bars.squared_distances[slot] {
+      turn_of(sums[slot], slot)
+    } else {
+      no_turn
+    }
+  }
+
+  turns
+}
+
+inline fn take_turn(edit turns: [u32; fan_out]) -> u32 {
+  claim every slot, turn in old turns {
+    result <= turn and turns[slot] == if turn == result { no_turn } else { turn }
+  }
+
+  var next = no_turn
+  for slot in 0..fan_out { next = min(next, turns[slot]) }
+  for slot in 0..fan_out {
+    turns[slot] = if turns[slot] == next { no_turn } else { turns[slot] }
+  }
+
+  next
 }
 
 simd fn Tree.search_node(
@@ -236,30 +547,35 @@ simd fn Tree.search_node(
   asker: u32,
   edit best: Found,
 ) {
+  proved require @can_search(query) and best.hit.squared_distance >= 0.0
+  claim @is_improved(best, old best, query, asker) and best.hit.squared_distance >= 0.0
+  claim @are_beaten(height + 1, number, best.hit, query, asker)
+
   level = @levels[height]
   node = level.nodes[number]
   sums = level.distances_to_boxes(number, query)
-
-  // A child's turn is its distance, with its slot in the last bits, so the nearest goes first.
-  var turns = [u32(0); fan_out]
-  for slot in 0..fan_out {
-    turn = sums[slot].bits() & ~u32(fan_out - 1) | u32(slot)
-    turns[slot] = if sums[slot] <= node.bars.squared_distances[slot] {
-      turn
-    } else {
-      u32.max_value()
-    }
+  var turns = first_turns(sums, node.bars)
+  prove every slot in 0..fan_out {
+    @waits_or_is_beaten(height, number, slot, turns[slot], best.hit, query, asker)
+  } by {
+    box_may_be_skipped(self, height, number, slot, best.hit, query, asker)
   }
 
-  for _ in 0..fan_out {
-    var next = u32.max_value()
-    for slot in 0..fan_out { next = min(next, turns[slot]) }
-    if next > best.hit.squared_distance.bits() | (fan_out - 1) { return }
-    for slot in 0..fan_out {
-      turns[slot] = if turns[slot] == next { u32.max_value() } else { turns[slot] }
+  loop {
+    invariant @is_improved(best, old best, query, asker) and best.hit.squared_distance >= 0.0
+    invariant every slot in 0..fan_out {
+      @waits_or_is_beaten(height, number, slot, turns[slot], best.hit, query, asker)
+    }
+
+    spec (waiting, earlier) = (turns, best.hit)
+    next = take_turn(edit turns)
+    if next > best.hit.squared_distance.abs().bits() | (fan_out - 1) {
+      proof the_rest_are_further(self, height, number, waiting, next, best.hit, query, asker)
+      return
     }
 
     slot = Int(next % fan_out)
+    proof box_may_be_skipped(self, height, number, slot, best.hit, query, asker)
     at_best = Hit { index: node.indexes[slot], squared_distance: sums[slot] }
     if at_best.is_before(best.hit) & Hit { ..at_best, index: asker }.is_before(node.bars.at(slot)) {
       if height == 0 {
@@ -268,26 +584,52 @@ simd fn Tree.search_node(
         @search_node(height - 1, number * fan_out + slot, query, asker, edit best)
       }
     }
+
+    prove @are_beaten(height, number * fan_out + slot, best.hit, query, asker)
+    proof found_is_moderate(self, best, old best, query, asker)
+    proof turn_is_over(self, height, number, turns, waiting, next, best.hit, earlier, query, asker)
   }
 }
 
 // Returns the first of the nearest points that would accept the asker, if it's within reach.
 pub fn Tree.nearest_accepting(self, query: [F32], asker: u32, squared_reach: F32) -> Found? {
   require query.size == @dimensions
+  proved require @can_search(query) and squared_reach >= 0.0
+  claim @is_answer(result, query, asker, squared_reach)
 
   var best = Found { hit: Hit { ..no_hit, squared_distance: squared_reach }, place: 0 }
+  spec nothing = best
   @search_node(@levels.size - 1, 0, query, asker, edit best)
+  proof found_is_moderate(self, best, nothing, query, asker)
+  prove @is_nested()
+  prove every place in 0..@leaves.size * leaf_size {
+    @is_beaten(place, best.hit, query, asker)
+  } by {
+    ancestor_exists(self, place, @levels.size)
+  }
+
   if best.hit.index == no_hit.index { none } else { best }
 }
 
 pub simd fn Tree.set_bar(edit self, place: Size, bar: Hit) {
+  proved require @is_nested() and bar.squared_distance >= 0.0
+  claim @is_nested() and @differs_by_bar(old self, place, bar)
+
   var child = place / leaf_size
   @leaves[child].bars.set(place % leaf_size, bar)
   var easiest = @leaves[child].bars.easiest()
-  for edit level in @levels {
-    edit bars = level.nodes[child / fan_out].bars
-    if bars.at(child % fan_out) == easiest { return }
-    bars.set(child % fan_out, easiest)
-    (child, easiest) = (child / fan_out, bars.easiest())
+  for height in 0..@levels.size {
+    invariant has_same_boxes(@levels, old @levels)
+    invariant is_ranked_but_for(@levels, @leaves, height, child, easiest)
+
+    if @levels[height].nodes[child / fan_out].bars.at(child % fan_out) == easiest { break }
+    spec before = @levels
+    @levels[height].nodes[child / fan_out].bars.set(child % fan_out, easiest)
+    above = @levels[height].nodes[child / fan_out].bars.easiest()
+    proof repair_moves_up(@levels, before, @leaves, height, child, easiest, above)
+    (child, easiest) = (child / fan_out, above)
   }
+
+  prove are_ranked(@levels, @leaves)
+  proof boxes_are_kept(@levels, old @levels, @leaves.size, @coordinates, @dimensions)
 }

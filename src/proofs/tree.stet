@@ -1,0 +1,802 @@
+// Why the tree skips no point that it should find. Each slot of a node has an index, a bar and a
+// box that are bounds on those of every point below it.
+part of tree
+
+spec fn Bars.are_valid<n>(self) -> Bool {
+  every distance in @squared_distances { distance >= 0.0 }
+}
+
+spec fn Bars.are_within<n>(self, easiest: Hit) -> Bool {
+  easiest.squared_distance >= 0.0 and every slot in 0..n {
+    @at(slot).is_no_worse(easiest.index, easiest.squared_distance)
+  }
+}
+
+spec fn Slots.sums_up<n, m>(self, slot: Int, child: Slots<m>) -> Bool {
+  0 <= slot < n
+    and child.bars.are_within(@bars.at(slot))
+    and every index in child.indexes { @indexes[slot] <= index }
+}
+
+spec fn has_points_of(keys: [u64], earlier: [u64]) -> Bool {
+  every key in earlier {
+    any other in keys { u32.wrap(other) == u32.wrap(key) }
+  }
+}
+
+proof fn part_keeps_points(keys: [u64], earlier: [u64], start: Int, end: Int) {
+  require 0 <= start <= end <= keys.size == earlier.size
+  require keys[..start] == earlier[..start] and keys[end..] == earlier[end..]
+  require has_points_of(keys[start..end], earlier[start..end])
+  claim has_points_of(keys, earlier)
+
+  prove every at in 0..start {
+    keys[..start][at] == earlier[..start][at] and keys[at] == earlier[at]
+  }
+
+  prove every at in end..keys.size {
+    keys[end..][at - end] == earlier[end..][at - end] and keys[at] == earlier[at]
+  }
+
+  prove every at in start..end {
+    earlier[start..end][at - start] == earlier[at]
+      and any other in keys { u32.wrap(other) == u32.wrap(earlier[at]) }
+  }
+}
+
+proof fn position_splits(count: Int, dimensions: Int, number: Int, axis: Int) {
+  require 0 <= number < count, 0 <= axis < dimensions
+
+  spec at = number * dimensions + axis
+  claim 0 <= at < count * dimensions and at / dimensions == number and at % dimensions == axis
+}
+
+spec fn encloses<n>(low: F32, high: F32, lows: [F32; n], highs: [F32; n]) -> Bool {
+  not low.is_nan()
+    and not high.is_nan()
+    and every slot in 0..n { not lows[slot] < low and not highs[slot] > high }
+}
+
+spec fn index_in(leaves: [Slots<leaf_size>], place: Int) -> Int {
+  if 0 <= place < leaves.size * leaf_size {
+    leaves[place / leaf_size].indexes[place % leaf_size]
+  } else {
+    no_hit.index
+  }
+}
+
+spec fn bar_in(leaves: [Slots<leaf_size>], place: Int) -> Hit {
+  if 0 <= place < leaves.size * leaf_size {
+    leaves[place / leaf_size].bars.at(place % leaf_size)
+  } else {
+    no_hit
+  }
+}
+
+spec fn has_each_point(leaves: [Slots<leaf_size>], count: Int) -> Bool {
+  every index in 0..count {
+    any place in 0..leaves.size * leaf_size { index_in(leaves, place) == index }
+  }
+}
+
+spec fn has_bars(leaves: [Slots<leaf_size>], bars: [Hit]) -> Bool {
+  every place in 0..leaves.size * leaf_size {
+    (index, bar) = (index_in(leaves, place), bar_in(leaves, place))
+    if index == no_hit.index {
+      accepts_nobody(bar)
+    } else {
+      index < bars.size and bars[index].is_no_worse(bar.index, bar.squared_distance)
+    }
+  }
+}
+
+spec fn accepts_nobody(bar: Hit) -> Bool { bar.index == 0 and bar.squared_distance == 0.0 }
+
+spec fn row_in(
+  rows: [[F32; leaf_size]],
+  dimensions: Int,
+  leaf: Int,
+  axis: Int,
+) -> [F32; leaf_size] {
+  rows.get(leaf * dimensions + axis) else [F32(0); leaf_size]
+}
+
+spec fn is_row_of(row: [F32; leaf_size], coordinates: [F32], leaf: Slots<leaf_size>) -> Bool {
+  every slot, index in leaf.indexes {
+    shown = if index == no_hit.index { leaf.indexes[0] } else { index }
+    shown < coordinates.size and identical(row[slot], coordinates[shown])
+  }
+}
+
+spec fn are_rows_of(rows: [[F32; leaf_size]], points: Points, leaves: [Slots<leaf_size>]) -> Bool {
+  every number in 0..leaves.size {
+    every axis in 0..points.axes.size {
+      is_row_of(row_in(rows, points.axes.size, number, axis), points.axes[axis], leaves[number])
+    }
+  }
+}
+
+spec fn Level.ranks<n>(self, children: [Slots<n>]) -> Bool {
+  @nodes.size * fan_out >= children.size
+    and (every node in @nodes { node.bars.are_valid() })
+    and every child in 0..children.size {
+      @nodes[child / fan_out].sums_up(child % fan_out, children[child])
+    }
+}
+
+spec fn extents_in(extents: [Extents], dimensions: Int, node: Int, axis: Int) -> Extents {
+  extents.get(node * dimensions + axis) else Extents { low: [0.0; fan_out], high: [0.0; fan_out] }
+}
+
+spec fn Level.extents_at(self, dimensions: Int, node: Int, axis: Int) -> Extents {
+  extents_in(@extents, dimensions, node, axis)
+}
+
+spec fn Level.box_of(self, dimensions: Int, child: Int, axis: Int) -> (F32, F32) {
+  extents = @extents_at(dimensions, child / fan_out, axis)
+  (extents.low[max(child, 0) % fan_out], extents.high[max(child, 0) % fan_out])
+}
+
+spec fn Level.boxes<n>(
+  self,
+  dimensions: Int,
+  child: Int,
+  axis: Int,
+  lows: [F32; n],
+  highs: [F32; n],
+) -> Bool {
+  encloses(@box_of(dimensions, child, axis).0, @box_of(dimensions, child, axis).1, lows, highs)
+}
+
+spec fn Level.boxes_leaves(self, leaves: Int, rows: [[F32; leaf_size]], dimensions: Int) -> Bool {
+  every child in 0..leaves {
+    every axis in 0..dimensions {
+      @boxes(
+        dimensions,
+        child,
+        axis,
+        row_in(rows, dimensions, child, axis),
+        row_in(rows, dimensions, child, axis),
+      )
+    }
+  }
+}
+
+spec fn Level.boxes_level(self, below: Level, dimensions: Int) -> Bool {
+  every child in 0..below.nodes.size {
+    every axis in 0..dimensions {
+      @boxes(
+        dimensions,
+        child,
+        axis,
+        below.extents_at(dimensions, child, axis).low,
+        below.extents_at(dimensions, child, axis).high,
+      )
+    }
+  }
+}
+
+spec fn are_ranked(levels: [Level], leaves: [Slots<leaf_size>]) -> Bool {
+  levels.size > 0
+    and (every leaf in leaves { leaf.bars.are_valid() })
+    and levels[0].ranks(leaves)
+    and every height in 1..levels.size { levels[height].ranks(levels[height - 1].nodes) }
+}
+
+spec fn are_boxed(levels: [Level], leaves: Int, rows: [[F32; leaf_size]], dimensions: Int) -> Bool {
+  levels.size > 0
+    and levels[0].boxes_leaves(leaves, rows, dimensions)
+    and every height in 1..levels.size {
+      levels[height].boxes_level(levels[height - 1], dimensions)
+    }
+}
+
+pub spec fn Tree.is_nested(self) -> Bool {
+  are_ranked(@levels, @leaves)
+    and are_boxed(@levels, @leaves.size, @coordinates, @dimensions)
+    and @levels[@levels.size - 1].nodes.size <= 1
+}
+
+spec fn Tree.point_at(self, place: Int) -> [F32] {
+  range_list(0, @dimensions).map(
+    axis => row_in(@coordinates, @dimensions, place / leaf_size, axis)[max(place, 0) % leaf_size]
+  )
+}
+
+spec fn Tree.squared_to(self, place: Int, query: [F32]) -> F32 {
+  squared_along(@point_at(place), query, @dimensions)
+}
+
+pub spec fn Tree.can_search(self, query: [F32]) -> Bool {
+  opaque
+
+  query.size == @dimensions
+    and is_moderate(query)
+    and @is_nested()
+    and every place in 0..@leaves.size * leaf_size {
+      is_moderate(@point_at(place))
+        and (index_in(@leaves, place) != no_hit.index or accepts_nobody(bar_in(@leaves, place)))
+    }
+}
+
+spec fn Tree.is_beaten(self, place: Int, best: Hit, query: [F32], asker: Int) -> Bool {
+  distance = @squared_to(place, query)
+  not accepts(bar_in(@leaves, place), asker, distance)
+    or best.is_no_worse(index_in(@leaves, place), distance)
+}
+
+spec fn Tree.is_found(self, found: Found, query: [F32], asker: Int) -> Bool {
+  found.place < @leaves.size * leaf_size
+    and found.hit.index == index_in(@leaves, found.place)
+    and found.hit.squared_distance == @squared_to(found.place, query)
+    and accepts(bar_in(@leaves, found.place), asker, found.hit.squared_distance)
+}
+
+spec fn Tree.is_improved(self, best: Found, earlier: Found, query: [F32], asker: Int) -> Bool {
+  best.hit.is_no_worse(earlier.hit.index, earlier.hit.squared_distance)
+    and (identical(best, earlier) or @is_found(best, query, asker))
+}
+
+proof fn found_is_moderate(tree: Tree, best: Found, earlier: Found, query: [F32], asker: Int) {
+  require tree.can_search(query),
+    earlier.hit.squared_distance >= 0.0,
+    tree.is_improved(best, earlier, query, asker)
+  claim best.hit.squared_distance >= 0.0
+  claim identical(best, earlier) or asker < 0 or best.hit.index != no_hit.index
+
+  if not identical(best, earlier) {
+    distance_is_moderate(tree.point_at(best.place), query, tree.dimensions)
+  }
+}
+
+// The place's leaf at height 0, and above that its node in the level below `height`.
+spec fn ancestor(place: Int, height: Int) -> Int {
+  decreases max(height, 0)
+
+  if height <= 0 { place / leaf_size } else { ancestor(place, height - 1) / fan_out }
+}
+
+spec fn Tree.are_beaten(
+  self,
+  height: Int,
+  number: Int,
+  best: Hit,
+  query: [F32],
+  asker: Int,
+) -> Bool {
+  every place in 0..@leaves.size * leaf_size {
+    if ancestor(place, height) == number { @is_beaten(place, best, query, asker) }
+  }
+}
+
+spec fn Level.gap_to(self, child: Int, query: [F32], axis: Int) -> F32 {
+  gap_to_box(
+    @box_of(query.size, child, axis).0,
+    @box_of(query.size, child, axis).1,
+    query.get(axis) else 0.0,
+  )
+}
+
+spec fn Level.squared_to_box(self, child: Int, query: [F32], axes: Int) -> F32 {
+  decreases max(axes, 0)
+
+  if axes <= 0 { return 0.0 }
+  gap = @gap_to(child, query, axes - 1)
+  gap.mul_add(gap, @squared_to_box(child, query, axes - 1))
+}
+
+proof fn ancestor_exists(tree: Tree, place: Int, height: Int) {
+  require are_ranked(tree.levels, tree.leaves),
+    0 <= place < tree.leaves.size * leaf_size,
+    0 <= height <= tree.levels.size
+  decreases height
+  claim 0
+    <= ancestor(place, height)
+    < if height == 0 { tree.leaves.size } else { tree.levels[height - 1].nodes.size }
+
+  if height > 0 { ancestor_exists(tree, place, height - 1) }
+}
+
+spec fn Tree.bounds_rank(self, height: Int, child: Int, index: Int, bar: Hit) -> Bool {
+  0 <= height < @levels.size and 0 <= child < @levels[height].nodes.size * fan_out and {
+    node = @levels[height].nodes[child / fan_out]
+    node.indexes[child % fan_out] <= index
+      and bar.is_no_worse(
+        node.bars.askers[child % fan_out],
+        node.bars.squared_distances[child % fan_out],
+      )
+  }
+}
+
+proof fn ranks_are_bounded(tree: Tree, place: Int, height: Int) {
+  require are_ranked(tree.levels, tree.leaves),
+    0 <= place < tree.leaves.size * leaf_size,
+    0 <= height < tree.levels.size
+  decreases height
+  claim tree.bounds_rank(
+    height,
+    ancestor(place, height),
+    index_in(tree.leaves, place),
+    bar_in(tree.leaves, place),
+  )
+
+  ancestor_exists(tree, place, height)
+  spec child = ancestor(place, height)
+  if height == 0 {
+    prove tree.levels[0].nodes[child / fan_out].sums_up(child % fan_out, tree.leaves[child])
+  } else {
+    ranks_are_bounded(tree, place, height - 1)
+    prove tree.levels[height].ranks(tree.levels[height - 1].nodes)
+    prove tree.levels[height].nodes[child / fan_out].sums_up(
+      child % fan_out,
+      tree.levels[height - 1].nodes[child],
+    )
+  }
+}
+
+proof fn point_is_in_boxes(tree: Tree, place: Int, height: Int, axis: Int) {
+  require tree.is_nested(),
+    0 <= place < tree.leaves.size * leaf_size,
+    0 <= height < tree.levels.size
+  require 0 <= axis < tree.dimensions, is_moderate(tree.point_at(place))
+  decreases height
+
+  spec box = tree.levels[height].box_of(tree.dimensions, ancestor(place, height), axis)
+  claim box.0 <= tree.point_at(place)[axis] <= box.1
+
+  ancestor_exists(tree, place, height)
+  spec (child, dimensions) = (ancestor(place, height), tree.dimensions)
+  prove tree.point_at(place)[axis].abs() <= 1e9
+  if height == 0 {
+    spec row = row_in(tree.coordinates, dimensions, child, axis)
+    prove tree.levels[0].boxes(dimensions, child, axis, row, row)
+  } else {
+    point_is_in_boxes(tree, place, height - 1, axis)
+    ancestor_exists(tree, place, height - 1)
+    spec below = tree.levels[height - 1].extents_at(dimensions, child, axis)
+    prove tree.levels[height].boxes_level(tree.levels[height - 1], dimensions)
+    prove tree.levels[height].boxes(dimensions, child, axis, below.low, below.high)
+  }
+}
+
+proof fn box_is_no_further(level: Level, child: Int, point: [F32], query: [F32], axes: Int) {
+  require is_moderate(point), is_moderate(query), 0 <= axes <= point.size == query.size
+  require every axis in 0..axes {
+    level.box_of(query.size, child, axis).0
+      <= point[axis]
+      <= level.box_of(query.size, child, axis).1
+  }
+
+  decreases axes
+  claim 0.0 <= level.squared_to_box(child, query, axes) <= squared_along(point, query, axes)
+
+  if axes > 0 {
+    box_is_no_further(level, child, point, query, axes - 1)
+    distance_is_moderate(point, query, axes - 1)
+    spec box = level.box_of(query.size, child, axes - 1)
+    one_more_axis(
+      box.0,
+      box.1,
+      point[axes - 1],
+      query[axes - 1],
+      level.squared_to_box(child, query, axes - 1),
+      squared_along(point, query, axes - 1),
+    )
+  }
+}
+
+proof fn one_more_axis(
+  low: F32,
+  high: F32,
+  inside: F32,
+  coordinate: F32,
+  to_box: F32,
+  to_point: F32,
+) {
+  require low <= inside <= high,
+    inside.abs() <= 1e9,
+    coordinate.abs() <= 1e9,
+    0.0 <= to_box <= to_point <= 1e26
+
+  spec (narrow, wide) = (gap_to_box(low, high, coordinate), inside - coordinate)
+  claim 0.0 <= narrow.mul_add(narrow, to_box) <= wide.mul_add(wide, to_point)
+
+  prove 0.0 <= narrow <= wide <= 2.1e9 or -2.1e9 <= wide <= narrow <= 0.0
+  narrower_is_nearer(narrow, wide, to_box, to_point)
+}
+
+proof fn narrower_is_nearer(narrow: F32, wide: F32, to_box: F32, to_point: F32) {
+  require 0.0 <= narrow <= wide <= 2.1e9 or -2.1e9 <= wide <= narrow <= 0.0,
+    0.0 <= to_box <= to_point <= 1e26
+  claim 0.0 <= narrow.mul_add(narrow, to_box) <= wide.mul_add(wide, to_point)
+}
+
+// A box has nothing to offer if it isn't before the best so far, or if its bar is too hard.
+proof fn box_may_be_skipped(
+  tree: Tree,
+  height: Int,
+  number: Int,
+  slot: Int,
+  best: Hit,
+  query: [F32],
+  asker: Int,
+) {
+  require tree.can_search(query), best.squared_distance >= 0.0
+  require 0 <= height < tree.levels.size,
+    0 <= number < tree.levels[height].nodes.size,
+    0 <= slot < fan_out
+
+  spec (level, child) = (tree.levels[height], number * fan_out + slot)
+  spec (node, distance) = (level.nodes[number], level.squared_to_box(child, query, query.size))
+  claim if not distance >= 0.0
+      or not accepts(node.bars.at(slot), asker, distance)
+      or best.is_no_worse(node.indexes[slot], distance) {
+    tree.are_beaten(height, child, best, query, asker)
+  }
+
+  prove tree.is_nested() and query.size == tree.dimensions and is_moderate(query)
+  prove every place in 0..tree.leaves.size * leaf_size {
+    if ancestor(place, height) == child {
+      0.0 <= distance <= tree.squared_to(place, query)
+        and tree.bounds_rank(
+          height,
+          child,
+          index_in(tree.leaves, place),
+          bar_in(tree.leaves, place),
+        )
+    }
+  } by {
+    prove is_moderate(tree.point_at(place))
+    prove every axis in 0..query.size {
+      level.box_of(query.size, child, axis).0
+        <= tree.point_at(place)[axis]
+        <= level.box_of(query.size, child, axis).1
+    } by {
+      point_is_in_boxes(tree, place, height, axis)
+    }
+
+    box_is_no_further(level, child, tree.point_at(place), query, query.size)
+    ranks_are_bounded(tree, place, height)
+  }
+}
+
+spec fn Tree.waits_or_is_beaten(
+  self,
+  height: Int,
+  number: Int,
+  slot: Int,
+  turn: u32,
+  best: Hit,
+  query: [F32],
+  asker: Int,
+) -> Bool {
+  child = number * fan_out + slot
+  0 <= height < @levels.size
+    and 0 <= slot < fan_out
+    and (turn == turn_of(@levels[height].squared_to_box(child, query, query.size), slot)
+      or (turn == no_turn and @are_beaten(height, child, best, query, asker)))
+}
+
+proof fn later_turn_is_further(distance: F32, slot: Int, best: F32) {
+  require 0 <= slot < fan_out, best >= 0.0
+  claim turn_of(distance, slot) % fan_out == slot
+  claim no_turn > best.abs().bits() | (fan_out - 1)
+  claim if distance >= 0.0 and turn_of(distance, slot) > best.abs().bits() | (fan_out - 1) {
+    distance > best
+  }
+
+  if distance >= 0.0 { bits_are_in_order(distance, best) }
+}
+
+proof fn the_rest_are_further(
+  tree: Tree,
+  height: Int,
+  number: Int,
+  turns: [u32; fan_out],
+  next: u32,
+  best: Hit,
+  query: [F32],
+  asker: Int,
+) {
+  require tree.can_search(query), best.squared_distance >= 0.0
+  require 0 <= height < tree.levels.size, 0 <= number < tree.levels[height].nodes.size
+  require every slot in 0..fan_out {
+    next <= turns[slot]
+      and tree.waits_or_is_beaten(height, number, slot, turns[slot], best, query, asker)
+  }
+
+  require next > best.squared_distance.abs().bits() | (fan_out - 1)
+  claim tree.are_beaten(height + 1, number, best, query, asker)
+
+  prove every slot in 0..fan_out {
+    tree.are_beaten(height, number * fan_out + slot, best, query, asker)
+  } by {
+    box_may_be_skipped(tree, height, number, slot, best, query, asker)
+    later_turn_is_further(
+      tree.levels[height].squared_to_box(number * fan_out + slot, query, query.size),
+      slot,
+      best.squared_distance,
+    )
+  }
+
+  prove every place in 0..tree.leaves.size * leaf_size {
+    if ancestor(place, height + 1) == number { tree.is_beaten(place, best, query, asker) }
+  } by {
+    ancestor_exists(tree, place, height)
+    prove tree.are_beaten(
+      height,
+      number * fan_out + ancestor(place, height) % fan_out,
+      best,
+      query,
+      asker,
+    )
+  }
+}
+
+proof fn turn_is_over(
+  tree: Tree,
+  height: Int,
+  number: Int,
+  turns: [u32; fan_out],
+  waiting: [u32; fan_out],
+  next: u32,
+  best: Hit,
+  earlier: Hit,
+  query: [F32],
+  asker: Int,
+) {
+  require 0 <= height < tree.levels.size, best.is_no_worse(earlier.index, earlier.squared_distance)
+  require every slot in 0..fan_out {
+    tree.waits_or_is_beaten(height, number, slot, waiting[slot], earlier, query, asker)
+  }
+
+  require every slot in 0..fan_out {
+    turns[slot] == if waiting[slot] == next { no_turn } else { waiting[slot] }
+  }
+
+  require tree.are_beaten(height, number * fan_out + next % fan_out, best, query, asker)
+  claim every slot in 0..fan_out {
+    tree.waits_or_is_beaten(height, number, slot, turns[slot], best, query, asker)
+  } by {
+    later_turn_is_further(
+      tree.levels[height].squared_to_box(number * fan_out + slot, query, query.size),
+      slot,
+      0.0,
+    )
+    prove tree.waits_or_is_beaten(height, number, slot, waiting[slot], earlier, query, asker)
+  }
+}
+
+pub spec fn Tree.is_answer(
+  self,
+  answer: Found?,
+  query: [F32],
+  asker: Int,
+  squared_reach: F32,
+) -> Bool {
+  (if answer is some(found) {
+    @is_found(found, query, asker)
+      and found.hit.index != no_hit.index
+      and 0.0 <= found.hit.squared_distance <= squared_reach
+  })
+    and every place in 0..@leaves.size * leaf_size {
+      index_in(@leaves, place) == no_hit.index
+        or not @squared_to(place, query) <= squared_reach
+        or not accepts(bar_in(@leaves, place), asker, @squared_to(place, query))
+        or (answer is some(found)
+          and found.hit.is_no_worse(index_in(@leaves, place), @squared_to(place, query)))
+    }
+}
+
+spec fn has_same_boxes(levels: [Level], earlier: [Level]) -> Bool {
+  levels.size == earlier.size and every height, level in levels {
+    level.nodes.size == earlier[height].nodes.size
+      and identical(level.extents, earlier[height].extents)
+  }
+}
+
+proof fn boxes_are_kept(
+  levels: [Level],
+  earlier: [Level],
+  leaves: Int,
+  rows: [[F32; leaf_size]],
+  dimensions: Int,
+) {
+  require has_same_boxes(levels, earlier), are_boxed(earlier, leaves, rows, dimensions)
+  claim are_boxed(levels, leaves, rows, dimensions)
+}
+
+// Every slot sums up its child, but for one whose bar may have to become `easiest`.
+spec fn Level.ranks_but_for<n>(self, children: [Slots<n>], stale: Int, easiest: Hit) -> Bool {
+  @nodes.size * fan_out >= children.size
+    and (every node in @nodes { node.bars.are_valid() })
+    and every child in 0..children.size {
+      if child == stale {
+        children[child].bars.are_within(easiest) and every index in children[child].indexes {
+          @nodes[child / fan_out].indexes[child % fan_out] <= index
+        }
+      } else {
+        @nodes[child / fan_out].sums_up(child % fan_out, children[child])
+      }
+    }
+}
+
+spec fn is_ranked_but_for(
+  levels: [Level],
+  leaves: [Slots<leaf_size>],
+  stale_height: Int,
+  stale: Int,
+  easiest: Hit,
+) -> Bool {
+  levels.size > 0
+    and easiest.squared_distance >= 0.0
+    and stale >= 0
+    and (every leaf in leaves { leaf.bars.are_valid() })
+    and levels[0].ranks_but_for(leaves, if stale_height == 0 { stale } else { -1 }, easiest)
+    and every height in 1..levels.size {
+      levels[height].ranks_but_for(
+        levels[height - 1].nodes,
+        if stale_height == height { stale } else { -1 },
+        easiest,
+      )
+    }
+}
+
+proof fn repair_moves_up(
+  levels: [Level],
+  before: [Level],
+  leaves: [Slots<leaf_size>],
+  height: Int,
+  child: Int,
+  easiest: Hit,
+  above: Hit,
+) {
+  require is_ranked_but_for(before, leaves, height, child, easiest), has_same_boxes(levels, before)
+  require 0 <= height < levels.size, 0 <= child < levels[height].nodes.size * fan_out
+  require every other in 0..levels.size {
+    other == height or identical(levels[other], before[other])
+  }
+
+  require every number, node in levels[height].nodes {
+    earlier = before[height].nodes[number]
+    node.indexes == earlier.indexes and every slot in 0..fan_out {
+      identical(
+        node.bars.at(slot),
+        if number * fan_out + slot == child { easiest } else { earlier.bars.at(slot) },
+      )
+    }
+  }
+
+  require levels[height].nodes[child / fan_out].bars.are_within(above)
+  claim is_ranked_but_for(levels, leaves, height + 1, child / fan_out, above)
+
+  prove every node in levels[height].nodes { node.bars.are_valid() }
+  prove levels[0].ranks_but_for(leaves, -1, above) by { cases height == 0 }
+  prove every other in 1..levels.size {
+    levels[other].ranks_but_for(
+      levels[other - 1].nodes,
+      if height + 1 == other { child / fan_out } else { -1 },
+      above,
+    )
+  } by {
+    prove before[other].ranks_but_for(
+      before[other - 1].nodes,
+      if height == other { child } else { -1 },
+      easiest,
+    )
+    if other == height {
+      prove levels[other].ranks_but_for(levels[other - 1].nodes, -1, above)
+    }
+
+    if other == height + 1 {
+      prove levels[other].ranks_but_for(levels[other - 1].nodes, child / fan_out, above)
+    }
+  }
+}
+
+pub spec fn Tree.differs_by_bar(self, earlier: Tree, changed: Int, bar: Hit) -> Bool {
+  @dimensions == earlier.dimensions
+    and identical(@coordinates, earlier.coordinates)
+    and @leaves.size == earlier.leaves.size
+    and (every number, leaf in @leaves { leaf.indexes == earlier.leaves[number].indexes })
+    and every place in 0..@leaves.size * leaf_size {
+      identical(
+        bar_in(@leaves, place),
+        if place == changed { bar } else { bar_in(earlier.leaves, place) },
+      )
+    }
+}
+
+// What the tree's claims come to, in terms of the points and the bars that it stands for.
+
+pub proof fn is_searchable(tree: Tree, points: Points, bars: [Hit], query: [F32]) {
+  require tree.is_of(points, bars), is_moderate(query), query.size == points.axes.size
+  claim tree.can_search(query)
+
+  prove every place in 0..tree.leaves.size * leaf_size { is_moderate(tree.point_at(place)) } by {
+    prove every axis in 0..tree.dimensions { tree.point_at(place)[axis].abs() <= 1e9 } by {
+      prove is_row_of(
+        row_in(tree.coordinates, tree.dimensions, place / leaf_size, axis),
+        points.axes[axis],
+        tree.leaves[place / leaf_size],
+      )
+      prove tree.leaves[place / leaf_size].indexes[place % leaf_size]
+        == index_in(tree.leaves, place)
+    }
+  }
+}
+
+pub proof fn answer_is_the_nearest(
+  tree: Tree,
+  points: Points,
+  bars: [Hit],
+  answer: Found?,
+  query: [F32],
+  asker: Int,
+  squared_reach: F32,
+) {
+  require tree.is_of(points, bars), tree.is_answer(answer, query, asker, squared_reach)
+  claim if answer is some(found) {
+    found.hit.index == tree.index_at(found.place)
+      and found.hit.index < points.count()
+      and 0.0 <= found.hit.squared_distance <= squared_reach
+      and found.hit.squared_distance == points.squared_to(found.hit.index, query)
+  }
+
+  claim every index, bar in bars {
+    distance = points.squared_to(index, query)
+    if distance <= squared_reach and accepts(bar, asker, distance) {
+      answer is some(found) and found.hit.is_no_worse(index, distance)
+    }
+  }
+
+  prove every place in 0..tree.leaves.size * leaf_size {
+    if index_in(tree.leaves, place) != no_hit.index {
+      identical(
+        tree.squared_to(place, query),
+        points.squared_to(index_in(tree.leaves, place), query),
+      )
+    }
+  } by {
+    prove every axis in 0..tree.dimensions {
+      identical(
+        tree.point_at(place)[axis],
+        point_in(points.axes, index_in(tree.leaves, place))[axis],
+      )
+    } by {
+      prove is_row_of(
+        row_in(tree.coordinates, tree.dimensions, place / leaf_size, axis),
+        points.axes[axis],
+        tree.leaves[place / leaf_size],
+      )
+      prove tree.leaves[place / leaf_size].indexes[place % leaf_size]
+        == index_in(tree.leaves, place)
+    }
+
+    prove identical(tree.point_at(place), point_in(points.axes, index_in(tree.leaves, place)))
+  }
+}
+
+pub proof fn harder_bar_is_kept(
+  tree: Tree,
+  earlier: Tree,
+  points: Points,
+  bars: [Hit],
+  place: Int,
+  bar: Hit,
+) {
+  spec index = earlier.index_at(place)
+
+  require earlier.is_of(points, bars), tree.is_nested(), tree.differs_by_bar(earlier, place, bar)
+  require 0 <= index < bars.size, bar.is_no_worse(bars[index].index, bars[index].squared_distance)
+
+  claim tree.is_of(points, bars.with_item_at(index, bar))
+
+  prove every other in 0..tree.leaves.size * leaf_size {
+    index_in(tree.leaves, other) == index_in(earlier.leaves, other)
+  }
+
+  prove has_each_point(tree.leaves, bars.size)
+  prove has_bars(tree.leaves, bars.with_item_at(index, bar))
+  prove are_rows_of(tree.coordinates, points, tree.leaves)
+}
