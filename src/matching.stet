@@ -1,17 +1,46 @@
 // Decides who is compared with whom. It's given the farms, and never their later harvests.
 import parallel
-import ./farms { District, Farms }
+import ./farms { District, Farms, Group }
 import ./nearest
 import ./pairing { Limits, Outcome, times_used }
-import ./points { Hit }
+import ./points { Hit, Points, point_in }
 import ./whitening { Space }
 
+fn points_in(group: Group, space: Space, district: District) -> Points {
+  (start, end) = group.bounds_of(district)
+  space.points_of(group, start, end)
+}
+
+spec fn are_shifted(outcomes: [Outcome], local: [Outcome], shift: Int) -> Bool {
+  outcomes.size == local.size and every farm, outcome in local {
+    if outcome is :matched(outside, distance) {
+      outcomes[farm] is :matched(shifted, same)
+        and shifted == outside + shift
+        and identical(same, distance)
+    } else {
+      identical(outcomes[farm], outcome)
+    }
+  }
+}
+
 fn pair_district(farms: Farms, space: Space, district: District, limits: Limits) -> List<Outcome> {
-  (enrolled_start, enrolled_end) = farms.enrolled.bounds_of(district)
-  (outside_start, outside_end) = farms.outside.bounds_of(district)
+  claim result.size == farms.enrolled.starts[district + 1] - farms.enrolled.starts[district]
+
+  // They're the outcomes of this district's own farms, with the outside ones numbered in the group.
+  claim are_shifted(
+    result,
+    pairing.closest_first(
+      points_in(farms.enrolled, space, district),
+      points_in(farms.outside, space, district),
+      limits,
+    ),
+    farms.outside.starts[district],
+  )
+
+  (outside_start, _) = farms.outside.bounds_of(district)
   var outcomes = pairing.closest_first(
-    space.points_of(farms.enrolled, enrolled_start, enrolled_end),
-    space.points_of(farms.outside, outside_start, outside_end),
+    points_in(farms.enrolled, space, district),
+    points_in(farms.outside, space, district),
     limits,
   )
 
@@ -22,22 +51,56 @@ fn pair_district(farms: Farms, space: Space, district: District, limits: Limits)
   outcomes
 }
 
+spec fn has_district(all: [Outcome], farms: Farms, district: Int, own: [Outcome]) -> Bool {
+  farms.enrolled.starts.get(district) is some(start)
+    and start + own.size <= all.size
+    and every farm, outcome in own { identical(all[start + farm], outcome) }
+}
+
 fn pair_districts(farms: Farms, space: Space, limits: Limits) -> List<Outcome> {
-  parallel
-    .filled_by(farms.district_names.size, district => pair_district(farms, space, district, limits))
-    .flat_map(outcomes => outcomes)
+  claim if farms.enrolled.is_cut_into(farms.district_names.size) {
+    every district in 0..farms.district_names.size {
+      has_district(result, farms, district, pair_district(farms, space, district, limits))
+    }
+  }
+
+  districts = parallel.filled_by(
+    farms.district_names.size,
+    district => pair_district(farms, space, district, limits),
+  )
+  var all = List<Outcome>()
+  all.reserve_exact(farms.enrolled.size())
+  for done, outcomes in districts {
+    invariant if farms.enrolled.is_cut_into(farms.district_names.size) {
+      all.size == farms.enrolled.starts[done]
+        and every district in 0..done { has_district(all, farms, district, districts[district]) }
+    }
+
+    all.extend(outcomes)
+  }
+
+  all
 }
 
 // Measures every enrolled farm against every outside farm, with no regard to districts or limits.
 // The hits are in the order of `Farms.enrolled`, and refer to positions in `Farms.outside`.
 pub fn nearest_anywhere(farms: Farms, space: Space) -> List<Hit?> {
+  claim result.size == farms.enrolled.size()
+  claim every farm, found in result {
+    space.points_of(farms.outside, 0, farms.outside.size()).is_nearest(
+      found,
+      point_in(space.points_of(farms.enrolled, 0, farms.enrolled.size()).axes, farm),
+    )
+  }
+
   nearest.to_each(
     space.points_of(farms.enrolled, 0, farms.enrolled.size()),
     space.points_of(farms.outside, 0, farms.outside.size()),
   )
 }
 
-// The search is tuned for speed, so its answer is checked by plain counting before it's used.
+// The pairing's heaps aren't proved, so its answer is checked by plain counting before it's used.
+// `survey.are_the_rows` says that the districts that this looks up are the ones in the file.
 fn obeys_limits(outcomes: [Outcome], farms: Farms, limits: Limits) -> Bool {
   if outcomes.size != farms.enrolled.size() { return false }
 
@@ -71,6 +134,13 @@ pub fn match_farms(farms: Farms, space: Space, limits: Limits) -> List<Outcome> 
       outside < farms.outside.size()
         and farms.outside.district_of(outside) == farms.enrolled.district_of(enrolled)
         and distance <= limits.max_distance
+    }
+  }
+
+  // Each farm has the outcome that it got in its own district.
+  claim if farms.enrolled.is_cut_into(farms.district_names.size) {
+    every district in 0..farms.district_names.size {
+      has_district(result, farms, district, pair_district(farms, space, district, limits))
     }
   }
 
