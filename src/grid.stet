@@ -109,10 +109,8 @@ fn sort_by_row(cells: [u32], row_count: Size, shift: Int) -> Buckets {
   claim is_padded_order(result.order, cells.size)
 
   var rows = buckets.sort(cells.size, row_count, point => cells[point] >> shift)
-  spec unpadded = rows.order
   rows.order.reserve_exact(run_size)
   rows.order.grow_by(run_size, rows.order[cells.size - 1])
-  prove every at in 0..cells.size { rows.order[at] == unpadded[at] }
   rows
 }
 
@@ -135,11 +133,7 @@ fn sort_axes(take points: Points, order: [u32]) -> List<List<F32>> {
   claim are_in_order(result, (old points).axes, order)
 
   var sorted = List<List<F32>>()
-  for done, axis in take points.axes {
-    invariant are_in_order(sorted, (old points).axes[..done], order)
-
-    sorted.push(in_order(axis, order))
-  }
+  for axis in take points.axes { sorted.push(in_order(axis, order)) }
 
   sorted
 }

@@ -101,8 +101,6 @@ fn Keys.break_ties(self, edit keys: [u64], bit: Size) {
 
   var start: Size = 0
   for end in 1..=keys.size {
-    invariant start < end and @has_same_rows(keys, old keys)
-
     if end < keys.size and (keys[end] ^ keys[start]) >> @row_bits == 0 { continue }
     spec before = keys
     if end - start > 1 { @break_tie(edit keys[start..end], bit + 64 - @row_bits) }
@@ -143,15 +141,10 @@ pub fn rows_of(ids: Ids) -> List<u32> {
   var keys = parallel.filled_by(ids.size(), row => u64(row))
   bit = shared_bits(ids, keys)
   prove every row, key in keys { layout.row_of(key) == row }
-  keys.parallel_chunks(16384, (_, edit part) => {
-    invariant every row, key in keys { layout.row_of(key) == row }
-
-    layout.load(edit part, bit)
-  })
+  keys.parallel_chunks(16384, (_, edit part) => { layout.load(edit part, bit) })
 
   spec loaded = layout.rows_in(keys)
   prove loaded.map(row => Int(row)) == range_list(0, ids.size())
   layout.sort(edit keys, bit)
-  proof permutation_map(layout.rows_in(keys), loaded, row => Int(row))
   parallel.map(keys, key => layout.row_of(key))
 }

@@ -61,25 +61,10 @@ inline fn distances_to_run(
 
   var sums = [F32(0); run_size]
   for axis, coordinates in points.sorted {
-    invariant every point, sum in sums {
-      identical(
-        sum,
-        squared_along(point_in(points.sorted, start + point), query_in(axes, query), axis),
-      )
-    }
-
     (run, coordinate) = (coordinates[start..start + run_size], axes[axis][query])
-    spec before = sums
     for point in 0..run_size {
       gap = run[point] - coordinate
       sums[point] = gap.mul_add(gap, sums[point])
-    }
-
-    prove every point in 0..run_size {
-      identical(
-        run[point] - coordinate,
-        gap_along(point_in(points.sorted, start + point), query_in(axes, query), axis),
-      )
     }
   }
 
@@ -100,8 +85,6 @@ inline fn first_nearest(sums: [F32; run_size], indexes: [u32]) -> Hit {
   for point in 0..run_size { bits[point] = sums[point].abs().bits() }
   spec var nearest: Int = 0
   for point in 0..run_size {
-    invariant 0 <= nearest < run_size
-      and least == if point == 0 { u32.max_value() } else { bits[nearest] }
     invariant every earlier in 0..point { least <= bits[earlier] }
 
     spec nearest = if bits[point] <= least { point } else { nearest }
@@ -117,15 +100,7 @@ inline fn first_nearest(sums: [F32; run_size], indexes: [u32]) -> Hit {
     first = min(first, if bits[point] == least { indexes[point] } else { u32.max_value() })
   }
 
-  found = Hit { index: first, squared_distance: F32.from_bits(least) }
-  prove every point in 0..run_size { found.is_no_worse(indexes[point], sums[point]) } by {
-    bits_are_in_order(sums[nearest], sums[point])
-    bits_are_in_order(sums[point], sums[nearest])
-  }
-
-  proof bits_are_in_order(sums[nearest], sums[nearest])
-  prove found.index == indexes[nearest] and found.squared_distance == sums[nearest]
-  found
+  Hit { index: first, squared_distance: F32.from_bits(least) }
 }
 
 // Measures one query against a run of points in full.
@@ -154,18 +129,9 @@ inline fn Batch.measure(edit self, query: Size, points: Grid, start: Size) {
     nearer |= if sums[point] <= best.squared_distance { 1 } else { 0 }
   }
 
-  prove every at in start..start + run_size {
-    identical(sums[at - start], points.squared_to(at, query_in(@axes, query)))
-  }
-
   if nearer == 0 { return }
 
   found = first_nearest(sums, points.indexes[start..start + run_size])
-  prove is_found(found, points, query_in(@axes, query))
-  prove every at in start..start + run_size {
-    found.is_no_worse(points.indexes[at], sums[at - start])
-  }
-
   @best[query] = if found.is_before(best) { found } else { best }
 }
 
@@ -233,11 +199,6 @@ inline fn Batch.guess(edit self, chosen: [Query], points: Grid) -> [F32; lanes] 
     start = points.run_around(query.cell)
     @measure(slot_of(nth), points, start)
     proof pair_is_moderate(points, @axes, start, slot_of(nth))
-    prove @best[slot_of(nth)].is_no_worse(
-      points.index_at(start),
-      points.squared_to(start, query_in(@axes, slot_of(nth))),
-    )
-    prove every other in 0..batch_size { other == nth or slot_of(other) != slot_of(nth) }
     furthest[nth / depth] = max(furthest[nth / depth], @best[slot_of(nth)].squared_distance)
   }
 
@@ -257,7 +218,6 @@ simd fn Batch.new(queries: Points, chosen: [Query], points: Grid) -> Batch {
   for nth in 0..batch_size {
     invariant every done in 0..min(nth, chosen.size) { batch.is_ready(points, slot_of(done)) }
 
-    prove every other in 0..batch_size { other == nth or slot_of(other) != slot_of(nth) }
     batch.scales[slot_of(nth)] =
       scale_for(batch.best[slot_of(nth)].squared_distance, furthest[nth / depth])
     if nth < chosen.size { batch.restart(slot_of(nth)) }
@@ -312,15 +272,7 @@ inline fn least_steps(axes: [List<Rows>], axis: Int) -> [Row; tail_levels] {
 
   var table = [[Steps(0); lanes]; tail_levels]
   levels = axes.get(axis) else return table
-  for level in 0..tail_levels {
-    invariant every done in 0..level {
-      every row in 0..depth {
-        every lane in 0..lanes { table[done][lane] <= steps_in(axes, axis, done, row, lane) }
-      }
-    }
-
-    table[level] = least_in_each_lane(levels[level])
-  }
+  for level in 0..tail_levels { table[level] = least_in_each_lane(levels[level]) }
 
   table
 }
@@ -334,12 +286,6 @@ simd fn steps_to_tails(axes: [List<Rows>]) -> [Row; 256] {
   (high, low) = (least_steps(axes, axes.size - 2), least_steps(axes, axes.size - 1))
   var table = [[Steps(0); lanes]; 256]
   for tail in 0..256 {
-    invariant every done in 0..tail {
-      every lane in 0..lanes {
-        table[done][lane] <= high[done / tail_levels][lane] + low[done % tail_levels][lane]
-      }
-    }
-
     table[tail] = sum_of(high[tail / tail_levels], low[tail % tail_levels])
   }
 
@@ -373,11 +319,6 @@ inline fn sums_for_head(starts: Sums, to_heads: [List<Rows>], points: Grid, head
     }
 
     more = table[points.head_levels[head * points.head_axes + axis]]
-    prove every row in 0..depth {
-      every lane in 0..lanes {
-        more[row][lane] == steps_in(to_heads, axis, points.level_of(head, 0, axis), row, lane)
-      }
-    }
 
     add_steps(edit shared, more)
   }
@@ -444,10 +385,6 @@ inline fn near_in_run(
 
   var near = [u64(0); depth]
   for row in 0..depth {
-    invariant every done in 0..row {
-      every lane in 0..lanes { has_bit(near[done], lane) == (all[done][lane] < too_far) }
-    }
-
     near[row] = masks.bitmask_x64(lane => all[row][lane] < too_far)
   }
 
@@ -471,11 +408,7 @@ inline fn Batch.look_later(
   }
 
   var any_near: u64 = 0
-  for row in 0..depth {
-    invariant any_near != 0 or every done in 0..row { near[done] == 0 }
-
-    any_near |= near[row]
-  }
+  for row in 0..depth { any_near |= near[row] }
 
   if any_near == 0 { return }
 
@@ -512,7 +445,7 @@ inline fn Batch.scan_head(
   shared = sums_for_head(@starts, to_heads, points, number)
   var start: Size = head.start - head.start % per_cache_line
   while start < head.end {
-    invariant keeps_promises(self, looks, old self, old looks, points)
+    // Each point so far is beaten by a query's best, or has a look waiting in line.
     invariant promises(self, looks, old self, points, head.start, min(start, head.end))
 
     (from, to) = (max(head.start - start, 0), min(head.end - start, run_size))
@@ -571,7 +504,6 @@ simd fn Batch.scan(
   var looks = Looks { all: [Look {}; looks_at_once + batch_size + 4] }
   spec no_looks = looks
   for turn in 0..points.heads.size {
-    invariant keeps_promises(self, looks, old self, no_looks, points)
     invariant turn == 0 or home < points.heads.size
     invariant every done, head in points.heads {
       if (if done <= home { home - done } else { done }) < turn {
@@ -582,7 +514,6 @@ simd fn Batch.scan(
     number = if turn <= home { home - turn } else { turn }
     spec (before, waiting) = (self, looks)
     @scan_head(edit looks, points, to_heads, to_tails, number)
-    proof keeping_is_transitive(self, looks, before, waiting, old self, no_looks, points)
     prove every head in points.heads {
       if promises(before, waiting, old self, points, head.start, head.end) {
         promises(self, looks, old self, points, head.start, head.end)
@@ -614,7 +545,6 @@ simd fn Batch.scan(
   spec (before, waiting) = (self, looks)
   prove promises(self, looks, old self, points, 0, points.count())
   @take_looks(edit looks, points)
-  proof keeping_is_transitive(self, looks, before, waiting, old self, no_looks, points)
   proof promises_are_kept(
     self,
     looks,
@@ -657,10 +587,6 @@ inline fn Looks.add_row(edit self, lanes_near: u64, row: Int, start: Size) {
     }
 
     for nth in 0..4 {
-      invariant every earlier in 0..min(old @count, @all.size) {
-        @all[earlier] == (old @all)[earlier]
-      }
-
       invariant left.count_ones() == max(@count - at - nth, 0)
       invariant every lane in 0..lanes {
         if has_bit(lanes_near, lane) and not has_bit(left, lane) {
@@ -691,16 +617,7 @@ inline fn Looks.add(edit self, near: [u64; depth], start: Size) {
     }
   }
 
-  for row, lanes_near in near {
-    invariant @includes(old self)
-    invariant every done in 0..row {
-      every lane in 0..lanes {
-        if has_bit(near[done], lane) { @has(done * lanes + lane, start) }
-      }
-    }
-
-    @add_row(lanes_near, row, start)
-  }
+  for row, lanes_near in near { @add_row(lanes_near, row, start) }
 }
 
 inline fn Batch.take_look(edit self, look: Look, points: Grid) {
@@ -837,10 +754,6 @@ simd fn search_in_full(query: [F32], candidates: Points) -> Hit? {
       gap = run[point] - coordinate
       sum = gap.mul_add(gap, sum)
     }
-
-    prove every point in 0..sums.size {
-      identical(run[point] - coordinate, gap_along(point_in(candidates.axes, point), query, axis))
-    }
   }
 
   prove every point, sum in sums { sum >= 0.0 } by {
@@ -848,12 +761,7 @@ simd fn search_in_full(query: [F32], candidates: Points) -> Hit? {
   }
 
   index = try sums.find_min_by(sum => sum.abs().bits())
-  prove every point, sum in sums {
-    sums[index] < sum or (sums[index] == sum and index <= point)
-  } by {
-    bits_are_in_order(sums[index], sum)
-    bits_are_in_order(sum, sums[index])
-  }
+  prove every point, sum in sums { sums[index] < sum or (sums[index] == sum and index <= point) }
 
   Hit { index: u32(index), squared_distance: sums[index] }
 }

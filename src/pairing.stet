@@ -49,8 +49,6 @@ fn Pairing.merge(edit self, first: u32, second: u32) -> u32 {
 
   var top = nobody, parent = nobody, worse = first, better = second
   while worse != nobody or better != nobody {
-    invariant has_same_choices(@requests, old @requests)
-
     if worse == nobody or (better != nobody and @rank_of(worse).is_before(@rank_of(better))) {
       (worse, better) = (better, worse)
     }
@@ -101,8 +99,6 @@ fn Pairing.ask_favorites(edit self, favorites: [Hit?], squared_reach: F32) -> Li
 
   var turned_away = List<u32>()
   for asker, favorite in favorites {
-    invariant have_asked(@requests, favorites, asker, squared_reach, turned_away)
-
     some(hit) = favorite else continue
     if not hit.squared_distance <= squared_reach { continue }
     if @ask(u32(asker), hit) is some(loser) { turned_away.push(loser) }
@@ -146,16 +142,12 @@ fn Pairing.ask_next(edit self, edit search: Search, asker: u32) -> u32? {
 
   spec before = search
   search.field.enrolled.copy_to(edit search.position, asker)
-  proof query_is_moderate(search.field, asker)
   proof tree.is_searchable(search.open, search.field.outside, search.bars, search.position)
   answer = search.open.nearest_accepting(search.position, asker, search.field.squared_reach)
   proof tree.answer_is_the_nearest(
     search.open, search.field.outside, search.bars, answer, search.position, asker,
     search.field.squared_reach,
   )
-  prove search.field.has_nothing_better(search.bars, asker, answer?.hit else no_hit)
-  prove answer is not none
-    or every choice: Hit { search.field.has_nothing_better(search.bars, asker, choice) }
   found = try answer
   loser = @ask(asker, found.hit)
 
@@ -167,20 +159,10 @@ fn Pairing.ask_next(edit self, edit search: Search, asker: u32) -> u32? {
   proof tree.harder_bar_is_kept(
     search.open, before.open, search.field.outside, before.bars, found.place, bar,
   )
-  prove identical(search.bars, before.bars.with_item_at(found.hit.index, bar))
   prove every other in 0..@requests.size {
     if search.field.has_nothing_better(before.bars, other, @requests[other].choice) {
       search.is_content(@requests, other)
     }
-  } by {
-    harder_bar_changes_nothing(
-      search.field,
-      before.bars,
-      found.hit.index,
-      bar,
-      other,
-      @requests[other].choice,
-    )
   }
 
   loser
@@ -205,8 +187,6 @@ fn Pairing.bears_out(self, bars: [Hit]) -> Bool {
   }
 
   for outside, bar in bars {
-    invariant every earlier in 0..outside { bars[earlier] == no_hit or uses[earlier] == @reuse }
-
     if bar != no_hit and uses[outside] != @reuse { return false }
   }
 
@@ -226,7 +206,6 @@ fn Pairing.ask_again(edit self, turned_away: [u32], field: Field) {
 
   var search = Search.new(field, List.filled_by(field.outside.count(), index => @bar_of(index)))
   for done, first in turned_away {
-    invariant search.is_sound() and field.are_real(@requests) and identical(search.field, field)
     invariant every other in 0..@requests.size {
       search.is_content(@requests, other)
         or any left in done..turned_away.size { turned_away[left] == other }
@@ -234,7 +213,6 @@ fn Pairing.ask_again(edit self, turned_away: [u32], field: Field) {
 
     var next: u32? = first
     while next is some(asker) {
-      invariant search.is_sound() and field.are_real(@requests) and identical(search.field, field)
       invariant every other in 0..@requests.size {
         search.is_content(@requests, other)
           or (next is some(waiting) and waiting == other)

@@ -56,8 +56,6 @@ pub proof fn level_is_no_further(low: F32, high: F32, inside: F32, coordinate: F
     narrower_is_fewer(high - coordinate, inside - coordinate, scale)
   } else if coordinate < low {
     narrower_is_fewer(low - coordinate, inside - coordinate, scale)
-  } else {
-    narrower_is_fewer(0.0, inside - coordinate, scale)
   }
 }
 
@@ -114,7 +112,6 @@ proof fn steps_are_rounded_down(point: [F32], query: [F32], scale: F32, axes: In
   if axes > 0 {
     steps_are_rounded_down(point, query, scale, axes - 1)
     points.distance_is_moderate(point, query, axes - 1)
-    points.gap_is_moderate(point, query, axes - 1)
     one_more_axis(
       gap_along(point, query, axes - 1),
       squared_along(point, query, axes - 1),
@@ -133,10 +130,8 @@ proof fn one_more_axis(gap: F32, sum: F32, steps: Int, scale: F32) {
   spec more = Int(steps_across(gap, scale))
   claim is_at_least(gap.mul_add(gap, sum), scale, min(steps + more, 128))
 
-  prove gap.mul_add(gap, sum) >= sum
   prove F64(gap.mul_add(gap, sum)) * F64(scale) >= F64(sum) * F64(scale)
   if more > 0 and steps < 128 {
-    prove F64(more) <= F64(gap) * F64(gap) * F64(scale) * 1.000001
     prove F64(gap.mul_add(gap, sum)) * F64(scale)
       >= (F64(gap) * F64(gap) * F64(scale) + F64(sum) * F64(scale)) * 0.9999999 - 1e-12
     prove F64(gap.mul_add(gap, sum)) * F64(scale) >= F64(min(steps + more, 128)) * 0.99997 by {
@@ -148,9 +143,4 @@ proof fn one_more_axis(gap: F32, sum: F32, steps: Int, scale: F32) {
 proof fn margin_is_enough(squared: F32, steps: Int, nearest: F32, scale: F32) {
   require 0.0 <= squared <= 1e26, fits(nearest, scale), is_at_least(squared, scale, steps)
   claim if start_for(nearest, scale) + steps >= too_far { squared > nearest }
-
-  if squared <= nearest {
-    prove F64(squared) * F64(scale) <= F64(nearest) * F64(scale)
-    prove F64(nearest * scale + rounding_margin) >= F64(steps)
-  }
 }

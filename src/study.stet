@@ -49,14 +49,11 @@ fn pairs_in(outcomes: [Outcome]) -> List<Pair> {
 
   var pairs = List<Pair>()
   for enrolled, outcome in outcomes {
-    invariant pairs.size == outcomes[..enrolled].count(each => each is :matched(_, _))
     invariant every pair in pairs {
       pair.enrolled < enrolled
         and outcomes[pair.enrolled] is :matched(outside, _)
         and outside == pair.outside
     }
-
-    invariant every nth in 1..pairs.size { pairs[nth - 1].enrolled < pairs[nth].enrolled }
 
     if outcome is :matched(outside, _) {
       pairs.push(Pair { enrolled: u32(enrolled), outside: u32(outside) })

@@ -37,7 +37,6 @@ fn classify(edit classes: [u32], first: Size, given: Rows, ranks: [Int]) {
   nameless = given.district_names.get("") else u32.max_value()
   var incomplete = given.districts[first..][..classes.size].map(district => district == nameless)
   for done, column in given.measurements {
-    invariant incomplete.size == classes.size
     invariant every offset, flag in incomplete {
       flag
         == (given.districts[first + offset] == nameless
@@ -49,7 +48,6 @@ fn classify(edit classes: [u32], first: Size, given: Rows, ranks: [Int]) {
 
   for offset, edit class in classes {
     standing = standings[Int(incomplete[offset])][Int(given.enrolled[first + offset])]
-    prove standing == standing_of(given, first + offset)
     class = u32(Int(standing) * ranks.size + ranks[given.districts[first + offset]])
   }
 }
@@ -61,13 +59,7 @@ fn classes_of(given: Rows, district_names: [Text]) -> List<u32> {
 
   ranks = given.district_names.keys().map(name => rank_of(name, district_names))
   var classes = List.filled(given.districts.size, u32(0))
-  classes.parallel_chunks(8192, (first, edit part) => {
-    invariant every row in 0..min(first, classes.size) {
-      is_class_of(classes[row], given, row, district_names)
-    }
-
-    classify(edit part, first, given, ranks)
-  })
+  classes.parallel_chunks(8192, (first, edit part) => { classify(edit part, first, given, ranks) })
 
   classes
 }
@@ -137,10 +129,7 @@ fn Sorted.split(self, take columns: List<Column>) -> (List<Column>, List<Column>
     and @has_columns_of(result.1, :outside, old columns)
 
   var enrolled = List<Column>(), outside = List<Column>()
-  for done, column in take columns {
-    invariant @has_columns_of(enrolled, :enrolled, (old columns)[..done])
-    invariant @has_columns_of(outside, :outside, (old columns)[..done])
-
+  for column in take columns {
     enrolled.push(column.select(@rows_of(:enrolled)))
     outside.push(column.select(@rows_of(:outside)))
   }

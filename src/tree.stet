@@ -2,7 +2,6 @@
 // time, so this keeps the points in nested boxes, and only looks in the boxes that could hold one.
 part proofs/tree
 
-import arrays
 import masks
 import sorted/numbers
 import ./points {
@@ -35,7 +34,6 @@ inline fn Bars.easiest<n>(self) -> Hit {
     invariant distance >= 0.0 and furthest == distance.abs().bits()
     invariant every earlier in 0..slot { @squared_distances[earlier] <= distance }
 
-    proof bits_are_in_order(@squared_distances[slot], distance)
     spec distance = if @squared_distances[slot] <= distance {
       distance
     } else {
@@ -45,7 +43,6 @@ inline fn Bars.easiest<n>(self) -> Hit {
     furthest = max(furthest, @squared_distances[slot].abs().bits())
   }
 
-  proof bits_are_in_order(distance, distance)
   squared_distance = F32.from_bits(furthest)
   for slot in 0..n {
     invariant every earlier in 0..slot {
@@ -132,8 +129,6 @@ fn arrange(points: Points, edit keys: [u64], part_size: Size) {
   }
 
   for start in 0..keys.size by part_size {
-    invariant has_points_of(keys, old keys)
-
     spec before = keys
     end = min(start + part_size, keys.size)
     arrange(points, edit keys[start..end], part_size / 4)
@@ -146,9 +141,6 @@ inline fn bounds_of<n>(lows: [F32; n], highs: [F32; n]) -> (F32, F32) {
 
   var low = F32.infinity(), high = -F32.infinity()
   for slot in 0..n {
-    invariant not low.is_nan() and not high.is_nan()
-    invariant every earlier in 0..slot { not lows[earlier] < low and not highs[earlier] > high }
-
     low = if lows[slot] < low { lows[slot] } else { low }
     high = if highs[slot] > high { highs[slot] } else { high }
   }
@@ -165,9 +157,6 @@ inline fn node_above<n>(children: [Slots<n>], number: Size) -> Slots<fan_out> {
 
   var node = Slots.empty<fan_out>()
   for slot in 0..min(fan_out, children.size - number * fan_out) {
-    invariant node.bars.are_valid()
-    invariant every done in 0..slot { node.sums_up(done, children[number * fan_out + done]) }
-
     child = children[number * fan_out + slot]
     var lowest = u32.max_value()
     for index in child.indexes { lowest = min(lowest, index) }
@@ -215,10 +204,12 @@ fn leaf_of(keys: [u64], bars: [Hit], number: Size) -> Slots<leaf_size> {
 inline fn row_of(coordinates: [F32], leaf: Slots<leaf_size>) -> [F32; leaf_size] {
   claim is_row_of(result, coordinates, leaf)
 
-  arrays.map(
-    leaf.indexes,
-    index => coordinates[if index == no_hit.index { leaf.indexes[0] } else { index }],
-  )
+  var row = [F32(0); leaf_size]
+  for slot, index in leaf.indexes {
+    row[slot] = coordinates[if index == no_hit.index { leaf.indexes[0] } else { index }]
+  }
+
+  row
 }
 
 fn coordinates_of(points: Points, leaves: [Slots<leaf_size>]) -> List<[F32; leaf_size]> {
@@ -229,13 +220,6 @@ fn coordinates_of(points: Points, leaves: [Slots<leaf_size>]) -> List<[F32; leaf
     leaves.size * dimensions,
     at => row_of(points.axes[at % dimensions], leaves[at / dimensions]),
   )
-  prove every number in 0..leaves.size {
-    every axis in 0..dimensions {
-      is_row_of(row_in(rows, dimensions, number, axis), points.axes[axis], leaves[number])
-    }
-  } by {
-    position_splits(leaves.size, dimensions, number, axis)
-  }
 
   rows
 }
@@ -255,23 +239,6 @@ simd fn Level.above_leaves(
     at => leaf_extents(rows, leaves.size, dimensions, at / dimensions, at % dimensions),
   )
   level = Level { nodes, extents }
-  prove every child in 0..leaves.size {
-    level.nodes[child / fan_out].sums_up(child % fan_out, leaves[child])
-  }
-
-  prove every child in 0..leaves.size {
-    every axis in 0..dimensions {
-      level.boxes(
-        dimensions,
-        child,
-        axis,
-        row_in(rows, dimensions, child, axis),
-        row_in(rows, dimensions, child, axis),
-      )
-    }
-  } by {
-    position_splits(count, dimensions, child / fan_out, axis)
-  }
 
   level
 }
@@ -318,9 +285,6 @@ fn Level.next(self, dimensions: Size) -> Level {
     at => @extents_above(dimensions, at / dimensions, at % dimensions),
   )
   level = Level { nodes, extents }
-  prove every child in 0..@nodes.size {
-    level.nodes[child / fan_out].sums_up(child % fan_out, @nodes[child])
-  }
 
   prove every child in 0..@nodes.size {
     every axis in 0..dimensions {
@@ -346,11 +310,9 @@ fn leaves_of(points: Points, bars: [Hit]) -> List<Slots<leaf_size>> {
   claim every leaf in result { leaf.bars.are_valid() }
 
   var keys = List.filled_by(points.count(), index => u64(index)), part_size: Size = leaf_size
-  prove every index in 0..bars.size { u32.wrap(keys[index]) == index }
   while 4 * part_size < keys.size { part_size *= 4 }
   arrange(points, edit keys, part_size)
   leaves = List.filled_by(keys.size.ceil_div(leaf_size), number => leaf_of(keys, bars, number))
-  prove every place, key in keys { index_in(leaves, place) == u32.wrap(key) }
   leaves
 }
 
@@ -412,13 +374,6 @@ inline fn Tree.distances_to_leaf(self, number: Size, query: [F32]) -> [F32; leaf
       gap = rows[axis][slot] - coordinate
       sums[slot] = gap.mul_add(gap, sums[slot])
     }
-
-    prove every slot in 0..leaf_size {
-      identical(
-        rows[axis][slot] - coordinate,
-        gap_along(@point_at(number * leaf_size + slot), query, axis),
-      )
-    }
   }
 
   sums
@@ -453,13 +408,6 @@ inline fn Tree.search_leaf(self, number: Size, query: [F32], asker: u32, edit be
 
     likely = masks.clear_first_set_bit(likely)
   }
-
-  prove every place in number * leaf_size..(number + 1) * leaf_size {
-    slot = place - number * leaf_size
-    identical(@squared_to(place, query), sums[slot])
-      and index_in(@leaves, place) == leaf.indexes[slot]
-      and identical(bar_in(@leaves, place), leaf.bars.at(slot))
-  }
 }
 
 inline fn gap_to_box(low: F32, high: F32, coordinate: F32) -> F32 {
@@ -476,20 +424,9 @@ inline fn Level.distances_to_boxes(self, node: Size, query: [F32]) -> [F32; fan_
   boxes = @extents[node * query.size..][..query.size]
   var sums = [F32(0); fan_out]
   for axis, coordinate in query {
-    invariant every slot, sum in sums {
-      identical(sum, @squared_to_box(node * fan_out + slot, query, axis))
-    }
-
     for slot in 0..fan_out {
       gap = gap_to_box(boxes[axis].low[slot], boxes[axis].high[slot], coordinate)
       sums[slot] = gap.mul_add(gap, sums[slot])
-    }
-
-    prove every slot in 0..fan_out {
-      identical(
-        gap_to_box(boxes[axis].low[slot], boxes[axis].high[slot], coordinate),
-        @gap_to(node * fan_out + slot, query, axis),
-      )
     }
   }
 
@@ -562,7 +499,7 @@ simd fn Tree.search_node(
   }
 
   loop {
-    invariant @is_improved(best, old best, query, asker) and best.hit.squared_distance >= 0.0
+    // Each child still has its turn to come, or has no point that's better than the best so far.
     invariant every slot in 0..fan_out {
       @waits_or_is_beaten(height, number, slot, turns[slot], best.hit, query, asker)
     }
@@ -585,7 +522,6 @@ simd fn Tree.search_node(
       }
     }
 
-    prove @are_beaten(height, number * fan_out + slot, best.hit, query, asker)
     proof found_is_moderate(self, best, old best, query, asker)
     proof turn_is_over(self, height, number, turns, waiting, next, best.hit, earlier, query, asker)
   }
@@ -601,7 +537,6 @@ pub fn Tree.nearest_accepting(self, query: [F32], asker: u32, squared_reach: F32
   spec nothing = best
   @search_node(@levels.size - 1, 0, query, asker, edit best)
   proof found_is_moderate(self, best, nothing, query, asker)
-  prove @is_nested()
   prove every place in 0..@leaves.size * leaf_size {
     @is_beaten(place, best.hit, query, asker)
   } by {
@@ -631,5 +566,4 @@ pub simd fn Tree.set_bar(edit self, place: Size, bar: Hit) {
   }
 
   prove are_ranked(@levels, @leaves)
-  proof boxes_are_kept(@levels, old @levels, @leaves.size, @coordinates, @dimensions)
 }

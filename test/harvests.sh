@@ -1,6 +1,6 @@
 #!/bin/sh
-# Changes only the harvests of a file that's read in many pieces, in ways that send it to each of the
-# readers. The pairs, and the report up to its estimates, have to stay the same.
+# Changes only the harvests of a file that's read in many pieces, in ways that send it to each of
+# the readers. The pairs, and the report up to its estimates, have to stay the same.
 set -eu
 
 # Reads farms.csv, or whatever is named, and saves the matching under the name $1.
@@ -36,7 +36,10 @@ edit_harvests 'if (NR % 20000 == 0) $9 = "\"" $9 "\""'
 expect_same_matching 'quotes in some of the pieces'
 
 # The cell is longer than a piece, so one is sure to be cut inside it.
-edit_harvests 'if (NR == 30000) { for (gap = "\n"; length(gap) < 300000;) gap = gap gap; $9 = "\"" gap "\"" }'
+edit_harvests 'if (NR == 30000) {
+  for (gap = "\n"; length(gap) < 300000;) gap = gap gap
+  $9 = "\"" gap "\""
+}'
 expect_same_matching 'line breaks in a harvest'
 
 { head -n 1 original.csv; tail -n +2 original.csv | sort -t, -k9,9n; } > farms.csv

@@ -11,8 +11,6 @@ pub proof fn buckets_are_in_order(keys: [Int], first: Int, second: Int) {
 pub proof fn place_is_in_bucket(keys: [Int], item: Int) {
   require 0 <= item < keys.size
   claim count_below(keys, keys[item]) <= place_of(keys, item) < count_below(keys, keys[item] + 1)
-
-  next_bucket(keys, keys[item])
 }
 
 proof fn places_differ(keys: [Int], first: Int, second: Int) {
@@ -58,7 +56,6 @@ pub proof fn bucket_has_only_its_own(
     and sorted.order[at] == names[item]
 
   next_bucket(keys, bucket)
-  prove place_of(keys, item) == at
 }
 
 // What `sort` returns has each item, and nothing else.
@@ -72,11 +69,8 @@ pub proof fn lists_each_item(sorted: Buckets, keys: [Int]) {
   }
 
   spec names = range_list(0, keys.size).map(item => u32.wrap(item))
-  prove every item in 0..keys.size { sorted.order[place_of(keys, item)] == item }
   if keys.size > 0 {
     spec last = sorted.starts.size - 1
-    prove 0 <= keys[0] < last
-    prove count_below(keys, 0) == 0 and count_below(keys, last) == keys.size
     prove every at in 0..keys.size { sorted.order[at] < keys.size } by {
       bucket_has_only_its_own(sorted, keys, names, bucket_at(keys, at, last), at)
     }

@@ -7,7 +7,6 @@ proof fn halves_keep_rows(layout: Keys, keys: [u64], others: [u64], cut: Int) {
   claim layout.has_same_rows(keys, others)
 
   prove layout.rows_in(keys) == layout.rows_in(keys[..cut]) + layout.rows_in(keys[cut..])
-  prove layout.rows_in(others) == layout.rows_in(others[..cut]) + layout.rows_in(others[cut..])
 }
 
 proof fn part_keeps_rows(layout: Keys, keys: [u64], others: [u64], start: Int, end: Int) {
@@ -16,9 +15,5 @@ proof fn part_keeps_rows(layout: Keys, keys: [u64], others: [u64], start: Int, e
   require layout.has_same_rows(keys[start..end], others[start..end])
   claim layout.has_same_rows(keys, others)
 
-  prove keys[..end][start..] == keys[start..end] and others[..end][start..] == others[start..end]
-  prove keys[..end][..start] == others[..end][..start]
-
   halves_keep_rows(layout, keys[..end], others[..end], start)
-  halves_keep_rows(layout, keys, others, end)
 }

@@ -68,8 +68,6 @@ proof fn best_is_nearest(hit: Hit, points: Grid, candidates: Points, query: [F32
 
   prove every at, index in points.indexes {
     identical(points.squared_to(at, query), candidates.squared_to(index, query))
-  } by {
-    prove identical(point_in(points.sorted, at), point_in(candidates.axes, index))
   }
 
   prove every at in 0..points.count() { beats(hit, points, query, at) }
@@ -234,7 +232,6 @@ proof fn tables_round_down(
     prove every axis in 0..axes.size {
       axis_rounds_down(tables, points, query_in(axes, slot), scales[slot], number, at, slot, axis)
     } by {
-      prove points.is_within_levels(number, axis)
       level_rounds_down(tables, points, axes, scales, number, at, slot, axis)
     }
 
@@ -274,10 +271,6 @@ proof fn level_rounds_down(
   claim axis_rounds_down(tables, points, query_in(axes, slot), scales[slot], head, at, slot, axis)
 
   spec (level, edges) = (points.level_of(head, at, axis), points.rulers[axis].edges)
-  prove points.sorted[axis].get(at) is some(coordinate)
-    and points.rulers[axis].holds(level, coordinate)
-  prove tables[axis][level][slot / lanes][slot % lanes]
-    == steps_to_level(edges[level], edges[level + 1], axes[axis][slot], scales[slot])
   steps.level_is_no_further(
     edges[level],
     edges[level + 1],
@@ -308,7 +301,6 @@ proof fn head_rounds_down(
 
   if axes > 0 {
     head_rounds_down(tables, points, query, scale, head, at, slot, axes - 1)
-    prove axis_rounds_down(tables, points, query, scale, head, at, slot, axes - 1)
   }
 }
 
@@ -333,23 +325,6 @@ proof fn pair_rounds_down(
   claim rounds_down(tables[..points.head_axes], to_tails, points, query, scale, head, at, slot)
 
   head_rounds_down(tables, points, query, scale, head, at, slot, points.head_axes)
-  spec (tail, row, lane, last) =
-    (Int(points.tails.get(at) else 0), slot / lanes, slot % lanes, tables.size - 1)
-  spec axes = tables[points.head_axes..]
-  prove to_tails[tail][lane]
-    <= steps_in(axes, axes.size - 1, tail % tail_levels, row, lane)
-      + if axes.size > 1 { steps_in(axes, 0, tail / tail_levels, row, lane) } else { 0 }
-  if axes.size > 0 {
-    prove axis_rounds_down(tables, points, query, scale, head, at, slot, last)
-  }
-
-  if axes.size > 1 {
-    prove axis_rounds_down(tables, points, query, scale, head, at, slot, last - 1)
-  }
-
-  prove rounds_down(tables[..points.head_axes], to_tails, points, query, scale, head, at, slot) by {
-    unfold steps_along(point_in(points.sorted, at), query, scale, points.sorted.size) 3
-  }
 }
 
 spec fn are_too_far(
@@ -427,8 +402,6 @@ proof fn far_points_are_covered(
     spec (query, row, lane) = (query_in(batch.axes, slot), slot / lanes, slot % lanes)
     prove are_too_far(shared, to_tails, points.tails[start..start + run_size], from, to, row, lane)
     prove points.tails[start..start + run_size].get(at - start) == points.tails.get(at)
-    prove shared[row][lane] + to_tails[points.tails.get(at) else 0][lane] >= too_far
-    prove rounds_down(to_heads, to_tails, points, query, batch.scales[slot], number, at, slot)
     pair_is_moderate(points, batch.axes, at, slot)
     steps.rounding_hides_no_point(
       point_in(points.sorted, at),
@@ -590,8 +563,4 @@ proof fn run_is_promised(
   }
 
   claim promises(now, looks, first, points, start + from, start + to)
-
-  prove every slot in 0..batch_size {
-    if has_bit(near[slot / lanes], slot % lanes) { looks.has(slot, start) }
-  }
 }

@@ -37,11 +37,6 @@ spec fn Field.squared(self, asker: Int, other: Int) -> F32 {
   squared_between(@enrolled, asker, @outside, other)
 }
 
-proof fn query_is_moderate(field: Field, asker: Int) {
-  require field.is_moderate()
-  claim is_moderate(point_in(field.enrolled.axes, asker))
-}
-
 proof fn pair_is_moderate(field: Field, asker: Int, other: Int) {
   require field.is_moderate()
   claim 0.0 <= field.squared(asker, other) <= 1e26
@@ -86,21 +81,6 @@ spec fn Search.is_sound(self) -> Bool {
 
 spec fn Search.is_content(self, requests: [Request], asker: Int) -> Bool {
   0 <= asker < requests.size and @field.has_nothing_better(@bars, asker, requests[asker].choice)
-}
-
-proof fn harder_bar_changes_nothing(
-  field: Field,
-  bars: [Hit],
-  outside: Int,
-  bar: Hit,
-  asker: Int,
-  choice: Hit,
-) {
-  require 0 <= outside < bars.size,
-    bar.is_no_worse(bars[outside].index, bars[outside].squared_distance)
-  claim if field.has_nothing_better(bars, asker, choice) {
-    field.has_nothing_better(bars.with_item_at(outside, bar), asker, choice)
-  }
 }
 
 spec fn times_chosen(requests: [Request], outside: Int) -> Int {
@@ -157,9 +137,6 @@ proof fn contentment_is_stable(field: Field, bars: [Hit], requests: [Request], r
     }
   } by {
     pair_is_moderate(field, asker, other)
-    prove not accepts(bars[other], asker, field.squared(asker, other))
-    prove bars[other] != no_hit
-    prove every rival in 0..requests.size { is_within_bar(bars, rival, requests[rival].choice) }
   }
 }
 
@@ -211,7 +188,6 @@ proof fn stable_is_closest_first(
     outcome_is_true(field, farm, requests[farm].choice, favorites[farm])
   }
 
-  prove every farm in 0..outcomes.size { is_outcome_of(outcomes[farm], requests[farm].choice) }
   prove every farm in 0..outcomes.size {
     every other in 0..field.outside.count() {
       if field.squared(farm, other) <= field.squared_reach {
@@ -227,8 +203,6 @@ proof fn stable_is_closest_first(
         if outcome is :matched(used, _) and used == other {
           is_no_further(field.squared(rival, other), rival, field.squared(farm, other), farm)
         }
-      } by {
-        prove field.is_real(rival, requests[rival].choice) and requests[rival].choice.index == other
       }
     }
   }

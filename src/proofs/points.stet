@@ -14,21 +14,7 @@ pub proof fn distance_is_moderate(point: [F32], query: [F32], axes: Int) {
   if axes > 0 {
     distance_is_moderate(point, query, axes - 1)
     gap_is_moderate(point, query, axes - 1)
-    sum_stays_moderate(
-      gap_along(point, query, axes - 1),
-      squared_along(point, query, axes - 1),
-      axes,
-    )
   }
-}
-
-proof fn sum_stays_moderate(gap: F32, sum: F32, axes: Int) {
-  require gap.abs() <= 2.1e9,
-    1 <= axes <= most_axes,
-    0.0 <= sum <= 1e26,
-    F64(sum) <= F64(axes - 1) * 1e19
-  claim 0.0 <= gap.mul_add(gap, sum) <= 1e26
-  claim F64(gap.mul_add(gap, sum)) <= F64(axes) * 1e19
 }
 
 // Distances aren't negative, so they're in the order of their bits.

@@ -40,13 +40,8 @@ proof fn classes_sort_rows(sorted: Sorted, given: Rows, keys: [Int], by_id: [u32
   spec (order, starts, districts) =
     (sorted.rows.order, sorted.rows.starts, sorted.district_names.size)
   spec numbers = by_id.map(row => Int(row))
-  spec all = range_list(0, given.ids.size())
-  permutation_all(numbers, all, row => 0 <= row < given.ids.size())
-  prove every nth, row in by_id { numbers[nth] == row and row < given.ids.size() }
   prove every later in 0..starts.size {
     every earlier in 0..later { starts[earlier] <= starts[later] }
-  } by {
-    buckets.buckets_are_in_order(keys, earlier, later)
   }
 
   prove every class in 0..4 * districts {
@@ -60,20 +55,10 @@ proof fn classes_sort_rows(sorted: Sorted, given: Rows, keys: [Int], by_id: [u32
   }
 
   prove every nth in 0..keys.size { sorted.has(by_id[nth], standing_of(given, by_id[nth])) } by {
-    spec first = Int(standing_of(given, by_id[nth])) * districts
     buckets.place_is_in_bucket(keys, nth)
-    buckets.buckets_are_in_order(keys, first, keys[nth])
-    buckets.buckets_are_in_order(keys, keys[nth] + 1, first + districts)
-    prove order[buckets.place_of(keys, nth)] == by_id[nth]
-  }
-
-  prove every row in 0..given.ids.size() { sorted.has(row, standing_of(given, row)) } by {
-    prove all[row] == row
-    prove numbers.has(row)
   }
 
   enrolled_classes(keys, numbers, given, sorted.district_names)
-  prove numbers.count(row => given.is_enrolled(row)) == all.count(row => given.is_enrolled(row))
 }
 
 proof fn enrolled_classes(keys: [Int], numbers: [Int], given: Rows, names: [Text]) {
@@ -147,7 +132,6 @@ proof fn listed_row(sorted: Sorted, given: Rows, standing: Standing, nth: Int, d
     and sorted.district_names[district] == given.district_name(row)
 
   spec class = Int(standing) * sorted.district_names.size + district
-  prove row == sorted.rows.order[sorted.start(standing, 0) + nth]
   prove is_class_of(class, given, row, sorted.district_names)
 }
 
@@ -173,13 +157,6 @@ proof fn listed_rows(sorted: Sorted, given: Rows, standing: Standing) {
     if standing_of(given, row) == standing {
       any nth in 0..listed.size { listed[nth] == row }
     }
-  } by {
-    prove sorted.has(row, standing)
-    prove every at in sorted.start(standing, 0)..sorted.start(
-      standing, sorted.district_names.size,
-    ) {
-      listed[at - sorted.start(standing, 0)] == sorted.rows.order[at]
-    }
   }
 }
 
@@ -192,7 +169,6 @@ proof fn group_is_its_rows(sorted: Sorted, given: Rows, group: Group, standing: 
 
   spec listed = sorted.listed(standing)
   listed_rows(sorted, given, standing)
-  prove group.is_cut_into(sorted.district_names.size)
   prove every farm in 0..listed.size {
     every district in 0..sorted.district_names.size {
       if group.is_in(farm, district) {

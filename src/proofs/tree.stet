@@ -29,19 +29,6 @@ proof fn part_keeps_points(keys: [u64], earlier: [u64], start: Int, end: Int) {
   require keys[..start] == earlier[..start] and keys[end..] == earlier[end..]
   require has_points_of(keys[start..end], earlier[start..end])
   claim has_points_of(keys, earlier)
-
-  prove every at in 0..start {
-    keys[..start][at] == earlier[..start][at] and keys[at] == earlier[at]
-  }
-
-  prove every at in end..keys.size {
-    keys[end..][at - end] == earlier[end..][at - end] and keys[at] == earlier[at]
-  }
-
-  prove every at in start..end {
-    earlier[start..end][at - start] == earlier[at]
-      and any other in keys { u32.wrap(other) == u32.wrap(earlier[at]) }
-  }
 }
 
 proof fn position_splits(count: Int, dimensions: Int, number: Int, axis: Int) {
@@ -320,18 +307,7 @@ proof fn ranks_are_bounded(tree: Tree, place: Int, height: Int) {
     bar_in(tree.leaves, place),
   )
 
-  ancestor_exists(tree, place, height)
-  spec child = ancestor(place, height)
-  if height == 0 {
-    prove tree.levels[0].nodes[child / fan_out].sums_up(child % fan_out, tree.leaves[child])
-  } else {
-    ranks_are_bounded(tree, place, height - 1)
-    prove tree.levels[height].ranks(tree.levels[height - 1].nodes)
-    prove tree.levels[height].nodes[child / fan_out].sums_up(
-      child % fan_out,
-      tree.levels[height - 1].nodes[child],
-    )
-  }
+  if height == 0 {} else { ranks_are_bounded(tree, place, height - 1) }
 }
 
 proof fn point_is_in_boxes(tree: Tree, place: Int, height: Int, axis: Int) {
@@ -346,15 +322,9 @@ proof fn point_is_in_boxes(tree: Tree, place: Int, height: Int, axis: Int) {
 
   ancestor_exists(tree, place, height)
   spec (child, dimensions) = (ancestor(place, height), tree.dimensions)
-  prove tree.point_at(place)[axis].abs() <= 1e9
-  if height == 0 {
-    spec row = row_in(tree.coordinates, dimensions, child, axis)
-    prove tree.levels[0].boxes(dimensions, child, axis, row, row)
-  } else {
+  if height == 0 {} else {
     point_is_in_boxes(tree, place, height - 1, axis)
-    ancestor_exists(tree, place, height - 1)
     spec below = tree.levels[height - 1].extents_at(dimensions, child, axis)
-    prove tree.levels[height].boxes_level(tree.levels[height - 1], dimensions)
     prove tree.levels[height].boxes(dimensions, child, axis, below.low, below.high)
   }
 }
@@ -434,7 +404,6 @@ proof fn box_may_be_skipped(
     tree.are_beaten(height, child, best, query, asker)
   }
 
-  prove tree.is_nested() and query.size == tree.dimensions and is_moderate(query)
   prove every place in 0..tree.leaves.size * leaf_size {
     if ancestor(place, height) == child {
       0.0 <= distance <= tree.squared_to(place, query)
@@ -446,7 +415,6 @@ proof fn box_may_be_skipped(
         )
     }
   } by {
-    prove is_moderate(tree.point_at(place))
     prove every axis in 0..query.size {
       level.box_of(query.size, child, axis).0
         <= tree.point_at(place)[axis]
@@ -484,8 +452,6 @@ proof fn later_turn_is_further(distance: F32, slot: Int, best: F32) {
   claim if distance >= 0.0 and turn_of(distance, slot) > best.abs().bits() | (fan_out - 1) {
     distance > best
   }
-
-  if distance >= 0.0 { bits_are_in_order(distance, best) }
 }
 
 proof fn the_rest_are_further(
@@ -523,13 +489,6 @@ proof fn the_rest_are_further(
     if ancestor(place, height + 1) == number { tree.is_beaten(place, best, query, asker) }
   } by {
     ancestor_exists(tree, place, height)
-    prove tree.are_beaten(
-      height,
-      number * fan_out + ancestor(place, height) % fan_out,
-      best,
-      query,
-      asker,
-    )
   }
 }
 
@@ -563,7 +522,6 @@ proof fn turn_is_over(
       slot,
       0.0,
     )
-    prove tree.waits_or_is_beaten(height, number, slot, waiting[slot], earlier, query, asker)
   }
 }
 
@@ -593,17 +551,6 @@ spec fn has_same_boxes(levels: [Level], earlier: [Level]) -> Bool {
     level.nodes.size == earlier[height].nodes.size
       and identical(level.extents, earlier[height].extents)
   }
-}
-
-proof fn boxes_are_kept(
-  levels: [Level],
-  earlier: [Level],
-  leaves: Int,
-  rows: [[F32; leaf_size]],
-  dimensions: Int,
-) {
-  require has_same_boxes(levels, earlier), are_boxed(earlier, leaves, rows, dimensions)
-  claim are_boxed(levels, leaves, rows, dimensions)
 }
 
 // Every slot sums up its child, but for one whose bar may have to become `easiest`.
@@ -669,29 +616,6 @@ proof fn repair_moves_up(
 
   require levels[height].nodes[child / fan_out].bars.are_within(above)
   claim is_ranked_but_for(levels, leaves, height + 1, child / fan_out, above)
-
-  prove every node in levels[height].nodes { node.bars.are_valid() }
-  prove levels[0].ranks_but_for(leaves, -1, above) by { cases height == 0 }
-  prove every other in 1..levels.size {
-    levels[other].ranks_but_for(
-      levels[other - 1].nodes,
-      if height + 1 == other { child / fan_out } else { -1 },
-      above,
-    )
-  } by {
-    prove before[other].ranks_but_for(
-      before[other - 1].nodes,
-      if height == other { child } else { -1 },
-      easiest,
-    )
-    if other == height {
-      prove levels[other].ranks_but_for(levels[other - 1].nodes, -1, above)
-    }
-
-    if other == height + 1 {
-      prove levels[other].ranks_but_for(levels[other - 1].nodes, child / fan_out, above)
-    }
-  }
 }
 
 pub spec fn Tree.differs_by_bar(self, earlier: Tree, changed: Int, bar: Hit) -> Bool {
@@ -713,17 +637,7 @@ pub proof fn is_searchable(tree: Tree, points: Points, bars: [Hit], query: [F32]
   require tree.is_of(points, bars), is_moderate(query), query.size == points.axes.size
   claim tree.can_search(query)
 
-  prove every place in 0..tree.leaves.size * leaf_size { is_moderate(tree.point_at(place)) } by {
-    prove every axis in 0..tree.dimensions { tree.point_at(place)[axis].abs() <= 1e9 } by {
-      prove is_row_of(
-        row_in(tree.coordinates, tree.dimensions, place / leaf_size, axis),
-        points.axes[axis],
-        tree.leaves[place / leaf_size],
-      )
-      prove tree.leaves[place / leaf_size].indexes[place % leaf_size]
-        == index_in(tree.leaves, place)
-    }
-  }
+  prove every place in 0..tree.leaves.size * leaf_size { is_moderate(tree.point_at(place)) }
 }
 
 pub proof fn answer_is_the_nearest(
@@ -757,23 +671,6 @@ pub proof fn answer_is_the_nearest(
         points.squared_to(index_in(tree.leaves, place), query),
       )
     }
-  } by {
-    prove every axis in 0..tree.dimensions {
-      identical(
-        tree.point_at(place)[axis],
-        point_in(points.axes, index_in(tree.leaves, place))[axis],
-      )
-    } by {
-      prove is_row_of(
-        row_in(tree.coordinates, tree.dimensions, place / leaf_size, axis),
-        points.axes[axis],
-        tree.leaves[place / leaf_size],
-      )
-      prove tree.leaves[place / leaf_size].indexes[place % leaf_size]
-        == index_in(tree.leaves, place)
-    }
-
-    prove identical(tree.point_at(place), point_in(points.axes, index_in(tree.leaves, place)))
   }
 }
 
@@ -795,8 +692,4 @@ pub proof fn harder_bar_is_kept(
   prove every other in 0..tree.leaves.size * leaf_size {
     index_in(tree.leaves, other) == index_in(earlier.leaves, other)
   }
-
-  prove has_each_point(tree.leaves, bars.size)
-  prove has_bars(tree.leaves, bars.with_item_at(index, bar))
-  prove are_rows_of(tree.coordinates, points, tree.leaves)
 }
