@@ -78,25 +78,57 @@ On four 3.2 GHz cores with AVX-512:
 
 test/make_national.awk makes the second. A file takes a few times as long if it comes through a pipe
 or has a line break inside a cell. The slowest case that's known is a district whose enrolled farms
-are nearly, but not exactly, the same, and all want the same few comparisons: 30,000 of them take 2 s.
+are nearly, but not exactly, the same, and all want the same comparisons. Depending on the
+outside farms, 30,000 of them take from 2 s to a minute.
 
 ## What's proved, and what isn't
+The proofs start from the rows as they've been read, and end before the report is laid out. They
+cover every run that finishes, and don't rule out a crash.
+
 **Proved**
-- There's no estimate unless the balance figures meet the chosen standard, both for all the pairs
-  and for those that have the harvest. Working out those figures is only tested.
-- The matching is the one that the farms get without their harvests. That reading the file keeps the
-  harvests apart, even when it's sorted by them, is only tested.
-- The list of enrolled farms has exactly one entry for each that was read, with its id and a
-  comparison or a reason. That those are the right ones, and that each entry is printed, is only tested.
+- **Harvests.** Whatever the harvests are, the rows give the same farms, and the matching depends on
+  those farms alone. That a harvest cell changes no other cell as the file is read is only tested.
+- **Districts.** Each complete farm has the id and the measurements of one row, and is filed under
+  the district that the row names. No complete row is left out.
+- **The roll call.** There are as many entries as enrolled rows, and each such row has one, with its
+  own district and its own comparison or reason. Each entry has a line of the pairs file, and each
+  unmatched one has a row in the report's list.
+- **Balance.** A harvest gets an estimate exactly when the balance figures meet the standard, both for
+  all the pairs and for those that have the harvest, and those have two different outside farms. The
+  figures are for just those pairs, and for every measurement. Given the groups' means and variances,
+  they're the textbook's to nine places, for means up to 1e12 and variances from 1e-18 to 1e18.
+  Adding up the means and variances is only tested.
+- **Reuse as evidence.** An outside farm makes one cluster, which counts all its pairs. The standard
+  error that's worked out from the clusters is only tested.
+
+**Proved, given checks on every run.** The checks are proved to be enough, and stop the program if
+they fail. That they pass is only tested. Distances here are between the farms' points, as they're
+rounded to 32 bits.
+- **The search** finds just what measuring every pair in full would, ties included, so the one-byte
+  measurement never hides the nearest farm. It's checked that each point is in its cell of the grid,
+  and that no coordinate is large enough to overflow.
+- **Closest first.** A pair's distance is its true one. If a farm doesn't get a close outside farm
+  that it would rather have, that one is at the reuse limit, with farms that are at least as near.
+  The tree is proved. It's checked that an outside farm that refuses anyone is full, and never takes
+  a further farm in place of a nearer one.
+- **Each reason is true:** the column is blank, the district has no usable outside farm, the nearest
+  is too far, or the close ones are all used up.
 
 **Checked on every run,** by a check that's proved sufficient and can't be skipped: no outside farm
 exceeds the reuse limit, and each pair is in one district, with a measured distance within the limit.
-Looking up a farm's district for that check is only tested.
 
 **Only tested**
-- The distances, the SIMD search and its rounding, the tree and the closest-first order, each against
-  a plain version. The built program is also compared with a separate one in Python
-  (test/reference.py), and on the 800,000 farms with its answers from before it was tuned.
-- The estimate and its interval, against a textbook case and simulated surveys with a known effect.
-- Reading, the report and the pairs file. The quick ways to read and write CSV are compared with the
-  CSV library.
+- Reading the file, and putting the ids in their order as text, which settles ties. The quick readers
+  are compared with the CSV library, and harvests are varied so as to send a file to each reader.
+- Turning measurements into points whose distances are Mahalanobis distances, and `--max-distance`
+  into a limit on their squares.
+- That each harvest stays with its farm, and the estimate and its interval, against a textbook case
+  and simulated surveys with a known effect.
+- The wording and layout of the report and the pairs file, their printed numbers, and the exit code.
+- The whole program. src/audit.tests checks each pair, tie, reason and balance table against the
+  rows of generated files, with none of the program's code. The built program is compared with a
+  separate one in Python (test/reference.py), and on the 800,000 farms with its answers from before
+  it was tuned.
+
+To see what's claimed, start with src/filing.stet, src/fairness.stet and `run` in src/study.stet.
+The lemmas in src/proofs/ and the searches in proofs/ only guide the prover.
