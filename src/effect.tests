@@ -95,3 +95,19 @@ test "about 95% of intervals hold the true difference when farms are reused" {
 
   expect 930 <= covered <= 970
 }
+
+test "the interval holds when one outside farm is in most of the pairs" {
+  var rng = random.new(5), covered = 0
+  for _ in 0..400 {
+    shared_harvest = 500.0 + 30.0 * rng.normal()
+    pairs = List.filled_by(60, nth => {
+      outside_harvest = if nth < 40 { shared_harvest } else { 500.0 + 30.0 * rng.normal() }
+      pair(max(nth, 39), 540.0 + 30.0 * rng.normal(), outside_harvest)
+    })
+
+    found = estimated(pairs)
+    if found.low <= 40.0 <= found.high { covered += 1 }
+  }
+
+  expect covered >= 368
+}
