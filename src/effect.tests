@@ -1,3 +1,4 @@
+import math
 import random
 
 type PairHarvests { outside: Size, enrolled_harvest: F64, outside_harvest: F64 }
@@ -110,4 +111,61 @@ test "the interval holds when one outside farm is in most of the pairs" {
   }
 
   expect covered >= 368
+}
+
+// All that's known of some pairs before the harvest. The outside farms are numbered from 0.
+type Design { farm_count: Size, outside_farms: List<Size>, measurements: List<Measured> = [] }
+
+// Some farms are used once, some a few times and some far more often.
+fn any_reuse(edit rng: random.Rng) -> Design {
+  farm_count = 2 + rng.below(12)
+  var outside_farms = List<Size>()
+  for farm in 0..farm_count {
+    most = [1, 1, 1, 3, 3, 40][rng.below(6)]
+    outside_farms.grow_by(1 + rng.below(most), farm)
+  }
+
+  rng.shuffle(edit outside_farms)
+  Design { farm_count, outside_farms }
+}
+
+fn Design.harvest_count(self) -> Size { @farm_count + @outside_farms.size }
+
+// The outside farms' harvests come first, and then the enrolled ones'.
+fn Design.effect_of(self, harvests: [F64]) -> Effect {
+  pairs = List.filled_by(@outside_farms.size, nth => {
+    pair(@outside_farms[nth], harvests[@farm_count + nth], harvests[@outside_farms[nth]])
+  })
+
+  estimate_from(pairs, @measurements) else panic("there are two outside farms")
+}
+
+// The estimate is linear in the harvests, and its squared standard error is quadratic. So giving
+// each farm a unit of luck in turn adds up to exactly what they average when every farm has luck.
+fn Design.expect_true_variance(self) {
+  effects = List.filled_by(@harvest_count(), lucky => {
+    @effect_of(List.filled_by(@harvest_count(), farm => if farm == lucky { 1.0 } else { 0.0 }))
+  })
+
+  actual = math.sum_of(effects, found => found.difference.powi(2))
+  reported = math.sum_of(effects, found => found.standard_error.powi(2))
+  expect (reported / actual).is_near(1.0, 1e-6)
+}
+
+// The harvests are all luck, so about 15 of these intervals should leave out 0.
+fn Design.expect_few_false_effects(self, edit rng: random.Rng) {
+  effects =
+    List.filled_by(300, _ => @effect_of(List.filled_by(@harvest_count(), _ => rng.normal())))
+  expect effects.count(found => not found.low <= 0.0 <= found.high) <= 27
+}
+
+test "the standard error is the estimate's real one, however the farms are reused" (seed: Int) {
+  var rng = random.new(seed)
+  any_reuse(edit rng).expect_true_variance()
+}
+
+test "luck rarely passes for an effect, however the farms are reused" {
+  set_time_limit(120s)
+  var rng = random.new(each(0..12))
+  any_reuse(edit rng).expect_few_false_effects(edit rng)
 }
