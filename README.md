@@ -23,8 +23,8 @@ estimate, since its pairs are too different. The second asks for closer pairs, a
     Difference in later_harvest_2026
       Over 52 pairs, enrolled farms averaged 323.19 and their comparisons 283.06.
       The pairs' remaining differences explain +3.48 of that gap.
-      Estimated difference: +36.65 (standard error 5.35)
-      95% confidence interval: +25.89 to +47.41
+      Estimated difference: +36.65 (standard error 5.36)
+      95% confidence interval: +25.81 to +47.50
 
     An estimate is for the matched farms, and allows only for what was measured.
 
@@ -64,7 +64,8 @@ input or options, and 3 if output couldn't be written.
   goes to closer rivals, its next choice is looked up in a tree.
 - **The estimate** is the mean difference within pairs, less what a regression on the comparison farms
   puts down to their remaining differences. Its interval treats pairs that share a comparison as one
-  cluster. It can't allow for what wasn't measured, such as a farmer's keenness.
+  cluster, and errs on the wide side if two or three comparisons are in most of the pairs. It can't
+  allow for what wasn't measured, such as a farmer's keenness.
 
 ## Speed
 On four 3.2 GHz cores with AVX-512:

@@ -1,4 +1,5 @@
 // Estimates the difference in harvest, and its uncertainty.
+import math
 import ./basis { Basis, Block, block_size }
 import ./columns { Column }
 import ./moments
@@ -111,9 +112,33 @@ fn clusters_of(outside_farms: [u32], differences: [F64], mean: F64) -> List<Clus
   clusters
 }
 
-// Pairs that share an outside farm share its luck, so they count as one cluster. The variance is
-// Bell and McCaffrey's bias-reduced one (CR2), and with no reuse this is the paired t interval.
-// Returns none if there aren't two clusters to judge the uncertainty by.
+// The variance of the sum of its pairs' differences, if each harvest had a variance of 1. The
+// outside farm's luck counts once for each pair, so its part grows as their square.
+fn Cluster.luck(self) -> F64 { F64(@pairs) + F64(@pairs).powi(2) }
+
+// Each cluster's residual is compared with the one that such harvests would give it, as in Bell and
+// McCaffrey's CR2. That's small for a large cluster, which pulls the mean toward itself.
+fn standard_error_of(clusters: [Cluster], pair_count: Size) -> F64 {
+  all_luck = math.sum_of(clusters, cluster => cluster.luck())
+  variance_of_sum = math.sum_of(clusters, cluster => {
+    share = F64(cluster.pairs) / F64(pair_count)
+    expected = (1.0 - share).powi(2) * cluster.luck() + share.powi(2) * (all_luck - cluster.luck())
+    cluster.luck() * cluster.residual.powi(2) / expected
+  })
+
+  variance_of_sum.sqrt() / F64(pair_count)
+}
+
+// Uneven clusters are worth fewer even ones (Carter, Schnepel and Steigerwald, 2017).
+fn degrees_of_freedom(clusters: [Cluster]) -> Int {
+  worth = math.sum_of(clusters, cluster => cluster.luck()).powi(2)
+    / math.sum_of(clusters, cluster => cluster.luck().powi(2))
+  max(worth.round() - 1.0, 1.0).to_int() else panic("it's less than the number of clusters")
+}
+
+// Pairs that share an outside farm share its luck, so they count as one cluster. With no reuse,
+// this is the paired t interval. Returns none if there aren't two clusters to judge the uncertainty
+// by.
 pub fn estimate(pairs: Pairs) -> Effect? {
   claim (result is not none) == has_two(pairs.outside_farms)
 
@@ -129,14 +154,8 @@ pub fn estimate(pairs: Pairs) -> Effect? {
   clusters = clusters_of(pairs.outside_farms, differences, difference)
   if clusters.size < 2 { return none }
 
-  count = F64(differences.size)
-  var squares = 0.0
-  for cluster in clusters {
-    squares += cluster.residual * cluster.residual / (1.0 - F64(cluster.pairs) / count)
-  }
-
-  standard_error = squares.sqrt() / count
-  margin = student_t.multiplier_95(clusters.size - 1) * standard_error
+  standard_error = standard_error_of(clusters, differences.size)
+  margin = student_t.multiplier_95(degrees_of_freedom(clusters)) * standard_error
   Effect {
     enrolled_mean: pairs.enrolled.harvests().mean(),
     outside_mean: pairs.outside.harvests().mean(),

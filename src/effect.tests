@@ -51,9 +51,10 @@ test "using the same outside farms again doesn't narrow the interval" {
 }
 
 test "clusters of different sizes, worked by hand" {
-  // The residuals are -3 and 3, so the variance is (9 / (1/3) + 9 / (2/3)) / 9.
+  // Harvests with a variance of 1 would give each residual one of 6/9 + 8/9, and the mean one of
+  // 8/9. The residuals are -3 and 3, so the mean's is 8/9 * 9 / (14/9).
   found = estimated([pair(0, 1.0, 0.0), pair(1, 6.0, 0.0), pair(0, 2.0, 0.0)])
-  expect found.difference == 3.0 and found.standard_error.is_near(4.5.sqrt(), 1e-9)
+  expect found.difference == 3.0 and found.standard_error.is_near((36.0 / 7.0).sqrt(), 1e-9)
 }
 
 test "what's left of the gap between the measurements doesn't pass for an effect" {
