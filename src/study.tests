@@ -115,3 +115,26 @@ test "missing harvests can't rescue pairs that fail the standard" {
   expect run(Survey { farms, harvests, ignored_columns: [] }, twice, usual).comparison.findings
     == [:groups_too_different]
 }
+
+test "the interval holds when farmers enrolled after a small dip in yield" {
+  set_time_limit(120s)
+  var rng = random.new(6), estimates = 0, covered = 0
+  for _ in 0..100 {
+    // The two years mostly agree, so the dip is well within the standard for each of them.
+    lines = List.filled_by(300, farm => {
+      enrolled = F64(Int(farm < 60))
+      first = 500.0 + 80.0 * rng.normal()
+      second = first - 8.0 * enrolled + 3.0 * rng.normal()
+      "{farm},East,{enrolled},{first},{second},9,2,{first + 40.0 * enrolled + 20.0 * rng.normal()}\n"
+    })
+
+    header = samples.header.replace("earlier_yield", "earlier_yield_1,earlier_yield_2")
+    limits = Limits { reuse: 1, max_distance: 2.0 }
+    found = run(survey.parse(header + lines.join("")), limits, usual).comparison
+    [:estimated(_, gain)] = found.findings else continue
+    estimates += 1
+    if gain.low <= 40.0 <= gain.high { covered += 1 }
+  }
+
+  expect estimates >= 50 and covered >= estimates * 9 / 10
+}
