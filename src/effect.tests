@@ -170,3 +170,30 @@ test "luck rarely passes for an effect, however the farms are reused" {
   var rng = random.new(each(0..12))
   any_reuse(edit rng).expect_few_false_effects(edit rng)
 }
+
+// The measurements mostly agree with each other. In each, the enrolled farms are all ahead or all
+// behind by some amount, give or take `scatter`.
+fn Design.measure(edit self, edit rng: random.Rng, scatter: F64) {
+  vigors = List.filled_by(@farm_count, _ => rng.normal())
+  for _ in 0..1 + rng.below(4) {
+    (amounts, lead) = (vigors.map(vigor => 9.0 + vigor + 0.1 * rng.normal()), 0.2 * rng.normal())
+    outside = @outside_farms.map(farm => amounts[farm])
+    enrolled = outside.map(amount => amount + lead + scatter * rng.normal())
+    @measurements.push(Measured { enrolled, outside })
+  }
+}
+
+test "the standard error is the estimate's real one, whatever gap is corrected for" (seed: Int) {
+  var rng = random.new(seed)
+  var design = any_reuse(edit rng)
+  design.measure(edit rng, 0.0)
+  design.expect_true_variance()
+}
+
+test "luck rarely passes for an effect, whatever gap is corrected for" {
+  set_time_limit(120s)
+  var rng = random.new(each(0..12))
+  var design = any_reuse(edit rng)
+  design.measure(edit rng, 0.05)
+  design.expect_few_false_effects(edit rng)
+}
