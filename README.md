@@ -24,7 +24,7 @@ estimate, since its pairs are too different. The second asks for closer pairs, a
       Over 52 pairs, enrolled farms averaged 323.19 and their comparisons 283.06.
       The pairs' remaining differences explain +3.48 of that gap.
       Estimated difference: +36.65 (standard error 5.36)
-      95% confidence interval: +25.81 to +47.50
+      95% confidence interval: +25.79 to +47.51
 
     An estimate is for the matched farms, and allows only for what was measured.
 
@@ -63,9 +63,10 @@ input or options, and 3 if output couldn't be written.
   A farm's first choice comes from measuring it against its whole district in that way. If that one
   goes to closer rivals, its next choice is looked up in a tree.
 - **The estimate** is the mean difference within pairs, less what a regression on the comparison farms
-  puts down to their remaining differences. Its interval treats pairs that share a comparison as one
-  cluster, and errs on the wide side if two or three comparisons are in most of the pairs. It can't
-  allow for what wasn't measured, such as a farmer's keenness.
+  puts down to their remaining differences. Its interval allows for that regression's own error, and
+  treats pairs that share a comparison as one cluster. It errs on the wide side if two or three
+  comparisons are in most of the pairs. It can't allow for what wasn't measured, such as a farmer's
+  keenness.
 
 ## Speed
 On four 3.2 GHz cores with AVX-512:
@@ -128,8 +129,7 @@ exceeds the reuse limit, and each pair is in one district, with a measured dista
 - The wording and layout of the report and the pairs file, their printed numbers, and the exit code.
 - The whole program. src/audit.tests checks each pair, tie, reason and balance table against the
   rows of generated files, with none of the program's code. The built program is compared with a
-  separate one in Python (test/reference.py), and on the 800,000 farms with its answers from before
-  it was tuned.
+  separate one in Python (test/reference.py), and on the 800,000 farms with its earlier answers.
 
 To see what's claimed, start with src/filing.stet, src/fairness.stet and `run` in src/study.stet.
 The lemmas in src/proofs/ and the searches in proofs/ only guide the prover.

@@ -178,3 +178,28 @@ pub fn Basis.convert(self, edit block: Block, columns: [Column], start: Size, co
   block.load(columns, start, count)
   block.catch_up(@steps)
 }
+
+// Returns the mean of such columns along each axis.
+pub fn Basis.center_of(self, columns: [Column]) -> List<F64> {
+  var block = Block.new(columns.size)
+  @convert(edit block, columns.map(column => Column.of([column.mean()])), 0, 1)
+  @axes.map(axis => block.columns[axis][0])
+}
+
+// For each of `count` rows, adds up its place on each axis times that axis's factor.
+pub fn Basis.combine(self, columns: [Column], factors: [F64], count: Size) -> List<F64> {
+  var all = List.filled(count, 0.0)
+  all.parallel_chunks(32 * block_size, (first, edit part) => {
+    var block = Block.new(columns.size)
+    for start in 0..part.size by block_size {
+      edit sums = part[start..].first_items(block_size)
+      @convert(edit block, columns, first + start, sums.size)
+      for nth, axis in @axes {
+        (factor, places) = (factors[nth], block.columns[axis][..sums.size])
+        for row, edit sum in sums { sum += factor * places[row] }
+      }
+    }
+  })
+
+  all
+}

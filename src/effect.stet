@@ -1,6 +1,6 @@
 // Estimates the difference in harvest, and its uncertainty.
 import math
-import ./basis { Basis, Block, block_size }
+import ./basis { Basis }
 import ./columns { Column }
 import ./moments
 import ./student_t
@@ -14,6 +14,8 @@ fn Side.harvests(self) -> read Column { @columns[@columns.size - 1] }
 
 // `outside_farms` says which outside farm each pair uses.
 pub data Pairs { outside_farms: List<u32>, enrolled: Side, outside: Side }
+
+fn Pairs.count(self) -> Size { @outside_farms.size }
 
 // `difference` is the gap between the two means, less `explained`, which is the part of it that the
 // measurements account for. `low` and `high` are the ends of its 95% confidence interval.
@@ -30,30 +32,27 @@ pub data Effect {
 // Even pairs that meet the standard differ a little, mostly in the same direction, and in a large
 // survey that would pass for an effect. So this fits a line to the outside farms' harvests by least
 // squares, and returns the difference that it predicts in each pair (Abadie and Imbens, 2011).
-fn explained_differences(pairs: Pairs) -> List<F64> {
-  basis = Basis.of(pairs.outside.measurements())
+fn explained_differences(pairs: Pairs, basis: Basis) -> List<F64> {
   slopes = basis.slopes_of_last(pairs.outside.columns)
-  var explained = List.filled(pairs.outside_farms.size, 0.0)
-  explained.parallel_chunks(32 * block_size, (first, edit part) => {
-    var enrolled = Block.new(pairs.enrolled.measurements().size), outside = copy enrolled
-    for start in 0..part.size by block_size {
-      edit amounts = part[start..].first_items(block_size)
-      basis.convert(edit enrolled, pairs.enrolled.columns, first + start, amounts.size)
-      basis.convert(edit outside, pairs.outside.columns, first + start, amounts.size)
-      for nth, axis in basis.axes {
-        slope = slopes[nth]
-        (ahead, behind) =
-          (enrolled.columns[axis][..amounts.size], outside.columns[axis][..amounts.size])
-        for pair, edit amount in amounts { amount += slope * (ahead[pair] - behind[pair]) }
-      }
-    }
-  })
+  var explained = basis.combine(pairs.enrolled.measurements(), slopes, pairs.count())
+  for pair, predicted in basis.combine(pairs.outside.measurements(), slopes, pairs.count()) {
+    explained[pair] -= predicted
+  }
 
   explained
 }
 
-// The pairs that share an outside farm.
-type Cluster { pairs: Int = 0, residual: F64 = 0.0 }
+// Returns how much each pair's outside harvest counts in the estimate, where an enrolled one counts
+// as 1. It also tilts the line, which matters more the further apart the two sides' means are.
+fn outside_weights(pairs: Pairs, basis: Basis) -> List<F64> {
+  count = F64(pairs.count())
+  gaps = basis.center_of(pairs.enrolled.measurements())
+  basis.combine(pairs.outside.measurements(), gaps, pairs.count())
+    .map(tilt => 1.0 + tilt * count / (count - 1.0))
+}
+
+// The pairs that share an outside farm. `weight` is how much its harvest counts in all of them.
+type Cluster { pairs: Int = 0, weight: F64 = 0.0, residual: F64 = 0.0 }
 
 // Each farm once, in the order that they first come.
 spec fn distinct(farms: [u32]) -> [u32] {
@@ -71,7 +70,12 @@ pub spec fn has_two(farms: [u32]) -> Bool {
 }
 
 // The clusters are in the order of their first pairs.
-fn clusters_of(outside_farms: [u32], differences: [F64], mean: F64) -> List<Cluster> {
+fn clusters_of(
+  outside_farms: [u32],
+  weights: [F64],
+  differences: [F64],
+  mean: F64,
+) -> List<Cluster> {
   // An outside farm makes one cluster, however often it's used.
   claim result.size == distinct(outside_farms).size
   claim every nth, farm in distinct(outside_farms) {
@@ -105,6 +109,7 @@ fn clusters_of(outside_farms: [u32], differences: [F64], mean: F64) -> List<Clus
     numbers[farm] = if numbers[farm] == 0 { count } else { numbers[farm] }
     edit cluster = clusters[numbers[farm] - 1]
     cluster.pairs += 1
+    cluster.weight += weights[pair]
     cluster.residual += differences[pair] - mean
   }
 
@@ -116,6 +121,9 @@ fn clusters_of(outside_farms: [u32], differences: [F64], mean: F64) -> List<Clus
 // outside farm's luck counts once for each pair, so its part grows as their square.
 fn Cluster.luck(self) -> F64 { F64(@pairs) + F64(@pairs).powi(2) }
 
+// The same, with what its outside farm does to the line, which its own residual doesn't show.
+fn Cluster.influence(self) -> F64 { F64(@pairs) + @weight.powi(2) }
+
 // Each cluster's residual is compared with the one that such harvests would give it, as in Bell and
 // McCaffrey's CR2. That's small for a large cluster, which pulls the mean toward itself.
 fn standard_error_of(clusters: [Cluster], pair_count: Size) -> F64 {
@@ -123,7 +131,7 @@ fn standard_error_of(clusters: [Cluster], pair_count: Size) -> F64 {
   variance_of_sum = math.sum_of(clusters, cluster => {
     share = F64(cluster.pairs) / F64(pair_count)
     expected = (1.0 - share).powi(2) * cluster.luck() + share.powi(2) * (all_luck - cluster.luck())
-    cluster.luck() * cluster.residual.powi(2) / expected
+    cluster.influence() * cluster.residual.powi(2) / expected
   })
 
   variance_of_sum.sqrt() / F64(pair_count)
@@ -131,27 +139,29 @@ fn standard_error_of(clusters: [Cluster], pair_count: Size) -> F64 {
 
 // Uneven clusters are worth fewer even ones (Carter, Schnepel and Steigerwald, 2017).
 fn degrees_of_freedom(clusters: [Cluster]) -> Int {
-  worth = math.sum_of(clusters, cluster => cluster.luck()).powi(2)
-    / math.sum_of(clusters, cluster => cluster.luck().powi(2))
+  worth = math.sum_of(clusters, cluster => cluster.influence()).powi(2)
+    / math.sum_of(clusters, cluster => cluster.influence().powi(2))
   max(worth.round() - 1.0, 1.0).to_int() else panic("it's less than the number of clusters")
 }
 
-// Pairs that share an outside farm share its luck, so they count as one cluster. With no reuse,
-// this is the paired t interval. Returns none if there aren't two clusters to judge the uncertainty
-// by.
+// Pairs that share an outside farm share its luck, so they count as one cluster. With no reuse and
+// no gap between the measurements' means, this is the paired t interval. Returns none if there
+// aren't two clusters to judge the uncertainty by.
 pub fn estimate(pairs: Pairs) -> Effect? {
   claim (result is not none) == has_two(pairs.outside_farms)
 
-  if pairs.outside_farms.is_empty() { return none }
+  if pairs.count() < 2 { return none }
 
-  explained = explained_differences(pairs)
+  basis = Basis.of(pairs.outside.measurements())
+  explained = explained_differences(pairs, basis)
   var differences = pairs.enrolled.harvests().amounts()
   for pair, harvest in pairs.outside.harvests().amounts() {
     differences[pair] = differences[pair] - harvest - explained[pair]
   }
 
   difference = moments.mean(differences)
-  clusters = clusters_of(pairs.outside_farms, differences, difference)
+  clusters =
+    clusters_of(pairs.outside_farms, outside_weights(pairs, basis), differences, difference)
   if clusters.size < 2 { return none }
 
   standard_error = standard_error_of(clusters, differences.size)
