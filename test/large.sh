@@ -26,3 +26,10 @@ awk 'BEGIN {
 "$PROGRAM" farms.csv --reuse 2 --pairs pairs.csv > report
 expect_pairs 40000 2
 grep -q 'Matched 20,000 of 40,000' report
+
+# So do farms in a narrow band, though each comparison ranks them differently.
+awk -v farms=90000 -v districts=1 -f "$(dirname "$0")/make_farms.awk" |
+  awk -F, -v OFS=, 'NR > 1 { $3 = NR % 3 == 0 } $3 == 1 { $4 = $5 = 240; $6 = 20 } { print }' \
+  > farms.csv
+timeout 20 "$PROGRAM" farms.csv --pairs pairs.csv > report || [ $? = 1 ]
+expect_pairs 30000 1
