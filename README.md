@@ -60,8 +60,8 @@ input or options, and 3 if output couldn't be written.
   distance is first worked out roughly, in one byte that's rounded down. Any that could be the
   nearest is then measured in full, so the rounding never changes an answer.
 - **Pairs** are made within each district, closest first. That needn't give the most pairs possible.
-  A farm's first choice comes from measuring it against its whole district in that way. If that one
-  goes to closer rivals, its next choice is looked up in a tree.
+  A farm's first choice comes from measuring it against its whole district in that way. A tree then
+  says whether a rival is closer to that one, and another gives the next choice if it's used up.
 - **The estimate** is the mean difference within pairs, less what a regression on the comparison farms
   puts down to their remaining differences. Its interval allows for that regression's own error, and
   treats pairs that share a comparison as one cluster. It errs on the wide side if two or three
@@ -74,14 +74,13 @@ On four 3.2 GHz cores with AVX-512:
 | Survey | Time | Memory |
 |-|-|-|
 | The example's 600 farms | 0.002 s | 3 MB |
-| 800,000 farms in 60 districts, with `--reuse 2 --pairs`, which make 95 billion distances | 0.15 s | 79 MB |
-| The same with only AVX2 | 0.24 s | 79 MB |
-| A million farms in one district, a tenth of them enrolled | 0.22 s | 97 MB |
+| 800,000 farms in 60 districts, with `--reuse 2 --pairs`, which make 95 billion distances | 0.17 s | 79 MB |
+| The same with only AVX2 | 0.27 s | 79 MB |
+| A million farms in one district, a tenth of them enrolled | 0.26 s | 94 MB |
 
 test/make_national.awk makes the second. A file takes a few times as long if it comes through a pipe
-or has a line break inside a cell. The slowest case that's known is a district whose enrolled farms
-are nearly, but not exactly, the same, and all want the same comparisons. Depending on the
-outside farms, 30,000 of them take from 2 s to a minute.
+or has a line break inside a cell. So does a district whose farms crowd together: 30,000 nearly
+identical enrolled farms, which all want the same few of 60,000 comparisons, take up to 0.4 s.
 
 ## What's proved, and what isn't
 The proofs start from the rows as they've been read, and end before the report is laid out. They
@@ -111,8 +110,7 @@ rounded to 32 bits.
   and that no coordinate is large enough to overflow.
 - **Closest first.** A pair's distance is its true one. If a farm doesn't get a close outside farm
   that it would rather have, that one is at the reuse limit, with farms that are at least as near.
-  The tree is proved. It's checked that an outside farm that refuses anyone is full, and never takes
-  a further farm in place of a nearer one.
+  It's checked that no farm is in a tree twice.
 - **Each reason is true:** the column is blank, the district has no usable outside farm, the nearest
   is too far, or the close ones are all used up.
 

@@ -99,7 +99,7 @@ pub fn nearest_anywhere(farms: Farms, space: Space) -> List<Hit?> {
   )
 }
 
-// The pairing's heaps aren't proved, so its answer is checked by plain counting before it's used.
+// The districts' answers are put together, and checked by plain counting before they're used.
 // `survey.are_the_rows` says that the districts that this looks up are the ones in the file.
 fn obeys_limits(outcomes: [Outcome], farms: Farms, limits: Limits) -> Bool {
   if outcomes.size != farms.enrolled.size() { return false }

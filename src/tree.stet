@@ -1,5 +1,6 @@
-// Finds second choices, for farms whose first has gone to closer rivals. Those are wanted one at a
-// time, so this keeps the points in nested boxes, and only looks in the boxes that could hold one.
+// Finds the nearest of the points that are still free, as others are paired and removed. Those are
+// wanted one at a time, so this keeps the points in nested boxes, and only looks in the boxes that
+// could hold one.
 part proofs/tree
 
 import masks
@@ -12,58 +13,21 @@ import ./points {
 const leaf_size = 32
 const fan_out = 16
 
-// A point only accepts an asker who comes before its bar, which is the worst of the askers that it
-// holds. While it has room, that's `no_hit`.
-type Bars<n> { squared_distances: [F32; n], askers: [u32; n] }
+// The index of a slot that has no point, or none left below it.
+const vacant = no_hit.index
 
-inline fn Bars.at<n>(self, slot: Int) -> Hit {
-  Hit { index: @askers[slot], squared_distance: @squared_distances[slot] }
-}
+// A leaf's slots are points. A node's are its children, each with the lowest index that it has
+// left.
+type Slots<n> { indexes: [u32; n] }
 
-inline fn Bars.set<n>(edit self, slot: Int, bar: Hit) {
-  (@askers[slot], @squared_distances[slot]) = (bar.index, bar.squared_distance)
-}
+fn Slots.empty<n>() -> Slots<n> { Slots { indexes: [vacant; n] } }
 
-inline fn Bars.easiest<n>(self) -> Hit {
-  proved require @are_valid()
-  claim @are_within(result)
+inline fn Slots.lowest<n>(self) -> u32 {
+  claim every index in @indexes { result <= index }
 
-  var furthest: u32 = 0, last: u32 = 0
-  spec var distance: F32 = 0.0
-  for slot in 0..n {
-    invariant distance >= 0.0 and furthest == distance.abs().bits()
-    invariant every earlier in 0..slot { @squared_distances[earlier] <= distance }
-
-    spec distance = if @squared_distances[slot] <= distance {
-      distance
-    } else {
-      @squared_distances[slot]
-    }
-
-    furthest = max(furthest, @squared_distances[slot].abs().bits())
-  }
-
-  squared_distance = F32.from_bits(furthest)
-  for slot in 0..n {
-    invariant every earlier in 0..slot {
-      @squared_distances[earlier] != squared_distance or @askers[earlier] <= last
-    }
-
-    last = max(last, if @squared_distances[slot] == squared_distance { @askers[slot] } else { 0 })
-  }
-
-  Hit { index: last, squared_distance }
-}
-
-// A leaf's slots are points. A node's are its children, with their lowest index and easiest bar.
-type Slots<n> { indexes: [u32; n], bars: Bars<n> }
-
-// Nobody comes before these bars.
-fn Slots.empty<n>() -> Slots<n> {
-  Slots {
-    indexes: [u32.max_value(); n],
-    bars: Bars { squared_distances: [0.0; n], askers: [0; n] },
-  }
+  var lowest = vacant
+  for index in @indexes { lowest = min(lowest, index) }
+  lowest
 }
 
 // The children's boxes along one axis.
@@ -72,9 +36,11 @@ type Extents { low: [F32; fan_out], high: [F32; fan_out] }
 // Node `n` has the children from `n * fan_out` on, and an item of `extents` for each axis.
 type Level { nodes: List<Slots<fan_out>>, extents: List<Extents> }
 
-// `coordinates` has an item for each axis of each leaf. The last level has just the root.
+// `places` has each point's slot among all the leaves, and `coordinates` has an item for each axis
+// of each leaf. The last level has just the root.
 pub type Tree {
   dimensions: Size,
+  places: List<u32>,
   leaves: List<Slots<leaf_size>>,
   coordinates: List<[F32; leaf_size]>,
   levels: List<Level>,
@@ -149,19 +115,13 @@ inline fn bounds_of<n>(lows: [F32; n], highs: [F32; n]) -> (F32, F32) {
 }
 
 inline fn node_above<n>(children: [Slots<n>], number: Size) -> Slots<fan_out> {
-  proved require every child in children { child.bars.are_valid() }
-  claim result.bars.are_valid()
   claim every slot in 0..min(fan_out, children.size - number * fan_out) {
     result.sums_up(slot, children[number * fan_out + slot])
   }
 
   var node = Slots.empty<fan_out>()
   for slot in 0..min(fan_out, children.size - number * fan_out) {
-    child = children[number * fan_out + slot]
-    var lowest = u32.max_value()
-    for index in child.indexes { lowest = min(lowest, index) }
-    node.indexes[slot] = lowest
-    node.bars.set(slot, child.bars.easiest())
+    node.indexes[slot] = children[number * fan_out + slot].lowest()
   }
 
   node
@@ -177,24 +137,14 @@ inline fn extents_of(children: Size, node: Size, bounds: pure fn(Int) -> (F32, F
   extents
 }
 
-fn leaf_of(keys: [u64], bars: [Hit], number: Size) -> Slots<leaf_size> {
-  claim every slot in 0..leaf_size {
-    if number * leaf_size + slot < keys.size {
-      index = u32.wrap(keys[number * leaf_size + slot])
-      result.indexes[slot] == index
-        and index < bars.size
-        and identical(result.bars.at(slot), bars[index])
-    } else {
-      result.indexes[slot] == no_hit.index
-        and identical(result.bars.at(slot), Hit { index: 0, squared_distance: 0.0 })
-    }
+fn leaf_of(keys: [u64], number: Size) -> Slots<leaf_size> {
+  claim every slot in 0..min(leaf_size, keys.size - number * leaf_size) {
+    result.indexes[slot] == u32.wrap(keys[number * leaf_size + slot])
   }
 
   var leaf = Slots.empty<leaf_size>()
   for slot in 0..min(leaf_size, keys.size - number * leaf_size) {
-    index = u32.wrap(keys[number * leaf_size + slot])
-    leaf.indexes[slot] = index
-    leaf.bars.set(slot, bars[index])
+    leaf.indexes[slot] = u32.wrap(keys[number * leaf_size + slot])
   }
 
   leaf
@@ -206,7 +156,7 @@ inline fn row_of(coordinates: [F32], leaf: Slots<leaf_size>) -> [F32; leaf_size]
 
   var row = [F32(0); leaf_size]
   for slot, index in leaf.indexes {
-    row[slot] = coordinates[if index == no_hit.index { leaf.indexes[0] } else { index }]
+    row[slot] = coordinates[if index == vacant { leaf.indexes[0] } else { index }]
   }
 
   row
@@ -229,7 +179,6 @@ simd fn Level.above_leaves(
   rows: [[F32; leaf_size]],
   dimensions: Size,
 ) -> Level {
-  proved require every leaf in leaves { leaf.bars.are_valid() }
   claim result.ranks(leaves) and result.boxes_leaves(leaves.size, rows, dimensions)
 
   count = leaves.size.ceil_div(fan_out)
@@ -275,7 +224,6 @@ inline fn Level.extents_above(self, dimensions: Size, node: Size, axis: Size) ->
 }
 
 fn Level.next(self, dimensions: Size) -> Level {
-  proved require every node in @nodes { node.bars.are_valid() }
   claim result.ranks(@nodes) and result.boxes_level(self, dimensions)
 
   count = @nodes.size.ceil_div(fan_out)
@@ -303,26 +251,43 @@ fn Level.next(self, dimensions: Size) -> Level {
   level
 }
 
-fn leaves_of(points: Points, bars: [Hit]) -> List<Slots<leaf_size>> {
-  require bars.size == points.count() <= u32.max_value()
-  proved require every bar in bars { bar.squared_distance >= 0.0 }
-  claim has_each_point(result, bars.size) and has_bars(result, bars)
-  claim every leaf in result { leaf.bars.are_valid() }
+fn leaves_of(points: Points) -> List<Slots<leaf_size>> {
+  require points.count() <= vacant
+  claim has_each_point(result, points.count())
 
   var keys = List.filled_by(points.count(), index => u64(index)), part_size: Size = leaf_size
   while 4 * part_size < keys.size { part_size *= 4 }
   arrange(points, edit keys, part_size)
-  leaves = List.filled_by(keys.size.ceil_div(leaf_size), number => leaf_of(keys, bars, number))
+  leaves = List.filled_by(keys.size.ceil_div(leaf_size), number => leaf_of(keys, number))
   leaves
 }
 
-pub fn Tree.of(points: Points, bars: [Hit]) -> Tree {
-  require points.count() > 0, bars.size == points.count()
-  proved require points.are_moderate() and every bar in bars { bar.squared_distance >= 0.0 }
-  claim result.is_of(points, bars)
+fn places_in(leaves: [Slots<leaf_size>], count: Size) -> List<u32> {
+  require leaves.size * leaf_size <= vacant
+  claim result.size == count and are_places_in(result, leaves)
+
+  var places = List.filled(count, vacant)
+  for place in 0..leaves.size * leaf_size {
+    invariant every earlier in 0..place {
+      index_in(leaves, earlier) == vacant or places.get(index_in(leaves, earlier)) == u32(earlier)
+    }
+
+    index = leaves[place / leaf_size].indexes[place % leaf_size]
+    if index == vacant { continue }
+    if places[index] != vacant { panic("a point is in two places") }
+    places[index] = u32(place)
+  }
+
+  places
+}
+
+pub fn Tree.of(points: Points) -> Tree {
+  require points.count() > 0
+  proved require points.are_moderate()
+  claim result.is_of(points) and every index in 0..points.count() { result.holds(index) }
 
   dimensions = points.axes.size
-  leaves = leaves_of(points, bars)
+  leaves = leaves_of(points)
   coordinates = coordinates_of(points, leaves)
   var levels: List<Level> = [Level.above_leaves(leaves, coordinates, dimensions)]
   while levels[levels.size - 1].nodes.size > 1 {
@@ -333,29 +298,30 @@ pub fn Tree.of(points: Points, bars: [Hit]) -> Tree {
     levels.push(levels[levels.size - 1].next(dimensions))
   }
 
-  Tree { dimensions, leaves, coordinates, levels }
+  Tree { dimensions, places: places_in(leaves, points.count()), leaves, coordinates, levels }
 }
 
-// The tree has these points, and turns away no asker that these bars would accept.
-pub spec fn Tree.is_of(self, points: Points, bars: [Hit]) -> Bool {
+// Any point that the tree still has is one of these.
+pub spec fn Tree.is_of(self, points: Points) -> Bool {
   points.are_moderate()
     and @dimensions == points.axes.size
-    and bars.size == points.count() <= u32.max_value()
-    and has_each_point(@leaves, bars.size)
-    and has_bars(@leaves, bars)
+    and @places.size == points.count() <= vacant
+    and are_places_in(@places, @leaves)
     and are_rows_of(@coordinates, points, @leaves)
     and @is_nested()
 }
 
-pub spec fn accepts(bar: Hit, asker: Int, squared_distance: F32) -> Bool {
-  squared_distance < bar.squared_distance
-    or (squared_distance == bar.squared_distance and asker < bar.index)
+// What `has` returns, for use in claims.
+pub spec fn Tree.holds(self, index: Int) -> Bool {
+  @places.get(index) is some(place) and index_in(@leaves, place) == index
 }
 
-pub spec fn Tree.index_at(self, place: Int) -> Int { index_in(@leaves, place) }
+pub fn Tree.has(self, index: u32) -> Bool {
+  claim result == @holds(index)
 
-// `place` is where the point is in the tree.
-pub data Found { hit: Hit, place: Size }
+  place = @places[index]
+  @leaves[place / leaf_size].indexes[place % leaf_size] == index
+}
 
 inline fn Tree.distances_to_leaf(self, number: Size, query: [F32]) -> [F32; leaf_size] {
   proved require query.size == @dimensions
@@ -379,33 +345,35 @@ inline fn Tree.distances_to_leaf(self, number: Size, query: [F32]) -> [F32; leaf
   sums
 }
 
-inline fn Tree.search_leaf(self, number: Size, query: [F32], asker: u32, edit best: Found) {
-  proved require query.size == @dimensions and best.hit.squared_distance >= 0.0
-  claim @is_improved(best, old best, query, asker)
+inline fn Tree.search_leaf(self, number: Size, query: [F32], edit best: Hit) {
+  proved require query.size == @dimensions and best.squared_distance >= 0.0
+  claim @is_improved(best, old best, query)
   claim every place in number * leaf_size..(number + 1) * leaf_size {
-    @is_beaten(place, best.hit, query, asker)
+    @is_beaten(place, best, query)
   }
 
   sums = @distances_to_leaf(number, query)
   leaf = @leaves[number]
   var likely = u64(masks.bitmask_x32(slot => {
-    (sums[slot] <= best.hit.squared_distance) & (sums[slot] <= leaf.bars.squared_distances[slot])
+    (sums[slot] <= best.squared_distance) & (leaf.indexes[slot] != vacant)
   }))
 
   while likely != 0 {
-    invariant @is_improved(best, old best, query, asker)
+    invariant @is_improved(best, old best, query)
+    invariant every other in 0..leaf_size {
+      if has_bit(likely, other) { leaf.indexes[other] != vacant }
+    }
+
     invariant every other in 0..leaf_size {
       has_bit(likely, other)
-        or not accepts(leaf.bars.at(other), asker, sums[other])
-        or best.hit.is_no_worse(leaf.indexes[other], sums[other])
+        or leaf.indexes[other] == vacant
+        or sums[other].is_nan()
+        or best.is_no_worse(leaf.indexes[other], sums[other])
     }
 
     slot = masks.first_set_bit(likely)
     hit = Hit { index: leaf.indexes[slot], squared_distance: sums[slot] }
-    if hit.is_before(best.hit) & Hit { ..hit, index: asker }.is_before(leaf.bars.at(slot)) {
-      best = Found { hit, place: number * leaf_size + slot }
-    }
-
+    if hit.is_before(best) { best = hit }
     likely = masks.clear_first_set_bit(likely)
   }
 }
@@ -440,23 +408,14 @@ inline fn turn_of(squared_distance: F32, slot: Int) -> u32 {
 
 const no_turn = u32.max_value()
 
-inline fn first_turns(sums: [F32; fan_out], bars: Bars<fan_out>) -> [u32; fan_out] {
+inline fn first_turns(sums: [F32; fan_out], node: Slots<fan_out>) -> [u32; fan_out] {
   claim every slot, turn in result {
-    turn
-      == if sums[slot] <= bars.squared_distances[slot] {
-        turn_of(sums[slot], slot)
-      } else {
-        no_turn
-      }
+    turn == if node.indexes[slot] != vacant { turn_of(sums[slot], slot) } else { no_turn }
   }
 
   var turns = [u32(0); fan_out]
   for slot in 0..fan_out {
-    turns[slot] = if sums[slot] <= bars.squared_distances[slot] {
-      turn_of(sums[slot], slot)
-    } else {
-      no_turn
-    }
+    turns[slot] = if node.indexes[slot] != vacant { turn_of(sums[slot], slot) } else { no_turn }
   }
 
   turns
@@ -476,94 +435,81 @@ inline fn take_turn(edit turns: [u32; fan_out]) -> u32 {
   next
 }
 
-simd fn Tree.search_node(
-  self,
-  height: Size,
-  number: Size,
-  query: [F32],
-  asker: u32,
-  edit best: Found,
-) {
-  proved require @can_search(query) and best.hit.squared_distance >= 0.0
-  claim @is_improved(best, old best, query, asker) and best.hit.squared_distance >= 0.0
-  claim @are_beaten(height + 1, number, best.hit, query, asker)
+simd fn Tree.search_node(self, height: Size, number: Size, query: [F32], edit best: Hit) {
+  proved require @can_search(query) and best.squared_distance >= 0.0
+  claim @is_improved(best, old best, query) and best.squared_distance >= 0.0
+  claim @are_beaten(height + 1, number, best, query)
 
   level = @levels[height]
   node = level.nodes[number]
   sums = level.distances_to_boxes(number, query)
-  var turns = first_turns(sums, node.bars)
+  var turns = first_turns(sums, node)
   prove every slot in 0..fan_out {
-    @waits_or_is_beaten(height, number, slot, turns[slot], best.hit, query, asker)
+    @waits_or_is_beaten(height, number, slot, turns[slot], best, query)
   } by {
-    box_may_be_skipped(self, height, number, slot, best.hit, query, asker)
+    box_may_be_skipped(self, height, number, slot, best, query)
   }
 
   loop {
     // Each child still has its turn to come, or has no point that's better than the best so far.
     invariant every slot in 0..fan_out {
-      @waits_or_is_beaten(height, number, slot, turns[slot], best.hit, query, asker)
+      @waits_or_is_beaten(height, number, slot, turns[slot], best, query)
     }
 
-    spec (waiting, earlier) = (turns, best.hit)
+    spec (waiting, earlier) = (turns, best)
     next = take_turn(edit turns)
-    if next > best.hit.squared_distance.abs().bits() | (fan_out - 1) {
-      proof the_rest_are_further(self, height, number, waiting, next, best.hit, query, asker)
+    if next > best.squared_distance.abs().bits() | (fan_out - 1) {
+      proof the_rest_are_further(self, height, number, waiting, next, best, query)
       return
     }
 
     slot = Int(next % fan_out)
-    proof box_may_be_skipped(self, height, number, slot, best.hit, query, asker)
+    proof box_may_be_skipped(self, height, number, slot, best, query)
     at_best = Hit { index: node.indexes[slot], squared_distance: sums[slot] }
-    if at_best.is_before(best.hit) & Hit { ..at_best, index: asker }.is_before(node.bars.at(slot)) {
+    if at_best.is_before(best) {
       if height == 0 {
-        @search_leaf(number * fan_out + slot, query, asker, edit best)
+        @search_leaf(number * fan_out + slot, query, edit best)
       } else {
-        @search_node(height - 1, number * fan_out + slot, query, asker, edit best)
+        @search_node(height - 1, number * fan_out + slot, query, edit best)
       }
     }
 
-    proof found_is_moderate(self, best, old best, query, asker)
-    proof turn_is_over(self, height, number, turns, waiting, next, best.hit, earlier, query, asker)
+    proof found_is_moderate(self, best, old best, query)
+    proof turn_is_over(self, height, number, turns, waiting, next, best, earlier, query)
   }
 }
 
-// Returns the first of the nearest points that would accept the asker, if it's within reach.
-pub fn Tree.nearest_accepting(self, query: [F32], asker: u32, squared_reach: F32) -> Found? {
+// Returns the first of the nearest points that are left, if it's within reach.
+pub fn Tree.nearest(self, query: [F32], squared_reach: F32) -> Hit? {
   require query.size == @dimensions
   proved require @can_search(query) and squared_reach >= 0.0
-  claim @is_answer(result, query, asker, squared_reach)
+  claim @is_answer(result, query, squared_reach)
 
-  var best = Found { hit: Hit { ..no_hit, squared_distance: squared_reach }, place: 0 }
+  var best = Hit { index: vacant, squared_distance: squared_reach }
   spec nothing = best
-  @search_node(@levels.size - 1, 0, query, asker, edit best)
-  proof found_is_moderate(self, best, nothing, query, asker)
-  prove every place in 0..@leaves.size * leaf_size {
-    @is_beaten(place, best.hit, query, asker)
-  } by {
+  @search_node(@levels.size - 1, 0, query, edit best)
+  proof found_is_moderate(self, best, nothing, query)
+  prove every place in 0..@leaves.size * leaf_size { @is_beaten(place, best, query) } by {
     ancestor_exists(self, place, @levels.size)
   }
 
-  if best.hit.index == no_hit.index { none } else { best }
+  if best.index == vacant { none } else { best }
 }
 
-pub simd fn Tree.set_bar(edit self, place: Size, bar: Hit) {
-  proved require @is_nested() and bar.squared_distance >= 0.0
-  claim @is_nested() and @differs_by_bar(old self, place, bar)
+pub simd fn Tree.remove(edit self, index: u32) {
+  proved require @is_nested()
+  claim @is_nested() and @is_without(old self, index)
 
+  place = Int(@places[index])
   var child = place / leaf_size
-  @leaves[child].bars.set(place % leaf_size, bar)
-  var easiest = @leaves[child].bars.easiest()
+  @leaves[child].indexes[place % leaf_size] = vacant
+  var lowest = @leaves[child].lowest()
   for height in 0..@levels.size {
-    invariant has_same_boxes(@levels, old @levels)
-    invariant is_ranked_but_for(@levels, @leaves, height, child, easiest)
+    invariant has_same_boxes(@levels, old @levels) and are_ranked(@levels, @leaves)
+    invariant is_lowest_of(lowest, @levels, @leaves, height, child)
 
-    if @levels[height].nodes[child / fan_out].bars.at(child % fan_out) == easiest { break }
-    spec before = @levels
-    @levels[height].nodes[child / fan_out].bars.set(child % fan_out, easiest)
-    above = @levels[height].nodes[child / fan_out].bars.easiest()
-    proof repair_moves_up(@levels, before, @leaves, height, child, easiest, above)
-    (child, easiest) = (child / fan_out, above)
+    if @levels[height].nodes[child / fan_out].indexes[child % fan_out] >= lowest { break }
+    @levels[height].nodes[child / fan_out].indexes[child % fan_out] = lowest
+    (child, lowest) = (child / fan_out, @levels[height].nodes[child / fan_out].lowest())
   }
-
-  prove are_ranked(@levels, @leaves)
 }

@@ -1,42 +1,34 @@
 import random
 import ./samples { awkward_points, between, grid_points, squared_distance }
 
-fn plain_nearest_accepting(
-  points: Points,
-  bars: [Hit],
-  query: [F32],
-  asker: u32,
-  squared_reach: F32,
-) -> Hit? {
-  var accepting = List<Hit>()
-  for index, bar in bars {
+fn plain_nearest_left(points: Points, are_left: [Bool], query: [F32], squared_reach: F32) -> Hit? {
+  var in_reach = List<Hit>()
+  for index, is_left in are_left {
     distance = squared_distance(points.at(index), query)
-    if distance <= squared_reach and (distance, asker) < (bar.squared_distance, bar.index) {
-      accepting.push(Hit { index: u32(index), squared_distance: distance })
+    if is_left and distance <= squared_reach {
+      in_reach.push(Hit { index: u32(index), squared_distance: distance })
     }
   }
 
-  accepting.min_by(hit => (hit.squared_distance, hit.index))
+  in_reach.min_by(hit => (hit.squared_distance, hit.index))
 }
 
-// Each point that's found then holds its asker, so later askers have to beat that.
+// Some share of the points is removed first, and then each one that's found.
 fn ask_in_turn(edit rng: random.Rng, points: Points, queries: Points, squared_reach: F32) {
-  var bars = List.filled_by(points.count(), _ => {
-    if rng.chance(0.3) {
-      no_hit
-    } else {
-      Hit { index: u32(rng.below(9)), squared_distance: F32(rng.below(3)) }
-    }
-  })
+  share_left = [0.02, 0.3, 1.0][rng.below(3)]
+  var are_left = List.filled_by(points.count(), _ => rng.chance(share_left)), tree = Tree.of(points)
+  for index, is_left in are_left {
+    if not is_left { tree.remove(u32(index)) }
+    expect tree.has(u32(index)) == is_left
+  }
 
-  var tree = Tree.of(points, bars)
   for query in 0..queries.count() {
-    (position, asker) = (queries.at(query), u32(rng.below(9)))
-    found = tree.nearest_accepting(position, asker, squared_reach)
-    expect found?.hit == plain_nearest_accepting(points, bars, position, asker, squared_reach)
-    if found is some(Found { hit, place }) {
-      bars[hit.index] = Hit { ..hit, index: asker }
-      tree.set_bar(place, bars[hit.index])
+    position = queries.at(query)
+    found = tree.nearest(position, squared_reach)
+    expect found == plain_nearest_left(points, are_left, position, squared_reach)
+    if found is some(hit) {
+      are_left[hit.index] = false
+      tree.remove(hit.index)
     }
   }
 }
@@ -44,7 +36,7 @@ fn ask_in_turn(edit rng: random.Rng, points: Points, queries: Points, squared_re
 type Dimensions = Int where 1 <= it <= 7
 type Spread = Int where 1 <= it <= 8
 
-test "agrees with a plain search, through ties and rising bars" (
+test "agrees with a plain search, through ties and removals" (
   seed: Int,
   count: u8,
   dimensions: Dimensions,

@@ -1,183 +1,219 @@
-// Why deferred acceptance passes over no farm. Bars only get harder, so a point that has refused an
-// asker would still refuse it at the end.
+// Why pairing mutual nearest points passes over no farm. An outside point only ever takes the
+// nearest farm that's waiting, so once it's full, it's full of farms that are nearer than any that
+// still wait.
 part of pairing
 
-spec fn has_same_choices(requests: [Request], earlier: [Request]) -> Bool {
-  requests.size == earlier.size
-    and every asker, request in requests { identical(request.choice, earlier[asker].choice) }
+spec fn is_mirrored(image: [F32], original: [F32]) -> Bool {
+  image.size == original.size
+    and every at, coordinate in image { identical(coordinate, -original[at]) }
 }
 
-// The first `done` askers each hold a close favorite, or were turned away from it.
-spec fn have_asked(
-  requests: [Request],
-  favorites: [Hit?],
-  done: Int,
-  squared_reach: F32,
-  turned_away: [u32],
-) -> Bool {
-  requests.size == favorites.size and every asker, request in requests {
-    if asker < done and favorites[asker] is some(hit) and hit.squared_distance <= squared_reach {
-      identical(request.choice, hit)
-        or (identical(request.choice, no_hit) and any other in turned_away { other == asker })
-    } else {
-      identical(request.choice, no_hit)
-    }
-  }
+spec fn are_mirrored(images: Points, all: Points) -> Bool {
+  images.are_moderate()
+    and images.axes.size == all.axes.size
+    and images.count() == all.count()
+    and every axis, coordinates in images.axes { is_mirrored(coordinates, all.axes[axis]) }
 }
 
-spec fn Field.is_moderate(self) -> Bool {
+spec fn Field.is_sound(self) -> Bool {
   @enrolled.are_moderate()
+    and are_mirrored(@mirrored_enrolled, @enrolled)
     and @outside.are_moderate()
     and @enrolled.axes.size == @outside.axes.size
     and @squared_reach >= 0.0
     and @outside.count() <= nobody
+    and @favorites.size == @enrolled.count()
+    and every farm, favorite in @favorites {
+      @outside.is_nearest(favorite, point_in(@enrolled.axes, farm))
+    }
 }
 
-spec fn Field.squared(self, asker: Int, other: Int) -> F32 {
-  squared_between(@enrolled, asker, @outside, other)
+spec fn Field.squared(self, farm: Int, other: Int) -> F32 {
+  squared_between(@enrolled, farm, @outside, other)
 }
 
-proof fn pair_is_moderate(field: Field, asker: Int, other: Int) {
-  require field.is_moderate()
-  claim 0.0 <= field.squared(asker, other) <= 1e26
+proof fn gap_is_mutual(first: F32, second: F32, sum: F32, same_sum: F32) {
+  require first.abs() <= 1e9, second.abs() <= 1e9, 0.0 <= sum <= 1e26, same_sum == sum
 
-  distance_is_moderate(
-    point_in(field.outside.axes, other),
-    point_in(field.enrolled.axes, asker),
-    field.outside.axes.size,
-  )
+  spec (gap, image) = (first - second, -second - -first)
+  claim gap.mul_add(gap, sum) == image.mul_add(image, same_sum)
+
+  prove gap == image
 }
 
-spec fn Field.is_real(self, asker: Int, choice: Hit) -> Bool {
+proof fn distance_is_mutual(
+  first: [F32],
+  second: [F32],
+  first_image: [F32],
+  second_image: [F32],
+  axes: Int,
+) {
+  require is_moderate(first), is_moderate(second), 0 <= axes <= first.size == second.size
+  require is_mirrored(first_image, first), is_mirrored(second_image, second)
+  decreases axes
+  claim squared_along(first, second, axes) == squared_along(second_image, first_image, axes)
+
+  if axes > 0 {
+    last = axes - 1
+    distance_is_mutual(first, second, first_image, second_image, last)
+    distance_is_moderate(first, second, last)
+    gap_is_mutual(
+      first[last],
+      second[last],
+      squared_along(first, second, last),
+      squared_along(second_image, first_image, last),
+    )
+  }
+}
+
+proof fn distances_are_mutual(field: Field, other: Int, image: [F32]) {
+  spec (point, axes) = (point_in(field.outside.axes, other), field.outside.axes.size)
+
+  require field.is_sound(), is_mirrored(image, point)
+
+  claim is_moderate(image)
+  claim every farm in 0..field.enrolled.count() {
+    0.0 <= field.squared(farm, other) == field.mirrored_enrolled.squared_to(farm, image)
+  } by {
+    distance_is_moderate(point, point_in(field.enrolled.axes, farm), axes)
+    distance_is_mutual(
+      point,
+      point_in(field.enrolled.axes, farm),
+      image,
+      point_in(field.mirrored_enrolled.axes, farm),
+      axes,
+    )
+  }
+}
+
+spec fn Field.is_real(self, farm: Int, choice: Hit) -> Bool {
   identical(choice, no_hit)
     or (choice.index < @outside.count()
-      and choice.squared_distance == @squared(asker, choice.index)
+      and choice.squared_distance == @squared(farm, choice.index)
       and choice.squared_distance <= @squared_reach)
 }
 
-spec fn Field.are_real(self, requests: [Request]) -> Bool {
-  requests.size == @enrolled.count()
-    and every asker, request in requests { @is_real(asker, request.choice) }
+spec fn Field.are_real(self, choices: [Hit]) -> Bool {
+  choices.size == @enrolled.count() and every farm, choice in choices { @is_real(farm, choice) }
 }
 
-spec fn Field.is_tempted(self, asker: Int, choice: Hit, other: Int) -> Bool {
-  @squared(asker, other) <= @squared_reach
-    and not (choice.index != nobody and choice.is_no_worse(other, @squared(asker, other)))
+spec fn Field.is_tempted(self, farm: Int, choice: Hit, other: Int) -> Bool {
+  @squared(farm, other) <= @squared_reach
+    and not (choice.index != nobody and choice.is_no_worse(other, @squared(farm, other)))
 }
 
-spec fn Field.has_its_favorite(self, asker: Int, choice: Hit) -> Bool {
-  every other in 0..@outside.count() { not @is_tempted(asker, choice, other) }
+spec fn times_chosen(choices: [Hit], outside: Int) -> Int {
+  choices.count(choice => choice.index == outside)
 }
 
-spec fn Field.has_nothing_better(self, bars: [Hit], asker: Int, choice: Hit) -> Bool {
-  every other in 0..min(bars.size, @outside.count()) {
-    if @is_tempted(asker, choice, other) { not accepts(bars[other], asker, @squared(asker, other)) }
-  }
-}
-
-spec fn Search.is_sound(self) -> Bool {
-  @field.is_moderate() and @open.is_of(@field.outside, @bars)
-}
-
-spec fn Search.is_content(self, requests: [Request], asker: Int) -> Bool {
-  0 <= asker < requests.size and @field.has_nothing_better(@bars, asker, requests[asker].choice)
-}
-
-spec fn times_chosen(requests: [Request], outside: Int) -> Int {
-  requests.count(request => request.choice.index == outside)
-}
-
-spec fn is_within_bar(bars: [Hit], asker: Int, choice: Hit) -> Bool {
-  choice.index == nobody
-    or (bars.get(choice.index) is some(bar)
-      and is_no_further(choice.squared_distance, asker, bar.squared_distance, bar.index))
-}
-
-spec fn are_borne_out(bars: [Hit], requests: [Request], reuse: Int) -> Bool {
-  (every asker, request in requests { is_within_bar(bars, asker, request.choice) })
-    and every outside, bar in bars { bar == no_hit or times_chosen(requests, outside) == reuse }
-}
-
-spec fn Field.is_full_of_nearer(
-  self,
-  requests: [Request],
-  reuse: Int,
-  asker: Int,
-  other: Int,
-) -> Bool {
-  times_chosen(requests, other) == reuse and every rival, request in requests {
-    if request.choice.index == other {
-      is_no_further(request.choice.squared_distance, rival, @squared(asker, other), asker)
+spec fn Field.is_full_of_nearer(self, choices: [Hit], farm: Int, other: Int) -> Bool {
+  times_chosen(choices, other) == @reuse and every rival, choice in choices {
+    if choice.index == other {
+      is_no_further(choice.squared_distance, rival, @squared(farm, other), farm)
     }
   }
 }
 
-spec fn Field.are_stable(self, requests: [Request], reuse: Int) -> Bool {
-  every asker, request in requests {
+spec fn Field.are_stable(self, choices: [Hit]) -> Bool {
+  every farm, choice in choices {
     every other in 0..@outside.count() {
-      if @is_tempted(asker, request.choice, other) {
-        @is_full_of_nearer(requests, reuse, asker, other)
+      if @is_tempted(farm, choice, other) { @is_full_of_nearer(choices, farm, other) }
+    }
+  }
+}
+
+// No farm that's paired was passed over, and none was taken ahead of a nearer one that's waiting.
+spec fn Field.are_fair(self, choices: [Hit]) -> Bool {
+  @are_real(choices) and every farm, choice in choices {
+    if choice.index == nobody {
+      every rival, taken in choices {
+        taken.index == nobody
+          or is_no_further(taken.squared_distance, rival, @squared(farm, taken.index), farm)
+      }
+    } else {
+      every other in 0..@outside.count() {
+        if @is_tempted(farm, choice, other) { @is_full_of_nearer(choices, farm, other) }
       }
     }
   }
 }
 
-proof fn contentment_is_stable(field: Field, bars: [Hit], requests: [Request], reuse: Int) {
-  require field.is_moderate(),
-    bars.size == field.outside.count(),
-    are_borne_out(bars, requests, reuse)
-  require every asker, request in requests { field.has_nothing_better(bars, asker, request.choice) }
-  claim field.are_stable(requests, reuse)
+// The farm is paired, or every point in its reach is full.
+spec fn Field.is_settled(self, choices: [Hit], farm: Int) -> Bool {
+  0 <= farm < choices.size
+    and (choices[farm].index != nobody or every other in 0..@outside.count() {
+      if @squared(farm, other) <= @squared_reach { times_chosen(choices, other) == @reuse }
+    })
+}
 
-  prove every asker, request in requests {
-    every other in 0..field.outside.count() {
-      if field.is_tempted(asker, request.choice, other) {
-        field.is_full_of_nearer(requests, reuse, asker, other)
+spec fn Pool.is_of(self, all: Points) -> Bool { identical(@points, all) and @free.is_of(all) }
+
+spec fn Pool.has(self, index: Int) -> Bool { @free.holds(index) }
+
+spec fn Pool.is_nearest(self, answer: Hit?, query: [F32], squared_reach: F32) -> Bool {
+  (if answer is some(found) {
+    found.index < @points.count()
+      and @has(found.index)
+      and found.squared_distance == @points.squared_to(found.index, query) <= squared_reach
+  })
+    and every index in 0..@points.count() {
+      if @has(index) and @points.squared_to(index, query) <= squared_reach {
+        answer is some(found) and found.is_no_worse(index, @points.squared_to(index, query))
       }
     }
-  } by {
-    pair_is_moderate(field, asker, other)
+}
+
+spec fn Pairing.is_sound(self, field: Field) -> Bool {
+  field.are_fair(@choices)
+    and @enrolled.is_of(field.mirrored_enrolled)
+    and @outside.is_of(field.outside)
+    and @uses.size == field.outside.count()
+    and (every farm, choice in @choices { @enrolled.has(farm) == (choice.index == nobody) })
+    and every other, used in @uses {
+      used == times_chosen(@choices, other) <= field.reuse
+        and @outside.has(other) == (used < field.reuse)
+    }
+}
+
+proof fn mutual_pair_is_fair(field: Field, choices: [Hit], farm: Int, choice: Hit) {
+  require field.outside.count() <= nobody, field.are_fair(choices)
+  require 0 <= farm < choices.size, choices[farm].index == nobody
+  require choice.index != nobody,
+    field.is_real(farm, choice),
+    times_chosen(choices, choice.index) < field.reuse
+  require every other in 0..field.outside.count() {
+    if field.is_tempted(farm, choice, other) { times_chosen(choices, other) == field.reuse }
+  }
+
+  require every rival, taken in choices {
+    taken.index != nobody
+      or is_no_further(choice.squared_distance, farm, field.squared(rival, choice.index), rival)
+  }
+
+  spec after = choices.with_item_at(farm, choice)
+  claim every other in 0..field.outside.count() {
+    times_chosen(after, other) == times_chosen(choices, other) + Int(other == choice.index)
+  }
+
+  claim field.are_fair(after)
+  claim every other in 0..choices.size {
+    if other == farm or field.is_settled(choices, other) { field.is_settled(after, other) }
   }
 }
 
-spec fn Field.are_favorites(self, favorites: [Hit?]) -> Bool {
-  favorites.size == @enrolled.count() and every asker, favorite in favorites {
-    @outside.is_nearest(favorite, point_in(@enrolled.axes, asker))
-  }
+proof fn settled_is_stable(field: Field, choices: [Hit]) {
+  require field.outside.count() <= nobody, field.are_fair(choices)
+  require every farm in 0..choices.size { field.is_settled(choices, farm) }
+  claim field.are_stable(choices)
 }
 
-proof fn first_round_is_sound(
-  field: Field,
-  requests: [Request],
-  favorites: [Hit?],
-  turned_away: [u32],
-  reuse: Int,
-) {
-  require field.is_moderate(), field.are_favorites(favorites)
-  require have_asked(requests, favorites, favorites.size, field.squared_reach, turned_away)
-  claim field.are_real(requests)
-  claim every asker in 0..requests.size {
-    field.has_its_favorite(asker, requests[asker].choice)
-      or any other in turned_away { other == asker }
-  }
+proof fn stable_is_closest_first(field: Field, choices: [Hit], outcomes: [Outcome]) {
+  spec (favorites, reuse) = (field.favorites, field.reuse)
 
-  claim if turned_away.size == 0 { field.are_stable(requests, reuse) }
-}
-
-proof fn stable_is_closest_first(
-  field: Field,
-  requests: [Request],
-  favorites: [Hit?],
-  outcomes: [Outcome],
-  reuse: Int,
-) {
-  require field.is_moderate(),
-    field.are_favorites(favorites),
-    field.are_real(requests),
-    field.are_stable(requests, reuse)
-  require outcomes.size == requests.size
-  require every asker, outcome in outcomes {
-    identical(outcome, outcome_of(requests[asker].choice, favorites[asker], field.squared_reach))
+  require field.is_sound(), field.are_real(choices), field.are_stable(choices)
+  require outcomes.size == choices.size
+  require every farm, outcome in outcomes {
+    identical(outcome, outcome_of(choices[farm], favorites[farm], field.squared_reach))
   }
 
   claim is_closest_first(outcomes, field.enrolled, field.outside, reuse, field.squared_reach)
@@ -185,7 +221,7 @@ proof fn stable_is_closest_first(
   prove every farm, outcome in outcomes {
     is_true(outcome, farm, field.enrolled, field.outside, field.squared_reach)
   } by {
-    outcome_is_true(field, farm, requests[farm].choice, favorites[farm])
+    outcome_is_true(field, farm, choices[farm], favorites[farm])
   }
 
   prove every farm in 0..outcomes.size {
@@ -195,10 +231,10 @@ proof fn stable_is_closest_first(
       }
     }
   } by {
-    uses_are_choices(outcomes, requests, other)
-    prove field.is_real(farm, requests[farm].choice)
-    if field.is_tempted(farm, requests[farm].choice, other) {
-      prove field.is_full_of_nearer(requests, reuse, farm, other)
+    uses_are_choices(outcomes, choices, other)
+    prove field.is_real(farm, choices[farm])
+    if field.is_tempted(farm, choices[farm], other) {
+      prove field.is_full_of_nearer(choices, farm, other)
       prove every rival, outcome in outcomes {
         if outcome is :matched(used, _) and used == other {
           is_no_further(field.squared(rival, other), rival, field.squared(farm, other), farm)
@@ -209,7 +245,7 @@ proof fn stable_is_closest_first(
 }
 
 proof fn outcome_is_true(field: Field, farm: Int, choice: Hit, favorite: Hit?) {
-  require field.is_moderate(),
+  require field.is_sound(),
     field.is_real(farm, choice),
     field.outside.is_nearest(favorite, point_in(field.enrolled.axes, farm))
   claim is_true(
@@ -237,12 +273,12 @@ spec fn is_outcome_of(outcome: Outcome, choice: Hit) -> Bool {
   }
 }
 
-proof fn uses_are_choices(outcomes: [Outcome], requests: [Request], other: Int) {
-  require outcomes.size == requests.size, other != nobody
-  require every farm in 0..outcomes.size { is_outcome_of(outcomes[farm], requests[farm].choice) }
-  claim times_used(outcomes, other) == times_chosen(requests, other)
+proof fn uses_are_choices(outcomes: [Outcome], choices: [Hit], other: Int) {
+  require outcomes.size == choices.size, other != nobody
+  require every farm in 0..outcomes.size { is_outcome_of(outcomes[farm], choices[farm]) }
+  claim times_used(outcomes, other) == times_chosen(choices, other)
 
   if outcomes.size > 0 {
-    uses_are_choices(outcomes[..outcomes.size - 1], requests[..outcomes.size - 1], other)
+    uses_are_choices(outcomes[..outcomes.size - 1], choices[..outcomes.size - 1], other)
   }
 }

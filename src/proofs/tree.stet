@@ -1,21 +1,9 @@
-// Why the tree skips no point that it should find. Each slot of a node has an index, a bar and a
-// box that are bounds on those of every point below it.
+// Why the tree skips no point that it should find. Each slot of a node has an index and a box that
+// are bounds on those of every point below it.
 part of tree
 
-spec fn Bars.are_valid<n>(self) -> Bool {
-  every distance in @squared_distances { distance >= 0.0 }
-}
-
-spec fn Bars.are_within<n>(self, easiest: Hit) -> Bool {
-  easiest.squared_distance >= 0.0 and every slot in 0..n {
-    @at(slot).is_no_worse(easiest.index, easiest.squared_distance)
-  }
-}
-
 spec fn Slots.sums_up<n, m>(self, slot: Int, child: Slots<m>) -> Bool {
-  0 <= slot < n
-    and child.bars.are_within(@bars.at(slot))
-    and every index in child.indexes { @indexes[slot] <= index }
+  0 <= slot < n and every index in child.indexes { @indexes[slot] <= index }
 }
 
 spec fn has_points_of(keys: [u64], earlier: [u64]) -> Bool {
@@ -48,15 +36,7 @@ spec fn index_in(leaves: [Slots<leaf_size>], place: Int) -> Int {
   if 0 <= place < leaves.size * leaf_size {
     leaves[place / leaf_size].indexes[place % leaf_size]
   } else {
-    no_hit.index
-  }
-}
-
-spec fn bar_in(leaves: [Slots<leaf_size>], place: Int) -> Hit {
-  if 0 <= place < leaves.size * leaf_size {
-    leaves[place / leaf_size].bars.at(place % leaf_size)
-  } else {
-    no_hit
+    vacant
   }
 }
 
@@ -66,18 +46,12 @@ spec fn has_each_point(leaves: [Slots<leaf_size>], count: Int) -> Bool {
   }
 }
 
-spec fn has_bars(leaves: [Slots<leaf_size>], bars: [Hit]) -> Bool {
+spec fn are_places_in(places: [u32], leaves: [Slots<leaf_size>]) -> Bool {
   every place in 0..leaves.size * leaf_size {
-    (index, bar) = (index_in(leaves, place), bar_in(leaves, place))
-    if index == no_hit.index {
-      accepts_nobody(bar)
-    } else {
-      index < bars.size and bars[index].is_no_worse(bar.index, bar.squared_distance)
-    }
+    index = index_in(leaves, place)
+    index == vacant or (index < places.size and places[index] == place)
   }
 }
-
-spec fn accepts_nobody(bar: Hit) -> Bool { bar.index == 0 and bar.squared_distance == 0.0 }
 
 spec fn row_in(
   rows: [[F32; leaf_size]],
@@ -90,8 +64,11 @@ spec fn row_in(
 
 spec fn is_row_of(row: [F32; leaf_size], coordinates: [F32], leaf: Slots<leaf_size>) -> Bool {
   every slot, index in leaf.indexes {
-    shown = if index == no_hit.index { leaf.indexes[0] } else { index }
-    shown < coordinates.size and identical(row[slot], coordinates[shown])
+    if index == vacant {
+      any coordinate in coordinates { identical(row[slot], coordinate) }
+    } else {
+      index < coordinates.size and identical(row[slot], coordinates[index])
+    }
   }
 }
 
@@ -104,11 +81,9 @@ spec fn are_rows_of(rows: [[F32; leaf_size]], points: Points, leaves: [Slots<lea
 }
 
 spec fn Level.ranks<n>(self, children: [Slots<n>]) -> Bool {
-  @nodes.size * fan_out >= children.size
-    and (every node in @nodes { node.bars.are_valid() })
-    and every child in 0..children.size {
-      @nodes[child / fan_out].sums_up(child % fan_out, children[child])
-    }
+  @nodes.size * fan_out >= children.size and every child in 0..children.size {
+    @nodes[child / fan_out].sums_up(child % fan_out, children[child])
+  }
 }
 
 spec fn extents_in(extents: [Extents], dimensions: Int, node: Int, axis: Int) -> Extents {
@@ -165,7 +140,6 @@ spec fn Level.boxes_level(self, below: Level, dimensions: Int) -> Bool {
 
 spec fn are_ranked(levels: [Level], leaves: [Slots<leaf_size>]) -> Bool {
   levels.size > 0
-    and (every leaf in leaves { leaf.bars.are_valid() })
     and levels[0].ranks(leaves)
     and every height in 1..levels.size { levels[height].ranks(levels[height - 1].nodes) }
 }
@@ -200,39 +174,33 @@ pub spec fn Tree.can_search(self, query: [F32]) -> Bool {
   query.size == @dimensions
     and is_moderate(query)
     and @is_nested()
-    and every place in 0..@leaves.size * leaf_size {
-      is_moderate(@point_at(place))
-        and (index_in(@leaves, place) != no_hit.index or accepts_nobody(bar_in(@leaves, place)))
-    }
+    and every place in 0..@leaves.size * leaf_size { is_moderate(@point_at(place)) }
 }
 
-spec fn Tree.is_beaten(self, place: Int, best: Hit, query: [F32], asker: Int) -> Bool {
-  distance = @squared_to(place, query)
-  not accepts(bar_in(@leaves, place), asker, distance)
-    or best.is_no_worse(index_in(@leaves, place), distance)
+spec fn Tree.is_beaten(self, place: Int, best: Hit, query: [F32]) -> Bool {
+  (index, distance) = (index_in(@leaves, place), @squared_to(place, query))
+  index == vacant or distance.is_nan() or best.is_no_worse(index, distance)
 }
 
-spec fn Tree.is_found(self, found: Found, query: [F32], asker: Int) -> Bool {
-  found.place < @leaves.size * leaf_size
-    and found.hit.index == index_in(@leaves, found.place)
-    and found.hit.squared_distance == @squared_to(found.place, query)
-    and accepts(bar_in(@leaves, found.place), asker, found.hit.squared_distance)
+spec fn Tree.is_found(self, found: Hit, query: [F32]) -> Bool {
+  found.index != vacant and any place in 0..@leaves.size * leaf_size {
+    found.index == index_in(@leaves, place) and found.squared_distance == @squared_to(place, query)
+  }
 }
 
-spec fn Tree.is_improved(self, best: Found, earlier: Found, query: [F32], asker: Int) -> Bool {
-  best.hit.is_no_worse(earlier.hit.index, earlier.hit.squared_distance)
-    and (identical(best, earlier) or @is_found(best, query, asker))
+spec fn Tree.is_improved(self, best: Hit, earlier: Hit, query: [F32]) -> Bool {
+  best.is_no_worse(earlier.index, earlier.squared_distance)
+    and (identical(best, earlier) or @is_found(best, query))
 }
 
-proof fn found_is_moderate(tree: Tree, best: Found, earlier: Found, query: [F32], asker: Int) {
+proof fn found_is_moderate(tree: Tree, best: Hit, earlier: Hit, query: [F32]) {
   require tree.can_search(query),
-    earlier.hit.squared_distance >= 0.0,
-    tree.is_improved(best, earlier, query, asker)
-  claim best.hit.squared_distance >= 0.0
-  claim identical(best, earlier) or asker < 0 or best.hit.index != no_hit.index
+    earlier.squared_distance >= 0.0,
+    tree.is_improved(best, earlier, query)
+  claim best.squared_distance >= 0.0
 
-  if not identical(best, earlier) {
-    distance_is_moderate(tree.point_at(best.place), query, tree.dimensions)
+  prove every place in 0..tree.leaves.size * leaf_size { tree.squared_to(place, query) >= 0.0 } by {
+    distance_is_moderate(tree.point_at(place), query, tree.dimensions)
   }
 }
 
@@ -243,16 +211,9 @@ spec fn ancestor(place: Int, height: Int) -> Int {
   if height <= 0 { place / leaf_size } else { ancestor(place, height - 1) / fan_out }
 }
 
-spec fn Tree.are_beaten(
-  self,
-  height: Int,
-  number: Int,
-  best: Hit,
-  query: [F32],
-  asker: Int,
-) -> Bool {
+spec fn Tree.are_beaten(self, height: Int, number: Int, best: Hit, query: [F32]) -> Bool {
   every place in 0..@leaves.size * leaf_size {
-    if ancestor(place, height) == number { @is_beaten(place, best, query, asker) }
+    if ancestor(place, height) == number { @is_beaten(place, best, query) }
   }
 }
 
@@ -284,15 +245,10 @@ proof fn ancestor_exists(tree: Tree, place: Int, height: Int) {
   if height > 0 { ancestor_exists(tree, place, height - 1) }
 }
 
-spec fn Tree.bounds_rank(self, height: Int, child: Int, index: Int, bar: Hit) -> Bool {
-  0 <= height < @levels.size and 0 <= child < @levels[height].nodes.size * fan_out and {
-    node = @levels[height].nodes[child / fan_out]
-    node.indexes[child % fan_out] <= index
-      and bar.is_no_worse(
-        node.bars.askers[child % fan_out],
-        node.bars.squared_distances[child % fan_out],
-      )
-  }
+spec fn Tree.bounds_rank(self, height: Int, child: Int, index: Int) -> Bool {
+  0 <= height < @levels.size
+    and 0 <= child < @levels[height].nodes.size * fan_out
+    and @levels[height].nodes[child / fan_out].indexes[child % fan_out] <= index
 }
 
 proof fn ranks_are_bounded(tree: Tree, place: Int, height: Int) {
@@ -300,12 +256,7 @@ proof fn ranks_are_bounded(tree: Tree, place: Int, height: Int) {
     0 <= place < tree.leaves.size * leaf_size,
     0 <= height < tree.levels.size
   decreases height
-  claim tree.bounds_rank(
-    height,
-    ancestor(place, height),
-    index_in(tree.leaves, place),
-    bar_in(tree.leaves, place),
-  )
+  claim tree.bounds_rank(height, ancestor(place, height), index_in(tree.leaves, place))
 
   if height == 0 {} else { ranks_are_bounded(tree, place, height - 1) }
 }
@@ -381,7 +332,7 @@ proof fn narrower_is_nearer(narrow: F32, wide: F32, to_box: F32, to_point: F32) 
   claim 0.0 <= narrow.mul_add(narrow, to_box) <= wide.mul_add(wide, to_point)
 }
 
-// A box has nothing to offer if it isn't before the best so far, or if its bar is too hard.
+// A box has nothing to offer if it isn't before the best so far, or if it has no point left.
 proof fn box_may_be_skipped(
   tree: Tree,
   height: Int,
@@ -389,7 +340,6 @@ proof fn box_may_be_skipped(
   slot: Int,
   best: Hit,
   query: [F32],
-  asker: Int,
 ) {
   require tree.can_search(query), best.squared_distance >= 0.0
   require 0 <= height < tree.levels.size,
@@ -399,20 +349,15 @@ proof fn box_may_be_skipped(
   spec (level, child) = (tree.levels[height], number * fan_out + slot)
   spec (node, distance) = (level.nodes[number], level.squared_to_box(child, query, query.size))
   claim if not distance >= 0.0
-      or not accepts(node.bars.at(slot), asker, distance)
+      or node.indexes[slot] == vacant
       or best.is_no_worse(node.indexes[slot], distance) {
-    tree.are_beaten(height, child, best, query, asker)
+    tree.are_beaten(height, child, best, query)
   }
 
   prove every place in 0..tree.leaves.size * leaf_size {
     if ancestor(place, height) == child {
       0.0 <= distance <= tree.squared_to(place, query)
-        and tree.bounds_rank(
-          height,
-          child,
-          index_in(tree.leaves, place),
-          bar_in(tree.leaves, place),
-        )
+        and tree.bounds_rank(height, child, index_in(tree.leaves, place))
     }
   } by {
     prove every axis in 0..query.size {
@@ -436,13 +381,12 @@ spec fn Tree.waits_or_is_beaten(
   turn: u32,
   best: Hit,
   query: [F32],
-  asker: Int,
 ) -> Bool {
   child = number * fan_out + slot
   0 <= height < @levels.size
     and 0 <= slot < fan_out
     and (turn == turn_of(@levels[height].squared_to_box(child, query, query.size), slot)
-      or (turn == no_turn and @are_beaten(height, child, best, query, asker)))
+      or (turn == no_turn and @are_beaten(height, child, best, query)))
 }
 
 proof fn later_turn_is_further(distance: F32, slot: Int, best: F32) {
@@ -462,22 +406,20 @@ proof fn the_rest_are_further(
   next: u32,
   best: Hit,
   query: [F32],
-  asker: Int,
 ) {
   require tree.can_search(query), best.squared_distance >= 0.0
   require 0 <= height < tree.levels.size, 0 <= number < tree.levels[height].nodes.size
   require every slot in 0..fan_out {
-    next <= turns[slot]
-      and tree.waits_or_is_beaten(height, number, slot, turns[slot], best, query, asker)
+    next <= turns[slot] and tree.waits_or_is_beaten(height, number, slot, turns[slot], best, query)
   }
 
   require next > best.squared_distance.abs().bits() | (fan_out - 1)
-  claim tree.are_beaten(height + 1, number, best, query, asker)
+  claim tree.are_beaten(height + 1, number, best, query)
 
   prove every slot in 0..fan_out {
-    tree.are_beaten(height, number * fan_out + slot, best, query, asker)
+    tree.are_beaten(height, number * fan_out + slot, best, query)
   } by {
-    box_may_be_skipped(tree, height, number, slot, best, query, asker)
+    box_may_be_skipped(tree, height, number, slot, best, query)
     later_turn_is_further(
       tree.levels[height].squared_to_box(number * fan_out + slot, query, query.size),
       slot,
@@ -486,7 +428,7 @@ proof fn the_rest_are_further(
   }
 
   prove every place in 0..tree.leaves.size * leaf_size {
-    if ancestor(place, height + 1) == number { tree.is_beaten(place, best, query, asker) }
+    if ancestor(place, height + 1) == number { tree.is_beaten(place, best, query) }
   } by {
     ancestor_exists(tree, place, height)
   }
@@ -502,20 +444,19 @@ proof fn turn_is_over(
   best: Hit,
   earlier: Hit,
   query: [F32],
-  asker: Int,
 ) {
   require 0 <= height < tree.levels.size, best.is_no_worse(earlier.index, earlier.squared_distance)
   require every slot in 0..fan_out {
-    tree.waits_or_is_beaten(height, number, slot, waiting[slot], earlier, query, asker)
+    tree.waits_or_is_beaten(height, number, slot, waiting[slot], earlier, query)
   }
 
   require every slot in 0..fan_out {
     turns[slot] == if waiting[slot] == next { no_turn } else { waiting[slot] }
   }
 
-  require tree.are_beaten(height, number * fan_out + next % fan_out, best, query, asker)
+  require tree.are_beaten(height, number * fan_out + next % fan_out, best, query)
   claim every slot in 0..fan_out {
-    tree.waits_or_is_beaten(height, number, slot, turns[slot], best, query, asker)
+    tree.waits_or_is_beaten(height, number, slot, turns[slot], best, query)
   } by {
     later_turn_is_further(
       tree.levels[height].squared_to_box(number * fan_out + slot, query, query.size),
@@ -525,24 +466,15 @@ proof fn turn_is_over(
   }
 }
 
-pub spec fn Tree.is_answer(
-  self,
-  answer: Found?,
-  query: [F32],
-  asker: Int,
-  squared_reach: F32,
-) -> Bool {
+pub spec fn Tree.is_answer(self, answer: Hit?, query: [F32], squared_reach: F32) -> Bool {
   (if answer is some(found) {
-    @is_found(found, query, asker)
-      and found.hit.index != no_hit.index
-      and 0.0 <= found.hit.squared_distance <= squared_reach
+    @is_found(found, query) and 0.0 <= found.squared_distance <= squared_reach
   })
     and every place in 0..@leaves.size * leaf_size {
-      index_in(@leaves, place) == no_hit.index
+      index_in(@leaves, place) == vacant
         or not @squared_to(place, query) <= squared_reach
-        or not accepts(bar_in(@leaves, place), asker, @squared_to(place, query))
         or (answer is some(found)
-          and found.hit.is_no_worse(index_in(@leaves, place), @squared_to(place, query)))
+          and found.is_no_worse(index_in(@leaves, place), @squared_to(place, query)))
     }
 }
 
@@ -553,88 +485,45 @@ spec fn has_same_boxes(levels: [Level], earlier: [Level]) -> Bool {
   }
 }
 
-// Every slot sums up its child, but for one whose bar may have to become `easiest`.
-spec fn Level.ranks_but_for<n>(self, children: [Slots<n>], stale: Int, easiest: Hit) -> Bool {
-  @nodes.size * fan_out >= children.size
-    and (every node in @nodes { node.bars.are_valid() })
-    and every child in 0..children.size {
-      if child == stale {
-        children[child].bars.are_within(easiest) and every index in children[child].indexes {
-          @nodes[child / fan_out].indexes[child % fan_out] <= index
-        }
-      } else {
-        @nodes[child / fan_out].sums_up(child % fan_out, children[child])
+// No index that's left in this child of the level at `height` is lower.
+spec fn is_lowest_of(
+  lowest: Int,
+  levels: [Level],
+  leaves: [Slots<leaf_size>],
+  height: Int,
+  child: Int,
+) -> Bool {
+  if height == 0 {
+    leaves.get(child) is some(leaf) and every index in leaf.indexes { lowest <= index }
+  } else {
+    levels.get(height - 1) is some(below)
+      and below.nodes.get(child) is some(node)
+      and every index in node.indexes { lowest <= index }
+  }
+}
+
+pub spec fn Tree.is_without(self, earlier: Tree, index: Int) -> Bool {
+  @dimensions == earlier.dimensions
+    and @places == earlier.places
+    and identical(@coordinates, earlier.coordinates)
+    and @leaves.size == earlier.leaves.size
+    and 0 <= index < @places.size
+    and every number, leaf in @leaves {
+      every slot, left in leaf.indexes {
+        left
+          == if number * leaf_size + slot == @places[index] {
+            vacant
+          } else {
+            earlier.leaves[number].indexes[slot]
+          }
       }
     }
 }
 
-spec fn is_ranked_but_for(
-  levels: [Level],
-  leaves: [Slots<leaf_size>],
-  stale_height: Int,
-  stale: Int,
-  easiest: Hit,
-) -> Bool {
-  levels.size > 0
-    and easiest.squared_distance >= 0.0
-    and stale >= 0
-    and (every leaf in leaves { leaf.bars.are_valid() })
-    and levels[0].ranks_but_for(leaves, if stale_height == 0 { stale } else { -1 }, easiest)
-    and every height in 1..levels.size {
-      levels[height].ranks_but_for(
-        levels[height - 1].nodes,
-        if stale_height == height { stale } else { -1 },
-        easiest,
-      )
-    }
-}
+// What the tree's claims come to, in terms of the points that it stands for.
 
-proof fn repair_moves_up(
-  levels: [Level],
-  before: [Level],
-  leaves: [Slots<leaf_size>],
-  height: Int,
-  child: Int,
-  easiest: Hit,
-  above: Hit,
-) {
-  require is_ranked_but_for(before, leaves, height, child, easiest), has_same_boxes(levels, before)
-  require 0 <= height < levels.size, 0 <= child < levels[height].nodes.size * fan_out
-  require every other in 0..levels.size {
-    other == height or identical(levels[other], before[other])
-  }
-
-  require every number, node in levels[height].nodes {
-    earlier = before[height].nodes[number]
-    node.indexes == earlier.indexes and every slot in 0..fan_out {
-      identical(
-        node.bars.at(slot),
-        if number * fan_out + slot == child { easiest } else { earlier.bars.at(slot) },
-      )
-    }
-  }
-
-  require levels[height].nodes[child / fan_out].bars.are_within(above)
-  claim is_ranked_but_for(levels, leaves, height + 1, child / fan_out, above)
-}
-
-pub spec fn Tree.differs_by_bar(self, earlier: Tree, changed: Int, bar: Hit) -> Bool {
-  @dimensions == earlier.dimensions
-    and identical(@coordinates, earlier.coordinates)
-    and @leaves.size == earlier.leaves.size
-    and (every number, leaf in @leaves { leaf.indexes == earlier.leaves[number].indexes })
-    and every place in 0..@leaves.size * leaf_size {
-      identical(
-        bar_in(@leaves, place),
-        if place == changed { bar } else { bar_in(earlier.leaves, place) },
-      )
-    }
-}
-
-// What the tree's claims come to, in terms of the points and the bars that it stands for.
-
-pub proof fn is_searchable(tree: Tree, points: Points, bars: [Hit], query: [F32]) {
-  require tree.is_of(points, bars), is_moderate(query), query.size == points.axes.size
+pub proof fn is_searchable(tree: Tree, points: Points, query: [F32]) {
+  require tree.is_of(points), is_moderate(query), query.size == points.axes.size
   claim tree.can_search(query)
 
   prove every place in 0..tree.leaves.size * leaf_size { is_moderate(tree.point_at(place)) }
@@ -643,29 +532,27 @@ pub proof fn is_searchable(tree: Tree, points: Points, bars: [Hit], query: [F32]
 pub proof fn answer_is_the_nearest(
   tree: Tree,
   points: Points,
-  bars: [Hit],
-  answer: Found?,
+  answer: Hit?,
   query: [F32],
-  asker: Int,
   squared_reach: F32,
 ) {
-  require tree.is_of(points, bars), tree.is_answer(answer, query, asker, squared_reach)
+  require tree.is_of(points), tree.is_answer(answer, query, squared_reach)
   claim if answer is some(found) {
-    found.hit.index == tree.index_at(found.place)
-      and found.hit.index < points.count()
-      and 0.0 <= found.hit.squared_distance <= squared_reach
-      and found.hit.squared_distance == points.squared_to(found.hit.index, query)
+    tree.holds(found.index)
+      and found.index < points.count()
+      and 0.0 <= found.squared_distance <= squared_reach
+      and found.squared_distance == points.squared_to(found.index, query)
   }
 
-  claim every index, bar in bars {
+  claim every index in 0..points.count() {
     distance = points.squared_to(index, query)
-    if distance <= squared_reach and accepts(bar, asker, distance) {
-      answer is some(found) and found.hit.is_no_worse(index, distance)
+    if distance <= squared_reach and tree.holds(index) {
+      answer is some(found) and found.is_no_worse(index, distance)
     }
   }
 
   prove every place in 0..tree.leaves.size * leaf_size {
-    if index_in(tree.leaves, place) != no_hit.index {
+    if index_in(tree.leaves, place) != vacant {
       identical(
         tree.squared_to(place, query),
         points.squared_to(index_in(tree.leaves, place), query),
@@ -674,22 +561,13 @@ pub proof fn answer_is_the_nearest(
   }
 }
 
-pub proof fn harder_bar_is_kept(
-  tree: Tree,
-  earlier: Tree,
-  points: Points,
-  bars: [Hit],
-  place: Int,
-  bar: Hit,
-) {
-  spec index = earlier.index_at(place)
-
-  require earlier.is_of(points, bars), tree.is_nested(), tree.differs_by_bar(earlier, place, bar)
-  require 0 <= index < bars.size, bar.is_no_worse(bars[index].index, bars[index].squared_distance)
-
-  claim tree.is_of(points, bars.with_item_at(index, bar))
-
-  prove every other in 0..tree.leaves.size * leaf_size {
-    index_in(tree.leaves, other) == index_in(earlier.leaves, other)
+pub proof fn others_are_kept(tree: Tree, earlier: Tree, points: Points, removed: Int) {
+  require earlier.is_of(points),
+    earlier.holds(removed),
+    tree.is_nested(),
+    tree.is_without(earlier, removed)
+  claim tree.is_of(points)
+  claim every index in 0..points.count() {
+    tree.holds(index) == (earlier.holds(index) and index != removed)
   }
 }
