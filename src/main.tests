@@ -313,3 +313,23 @@ test "a harvest cell can decide which reader is used"
     expect read_in_pieces("farms.csv", 1) succeeds
   }
 }
+
+test "a harvest that just repeats an earlier yield shows no effect" with scenarios {
+  var rng = random.new(1)
+  lines = List.filled_by(200, farm => {
+    amount = 300 + rng.below(300)
+    "{farm},East,{farm < 40},{amount},10,{1 + rng.below(3)},{amount}\n"
+  })
+
+  with_farms(header + lines.join(""), () => {
+    printed = run_command("farms.csv").stdout
+    expect printed.contains("Estimated difference: 0.0000000 (standard error 0.0000000)\n")
+    expect printed.contains("interval: 0.0000000 to 0.0000000\n")
+  })
+}
+
+test "the average harvests are shown even if they don't differ" with scenarios {
+  with_farms(header + "a,E,1,1,1,1,.25\nb,E,1,1,1,2,.45\no,E,0,1,1,1,.25\np,E,0,1,1,2,.45", () => {
+    expect run_command("farms.csv").stdout.contains("enrolled farms averaged 0.35")
+  })
+}
