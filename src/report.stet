@@ -27,7 +27,8 @@ fn fixed(number: F64, places: Int) -> Text {
 }
 
 fn signed(number: F64, places: Int) -> Text {
-  "{if number > 0.0 { "+" } else { "" }}{fixed(number, places)}"
+  text = fixed(number, places)
+  if number > 0.0 and text.to_float() != 0.0 { "+{text}" } else { text }
 }
 
 fn add_table(edit out: Text, rows: [List<Text>], alignments: [unicode.Align]) {
@@ -187,7 +188,9 @@ fn add_standard(edit out: Text, found: Comparison, standard: Standard) {
 }
 
 fn add_effect(edit out: Text, found: Effect, pairs: Int) {
-  places = places_for(max(found.difference.abs(), found.standard_error))
+  // Past a billionth of the harvests, any digits could be rounding error.
+  finest_scale = 1e-6 * max(found.enrolled_mean, found.outside_mean)
+  places = places_for(max(max(found.difference.abs(), found.standard_error), finest_scale))
   out.add("  Over {counted(pairs, "pair")}, enrolled farms averaged ")
   out.add("{fixed(found.enrolled_mean, places)} and their comparisons ")
   out.add("{fixed(found.outside_mean, places)}.\n")
