@@ -68,3 +68,15 @@ test "a mistake is refused with its place" {
     == "line 3: farm a is also on line 2"
   expect parse(header + "a,East,yes,1,2,3") fails Problem.not_csv(_)
 }
+
+test "any kind of space around a cell is trimmed" {
+  space = each(" ", "\t", "\u{a0}", "\u{202f}", "\u{3000}")
+  text = header + "a,East,yes,1,2,3,4\nb,East,no,5,6,7,\nc,,no,1,2,3,4\n"
+  expect parse(text.replace(",", "{space},{space}")) == parse(text)
+  expect refusal(text + "b{space},East,no,5,6,7,\n") == "line 5: farm b is also on line 3"
+}
+
+test "a no-break space doesn't make another district" {
+  expect parse(header + "a,East\u{a0},yes,1,2,3,4\nb,East,no,1,2,3,4").farms.district_names
+    == ["East"]
+}
