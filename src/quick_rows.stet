@@ -1,6 +1,7 @@
 // Reads lines of the usual kind, a column at a time. Anything else, such as a quote, a blank line
 // or a mistake, makes it give up, and is left to the CSV library.
 import masks
+import unicode
 import ./columns { Column }
 import ./ids { Ids }
 import ./rows { Layout, Rows }
@@ -152,7 +153,7 @@ fn Cells.ids(self, column: Size, text: Str) -> Ids? {
   ids.reserve(@row_count)
   for row in 0..@row_count {
     (start, size) = @place_of(row, column)
-    id = text[start..start + size].trim()
+    id = unicode.trim(text[start..start + size])
     if id.is_empty() { return none }
     ids.push(id)
   }
@@ -168,7 +169,7 @@ pub fn parse(padded: [u8], layout: Layout) -> Rows? {
   text = try padded.utf8()
   cells = try Cells.of(padded, layout.names.size)
   var found = Rows { ids: try cells.ids(layout.farm, text) }
-  districts = try cells.look_up(layout.district, name => found.number_of(name.trim()))
+  districts = try cells.look_up(layout.district, name => found.number_of(unicode.trim(name)))
   found.districts = districts
   enrolled = try cells.look_up(
     layout.enrolled,

@@ -1,5 +1,6 @@
 // Reads the rows of the officers' CSV file into columns, in the file's own order.
 import csv
+import unicode
 import ./columns { Column }
 import ./ids { Ids }
 
@@ -77,7 +78,7 @@ fn bad_cell(reader: csv.Reader, column: Int, expected: Expected) -> Problem {
 
 // Returns a NaN if the value wasn't recorded.
 pub fn amount_in(untrimmed: Str) -> F64 {
-  cell = untrimmed.trim()
+  cell = unicode.trim(untrimmed)
   if cell.is_empty() or cell == "NA" { return F64.nan() }
 
   amount = cell.to_float() else fail Expected.number
@@ -91,7 +92,7 @@ fn read_amount(reader: csv.Reader, column: Int) -> F64 {
 }
 
 pub fn yes_or_no_in(cell: Str) -> Bool? {
-  match cell.trim().lower_ascii() {
+  match unicode.trim(cell).lower_ascii() {
     "yes" | "true" | "1" => true
     "no" | "false" | "0" => false
     else => none
@@ -135,7 +136,7 @@ fn read_rows(edit reader: csv.Reader, layout: Layout) -> Rows {
   while reader.next() {
     if reader.row.all(cell => cell.is_blank()) { continue }
 
-    id = reader.row[layout.farm].trim()
+    id = unicode.trim(reader.row[layout.farm])
     if id.is_empty() { fail bad_cell(reader, layout.farm, :id) }
     first_line = lines.get_or_insert(id, reader.line)
     if first_line != reader.line { fail Problem.repeated_farm(reader.line, id, first_line) }
@@ -144,7 +145,7 @@ fn read_rows(edit reader: csv.Reader, layout: Layout) -> Rows {
     is_enrolled = yes_or_no_in(reader.row[layout.enrolled])
       else fail bad_cell(reader, layout.enrolled, :yes_or_no)
     rows.enrolled.push(is_enrolled)
-    district = rows.number_of(reader.row[layout.district].trim())
+    district = rows.number_of(unicode.trim(reader.row[layout.district]))
     rows.districts.push(district)
     for index, column in layout.measurements {
       measurements[index].push(read_amount(reader, column))
@@ -161,7 +162,7 @@ fn read_rows(edit reader: csv.Reader, layout: Layout) -> Rows {
 pub fn parse(text: Str) -> (Layout, Rows) {
   {
     var reader = csv.named_reader(text, ',')
-    reader.rename_columns(name => name.trim().lower_ascii().replace(" ", "_"))
+    reader.rename_columns(name => unicode.trim(name).lower_ascii().replace(" ", "_"))
     layout = Layout.of(reader.names)
     rows = read_rows(edit reader, layout)
     (layout, rows)

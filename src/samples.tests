@@ -143,11 +143,12 @@ fn any_amount(edit rng: random.Rng) -> Text {
 // Lines to follow `header`, in all the spellings that are allowed without quotes.
 pub fn varied_lines(edit rng: random.Rng, count: Size) -> List<Text> {
   List.filled_by(count, index => {
-    id = one_of(edit rng, ["", "F", " F", "GH-ASH-", "Ɛ"]) + "{index}"
+    id = one_of(edit rng, ["", "F", " F", "\u{a0}F", "GH-ASH-", "Ɛ"]) + "{index}"
     long = "a district whose name is too long "
     district = one_of(edit rng, [
       "East",
       "East ",
+      "East\u{a0}",
       "West",
       "",
       "Ahafo Ano South-Éast",
