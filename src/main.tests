@@ -333,3 +333,12 @@ test "the average harvests are shown even if they don't differ" with scenarios {
     expect run_command("farms.csv").stdout.contains("enrolled farms averaged 0.35")
   })
 }
+
+test "one long id doesn't widen every row of the report" with scenarios {
+  long = "x".repeat(2000)
+  ids = List.filled_by(100, farm => "f{farm}") + [long]
+  with_farms(header + ids.map(id => "{id},East,yes,1,1,1,1\n").join(""), () => {
+    printed = run_command("farms.csv").stdout
+    expect printed.size < 10_000 and printed.contains("  {long}  East  its district has no")
+  })
+}
