@@ -31,3 +31,16 @@ test "an effect of any size is printed without rounding error, and with its aver
     expect estimate.to_float() is some(shown) and (shown / difference).is_near(1.0, 1e-3)
   }
 }
+
+test "a table has all its cells in order, and little else, however wide some are" (seed: Int) {
+  var rng = random.new(seed), out = ""
+  rows = List.filled_by(rng.below(12), row => List.filled_by(3, _ => {
+    "{row}" + "x".repeat(rng.below(if rng.chance(0.1) { 1000 } else { 20 }))
+  }))
+
+  add_table(edit out, rows, [:left, :right])
+  expect out.lines().size == rows.size
+  for row, line in out.lines() {
+    expect line.words().list().join(" ") == rows[row].join(" ") and line.count(" ") < 400
+  }
+}
