@@ -31,8 +31,23 @@ fn signed(number: F64, places: Int) -> Text {
   if number > 0.0 and text.to_float() != 0.0 { "+{text}" } else { text }
 }
 
+// A row with a longer cell is laid out by itself, or every other row would be padded to match.
+const longest_aligned_cell = 120
+
+fn is_aligned(row: [Text]) -> Bool { row.all(cell => cell.size <= longest_aligned_cell) }
+
 fn add_table(edit out: Text, rows: [List<Text>], alignments: [unicode.Align]) {
-  for line in unicode.format_table(rows, alignments).lines() { out.add("  {line}\n") }
+  aligned = unicode.format_table(rows.filter(row => is_aligned(row)), alignments)
+  lines = aligned.lines()
+  var next = 0
+  for row in rows {
+    if is_aligned(row) {
+      out.add("  {lines[next]}\n")
+      next += 1
+    } else {
+      out.add("  {unicode.format_table([row], alignments)}")
+    }
+  }
 }
 
 fn add_names(edit out: Text, label: Str, names: [Text]) {
