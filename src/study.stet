@@ -68,6 +68,12 @@ fn balance_of(farms: Farms, pairs: [Pair]) -> Balance? {
 }
 
 fn with_both_harvests(pairs: [Pair], harvest: Harvest) -> List<Pair> {
+  // Only a blank leaves a pair out. How large its harvests are never does.
+  claim result == pairs.filter(pair => {
+    harvest.enrolled.value(pair.enrolled) is not none
+      and harvest.outside.value(pair.outside) is not none
+  })
+
   pairs.filter(pair => {
     not harvest.enrolled.is_blank(pair.enrolled) and not harvest.outside.is_blank(pair.outside)
   })
@@ -123,6 +129,12 @@ fn finding_for(
 
   // Nothing else can keep an estimate back, but for having only one outside farm to go by.
   claim (result is :estimated(_, _)) == earns_estimate(harvest, farms, pairs, after, standard)
+
+  // The estimate is made from just the pairs whose balance was checked.
+  claim if result is :estimated(count, found) {
+    checked = with_both_harvests(pairs, harvest)
+    count == checked.size and identical(effect_of(harvest, farms, checked), some(found))
+  }
 
   // Groups that meet the standard aren't called too different.
   claim if is_within(after, standard) { result is not :groups_too_different }
