@@ -1,6 +1,11 @@
 # Notes
 
 ## Open questions about the spec
+- **Could farms have been numbered after their harvests were known?** Ties go by id, so ids have to be
+  unrelated to harvests. In a made-up survey with coarse measurements, numbering the farms in order of
+  harvest turned a true gain of 40 into 98, though the pairs met the standard. Settling ties by a
+  scramble of the id would prevent that, but would be harder to check by hand, and would change the
+  pairs that officers already have.
 - **Should a tie between farms with different measurements go by id?** Today it may not. An enrolled
   farm of 4 acres is equally far from farms of 3 and 5, but each farm's position is rounded to 32 bits
   before it's measured, and that can settle which is nearer. The choice never depends on a harvest or
@@ -29,8 +34,10 @@
 6. Reusing a comparison farm doesn't pass for fresh evidence in the uncertainty.
 
 ## Other rules that a user would notice
-- Column names ignore case, and a space counts as `_`. Cells are trimmed. Ids and districts are
-  otherwise compared exactly, so a misspelled district shows up as its own row in the report.
+- Column names ignore case, and a space counts as `_`. Two columns can't have the same name, even if
+  they're ignored.
+- Cells are trimmed of any kind of space. Ids and districts are otherwise compared exactly, so a
+  misspelled district shows up as its own row in the report.
 - `enrolled` may also be `true`, `false`, `1` or `0`. `NA` counts as a blank number, and a wholly blank
   row is skipped.
 - A number has to be 0, or from 1e-100 to 1e100. A cell that can't be read, even a harvest, or a
@@ -50,6 +57,8 @@
 - A balance table's standard deviation is pooled from the two groups that it compares, and a reused
   farm counts once for each pair. Its figures are judged to nine decimal places, so one that's
   exactly at a limit passes.
-- An estimate needs pairs with at least two different outside farms.
+- An estimate needs pairs with at least two different outside farms. It's printed to no finer than
+  about a billionth of the average harvest.
+- A row of the report with a cell of over 120 bytes isn't lined up with the others.
 - The pairs file holds no harvests, is saved even if the estimate is withheld, and can't be the input.
   A cell that a spreadsheet would run as a formula gets a `'` in front.

@@ -66,7 +66,7 @@ input or options, and 3 if output couldn't be written.
   puts down to their remaining differences. Its interval allows for that regression's own error, and
   treats pairs that share a comparison as one cluster. It errs on the wide side if two or three
   comparisons are in most of the pairs. It can't allow for what wasn't measured, such as a farmer's
-  keenness.
+  keenness, or for a farm's being better than a few years' yields show.
 
 ## Speed
 On four 3.2 GHz cores with AVX-512:
@@ -95,12 +95,13 @@ cover every run that finishes, and don't rule out a crash.
   own district and its own comparison or reason. Each entry has a line of the pairs file, and each
   unmatched one has a row in the report's list.
 - **Balance.** A harvest gets an estimate exactly when the balance figures meet the standard, both for
-  all the pairs and for those that have the harvest, and those have two different outside farms. The
-  figures are for just those pairs, and for every measurement. Given the groups' means and variances,
-  they're the textbook's to nine places, for means up to 1e12 and variances from 1e-18 to 1e18.
-  Adding up the means and variances is only tested.
-- **Reuse as evidence.** An outside farm makes one cluster, which counts all its pairs. The standard
-  error that's worked out from the clusters is only tested.
+  all the pairs and for those that have the harvest, and those have two different outside farms. Only
+  a blank harvest leaves a pair out, and the estimate is handed just the pairs that were checked.
+  There are figures for every measurement. Given the groups' means and variances, they're the
+  textbook's to nine places, for means up to 1e12 and variances from 1e-18 to 1e18. Getting those
+  means and variances from the pairs is only tested.
+- **Clusters.** An outside farm makes one cluster, which counts all its pairs. That the interval then
+  allows enough for its reuse is only tested.
 
 **Proved, given checks on every run.** The checks are proved to be enough, and stop the program if
 they fail. That they pass is only tested. Distances here are between the farms' points, as they're
@@ -123,7 +124,10 @@ exceeds the reuse limit, and each pair is in one district, with a measured dista
 - Turning measurements into points whose distances are Mahalanobis distances, and `--max-distance`
   into a limit on their squares.
 - That each harvest stays with its farm, and the estimate and its interval, against a textbook case
-  and simulated surveys with a known effect.
+  and simulated surveys with a known effect. For drawn patterns of reuse and gaps between the groups,
+  the standard error is compared with the estimate's exact one, where harvests are equally noisy.
+- That the options reach the matching and the standard as they were given.
+- That the pairing finishes, and soon, however the farms crowd together.
 - The wording and layout of the report and the pairs file, their printed numbers, and the exit code.
 - The whole program. src/audit.tests checks each pair, tie, reason and balance table against the
   rows of generated files, with none of the program's code. The built program is compared with a
