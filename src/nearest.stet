@@ -94,7 +94,6 @@ inline fn first_nearest(sums: [F32; run_size], indexes: [u32]) -> Hit {
   for point in 0..run_size {
     invariant 0 <= nearest < run_size and bits[nearest] == least
     invariant first == indexes[nearest] or (first == u32.max_value() and nearest >= point)
-    invariant every earlier in 0..point { bits[earlier] != least or first <= indexes[earlier] }
 
     spec nearest = if bits[point] == least and indexes[point] <= first { point } else { nearest }
     first = min(first, if bits[point] == least { indexes[point] } else { u32.max_value() })

@@ -67,7 +67,6 @@ fn Pool.nearest(self, query: [F32], squared_reach: F32) -> Hit? {
   proved require @is_of(@points) and is_moderate(query) and squared_reach >= 0.0
   claim @is_nearest(result, query, squared_reach)
 
-  proof tree.is_searchable(@free, @points, query)
   answer = @free.nearest(query, squared_reach)
   proof tree.answer_is_the_nearest(@free, @points, answer, query, squared_reach)
   answer
@@ -81,7 +80,6 @@ fn Pool.remove(edit self, removed: u32) {
   }
 
   @free.remove(removed)
-  proof tree.others_are_kept(@free, old @free, @points, removed)
 }
 
 // `choices` has each enrolled point's outside point, or `no_hit` while it has none. An outside
@@ -157,11 +155,9 @@ fn choices_in(field: Field) -> List<Hit> {
   var pairing = Pairing.new(field), chain = List<u32>()
   for first in 0..field.enrolled.count() {
     invariant pairing.is_sound(field) and chain.size == 0
-    invariant every done in 0..first { field.is_settled(pairing.choices, done) }
 
     chain.push(u32(first))
     while chain.last() is some(farm) {
-      invariant pairing.is_sound(field)
       invariant every done in 0..first { field.is_settled(pairing.choices, done) }
       invariant if chain.size == 0 {
         field.is_settled(pairing.choices, first)
@@ -173,7 +169,6 @@ fn choices_in(field: Field) -> List<Hit> {
     }
   }
 
-  proof settled_is_stable(field, pairing.choices)
   take pairing.choices
 }
 

@@ -49,12 +49,6 @@ fn pairs_in(outcomes: [Outcome]) -> List<Pair> {
 
   var pairs = List<Pair>()
   for enrolled, outcome in outcomes {
-    invariant every pair in pairs {
-      pair.enrolled < enrolled
-        and outcomes[pair.enrolled] is :matched(outside, _)
-        and outside == pair.outside
-    }
-
     if outcome is :matched(outside, _) {
       pairs.push(Pair { enrolled: u32(enrolled), outside: u32(outside) })
     }

@@ -268,10 +268,6 @@ fn places_in(leaves: [Slots<leaf_size>], count: Size) -> List<u32> {
 
   var places = List.filled(count, vacant)
   for place in 0..leaves.size * leaf_size {
-    invariant every earlier in 0..place {
-      index_in(leaves, earlier) == vacant or places.get(index_in(leaves, earlier)) == u32(earlier)
-    }
-
     index = leaves[place / leaf_size].indexes[place % leaf_size]
     if index == vacant { continue }
     if places[index] != vacant { panic("a point is in two places") }
@@ -291,10 +287,6 @@ pub fn Tree.of(points: Points) -> Tree {
   coordinates = coordinates_of(points, leaves)
   var levels: List<Level> = [Level.above_leaves(leaves, coordinates, dimensions)]
   while levels[levels.size - 1].nodes.size > 1 {
-    invariant levels.size > 0
-      and are_ranked(levels, leaves)
-      and are_boxed(levels, leaves.size, coordinates, dimensions)
-
     levels.push(levels[levels.size - 1].next(dimensions))
   }
 
@@ -486,9 +478,7 @@ pub fn Tree.nearest(self, query: [F32], squared_reach: F32) -> Hit? {
   claim @is_answer(result, query, squared_reach)
 
   var best = Hit { index: vacant, squared_distance: squared_reach }
-  spec nothing = best
   @search_node(@levels.size - 1, 0, query, edit best)
-  proof found_is_moderate(self, best, nothing, query)
   prove every place in 0..@leaves.size * leaf_size { @is_beaten(place, best, query) } by {
     ancestor_exists(self, place, @levels.size)
   }

@@ -20,7 +20,6 @@ proof fn places_differ(keys: [Int], first: Int, second: Int) {
   place_is_in_bucket(keys, first)
   place_is_in_bucket(keys, second)
   buckets_are_in_order(keys, keys[first] + 1, keys[second])
-  buckets_are_in_order(keys, keys[second] + 1, keys[first])
 }
 
 // The item that's the `nth` of its bucket.

@@ -201,12 +201,6 @@ proof fn mutual_pair_is_fair(field: Field, choices: [Hit], farm: Int, choice: Hi
   }
 }
 
-proof fn settled_is_stable(field: Field, choices: [Hit]) {
-  require field.outside.count() <= nobody, field.are_fair(choices)
-  require every farm in 0..choices.size { field.is_settled(choices, farm) }
-  claim field.are_stable(choices)
-}
-
 proof fn stable_is_closest_first(field: Field, choices: [Hit], outcomes: [Outcome]) {
   spec (favorites, reuse) = (field.favorites, field.reuse)
 

@@ -522,13 +522,6 @@ pub spec fn Tree.is_without(self, earlier: Tree, index: Int) -> Bool {
 
 // What the tree's claims come to, in terms of the points that it stands for.
 
-pub proof fn is_searchable(tree: Tree, points: Points, query: [F32]) {
-  require tree.is_of(points), is_moderate(query), query.size == points.axes.size
-  claim tree.can_search(query)
-
-  prove every place in 0..tree.leaves.size * leaf_size { is_moderate(tree.point_at(place)) }
-}
-
 pub proof fn answer_is_the_nearest(
   tree: Tree,
   points: Points,
@@ -558,16 +551,5 @@ pub proof fn answer_is_the_nearest(
         points.squared_to(index_in(tree.leaves, place), query),
       )
     }
-  }
-}
-
-pub proof fn others_are_kept(tree: Tree, earlier: Tree, points: Points, removed: Int) {
-  require earlier.is_of(points),
-    earlier.holds(removed),
-    tree.is_nested(),
-    tree.is_without(earlier, removed)
-  claim tree.is_of(points)
-  claim every index in 0..points.count() {
-    tree.holds(index) == (earlier.holds(index) and index != removed)
   }
 }
