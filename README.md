@@ -23,7 +23,7 @@ estimate, since its pairs are too different. The second asks for closer pairs, a
     Difference in later_harvest_2026
       Over 52 pairs, enrolled farms averaged 323.19 and their comparisons 283.06.
       The pairs' remaining differences explain +3.48 of that gap.
-      Estimated difference: +36.65 (standard error 5.36)
+      Estimated difference: +36.65 (standard error 5.35)
       95% confidence interval: +25.79 to +47.51
 
     An estimate is for the matched farms, and allows only for what was measured.
@@ -69,13 +69,13 @@ input or options, and 3 if output couldn't be written.
   keenness, or for a farm's being better than a few years' yields show.
 
 ## Speed
-On four 3.2 GHz cores with AVX-512:
+The best times measured on four 3.2 GHz cores with AVX-512:
 
 | Survey | Time | Memory |
 |-|-|-|
 | The example's 600 farms | 0.002 s | 3 MB |
-| 800,000 farms in 60 districts, with `--reuse 2 --pairs`, which make 95 billion distances | 0.17 s | 79 MB |
-| The same with only AVX2 | 0.27 s | 79 MB |
+| 800,000 farms in 60 districts, with `--reuse 2 --pairs`, which make 95 billion distances | 0.16 s | 79 MB |
+| The same with only AVX2 | 0.28 s | 79 MB |
 | A million farms in one district, a tenth of them enrolled | 0.26 s | 94 MB |
 
 test/make_national.awk makes the second. A file takes a few times as long if it comes through a pipe
