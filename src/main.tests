@@ -257,6 +257,69 @@ test "a tie goes to the id that sorts first as text, in any order of rows" (seed
   })
 }
 
+// Returns the exit code, the rows of the pairs file and the report.
+fn run_with_pairs(options: Str = "") -> (Int, List<Text>, Text) {
+  result = run_command("farms.csv --pairs pairs.csv {options}")
+  rows =
+    (read_file("pairs.csv") else panic("no pairs were saved")).lines()[1..].map(line => "{line}")
+  (result.exit_code, rows, result.stdout)
+}
+
+// Farms that all measure the same, numbered from 1 in the order of these harvests.
+fn same_farms(prefix: Str, enrolled: Str, harvests: [Int]) -> Text {
+  List
+    .filled_by(harvests.size, nth => "{prefix}{nth + 1},Tafo,{enrolled},256,15,4,{harvests[nth]}\n")
+    .join("")
+}
+
+test "numbering the farms by harvest doesn't move the estimate" with scenarios {
+  enrolled = same_farms("E", "yes", [280, 300, 290, 310])
+  outside = same_farms("F", "no", [185, 205, 225, 245, 265, 285, 305, 325])
+  with_farms(header + enrolled + outside, () => {
+    result = run_command("farms.csv")
+    expect result.exit_code == 0
+    expect result.stdout.contains("Estimated difference: +40.00 (standard error 18.48)\n")
+  })
+}
+
+test "the draw picks the enrolled farms too, and they're still listed by id" with scenarios {
+  enrolled = same_farms("E", "yes", [280, 300, 330, 310, 250, 270])
+  with_farms(header + enrolled + same_farms("F", "no", [240, 265]), () => {
+    (exit_code, pairs, printed) = run_with_pairs()
+    used_up = "the close farms all reached the reuse limit"
+    expect exit_code == 0
+      and pairs == [
+        "E1,Tafo,F1,0.0000,,F2,Tafo,0.0000",
+        "E2,Tafo,,,{used_up},F2,Tafo,0.0000",
+        "E3,Tafo,F2,0.0000,,F2,Tafo,0.0000",
+        "E4,Tafo,,,{used_up},F2,Tafo,0.0000",
+        "E5,Tafo,,,{used_up},F2,Tafo,0.0000",
+        "E6,Tafo,,,{used_up},F2,Tafo,0.0000",
+      ]
+
+    expect printed.contains([2, 4, 5, 6].map(number => "  E{number}  Tafo  {used_up}\n").join(""))
+    expect printed.contains("Estimated difference: +52.50 (standard error 12.50)\n")
+  })
+}
+
+test "a lot is drawn from the trimmed id, in UTF-8" with scenarios {
+  lines = """
+    Abena,Suhum,yes,320,10,2,370
+    Kofi,Suhum,yes,320,10,2,340
+    Yaw,Suhum,yes,320,10,2,395
+      Adjoa ,Suhum,no,320,10,2,300
+    Koné,Suhum,no,320,10,2,335
+    Esi,Suhum,no,320,10,2,320
+    Akua,Suhum,no,320,10,2,290
+    """
+
+  with_farms(header + lines, () => {
+    result = run_command("farms.csv --reuse 2")
+    expect result.exit_code == 0 and result.stdout.contains("their comparisons 323.33.\n")
+    expect result.stdout.contains("Estimated difference: +45.00 (standard error 37.80)\n")
+  })
+}
+
 // Runs the study on these lines, and returns all that it says before it comes to the harvests.
 fn matching_of(lines: [Text], piece_size: Size) -> Text {
   io.save("farms.csv", header + lines.join(""))
