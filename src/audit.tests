@@ -3,6 +3,7 @@
 import csv
 import math
 import random
+import sha256
 
 // None stands for a blank.
 pub data Row { id: Text, district: Text, is_enrolled: Bool, amounts: List<Int?> }
@@ -89,12 +90,14 @@ fn Pair.of(enrolled: Row, outside: Row, weights: [[F64; 3]; 3]) -> Pair {
 // The program measures in 32 bits, so it may put two distances this close in either order.
 const rounding = 2e-6
 
-// Pairs of farms with the same measurements tie exactly, so they go by their ids. The outside
+fn Row.lot(self) -> [u8; 32] { sha256.sha256(@id) }
+
+// Pairs of farms with the same measurements tie exactly, so they go by the draw. The outside
 // farms are only in different districts when they compete to be the nearest anywhere.
 fn Pair.is_surely_before(self, other: Pair) -> Bool {
   if @enrolled.amounts == other.enrolled.amounts and @outside.amounts == other.outside.amounts {
-    (@enrolled.id[..], @outside.district[..], @outside.id[..])
-      < (other.enrolled.id[..], other.outside.district[..], other.outside.id[..])
+    (@enrolled.lot(), @outside.district[..], @outside.lot())
+      < (other.enrolled.lot(), other.outside.district[..], other.outside.lot())
   } else {
     @distance < other.distance - rounding
   }
@@ -255,7 +258,9 @@ fn expect_verdict(report: Str, made: [Pair]) {
 pub fn expect_sound(rows: [Row], reuse: Int, max_distance: F64, report: Str, pairs_file: Str) {
   lines = lines_of(pairs_file)
   enrolled = rows.filter(row => row.is_enrolled)
-  expect lines.map(line => line.farm).sorted() == enrolled.map(row => row.id).sorted()
+  in_order =
+    enrolled.sorted_by(row => (row.blank_column() is not none, row.district[..], row.id[..]))
+  expect lines.map(line => line.farm) == in_order.map(row => row.id)
   expect_reported(report, lines)
 
   complete = rows.filter(row => row.blank_column() is none)

@@ -239,9 +239,8 @@ test "they're borne out in a district that's large enough for the grid and the t
   with_farms("", () => expect_sound_run(rows, each(1, 2), 1.5))
 }
 
-test "a tie goes to the id that sorts first as text, in any order of rows" (seed: Int)
-    with scenarios {
-  // As text, e10 comes before e2 and e9. The acreages' standard deviation is 1.9408.
+test "a tie goes to the lower lot, in any order of rows" (seed: Int) with scenarios {
+  // The draw is e9, e2, e10 and o9, o10. The acreages' standard deviation is 1.9408.
   var lines =
     "e9,A,1,1,1,4 e10,A,1,1,1,4.0 e2,A,1,1,1,4 o9,A,0,1,1,5 o10,A,0,1,1,5e0 z,B,0,1,1,9".words()
       .list()
@@ -250,9 +249,9 @@ test "a tie goes to the id that sorts first as text, in any order of rows" (seed
   with_farms(header + lines.map(line => "{line},{rng.below(9)}\n").join(""), () => {
     _ = run_command("farms.csv --pairs pairs.csv")
     expect (read_file("pairs.csv") else "").lines()[1..] == [
-      "e10,A,o10,0.5153,,o10,A,0.5153",
-      "e2,A,o9,0.5153,,o10,A,0.5153",
-      "e9,A,,,the close farms all reached the reuse limit,o10,A,0.5153",
+      "e10,A,,,the close farms all reached the reuse limit,o9,A,0.5153",
+      "e2,A,o10,0.5153,,o9,A,0.5153",
+      "e9,A,o9,0.5153,,o9,A,0.5153",
     ]
   })
 }

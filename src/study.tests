@@ -138,3 +138,24 @@ test "the interval holds when farmers enrolled after a small dip in yield" {
 
   expect estimates >= 50 and covered >= estimates * 9 / 10
 }
+
+test "the interval holds when farms are numbered village by village" {
+  set_time_limit(120s)
+  var rng = random.new(7), covered = 0
+  for _ in 0..100 {
+    // Each village of 20 has its own season, and the measurements are too coarse to show it.
+    seasons = List.filled_by(30, _ => 40.0 * rng.normal())
+    lines = List.filled_by(600, farm => {
+      (enrolled, bags) = (F64(Int(rng.chance(0.15))), 4 + rng.below(2))
+      harvest = 64.0 * F64(bags) + seasons[farm / 20] + 40.0 * enrolled + 10.0 * rng.normal()
+      "F{farm.zero_pad(3)},East,{enrolled},{bags},15,{1 + rng.below(2)},{harvest}\n"
+    })
+
+    limits = Limits { reuse: 1, max_distance: 2.0 }
+    found = run(survey.parse(samples.header + lines.join("")), limits, usual).comparison
+    [:estimated(_, gain)] = found.findings else panic("no estimate")
+    if gain.low <= 40.0 <= gain.high { covered += 1 }
+  }
+
+  expect covered >= 90
+}
