@@ -1,11 +1,6 @@
 # Notes
 
 ## Open questions about the spec
-- **Could farms have been numbered after their harvests were known?** Ties go by id, so ids have to be
-  unrelated to harvests. In a made-up survey with coarse measurements, numbering the farms in order of
-  harvest turned a true gain of 40 into 98, though the pairs met the standard. Settling ties by a
-  scramble of the id would prevent that, but would be harder to check by hand, and would change the
-  pairs that officers already have.
 - **Should a tie between farms with different measurements go by id?** Today it may not. An enrolled
   farm of 4 acres is equally far from farms of 3 and 5, but each farm's position is rounded to 32 bits
   before it's measured, and that can settle which is nearer. The choice never depends on a harvest or
@@ -32,6 +27,8 @@
 5. A farm is only paired with a close one in its own district, and is never passed over for a
    pair that is further apart.
 6. Reusing a comparison farm doesn't pass for fresh evidence in the uncertainty.
+7. Among equally close farms only the draw chooses, and never the order of their ids or rows, their
+   harvests, or rounding.
 
 ## Other rules that a user would notice
 - Column names ignore case, and a space counts as `_`. Two columns can't have the same name, even if
@@ -46,12 +43,9 @@
   otherwise counted.
 - A blank harvest doesn't change the matching. Its pair is left out of that estimate, and the
   remaining pairs have to meet the standard too.
-- The order of the rows changes nothing. A tie in distance goes to the id that sorts first as text,
-  the enrolled farm's and then the outside farm's. Distances are good to about a millionth, so only
-  farms with the same measurements are sure to tie, and a distance exactly at the limit may fall
-  either side of it.
-- Of equally near farms in several districts, the pairs file's `nearest_anywhere` names the one whose
-  district sorts first.
+- The order of the rows changes nothing. Distances are good to about a millionth, so only farms with
+  the same measurements are sure to tie, and a distance exactly at the limit may fall either side of it.
+- Enrolled farms are listed by district and then by id as text, with the incomplete ones last.
 - Distance uses the variances and correlations of all the complete farms. A measurement that's
   constant, or follows from the others, is left out of it, but still has to meet the standard.
 - A balance table's standard deviation is pooled from the two groups that it compares, and a reused

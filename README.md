@@ -62,6 +62,11 @@ input or options, and 3 if output couldn't be written.
 - **Pairs** are made within each district, closest first. That needn't give the most pairs possible.
   A farm's first choice comes from measuring it against its whole district in that way. A tree then
   says whether a rival is closer to that one, and another gives the next choice if it's used up.
+- **Ties** are settled by a draw that anyone can repeat, and that no option changes. A farm's lot is
+  the SHA-256 digest of its trimmed id in UTF-8, as `printf %s F4 | sha256sum` prints it. The lower
+  digest comes first, byte by byte, so F4 (015b79…) comes before F1 (deae2d…). Of equally close pairs,
+  the one whose enrolled farm comes first is made first, and then the one whose outside farm does. For
+  the pairs file's `nearest_anywhere`, the district that sorts first wins, and then the draw.
 - **The estimate** is the mean difference within pairs, less what a regression on the comparison farms
   puts down to their remaining differences. Its interval allows for that regression's own error, and
   treats pairs that share a comparison as one cluster. It errs on the wide side if two or three
@@ -112,6 +117,8 @@ rounded to 32 bits.
 - **Closest first.** A pair's distance is its true one. If a farm doesn't get a close outside farm
   that it would rather have, that one is at the reuse limit, with farms that are at least as near.
   It's checked that no farm is in a tree twice.
+- **The draw.** A tie in those distances goes to the lower lot. It's checked that each district's
+  farms are in the order of their lots, each once.
 - **Each reason is true:** the column is blank, the district has no usable outside farm, the nearest
   is too far, or the close ones are all used up.
 
@@ -119,7 +126,7 @@ rounded to 32 bits.
 exceeds the reuse limit, and each pair is in one district, with a measured distance within the limit.
 
 **Only tested**
-- Reading the file, and putting the ids in their order as text, which settles ties. The quick readers
+- Reading the file, and putting the ids in their order as text for the lists. The quick readers
   are compared with the CSV library, and harvests are varied so as to send a file to each reader.
 - Turning measurements into points whose distances are Mahalanobis distances, and `--max-distance`
   into a limit on their squares.
@@ -130,8 +137,8 @@ exceeds the reuse limit, and each pair is in one district, with a measured dista
 - That the pairing finishes, and soon, however the farms crowd together.
 - The wording and layout of the report and the pairs file, their printed numbers, and the exit code.
 - The whole program. src/audit.tests checks each pair, tie, reason and balance table against the
-  rows of generated files, with none of the program's code. The built program is compared with a
-  separate one in Python (test/reference.py), and on the 800,000 farms with its earlier answers.
+  rows of generated files, with none of the program's code. The built program is compared with
+  separate ones in Python (test/reference.py, test/draw.py), and on the 800,000 farms with its earlier answers.
 
-To see what's claimed, start with src/filing.stet, src/fairness.stet and `run` in src/study.stet.
-The lemmas in src/proofs/ and the searches in proofs/ only guide the prover.
+To see what's claimed, start with src/filing.stet, src/draw.stet, src/fairness.stet and `run` in
+src/study.stet. The lemmas in src/proofs/ and the searches in proofs/ only guide the prover.

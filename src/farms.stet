@@ -40,8 +40,8 @@ pub fn Group.district_of(self, farm: Size) -> District {
 // A farm that can't be compared, with the first of the needed columns that it leaves blank.
 pub data Incomplete { id: Text, district: District, blank_column: Text }
 
-// The districts are sorted by name, and the farms by district and then by id. Ties in the matching
-// go by this order. The file's own order wouldn't do, since it may have been sorted by harvest.
+// The districts are sorted by name, and the farms by district and then by id, which is the order
+// that they're listed in. Ties in the matching go by draw.stet instead.
 pub data Farms {
   measurement_names: List<Text>,
   district_names: List<Text>,

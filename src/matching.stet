@@ -1,21 +1,25 @@
 // Decides who is compared with whom. It's given the farms, and never their later harvests.
 import parallel
+import ./draw { Draw, Order }
 import ./farms { District, Farms, Group }
 import ./nearest
 import ./pairing { Limits, Outcome, times_used }
 import ./points { Hit, Points, point_in }
 import ./whitening { Space }
 
-fn points_in(group: Group, space: Space, district: District) -> Points {
+// The searches give a tie to the first point, so a district's points are in the order of the draw.
+fn points_in(group: Group, order: Order, space: Space, district: District) -> Points {
   (start, end) = group.bounds_of(district)
-  space.points_of(group, start, end)
+  space.points_of(group, order.farms[start..end])
 }
 
-spec fn are_shifted(outcomes: [Outcome], local: [Outcome], shift: Int) -> Bool {
+// `farms` has the position in the group of each outside point.
+spec fn are_renumbered(outcomes: [Outcome], local: [Outcome], farms: [u32]) -> Bool {
   outcomes.size == local.size and every farm, outcome in local {
     if outcome is :matched(outside, distance) {
-      outcomes[farm] is :matched(shifted, same)
-        and shifted == outside + shift
+      outcomes[farm] is :matched(renumbered, same)
+        and outside < farms.size
+        and renumbered == farms[outside]
         and identical(same, distance)
     } else {
       identical(outcomes[farm], outcome)
@@ -23,29 +27,36 @@ spec fn are_shifted(outcomes: [Outcome], local: [Outcome], shift: Int) -> Bool {
   }
 }
 
-fn pair_district(farms: Farms, space: Space, district: District, limits: Limits) -> List<Outcome> {
+// The outcomes are in the order of the draw.
+fn pair_district(
+  farms: Farms,
+  draw: Draw,
+  space: Space,
+  district: District,
+  limits: Limits,
+) -> List<Outcome> {
   claim result.size == farms.enrolled.starts[district + 1] - farms.enrolled.starts[district]
 
   // They're the outcomes of this district's own farms, with the outside ones numbered in the group.
-  claim are_shifted(
+  claim are_renumbered(
     result,
     pairing.closest_first(
-      points_in(farms.enrolled, space, district),
-      points_in(farms.outside, space, district),
+      points_in(farms.enrolled, draw.enrolled, space, district),
+      points_in(farms.outside, draw.outside, space, district),
       limits,
     ),
-    farms.outside.starts[district],
+    draw.outside.farms[farms.outside.starts[district]..],
   )
 
-  (outside_start, _) = farms.outside.bounds_of(district)
+  drawn = draw.outside.farms[farms.outside.starts[district]..]
   var outcomes = pairing.closest_first(
-    points_in(farms.enrolled, space, district),
-    points_in(farms.outside, space, district),
+    points_in(farms.enrolled, draw.enrolled, space, district),
+    points_in(farms.outside, draw.outside, space, district),
     limits,
   )
 
   for edit outcome in outcomes {
-    if edit outcome is :matched(outside, _) { outside += outside_start }
+    if edit outcome is :matched(outside, _) { outside = drawn[outside] }
   }
 
   outcomes
@@ -57,16 +68,17 @@ spec fn has_district(all: [Outcome], farms: Farms, district: Int, own: [Outcome]
     and every farm, outcome in own { identical(all[start + farm], outcome) }
 }
 
-fn pair_districts(farms: Farms, space: Space, limits: Limits) -> List<Outcome> {
+// The outcomes are in the order of the draw.
+fn pair_districts(farms: Farms, draw: Draw, space: Space, limits: Limits) -> List<Outcome> {
   claim if farms.enrolled.is_cut_into(farms.district_names.size) {
     every district in 0..farms.district_names.size {
-      has_district(result, farms, district, pair_district(farms, space, district, limits))
+      has_district(result, farms, district, pair_district(farms, draw, space, district, limits))
     }
   }
 
   districts = parallel.filled_by(
     farms.district_names.size,
-    district => pair_district(farms, space, district, limits),
+    district => pair_district(farms, draw, space, district, limits),
   )
   var all = List<Outcome>()
   all.reserve_exact(farms.enrolled.size())
@@ -84,19 +96,29 @@ fn pair_districts(farms: Farms, space: Space, limits: Limits) -> List<Outcome> {
 
 // Measures every enrolled farm against every outside farm, with no regard to districts or limits.
 // The hits are in the order of `Farms.enrolled`, and refer to positions in `Farms.outside`.
-pub fn nearest_anywhere(farms: Farms, space: Space) -> List<Hit?> {
+pub fn nearest_anywhere(farms: Farms, draw: Draw, space: Space) -> List<Hit?> {
+  proved require draw.is_of(farms)
   claim result.size == farms.enrolled.size()
+
+  // Of equally near farms, it's the first in the draw of the first district.
   claim every farm, found in result {
-    space.points_of(farms.outside, 0, farms.outside.size()).is_nearest(
-      found,
-      point_in(space.points_of(farms.enrolled, 0, farms.enrolled.size()).axes, farm),
+    space.points_of(farms.outside, draw.outside.farms).is_nearest(
+      found.map(hit => Hit { ..hit, index: draw.outside.places[hit.index] }),
+      point_in(
+        space.points_of(farms.enrolled, draw.enrolled.farms).axes,
+        draw.enrolled.places[farm],
+      ),
     )
   }
 
-  nearest.to_each(
-    space.points_of(farms.enrolled, 0, farms.enrolled.size()),
-    space.points_of(farms.outside, 0, farms.outside.size()),
+  hits = nearest.to_each(
+    space.points_of(farms.enrolled, draw.enrolled.farms),
+    space.points_of(farms.outside, draw.outside.farms),
   )
+
+  draw.enrolled.places.map(place => {
+    hits[place].map(hit => Hit { ..hit, index: draw.outside.farms[hit.index] })
+  })
 }
 
 // The districts' answers are put together, and checked by plain counting before they're used.
@@ -121,7 +143,9 @@ fn obeys_limits(outcomes: [Outcome], farms: Farms, limits: Limits) -> Bool {
 }
 
 // The outcomes are in the order of `Farms.enrolled`, and refer to positions in `Farms.outside`.
-pub fn match_farms(farms: Farms, space: Space, limits: Limits) -> List<Outcome> {
+pub fn match_farms(farms: Farms, draw: Draw, space: Space, limits: Limits) -> List<Outcome> {
+  proved require draw.is_of(farms)
+
   // Every enrolled farm is matched, or has a reason.
   claim result.size == farms.enrolled.size()
 
@@ -137,14 +161,17 @@ pub fn match_farms(farms: Farms, space: Space, limits: Limits) -> List<Outcome> 
     }
   }
 
-  // Each farm has the outcome that it got in its own district.
+  // Each farm has the outcome that it got in its own district, at its own place in the draw.
   claim if farms.enrolled.is_cut_into(farms.district_names.size) {
     every district in 0..farms.district_names.size {
-      has_district(result, farms, district, pair_district(farms, space, district, limits))
+      every nth, outcome in pair_district(farms, draw, space, district, limits) {
+        identical(result[draw.enrolled.farms[farms.enrolled.starts[district] + nth]], outcome)
+      }
     }
   }
 
-  outcomes = pair_districts(farms, space, limits)
+  drawn = pair_districts(farms, draw, space, limits)
+  outcomes = draw.enrolled.places.map(place => drawn[place])
   if not obeys_limits(outcomes, farms, limits) { panic("the pairing broke its limits") }
   outcomes
 }

@@ -1,6 +1,8 @@
 import ./samples { farms_with_acres }
 
-fn outcomes_of(farms: Farms) -> List<Outcome> { match_farms(farms, Space.of(farms), single_use) }
+fn outcomes_of(farms: Farms) -> List<Outcome> {
+  match_farms(farms, Draw.of(farms), Space.of(farms), single_use)
+}
 
 const single_use = Limits { reuse: 1, max_distance: 1.0 }
 
@@ -10,7 +12,8 @@ test "farms are measured across districts, but only paired within them" {
     [("Coast", 1.0), ("East", 9.0), ("East", 2.0), ("West", 4.0)],
   )
 
-  (outcomes, anywhere) = (outcomes_of(farms), nearest_anywhere(farms, Space.of(farms)))
+  (outcomes, anywhere) =
+    (outcomes_of(farms), nearest_anywhere(farms, Draw.of(farms), Space.of(farms)))
   expect outcomes[0] is :matched(2, _)
   expect outcomes[1] == :unmatched(:no_outside_farms)
   expect outcomes[2] == :unmatched(:close_ones_used_up)
@@ -24,7 +27,7 @@ test "either group may be empty" {
   expect outcomes_of(farms_with_acres([], [("East", 1.0)])).is_empty()
   alone = farms_with_acres([("East", 1.0)], [])
   expect outcomes_of(alone) == [:unmatched(:no_outside_farms)]
-  expect nearest_anywhere(alone, Space.of(alone)) == [none]
+  expect nearest_anywhere(alone, Draw.of(alone), Space.of(alone)) == [none]
 }
 
 test "the last check refuses each kind of wrong answer" {

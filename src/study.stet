@@ -2,6 +2,7 @@
 import parallel
 import ./balance { Balance, Standard }
 import ./columns { Column }
+import ./draw { Draw }
 import ./effect { Effect, Pairs, Side }
 import ./farms { Farms, Group }
 import ./matching
@@ -144,9 +145,17 @@ fn finding_for(
   :estimated(harvested.size, found)
 }
 
-fn compare(survey: Survey, space: Space, limits: Limits, standard: Standard) -> Comparison {
+fn compare(
+  survey: Survey,
+  draw: Draw,
+  space: Space,
+  limits: Limits,
+  standard: Standard,
+) -> Comparison {
+  proved require draw.is_of(survey.farms)
+
   farms = survey.farms
-  outcomes = matching.match_farms(farms, space, limits)
+  outcomes = matching.match_farms(farms, draw, space, limits)
   pairs = pairs_in(outcomes)
   after = balance_of(farms, pairs)
   findings = survey.harvests.map(harvest => finding_for(harvest, farms, pairs, after, standard))
@@ -157,11 +166,11 @@ pub fn run(survey: Survey, limits: Limits, standard: Standard) -> Study {
   // The matching is the one that the farms would get with no harvests at all.
   claim identical(
     result.comparison.outcomes,
-    matching.match_farms(survey.farms, Space.of(survey.farms), limits),
+    matching.match_farms(survey.farms, Draw.of(survey.farms), Space.of(survey.farms), limits),
   )
   claim identical(
     result.nearest_anywhere,
-    matching.nearest_anywhere(survey.farms, Space.of(survey.farms)),
+    matching.nearest_anywhere(survey.farms, Draw.of(survey.farms), Space.of(survey.farms)),
   )
 
   // There's no estimate unless the pairs meet the standard on every measurement.
@@ -185,11 +194,12 @@ pub fn run(survey: Survey, limits: Limits, standard: Standard) -> Study {
     )
   }
 
+  (draw, space) = parallel.both_complete(() => Draw.of(survey.farms), () => Space.of(survey.farms))
+
   // The national search takes longest, so it fills the cores that the rest leaves idle.
-  space = Space.of(survey.farms)
   (comparison, nearest_anywhere) = parallel.both_complete(
-    () => compare(survey, space, limits, standard),
-    () => matching.nearest_anywhere(survey.farms, space),
+    () => compare(survey, draw, space, limits, standard),
+    () => matching.nearest_anywhere(survey.farms, draw, space),
   )
 
   Study { comparison, nearest_anywhere, redundant_measurements: space.redundant }

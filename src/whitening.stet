@@ -24,20 +24,19 @@ pub fn Space.of(farms: Farms) -> Space {
   Space { basis, redundant }
 }
 
-// The points of the group's farms from `start` to `end`. With no axes, they're all at one point.
-pub fn Space.points_of(self, group: Group, start: Size, end: Size) -> Points {
-  claim result.are_moderate() and result.count() == end - start
+// The points of these farms of the group. With no axes, they're all at one point.
+pub fn Space.points_of(self, group: Group, farms: [u32]) -> Points {
+  claim result.are_moderate() and result.count() == farms.size
 
-  var axes = List.filled_by(max(@basis.axes.size, 1), _ => List.filled(end - start, F32(0)))
-  var block = Block.new(group.measurements.size)
-  for first in start..end by block_size {
-    count = min(end - first, block_size)
-    @basis.convert(edit block, group.measurements, first, count)
+  columns = group.measurements.map(column => column.select(farms))
+  var axes = List.filled_by(max(@basis.axes.size, 1), _ => List.filled(farms.size, F32(0)))
+  var block = Block.new(columns.size)
+  for first in 0..farms.size by block_size {
+    count = min(farms.size - first, block_size)
+    @basis.convert(edit block, columns, first, count)
     for axis, column in @basis.axes {
       values = block.columns[column][..count]
-      for row, edit coordinate in axes[axis][first - start..][..count] {
-        coordinate = F32(values[row])
-      }
+      for row, edit coordinate in axes[axis][first..][..count] { coordinate = F32(values[row]) }
     }
   }
 

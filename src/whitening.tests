@@ -19,8 +19,8 @@ fn space_of(rows: [List<F64>]) -> Whitened {
   space =
     Space.of(Farms { measurement_names: ["a", "b", "c"], district_names: [""], enrolled, outside })
   Whitened {
-    enrolled: space.points_of(enrolled, 0, 1),
-    outside: space.points_of(outside, 0, outside.size()),
+    enrolled: space.points_of(enrolled, [0]),
+    outside: space.points_of(outside, List.filled_by(outside.size(), farm => u32(farm))),
     redundant: space.redundant,
   }
 }

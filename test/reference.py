@@ -1,6 +1,7 @@
 #!/usr/bin/env python3
 """Compares the built program, with its real vector instructions, against the textbook method."""
 import csv
+import hashlib
 import math
 import os
 import statistics
@@ -40,8 +41,10 @@ weights = inverse([[statistics.covariance(a, b) for b in columns] for a in colum
 enrolled = [name for name in farms if farms[name]["enrolled"] == "yes"]
 outside = [name for name in farms if farms[name]["enrolled"] == "no"]
 
+lots = {name: hashlib.sha256(name.encode()).digest() for name in farms}
+pairs = [(distance(farms[a], farms[b]), lots[a], lots[b], a, b) for a in enrolled for b in outside]
 partners, nearest = {}, {}
-for apart, a, b in sorted((distance(farms[a], farms[b]), a, b) for a in enrolled for b in outside):
+for apart, _, _, a, b in sorted(pairs):
     nearest.setdefault(a, apart)
     is_close = apart <= MAX_DISTANCE and farms[a]["district"] == farms[b]["district"]
     if is_close and a not in partners and list(partners.values()).count(b) < REUSE:
