@@ -319,6 +319,77 @@ test "a lot is drawn from the trimmed id, in UTF-8" with scenarios {
   })
 }
 
+const no_harvests = "farm,district,enrolled,earlier_yield,tree_age,acreage\n"
+
+test "farms that are a year either side of an enrolled one tie" with scenarios {
+  lines = "E,Tafo,yes,300,11,3\nA,Tafo,no,300,10,3\nB,Tafo,no,300,12,3\nC,Tafo,no,300,30,3\n"
+  with_farms(no_harvests + lines, () => {
+    (exit_code, pairs, _) = run_with_pairs()
+    expect exit_code == 1 and pairs == ["E,Tafo,A,0.1049,,A,Tafo,0.1049"]
+  })
+}
+
+test "equal and opposite gaps tie in several measurements, and in decimals" with scenarios {
+  lines = """
+    E1,Tafo,yes,256,15,3.2,300
+    F1,Tafo,no,246,16,3.1,250
+    F2,Tafo,no,266,14,3.3,275
+    E2,Tafo,yes,384,8,6.4,430
+    F3,Tafo,no,384,8,6.2,380
+    F4,Tafo,no,384,8,6.6,395
+    E3,Tafo,yes,128,30,1.5,170
+    F5,Tafo,no,138,28,1.5,140
+    F6,Tafo,no,118,32,1.5,115
+    E4,Tafo,yes,320,25,2.4,355
+    F7,Tafo,no,320,24,2.6,325
+    F8,Tafo,no,320,26,2.2,310
+    E5,Tafo,yes,192,10,7.3,240
+    F9,Tafo,no,200,10,7.4,205
+    F10,Tafo,no,184,10,7.2,190
+    E6,Tafo,yes,448,20,4.8,470
+    F11,Tafo,no,448,22,4.8,440
+    F12,Tafo,no,448,18,4.8,455
+    """
+
+  with_farms(header + lines, () => {
+    (exit_code, pairs, printed) = run_with_pairs()
+    expect exit_code == 0
+      and pairs == [
+        "E1,Tafo,F2,0.1925,,F2,Tafo,0.1925",
+        "E2,Tafo,F4,0.1970,,F4,Tafo,0.1970",
+        "E3,Tafo,F6,0.5229,,F6,Tafo,0.5229",
+        "E4,Tafo,F8,0.1312,,F8,Tafo,0.1312",
+        "E5,Tafo,F9,0.1168,,F9,Tafo,0.1168",
+        "E6,Tafo,F11,0.5186,,F11,Tafo,0.5186",
+      ]
+
+    expect printed.contains("Estimated difference: +37.89 (standard error 2.48)\n")
+  })
+}
+
+test "enrolled farms either side of an outside one tie, and so do the nearest anywhere"
+    with scenarios {
+  lines = """
+    E1,Tafo,yes,300,20,2.1
+    E3,Tafo,yes,300,20,2.3
+    F1,Tafo,no,300,20,2.2
+    E2,Offinso,yes,300,20,6.7
+    F2,Juaboso,no,300,20,6.5
+    F3,Juaboso,no,300,20,6.9
+    F4,Suhum,no,300,20,6.9
+    """
+
+  with_farms(no_harvests + lines, () => {
+    (exit_code, pairs, _) = run_with_pairs()
+    expect exit_code == 1
+      and pairs == [
+        "E2,Offinso,,,its district has no usable outside farm,F3,Juaboso,0.0821",
+        "E1,Tafo,,,the close farms all reached the reuse limit,F1,Tafo,0.0410",
+        "E3,Tafo,F1,0.0410,,F1,Tafo,0.0410",
+      ]
+  })
+}
+
 // Runs the study on these lines, and returns all that it says before it comes to the harvests.
 fn matching_of(lines: [Text], piece_size: Size) -> Text {
   io.save("farms.csv", header + lines.join(""))
