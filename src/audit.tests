@@ -1,7 +1,6 @@
 // Judges what the program wrote by the rows that it was given, as an officer with a calculator
 // would. It uses none of the program's code.
 import csv
-import math
 import random
 import sha256
 
@@ -39,67 +38,84 @@ fn Row.blank_column(self) -> Text? {
   measurements[try @amounts.find_where(amount => amount is none)]
 }
 
-fn Row.amount(self, index: Int) -> F64 { F64(@amounts[index] else panic("it's complete")) }
-
-// Inverts the covariance matrix by Goodnight's sweeps, and leaves out any measurement that follows
-// from the earlier ones.
-fn weights_of(rows: [Row]) -> [[F64; 3]; 3] {
-  var matrix = [[0.0; 3]; 3], count = F64(rows.size), is_kept = [false; 3]
-  if rows.size < 2 { return matrix }
-
-  means = List.filled_by(3, i => math.sum_of(rows, row => row.amount(i)) / count)
-  for i in 0..3 {
-    for j in 0..3 {
-      products = math.sum_of(rows, row => (row.amount(i) - means[i]) * (row.amount(j) - means[j]))
-      matrix[i][j] = products / (count - 1.0)
-    }
-  }
-
-  for k in 0..3 {
-    (before, pivot) = (copy matrix, matrix[k][k])
-    is_kept[k] = pivot > 1e-9
-    if not is_kept[k] { continue }
-    for i in 0..3 {
-      for j in 0..3 { matrix[i][j] -= before[i][k] * before[k][j] / pivot }
-    }
-
-    for i in 0..3 {
-      (matrix[i][k], matrix[k][i]) = (-before[i][k] / pivot, before[k][i] / pivot)
-    }
-
-    matrix[k][k] = 1.0 / pivot
-  }
-
-  for i in 0..3 {
-    for j in 0..3 {
-      if not (is_kept[i] and is_kept[j]) { matrix[i][j] = 0.0 }
-    }
-  }
-
-  matrix
-}
-
-type Pair { enrolled: Row, outside: Row, distance: F64 }
-
-fn Pair.of(enrolled: Row, outside: Row, weights: [[F64; 3]; 3]) -> Pair {
-  gaps = List.filled_by(3, i => enrolled.amount(i) - outside.amount(i))
-  squared = math.dot(gaps, weights.map(row => math.dot(row, gaps)))
-  Pair { enrolled, outside, distance: max(squared, 0.0).sqrt() }
-}
-
-// The program measures in 32 bits, so it may put two distances this close in either order.
-const rounding = 2e-6
+fn Row.amount(self, index: Int) -> Int { @amounts[index] else panic("it's complete") }
 
 fn Row.lot(self) -> [u8; 32] { sha256.sha256(@id) }
 
-// Pairs of farms with the same measurements tie exactly, so they go by the draw. The outside
-// farms are only in different districts when they compete to be the nearest anywhere.
+type Matrix = [[i128; 3]; 3]
+
+fn cofactor(matrix: Matrix, i: Int, j: Int) -> i128 {
+  (p, q, r, s) = ((i + 1) % 3, (i + 2) % 3, (j + 1) % 3, (j + 2) % 3)
+  matrix[p][r] * matrix[q][s] - matrix[p][s] * matrix[q][r]
+}
+
+fn determinant(matrix: Matrix) -> i128 {
+  var sum = i128(0)
+  for j in 0..3 { sum += matrix[0][j] * cofactor(matrix, 0, j) }
+  sum
+}
+
+// The inverse of the covariance matrix, as exact fractions with one denominator.
+type Weights { numerators: Matrix, denominator: i128 }
+
+// Leaves out any measurement that follows from the earlier ones.
+fn Weights.of(rows: [Row]) -> Weights {
+  var scatter: Matrix = [[1, 0, 0], [0, 1, 0], [0, 0, 1]], kept = List<Int>()
+  sums = List.filled_by(3, i => rows.sum(row => row.amount(i)))
+  for i in 0..3 {
+    var wider = scatter
+    for j in kept + [i] {
+      wider[i][j] = rows.size * rows.sum(row => row.amount(i) * row.amount(j)) - sums[i] * sums[j]
+      wider[j][i] = wider[i][j]
+    }
+
+    if determinant(wider) == 0 { continue }
+    scatter = wider
+    kept.push(i)
+  }
+
+  var numerators: Matrix = [[0; 3]; 3]
+  for i in kept {
+    for j in kept {
+      numerators[i][j] = cofactor(scatter, i, j) * rows.size * (rows.size - 1)
+    }
+  }
+
+  Weights { numerators, denominator: determinant(scatter) }
+}
+
+// The squared distance is exactly `numerator` over the weights' denominator.
+type Pair { enrolled: Row, outside: Row, numerator: i128, distance: F64 }
+
+fn Pair.of(enrolled: Row, outside: Row, weights: Weights) -> Pair {
+  gaps = List.filled_by(3, i => enrolled.amount(i) - outside.amount(i))
+  var numerator = i128(0)
+  for i in 0..3 {
+    for j in 0..3 { numerator += weights.numerators[i][j] * gaps[i] * gaps[j] }
+  }
+
+  Pair {
+    enrolled,
+    outside,
+    numerator,
+    distance: (F64(numerator) / F64(weights.denominator)).sqrt(),
+  }
+}
+
+// The program measures in 32 bits, so a distance may be out by this much.
+const rounding = 2e-6
+
+// Distances that differ by less than this share needn't be told apart.
+const precision = 5e-7
+
+// Pairs that are equally far apart on paper go by the draw. The outside farms are only in different
+// districts when they compete to be the nearest anywhere.
 fn Pair.is_surely_before(self, other: Pair) -> Bool {
-  if @enrolled.amounts == other.enrolled.amounts and @outside.amounts == other.outside.amounts {
+  if @numerator == other.numerator {
     (@enrolled.lot(), @outside.district[..], @outside.lot())
       < (other.enrolled.lot(), other.outside.district[..], other.outside.lot())
   } else {
-    @distance < other.distance - rounding
+    @distance < other.distance * (1.0 - precision)
   }
 }
 
@@ -264,7 +280,7 @@ pub fn expect_sound(rows: [Row], reuse: Int, max_distance: F64, report: Str, pai
   expect_reported(report, lines)
 
   complete = rows.filter(row => row.blank_column() is none)
-  (weights, outside) = (weights_of(complete), complete.filter(row => not row.is_enrolled))
+  (weights, outside) = (Weights.of(complete), complete.filter(row => not row.is_enrolled))
   by_id = Map.of(lines, line => (line.farm, line))
   made = enrolled.filter_map(row => {
     comparison = by_id[row.id].comparison

@@ -239,6 +239,31 @@ test "they're borne out in a district that's large enough for the grid and the t
   with_farms("", () => expect_sound_run(rows, each(1, 2), 1.5))
 }
 
+// The same amounts, counted from `zero` in units of ten to the power `exponent`.
+fn in_other_units(rows: [Row], zero: Int, exponent: Int) -> Text {
+  lines = rows.map(row => {
+    cells = row.amounts.map(amount => amount.map(count => "{zero + count}e{exponent}") else "")
+    "{row.id},{row.district},{row.is_enrolled},{cells.join(",")}\n"
+  })
+
+  no_harvests + lines.join("")
+}
+
+test "moving the decimal point, or counting from another zero, changes no pair" (
+  seed: Int,
+  count: u8,
+  spread: Few,
+) with scenarios {
+  var rng = random.new(seed)
+  rows = any_rows(edit rng, count / 4, spread * spread)
+  with_farms(in_other_units(rows, 0, 0), () => {
+    expected = run_with_pairs().1
+    exponent = [-1, -2, -7, -90, 80][rng.below(5)]
+    write_file("farms.csv", in_other_units(rows, 7 * Int(10).pow(rng.below(15)), exponent))
+    expect run_with_pairs().1 == expected
+  })
+}
+
 test "a tie goes to the lower lot, in any order of rows" (seed: Int) with scenarios {
   // The draw is e9, e2, e10 and o9, o10. The acreages' standard deviation is 1.9408.
   var lines =
