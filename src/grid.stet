@@ -20,12 +20,12 @@ const samples_per_level = 16
 const thinning = 0.6
 
 // Level `n` of an axis holds the coordinates from `edges[n]` to `edges[n + 1]`.
-pub data Ruler { edges: List<F32> }
+pub data Ruler { edges: List<F64> }
 
 pub fn Ruler.levels(self) -> Size { @edges.size - 1 }
 
 // Puts the edges at quantiles of a sample, so that a wild value can't stretch the levels.
-fn Ruler.of(coordinates: [F32], levels: Size) -> Ruler {
+fn Ruler.of(coordinates: [F64], levels: Size) -> Ruler {
   count = levels * samples_per_level
   var sample = List.filled_by(count, index => coordinates[index * coordinates.size / count])
   sample.sort()
@@ -35,14 +35,14 @@ fn Ruler.of(coordinates: [F32], levels: Size) -> Ruler {
     sample[(share * F64(count)).to_int() else panic("a share is below 1")]
   })
 
-  edges[0] = -F32.infinity()
-  edges.push(F32.infinity())
+  edges[0] = -F64.infinity()
+  edges.push(F64.infinity())
   Ruler { edges }
 }
 
 // Adds each coordinate's level to its cell's number, as one more digit. Nothing wraps, since there
 // are no more than 256 cells, or else fewer cells than points, which a u32 counts.
-simd fn Ruler.add_levels(self, coordinates: [F32], edit cells: [u32]) {
+simd fn Ruler.add_levels(self, coordinates: [F64], edit cells: [u32]) {
   require coordinates.size == cells.size
 
   levels = u32(@levels())
@@ -76,7 +76,7 @@ pub data Head { start: u32, end: u32 }
 pub type Grid {
   pub readonly rulers: List<Ruler>,
   pub readonly head_axes: Size,
-  pub readonly sorted: List<List<F32>>,
+  pub readonly sorted: List<List<F64>>,
   pub readonly indexes: List<u32>,  // where each point was before it was sorted
   pub readonly tails: List<u8>,
   pub readonly heads: List<Head>,
@@ -122,23 +122,23 @@ spec fn is_padded_order(order: [u32], count: Int) -> Bool {
     }
 }
 
-fn in_order(coordinates: [F32], order: [u32]) -> List<F32> {
+fn in_order(coordinates: [F64], order: [u32]) -> List<F64> {
   claim identical(result, order.map(point => coordinates[point]))
 
   parallel.map(order, point => coordinates[point])
 }
 
 // Frees each axis as soon as it's sorted.
-fn sort_axes(take points: Points, order: [u32]) -> List<List<F32>> {
+fn sort_axes(take points: Points, order: [u32]) -> List<List<F64>> {
   claim are_in_order(result, (old points).axes, order)
 
-  var sorted = List<List<F32>>()
+  var sorted = List<List<F64>>()
   for axis in take points.axes { sorted.push(in_order(axis, order)) }
 
   sorted
 }
 
-spec fn are_in_order(sorted: [List<F32>], axes: [List<F32>], order: [u32]) -> Bool {
+spec fn are_in_order(sorted: [List<F64>], axes: [List<F64>], order: [u32]) -> Bool {
   sorted.size == axes.size and every axis, coordinates in sorted {
     coordinates.size == order.size and every at, point in order {
       point < axes[axis].size and identical(coordinates[at], axes[axis][point])
@@ -198,13 +198,13 @@ fn Grid.unchecked(take points: Points, points_per_head: Size) -> Grid {
   }
 }
 
-pub spec fn Ruler.holds(self, level: Int, coordinate: F32) -> Bool {
+pub spec fn Ruler.holds(self, level: Int, coordinate: F64) -> Bool {
   0 <= level < @edges.size - 1 and @edges[level] <= coordinate <= @edges[level + 1]
 }
 
 pub spec fn Grid.index_at(self, at: Int) -> Int { @indexes.get(at) else 0 }
 
-pub spec fn Grid.squared_to(self, at: Int, query: [F32]) -> F32 {
+pub spec fn Grid.squared_to(self, at: Int, query: [F64]) -> F32 {
   squared_along(point_in(@sorted, at), query, @sorted.size)
 }
 
@@ -242,7 +242,7 @@ pub spec fn Grid.has_true_cells(self) -> Bool {
     }
 }
 
-simd fn are_between(coordinates: [F32], low: F32, high: F32) -> Bool {
+simd fn are_between(coordinates: [F64], low: F64, high: F64) -> Bool {
   claim if result {
     every coordinate in coordinates { low <= coordinate <= high }
   }

@@ -11,7 +11,7 @@ import ./buckets
 import ./grid { Grid, Ruler, per_cache_line, run_size, tail_levels }
 import ./points {
   Hit, Points, bits_are_in_order, distance_is_moderate, gap_along, is_moderate, most_axes, no_hit,
-  point_in, squared_along,
+  point_in, rounded, sum_along,
 }
 import ./steps {
   Steps, Sum, fits, least_scaled, most_steps, start_for, steps_across, steps_along, steps_to_level,
@@ -40,7 +40,7 @@ const most_coarsening: F32 = 4.0
 
 // Query `lane + lanes * row` is in that lane and row. Those of one lane have similar tails.
 type Batch {
-  axes: List<[F32; batch_size]>,
+  axes: List<[F64; batch_size]>,
   scales: [F32; batch_size] = [0.0; batch_size],
   best: [Hit; batch_size] = [no_hit; batch_size],
   starts: Sums = [[too_far; lanes]; depth],
@@ -52,15 +52,19 @@ inline fn slot_of(nth: Size) -> Size { nth % depth * lanes + nth / depth }
 inline fn distances_to_run(
   points: Grid,
   start: Size,
-  axes: [[F32; batch_size]],
+  axes: [[F64; batch_size]],
   query: Size,
 ) -> [F32; run_size] {
   claim every point, sum in result {
     identical(sum, points.squared_to(start + point, query_in(axes, query)))
   }
 
-  var sums = [F32(0); run_size]
+  var sums = [F64(0); run_size]
   for axis, coordinates in points.sorted {
+    invariant every point, sum in sums {
+      identical(sum, sum_along(point_in(points.sorted, start + point), query_in(axes, query), axis))
+    }
+
     (run, coordinate) = (coordinates[start..start + run_size], axes[axis][query])
     for point in 0..run_size {
       gap = run[point] - coordinate
@@ -68,7 +72,7 @@ inline fn distances_to_run(
     }
   }
 
-  sums
+  rounded(sums)
 }
 
 inline fn first_nearest(sums: [F32; run_size], indexes: [u32]) -> Hit {
@@ -140,7 +144,7 @@ inline fn Batch.restart(edit self, query: Size) {
 }
 
 // A short batch repeats its last query.
-inline fn axes_of(queries: Points, chosen: [Query]) -> List<[F32; batch_size]> {
+inline fn axes_of(queries: Points, chosen: [Query]) -> List<[F64; batch_size]> {
   proved require queries.are_moderate()
   claim result.size == queries.axes.size
   claim every coordinates in result {
@@ -156,7 +160,7 @@ inline fn axes_of(queries: Points, chosen: [Query]) -> List<[F32; batch_size]> {
   queries.axes.map(all => slots_of(all, chosen))
 }
 
-inline fn slots_of(all: [F32], chosen: [Query]) -> [F32; batch_size] {
+inline fn slots_of(all: [F64], chosen: [Query]) -> [F64; batch_size] {
   claim every coordinate in result {
     any other in all { identical(other, coordinate) }
   }
@@ -165,7 +169,7 @@ inline fn slots_of(all: [F32], chosen: [Query]) -> [F32; batch_size] {
     identical(result[slot_of(nth)], all.get(chosen[nth].index) else 0.0)
   }
 
-  var coordinates = [F32(0); batch_size]
+  var coordinates = [F64(0); batch_size]
   for slot, edit coordinate in coordinates {
     coordinate = all[chosen[min(slot % lanes * depth + slot / lanes, chosen.size - 1)].index]
   }
@@ -228,7 +232,7 @@ simd fn Batch.new(queries: Points, chosen: [Query], points: Grid) -> Batch {
 // Returns the steps from each query to each level of an axis, rounded down.
 simd fn steps_to_levels(
   ruler: Ruler,
-  coordinates: [F32; batch_size],
+  coordinates: [F64; batch_size],
   scales: [F32; batch_size],
 ) -> List<Rows> {
   claim is_table_of(result, ruler, coordinates, scales)
@@ -738,14 +742,14 @@ fn search_grid(queries: Points, points: Grid) -> List<Hit?> {
   hits
 }
 
-simd fn search_in_full(query: [F32], candidates: Points) -> Hit? {
+simd fn search_in_full(query: [F64], candidates: Points) -> Hit? {
   proved require is_moderate(query) and candidates.are_moderate()
   claim candidates.is_nearest(result, query)
 
-  var sums = List.filled(candidates.count(), F32(0))
+  var sums = List.filled(candidates.count(), F64(0))
   for axis, coordinates in candidates.axes {
     invariant every point, sum in sums {
-      identical(sum, squared_along(point_in(candidates.axes, point), query, axis))
+      identical(sum, sum_along(point_in(candidates.axes, point), query, axis))
     }
 
     (run, coordinate) = (coordinates[..sums.size], query[axis])
@@ -755,14 +759,17 @@ simd fn search_in_full(query: [F32], candidates: Points) -> Hit? {
     }
   }
 
-  prove every point, sum in sums { sum >= 0.0 } by {
+  squares = sums.map(sum => F32(sum))
+  prove every point, squared in squares { squared >= 0.0 } by {
     distance_is_moderate(point_in(candidates.axes, point), query, candidates.axes.size)
   }
 
-  index = try sums.find_min_by(sum => sum.abs().bits())
-  prove every point, sum in sums { sums[index] < sum or (sums[index] == sum and index <= point) }
+  index = try squares.find_min_by(squared => squared.abs().bits())
+  prove every point, squared in squares {
+    squares[index] < squared or (squares[index] == squared and index <= point)
+  }
 
-  Hit { index: u32(index), squared_distance: sums[index] }
+  Hit { index: u32(index), squared_distance: squares[index] }
 }
 
 // A tie goes to the lowest index. It uses all the cores.

@@ -2,7 +2,7 @@
 part fairness, proofs/pairing
 
 import ./nearest
-import ./points { Hit, Points, distance_is_moderate, is_moderate, no_hit, point_in, squared_along }
+import ./points { Hit, Points, distance_is_moderate, is_moderate, no_hit, point_in, sum_along }
 import ./tree { Tree }
 
 pub type ReuseLimit = Int where it >= 1
@@ -46,7 +46,7 @@ fn mirror_of(all: Points) -> Points {
   Points { axes: all.axes.map(axis => axis.map(coordinate => -coordinate)) }
 }
 
-inline fn mirror(edit position: [F32]) {
+inline fn mirror(edit position: [F64]) {
   claim is_mirrored(position, old position)
 
   for edit coordinate in position { coordinate = -coordinate }
@@ -62,7 +62,7 @@ fn Pool.of(all: Points) -> Pool {
   Pool { points: all, free: Tree.of(all) }
 }
 
-fn Pool.nearest(self, query: [F32], squared_reach: F32) -> Hit? {
+fn Pool.nearest(self, query: [F64], squared_reach: F32) -> Hit? {
   require query.size == @points.axes.size
   proved require @is_of(@points) and is_moderate(query) and squared_reach >= 0.0
   claim @is_nearest(result, query, squared_reach)
@@ -89,7 +89,7 @@ type Pairing {
   uses: List<u32>,
   enrolled: Pool,
   outside: Pool,
-  position: List<F32>,
+  position: List<F64>,
 }
 
 fn Pairing.new(field: Field) -> Pairing {
@@ -101,7 +101,7 @@ fn Pairing.new(field: Field) -> Pairing {
     uses: List.filled(field.outside.count(), u32(0)),
     enrolled: Pool.of(field.mirrored_enrolled),
     outside: Pool.of(field.outside),
-    position: List.filled(field.outside.axes.size, F32(0)),
+    position: List.filled(field.outside.axes.size, F64(0)),
   }
 }
 

@@ -87,7 +87,7 @@ test "gives what sorting would when there are several heads, and the tree has tw
   expect closest_first(enrolled, outside, limits) == plain_closest_first(enrolled, outside, limits)
 }
 
-fn on_a_line(take coordinates: List<F32>) -> Points { Points { axes: [coordinates] } }
+fn on_a_line(take coordinates: List<F64>) -> Points { Points { axes: [coordinates] } }
 
 test "the closer farm wins, and a farm just at the greatest distance is in reach" {
   enrolled = on_a_line([0.0, 1.0, 5.0])

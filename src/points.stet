@@ -2,17 +2,17 @@
 part proofs/points
 
 // Each axis has one coordinate of every point.
-pub data Points { axes: List<List<F32>> } where axes.size > 0
+pub data Points { axes: List<List<F64>> } where axes.size > 0
 
 pub fn Points.count(self) -> Size { @axes[0].size }
 
-pub fn Points.at(self, index: Size) -> List<F32> {
+pub fn Points.at(self, index: Size) -> List<F64> {
   claim identical(result, point_in(@axes, index))
 
   @axes.map(axis => axis[index])
 }
 
-pub inline fn Points.copy_to(self, edit position: [F32], index: Size) {
+pub inline fn Points.copy_to(self, edit position: [F64], index: Size) {
   require position.size == @axes.size
   claim identical(position, point_in(@axes, index))
 
@@ -36,10 +36,10 @@ pub inline fn Hit.is_before(self, other: Hit) -> Bool {
 // What the searches claim.
 
 pub const most_axes = 1_000_000
-pub const largest_coordinate: F32 = 1e9
+pub const largest_coordinate: F64 = 1e9
 
 // Within these limits, no squared distance overflows.
-pub spec fn is_moderate(point: [F32]) -> Bool {
+pub spec fn is_moderate(point: [F64]) -> Bool {
   point.size <= most_axes and every coordinate in point { coordinate.abs() <= largest_coordinate }
 }
 
@@ -66,25 +66,39 @@ pub simd fn Points.check_moderate(self) -> Bool {
   @axes.size <= most_axes
 }
 
-pub spec fn point_in(axes: [List<F32>], index: Int) -> [F32] {
+pub spec fn point_in(axes: [List<F64>], index: Int) -> [F64] {
   axes.map(axis => axis.get(index) else 0.0)
 }
 
-pub spec fn gap_along(point: [F32], query: [F32], axis: Int) -> F32 {
+pub spec fn gap_along(point: [F64], query: [F64], axis: Int) -> F64 {
   (point.get(axis) else 0.0) - (query.get(axis) else 0.0)
 }
 
-// The squared distance along the first few axes, as it's rounded when it's measured in full.
-pub spec fn squared_along(point: [F32], query: [F32], axes: Int) -> F32 {
+// The sum of the squared gaps along the first few axes.
+pub spec fn sum_along(point: [F64], query: [F64], axes: Int) -> F64 {
   decreases max(axes, 0)
 
   if axes <= 0 { return 0.0 }
   gap = gap_along(point, query, axes - 1)
-  gap.mul_add(gap, squared_along(point, query, axes - 1))
+  gap.mul_add(gap, sum_along(point, query, axes - 1))
 }
 
-pub spec fn Points.squared_to(self, index: Int, query: [F32]) -> F32 {
+// A squared distance is added up in 64 bits, and compared in 32. That drops the digits that the
+// adding can disturb, so that unlike gaps tie if they come to the same distance.
+pub spec fn squared_along(point: [F64], query: [F64], axes: Int) -> F32 {
+  F32(sum_along(point, query, axes))
+}
+
+pub spec fn Points.squared_to(self, index: Int, query: [F64]) -> F32 {
   squared_along(point_in(@axes, index), query, @axes.size)
+}
+
+pub inline fn rounded<n>(sums: [F64; n]) -> [F32; n] {
+  claim every at in 0..n { identical(result[at], F32(sums[at])) }
+
+  var squares = [F32(0); n]
+  for at in 0..n { squares[at] = F32(sums[at]) }
+  squares
 }
 
 pub spec fn Hit.is_no_worse(self, index: Int, squared_distance: F32) -> Bool {
@@ -94,7 +108,7 @@ pub spec fn Hit.is_no_worse(self, index: Int, squared_distance: F32) -> Bool {
 
 // It's the first of the nearest points, with its distance. There's none only if there are no
 // points.
-pub spec fn Points.is_nearest(self, found: Hit?, query: [F32]) -> Bool {
+pub spec fn Points.is_nearest(self, found: Hit?, query: [F64]) -> Bool {
   hit = found else return @count() == 0
   hit.index < @count()
     and hit.squared_distance == @squared_to(hit.index, query)

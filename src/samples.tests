@@ -13,7 +13,7 @@ import ./survey { Survey }
 // Coordinates are whole numbers below `spread`, so a small spread gives many ties.
 pub fn grid_points(edit rng: random.Rng, count: Size, dimensions: Size, spread: Int) -> Points {
   Points {
-    axes: List.filled_by(dimensions, _ => List.filled_by(count, _ => F32(rng.below(spread)))),
+    axes: List.filled_by(dimensions, _ => List.filled_by(count, _ => F64(rng.below(spread)))),
   }
 }
 
@@ -21,13 +21,13 @@ pub fn grid_points(edit rng: random.Rng, count: Size, dimensions: Size, spread: 
 pub fn awkward_points(edit rng: random.Rng, count: Size, dimensions: Size) -> Points {
   axes = List.filled_by(dimensions, _ => {
     shape = rng.below(5)
-    List.filled_by(count, _ => F32(match shape {
+    List.filled_by(count, _ => match shape {
       0 => rng.normal()
       1 => (3.0 * rng.normal()).exp()
       2 => 0.1 * F64(rng.below(4))
       3 => 50.0 * F64(rng.below(2)) + 1e-4 * rng.normal()
       else => 1e-22 * rng.normal()
-    }))
+    })
   })
 
   Points { axes }
@@ -38,17 +38,17 @@ pub fn between(points: Points, start: Size, end: Size) -> Points {
 }
 
 // This rounds just as the program does.
-pub fn squared_distance(first: [F32], second: [F32]) -> F32 {
-  var sum = F32(0)
+pub fn squared_distance(first: [F64], second: [F64]) -> F32 {
+  var sum = 0.0
   for axis, coordinate in first {
     gap = coordinate - second[axis]
     sum = gap.mul_add(gap, sum)
   }
 
-  sum
+  F32(sum)
 }
 
-pub fn plain_nearest(points: Points, query: [F32]) -> Hit? {
+pub fn plain_nearest(points: Points, query: [F64]) -> Hit? {
   var best: Hit? = none
   for index in 0..points.count() {
     distance = squared_distance(points.at(index), query)

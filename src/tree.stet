@@ -7,7 +7,7 @@ import masks
 import sorted/numbers
 import ./points {
   Hit, Points, bits_are_in_order, distance_is_moderate, gap_along, is_moderate, most_axes, no_hit,
-  point_in, squared_along,
+  point_in, rounded, squared_along, sum_along,
 }
 
 const leaf_size = 32
@@ -31,7 +31,7 @@ inline fn Slots.lowest<n>(self) -> u32 {
 }
 
 // The children's boxes along one axis.
-type Extents { low: [F32; fan_out], high: [F32; fan_out] }
+type Extents { low: [F64; fan_out], high: [F64; fan_out] }
 
 // Node `n` has the children from `n * fan_out` on, and an item of `extents` for each axis.
 type Level { nodes: List<Slots<fan_out>>, extents: List<Extents> }
@@ -42,16 +42,16 @@ pub type Tree {
   dimensions: Size,
   places: List<u32>,
   leaves: List<Slots<leaf_size>>,
-  coordinates: List<[F32; leaf_size]>,
+  coordinates: List<[F64; leaf_size]>,
   levels: List<Level>,
 }
 
 // Judges by a few of the points.
 fn widest_axis(points: Points, keys: [u64]) -> Size {
   step = keys.size.ceil_div(16)
-  var widest: Size = 0, most = F32(0)
+  var widest: Size = 0, most = F64(0)
   for axis, coordinates in points.axes {
-    var sum = F32(0), squares = F32(0), count = F32(0)
+    var sum = F64(0), squares = F64(0), count = F64(0)
     first = coordinates[u32.wrap(keys[0])]
     for at in 0..keys.size by step {
       gap = coordinates[u32.wrap(keys[at])] - first
@@ -65,13 +65,15 @@ fn widest_axis(points: Points, keys: [u64]) -> Size {
   widest
 }
 
-fn sort_along(coordinates: [F32], edit keys: [u64]) {
+fn sort_along(coordinates: [F64], edit keys: [u64]) {
   claim has_points_of(keys, old keys)
 
+  // A key has room for 32 bits, which tell close points apart if they're measured from one of them.
+  origin = coordinates[u32.wrap(keys[0])]
   for at, edit key in keys {
     invariant every done in 0..keys.size { u32.wrap(keys[done]) == u32.wrap((old keys)[done]) }
 
-    bits = coordinates[u32.wrap(key)].bits()
+    bits = F32(coordinates[u32.wrap(key)] - origin).bits()
     in_order = bits ^ (u32.wrap(i32.wrap(bits) >> 31) | 0x8000_0000)
     key = u64(in_order) << 32 | key & 0xffff_ffff
   }
@@ -102,10 +104,10 @@ fn arrange(points: Points, edit keys: [u64], part_size: Size) {
   }
 }
 
-inline fn bounds_of<n>(lows: [F32; n], highs: [F32; n]) -> (F32, F32) {
+inline fn bounds_of<n>(lows: [F64; n], highs: [F64; n]) -> (F64, F64) {
   claim encloses(result.0, result.1, lows, highs)
 
-  var low = F32.infinity(), high = -F32.infinity()
+  var low = F64.infinity(), high = -F64.infinity()
   for slot in 0..n {
     low = if lows[slot] < low { lows[slot] } else { low }
     high = if highs[slot] > high { highs[slot] } else { high }
@@ -128,8 +130,8 @@ inline fn node_above<n>(children: [Slots<n>], number: Size) -> Slots<fan_out> {
 }
 
 // Returns the boxes of a node's children along one axis.
-inline fn extents_of(children: Size, node: Size, bounds: pure fn(Int) -> (F32, F32)) -> Extents {
-  var extents = Extents { low: [F32.infinity(); fan_out], high: [-F32.infinity(); fan_out] }
+inline fn extents_of(children: Size, node: Size, bounds: pure fn(Int) -> (F64, F64)) -> Extents {
+  var extents = Extents { low: [F64.infinity(); fan_out], high: [-F64.infinity(); fan_out] }
   for slot in 0..min(fan_out, children - node * fan_out) {
     (extents.low[slot], extents.high[slot]) = bounds(node * fan_out + slot)
   }
@@ -151,10 +153,10 @@ fn leaf_of(keys: [u64], number: Size) -> Slots<leaf_size> {
 }
 
 // Spare slots repeat a point, so that they don't stretch the leaf's box.
-inline fn row_of(coordinates: [F32], leaf: Slots<leaf_size>) -> [F32; leaf_size] {
+inline fn row_of(coordinates: [F64], leaf: Slots<leaf_size>) -> [F64; leaf_size] {
   claim is_row_of(result, coordinates, leaf)
 
-  var row = [F32(0); leaf_size]
+  var row = [F64(0); leaf_size]
   for slot, index in leaf.indexes {
     row[slot] = coordinates[if index == vacant { leaf.indexes[0] } else { index }]
   }
@@ -162,7 +164,7 @@ inline fn row_of(coordinates: [F32], leaf: Slots<leaf_size>) -> [F32; leaf_size]
   row
 }
 
-fn coordinates_of(points: Points, leaves: [Slots<leaf_size>]) -> List<[F32; leaf_size]> {
+fn coordinates_of(points: Points, leaves: [Slots<leaf_size>]) -> List<[F64; leaf_size]> {
   claim are_rows_of(result, points, leaves)
 
   dimensions = points.axes.size
@@ -176,7 +178,7 @@ fn coordinates_of(points: Points, leaves: [Slots<leaf_size>]) -> List<[F32; leaf
 
 simd fn Level.above_leaves(
   leaves: [Slots<leaf_size>],
-  rows: [[F32; leaf_size]],
+  rows: [[F64; leaf_size]],
   dimensions: Size,
 ) -> Level {
   claim result.ranks(leaves) and result.boxes_leaves(leaves.size, rows, dimensions)
@@ -193,7 +195,7 @@ simd fn Level.above_leaves(
 }
 
 inline fn leaf_extents(
-  rows: [[F32; leaf_size]],
+  rows: [[F64; leaf_size]],
   leaves: Size,
   dimensions: Size,
   node: Size,
@@ -315,17 +317,17 @@ pub fn Tree.has(self, index: u32) -> Bool {
   @leaves[place / leaf_size].indexes[place % leaf_size] == index
 }
 
-inline fn Tree.distances_to_leaf(self, number: Size, query: [F32]) -> [F32; leaf_size] {
+inline fn Tree.distances_to_leaf(self, number: Size, query: [F64]) -> [F32; leaf_size] {
   proved require query.size == @dimensions
   claim every slot, sum in result {
     identical(sum, @squared_to(number * leaf_size + slot, query))
   }
 
   rows = @coordinates[number * query.size..][..query.size]
-  var sums = [F32(0); leaf_size]
+  var sums = [F64(0); leaf_size]
   for axis, coordinate in query {
     invariant every slot, sum in sums {
-      identical(sum, squared_along(@point_at(number * leaf_size + slot), query, axis))
+      identical(sum, sum_along(@point_at(number * leaf_size + slot), query, axis))
     }
 
     for slot in 0..leaf_size {
@@ -334,10 +336,10 @@ inline fn Tree.distances_to_leaf(self, number: Size, query: [F32]) -> [F32; leaf
     }
   }
 
-  sums
+  rounded(sums)
 }
 
-inline fn Tree.search_leaf(self, number: Size, query: [F32], edit best: Hit) {
+inline fn Tree.search_leaf(self, number: Size, query: [F64], edit best: Hit) {
   proved require query.size == @dimensions and best.squared_distance >= 0.0
   claim @is_improved(best, old best, query)
   claim every place in number * leaf_size..(number + 1) * leaf_size {
@@ -370,27 +372,31 @@ inline fn Tree.search_leaf(self, number: Size, query: [F32], edit best: Hit) {
   }
 }
 
-inline fn gap_to_box(low: F32, high: F32, coordinate: F32) -> F32 {
+inline fn gap_to_box(low: F64, high: F64, coordinate: F64) -> F64 {
   raised = if coordinate < low { low } else { coordinate }
   (if raised > high { high } else { raised }) - coordinate
 }
 
 // No point in a box can measure less than the box does, since the sums are rounded alike.
-inline fn Level.distances_to_boxes(self, node: Size, query: [F32]) -> [F32; fan_out] {
+inline fn Level.distances_to_boxes(self, node: Size, query: [F64]) -> [F32; fan_out] {
   claim every slot, sum in result {
-    identical(sum, @squared_to_box(node * fan_out + slot, query, query.size))
+    identical(sum, @squared_to_box(node * fan_out + slot, query))
   }
 
   boxes = @extents[node * query.size..][..query.size]
-  var sums = [F32(0); fan_out]
+  var sums = [F64(0); fan_out]
   for axis, coordinate in query {
+    invariant every slot, sum in sums {
+      identical(sum, @sum_to_box(node * fan_out + slot, query, axis))
+    }
+
     for slot in 0..fan_out {
       gap = gap_to_box(boxes[axis].low[slot], boxes[axis].high[slot], coordinate)
       sums[slot] = gap.mul_add(gap, sums[slot])
     }
   }
 
-  sums
+  rounded(sums)
 }
 
 // A child's turn is its distance, with its slot in the last bits, so the nearest goes first.
@@ -427,7 +433,7 @@ inline fn take_turn(edit turns: [u32; fan_out]) -> u32 {
   next
 }
 
-simd fn Tree.search_node(self, height: Size, number: Size, query: [F32], edit best: Hit) {
+simd fn Tree.search_node(self, height: Size, number: Size, query: [F64], edit best: Hit) {
   proved require @can_search(query) and best.squared_distance >= 0.0
   claim @is_improved(best, old best, query) and best.squared_distance >= 0.0
   claim @are_beaten(height + 1, number, best, query)
@@ -472,7 +478,7 @@ simd fn Tree.search_node(self, height: Size, number: Size, query: [F32], edit be
 }
 
 // Returns the first of the nearest points that are left, if it's within reach.
-pub fn Tree.nearest(self, query: [F32], squared_reach: F32) -> Hit? {
+pub fn Tree.nearest(self, query: [F64], squared_reach: F32) -> Hit? {
   require query.size == @dimensions
   proved require @can_search(query) and squared_reach >= 0.0
   claim @is_answer(result, query, squared_reach)

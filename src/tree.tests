@@ -1,7 +1,7 @@
 import random
 import ./samples { awkward_points, between, grid_points, squared_distance }
 
-fn plain_nearest_left(points: Points, are_left: [Bool], query: [F32], squared_reach: F32) -> Hit? {
+fn plain_nearest_left(points: Points, are_left: [Bool], query: [F64], squared_reach: F32) -> Hit? {
   var in_reach = List<Hit>()
   for index, is_left in are_left {
     distance = squared_distance(points.at(index), query)

@@ -29,14 +29,14 @@ pub fn Space.points_of(self, group: Group, farms: [u32]) -> Points {
   claim result.are_moderate() and result.count() == farms.size
 
   columns = group.measurements.map(column => column.select(farms))
-  var axes = List.filled_by(max(@basis.axes.size, 1), _ => List.filled(farms.size, F32(0)))
+  var axes = List.filled_by(max(@basis.axes.size, 1), _ => List.filled(farms.size, 0.0))
   var block = Block.new(columns.size)
   for first in 0..farms.size by block_size {
     count = min(farms.size - first, block_size)
     @basis.convert(edit block, columns, first, count)
     for axis, column in @basis.axes {
       values = block.columns[column][..count]
-      for row, edit coordinate in axes[axis][first..][..count] { coordinate = F32(values[row]) }
+      for row, edit coordinate in axes[axis][first..][..count] { coordinate = values[row] }
     }
   }
 

@@ -26,7 +26,7 @@ fn space_of(rows: [List<F64>]) -> Whitened {
 }
 
 fn Whitened.squared_distance_to(self, outside: Size) -> F64 {
-  math.sum_of_pairs(@enrolled.at(0), @outside.at(outside), (a, b) => F64(a - b).powi(2))
+  math.sum_of_pairs(@enrolled.at(0), @outside.at(outside), (a, b) => (a - b).powi(2))
 }
 
 // The textbook's formula, with the covariance matrix inverted by its cofactors.

@@ -12,4 +12,4 @@ awk -v farms=800000 -v pull=1.2 -f "$(dirname "$0")/make_national.awk" > farms.c
 expect_checksum farms.csv '912386846 42145182'
 "$PROGRAM" farms.csv --reuse 2 --pairs pairs.csv > report
 expect_checksum report '14134391 326490'
-expect_checksum pairs.csv '843214335 10790783'
+expect_checksum pairs.csv '3695222113 10790783'

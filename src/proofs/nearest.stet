@@ -2,7 +2,7 @@
 // worse than the point, or else a look at the point is waiting in line.
 part of nearest
 
-spec fn query_in(axes: [[F32; batch_size]], slot: Int) -> [F32] {
+spec fn query_in(axes: [[F64; batch_size]], slot: Int) -> [F64] {
   axes.map(coordinates => coordinates.get(slot) else 0.0)
 }
 
@@ -20,13 +20,13 @@ spec fn can_search(queries: Points, points: Grid) -> Bool {
     and points.has_true_cells()
 }
 
-spec fn can_measure(points: Grid, axes: [[F32; batch_size]]) -> Bool {
+spec fn can_measure(points: Grid, axes: [[F64; batch_size]]) -> Bool {
   is_moderate_grid(points) and axes.size == points.sorted.size and every coordinates in axes {
     every coordinate in coordinates { coordinate.abs() <= 1e9 }
   }
 }
 
-proof fn pair_is_moderate(points: Grid, axes: [[F32; batch_size]], at: Int, slot: Int) {
+proof fn pair_is_moderate(points: Grid, axes: [[F64; batch_size]], at: Int, slot: Int) {
   require can_measure(points, axes)
   claim is_moderate(point_in(points.sorted, at)) and is_moderate(query_in(axes, slot))
   claim 0.0 <= points.squared_to(at, query_in(axes, slot)) <= 1e26
@@ -35,26 +35,26 @@ proof fn pair_is_moderate(points: Grid, axes: [[F32; batch_size]], at: Int, slot
 }
 
 // The hit is one of the grid's points, with its true distance.
-spec fn is_found(hit: Hit, points: Grid, query: [F32]) -> Bool {
+spec fn is_found(hit: Hit, points: Grid, query: [F64]) -> Bool {
   hit.squared_distance >= 0.0 and any at in 0..points.indexes.size {
     hit.index == points.indexes[at] and hit.squared_distance == points.squared_to(at, query)
   }
 }
 
-spec fn beats(hit: Hit, points: Grid, query: [F32], at: Int) -> Bool {
+spec fn beats(hit: Hit, points: Grid, query: [F64], at: Int) -> Bool {
   hit.is_no_worse(points.index_at(at), points.squared_to(at, query))
 }
 
-spec fn covers(hit: Hit, points: Grid, query: [F32], start: Int, end: Int) -> Bool {
+spec fn covers(hit: Hit, points: Grid, query: [F64], start: Int, end: Int) -> Bool {
   every at in start..end { beats(hit, points, query, at) }
 }
 
-spec fn is_improved(hit: Hit, earlier: Hit, points: Grid, query: [F32]) -> Bool {
+spec fn is_improved(hit: Hit, earlier: Hit, points: Grid, query: [F64]) -> Bool {
   hit.is_no_worse(earlier.index, earlier.squared_distance)
     and (identical(hit, earlier) or is_found(hit, points, query))
 }
 
-spec fn is_best(hit: Hit, points: Grid, query: [F32]) -> Bool {
+spec fn is_best(hit: Hit, points: Grid, query: [F64]) -> Bool {
   is_found(hit, points, query) and covers(hit, points, query, 0, points.count())
 }
 
@@ -62,7 +62,7 @@ spec fn is_answered(query: Query, queries: Points, points: Grid) -> Bool {
   is_best(query.nearest, points, point_in(queries.axes, query.index))
 }
 
-proof fn best_is_nearest(hit: Hit, points: Grid, candidates: Points, query: [F32]) {
+proof fn best_is_nearest(hit: Hit, points: Grid, candidates: Points, query: [F64]) {
   require points.is_of(candidates), is_best(hit, points, query)
   claim candidates.is_nearest(hit, query)
 
@@ -104,7 +104,7 @@ spec fn steps_in(tables: [List<Rows>], axis: Int, level: Int, row: Int, lane: In
 spec fn is_table_of(
   table: [Rows],
   ruler: Ruler,
-  coordinates: [F32; batch_size],
+  coordinates: [F64; batch_size],
   scales: [F32; batch_size],
 ) -> Bool {
   table.size == ruler.edges.size - 1 and every level, rows in table {
@@ -153,7 +153,7 @@ spec fn rounds_down(
   to_heads: [List<Rows>],
   to_tails: [Row; 256],
   points: Grid,
-  query: [F32],
+  query: [F64],
   scale: F32,
   head: Int,
   at: Int,
@@ -169,7 +169,7 @@ spec fn are_tables_of(
   to_heads: [List<Rows>],
   to_tails: [Row; 256],
   points: Grid,
-  axes: [[F32; batch_size]],
+  axes: [[F64; batch_size]],
   scales: [F32; batch_size],
 ) -> Bool {
   opaque
@@ -198,7 +198,7 @@ proof fn tables_round_down(
   tables: [List<Rows>],
   to_tails: [Row; 256],
   points: Grid,
-  axes: [[F32; batch_size]],
+  axes: [[F64; batch_size]],
   scales: [F32; batch_size],
 ) {
   require points.has_true_cells(), can_measure(points, axes), tables.size == axes.size
@@ -242,7 +242,7 @@ proof fn tables_round_down(
 spec fn axis_rounds_down(
   tables: [List<Rows>],
   points: Grid,
-  query: [F32],
+  query: [F64],
   scale: F32,
   head: Int,
   at: Int,
@@ -256,7 +256,7 @@ spec fn axis_rounds_down(
 proof fn level_rounds_down(
   tables: [List<Rows>],
   points: Grid,
-  axes: [[F32; batch_size]],
+  axes: [[F64; batch_size]],
   scales: [F32; batch_size],
   head: Int,
   at: Int,
@@ -283,7 +283,7 @@ proof fn level_rounds_down(
 proof fn head_rounds_down(
   tables: [List<Rows>],
   points: Grid,
-  query: [F32],
+  query: [F64],
   scale: F32,
   head: Int,
   at: Int,
@@ -308,7 +308,7 @@ proof fn pair_rounds_down(
   tables: [List<Rows>],
   to_tails: [Row; 256],
   points: Grid,
-  query: [F32],
+  query: [F64],
   scale: F32,
   head: Int,
   at: Int,

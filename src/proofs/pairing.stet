@@ -3,7 +3,7 @@
 // still wait.
 part of pairing
 
-spec fn is_mirrored(image: [F32], original: [F32]) -> Bool {
+spec fn is_mirrored(image: [F64], original: [F64]) -> Bool {
   image.size == original.size
     and every at, coordinate in image { identical(coordinate, -original[at]) }
 }
@@ -32,7 +32,7 @@ spec fn Field.squared(self, farm: Int, other: Int) -> F32 {
   squared_between(@enrolled, farm, @outside, other)
 }
 
-proof fn gap_is_mutual(first: F32, second: F32, sum: F32, same_sum: F32) {
+proof fn gap_is_mutual(first: F64, second: F64, sum: F64, same_sum: F64) {
   require first.abs() <= 1e9, second.abs() <= 1e9, 0.0 <= sum <= 1e26, same_sum == sum
 
   spec (gap, image) = (first - second, -second - -first)
@@ -42,16 +42,16 @@ proof fn gap_is_mutual(first: F32, second: F32, sum: F32, same_sum: F32) {
 }
 
 proof fn distance_is_mutual(
-  first: [F32],
-  second: [F32],
-  first_image: [F32],
-  second_image: [F32],
+  first: [F64],
+  second: [F64],
+  first_image: [F64],
+  second_image: [F64],
   axes: Int,
 ) {
   require is_moderate(first), is_moderate(second), 0 <= axes <= first.size == second.size
   require is_mirrored(first_image, first), is_mirrored(second_image, second)
   decreases axes
-  claim squared_along(first, second, axes) == squared_along(second_image, first_image, axes)
+  claim sum_along(first, second, axes) == sum_along(second_image, first_image, axes)
 
   if axes > 0 {
     last = axes - 1
@@ -60,13 +60,13 @@ proof fn distance_is_mutual(
     gap_is_mutual(
       first[last],
       second[last],
-      squared_along(first, second, last),
-      squared_along(second_image, first_image, last),
+      sum_along(first, second, last),
+      sum_along(second_image, first_image, last),
     )
   }
 }
 
-proof fn distances_are_mutual(field: Field, other: Int, image: [F32]) {
+proof fn distances_are_mutual(field: Field, other: Int, image: [F64]) {
   spec (point, axes) = (point_in(field.outside.axes, other), field.outside.axes.size)
 
   require field.is_sound(), is_mirrored(image, point)
@@ -150,7 +150,7 @@ spec fn Pool.is_of(self, all: Points) -> Bool { identical(@points, all) and @fre
 
 spec fn Pool.has(self, index: Int) -> Bool { @free.holds(index) }
 
-spec fn Pool.is_nearest(self, answer: Hit?, query: [F32], squared_reach: F32) -> Bool {
+spec fn Pool.is_nearest(self, answer: Hit?, query: [F64], squared_reach: F32) -> Bool {
   (if answer is some(found) {
     found.index < @points.count()
       and @has(found.index)

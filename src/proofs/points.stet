@@ -1,15 +1,15 @@
 part of points
 
-pub proof fn gap_is_moderate(point: [F32], query: [F32], axis: Int) {
+pub proof fn gap_is_moderate(point: [F64], query: [F64], axis: Int) {
   require is_moderate(point), is_moderate(query)
   claim gap_along(point, query, axis).abs() <= 2.1e9
 }
 
-pub proof fn distance_is_moderate(point: [F32], query: [F32], axes: Int) {
+pub proof fn distance_is_moderate(point: [F64], query: [F64], axes: Int) {
   require is_moderate(point), is_moderate(query), 0 <= axes <= most_axes
   decreases axes
   claim 0.0 <= squared_along(point, query, axes) <= 1e26
-  claim F64(squared_along(point, query, axes)) <= F64(axes) * 1e19
+  claim 0.0 <= sum_along(point, query, axes) <= F64(axes) * 1e19
 
   if axes > 0 {
     distance_is_moderate(point, query, axes - 1)

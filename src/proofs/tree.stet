@@ -26,7 +26,7 @@ proof fn position_splits(count: Int, dimensions: Int, number: Int, axis: Int) {
   claim 0 <= at < count * dimensions and at / dimensions == number and at % dimensions == axis
 }
 
-spec fn encloses<n>(low: F32, high: F32, lows: [F32; n], highs: [F32; n]) -> Bool {
+spec fn encloses<n>(low: F64, high: F64, lows: [F64; n], highs: [F64; n]) -> Bool {
   not low.is_nan()
     and not high.is_nan()
     and every slot in 0..n { not lows[slot] < low and not highs[slot] > high }
@@ -54,15 +54,15 @@ spec fn are_places_in(places: [u32], leaves: [Slots<leaf_size>]) -> Bool {
 }
 
 spec fn row_in(
-  rows: [[F32; leaf_size]],
+  rows: [[F64; leaf_size]],
   dimensions: Int,
   leaf: Int,
   axis: Int,
-) -> [F32; leaf_size] {
-  rows.get(leaf * dimensions + axis) else [F32(0); leaf_size]
+) -> [F64; leaf_size] {
+  rows.get(leaf * dimensions + axis) else [F64(0); leaf_size]
 }
 
-spec fn is_row_of(row: [F32; leaf_size], coordinates: [F32], leaf: Slots<leaf_size>) -> Bool {
+spec fn is_row_of(row: [F64; leaf_size], coordinates: [F64], leaf: Slots<leaf_size>) -> Bool {
   every slot, index in leaf.indexes {
     if index == vacant {
       any coordinate in coordinates { identical(row[slot], coordinate) }
@@ -72,7 +72,7 @@ spec fn is_row_of(row: [F32; leaf_size], coordinates: [F32], leaf: Slots<leaf_si
   }
 }
 
-spec fn are_rows_of(rows: [[F32; leaf_size]], points: Points, leaves: [Slots<leaf_size>]) -> Bool {
+spec fn are_rows_of(rows: [[F64; leaf_size]], points: Points, leaves: [Slots<leaf_size>]) -> Bool {
   every number in 0..leaves.size {
     every axis in 0..points.axes.size {
       is_row_of(row_in(rows, points.axes.size, number, axis), points.axes[axis], leaves[number])
@@ -94,7 +94,7 @@ spec fn Level.extents_at(self, dimensions: Int, node: Int, axis: Int) -> Extents
   extents_in(@extents, dimensions, node, axis)
 }
 
-spec fn Level.box_of(self, dimensions: Int, child: Int, axis: Int) -> (F32, F32) {
+spec fn Level.box_of(self, dimensions: Int, child: Int, axis: Int) -> (F64, F64) {
   extents = @extents_at(dimensions, child / fan_out, axis)
   (extents.low[max(child, 0) % fan_out], extents.high[max(child, 0) % fan_out])
 }
@@ -104,13 +104,13 @@ spec fn Level.boxes<n>(
   dimensions: Int,
   child: Int,
   axis: Int,
-  lows: [F32; n],
-  highs: [F32; n],
+  lows: [F64; n],
+  highs: [F64; n],
 ) -> Bool {
   encloses(@box_of(dimensions, child, axis).0, @box_of(dimensions, child, axis).1, lows, highs)
 }
 
-spec fn Level.boxes_leaves(self, leaves: Int, rows: [[F32; leaf_size]], dimensions: Int) -> Bool {
+spec fn Level.boxes_leaves(self, leaves: Int, rows: [[F64; leaf_size]], dimensions: Int) -> Bool {
   every child in 0..leaves {
     every axis in 0..dimensions {
       @boxes(
@@ -144,7 +144,7 @@ spec fn are_ranked(levels: [Level], leaves: [Slots<leaf_size>]) -> Bool {
     and every height in 1..levels.size { levels[height].ranks(levels[height - 1].nodes) }
 }
 
-spec fn are_boxed(levels: [Level], leaves: Int, rows: [[F32; leaf_size]], dimensions: Int) -> Bool {
+spec fn are_boxed(levels: [Level], leaves: Int, rows: [[F64; leaf_size]], dimensions: Int) -> Bool {
   levels.size > 0
     and levels[0].boxes_leaves(leaves, rows, dimensions)
     and every height in 1..levels.size {
@@ -158,17 +158,17 @@ pub spec fn Tree.is_nested(self) -> Bool {
     and @levels[@levels.size - 1].nodes.size <= 1
 }
 
-spec fn Tree.point_at(self, place: Int) -> [F32] {
+spec fn Tree.point_at(self, place: Int) -> [F64] {
   range_list(0, @dimensions).map(
     axis => row_in(@coordinates, @dimensions, place / leaf_size, axis)[max(place, 0) % leaf_size]
   )
 }
 
-spec fn Tree.squared_to(self, place: Int, query: [F32]) -> F32 {
+spec fn Tree.squared_to(self, place: Int, query: [F64]) -> F32 {
   squared_along(@point_at(place), query, @dimensions)
 }
 
-pub spec fn Tree.can_search(self, query: [F32]) -> Bool {
+pub spec fn Tree.can_search(self, query: [F64]) -> Bool {
   opaque
 
   query.size == @dimensions
@@ -177,23 +177,23 @@ pub spec fn Tree.can_search(self, query: [F32]) -> Bool {
     and every place in 0..@leaves.size * leaf_size { is_moderate(@point_at(place)) }
 }
 
-spec fn Tree.is_beaten(self, place: Int, best: Hit, query: [F32]) -> Bool {
+spec fn Tree.is_beaten(self, place: Int, best: Hit, query: [F64]) -> Bool {
   (index, distance) = (index_in(@leaves, place), @squared_to(place, query))
   index == vacant or distance.is_nan() or best.is_no_worse(index, distance)
 }
 
-spec fn Tree.is_found(self, found: Hit, query: [F32]) -> Bool {
+spec fn Tree.is_found(self, found: Hit, query: [F64]) -> Bool {
   found.index != vacant and any place in 0..@leaves.size * leaf_size {
     found.index == index_in(@leaves, place) and found.squared_distance == @squared_to(place, query)
   }
 }
 
-spec fn Tree.is_improved(self, best: Hit, earlier: Hit, query: [F32]) -> Bool {
+spec fn Tree.is_improved(self, best: Hit, earlier: Hit, query: [F64]) -> Bool {
   best.is_no_worse(earlier.index, earlier.squared_distance)
     and (identical(best, earlier) or @is_found(best, query))
 }
 
-proof fn found_is_moderate(tree: Tree, best: Hit, earlier: Hit, query: [F32]) {
+proof fn found_is_moderate(tree: Tree, best: Hit, earlier: Hit, query: [F64]) {
   require tree.can_search(query),
     earlier.squared_distance >= 0.0,
     tree.is_improved(best, earlier, query)
@@ -211,13 +211,13 @@ spec fn ancestor(place: Int, height: Int) -> Int {
   if height <= 0 { place / leaf_size } else { ancestor(place, height - 1) / fan_out }
 }
 
-spec fn Tree.are_beaten(self, height: Int, number: Int, best: Hit, query: [F32]) -> Bool {
+spec fn Tree.are_beaten(self, height: Int, number: Int, best: Hit, query: [F64]) -> Bool {
   every place in 0..@leaves.size * leaf_size {
     if ancestor(place, height) == number { @is_beaten(place, best, query) }
   }
 }
 
-spec fn Level.gap_to(self, child: Int, query: [F32], axis: Int) -> F32 {
+spec fn Level.gap_to(self, child: Int, query: [F64], axis: Int) -> F64 {
   gap_to_box(
     @box_of(query.size, child, axis).0,
     @box_of(query.size, child, axis).1,
@@ -225,12 +225,16 @@ spec fn Level.gap_to(self, child: Int, query: [F32], axis: Int) -> F32 {
   )
 }
 
-spec fn Level.squared_to_box(self, child: Int, query: [F32], axes: Int) -> F32 {
+spec fn Level.sum_to_box(self, child: Int, query: [F64], axes: Int) -> F64 {
   decreases max(axes, 0)
 
   if axes <= 0 { return 0.0 }
   gap = @gap_to(child, query, axes - 1)
-  gap.mul_add(gap, @squared_to_box(child, query, axes - 1))
+  gap.mul_add(gap, @sum_to_box(child, query, axes - 1))
+}
+
+spec fn Level.squared_to_box(self, child: Int, query: [F64]) -> F32 {
+  F32(@sum_to_box(child, query, query.size))
 }
 
 proof fn ancestor_exists(tree: Tree, place: Int, height: Int) {
@@ -280,7 +284,7 @@ proof fn point_is_in_boxes(tree: Tree, place: Int, height: Int, axis: Int) {
   }
 }
 
-proof fn box_is_no_further(level: Level, child: Int, point: [F32], query: [F32], axes: Int) {
+proof fn box_is_no_further(level: Level, child: Int, point: [F64], query: [F64], axes: Int) {
   require is_moderate(point), is_moderate(query), 0 <= axes <= point.size == query.size
   require every axis in 0..axes {
     level.box_of(query.size, child, axis).0
@@ -289,7 +293,7 @@ proof fn box_is_no_further(level: Level, child: Int, point: [F32], query: [F32],
   }
 
   decreases axes
-  claim 0.0 <= level.squared_to_box(child, query, axes) <= squared_along(point, query, axes)
+  claim 0.0 <= level.sum_to_box(child, query, axes) <= sum_along(point, query, axes)
 
   if axes > 0 {
     box_is_no_further(level, child, point, query, axes - 1)
@@ -300,19 +304,19 @@ proof fn box_is_no_further(level: Level, child: Int, point: [F32], query: [F32],
       box.1,
       point[axes - 1],
       query[axes - 1],
-      level.squared_to_box(child, query, axes - 1),
-      squared_along(point, query, axes - 1),
+      level.sum_to_box(child, query, axes - 1),
+      sum_along(point, query, axes - 1),
     )
   }
 }
 
 proof fn one_more_axis(
-  low: F32,
-  high: F32,
-  inside: F32,
-  coordinate: F32,
-  to_box: F32,
-  to_point: F32,
+  low: F64,
+  high: F64,
+  inside: F64,
+  coordinate: F64,
+  to_box: F64,
+  to_point: F64,
 ) {
   require low <= inside <= high,
     inside.abs() <= 1e9,
@@ -326,7 +330,7 @@ proof fn one_more_axis(
   narrower_is_nearer(narrow, wide, to_box, to_point)
 }
 
-proof fn narrower_is_nearer(narrow: F32, wide: F32, to_box: F32, to_point: F32) {
+proof fn narrower_is_nearer(narrow: F64, wide: F64, to_box: F64, to_point: F64) {
   require 0.0 <= narrow <= wide <= 2.1e9 or -2.1e9 <= wide <= narrow <= 0.0,
     0.0 <= to_box <= to_point <= 1e26
   claim 0.0 <= narrow.mul_add(narrow, to_box) <= wide.mul_add(wide, to_point)
@@ -339,7 +343,7 @@ proof fn box_may_be_skipped(
   number: Int,
   slot: Int,
   best: Hit,
-  query: [F32],
+  query: [F64],
 ) {
   require tree.can_search(query), best.squared_distance >= 0.0
   require 0 <= height < tree.levels.size,
@@ -347,7 +351,7 @@ proof fn box_may_be_skipped(
     0 <= slot < fan_out
 
   spec (level, child) = (tree.levels[height], number * fan_out + slot)
-  spec (node, distance) = (level.nodes[number], level.squared_to_box(child, query, query.size))
+  spec (node, distance) = (level.nodes[number], level.squared_to_box(child, query))
   claim if not distance >= 0.0
       or node.indexes[slot] == vacant
       or best.is_no_worse(node.indexes[slot], distance) {
@@ -380,12 +384,12 @@ spec fn Tree.waits_or_is_beaten(
   slot: Int,
   turn: u32,
   best: Hit,
-  query: [F32],
+  query: [F64],
 ) -> Bool {
   child = number * fan_out + slot
   0 <= height < @levels.size
     and 0 <= slot < fan_out
-    and (turn == turn_of(@levels[height].squared_to_box(child, query, query.size), slot)
+    and (turn == turn_of(@levels[height].squared_to_box(child, query), slot)
       or (turn == no_turn and @are_beaten(height, child, best, query)))
 }
 
@@ -405,7 +409,7 @@ proof fn the_rest_are_further(
   turns: [u32; fan_out],
   next: u32,
   best: Hit,
-  query: [F32],
+  query: [F64],
 ) {
   require tree.can_search(query), best.squared_distance >= 0.0
   require 0 <= height < tree.levels.size, 0 <= number < tree.levels[height].nodes.size
@@ -421,7 +425,7 @@ proof fn the_rest_are_further(
   } by {
     box_may_be_skipped(tree, height, number, slot, best, query)
     later_turn_is_further(
-      tree.levels[height].squared_to_box(number * fan_out + slot, query, query.size),
+      tree.levels[height].squared_to_box(number * fan_out + slot, query),
       slot,
       best.squared_distance,
     )
@@ -443,7 +447,7 @@ proof fn turn_is_over(
   next: u32,
   best: Hit,
   earlier: Hit,
-  query: [F32],
+  query: [F64],
 ) {
   require 0 <= height < tree.levels.size, best.is_no_worse(earlier.index, earlier.squared_distance)
   require every slot in 0..fan_out {
@@ -459,14 +463,14 @@ proof fn turn_is_over(
     tree.waits_or_is_beaten(height, number, slot, turns[slot], best, query)
   } by {
     later_turn_is_further(
-      tree.levels[height].squared_to_box(number * fan_out + slot, query, query.size),
+      tree.levels[height].squared_to_box(number * fan_out + slot, query),
       slot,
       0.0,
     )
   }
 }
 
-pub spec fn Tree.is_answer(self, answer: Hit?, query: [F32], squared_reach: F32) -> Bool {
+pub spec fn Tree.is_answer(self, answer: Hit?, query: [F64], squared_reach: F32) -> Bool {
   (if answer is some(found) {
     @is_found(found, query) and 0.0 <= found.squared_distance <= squared_reach
   })
@@ -526,7 +530,7 @@ pub proof fn answer_is_the_nearest(
   tree: Tree,
   points: Points,
   answer: Hit?,
-  query: [F32],
+  query: [F64],
   squared_reach: F32,
 ) {
   require tree.is_of(points), tree.is_answer(answer, query, squared_reach)
