@@ -1,11 +1,6 @@
 # Notes
 
 ## Open questions about the spec
-- **Should a tie between farms with different measurements go by id?** Today it may not. An enrolled
-  farm of 4 acres is equally far from farms of 3 and 5, but each farm's position is rounded to 32 bits
-  before it's measured, and that can settle which is nearer. The choice never depends on a harvest or
-  on the order of the rows. Settling it by id would take another way of measuring, and could change
-  the pairs that officers already have.
 - **Does "every other farm" reach past the district?** Taken to mean every farm outside the
   program, in any district. Pairs stay within a district, so the farms elsewhere only tell the
   officer what that restriction costs. Enrolled farms aren't measured against each other.
@@ -28,7 +23,7 @@
    pair that is further apart.
 6. Reusing a comparison farm doesn't pass for fresh evidence in the uncertainty.
 7. Among equally close farms only the draw chooses, and never the order of their ids or rows, their
-   harvests, or rounding.
+   harvests, or rounding. Distances that are equal on paper tie, to the precision that README.md gives.
 
 ## Other rules that a user would notice
 - Column names ignore case, and a space counts as `_`. Two columns can't have the same name, even if
@@ -43,8 +38,7 @@
   otherwise counted.
 - A blank harvest doesn't change the matching. Its pair is left out of that estimate, and the
   remaining pairs have to meet the standard too.
-- The order of the rows changes nothing. Distances are good to about a millionth, so only farms with
-  the same measurements are sure to tie, and a distance exactly at the limit may fall either side of it.
+- The order of the rows changes nothing. A distance exactly at the limit may fall either side of it.
 - Enrolled farms are listed by district and then by id as text, with the incomplete ones last.
 - Distance uses the variances and correlations of all the complete farms. A measurement that's
   constant, or follows from the others, is left out of it, but still has to meet the standard.

@@ -73,6 +73,21 @@ input or options, and 3 if output couldn't be written.
   comparisons are in most of the pairs. It can't allow for what wasn't measured, such as a farmer's
   keenness, or for a farm's being better than a few years' yields show.
 
+## Precision
+- Distances are good to six significant digits, or to nine decimal places if that's coarser. Two that
+  are closer together than that may tie.
+- A measurement is taken as the decimal that was written, down to the fifteenth digit of the largest
+  in its column. Any digits past that are rounded off before distances are measured.
+- Equal, or equal and opposite, gaps tie exactly. That's sure for up to a million farms and six
+  measurements, if each one's standard deviation is under 50,000 of its column's last decimal place
+  (5,000 acres, in tenths). Smaller surveys can go much further, and a wild typo usually does no harm.
+- Other equal distances tie because they're worked out to more digits than are compared. So two can
+  fall either side of a rounding, which happens a few times in a million:
+  - for unlike gaps that come to the same distance, where measurements have three or four digits. Each
+    further digit makes it ten times as likely.
+  - for equal gaps of a tenth of a standard deviation, in a column that's past the limit above. It's
+    likelier in proportion for smaller gaps.
+
 ## Speed
 The best times measured on four 3.2 GHz cores with AVX-512:
 
@@ -109,8 +124,8 @@ cover every run that finishes, and don't rule out a crash.
   allows enough for its reuse is only tested.
 
 **Proved, given checks on every run.** The checks are proved to be enough, and stop the program if
-they fail. That they pass is only tested. Distances here are between the farms' points, as they're
-rounded to 32 bits.
+they fail. That they pass is only tested. Distances here are between the farms' points, with their
+squares rounded to 32 bits.
 - **The search** finds just what measuring every pair in full would, ties included, so the one-byte
   measurement never hides the nearest farm. It's checked that each point is in its cell of the grid,
   and that no coordinate is large enough to overflow.
@@ -129,7 +144,7 @@ exceeds the reuse limit, and each pair is in one district, with a measured dista
 - Reading the file, and putting the ids in their order as text for the lists. The quick readers
   are compared with the CSV library, and harvests are varied so as to send a file to each reader.
 - Turning measurements into points whose distances are Mahalanobis distances, and `--max-distance`
-  into a limit on their squares.
+  into a limit on their squares. So all that's under Precision is only tested, against exact fractions.
 - That each harvest stays with its farm, and the estimate and its interval, against a textbook case
   and simulated surveys with a known effect. For drawn patterns of reuse and gaps between the groups,
   the standard error is compared with the estimate's exact one, where harvests are equally noisy.
@@ -138,7 +153,7 @@ exceeds the reuse limit, and each pair is in one district, with a measured dista
 - The wording and layout of the report and the pairs file, their printed numbers, and the exit code.
 - The whole program. src/audit.tests checks each pair, tie, reason and balance table against the
   rows of generated files, with none of the program's code. The built program is compared with
-  separate ones in Python (test/reference.py, test/draw.py), and on the 800,000 farms with its earlier answers.
+  separate ones in Python (test/reference.py, test/draw.py, test/ties.py), and on the 800,000 farms with its earlier answers.
 
 To see what's claimed, start with src/filing.stet, src/draw.stet, src/fairness.stet and `run` in
 src/study.stet. The lemmas in src/proofs/ and the searches in proofs/ only guide the prover.

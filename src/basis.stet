@@ -173,6 +173,21 @@ pub fn Basis.slopes_of_last(self, columns: [Column]) -> List<F64> {
   fitting.covariances(@axes.map(axis => (last, axis)))
 }
 
+// Returns how far a row moves along each axis, if one of its `width` columns grows by 1.
+pub fn Basis.rates_of(self, column: Size, width: Size) -> List<F64> {
+  var moves = List.filled(width, 0.0)
+  moves[column] = 1.0
+  for step in @steps {
+    match step.change {
+      :subtract(_) => {}
+      :divide(spread) => moves[step.column] /= spread
+      :take_out(axis, slope) => moves[step.column] -= slope * moves[axis]
+    }
+  }
+
+  @axes.map(axis => moves[axis])
+}
+
 // Fills the block with up to `block_size` rows of any such columns, converted to the axes.
 pub fn Basis.convert(self, edit block: Block, columns: [Column], start: Size, count: Size) {
   block.load(columns, start, count)

@@ -123,6 +123,14 @@ pub simd fn Column.copy_runs_to<n>(self, edit amounts: [F64], start: Size, strid
   }
 }
 
+// A blank comes out as a NaN.
+pub inline fn Column.amount(self, row: Size) -> F64 {
+  match self {
+    :counted(counts, per_unit) => amount_of(counts[row]) / per_unit
+    :full(amounts) => amounts[row]
+  }
+}
+
 pub fn Column.amounts(self) -> List<F64> {
   var all = List.filled(@size(), 0.0)
   @copy_to(edit all, 0)

@@ -60,7 +60,20 @@ test "distances are Mahalanobis distances, in any units" (seed: Int) {
   space = space_of(rows.map(row => [row[0], row[1] * unit, row[2]]))
   expect space.redundant.is_empty()
   for other in 1..rows.size {
-    expect space.squared_distance_to(other - 1).is_near(squared_mahalanobis(rows, 0, other), 1e-4)
+    expect space.squared_distance_to(other - 1).is_near(squared_mahalanobis(rows, 0, other), 1e-9)
+  }
+}
+
+test "equal and opposite gaps stay exactly so, even beside a wild value" (seed: Int) {
+  var rng = random.new(seed)
+  var rows = List.filled_by(20, _ => List.filled_by(3, _ => 100 + rng.below(900)))
+  gaps = List.filled_by(3, _ => rng.below(100))
+  rows[1] = List.filled_by(3, index => rows[0][index] + gaps[index])
+  rows[2] = List.filled_by(3, index => rows[0][index] - gaps[index])
+  rows[3][rng.below(3)] = Int(10).pow(rng.below(15))
+  space = space_of(rows.map(row => row.map(tenths => F64(tenths) / 10.0)))
+  for axis, middle in space.enrolled.at(0) {
+    expect space.outside.axes[axis][0] - middle == middle - space.outside.axes[axis][1]
   }
 }
 
