@@ -415,6 +415,31 @@ test "enrolled farms either side of an outside one tie, and so do the nearest an
   })
 }
 
+// The ages have a standard deviation of 10.
+const ages_survey = no_harvests + """
+  E1,Tafo,yes,300,13,3
+  F1,Tafo,no,300,21,3
+  F2,Suhum,no,300,5,3
+  F3,Suhum,no,300,7,3
+  F4,Suhum,no,300,29,3
+  """
+
+test "a pair exactly at the distance limit is made, and one just past it isn't" with scenarios {
+  (text, limit, less) = each(
+    (ages_survey[..], "0.8", "0.79999"),
+    (ages_survey.replace("F3,Suhum", "F3,Tafo")[..], "0.6", "0.599999"),
+  )
+
+  with_farms(text, () => {
+    at = run_command("farms.csv --max-distance {limit}")
+    expect at.exit_code == 1 and at.stdout.contains("Matched 1 of 1 enrolled farm.\n")
+    expect at.stdout.contains("Pairs are {limit}00 apart on average, and {limit}00 at most.\n")
+    past = run_command("farms.csv --max-distance {less}")
+    expect past.exit_code == 1 and past.stdout.contains("Matched 0 of 1 enrolled farm.\n")
+    expect past.stdout.contains("  E1  Tafo  the nearest in its district is too far ({limit}00)\n")
+  })
+}
+
 // Runs the study on these lines, and returns all that it says before it comes to the harvests.
 fn matching_of(lines: [Text], piece_size: Size) -> Text {
   io.save("farms.csv", header + lines.join(""))
