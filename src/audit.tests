@@ -102,9 +102,6 @@ fn Pair.of(enrolled: Row, outside: Row, weights: Weights) -> Pair {
   }
 }
 
-// The program measures in 32 bits, so a distance may be out by this much.
-const rounding = 2e-6
-
 // Distances that differ by less than this share needn't be told apart.
 const precision = 5e-7
 
@@ -117,6 +114,16 @@ fn Pair.is_surely_before(self, other: Pair) -> Bool {
   } else {
     @distance < other.distance * (1.0 - precision)
   }
+}
+
+// The distance from each complete enrolled farm to the nearest outside one in its district.
+pub fn nearest_distances(rows: [Row]) -> List<F64> {
+  complete = rows.filter(row => row.blank_column() is none)
+  weights = Weights.of(complete)
+  complete.filter(row => row.is_enrolled).filter_map(row => {
+    nearby = complete.filter(other => not other.is_enrolled and other.district == row.district)
+    nearby.map(other => Pair.of(row, other, weights).distance).min()
+  })
 }
 
 // A group's amounts, added up in whole numbers.
@@ -169,7 +176,7 @@ fn lines_of(pairs_file: Str) -> List<Line> {
 
 fn expect_printed(text: Str, places: Int, exact: F64) {
   expect text.to_float() is some(printed)
-    and (printed - exact).abs() <= 0.5 / 10.0.powi(places) + rounding
+    and (printed - exact).abs() <= 0.5 / 10.0.powi(places) + precision * exact.abs()
 }
 
 // `made` holds the pairs that the program made.
@@ -181,16 +188,16 @@ fn Audit.expect_outcome(self, line: Line, nearby: [Pair]) {
   least = nearby.map(pair => pair.distance).min()
   if own is some(pair) {
     expect line.reason == "" and pair.outside.district == pair.enrolled.district
-    expect pair.distance <= @max_distance + rounding
+    expect pair.distance <= @max_distance * (1.0 + precision)
     expect @made.count(other => other.outside.id == pair.outside.id) <= @reuse
     expect_printed(line.distance, 4, pair.distance)
   } else if least is some(distance) {
     if line.reason.strip_prefix("the nearest in its district is too far (") is some(rest) {
-      expect distance > @max_distance - rounding
+      expect distance > @max_distance
       expect_printed(rest.trim_suffix(")"), 3, distance)
     } else {
       expect line.reason == "the close farms all reached the reuse limit"
-      expect distance <= @max_distance + rounding
+      expect distance <= @max_distance * (1.0 + precision)
     }
   } else {
     expect line.reason == "its district has no usable outside farm"
@@ -198,7 +205,7 @@ fn Audit.expect_outcome(self, line: Line, nearby: [Pair]) {
 
   // Each close farm that it would rather have had is full, of pairs that don't come later.
   for pair in nearby {
-    if pair.distance > @max_distance - rounding { continue }
+    if pair.distance > @max_distance { continue }
     if own is some(chosen) and not pair.is_surely_before(chosen) { continue }
     rivals = @made.filter(other => other.outside.id == pair.outside.id)
     expect rivals.size == @reuse and not rivals.any(rival => pair.is_surely_before(rival))

@@ -231,6 +231,17 @@ test "every pair, tie and reason is borne out by the file's own rows" (
   with_farms("", () => expect_sound_run(rows, reuse, F64(reach % 12) / 4.0))
 }
 
+test "they're borne out when the limit is exactly some farm's nearest distance" (
+  seed: Int,
+  count: u8,
+  spread: Few,
+) with scenarios {
+  var rng = random.new(seed)
+  rows = any_rows(edit rng, count / 4, spread * spread)
+  limit = rng.choice(audit.nearest_distances(rows)) else return
+  with_farms("", () => expect_sound_run(rows, 1, limit))
+}
+
 test "they're borne out in a district that's large enough for the grid and the tree"
     with scenarios {
   set_time_limit(120s)

@@ -14,6 +14,11 @@ pub data Limits { reuse: ReuseLimit, max_distance: F64 }
 pub fn Limits.squared_reach(self) -> F32 {
   claim result >= 0.0
 
+  // Rounding never puts a pair that's within the limit out of reach.
+  claim every sum: F64 {
+    if 0.0 <= sum <= 1e26 and sum.sqrt() <= @max_distance { F32(sum) <= result }
+  }
+
   nearest = F32(@max_distance * @max_distance)
   reach = if F64(nearest).sqrt() > @max_distance { nearest.nextafter(0.0) } else { nearest }
 

@@ -3,6 +3,7 @@
 import csv
 import hashlib
 import itertools
+import math
 import os
 import random
 import subprocess
@@ -96,6 +97,13 @@ def check(farms):
         a, b = pair
         assert not is_surely_before(pair, (a, int(rows[a]["nearest_anywhere"]))), pair
         assert not (is_surely_before(pair, own[a]) and is_surely_before(pair, taken[b])), pair
+
+    farm = rng.choice(enrolled)
+    limit = math.sqrt(min(apart[farm, b] for b in outside))
+    assert "too far" not in run("--max-distance", repr(limit))[farm]["unmatched_reason"], limit
+    less = limit * (1 - 1e-6) - 1e-9
+    if less > 0:
+        assert "too far" in run("--max-distance", repr(less))[farm]["unmatched_reason"], less
 
 
 KINDS = [
