@@ -24,6 +24,7 @@
 6. Reusing a comparison farm doesn't pass for fresh evidence in the uncertainty.
 7. Among equally close farms only the draw chooses, and never the order of their ids or rows, their
    harvests, or rounding. Distances that are equal on paper tie, to the precision that README.md gives.
+8. A pair at or within the distance limit is never called too far.
 
 ## Other rules that a user would notice
 - Column names ignore case, and a space counts as `_`. Two columns can't have the same name, even if
@@ -38,7 +39,7 @@
   otherwise counted.
 - A blank harvest doesn't change the matching. Its pair is left out of that estimate, and the
   remaining pairs have to meet the standard too.
-- The order of the rows changes nothing. A distance exactly at the limit may fall either side of it.
+- The order of the rows changes nothing.
 - Enrolled farms are listed by district and then by id as text, with the incomplete ones last.
 - Distance uses the variances and correlations of all the complete farms. A measurement that's
   constant, or follows from the others, is left out of it, but still has to meet the standard.

@@ -76,6 +76,7 @@ input or options, and 3 if output couldn't be written.
 ## Precision
 - Distances are good to six significant digits, or to nine decimal places if that's coarser. Two that
   are closer together than that may tie.
+- A pair exactly at `--max-distance` is within it. So may one be that's over by less than that precision.
 - A measurement is taken as the decimal that was written, down to the fifteenth digit of the largest
   in its column. Any digits past that are rounded off before distances are measured.
 - Equal, or equal and opposite, gaps tie exactly. That's sure for up to a million farms and six
@@ -135,16 +136,18 @@ squares rounded to 32 bits.
 - **The draw.** A tie in those distances goes to the lower lot. It's checked that each district's
   farms are in the order of their lots, each once.
 - **Each reason is true:** the column is blank, the district has no usable outside farm, the nearest
-  is too far, or the close ones are all used up.
+  is too far, or the close ones are all used up. Rounding a distance to 32 bits never takes it past
+  the limit.
 
 **Checked on every run,** by a check that's proved sufficient and can't be skipped: no outside farm
-exceeds the reuse limit, and each pair is in one district, with a measured distance within the limit.
+exceeds the reuse limit, and each pair is in one district, with a measured distance within the limit
+to six significant digits or nine places.
 
 **Only tested**
 - Reading the file, and putting the ids in their order as text for the lists. The quick readers
   are compared with the CSV library, and harvests are varied so as to send a file to each reader.
-- Turning measurements into points whose distances are Mahalanobis distances, and `--max-distance`
-  into a limit on their squares. So all that's under Precision is only tested, against exact fractions.
+- Turning measurements into points whose distances are Mahalanobis distances, and that the limit
+  allows enough for the error in that. So what's under Precision is tested, against exact fractions.
 - That each harvest stays with its farm, and the estimate and its interval, against a textbook case
   and simulated surveys with a known effect. For drawn patterns of reuse and gaps between the groups,
   the standard error is compared with the estimate's exact one, where harvests are equally noisy.

@@ -135,7 +135,7 @@ fn obeys_limits(outcomes: [Outcome], farms: Farms, limits: Limits) -> Bool {
     :matched(outside, distance) = outcome else continue
     if outside >= uses.size or uses[outside] >= limits.reuse { return false }
     if farms.outside.district_of(outside) != farms.enrolled.district_of(enrolled) { return false }
-    if not distance <= limits.max_distance { return false }
+    if not limits.allows(distance) { return false }
     uses[outside] += 1
   }
 
@@ -152,12 +152,12 @@ pub fn match_farms(farms: Farms, draw: Draw, space: Space, limits: Limits) -> Li
   // No outside farm exceeds the reuse limit.
   claim every outside in 0..farms.outside.size() { times_used(result, outside) <= limits.reuse }
 
-  // A pair is close, and within one district.
+  // A pair is close, to six significant digits or nine places, and within one district.
   claim every enrolled, outcome in result {
     if outcome is :matched(outside, distance) {
       outside < farms.outside.size()
         and farms.outside.district_of(outside) == farms.enrolled.district_of(enrolled)
-        and distance <= limits.max_distance
+        and distance <= limits.max_distance * 1.0000004 + 2e-10
     }
   }
 

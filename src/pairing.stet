@@ -4,13 +4,22 @@ part fairness, proofs/pairing
 import ./nearest
 import ./points { Hit, Points, distance_is_moderate, is_moderate, no_hit, point_in, sum_along }
 import ./tree { Tree }
+import ./whitening { most_absolute_error, most_relative_error }
 
 pub type ReuseLimit = Int where it >= 1
 
 // `reuse` is the most enrolled farms that one outside farm may be paired with.
 pub data Limits { reuse: ReuseLimit, max_distance: F64 }
 
-// The greatest squared distance whose root is within `max_distance`.
+// The most that a pair can measure if it's at the limit on paper. Farms that are 0 apart on paper
+// are at the very same point.
+fn Limits.reach(self) -> F64 {
+  if @max_distance == 0.0 { return 0.0 }
+
+  @max_distance * (1.0 + 2.0 * most_relative_error) + most_absolute_error
+}
+
+// It's rounded just as a pair's squared distance is.
 pub fn Limits.squared_reach(self) -> F32 {
   claim result >= 0.0
 
@@ -19,11 +28,12 @@ pub fn Limits.squared_reach(self) -> F32 {
     if 0.0 <= sum <= 1e26 and sum.sqrt() <= @max_distance { F32(sum) <= result }
   }
 
-  nearest = F32(@max_distance * @max_distance)
-  reach = if F64(nearest).sqrt() > @max_distance { nearest.nextafter(0.0) } else { nearest }
-
-  if reach >= 0.0 { reach } else { panic("a distance isn't negative") }
+  squared = F32(@reach() * @reach())
+  if squared >= 0.0 { squared } else { panic("a distance isn't negative") }
 }
+
+// Whether a measured distance is within the limit, to six significant digits or nine places.
+pub fn Limits.allows(self, distance: F64) -> Bool { distance <= @max_distance * 1.0000004 + 2e-10 }
 
 pub type Reason = no_outside_farms | none_close_enough(nearest_distance: F64) | close_ones_used_up
 

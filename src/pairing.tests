@@ -11,12 +11,15 @@ fn plain_closest_first(enrolled: Points, outside: Points, limits: Limits) -> Lis
     }
   }
 
+  // A pair may measure a little over the limit, and still be at it on paper.
+  leeway = if limits.max_distance == 0.0 { 0.0 } else { 1e-10 }
+  furthest = F64(F32((limits.max_distance * 1.0000002 + leeway).powi(2))).sqrt()
   pairs.sort_by(pair => pair)
   var outcomes = List.filled(enrolled.count(), Outcome.unmatched(:no_outside_farms))
   var uses = List.filled(outside.count(), 0)
   for (distance, first, second) in pairs {
     if outcomes[first] is :matched(_, _) { continue }
-    if distance > limits.max_distance {
+    if distance > furthest {
       if outcomes[first] == :unmatched(:no_outside_farms) {
         outcomes[first] = :unmatched(:none_close_enough(distance))
       }
@@ -99,11 +102,15 @@ test "the closer farm wins, and a farm just at the greatest distance is in reach
     == [:matched(0, 2.0), :matched(0, 1.0), too_far]
 }
 
-test "the squared reach is the last one whose root is within the limit" (bits: u32) {
-  root = F64(F32.from_bits(bits % F32.infinity().bits())).sqrt()
-  max_distance =
-    each(root, root.nextafter(0.0), root.nextafter(1e300), 1.00000003 * root, 1e-300, 1e300)
-  reach = Limits { reuse: 1, max_distance }.squared_reach()
-  expect F64(reach).sqrt() <= max_distance
-  expect F64(reach.nextafter(F32.infinity())).sqrt() > max_distance
+test "the reach takes in a pair at the limit however it's rounded, and little more" (bits: u32) {
+  root = F64(F32.from_bits(bits % F32(1e26).bits())).sqrt()
+  max_distance = each(root, root.nextafter(0.0), root.nextafter(1e300), 1.00000003 * root, 1e-300)
+  limits = Limits { reuse: 1, max_distance }
+  measured = if max_distance == 0.0 { 0.0 } else { max_distance * 1.0000001 + 1e-10 }
+  expect F32(measured * measured) <= limits.squared_reach()
+  expect limits.allows(F64(limits.squared_reach()).sqrt())
+  expect not limits.allows(max_distance * 1.0000005 + 5e-10)
 }
+
+expect Limits { reuse: 1, max_distance: 0.0 }.squared_reach() == 0.0
+expect Limits { reuse: 1, max_distance: 1e300 }.squared_reach() == F32.infinity()
