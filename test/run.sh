@@ -35,3 +35,8 @@ expect_text err 'no such file or folder'
 
 expect_exit 0 "$PROGRAM" --help
 expect_text out usage
+
+# The pairs can't be saved over the report.
+expect_exit 2 "$PROGRAM" farms.csv --pairs out
+expect_text err '--pairs would overwrite the report'
+[ ! -s out ] || { echo "expected nothing to be written, but got: $(cat out)"; exit 1; }
