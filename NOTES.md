@@ -25,6 +25,7 @@
 7. Among equally close farms only the draw chooses, and never the order of their ids or rows, their
    harvests, or rounding. Distances that are equal on paper tie, to the precision that README.md gives.
 8. A pair at or within the distance limit is never called too far.
+9. A run that exits with 0 or 1 has written its whole report.
 
 ## Other rules that a user would notice
 - Column names ignore case, and a space counts as `_`. Two columns can't have the same name, even if
@@ -50,4 +51,7 @@
   about a billionth of the average harvest.
 - A row of the report with a cell of over 120 bytes isn't lined up with the others.
 - The pairs file holds no harvests, is saved even if the estimate is withheld, and can't be the input.
+  Nor can it be the regular file that the report is going to, by any name: then neither is written,
+  and the exit code is 2. But `/dev/stdout`, `/dev/fd/1`, `/proc/self/fd/1` or a link straight to one
+  of them prints the pairs and then the report, wherever the output goes.
   A cell that a spreadsheet would run as a formula gets a `'` in front.

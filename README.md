@@ -52,7 +52,8 @@ lets you settle on the options before anyone has seen a result.
 | `--pairs FILE` | | Saves a CSV of each enrolled farm's comparison or reason, and its nearest outside farm in any district |
 
 It exits with 0 if all went well, 1 if the standard wasn't met or an estimate was withheld, 2 for bad
-input or options, and 3 if output couldn't be written.
+input or options, and 3 if output couldn't be written. `--pairs` is refused if it would overwrite the
+farms or the report. To print the pairs ahead of the report, use `--pairs /dev/stdout`.
 
 ## Method
 - **Distance** is Mahalanobis distance, so two yields that mostly agree don't count twice. Every
@@ -104,7 +105,7 @@ or has a line break inside a cell. So does a district whose farms crowd together
 identical enrolled farms, which all want the same few of 60,000 comparisons, take up to 0.4 s.
 
 ## What's proved, and what isn't
-The proofs start from the rows as they've been read, and end before the report is laid out. They
+The proofs start from the rows as they've been read, and leave out how the report is laid out. They
 cover every run that finishes, and don't rule out a crash.
 
 **Proved**
@@ -123,6 +124,8 @@ cover every run that finishes, and don't rule out a crash.
   means and variances from the pairs is only tested.
 - **Clusters.** An outside farm makes one cluster, which counts all its pairs. That the interval then
   allows enough for its reuse is only tested.
+- **The report is printed.** A study only ends with 0 or 1 once standard output has taken its text,
+  and the pairs are only saved if they were found not to overwrite it. Finding that is only tested.
 
 **Proved, given checks on every run.** The checks are proved to be enough, and stop the program if
 they fail. That they pass is only tested. Distances here are between the farms' points, with their

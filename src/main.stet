@@ -1,5 +1,6 @@
 import cli
 import cores
+import file_details
 import io
 import parallel
 import system
@@ -66,10 +67,29 @@ fn read_whole(path: Path) -> survey.Survey {
   }
 }
 
+// Under these names, or a link to one, the pairs are printed ahead of the report.
+const standard_output_names = ["/dev/stdout", "/dev/fd/1", "/proc/self/fd/1"]
+
+fn would_overwrite_report(path: Path) -> Bool {
+  if standard_output_names.has(path.display()) { return false }
+
+  file = io.stat(path) else return false
+  output = io.stat("/dev/stdout") else return false
+  if file.kind != :file or not file.is_same_file(output) { return false }
+
+  // It's the report's own file, unless it's known to be a link to the stream.
+  target = file_details.link_target(path) catch _ { return true }
+  not standard_output_names.has(target.utf8_lossy())
+}
+
 fn save_pairs(path: Path, input: Path, parts: [List<u8>]) {
   {
     if io.is_same_file(path, input) {
       fail Failure { exit: :bad_input, message: "--pairs would overwrite the farms" }
+    }
+
+    if would_overwrite_report(path) {
+      fail Failure { exit: :bad_input, message: "--pairs would overwrite the report" }
     }
 
     io.save_or_print(path, add => for part in parts { add(part) })
@@ -79,6 +99,10 @@ fn save_pairs(path: Path, input: Path, parts: [List<u8>]) {
 }
 
 fn run(options: Options) -> Exit {
+  // An exit code of 0 or 1 comes only after the report is printed, to a file that wasn't replaced.
+  claim if succeeds { io.write_stdout returned _ }
+  claim before io.save_or_print(_, _) { would_overwrite_report returned false }
+
   limits = Limits { reuse: options.reuse, max_distance: options.max_distance }
   standard = Standard {
     max_difference: options.max_difference,

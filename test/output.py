@@ -21,9 +21,9 @@ out.touch()
 os.link("out", "hard")
 
 
-def run(code, pairs, stdout):
+def run(code, pairs, stdout, inherited=()):
     command = [os.environ["PROGRAM"], FARMS, *OPTIONS[code], "--pairs", pairs]
-    return subprocess.run(command, stdout=stdout, stderr=subprocess.PIPE)
+    return subprocess.run(command, stdout=stdout, stderr=subprocess.PIPE, pass_fds=inherited)
 
 
 for code in OPTIONS:
@@ -47,6 +47,9 @@ for code in OPTIONS:
             assert found == (code, b"", kept + pairs + report), found
         else:
             assert found == (code, b"", kept + report) and saved.read_bytes() == pairs, found
+
+    with open(out, "wb") as stdout:
+        assert run(code, f"/dev/fd/{stdout.fileno()}", stdout, [stdout.fileno()]).returncode == 2
 
     for name in STANDARD_OUTPUT:
         result = run(code, name, subprocess.PIPE)
