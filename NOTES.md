@@ -1,19 +1,5 @@
 # Notes
 
-## Open questions about the spec
-- **Does "every other farm" reach past the district?** Taken to mean every farm outside the
-  program, in any district. Pairs stay within a district, so the farms elsewhere only tell the
-  officer what that restriction costs. Enrolled farms aren't measured against each other.
-- **How exactly does each pair have to be measured?** Every pair gets a distance with SIMD, and none
-  is skipped. But it's a rough one that's rounded down, unless the pair could be the nearest. The
-  answers are those of measuring them all in full. If far pairs needn't be measured at all, skipping
-  them would save up to half the time on a national survey.
-- **How many comparisons does an enrolled farm get?** One, since the spec says "pairs".
-- **What is "the chosen standard"?** Limits on how far the groups' means and variances may differ,
-  which the officer can set. The defaults are the usual ones in published matching studies.
-- **Which columns are earlier, and which later?** The program goes by their names. It can't tell
-  that a later harvest was typed into an `earlier_yield` column.
-
 ## Rules that must always hold
 1. Later harvests never influence who is paired with whom.
 2. No comparison farm is used more often than the reuse limit allows.
@@ -28,6 +14,16 @@
 9. A run that exits with 0 or 1 has written its whole report.
 
 ## Other rules that a user would notice
+- "Every other farm" means every farm outside the program, in any district. Pairs stay within a
+  district, so the farms elsewhere only tell the officer what that restriction costs. Enrolled farms
+  aren't measured against each other.
+- Every pair gets a distance with SIMD, and none is skipped. It's a rough one that's rounded down,
+  unless the pair could be the nearest. The answers are those of measuring them all in full.
+- An enrolled farm gets one comparison.
+- "The chosen standard" is a pair of limits on how far the groups' means and variances may differ,
+  which the officer can set. The defaults are the usual ones in published matching studies.
+- A column is earlier or later by its name. The program can't tell that a later harvest was typed
+  into an `earlier_yield` column.
 - Column names ignore case, and a space counts as `_`. Two columns can't have the same name, even if
   they're ignored.
 - Cells are trimmed of any kind of space. Ids and districts are otherwise compared exactly, so a

@@ -72,7 +72,11 @@ farms or the report. To print the pairs ahead of the report, use `--pairs /dev/s
   puts down to their remaining differences. Its interval allows for that regression's own error, and
   treats pairs that share a comparison as one cluster. It errs on the wide side if two or three
   comparisons are in most of the pairs. It can't allow for what wasn't measured, such as a farmer's
-  keenness, or for a farm's being better than a few years' yields show.
+  keenness, or for a farm's being better than a few years' yields show. For that last
+  reason, the made-up national survey reports about 50 for a true gain of 40. Its better farms are
+  likelier to enroll, and a year's yield is partly luck. So of two farms with the same earlier yields,
+  the enrolled one tends to be the better, and would have harvested more without any lessons. The
+  interval doesn't cover this bias: it runs from about 49.7 to 51.1.
 
 ## Precision
 - Distances are good to six significant digits, or to nine decimal places if that's coarser. Two that
