@@ -89,6 +89,7 @@ inline fn first_nearest(sums: [F32; run_size], indexes: [u32]) -> Hit {
   for point in 0..run_size { bits[point] = sums[point].abs().bits() }
   spec var nearest: Int = 0
   for point in 0..run_size {
+    // No point so far is nearer than `least`.
     invariant every earlier in 0..point { least <= bits[earlier] }
 
     spec nearest = if bits[point] <= least { point } else { nearest }

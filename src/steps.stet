@@ -63,7 +63,6 @@ proof fn narrower_is_fewer(narrow: F64, wide: F64, scale: F32) {
   require 0.0 <= narrow <= wide <= 2.1e9 or -2.1e9 <= wide <= narrow <= 0.0, 0.0 <= scale <= 2e30
   claim steps_across(narrow, scale) <= steps_across(wide, scale)
 
-  prove 0.0 <= narrow * narrow <= wide * wide <= 5e18
   prove narrow * narrow * F64(scale) <= wide * wide * F64(scale)
 }
 

@@ -249,14 +249,6 @@ proof fn outcome_is_true(field: Field, farm: Int, choice: Hit, favorite: Hit?) {
     field.outside,
     field.squared_reach,
   )
-
-  if choice.index != nobody {
-    prove is_root(choice.distance(), field.squared(farm, choice.index))
-  }
-
-  if favorite is some(hit) {
-    prove is_root(hit.distance(), field.squared(farm, hit.index))
-  }
 }
 
 spec fn is_outcome_of(outcome: Outcome, choice: Hit) -> Bool {
