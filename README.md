@@ -72,16 +72,17 @@ farms or the report. To print the pairs ahead of the report, use `--pairs /dev/s
   puts down to their remaining differences. Its interval allows for that regression's own error, and
   treats pairs that share a comparison as one cluster. It errs on the wide side if two or three
   comparisons are in most of the pairs. It can't allow for what wasn't measured, such as a farmer's
-  keenness, or for a farm's being better than a few years' yields show. For that last
-  reason, the made-up national survey reports about 50 for a true gain of 40. Its better farms are
-  likelier to enroll, and a year's yield is partly luck. So of two farms with the same earlier yields,
-  the enrolled one tends to be the better, and would have harvested more without any lessons. The
-  interval doesn't cover this bias: it runs from about 49.7 to 51.1.
+  keenness, or for a farm's being better than a few years' yields show. For that last reason, the
+  made-up national survey reports about 50 for a true gain of 40. Its better farms are likelier to
+  enroll, and a year's yield is partly luck. So of two farms with the same earlier yields, the enrolled
+  one tends to be the better, and would have harvested more without any lessons. The interval doesn't
+  cover this bias: it runs from about 49.7 to 51.1.
 
 ## Precision
 - Distances are good to six significant digits, or to nine decimal places if that's coarser. Two that
   are closer together than that may tie.
-- A pair exactly at `--max-distance` is within it. So may one be that's over by less than that precision.
+- A pair exactly at `--max-distance` is within it. One that's over by less than that precision may
+  count as within it too.
 - A measurement is taken as the decimal that was written, down to the fifteenth digit of the largest
   in its column. Any digits past that are rounded off before distances are measured.
 - Equal, or equal and opposite, gaps tie exactly. That's sure for up to a million farms and six
@@ -99,14 +100,14 @@ The best times measured on four 3.2 GHz cores with AVX-512:
 
 | Survey | Time | Memory |
 |-|-|-|
-| The example's 600 farms | 0.002 s | 3 MB |
-| 800,000 farms in 60 districts, with `--reuse 2 --pairs`, which make 95 billion distances | 0.16 s | 79 MB |
-| The same with only AVX2 | 0.28 s | 79 MB |
-| A million farms in one district, a tenth of them enrolled | 0.26 s | 94 MB |
+| The example's 600 farms | 0.002 s | 4 MB |
+| 800,000 farms in 60 districts, with `--reuse 2 --pairs`, which make 95 billion distances | 0.23 s | 108 MB |
+| The same with only AVX2 | 0.38 s | 109 MB |
+| A million farms in one district, a tenth of them enrolled | 0.43 s | 153 MB |
 
 test/make_national.awk makes the second. A file takes a few times as long if it comes through a pipe
 or has a line break inside a cell. So does a district whose farms crowd together: 30,000 nearly
-identical enrolled farms, which all want the same few of 60,000 comparisons, take up to 0.4 s.
+identical enrolled farms, which all want the same few of 60,000 comparisons, take up to 0.5 s.
 
 ## What's proved, and what isn't
 The proofs start from the rows as they've been read, and leave out how the report is laid out. They
@@ -163,7 +164,8 @@ to six significant digits or nine places.
 - The wording and layout of the report and the pairs file, their printed numbers, and the exit code.
 - The whole program. src/audit.tests checks each pair, tie, reason and balance table against the
   rows of generated files, with none of the program's code. The built program is compared with
-  separate ones in Python (test/reference.py, test/draw.py, test/ties.py), and on the 800,000 farms with its earlier answers.
+  separate ones in Python (test/reference.py, test/draw.py, test/ties.py), and on the 800,000 farms
+  with its earlier answers.
 
 To see what's claimed, start with src/filing.stet, src/draw.stet, src/fairness.stet and `run` in
 src/study.stet. The lemmas in src/proofs/ and the searches in proofs/ only guide the prover.

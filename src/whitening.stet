@@ -3,7 +3,7 @@
 // that formula is paid once for each farm, and not for each pair.
 //
 // A coordinate is a whole number of tiny ticks, and each step of a measurement adds the same number
-// of them. So no farm's position is rounded, and equal gaps between farms stay exactly equal.
+// of them. So equal gaps between farms stay exactly equal, within the limits of `even_steps_of`.
 import math
 import parallel
 import ./basis { Basis }
