@@ -12,6 +12,10 @@
    harvests, or rounding. Distances that are equal on paper tie, to the precision that README.md gives.
 8. A pair at or within the distance limit is never called too far.
 9. A run that exits with 0 or 1 has written its whole report.
+10. Every `--trim` gives the same estimate or none, and never trims more than it allows.
+11. Later harvests, even blank ones, never influence which pairs are trimmed.
+12. An estimate rests only on kept pairs that meet the standard, and every trimmed farm is listed
+    with a true reason.
 
 ## Other rules that a user would notice
 - "Every other farm" means every farm outside the program, in any district. Pairs stay within a
@@ -34,8 +38,8 @@
   repeated id refuses the whole file.
 - A farm with a blank district or measurement takes no part. It's listed if it's enrolled, and
   otherwise counted.
-- A blank harvest doesn't change the matching. Its pair is left out of that estimate, and the
-  remaining pairs have to meet the standard too.
+- A blank harvest doesn't change the matching or the trimming. Its pair is left out of that estimate,
+  and the remaining kept pairs have to meet the standard too, though not the trimming's goal.
 - The order of the rows changes nothing.
 - Enrolled farms are listed by district and then by id as text, with the incomplete ones last.
 - Distance uses the variances and correlations of all the complete farms. A measurement that's
@@ -43,6 +47,15 @@
 - A balance table's standard deviation is pooled from the two groups that it compares, and a reused
   farm counts once for each pair. Its figures are judged to nine decimal places, so one that's
   exactly at a limit passes.
+- Trimming compares differences, variance ratios and its goal to nine places, and the goal is never
+  rounded up past the standard. Of tied measurements, it takes the first in the balance table.
+- Gaps, and distances from a mean, are compared exactly, as the decimals that were written. Of the
+  pairs that are equally to blame, the one whose enrolled farm has the highest lot is trimmed, in
+  whichever district. That also settles which pair of a reused comparison goes.
+- A trimmed pair still counts as matched, and towards the reuse limit. Nobody is paired again.
+- With fewer than two pairs, the report says that trimming doesn't reach the goal.
+- The exit code goes by the kept pairs.
+- "The average enrolled farm" counts only complete farms, even among the unmatched.
 - An estimate needs pairs with at least two different outside farms. It's printed to no finer than
   about a billionth of the average harvest.
 - A row of the report with a cell of over 120 bytes isn't lined up with the others.
