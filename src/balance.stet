@@ -1,7 +1,7 @@
 // Says how alike two groups of farms are.
 import parallel
 import ./columns { Column }
-import ./farms { Farms }
+import ./farms { Farms, Pair }
 
 // `max_variance_ratio` applies in both directions.
 pub data Standard { max_difference: F64, max_variance_ratio: F64 }
@@ -114,6 +114,10 @@ pub fn compare(farms: Farms, enrolled: [u32], outside: [u32]) -> Balance? {
   )
 
   Balance { contrasts }
+}
+
+pub fn balance_of(farms: Farms, pairs: [Pair]) -> Balance? {
+  compare(farms, pairs.map(pair => pair.enrolled), pairs.map(pair => pair.outside))
 }
 
 pub fn compare_all(farms: Farms) -> Balance? {

@@ -50,3 +50,6 @@ pub data Farms {
   incomplete_enrolled: List<Incomplete> = [],
   incomplete_outside: Map<Text, Int> = Map(),  // how many are set aside for each blank column
 }
+
+// Positions in `Farms.enrolled` and `Farms.outside`.
+pub data Pair { enrolled: u32, outside: u32 }

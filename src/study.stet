@@ -1,18 +1,15 @@
 // Runs the comparison in its order: match, check the balance, and only then look at harvests.
 import parallel
-import ./balance { Balance, Standard }
+import ./balance { Balance, Standard, balance_of }
 import ./columns { Column }
 import ./draw { Draw }
 import ./effect { Effect, Pairs, Side }
-import ./farms { Farms, Group }
+import ./farms { Farms, Group, Pair }
 import ./matching
 import ./pairing { Limits, Outcome }
 import ./points { Hit }
 import ./survey { Harvest, Survey }
 import ./whitening { Space }
-
-// Positions in `Farms.enrolled` and `Farms.outside`.
-pub data Pair { enrolled: u32, outside: u32 }
 
 // `pairs` counts the pairs in which both farms have this harvest. Those are the ones that an
 // estimate rests on, so they have to meet the standard too.
@@ -56,10 +53,6 @@ fn pairs_in(outcomes: [Outcome]) -> List<Pair> {
   }
 
   pairs
-}
-
-fn balance_of(farms: Farms, pairs: [Pair]) -> Balance? {
-  balance.compare(farms, pairs.map(pair => pair.enrolled), pairs.map(pair => pair.outside))
 }
 
 fn with_both_harvests(pairs: [Pair], harvest: Harvest) -> List<Pair> {
