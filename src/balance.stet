@@ -20,7 +20,7 @@ pub data Balance { contrasts: List<Contrast> }
 
 // Drops the places past the ninth, which are rounding error. Left in, they could push a figure
 // that's exactly at a limit past it.
-fn rounded(figure: F64) -> F64 {
+pub fn rounded(figure: F64) -> F64 {
   claim if figure.abs() <= 1e40 { (result - figure).abs() <= 5.1e-10 + 1e-15 * figure.abs() }
 
   if figure.abs() < 1e6 { (figure * 1e9).round() / 1e9 } else { figure }
