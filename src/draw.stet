@@ -121,3 +121,10 @@ pub fn Draw.of(farms: Farms) -> Draw {
 
   Draw { enrolled: Order.of(farms.enrolled), outside: Order.of(farms.outside) }
 }
+
+// Where each of a group's farms comes in the draw, with no regard to districts.
+pub fn places_across_districts(group: Group) -> List<u32> {
+  claim result.size == group.size()
+
+  Order.of(Group { ids: group.ids, starts: [0, group.size()], measurements: [] }).places
+}
