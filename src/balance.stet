@@ -150,3 +150,8 @@ pub fn Contrast.meets(self, standard: Standard) -> Bool {
 pub fn Balance.meets(self, standard: Standard) -> Bool {
   @contrasts.all(each => each.meets(standard))
 }
+
+// Groups that are too small to judge don't meet any standard.
+pub fn is_met(found: Balance?, standard: Standard) -> Bool {
+  found is some(checked) and checked.meets(standard)
+}

@@ -199,7 +199,8 @@ fn add_balance(edit out: Text, title: Str, found: Balance?, standard: Standard) 
 fn add_standard(edit out: Text, found: Comparison, standard: Standard) {
   out.add("  The standard: means within {standard.max_difference} standard deviations, ")
   out.add("variances within a factor of {standard.max_variance_ratio}.\n")
-  out.add("  The pairs {if found.is_balanced(standard) { "meet" } else { "don't meet" }} it.\n")
+  is_met = balance.is_met(found.after, standard)
+  out.add("  The pairs {if is_met { "meet" } else { "don't meet" }} it.\n")
 }
 
 fn add_effect(edit out: Text, found: Effect, pairs: Int) {

@@ -1,4 +1,4 @@
-// Runs the comparison in its order: match, check the balance, and only then look at harvests.
+// Runs the comparison in its order: match, check the balance, trim, and only then look at harvests.
 import parallel
 import ./balance { Balance, Standard, balance_of }
 import ./columns { Column }
@@ -9,9 +9,10 @@ import ./matching
 import ./pairing { Limits, Outcome }
 import ./points { Hit }
 import ./survey { Harvest, Survey }
+import ./trimming { Percent, Trimming, kept_of }
 import ./whitening { Space }
 
-// `pairs` counts the pairs in which both farms have this harvest. Those are the ones that an
+// `pairs` counts the kept pairs in which both farms have this harvest. Those are the ones that an
 // estimate rests on, so they have to meet the standard too.
 pub type Finding =
   | estimated(pairs: Size, effect: Effect)
@@ -19,12 +20,14 @@ pub type Finding =
   | groups_too_different
   | harvested_too_different(pairs: Size, balance: Balance)
 
-// `before` compares all the complete farms, and `after` the pairs. `findings` has one item for each
-// of the survey's harvests.
+// `before` compares all the complete farms, `after` the pairs, and `kept` those that weren't
+// trimmed. `findings` has one item for each of the survey's harvests.
 pub data Comparison {
   outcomes: List<Outcome>,
   before: Balance?,
   after: Balance?,
+  trimming: Trimming,
+  kept: Balance?,
   findings: List<Finding>,
 }
 
@@ -102,7 +105,7 @@ spec fn earns_estimate(
     and any pair in harvested { pair.outside != harvested[0].outside }
 }
 
-// `after` is the balance of all the pairs.
+// `pairs` are the kept ones, and `after` is their balance.
 fn finding_for(
   harvest: Harvest,
   farms: Farms,
@@ -144,6 +147,7 @@ fn compare(
   space: Space,
   limits: Limits,
   standard: Standard,
+  trim: Percent,
 ) -> Comparison {
   proved require draw.is_of(survey.farms)
 
@@ -151,11 +155,14 @@ fn compare(
   outcomes = matching.match_farms(farms, draw, space, limits)
   pairs = pairs_in(outcomes)
   after = balance_of(farms, pairs)
-  findings = survey.harvests.map(harvest => finding_for(harvest, farms, pairs, after, standard))
-  Comparison { outcomes, before: balance.compare_all(farms), after, findings }
+  trimming = Trimming.of(farms, pairs, after, standard, trim)
+  kept_pairs = kept_of(pairs, trimming.reasons)
+  kept = if trimming.reasons.is_empty() { after } else { balance_of(farms, kept_pairs) }
+  findings = survey.harvests.map(harvest => finding_for(harvest, farms, kept_pairs, kept, standard))
+  Comparison { outcomes, before: balance.compare_all(farms), after, trimming, kept, findings }
 }
 
-pub fn run(survey: Survey, limits: Limits, standard: Standard) -> Study {
+pub fn run(survey: Survey, limits: Limits, standard: Standard, trim: Percent = 0) -> Study {
   // The matching is the one that the farms would get with no harvests at all.
   claim identical(
     result.comparison.outcomes,
@@ -166,13 +173,26 @@ pub fn run(survey: Survey, limits: Limits, standard: Standard) -> Study {
     matching.nearest_anywhere(survey.farms, Draw.of(survey.farms), Space.of(survey.farms)),
   )
 
-  // There's no estimate unless the pairs meet the standard on every measurement.
+  // The trimming is the one that those pairs would get with no harvests, too.
   claim identical(
     result.comparison.after,
     balance_of(survey.farms, pairs_in(result.comparison.outcomes)),
   )
+  claim identical(
+    result.comparison.trimming,
+    Trimming.of(
+      survey.farms,
+      pairs_in(result.comparison.outcomes),
+      result.comparison.after,
+      standard,
+      trim,
+    ),
+  )
+
+  // There's no estimate unless the kept pairs meet the standard on every measurement.
+  claim identical(result.comparison.kept, balance_of(survey.farms, result.comparison.kept_pairs()))
   claim every finding in result.comparison.findings {
-    if finding is :estimated(_, _) { is_within(result.comparison.after, standard) }
+    if finding is :estimated(_, _) { is_within(result.comparison.kept, standard) }
   }
 
   // Each harvest whose pairs do meet it gets its estimate.
@@ -181,8 +201,8 @@ pub fn run(survey: Survey, limits: Limits, standard: Standard) -> Study {
     (result.comparison.findings[index] is :estimated(_, _)) == earns_estimate(
       harvest,
       survey.farms,
-      pairs_in(result.comparison.outcomes),
-      result.comparison.after,
+      result.comparison.kept_pairs(),
+      result.comparison.kept,
       standard,
     )
   }
@@ -191,15 +211,18 @@ pub fn run(survey: Survey, limits: Limits, standard: Standard) -> Study {
 
   // The national search takes longest, so it fills the cores that the rest leaves idle.
   (comparison, nearest_anywhere) = parallel.both_complete(
-    () => compare(survey, draw, space, limits, standard),
+    () => compare(survey, draw, space, limits, standard, trim),
     () => matching.nearest_anywhere(survey.farms, draw, space),
   )
 
   Study { comparison, nearest_anywhere, redundant_measurements: space.redundant }
 }
 
-pub fn Comparison.is_balanced(self, standard: Standard) -> Bool {
-  claim result == is_within(@after, standard)
+fn Comparison.kept_pairs(self) -> List<Pair> { kept_of(pairs_in(@outcomes), @trimming.reasons) }
 
-  @after is some(found) and found.meets(standard)
+// Whether the kept pairs meet the standard.
+pub fn Comparison.is_balanced(self, standard: Standard) -> Bool {
+  claim result == is_within(@kept, standard)
+
+  balance.is_met(@kept, standard)
 }

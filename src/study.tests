@@ -1,5 +1,5 @@
 import random
-import ./samples { as_csv, column_of, farms_with_acres, sample_farms }
+import ./samples { SampleFarm, as_csv, column_of, farms_with_acres, sample_farms }
 
 const usual = Standard { max_difference: 0.1, max_variance_ratio: 2.0 }
 const twice = Limits { reuse: 2, max_distance: 1.0 }
@@ -158,4 +158,57 @@ test "the interval holds when farms are numbered village by village" {
   }
 
   expect covered >= 90
+}
+
+// The pairs are loose, so that they often need trimming.
+fn trimmed_study(sample: [SampleFarm], trim: Percent) -> Comparison {
+  run(survey.parse(as_csv(sample)), Limits { reuse: 2, max_distance: 3.0 }, usual, trim).comparison
+}
+
+test "every allowance gives the same estimate or none, and trims no more than it allows" {
+  var rescued = 0
+  for seed in 0..20 {
+    var rng = random.new(seed)
+    sample = sample_farms(edit rng, 100)
+    most = trimmed_study(sample, 50)
+    (pairs, needed) = (pairs_in(most.outcomes).size, most.trimming.reasons.size)
+    if needed > 0 { rescued += 1 }
+    for trim in 0..50 {
+      found = trimmed_study(sample, trim)
+      expect found.outcomes == most.outcomes and found.after == most.after
+      if 100 * needed <= trim * pairs {
+        expect found.trimming.reasons == most.trimming.reasons and found.findings == most.findings
+      } else {
+        expect found.trimming.reasons.is_empty() and found.findings == [:groups_too_different]
+      }
+    }
+  }
+
+  expect rescued >= 5
+}
+
+test "changing or blanking the harvests changes no trimmed pair" (seed: Int, trim: Percent) {
+  var rng = random.new(seed)
+  var sample = sample_farms(edit rng, 100)
+  first = trimmed_study(sample, trim)
+  for edit farm in sample {
+    farm.harvest = if rng.chance(0.3) { none } else { rng.float() }
+  }
+
+  second = trimmed_study(sample, trim)
+  expect second.trimming == first.trimming and second.kept == first.kept
+}
+
+test "a trimmed pair's harvest never reaches the estimate" (seed: Int) {
+  var rng = random.new(seed)
+  var sample = sample_farms(edit rng, 100)
+  ids = survey.parse(as_csv(sample)).farms.enrolled.ids
+  first = trimmed_study(sample, 50)
+  for edit farm in sample {
+    if first.trimming.reasons.any((at, _) => farm.known.starts_with("{ids.at(at)},")) {
+      farm.harvest = if rng.chance(0.5) { none } else { 1e6 }
+    }
+  }
+
+  expect trimmed_study(sample, 50).findings == first.findings
 }

@@ -1,0 +1,56 @@
+// Decides whether the pairs that spoil the balance are trimmed. It's given no later harvests.
+import ./balance { Balance, Standard, balance_of, rounded }
+import ./blame { Reason }
+import ./farms { Farms, Pair }
+
+const greatest_percent = 50
+
+pub type Percent = Int where 0 <= it <= greatest_percent
+
+// The reason for each trimmed pair, by its farm's position in `Farms.enrolled`.
+pub type Reasons = Map<u32, Reason>
+
+// `percent` is the most that the officer allowed.
+pub data Trimming { percent: Percent, reasons: Reasons = Map() }
+
+// The closer means leave room for a few blank harvests.
+pub fn goal_for(standard: Standard) -> Standard {
+  max_difference = min(rounded(0.8 * standard.max_difference), standard.max_difference)
+  Standard { ..standard, max_difference }
+}
+
+pub fn allowance(percent: Percent, pairs: Size) -> Size { percent * pairs / 100 }
+
+pub fn kept_of(pairs: [Pair], reasons: Reasons) -> List<Pair> {
+  pairs.filter(pair => not reasons.has(pair.enrolled))
+}
+
+// Returns what it takes to reach the goal, or nothing if no allowance would be enough. It isn't
+// told the officer's, so that every one that's enough keeps the same pairs.
+fn reasons_needed(farms: Farms, pairs: [Pair], standard: Standard) -> Reasons {
+  most = allowance(greatest_percent, pairs.size)
+  culprits = blame.culprits(farms, pairs, goal_for(standard), most) else return Map()
+  reasons = Map.of(culprits, culprit => (culprit.pair.enrolled, culprit.reason))
+
+  // The culprits were found by exact sums, but the report's own figures have the last word.
+  if balance.is_met(balance_of(farms, kept_of(pairs, reasons)), standard) { reasons } else { Map() }
+}
+
+// `after` is the balance of all the pairs.
+pub fn Trimming.of(
+  farms: Farms,
+  pairs: [Pair],
+  after: Balance?,
+  standard: Standard,
+  percent: Percent,
+) -> Trimming {
+  if percent == 0 or balance.is_met(after, standard) { return Trimming { percent } }
+
+  reasons = reasons_needed(farms, pairs, standard)
+  trimmed = pairs.size - kept_of(pairs, reasons).size
+  if trimmed <= allowance(percent, pairs.size) {
+    Trimming { percent, reasons }
+  } else {
+    Trimming { percent }
+  }
+}
