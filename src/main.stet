@@ -12,6 +12,7 @@ import ./report
 import ./roll_call { RollCall }
 import ./study
 import ./survey
+import ./trimming { Percent }
 
 type NotNegative = F64 where it >= 0.0, "must be 0 or more"
 type Factor = F64 where it >= 1.0, "must be 1 or more"
@@ -26,6 +27,7 @@ data Options {
   max_distance: NotNegative = 2.0,    // the greatest Mahalanobis distance in a pair
   max_difference: NotNegative = 0.1,  // the greatest gap between means, in standard deviations
   max_variance_ratio: Factor = 2.0,   // the greatest ratio between variances, either way
+  trim: Percent = 0,                  // the greatest percentage of the pairs to trim for balance
 }
 
 Options is cli.Cli { file as "FARMS" }
@@ -110,7 +112,7 @@ fn run(options: Options) -> Exit {
   }
 
   given = read_survey(options.file.path(), usual_piece_size)
-  found = study.run(given, limits, standard)
+  found = study.run(given, limits, standard, options.trim)
   roll = RollCall.of(given.farms, found)
   (text, pairs) = parallel.both_complete(
     () => report.text(given, found, roll, limits, standard),

@@ -536,3 +536,217 @@ test "one long id doesn't widen every row of the report" with scenarios {
     expect printed.size < 10_000 and printed.contains("  {long}  East  its district has no")
   })
 }
+
+const lopsided_survey = header + """
+  E01,Tafo,yes,240,31,1.4,289
+  E02,Tafo,yes,275,19,5.4,315
+  E03,Suhum,yes,405,20,5.5,464
+  E04,Tafo,yes,255,25,5.5,303
+  E05,Suhum,yes,320,20,4.1,375
+  E06,Suhum,yes,265,24,4.3,298
+  E07,Tafo,yes,355,,2.5,396
+  E08,Tafo,yes,220,12,4.3,260
+  E09,Tafo,yes,320,25,4.2,370
+  E10,Tafo,yes,245,12,3.2,289
+  E11,Tafo,yes,275,26,3.5,293
+  E12,Suhum,yes,205,16,4.1,247
+  E13,Tafo,yes,265,23,3.6,319
+  E14,Suhum,yes,185,20,3.9,244
+  E15,Suhum,yes,270,18,3.5,331
+  E16,Tafo,yes,230,18,4.0,271
+  E17,Suhum,yes,310,21,4.1,363
+  E18,Tafo,yes,240,20,5.5,288
+  F01,Tafo,no,150,8,4.8,168
+  F02,Tafo,no,305,22,2.8,293
+  F03,Suhum,no,320,16,1.9,340
+  F04,Suhum,no,260,21,4.2,280
+  F05,Tafo,no,255,29,5.9,268
+  F06,Suhum,no,165,16,4.4,164
+  F07,Tafo,no,180,20,4.6,208
+  F08,Suhum,no,275,17,3.6,264
+  F09,Tafo,no,240,22,3.6,230
+  F10,Tafo,no,300,20,1.8,275
+  F11,Tafo,no,345,23,3.9,338
+  F12,Suhum,no,205,19,4.9,217
+  F13,Tafo,no,215,20,3.6,232
+  F14,Suhum,no,250,23,6.2,268
+  F15,Tafo,no,280,21,4.9,267
+  F16,Suhum,no,275,23,4.5,275
+  F17,Tafo,no,250,29,2.2,245
+  F18,Tafo,no,295,21,3.8,290
+  F19,Suhum,no,215,24,3.2,231
+  F20,Tafo,no,255,18,3.5,259
+  F21,Tafo,no,220,16,4.7,223
+  F22,Tafo,no,225,20,4.0,223
+  F23,Tafo,no,250,22,3.9,255
+  F24,Tafo,no,245,19,4.5,257
+  F25,Suhum,no,195,12,2.5,202
+  F26,Tafo,no,250,11,6.0,275
+
+  """
+
+const lopsided_matching = """
+  Farms
+    18 enrolled, 26 outside the program
+    Measured on: earlier_yield, tree_age, acreage
+
+  Matching (reuse limit 1, distance at most 2)
+    district  enrolled  matched  usable outside  used
+    Suhum            7        5               9     5
+    Tafo            11       10              17    10
+    Matched 15 of 18 enrolled farms.
+    Pairs are 0.815 apart on average, and 1.347 at most.
+    With no districts or reuse limit, the average would be 0.692.
+
+  Unmatched enrolled farms: 3
+    E03  Suhum  the nearest in its district is too far (3.202)
+    E05  Suhum  the close farms all reached the reuse limit
+    E07  Tafo   tree_age is blank
+
+  Balance before matching
+    mean of        enrolled  outside  difference  variance ratio
+    earlier_yield     266.2    246.9      +0.390           1.222  means differ
+    tree_age          20.59    19.69      +0.186           1.043  means differ
+    acreage           4.124    3.996      +0.116           0.774  means differ
+
+  Balance after matching
+    mean of        enrolled  outside  difference  variance ratio
+    earlier_yield     253.3    249.7      +0.096           0.820  alike
+    tree_age          20.67    21.00      -0.072           1.709  alike
+    acreage           4.033    4.180      -0.157           1.511  means differ
+    The standard: means within 0.1 standard deviations, variances within a factor of 2.
+    The pairs don't meet it.
+
+  """
+
+const lopsided_trimming = """
+    Trimmed 3 of 15 pairs.
+    E14  Suhum  lower acreage than its comparison
+    E17  Suhum  higher earlier_yield than its comparison
+    E10  Tafo   lower tree_age than its comparison
+
+  Balance after trimming
+    mean of        enrolled  outside  difference  variance ratio
+    earlier_yield     255.0    252.1      +0.079           0.512  alike
+    tree_age          21.42    21.42       0.000           1.435  alike
+    acreage           4.108    4.175      -0.066           1.591  alike
+    The kept pairs meet the standard.
+
+  The average enrolled farm
+                    kept  trimmed  unmatched
+    farms             12        3          2
+    earlier_yield  255.0    246.7      362.5
+    tree_age       21.42    17.67      20.00
+    acreage        4.108    3.733      4.800
+
+  """
+
+const too_different = """
+
+  Difference in later_harvest
+    No estimate: the groups remain too different.
+    A larger --trim or --reuse, or a smaller --max-distance, may bring them closer.
+
+  """
+
+fn trimming_heading(percent: Int, goal: Str = "0.08") -> Text {
+  "\nTrimming (at most {percent}% of the pairs, goal for means {goal})\n"
+}
+
+test "trimming a few pairs earns an estimate" with scenarios {
+  estimate = """
+
+    Difference in later_harvest
+      Over 12 pairs, enrolled farms averaged 298.67 and their comparisons 250.75.
+      The pairs' remaining differences explain +2.37 of that gap.
+      Estimated difference: +45.55 (standard error 3.64)
+      95% confidence interval: +37.53 to +53.56
+
+    An estimate is for the kept farms, and allows only for what was measured.
+
+    """
+
+  with_farms(lopsided_survey, () => {
+    stdout = lopsided_matching + trimming_heading(20) + lopsided_trimming + estimate
+    expect run_command("farms.csv --trim 20") == CommandResult { stdout }
+  })
+}
+
+test "nothing is trimmed if the allowance runs out, or if there's none" with scenarios {
+  with_farms(lopsided_survey, () => {
+    all_kept = "  Trimming up to 2 pairs doesn't reach the goal, so all are kept.\n"
+    stdout = lopsided_matching + trimming_heading(19) + all_kept + too_different
+    expect run_command("farms.csv --trim 19") == CommandResult { exit_code: 1, stdout }
+    expect run_command(each("farms.csv --trim 0", "farms.csv"))
+      == CommandResult { exit_code: 1, stdout: lopsided_matching + too_different }
+  })
+}
+
+test "pairs that meet the standard aren't trimmed to reach the goal" with scenarios {
+  estimate = """
+
+    Difference in later_harvest
+      Over 15 pairs, enrolled farms averaged 298.67 and their comparisons 251.00.
+      The pairs' remaining differences explain +2.58 of that gap.
+      Estimated difference: +45.09 (standard error 3.13)
+      95% confidence interval: +38.32 to +51.85
+
+    An estimate is for the matched farms, and allows only for what was measured.
+
+    """
+
+  matching = lopsided_matching
+    .replace("0.774  means differ", "0.774  alike")
+    .replace("1.511  means differ", "1.511  alike")
+    .replace("within 0.1 ", "within 0.16 ")
+    .replace("don't meet", "meet")
+  with_farms(lopsided_survey, () => {
+    stdout = matching + trimming_heading(20, "0.128") + "  None is needed.\n" + estimate
+    expect run_command("farms.csv --max-difference 0.16 --trim 20") == CommandResult { stdout }
+  })
+}
+
+test "blank harvests leave out kept pairs, and the rest need only meet the standard"
+    with scenarios {
+  second_season = """
+    311 328 486 305 364 302 376 NA 373 299 290 268 328 268 349 265 378 268 190 312 329 288
+    271 154 209 257 213 291 330 201 244 291 268 298 250 275 212 242 245 235 249 242 209 283
+    """
+
+  harvests = second_season.words().map(cell => cell.replace("NA", ""))
+  blanked = lopsided_survey.replace("4.1,363", "4.1,").replace("4.4,164", "4.4,")
+  lines = List.filled_by(harvests.size, row => "{blanked.lines()[row + 1]},{harvests[row]}\n")
+  columns = header.replace("later_harvest", "later_harvest_2025,later_harvest_2026")
+  findings = """
+
+    Difference in later_harvest_2025
+      Left out for a blank harvest: 1 pair.
+      Over 11 pairs, enrolled farms averaged 303.36 and their comparisons 258.64.
+      The pairs' remaining differences explain -0.63 of that gap.
+      Estimated difference: +45.35 (standard error 3.84)
+      95% confidence interval: +36.80 to +53.91
+
+    Difference in later_harvest_2026
+      Left out for a blank harvest: 1 pair.
+      No estimate: the pairs that remain are too different.
+      mean of        enrolled  outside  difference  variance ratio
+      earlier_yield     258.2    255.0      +0.085           0.472  spreads differ
+      tree_age          22.27    21.91      +0.084           1.144  alike
+      acreage           4.091    4.127      -0.034           1.642  alike
+
+    An estimate is for the kept farms, and allows only for what was measured.
+
+    """
+
+  with_farms(columns + lines.join(""), () => {
+    stdout = lopsided_matching + trimming_heading(50) + lopsided_trimming + findings
+    expect run_command("farms.csv --trim 50") == CommandResult { exit_code: 1, stdout }
+  })
+}
+
+test "--trim is a whole number from 0 to 50" with scenarios {
+  with_farms(lopsided_survey, () => {
+    result = run_command("farms.csv --trim {each("51", "-1", "2.5", "20%", "1e1", "all", "")}")
+    expect result.exit_code == 2 and result.stdout.is_empty() and result.stderr.contains("--trim")
+  })
+}

@@ -9,6 +9,7 @@ import ./pairing { Limits }
 import ./roll_call { Entry, RollCall }
 import ./study { Comparison, Finding, Study }
 import ./survey { Survey }
+import ./trimming
 
 fn safe(text: Str) -> Text { printf.replace_control_chars(text) }
 
@@ -203,6 +204,75 @@ fn add_standard(edit out: Text, found: Comparison, standard: Standard) {
   out.add("  The pairs {if is_met { "meet" } else { "don't meet" }} it.\n")
 }
 
+fn trimmed_row(entry: Entry, farms: Farms) -> List<Text>? {
+  reason = try entry.trimmed
+  [entry.id_text(), farms.district_names[entry.district], reason.text(farms)]
+}
+
+fn trimmed_rows(roll: RollCall) -> List<List<Text>> {
+  var rows = List<List<Text>>()
+  for number in 0..roll.size() {
+    if trimmed_row(roll.entry(number), roll.farms) is some(row) { rows.push(row) }
+  }
+
+  rows
+}
+
+// Shows whom the estimate speaks for, among the complete farms.
+fn add_average_farms(edit out: Text, roll: RollCall) {
+  var kept = List<u32>(), trimmed = List<u32>(), unmatched = List<u32>()
+  for farm in 0..roll.farms.enrolled.size() {
+    entry = roll.entry(farm)
+    if entry.trimmed is not none {
+      trimmed.push(u32(farm))
+    } else if entry.comparison() is not none {
+      kept.push(u32(farm))
+    } else {
+      unmatched.push(u32(farm))
+    }
+  }
+
+  groups = [kept, trimmed, unmatched]
+  var rows: List<List<Text>> = [["", "kept", "trimmed", "unmatched"]]
+  rows.push(["farms"] + groups.map(group => group.size.with_commas()))
+  for index, column in roll.farms.enrolled.measurements {
+    means =
+      groups.map(group => if group.is_empty() { none } else { some(column.select(group).mean()) })
+    places = places_for(means.filter_map(mean => mean).max() else panic("some pairs are kept"))
+    cells = means.map(mean => mean.map(known => fixed(known, places)) else "-")
+    rows.push([roll.farms.measurement_names[index]] + cells)
+  }
+
+  out.add("\nThe average enrolled farm\n")
+  add_table(edit out, rows, [:left, :right, :right, :right])
+}
+
+fn add_trimming(
+  edit out: Text,
+  found: Comparison,
+  roll: RollCall,
+  pairs: Size,
+  standard: Standard,
+) {
+  percent = found.trimming.percent
+  if percent == 0 { return }
+
+  goal = fixed(trimming.goal_for(standard).max_difference, 9).without_trailing_zeros()
+  out.add("\nTrimming (at most {percent}% of the pairs, goal for means {goal})\n")
+  if balance.is_met(found.after, standard) { return out.add("  None is needed.\n") }
+  if found.trimming.reasons.is_empty() {
+    allowed = counted(trimming.allowance(percent, pairs), "pair")
+    return out.add("  Trimming up to {allowed} doesn't reach the goal, so all are kept.\n")
+  }
+
+  rows = trimmed_rows(roll)
+  out.add("  Trimmed {rows.size.with_commas()} of {counted(pairs, "pair")}.\n")
+  add_table(edit out, rows, [])
+  add_balance(edit out, "Balance after trimming", found.kept, standard)
+  out.add("  The kept pairs meet the standard.\n")
+  add_average_farms(edit out, roll)
+}
+
 fn add_effect(edit out: Text, found: Effect, pairs: Int) {
   // Past a billionth of the harvests, any digits could be rounding error.
   finest_scale = 1e-6 * max(found.enrolled_mean, found.outside_mean)
@@ -226,20 +296,20 @@ fn add_left_out(edit out: Text, pairs: Int) {
   }
 }
 
-fn add_finding(edit out: Text, finding: Finding, all_pairs: Int, standard: Standard) {
+fn add_finding(edit out: Text, finding: Finding, kept_pairs: Int, standard: Standard) {
   match finding {
     :estimated(pairs, found) => {
-      add_left_out(edit out, all_pairs - pairs)
+      add_left_out(edit out, kept_pairs - pairs)
       add_effect(edit out, found, pairs)
     }
     :too_few_pairs =>
       out.add("  No estimate: it needs harvested pairs with two different outside farms.\n")
     :groups_too_different => {
       out.add("  No estimate: the groups remain too different.\n")
-      out.add("  A smaller --max-distance or a larger --reuse may bring them closer.\n")
+      out.add("  A larger --trim or --reuse, or a smaller --max-distance, may bring them closer.\n")
     }
     :harvested_too_different(pairs, remaining) => {
-      add_left_out(edit out, all_pairs - pairs)
+      add_left_out(edit out, kept_pairs - pairs)
       out.add("  No estimate: the pairs that remain are too different.\n")
       add_contrasts(edit out, remaining, standard)
     }
@@ -250,17 +320,18 @@ fn add_findings(
   edit out: Text,
   given: Survey,
   found: Comparison,
-  all_pairs: Int,
+  kept_pairs: Int,
   standard: Standard,
 ) {
   if given.harvests.is_empty() { out.add("\nThere is no later_harvest column to compare.\n") }
   for index, harvest in given.harvests {
     out.add("\nDifference in {safe(harvest.name)}\n")
-    add_finding(edit out, found.findings[index], all_pairs, standard)
+    add_finding(edit out, found.findings[index], kept_pairs, standard)
   }
 
   if found.findings.any(finding => finding is :estimated(_, _)) {
-    out.add("\nAn estimate is for the matched farms, and allows only for what was measured.\n")
+    which = if found.trimming.reasons.is_empty() { "matched" } else { "kept" }
+    out.add("\nAn estimate is for the {which} farms, and allows only for what was measured.\n")
   }
 }
 
@@ -279,7 +350,15 @@ pub fn text(
   add_balance(edit out, "Balance before matching", found.comparison.before, standard)
   add_balance(edit out, "Balance after matching", found.comparison.after, standard)
   add_standard(edit out, found.comparison, standard)
-  add_findings(edit out, given, found.comparison, summary.distances.size, standard)
+  pairs = summary.distances.size
+  add_trimming(edit out, found.comparison, roll, pairs, standard)
+  add_findings(
+    edit out,
+    given,
+    found.comparison,
+    pairs - found.comparison.trimming.reasons.size,
+    standard,
+  )
   out
 }
 

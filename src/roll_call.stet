@@ -1,21 +1,40 @@
 // Accounts for each enrolled farm, whether or not it was complete enough to be measured.
+import ./blame
 import ./farms { District, Farms }
 import ./pairing { Outcome, Reason }
 import ./points { Hit }
 import ./study { Study }
+import ./trimming { Trimming }
 
 // `outside` is a position in `Farms.outside`.
 pub data Neighbor { outside: Size, distance: F64 }
 
 pub type Status = matched(Neighbor) | unmatched(Reason) | incomplete(blank_column: Str)
 
-pub data Entry { id: [u8], district: District, status: Status, nearest_anywhere: Neighbor? }
+// A farm whose pair was trimmed still counts as matched.
+pub data Entry {
+  id: [u8],
+  district: District,
+  status: Status,
+  nearest_anywhere: Neighbor?,
+  trimmed: blame.Reason?,
+}
 
 // The entries are made as they're asked for, and the incomplete farms come last.
-pub data RollCall { farms: read Farms, outcomes: [Outcome], nearest_anywhere: [Hit?] }
+pub data RollCall {
+  farms: read Farms,
+  outcomes: [Outcome],
+  nearest_anywhere: [Hit?],
+  trimming: read Trimming,
+}
 
 pub fn RollCall.of(farms: Farms, found: Study) -> RollCall {
-  RollCall { farms, outcomes: found.comparison.outcomes, nearest_anywhere: found.nearest_anywhere }
+  RollCall {
+    farms,
+    outcomes: found.comparison.outcomes,
+    nearest_anywhere: found.nearest_anywhere,
+    trimming: found.comparison.trimming,
+  }
 }
 
 pub fn RollCall.size(self) -> Size {
@@ -41,18 +60,20 @@ spec fn tells(status: Status, outcome: Outcome) -> Bool {
 pub fn RollCall.entry(self, number: Size) -> Entry {
   claim (result.status is :matched(_)) == @is_matched(number)
 
-  // A farm's entry has its own id, district, outcome and nearest farm.
+  // A farm's entry has its own id, district, outcome, nearest farm and reason for trimming.
   claim if number < @farms.enrolled.size() {
     result.id == @farms.enrolled.ids.id(number)
       and result.district == @farms.enrolled.district_of(number)
       and tells(result.status, @outcomes[number])
       and result.nearest_anywhere?.outside == @nearest_anywhere[number].map(hit => Int(hit.index))
+      and result.trimmed == @trimming.reasons.get(u32(number))
   } else {
     farm = @farms.incomplete_enrolled[number - @farms.enrolled.size()]
     result.id == farm.id.bytes
       and result.district == farm.district
       and result.status is :incomplete(column)
       and column == farm.blank_column
+      and result.trimmed is none
   }
 
   if number >= @farms.enrolled.size() {
@@ -62,6 +83,7 @@ pub fn RollCall.entry(self, number: Size) -> Entry {
       district: farm.district,
       status: :incomplete(farm.blank_column),
       nearest_anywhere: none,
+      trimmed: none,
     }
   }
 
@@ -75,6 +97,7 @@ pub fn RollCall.entry(self, number: Size) -> Entry {
     nearest_anywhere: @nearest_anywhere[number].map(hit => {
       Neighbor { outside: hit.index, distance: hit.distance() }
     }),
+    trimmed: @trimming.reasons.get(u32(number)),
   }
 }
 
