@@ -750,3 +750,204 @@ test "--trim is a whole number from 0 to 50" with scenarios {
     expect result.exit_code == 2 and result.stdout.is_empty() and result.stderr.contains("--trim")
   })
 }
+
+test "tied measurements go by the table's order, and tied pairs by the draw" with scenarios {
+  lines = """
+    E1,D1,yes,295,47,6.2
+    F1,D1,no,295,41,5.6
+    E2,D2,yes,285,16,3.1
+    F2,D2,no,285,10,2.5
+    E3,D3,yes,265,18,4.9
+    F3,D3,no,265,18,4.3
+    E4,D4,yes,315,24,3.9
+    F4,D4,no,315,24,3.9
+    E5,D5,yes,230,18,2.6
+    F5,D5,no,230,19,2.6
+    E6,D6,yes,270,34,5.5
+    F6,D6,no,270,28,5.5
+    E7,D7,yes,225,4,3.3
+    F7,D7,no,225,6,3.3
+    E8,D8,yes,235,11,3.3
+    F8,D8,no,235,11,3.4
+    E9,D9,yes,265,40,1.9
+    F9,D9,no,265,40,2.1
+
+    """
+
+  stdout = """
+    Farms
+      9 enrolled, 9 outside the program
+      Measured on: earlier_yield, tree_age, acreage
+
+    Matching (reuse limit 1, distance at most 2)
+      district  enrolled  matched  usable outside  used
+      D1               1        1               1     1
+      D2               1        1               1     1
+      D3               1        1               1     1
+      D4               1        1               1     1
+      D5               1        1               1     1
+      D6               1        1               1     1
+      D7               1        1               1     1
+      D8               1        1               1     1
+      D9               1        1               1     1
+      Matched 9 of 9 enrolled farms.
+      Pairs are 0.329 apart on average, and 0.674 at most.
+      With no districts or reuse limit, the average would be 0.329.
+
+    Unmatched enrolled farms: 0
+
+    Balance before matching
+      mean of        enrolled  outside  difference  variance ratio
+      earlier_yield     265.0    265.0       0.000           1.000  alike
+      tree_age          23.56    21.89      +0.125           1.250  means differ
+      acreage           3.856    3.689      +0.125           1.250  means differ
+
+    Balance after matching
+      mean of        enrolled  outside  difference  variance ratio
+      earlier_yield     265.0    265.0       0.000           1.000  alike
+      tree_age          23.56    21.89      +0.125           1.250  means differ
+      acreage           3.856    3.689      +0.125           1.250  means differ
+      The standard: means within 0.1 standard deviations, variances within a factor of 2.
+      The pairs don't meet it.
+
+    Trimming (at most 50% of the pairs, goal for means 0.08)
+      Trimmed 3 of 9 pairs.
+      E1  D1  higher acreage than its comparison
+      E2  D2  higher acreage than its comparison
+      E6  D6  higher tree_age than its comparison
+
+    Balance after trimming
+      mean of        enrolled  outside  difference  variance ratio
+      earlier_yield     255.8    255.8       0.000           1.000  alike
+      tree_age          19.17    19.67      -0.041           1.085  alike
+      acreage           3.317    3.267      +0.054           1.630  alike
+      The kept pairs meet the standard.
+
+    The average enrolled farm
+                      kept  trimmed  unmatched
+      farms              6        3          0
+      earlier_yield  255.8    283.3          -
+      tree_age       19.17    32.33          -
+      acreage        3.317    4.933          -
+
+    There is no later_harvest column to compare.
+
+    """
+
+  with_farms(no_harvests + lines, () => {
+    expect run_command("farms.csv --trim 50") == CommandResult { stdout }
+  })
+}
+
+test "unusual farms are trimmed when only the spreads differ" with scenarios {
+  lines = """
+    E01,Offinso,yes,235,28,3.3,301
+    E02,Offinso,yes,255,10,3.4,323
+    E03,Offinso,yes,215,19,5.1,270
+    E04,Offinso,yes,220,21,5.0,254
+    E05,Offinso,yes,255,10,3.7,282
+    E06,Offinso,yes,270,16,2.0,305
+    E07,Offinso,yes,330,20,3.1,378
+    E08,Offinso,yes,255,19,4.6,311
+    E09,Offinso,yes,205,26,2.9,264
+    E10,Offinso,yes,305,17,3.2,341
+    E11,Offinso,yes,315,7,4.6,360
+    E12,Offinso,yes,265,24,2.3,315
+    F01,Offinso,no,315,19,5.0,310
+    F02,Offinso,no,300,21,3.3,314
+    F03,Offinso,no,280,20,6.0,305
+    F04,Offinso,no,255,26,3.5,246
+    F05,Offinso,no,280,13,3.3,304
+    F06,Offinso,no,205,17,5.2,203
+    F07,Offinso,no,295,15,3.0,298
+    F08,Offinso,no,180,17,5.1,193
+    F09,Offinso,no,275,21,5.6,278
+    F10,Offinso,no,280,24,3.8,290
+    F11,Offinso,no,265,30,4.5,263
+    F12,Offinso,no,245,19,2.4,287
+    F13,Offinso,no,260,19,1.7,277
+    F14,Offinso,no,290,27,2.0,313
+
+    """
+
+  stdout = """
+    Farms
+      12 enrolled, 14 outside the program
+      Measured on: earlier_yield, tree_age, acreage
+
+    Matching (reuse limit 2, distance at most 2)
+      district  enrolled  matched  usable outside  used
+      Offinso         12       12              14     9
+      Matched 12 of 12 enrolled farms.
+      Pairs are 0.960 apart on average, and 1.938 at most.
+      With no districts or reuse limit, the average would be 0.945.
+
+    Unmatched enrolled farms: 0
+
+    Balance before matching
+      mean of        enrolled  outside  difference  variance ratio
+      earlier_yield     260.4    266.1      -0.148           1.186  alike
+      tree_age          18.08    20.57      -0.436           1.889  both differ
+      acreage           3.600    3.886      -0.236           0.557  spreads differ
+
+    Balance after matching
+      mean of        enrolled  outside  difference  variance ratio
+      earlier_yield     260.4    265.4      -0.137           1.461  alike
+      tree_age          18.08    18.58      -0.089           2.031  spreads differ
+      acreage           3.600    3.458      +0.123           0.658  spreads differ
+      The standard: means within 0.25 standard deviations, variances within a factor of 1.5.
+      The pairs don't meet it.
+
+    Trimming (at most 40% of the pairs, goal for means 0.2)
+      Trimmed 3 of 12 pairs.
+      E08  Offinso  unusual acreage in its comparison
+      E09  Offinso  lower earlier_yield than its comparison
+      E11  Offinso  unusual tree_age
+
+    Balance after trimming
+      mean of        enrolled  outside  difference  variance ratio
+      earlier_yield     261.1    263.3      -0.060           1.080  alike
+      tree_age          18.33    18.67      -0.060           1.330  alike
+      acreage           3.456    3.389      +0.059           0.765  alike
+      The kept pairs meet the standard.
+
+    The average enrolled farm
+                      kept  trimmed  unmatched
+      farms              9        3          0
+      earlier_yield  261.1    258.3          -
+      tree_age       18.33    17.33          -
+      acreage        3.456    4.033          -
+
+    Difference in later_harvest
+      Over 9 pairs, enrolled farms averaged 307.67 and their comparisons 273.56.
+      The pairs' remaining differences explain -2.46 of that gap.
+      Estimated difference: +36.57 (standard error 7.01)
+      95% confidence interval: +17.11 to +56.03
+
+    An estimate is for the kept farms, and allows only for what was measured.
+
+    """
+
+  with_farms(header + lines, () => {
+    options = "--reuse 2 --max-difference 0.25 --max-variance-ratio 1.5 --trim 40"
+    expect run_command("farms.csv {options}") == CommandResult { stdout }
+  })
+}
+
+test "trimming never leaves fewer than two pairs" with scenarios {
+  (count, allowed) = each((0, "0 pairs"), (1, "0 pairs"), (2, "1 pair"))
+  lines = ["a,A,yes,1,1,1,1\np,A,no,1,1,1,1\n", "b,B,yes,1,1,9,1\nq,B,no,1,1,5,1\n"]
+  with_farms(header + lines[..count].join(""), () => {
+    result = run_command("farms.csv --trim 50")
+    expect result.exit_code == 1
+    expect result.stdout.contains("up to {allowed} doesn't reach the goal, so all are kept.\n")
+  })
+}
+
+test "meeting the standard on the way to the goal isn't enough" with scenarios {
+  // Two trimmed pairs leave a difference of 0.093, and it takes a third to get to 0.079.
+  with_farms(lopsided_survey, () => {
+    expect run_command("farms.csv --trim 19").stdout.contains("so all are kept.\n")
+    expect run_command("farms.csv --trim 19 --max-difference 0.12").stdout.contains("Trimmed 2 of")
+  })
+}
