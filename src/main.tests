@@ -951,3 +951,49 @@ test "meeting the standard on the way to the goal isn't enough" with scenarios {
     expect run_command("farms.csv --trim 19 --max-difference 0.12").stdout.contains("Trimmed 2 of")
   })
 }
+
+const lopsided_pairs = """
+  farm,district,comparison,distance,unmatched_reason,nearest_anywhere,nearest_district,nearest_distance,trimmed_reason
+  E03,Suhum,,,the nearest in its district is too far (3.202),F11,Tafo,2.1553,
+  E05,Suhum,,,the close farms all reached the reuse limit,F18,Tafo,0.6945,
+  E06,Suhum,F16,0.3904,,F16,Suhum,0.3904,
+  E12,Suhum,F06,0.9012,,F21,Tafo,0.6409,
+  E14,Suhum,F12,1.0485,,F07,Tafo,0.6493,lower acreage than its comparison
+  E15,Suhum,F08,0.2844,,F08,Suhum,0.2844,
+  E17,Suhum,F04,1.0795,,F18,Tafo,0.4265,higher earlier_yield than its comparison
+  E01,Tafo,F17,0.8796,,F17,Tafo,0.8796,
+  E02,Tafo,F15,0.5843,,F15,Tafo,0.5843,
+  E04,Tafo,F05,1.0031,,F14,Suhum,0.7237,
+  E08,Tafo,F21,1.0031,,F21,Tafo,1.0031,
+  E09,Tafo,F11,0.8632,,F11,Tafo,0.8632,
+  E10,Tafo,F20,1.3465,,F08,Suhum,1.1952,lower tree_age than its comparison
+  E11,Tafo,F09,0.9573,,F23,Tafo,0.9107,
+  E13,Tafo,F23,0.4085,,F23,Tafo,0.4085,
+  E16,Tafo,F22,0.4918,,F22,Tafo,0.4918,
+  E18,Tafo,F24,0.9807,,F12,Suhum,0.9213,
+  E07,Tafo,,,tree_age is blank,,,,
+
+  """
+
+test "the pairs file says why a pair was trimmed, if trimming is allowed" with scenarios {
+  with_farms(lopsided_survey, () => {
+    _ = run_command("farms.csv --trim 20 --pairs pairs.csv")
+    expect read_file("pairs.csv") == lopsided_pairs
+
+    untrimmed = lopsided_pairs.lines().map(line => "{line.cut_last(',').0}")
+    _ = run_command("farms.csv --trim 19 --pairs pairs.csv")
+    expect read_file("pairs.csv")
+      == "{untrimmed[0]},trimmed_reason\n" + untrimmed[1..].map(line => "{line},\n").join("")
+    _ = run_command("farms.csv --trim 0 --pairs pairs.csv")
+    expect read_file("pairs.csv") == untrimmed.map(line => "{line}\n").join("")
+  })
+}
+
+test "an odd column name in a reason breaks neither the pairs file nor the report" with scenarios {
+  with_farms(lopsided_survey.replace("earlier_yield", "\"earlier_yield,\u{1b}kg\""), () => {
+    (_, pairs, printed) = run_with_pairs("--trim 20")
+    expect pairs[6].ends_with(",\"higher earlier_yield,\u{1b}kg than its comparison\"")
+    expect printed.contains("  E17  Suhum  higher earlier_yield,")
+      and not printed.contains("\u{1b}")
+  })
+}

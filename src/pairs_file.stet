@@ -9,9 +9,15 @@ const columns: List<Text> = [
   "nearest_anywhere", "nearest_district", "nearest_distance",
 ]
 
-fn row(entry: Entry, farms: Farms) -> List<Text> {
-  (partner, nearest) = (entry.comparison(), entry.nearest_anywhere)
-  [
+fn has_trimmed_column(roll: RollCall) -> Bool { roll.trimming.percent > 0 }
+
+fn header(roll: RollCall) -> List<Text> {
+  if has_trimmed_column(roll) { columns + ["trimmed_reason"] } else { columns }
+}
+
+fn row(entry: Entry, roll: RollCall) -> List<Text> {
+  (farms, partner, nearest) = (roll.farms, entry.comparison(), entry.nearest_anywhere)
+  var cells: List<Text> = [
     entry.id_text(),
     farms.district_names[entry.district],
     partner.map(farm => farms.outside.ids.at(farm.outside)) else "",
@@ -21,6 +27,12 @@ fn row(entry: Entry, farms: Farms) -> List<Text> {
     nearest.map(farm => farms.district_names[farms.outside.district_of(farm.outside)]) else "",
     nearest.map(farm => farm.distance.to_fixed(4)) else "",
   ]
+
+  if has_trimmed_column(roll) {
+    cells.push(entry.trimmed.map(reason => reason.text(farms)) else "")
+  }
+
+  cells
 }
 
 // Quotes the cells that need it, and guards any that a spreadsheet would run.
@@ -76,6 +88,9 @@ type Sheet { roll: read RollCall, ordinary_districts: List<Bool> }
 inline fn Sheet.add_unescaped(self, edit out: List<u8>, entry: Entry) -> Bool {
   claim if result and (old out).is_empty() { out.starts_with(opening_of(entry, @roll.farms)) }
 
+  // A reason for trimming has a column's name in it, which could be anything.
+  if entry.trimmed is not none { return false }
+
   (outside, district_names) = (@roll.farms.outside, @roll.farms.district_names)
   nearest = entry.nearest_anywhere else return false
   partner = entry.comparison()
@@ -100,6 +115,7 @@ inline fn Sheet.add_unescaped(self, edit out: List<u8>, entry: Entry) -> Bool {
   add_cell(edit out, nearest_id)
   add_cell(edit out, district_names[nearest_district])
   add_distance(edit out, nearest.distance)
+  if has_trimmed_column(@roll) { out.push(',') }
   out.push('\n')
   true
 }
@@ -126,13 +142,13 @@ const rows_ahead = 16
 fn Sheet.line(self, number: Size) -> List<u8> {
   // It has the farm's id and district, and its comparison or its reason.
   claim result.starts_with(opening_of(@roll.entry(number), @roll.farms))
-    or result == escaped(row(@roll.entry(number), @roll.farms)).bytes
+    or result == escaped(row(@roll.entry(number), @roll)).bytes
 
   @roll.prefetch(number + rows_ahead)
   entry = @roll.entry(number)
   var out = List<u8>()
   out.reserve_exact(usual_row_size)
-  if @add_unescaped(edit out, entry) { out } else { escaped(row(entry, @roll.farms)).into_bytes() }
+  if @add_unescaped(edit out, entry) { out } else { escaped(row(entry, @roll)).into_bytes() }
 }
 
 fn Sheet.part_from(self, start: Size) -> List<u8> {
@@ -163,6 +179,6 @@ pub fn parts_of(roll: RollCall) -> List<List<u8>> {
     roll.size().ceil_div(rows_per_part),
     nth => sheet.part_from(nth * rows_per_part),
   )
-  parts.insert(0, escaped(columns).into_bytes())
+  parts.insert(0, escaped(header(roll)).into_bytes())
   parts
 }

@@ -1,4 +1,5 @@
 import random
+import ./blame { Reason }
 import ./farms { Incomplete }
 import ./pairing { Limits }
 import ./samples { farms_with_acres, ids_of, study_of }
@@ -6,13 +7,19 @@ import ./samples { farms_with_acres, ids_of, study_of }
 // Has the CSV library write every row.
 fn plain_text(roll: RollCall) -> Text {
   var writer = csv.Writer.for_people(',', line_ending: :lf)
-  writer.write_row(columns)
-  for number in 0..roll.size() { writer.write_row(row(roll.entry(number), roll.farms)) }
+  writer.write_row(header(roll))
+  for number in 0..roll.size() { writer.write_row(row(roll.entry(number), roll)) }
   writer.take_text()
 }
 
 fn expect_plain_text(farms: Farms) {
-  found = study_of(farms, Limits { reuse: 1, max_distance: 0.5 })
+  var found = study_of(farms, Limits { reuse: 1, max_distance: 0.5 })
+  edit trimming = found.comparison.trimming
+  trimming.percent = each(0, 50)
+  if trimming.percent > 0 {
+    trimming.reasons[3] = Reason { measurement: 0, fault: :higher }
+  }
+
   roll = RollCall.of(farms, found)
   expect parts_of(roll).flatten().utf8() == plain_text(roll)
 }
@@ -53,6 +60,7 @@ test "the file is what the CSV library would write, whatever the names" (seed: I
   farms.enrolled.ids = ids_of(List.filled_by(5, _ => any_name(edit rng)))
   farms.outside.ids = ids_of(List.filled_by(3, _ => any_name(edit rng)))
   farms.district_names = List.filled_by(3, _ => any_name(edit rng))
+  farms.measurement_names = [any_name(edit rng)]
   farms.incomplete_enrolled.push(Incomplete {
     id: "x",
     district: 0,
