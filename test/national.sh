@@ -10,6 +10,18 @@ expect_checksum() {
 
 awk -v farms=800000 -v pull=1.2 -f "$(dirname "$0")/make_national.awk" > farms.csv
 expect_checksum farms.csv '912386846 42145182'
+start=$(date +%s)
 "$PROGRAM" farms.csv --reuse 2 --pairs pairs.csv > report
+untrimmed_seconds=$(($(date +%s) - start))
 expect_checksum report '14134391 326490'
 expect_checksum pairs.csv '3695222113 10790783'
+
+# This standard takes 74,238 of the 150,586 pairs, and blank harvests then leave the rest just short
+# of it. Trimming adds about half a second, where going over the kept pairs for each one would take
+# minutes. The time limit goes by the first run, since a development build's matching is slow.
+code=0
+timeout $((10 + 3 * untrimmed_seconds)) "$PROGRAM" farms.csv --reuse 2 --max-variance-ratio 1.01 \
+  --trim 50 --pairs pairs.csv > report || code=$?
+[ "$code" = 1 ] || { echo "expected exit code 1 from trimming, but got $code"; exit 1; }
+expect_checksum report '1392288847 4208622'
+expect_checksum pairs.csv '3062274521 12451677'

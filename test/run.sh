@@ -25,6 +25,9 @@ expect_text out 'No estimate: the groups remain too different.'
 expect_exit 0 "$PROGRAM" farms.csv --reuse 2 --max-distance 1 --pairs pairs.csv
 expect_text out 'Over 52 pairs'
 expect_text pairs.csv 'F382,Juaboso,,,tree_age is blank'
+expect_exit 0 "$PROGRAM" farms.csv --trim 10
+expect_text out 'Trimmed 6 of 60 pairs.'
+expect_text out 'Over 54 pairs'
 
 ln -s farms.csv link.csv
 expect_exit 2 "$PROGRAM" --pairs link.csv farms.csv
