@@ -23,6 +23,17 @@ pub fn Reason.text(self, farms: Farms) -> Text {
   }
 }
 
+// A farm that's called higher or lower than its comparison is so.
+pub fn Reason.fits(self, farms: Farms, pair: Pair) -> Bool {
+  own = farms.enrolled.measurements[@measurement].amount(pair.enrolled)
+  compared = farms.outside.measurements[@measurement].amount(pair.outside)
+  match @fault {
+    :higher => own > compared
+    :lower => own < compared
+    :unusual | :unusual_comparison => true
+  }
+}
+
 pub data Culprit { pair: Pair, reason: Reason }
 
 // Pairs are numbered in the order of their enrolled farms' lots, so a tie goes to the highest
@@ -104,11 +115,6 @@ fn Measurement.remove(edit self, number: Size) {
 // Says why the next pair has to go, or returns none if the goal is reached. Of tied measurements,
 // it takes the first.
 fn reason_to_trim(all: [Figures], goal: Standard) -> Reason? {
-  claim (result is none) == all.all(figures => {
-    not figures.difference.abs() > goal.max_difference
-      and not figures.ratio > goal.max_variance_ratio
-  })
-
   var reason: Reason? = none, largest = goal.max_difference
   for measurement, figures in all {
     if figures.difference.abs() > largest {

@@ -210,6 +210,10 @@ fn trimmed_row(entry: Entry, farms: Farms) -> List<Text>? {
 }
 
 fn trimmed_rows(roll: RollCall) -> List<List<Text>> {
+  // Each trimmed farm has its own row, in the usual order.
+  claim result
+    == range_list(0, roll.size()).filter_map(number => trimmed_row(roll.entry(number), roll.farms))
+
   var rows = List<List<Text>>()
   for number in 0..roll.size() {
     if trimmed_row(roll.entry(number), roll.farms) is some(row) { rows.push(row) }

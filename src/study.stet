@@ -195,7 +195,32 @@ pub fn run(survey: Survey, limits: Limits, standard: Standard, trim: Percent = 0
     if finding is :estimated(_, _) { is_within(result.comparison.kept, standard) }
   }
 
-  // Each harvest whose pairs do meet it gets its estimate.
+  // A finding comes from the kept pairs alone.
+  claim every index, finding in result.comparison.findings {
+    identical(
+      finding,
+      finding_for(
+        survey.harvests[index],
+        survey.farms,
+        result.comparison.kept_pairs(),
+        result.comparison.kept,
+        standard,
+      ),
+    )
+  }
+
+  // The pairs behind an estimate don't depend on `trim`, so every allowance gives the same or none.
+  claim if is_within(result.comparison.kept, standard) {
+    pairs = pairs_in(result.comparison.outcomes)
+    if is_within(result.comparison.after, standard) {
+      result.comparison.kept_pairs() == pairs
+    } else {
+      result.comparison.kept_pairs()
+        == kept_of(pairs, trimming.reasons_needed(survey.farms, pairs, standard))
+    }
+  }
+
+  // Each harvest whose kept pairs meet the standard gets its estimate.
   claim result.comparison.findings.size == survey.harvests.size
   claim every index, harvest in survey.harvests {
     (result.comparison.findings[index] is :estimated(_, _)) == earns_estimate(

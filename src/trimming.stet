@@ -25,12 +25,23 @@ pub fn kept_of(pairs: [Pair], reasons: Reasons) -> List<Pair> {
   pairs.filter(pair => not reasons.has(pair.enrolled))
 }
 
+fn are_sound(reasons: Reasons, farms: Farms, pairs: [Pair]) -> Bool {
+  reasons.size == pairs.size - kept_of(pairs, reasons).size
+    and pairs.all(
+      pair => reasons.get(pair.enrolled).map(reason => reason.fits(farms, pair)) else true
+    )
+}
+
 // Returns what it takes to reach the goal, or nothing if no allowance would be enough. It isn't
 // told the officer's, so that every one that's enough keeps the same pairs.
-fn reasons_needed(farms: Farms, pairs: [Pair], standard: Standard) -> Reasons {
+pub fn reasons_needed(farms: Farms, pairs: [Pair], standard: Standard) -> Reasons {
+  claim result.is_empty() or balance.is_met(balance_of(farms, kept_of(pairs, result)), standard)
+  claim result.is_empty() or are_sound(result, farms, pairs)
+
   most = allowance(greatest_percent, pairs.size)
   culprits = blame.culprits(farms, pairs, goal_for(standard), most) else return Map()
   reasons = Map.of(culprits, culprit => (culprit.pair.enrolled, culprit.reason))
+  if not are_sound(reasons, farms, pairs) { panic("a reason for trimming is false") }
 
   // The culprits were found by exact sums, but the report's own figures have the last word.
   if balance.is_met(balance_of(farms, kept_of(pairs, reasons)), standard) { reasons } else { Map() }
@@ -44,11 +55,30 @@ pub fn Trimming.of(
   standard: Standard,
   percent: Percent,
 ) -> Trimming {
+  claim result.percent == percent
+
+  // It never trims more than is allowed, and each reason is for one pair, which it fits.
+  claim 100 * result.reasons.size <= percent * pairs.size
+  claim result.reasons.is_empty() or are_sound(result.reasons, farms, pairs)
+
+  // Pairs are only trimmed if they fail the standard, and the rest then meet it.
+  claim if not result.reasons.is_empty() {
+    not balance.is_met(after, standard)
+      and balance.is_met(balance_of(farms, kept_of(pairs, result.reasons)), standard)
+  }
+
+  // The allowance only decides between all that's needed and nothing.
+  claim result.reasons.is_empty()
+    or identical(result.reasons, reasons_needed(farms, pairs, standard))
+  claim if percent > 0 and not balance.is_met(after, standard) {
+    needed = reasons_needed(farms, pairs, standard).size
+    if 100 * needed <= percent * pairs.size { result.reasons.size == needed }
+  }
+
   if percent == 0 or balance.is_met(after, standard) { return Trimming { percent } }
 
   reasons = reasons_needed(farms, pairs, standard)
-  trimmed = pairs.size - kept_of(pairs, reasons).size
-  if trimmed <= allowance(percent, pairs.size) {
+  if reasons.size <= allowance(percent, pairs.size) {
     Trimming { percent, reasons }
   } else {
     Trimming { percent }
