@@ -53,7 +53,8 @@
   pairs that are equally to blame, the one whose enrolled farm has the highest lot is trimmed, in
   whichever district. That also settles which pair of a reused comparison goes.
 - A trimmed pair still counts as matched, and towards the reuse limit. Nobody is paired again.
-- With fewer than two pairs, the report says that trimming doesn't reach the goal.
+- With fewer than two pairs, the report says that trimming doesn't reach the goal. So it does if the
+  kept pairs would reach it on paper, but rounding in their balance table would fail the standard.
 - The exit code goes by the kept pairs.
 - "The average enrolled farm" counts only complete farms, even among the unmatched.
 - An estimate needs pairs with at least two different outside farms. It's printed to no finer than

@@ -28,6 +28,20 @@ estimate, since its pairs are too different. The second asks for closer pairs, a
 
     An estimate is for the matched farms, and allows only for what was measured.
 
+Often only a few pairs are to blame, and `--trim` lets those go:
+
+    tmp/farm-match examples/farms.csv --trim 10
+
+That gets an estimate from 54 pairs. The report lists the others, and then shows the kept pairs'
+balance, and how the kept farms compare with the trimmed and the unmatched:
+
+    Trimming (at most 10% of the pairs, goal for means 0.08)
+      Trimmed 6 of 60 pairs.
+      F276  Juaboso  lower tree_age than its comparison
+      F587  Juaboso  higher earlier_yield_2024 than its comparison
+      F176  Tafo     higher earlier_yield_2024 than its comparison
+      …
+
 ## Input
 A UTF-8 CSV file with a row for each farm. Use any units, and leave an unknown value blank.
 
@@ -49,11 +63,13 @@ lets you settle on the options before anyone has seen a result.
 | `--max-distance N` | 2 | The greatest distance between the farms of a pair |
 | `--max-difference N` | 0.1 | The standard for means: the greatest gap, in standard deviations |
 | `--max-variance-ratio N` | 2 | The standard for variances: the greatest ratio, either way |
-| `--pairs FILE` | | Saves a CSV of each enrolled farm's comparison or reason, and its nearest outside farm in any district |
+| `--trim N` | 0 | The greatest percentage of the pairs that may be trimmed, from 0 to 50, rounded down to whole pairs |
+| `--pairs FILE` | | Saves a CSV of each enrolled farm's comparison or reason, and its nearest outside farm in any district. With `--trim` above 0, its last column is `trimmed_reason` |
 
-It exits with 0 if all went well, 1 if the standard wasn't met or an estimate was withheld, 2 for bad
-input or options, and 3 if output couldn't be written. `--pairs` is refused if it would overwrite the
-farms or the report. To print the pairs ahead of the report, use `--pairs /dev/stdout`.
+It exits with 0 if all went well, 1 if the kept pairs don't meet the standard or an estimate was
+withheld, 2 for bad input or options, and 3 if output couldn't be written. `--pairs` is refused if it
+would overwrite the farms or the report. To print the pairs ahead of the report, use
+`--pairs /dev/stdout`.
 
 ## Method
 - **Distance** is Mahalanobis distance, so two yields that mostly agree don't count twice. Every
@@ -68,6 +84,13 @@ farms or the report. To print the pairs ahead of the report, use `--pairs /dev/s
   digest comes first, byte by byte, so F4 (015b79…) comes before F1 (deae2d…). Of equally close pairs,
   the one whose enrolled farm comes first is made first, and then the one whose outside farm does. For
   the pairs file's `nearest_anywhere`, the district that sorts first wins, and then the draw.
+- **Trimming** only starts if the pairs fail the standard. They then go one at a time, until the rest
+  reach a goal: the standard with four fifths of its limit on means, which leaves room for a few blank
+  harvests. While a difference is past the goal, the pair whose gap adds most to the largest one goes.
+  Otherwise it's the pair with the most unusual farm, in the measurement whose variances are furthest
+  apart and the group that varies more. Of pairs that are equally to blame, the last in the draw goes.
+  If the allowance runs out first, or fewer than two pairs are left, nothing is trimmed. This needn't
+  keep the most pairs possible. An estimate then rests on the kept pairs, and speaks only for them.
 - **The estimate** is the mean difference within pairs, less what a regression on the comparison farms
   puts down to their remaining differences. Its interval allows for that regression's own error, and
   treats pairs that share a comparison as one cluster. It errs on the wide side if two or three
@@ -94,6 +117,8 @@ farms or the report. To print the pairs ahead of the report, use `--pairs /dev/s
     further digit makes it ten times as likely.
   - for equal gaps of a tenth of a standard deviation, in a column that's past the limit above. It's
     likelier in proportion for smaller gaps.
+- Trimming has none of these limits. It counts each measurement exactly, as the shortest decimal that
+  reads as the same 64-bit float. That's the one that was written, if it has up to 15 digits.
 
 ## Speed
 The best times measured on four 3.2 GHz cores with AVX-512:
@@ -103,6 +128,7 @@ The best times measured on four 3.2 GHz cores with AVX-512:
 | The example's 600 farms | 0.002 s | 4 MB |
 | 800,000 farms in 60 districts, with `--reuse 2 --pairs`, which make 95 billion distances | 0.23 s | 108 MB |
 | The same with only AVX2 | 0.38 s | 109 MB |
+| The 800,000 with `--max-variance-ratio 1.01 --trim 50` too, which trims 74,238 of 150,586 pairs | 0.8 s | 120 MB |
 | A million farms in one district, a tenth of them enrolled | 0.43 s | 153 MB |
 
 test/make_national.awk makes the second. A file takes a few times as long if it comes through a pipe
@@ -114,19 +140,22 @@ The proofs start from the rows as they've been read, and leave out how the repor
 cover every run that finishes, and don't rule out a crash.
 
 **Proved**
-- **Harvests.** Whatever the harvests are, the rows give the same farms, and the matching depends on
-  those farms alone. That a harvest cell changes no other cell as the file is read is only tested.
+- **Harvests.** Whatever the harvests are, the rows give the same farms, and the matching and the
+  trimming depend on those farms alone. That a harvest cell changes no other cell as the file is read
+  is only tested.
 - **Districts.** Each complete farm has the id and the measurements of one row, and is filed under
   the district that the row names. No complete row is left out.
 - **The roll call.** There are as many entries as enrolled rows, and each such row has one, with its
   own district and its own comparison or reason. Each entry has a line of the pairs file, and each
-  unmatched one has a row in the report's list.
+  unmatched or trimmed one has a row in the report's list of those.
 - **Balance.** A harvest gets an estimate exactly when the balance figures meet the standard, both for
-  all the pairs and for those that have the harvest, and those have two different outside farms. Only
-  a blank harvest leaves a pair out, and the estimate is handed just the pairs that were checked.
-  There are figures for every measurement. Given the groups' means and variances, they're the
-  textbook's to nine places, for means up to 1e12 and variances from 1e-18 to 1e18. Getting those
+  all the kept pairs and for those that have the harvest, and those have two different outside farms.
+  Only a blank harvest leaves a kept pair out, and the estimate is handed just the pairs that were
+  checked. There are figures for every measurement. Given the groups' means and variances, they're
+  the textbook's to nine places, for means up to 1e12 and variances from 1e-18 to 1e18. Getting those
   means and variances from the pairs is only tested.
+- **The allowance.** Every `--trim` gives the same estimate or none, and trims no more than it allows.
+  Pairs are only trimmed if they fail the standard. That the right ones go is only tested.
 - **Clusters.** An outside farm makes one cluster, which counts all its pairs. That the interval then
   allows enough for its reuse is only tested.
 - **The report is printed.** A study only ends with 0 or 1 once standard output has taken its text,
@@ -149,7 +178,9 @@ squares rounded to 32 bits.
 
 **Checked on every run,** by a check that's proved sufficient and can't be skipped: no outside farm
 exceeds the reuse limit, and each pair is in one district, with a measured distance within the limit
-to six significant digits or nine places.
+to six significant digits or nine places. Each reason for trimming belongs to one pair, a farm that's
+called higher or lower than its comparison is so, and nothing is trimmed unless the rest then meet the
+standard.
 
 **Only tested**
 - Reading the file, and putting the ids in their order as text for the lists. The quick readers
@@ -159,7 +190,10 @@ to six significant digits or nine places.
 - That each harvest stays with its farm, and the estimate and its interval, against a textbook case
   and simulated surveys with a known effect. For drawn patterns of reuse and gaps between the groups,
   the standard error is compared with the estimate's exact one, where harvests are equally noisy.
-- That the options reach the matching and the standard as they were given.
+- Which pairs are trimmed and in what order, ties included, that an unusual farm is the furthest from
+  its group's mean, and that trimming stops at the goal. These are compared with slow, exact models
+  (src/blame.tests, test/trimming.py).
+- That the options reach the matching, the standard and the trimming as they were given.
 - That the pairing finishes, and soon, however the farms crowd together.
 - The wording and layout of the report and the pairs file, their printed numbers, and the exit code.
 - The whole program. src/audit.tests checks each pair, tie, reason and balance table against the
@@ -167,5 +201,6 @@ to six significant digits or nine places.
   separate ones in Python (test/reference.py, test/draw.py, test/ties.py), and on the 800,000 farms
   with its earlier answers.
 
-To see what's claimed, start with src/filing.stet, src/draw.stet, src/fairness.stet and `run` in
-src/study.stet. The lemmas in src/proofs/ and the searches in proofs/ only guide the prover.
+To see what's claimed, start with src/filing.stet, src/draw.stet, src/fairness.stet, src/trimming.stet
+and `run` in src/study.stet. The lemmas in src/proofs/ and the searches in proofs/ only guide the
+prover.
