@@ -205,6 +205,9 @@ fn add_standard(edit out: Text, found: Comparison, standard: Standard) {
 }
 
 fn trimmed_row(entry: Entry, farms: Farms) -> List<Text>? {
+  claim (result is none) == (entry.trimmed is none)
+  claim if result is some(row) { row[0] == entry.id_text() }
+
   reason = try entry.trimmed
   [entry.id_text(), farms.district_names[entry.district], reason.text(farms)]
 }

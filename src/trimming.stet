@@ -22,6 +22,10 @@ pub fn goal_for(standard: Standard) -> Standard {
 pub fn allowance(percent: Percent, pairs: Size) -> Size { percent * pairs / 100 }
 
 pub fn kept_of(pairs: [Pair], reasons: Reasons) -> List<Pair> {
+  // A pair is kept exactly when there's no reason to trim it.
+  claim every pair in result { reasons.get(pair.enrolled) is none }
+  claim result.size == pairs.count(pair => reasons.get(pair.enrolled) is none)
+
   pairs.filter(pair => not reasons.has(pair.enrolled))
 }
 
