@@ -1,10 +1,19 @@
 # Notes
 
+## Open questions
+- Should `--harvests` give figures for pairs that don't meet the standard? The ticket doesn't say, and
+  the average of a difference column is an effect, so rule 4 wins. A harvest's columns are there but
+  empty unless the kept pairs meet the standard, and those that have the harvest do too. A lone pair
+  can't meet it.
+- Should a trimmed pair have figures? It has none, for the same reason: pairs are only trimmed if they
+  fail the standard together, so a column with all of them would show the effect that was withheld.
+
 ## Rules that must always hold
 1. Later harvests never influence who is paired with whom.
 2. No comparison farm is used more often than the reuse limit allows.
 3. Every enrolled farm is either matched or listed with a true reason.
-4. If the groups remain too different by the chosen standard, no effect is shown.
+4. If the groups remain too different by the chosen standard, no effect is shown, in the report or
+   in the pairs file.
 5. A farm is only paired with a close one in its own district, and is never passed over for a
    pair that is further apart.
 6. Reusing a comparison farm doesn't pass for fresh evidence in the uncertainty.
@@ -16,6 +25,10 @@
 11. Later harvests, even blank ones, never influence which pairs are trimmed.
 12. An estimate rests only on kept pairs that meet the standard, and every trimmed farm is listed
     with a true reason.
+13. Each harvest figure in the pairs file belongs to the farms that its row names. A row has all three
+    figures for a harvest, or none.
+14. Adding `--harvests` to a run with `--pairs` changes no other cell, no line of the report and no
+    exit code.
 
 ## Other rules that a user would notice
 - "Every other farm" means every farm outside the program, in any district. Pairs stay within a
@@ -49,6 +62,8 @@
   exactly at a limit passes.
 - Trimming compares differences, variance ratios and its goal to nine places, and the goal is never
   rounded up past the standard. Of tied measurements, it takes the first in the balance table.
+- Trimming's goal leaves no extra room on variances, so a few blank harvests can still cost the
+  estimate when it stops on a variance ratio.
 - Gaps, and distances from a mean, are compared exactly, as the decimals that were written. Of the
   pairs that are equally to blame, the one whose enrolled farm has the highest lot is trimmed, in
   whichever district. That also settles which pair of a reused comparison goes.
@@ -60,7 +75,10 @@
 - An estimate needs pairs with at least two different outside farms. It's printed to no finer than
   about a billionth of the average harvest.
 - A row of the report with a cell of over 120 bytes isn't lined up with the others.
-- The pairs file holds no harvests, is saved even if the estimate is withheld, and can't be the input.
+- `--harvests` subtracts and rounds exactly, in the decimals that were written if they have up to 15
+  digits. Half a millionth rounds away from zero.
+- Pairs that meet the standard but all share one comparison have their figures, though no estimate.
+- The pairs file is saved even if the estimate is withheld, and can't be the input.
   Nor can it be the regular file that the report is going to, by any name: then neither is written,
   and the exit code is 2. But `/dev/stdout`, `/dev/fd/1`, `/proc/self/fd/1` or a link straight to one
   of them prints the pairs and then the report, wherever the output goes.
