@@ -309,7 +309,7 @@ fn add_finding(edit out: Text, finding: Finding, kept_pairs: Int, standard: Stan
       add_left_out(edit out, kept_pairs - pairs)
       add_effect(edit out, found, pairs)
     }
-    :too_few_pairs =>
+    :only_one_comparison | :too_few_pairs =>
       out.add("  No estimate: it needs harvested pairs with two different outside farms.\n")
     :groups_too_different => {
       out.add("  No estimate: the groups remain too different.\n")

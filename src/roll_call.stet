@@ -3,7 +3,8 @@ import ./blame
 import ./farms { District, Farms }
 import ./pairing { Outcome, Reason }
 import ./points { Hit }
-import ./study { Study }
+import ./study { Finding, Study }
+import ./survey { Harvest }
 import ./trimming { Trimming }
 
 // `outside` is a position in `Farms.outside`.
@@ -26,6 +27,7 @@ pub data RollCall {
   outcomes: [Outcome],
   nearest_anywhere: [Hit?],
   trimming: read Trimming,
+  findings: [Finding],
 }
 
 pub fn RollCall.of(farms: Farms, found: Study) -> RollCall {
@@ -34,6 +36,7 @@ pub fn RollCall.of(farms: Farms, found: Study) -> RollCall {
     outcomes: found.comparison.outcomes,
     nearest_anywhere: found.nearest_anywhere,
     trimming: found.comparison.trimming,
+    findings: found.comparison.findings,
   }
 }
 
@@ -99,6 +102,19 @@ pub fn RollCall.entry(self, number: Size) -> Entry {
     }),
     trimmed: @trimming.reasons.get(u32(number)),
   }
+}
+
+// The harvests of an entry's farm and of its comparison, in the survey's `nth` season. Their
+// differences average to an effect, so only the pairs that passed the balance check have any.
+pub fn RollCall.harvests_of(self, number: Size, harvests: [Harvest], nth: Size) -> (F64, F64)? {
+  entry = @entry(number)
+  partner = try entry.comparison()
+  if entry.trimmed is not none or not @findings[nth].is_balanced() { return none }
+
+  (enrolled, outside) = (harvests[nth].enrolled, harvests[nth].outside)
+  if enrolled.is_blank(number) or outside.is_blank(partner.outside) { return none }
+
+  (enrolled.amount(number), outside.amount(partner.outside))
 }
 
 // Starts to load the ids of the outside farms that an entry names, which are all over memory.

@@ -1,6 +1,9 @@
+import ./balance { Standard }
 import ./farms { Incomplete }
 import ./pairing { Limits }
-import ./samples { farms_with_acres, study_of }
+import ./samples { column_of, farms_with_acres, study_of }
+import ./survey { Survey }
+import ./trimming { Percent }
 
 test "each enrolled farm has a comparison or a reason" {
   // The seven acreages have a standard deviation of exactly 2.
@@ -26,4 +29,42 @@ test "each enrolled farm has a comparison or a reason" {
     ]
 
   expect all[2].nearest_anywhere == Neighbor { outside: 0, distance: 1.0 }
+}
+
+fn harvests_shown(
+  farms: Farms,
+  enrolled: [F64?],
+  outside: [F64?],
+  trim: Percent = 0,
+) -> List<(F64, F64)?> {
+  harvests: List<Harvest> = [
+    Harvest { name: "", enrolled: column_of(enrolled), outside: column_of(outside) },
+  ]
+  found = study.run(
+    Survey { farms, harvests, ignored_columns: [] },
+    Limits { reuse: 2, max_distance: 1.0 },
+    Standard { max_difference: 0.1, max_variance_ratio: 2.0 },
+    trim,
+  )
+
+  roll = RollCall.of(farms, found)
+  List.filled_by(roll.size(), number => roll.harvests_of(number, harvests, 0))
+}
+
+test "only kept pairs that meet the standard have their harvests shown" {
+  // The last pair spoils the balance.
+  farms =
+    farms_with_acres([("A", 1.0), ("B", 5.0), ("C", 4.0)], [("A", 1.0), ("B", 5.0), ("C", 3.0)])
+  expect harvests_shown(farms, [7.0, 8.0, 9.0], [1.0, 2.0, 3.0]) == [none, none, none]
+  expect harvests_shown(farms, [7.0, 8.0, none], [1.0, 2.0, 3.0]) == [none, none, none]
+  expect harvests_shown(farms, [7.0, 8.0, 9.0], [1.0, 2.0, 3.0], trim: 50)
+    == [some((7.0, 1.0)), some((8.0, 2.0)), none]
+
+  // A lone pair's balance can't be judged.
+  expect harvests_shown(farms, [7.0, 8.0, 9.0], [1.0, none, 3.0], trim: 50) == [none, none, none]
+}
+
+test "pairs that meet the standard have their harvests shown, even with only one comparison" {
+  farms = farms_with_acres([("A", 1.0), ("A", 1.0)], [("A", 1.0)])
+  expect harvests_shown(farms, [7.0, 8.0], [1.0]) == [some((7.0, 1.0)), some((8.0, 1.0))]
 }

@@ -16,9 +16,13 @@ import ./whitening { Space }
 // estimate rests on, so they have to meet the standard too.
 pub type Finding =
   | estimated(pairs: Size, effect: Effect)
+  | only_one_comparison
   | too_few_pairs
   | groups_too_different
   | harvested_too_different(pairs: Size, balance: Balance)
+
+// Whether the pairs passed the balance check, which comes before showing any of their harvests.
+pub fn Finding.is_balanced(self) -> Bool { self is :estimated(_, _) | :only_one_comparison }
 
 // `before` compares all the complete farms, `after` the pairs, and `kept` those that weren't
 // trimmed. `findings` has one item for each of the survey's harvests.
@@ -121,6 +125,10 @@ fn finding_for(
   // Nothing else can keep an estimate back, but for having only one outside farm to go by.
   claim (result is :estimated(_, _)) == earns_estimate(harvest, farms, pairs, after, standard)
 
+  claim result.is_balanced()
+    == (is_within(after, standard)
+      and is_within(balance_of(farms, with_both_harvests(pairs, harvest)), standard))
+
   // The estimate is made from just the pairs whose balance was checked.
   claim if result is :estimated(count, found) {
     checked = with_both_harvests(pairs, harvest)
@@ -137,7 +145,7 @@ fn finding_for(
   remaining = balance_of(farms, harvested) else return :too_few_pairs
   if not remaining.meets(standard) { return :harvested_too_different(harvested.size, remaining) }
 
-  found = effect_of(harvest, farms, harvested) else return :too_few_pairs
+  found = effect_of(harvest, farms, harvested) else return :only_one_comparison
   :estimated(harvested.size, found)
 }
 
