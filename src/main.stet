@@ -23,12 +23,13 @@ type Factor = F64 where it >= 1.0, "must be 1 or more"
 data Options {
   file: cli.File,
   pairs: cli.File?,                   // save each enrolled farm's comparison or reason here, as CSV
+  harvests: Bool,                     // put each pair's later harvests in the pairs file too
   reuse: ReuseLimit = 1,              // the most pairs that one outside farm may be in
   max_distance: NotNegative = 2.0,    // the greatest Mahalanobis distance in a pair
   max_difference: NotNegative = 0.1,  // the greatest gap between means, in standard deviations
   max_variance_ratio: Factor = 2.0,   // the greatest ratio between variances, either way
   trim: Percent = 0,                  // the greatest percentage of the pairs to trim for balance
-}
+} where not harvests or pairs is not none, "--harvests needs --pairs"
 
 Options is cli.Cli { file as "FARMS" }
 
@@ -114,9 +115,10 @@ fn run(options: Options) -> Exit {
   given = read_survey(options.file.path(), usual_piece_size)
   found = study.run(given, limits, standard, options.trim)
   roll = RollCall.of(given.farms, found)
+  harvests = if options.harvests { given.harvests[..] } else { [] }
   (text, pairs) = parallel.both_complete(
     () => report.text(given, found, roll, limits, standard),
-    () => if options.pairs is none { [] } else { pairs_file.parts_of(roll) },
+    () => if options.pairs is none { [] } else { pairs_file.parts_of(roll, harvests) },
   )
 
   if options.pairs is some(file) { save_pairs(file.path(), options.file.path(), pairs) }

@@ -460,7 +460,7 @@ fn matching_of(lines: [Text], piece_size: Size) -> Text {
   found = study.run(given, limits, standard)
   roll = RollCall.of(given.farms, found)
   text = report.text(given, found, roll, limits, standard).cut_text("Difference in").0
-  "{text}{pairs_file.parts_of(roll).flatten().utf8_lossy()}{found.comparison.outcomes}"
+  "{text}{pairs_file.parts_of(roll, []).flatten().utf8_lossy()}{found.comparison.outcomes}"
 }
 
 // Quotes hand a piece to the CSV library, and a line break that a piece ends at has the whole file
@@ -995,5 +995,120 @@ test "an odd column name in a reason breaks neither the pairs file nor the repor
     expect pairs[6].ends_with(",\"higher earlier_yield,\u{1b}kg than its comparison\"")
     expect printed.contains("  E17  Suhum  higher earlier_yield,")
       and not printed.contains("\u{1b}")
+  })
+}
+
+const five_pairs_survey = """
+  farm,district,enrolled,earlier_yield,tree_age,acreage,later_harvest_2026
+  E1,Tafo,yes,250,12,3,310.10
+  E2,Tafo,yes,300,20,5,287.5
+  E3,Tafo,yes,200,25,4,240
+  E4,Suhum,yes,280,16,2,365
+  E5,Suhum,yes,220,9,6,0
+  C5,Tafo,no,252,12,3,300
+  C4,Tafo,no,297,20,5,300.0
+  C3,Tafo,no,201,25,4,240
+  C2,Suhum,no,279,16,2,290.25
+  C1,Suhum,no,223,9,6,215
+  C6,Suhum,no,120,30,1,111
+
+  """
+
+const five_pairs_report = """
+  Farms
+    5 enrolled, 6 outside the program
+    Measured on: earlier_yield, tree_age, acreage
+
+  Matching (reuse limit 1, distance at most 2)
+    district  enrolled  matched  usable outside  used
+    Suhum            2        2               3     2
+    Tafo             3        3               3     3
+    Matched 5 of 5 enrolled farms.
+    Pairs are 0.042 apart on average, and 0.064 at most.
+    With no districts or reuse limit, the average would be 0.042.
+
+  Unmatched enrolled farms: 0
+
+  Balance before matching
+    mean of        enrolled  outside  difference  variance ratio
+    earlier_yield     250.0    228.7      +0.397           0.418  both differ
+    tree_age          16.40    18.67      -0.315           0.639  means differ
+    acreage           4.000    3.500      +0.289           0.714  means differ
+
+  Balance after matching
+    mean of        enrolled  outside  difference  variance ratio
+    earlier_yield     250.0    250.4      -0.010           1.100  alike
+    tree_age          16.40    16.40       0.000           1.000  alike
+    acreage           4.000    4.000       0.000           1.000  alike
+    The standard: means within 0.1 standard deviations, variances within a factor of 2.
+    The pairs meet it.
+
+  Difference in later_harvest_2026
+    Over 5 pairs, enrolled farms averaged 240.52 and their comparisons 269.05.
+    The pairs' remaining differences explain -0.28 of that gap.
+    Estimated difference: -28.25 (standard error 48.65)
+    95% confidence interval: -163.32 to +106.83
+
+  An estimate is for the matched farms, and allows only for what was measured.
+
+  """
+
+fn expect_pairs_and_report(farms: Str, options: Str, pairs: Str, stdout: Str) {
+  with_farms(farms, () => {
+    expect run_command("farms.csv {options} --pairs pairs.csv") == CommandResult { stdout }
+    expect read_file("pairs.csv") == pairs
+  })
+}
+
+test "--harvests adds each pair's harvests and their difference" with scenarios {
+  pairs = """
+    farm,district,comparison,distance,unmatched_reason,nearest_anywhere,nearest_district,nearest_distance,later_harvest_2026,comparison_later_harvest_2026,difference_later_harvest_2026
+    E4,Suhum,C2,0.0212,,C2,Suhum,0.0212,365,290.25,74.75
+    E5,Suhum,C1,0.0636,,C1,Suhum,0.0636,0,215,-215
+    E1,Tafo,C5,0.0424,,C5,Tafo,0.0424,310.1,300,10.1
+    E2,Tafo,C4,0.0636,,C4,Tafo,0.0636,287.5,300,-12.5
+    E3,Tafo,C3,0.0212,,C3,Tafo,0.0212,240,240,0
+
+    """
+
+  expect_pairs_and_report(five_pairs_survey, "--harvests", pairs, five_pairs_report)
+}
+
+test "the harvests come after trimmed_reason" with scenarios {
+  pairs = """
+    farm,district,comparison,distance,unmatched_reason,nearest_anywhere,nearest_district,nearest_distance,trimmed_reason,later_harvest_2026,comparison_later_harvest_2026,difference_later_harvest_2026
+    E4,Suhum,C2,0.0212,,C2,Suhum,0.0212,,365,290.25,74.75
+    E5,Suhum,C1,0.0636,,C1,Suhum,0.0636,,0,215,-215
+    E1,Tafo,C5,0.0424,,C5,Tafo,0.0424,,310.1,300,10.1
+    E2,Tafo,C4,0.0636,,C4,Tafo,0.0636,,287.5,300,-12.5
+    E3,Tafo,C3,0.0212,,C3,Tafo,0.0212,,240,240,0
+
+    """
+
+  section = trimming_heading(20) + "  None is needed.\n"
+  stdout = five_pairs_report.replace("\nDifference in", "{section}\nDifference in")
+  expect_pairs_and_report(five_pairs_survey, "--trim 20 --harvests", pairs, stdout)
+}
+
+test "without --harvests, the pairs file has none" with scenarios {
+  pairs = """
+    farm,district,comparison,distance,unmatched_reason,nearest_anywhere,nearest_district,nearest_distance
+    E4,Suhum,C2,0.0212,,C2,Suhum,0.0212
+    E5,Suhum,C1,0.0636,,C1,Suhum,0.0636
+    E1,Tafo,C5,0.0424,,C5,Tafo,0.0424
+    E2,Tafo,C4,0.0636,,C4,Tafo,0.0636
+    E3,Tafo,C3,0.0212,,C3,Tafo,0.0212
+
+    """
+
+  expect_pairs_and_report(five_pairs_survey, "", pairs, five_pairs_report)
+}
+
+test "--harvests needs --pairs, and takes no value" with scenarios {
+  with_farms(five_pairs_survey, () => {
+    expect run_command("farms.csv --harvests") == refused("--harvests needs --pairs (see --help)")
+    expect run_command("farms.csv --pairs pairs.csv --harvests={each("true", "2026")}").exit_code
+      == 2
+    expect read_file("pairs.csv") is none
   })
 }

@@ -2,7 +2,9 @@
 import csv
 import parallel
 import ./farms { Farms }
+import ./figures
 import ./roll_call { Entry, RollCall }
+import ./survey { Harvest }
 
 const columns: List<Text> = [
   "farm", "district", "comparison", "distance", "unmatched_reason",
@@ -82,7 +84,7 @@ inline fn add_distance(edit out: List<u8>, distance: F64) {
 }
 
 // `ordinary_districts` says whose names `escaped` would leave as they are.
-type Sheet { roll: read RollCall, ordinary_districts: List<Bool> }
+type Sheet { roll: read RollCall, harvests: [Harvest], ordinary_districts: List<Bool> }
 
 // Adds the row without making a Text of each cell. Returns false if one of them may need escaping.
 inline fn Sheet.add_unescaped(self, edit out: List<u8>, entry: Entry) -> Bool {
@@ -151,34 +153,71 @@ fn Sheet.line(self, number: Size) -> List<u8> {
   if @add_unescaped(edit out, entry) { out } else { escaped(row(entry, @roll)).into_bytes() }
 }
 
+// Adds cells that are ready to write to a finished line. Escaping them all together could change
+// how its own cells are quoted.
+fn widened(take line: List<u8>, cells: Str) -> List<u8> {
+  claim result == (old line)[..(old line).size - 1] + [','] + cells.bytes + ['\n']
+
+  line[line.size - 1] = ','
+  line.extend(cells)
+  line.push('\n')
+  line
+}
+
+fn Sheet.header_line(self) -> List<u8> {
+  var line = escaped(header(@roll)).into_bytes()
+  for harvest in @harvests {
+    names = escaped([harvest.name, "comparison_{harvest.name}", "difference_{harvest.name}"])
+    line = widened(line, names.trim_suffix("\n"))
+  }
+
+  line
+}
+
+// A figure is a plain number, which needs no escaping.
+fn harvest_cells(amounts: (F64, F64)?) -> Text {
+  (own, other) = amounts else return ",,"
+  "{figures.text(own)},{figures.text(other)},{figures.difference(own, other)}"
+}
+
+fn Sheet.whole_line(self, number: Size) -> List<u8> {
+  var line = @line(number)
+  for nth in 0..@harvests.size {
+    line = widened(line, harvest_cells(@roll.harvests_of(number, @harvests, nth)))
+  }
+
+  line
+}
+
 fn Sheet.part_from(self, start: Size) -> List<u8> {
-  claim result
-    == range_list(start, min(start + rows_per_part, @roll.size())).flat_map(number => @line(number))
+  claim result == range_list(start, min(start + rows_per_part, @roll.size()))
+    .flat_map(number => @whole_line(number))
 
   var out = List<u8>()
   out.reserve_exact(usual_row_size * rows_per_part)
-  for number in start..min(start + rows_per_part, @roll.size()) { out.extend(@line(number)) }
+  for number in start..min(start + rows_per_part, @roll.size()) { out.extend(@whole_line(number)) }
   out
 }
 
-fn Sheet.of(roll: RollCall) -> Sheet {
+fn Sheet.of(roll: RollCall, harvests: [Harvest]) -> Sheet {
   ordinary_districts = roll.farms.district_names.map(name => escaped([name, ""]) == "{name},\n")
-  Sheet { roll, ordinary_districts }
+  Sheet { roll, harvests, ordinary_districts }
 }
 
-// Returns the file in parts, which are made on all cores.
-pub fn parts_of(roll: RollCall) -> List<List<u8>> {
+// Returns the file in parts, which are made on all cores. `harvests` are all of the survey's, or
+// none if the file isn't to have their columns.
+pub fn parts_of(roll: RollCall, harvests: [Harvest]) -> List<List<u8>> {
   // The parts after the header follow on from each other, and reach the last enrolled farm.
   claim result.size > 0 and (result.size - 1) * rows_per_part >= roll.size()
   claim every nth in 1..result.size {
-    result[nth] == Sheet.of(roll).part_from((nth - 1) * rows_per_part)
+    result[nth] == Sheet.of(roll, harvests).part_from((nth - 1) * rows_per_part)
   }
 
-  sheet = Sheet.of(roll)
+  sheet = Sheet.of(roll, harvests)
   var parts = parallel.filled_by(
     roll.size().ceil_div(rows_per_part),
     nth => sheet.part_from(nth * rows_per_part),
   )
-  parts.insert(0, escaped(header(roll)).into_bytes())
+  parts.insert(0, sheet.header_line())
   parts
 }

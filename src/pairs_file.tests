@@ -21,7 +21,7 @@ fn expect_plain_text(farms: Farms) {
   }
 
   roll = RollCall.of(farms, found)
-  expect parts_of(roll).flatten().utf8() == plain_text(roll)
+  expect parts_of(roll, []).flatten().utf8() == plain_text(roll)
 }
 
 fn any_name(edit rng: random.Rng) -> Text {
