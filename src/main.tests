@@ -1112,3 +1112,287 @@ test "--harvests needs --pairs, and takes no value" with scenarios {
     expect read_file("pairs.csv") is none
   })
 }
+
+test "a row has all three figures for a harvest, or none" with scenarios {
+  farms = """
+    farm,district,enrolled,earlier_yield,tree_age,acreage,later_harvest_2026,later_harvest_2027
+    E1,Tafo,yes,250,12,3,300,320
+    E2,Tafo,yes,300,20,5,,355
+    E3,Tafo,yes,200,25,4,236,251
+    E4,Suhum,yes,280,16,2,330,341
+    E5,Suhum,yes,220,9,6,255,270
+    E6,Suhum,yes,260,22,3,290,299
+    E7,Offinso,yes,240,15,4,280,290
+    E8,Tafo,yes,270,,4,305,315
+    C1,Tafo,no,250,12,3,255,260
+    C2,Tafo,no,300,20,5,310,305
+    C3,Tafo,no,200,25,4,204,NA
+    C4,Suhum,no,280,16,2,283,290
+    C5,Suhum,no,220,9,6,260,228
+    C6,Suhum,no,260,22,3,251,262
+
+    """
+
+  pairs = """
+    farm,district,comparison,distance,unmatched_reason,nearest_anywhere,nearest_district,nearest_distance,later_harvest_2026,comparison_later_harvest_2026,difference_later_harvest_2026,later_harvest_2027,comparison_later_harvest_2027,difference_later_harvest_2027
+    E7,Offinso,,,its district has no usable outside farm,C1,Tafo,1.0446,,,,,,
+    E4,Suhum,C4,0.0000,,C4,Suhum,0.0000,330,283,47,341,290,51
+    E5,Suhum,C5,0.0000,,C5,Suhum,0.0000,255,260,-5,270,228,42
+    E6,Suhum,C6,0.0000,,C6,Suhum,0.0000,290,251,39,299,262,37
+    E1,Tafo,C1,0.0000,,C1,Tafo,0.0000,300,255,45,320,260,60
+    E2,Tafo,C2,0.0000,,C2,Tafo,0.0000,,,,355,305,50
+    E3,Tafo,C3,0.0000,,C3,Tafo,0.0000,236,204,32,,,
+    E8,Tafo,,,tree_age is blank,,,,,,,,,
+
+    """
+
+  stdout = """
+    Farms
+      8 enrolled, 6 outside the program
+      Measured on: earlier_yield, tree_age, acreage
+
+    Matching (reuse limit 1, distance at most 2)
+      district  enrolled  matched  usable outside  used
+      Offinso          1        0               0     0
+      Suhum            3        3               3     3
+      Tafo             4        3               3     3
+      Matched 6 of 8 enrolled farms.
+      Pairs are 0.000 apart on average, and 0.000 at most.
+      With no districts or reuse limit, the average would be 0.000.
+
+    Unmatched enrolled farms: 2
+      E7  Offinso  its district has no usable outside farm
+      E8  Tafo     tree_age is blank
+
+    Balance before matching
+      mean of        enrolled  outside  difference  variance ratio
+      earlier_yield     250.0    251.7      -0.047           0.847  alike
+      tree_age          17.00    17.33      -0.057           0.854  alike
+      acreage           3.857    3.833      +0.017           0.835  alike
+
+    Balance after matching
+      mean of        enrolled  outside  difference  variance ratio
+      earlier_yield     251.7    251.7       0.000           1.000  alike
+      tree_age          17.33    17.33       0.000           1.000  alike
+      acreage           3.833    3.833       0.000           1.000  alike
+      The standard: means within 0.1 standard deviations, variances within a factor of 2.
+      The pairs meet it.
+
+    Difference in later_harvest_2026
+      Left out for a blank harvest: 1 pair.
+      Over 5 pairs, enrolled farms averaged 282.20 and their comparisons 250.60.
+      The pairs' remaining differences explain 0.00 of that gap.
+      Estimated difference: +31.60 (standard error 9.52)
+      95% confidence interval: +5.18 to +58.02
+
+    Difference in later_harvest_2027
+      Left out for a blank harvest: 1 pair.
+      Over 5 pairs, enrolled farms averaged 317.00 and their comparisons 269.00.
+      The pairs' remaining differences explain 0.00 of that gap.
+      Estimated difference: +48.00 (standard error 3.96)
+      95% confidence interval: +37.00 to +59.00
+
+    An estimate is for the matched farms, and allows only for what was measured.
+
+    """
+
+  expect_pairs_and_report(farms, "--harvests", pairs, stdout)
+}
+
+test "a reused comparison's harvest is in each of its rows" with scenarios {
+  farms = """
+    farm,district,enrolled,earlier_yield,tree_age,acreage,later_harvest
+    E1,Tafo,yes,249,12,3,290
+    E2,Tafo,yes,251,12,3,241
+    E3,Tafo,yes,300,20,5,352
+    E4,Tafo,yes,200,25,4,233
+    E5,Tafo,yes,280,16,2,318
+    C1,Tafo,no,250,12,3,253.5
+    C2,Tafo,no,300,20,5,296
+    C3,Tafo,no,200,25,4,207
+    C4,Tafo,no,280,16,2,281
+    C5,Tafo,no,150,8,7,160
+
+    """
+
+  pairs = """
+    farm,district,comparison,distance,unmatched_reason,nearest_anywhere,nearest_district,nearest_distance,later_harvest,comparison_later_harvest,difference_later_harvest
+    E1,Tafo,C1,0.0234,,C1,Tafo,0.0234,290,253.5,36.5
+    E2,Tafo,C1,0.0234,,C1,Tafo,0.0234,241,253.5,-12.5
+    E3,Tafo,C2,0.0000,,C2,Tafo,0.0000,352,296,56
+    E4,Tafo,C3,0.0000,,C3,Tafo,0.0000,233,207,26
+    E5,Tafo,C4,0.0000,,C4,Tafo,0.0000,318,281,37
+
+    """
+
+  stdout = """
+    Farms
+      5 enrolled, 5 outside the program
+      Measured on: earlier_yield, tree_age, acreage
+
+    Matching (reuse limit 2, distance at most 2)
+      district  enrolled  matched  usable outside  used
+      Tafo             5        5               5     4
+      Matched 5 of 5 enrolled farms.
+      Pairs are 0.009 apart on average, and 0.023 at most.
+      With no districts or reuse limit, the average would be 0.009.
+
+    Unmatched enrolled farms: 0
+
+    Balance before matching
+      mean of        enrolled  outside  difference  variance ratio
+      earlier_yield     256.0    236.0      +0.394           0.384  both differ
+      tree_age          17.00    16.20      +0.130           0.701  means differ
+      acreage           3.400    4.200      -0.506           0.351  both differ
+
+    Balance after matching
+      mean of        enrolled  outside  difference  variance ratio
+      earlier_yield     256.0    256.0       0.000           1.000  alike
+      tree_age          17.00    17.00       0.000           1.000  alike
+      acreage           3.400    3.400       0.000           1.000  alike
+      The standard: means within 0.1 standard deviations, variances within a factor of 2.
+      The pairs meet it.
+
+    Difference in later_harvest
+      Over 5 pairs, enrolled farms averaged 286.80 and their comparisons 258.20.
+      The pairs' remaining differences explain 0.00 of that gap.
+      Estimated difference: +28.60 (standard error 11.15)
+      95% confidence interval: -19.35 to +76.55
+
+    An estimate is for the matched farms, and allows only for what was measured.
+
+    """
+
+  expect_pairs_and_report(farms, "--reuse 2 --harvests", pairs, stdout)
+}
+
+test "figures have up to six places, and columns are named as in the report" with scenarios {
+  farms = """
+    farm,district,enrolled,Later Harvest Tonnes,earlier_yield,tree_age,acreage,later_harvest_grams
+    E1,Tafo,yes,0.3000004,250,12,3,3e5
+    E2,Tafo,yes,0.3512346,300,20,5,1351234.6
+    E3,Tafo,yes,0.2400001,200,25,4,240000
+    E4,Tafo,yes,0.30002,280,16,2,300020
+    E5,Tafo,yes,0.26,220,9,6,260000.000
+    C1,Tafo,no,0.2499996,250,12,3,2.5e5
+    C2,Tafo,no,0.31,300,20,5,1310000.3
+    C3,Tafo,no,0.2400003,200,25,4,241000
+    C4,Tafo,no,0.3,280,16,2,300000
+    C5,Tafo,no,0.260003,220,9,6,220000
+
+    """
+
+  pairs = """
+    farm,district,comparison,distance,unmatched_reason,nearest_anywhere,nearest_district,nearest_distance,later_harvest_tonnes,comparison_later_harvest_tonnes,difference_later_harvest_tonnes,later_harvest_grams,comparison_later_harvest_grams,difference_later_harvest_grams
+    E1,Tafo,C1,0.0000,,C1,Tafo,0.0000,0.3,0.25,0.050001,300000,250000,50000
+    E2,Tafo,C2,0.0000,,C2,Tafo,0.0000,0.351235,0.31,0.041235,1351234.6,1310000.3,41234.3
+    E3,Tafo,C3,0.0000,,C3,Tafo,0.0000,0.24,0.24,0,240000,241000,-1000
+    E4,Tafo,C4,0.0000,,C4,Tafo,0.0000,0.30002,0.3,0.00002,300020,300000,20
+    E5,Tafo,C5,0.0000,,C5,Tafo,0.0000,0.26,0.260003,-0.000003,260000,220000,40000
+
+    """
+
+  stdout = """
+    Farms
+      5 enrolled, 5 outside the program
+      Measured on: earlier_yield, tree_age, acreage
+
+    Matching (reuse limit 1, distance at most 2)
+      district  enrolled  matched  usable outside  used
+      Tafo             5        5               5     5
+      Matched 5 of 5 enrolled farms.
+      Pairs are 0.000 apart on average, and 0.000 at most.
+      With no districts or reuse limit, the average would be 0.000.
+
+    Unmatched enrolled farms: 0
+
+    Balance before matching
+      mean of        enrolled  outside  difference  variance ratio
+      earlier_yield     250.0    250.0       0.000           1.000  alike
+      tree_age          16.40    16.40       0.000           1.000  alike
+      acreage           4.000    4.000       0.000           1.000  alike
+
+    Balance after matching
+      mean of        enrolled  outside  difference  variance ratio
+      earlier_yield     250.0    250.0       0.000           1.000  alike
+      tree_age          16.40    16.40       0.000           1.000  alike
+      acreage           4.000    4.000       0.000           1.000  alike
+      The standard: means within 0.1 standard deviations, variances within a factor of 2.
+      The pairs meet it.
+
+    Difference in later_harvest_tonnes
+      Over 5 pairs, enrolled farms averaged 0.29025 and their comparisons 0.27200.
+      The pairs' remaining differences explain 0.00000 of that gap.
+      Estimated difference: +0.01825 (standard error 0.01126)
+      95% confidence interval: -0.01301 to +0.04951
+
+    Difference in later_harvest_grams
+      Over 5 pairs, enrolled farms averaged 490251 and their comparisons 464200.
+      The pairs' remaining differences explain 0 of that gap.
+      Estimated difference: +26051 (standard error 10973)
+      95% confidence interval: -4414 to +56516
+
+    An estimate is for the matched farms, and allows only for what was measured.
+
+    """
+
+  expect_pairs_and_report(farms, "--harvests", pairs, stdout)
+}
+
+test "a survey with no later harvest gains no columns" with scenarios {
+  farms = """
+    farm,district,enrolled,earlier_yield,tree_age,acreage
+    E1,Tafo,yes,250,12,3
+    E2,Tafo,yes,300,20,5
+    E3,Tafo,yes,200,25,4
+    E4,Tafo,yes,280,16,2
+    C1,Tafo,no,252,12,3
+    C2,Tafo,no,297,20,5
+    C3,Tafo,no,201,25,4
+    C4,Tafo,no,278,16,2
+
+    """
+
+  pairs = """
+    farm,district,comparison,distance,unmatched_reason,nearest_anywhere,nearest_district,nearest_distance
+    E1,Tafo,C1,0.0619,,C1,Tafo,0.0619
+    E2,Tafo,C2,0.0928,,C2,Tafo,0.0928
+    E3,Tafo,C3,0.0309,,C3,Tafo,0.0309
+    E4,Tafo,C4,0.0619,,C4,Tafo,0.0619
+
+    """
+
+  stdout = """
+    Farms
+      4 enrolled, 4 outside the program
+      Measured on: earlier_yield, tree_age, acreage
+
+    Matching (reuse limit 1, distance at most 2)
+      district  enrolled  matched  usable outside  used
+      Tafo             4        4               4     4
+      Matched 4 of 4 enrolled farms.
+      Pairs are 0.062 apart on average, and 0.093 at most.
+      With no districts or reuse limit, the average would be 0.062.
+
+    Unmatched enrolled farms: 0
+
+    Balance before matching
+      mean of        enrolled  outside  difference  variance ratio
+      earlier_yield     257.5    257.0      +0.012           1.091  alike
+      tree_age          18.25    18.25       0.000           1.000  alike
+      acreage           3.500    3.500       0.000           1.000  alike
+
+    Balance after matching
+      mean of        enrolled  outside  difference  variance ratio
+      earlier_yield     257.5    257.0      +0.012           1.091  alike
+      tree_age          18.25    18.25       0.000           1.000  alike
+      acreage           3.500    3.500       0.000           1.000  alike
+      The standard: means within 0.1 standard deviations, variances within a factor of 2.
+      The pairs meet it.
+
+    There is no later_harvest column to compare.
+
+    """
+
+  expect_pairs_and_report(farms, "--harvests", pairs, stdout)
+}
