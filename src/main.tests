@@ -1396,3 +1396,67 @@ test "a survey with no later harvest gains no columns" with scenarios {
 
   expect_pairs_and_report(farms, "--harvests", pairs, stdout)
 }
+
+test "a trimmed pair has no figures, and nor has any pair if the groups are too different"
+    with scenarios {
+  with_farms(lopsided_survey, () => {
+    (code, rows, _) = run_with_pairs("--trim 20 --harvests")
+    expect code == 0 and rows.count(row => not row.ends_with(",,,")) == 12
+    expect rows[4] == "E14,Suhum,F12,1.0485,,F07,Tafo,0.6493,lower acreage than its comparison,,,"
+    expect rows[5] == "E15,Suhum,F08,0.2844,,F08,Suhum,0.2844,,331,264,67"
+
+    options = each("", "--trim 19")
+    (_, plain, printed) = run_with_pairs(options)
+    expect run_with_pairs("{options} --harvests") == (1, plain.map(row => "{row},,,"), printed)
+  })
+}
+
+test "a harvest whose blanks spoil the balance has no figures, but the others do" with scenarios {
+  farms = header.replace("later_harvest", "later_harvest_1,later_harvest_2") + """
+    a,East,yes,300,10,2,320,321
+    b,East,yes,300,10,14,330,331
+    c,West,yes,300,10,1,,341
+    d,West,yes,300,10,13,370,371
+    p,East,no,300,10,1,300,301
+    q,East,no,300,10,13,300,302
+    r,West,no,300,10,2,300,303
+    s,West,no,300,10,14,,304
+    """
+
+  with_farms(farms, () => {
+    (code, rows, _) = run_with_pairs("--harvests")
+    expect code == 1
+    expect rows.map(row => row.split(',').list()[8..].join(","))
+      == [",,,321,301,20", ",,,331,302,29", ",,,341,303,38", ",,,371,304,67"]
+  })
+}
+
+test "a run that fails the standard saves the same pairs file, whatever the harvests" (seed: Int)
+    with scenarios {
+  var rng = random.new(seed)
+  var sample = sample_farms(edit rng, 60)
+  with_farms(as_csv(sample), () => {
+    first = run_with_pairs("--harvests")
+    for edit farm in sample {
+      farm.harvest = if rng.chance(0.3) { none } else { rng.float() }
+    }
+
+    if first.2.contains("don't meet it") {
+      write_file("farms.csv", as_csv(sample))
+      expect run_with_pairs("--harvests") == first
+    }
+  })
+}
+
+test "odd names are escaped, and a negative difference beside them isn't" with scenarios {
+  farms =
+    five_pairs_survey.replace("E2,", "=E2,").replace("later_harvest_2026", "\"later_harvest,=kg\"")
+  with_farms(farms, () => {
+    expect run_command("farms.csv --harvests --pairs pairs.csv").exit_code == 0
+    saved = read_file("pairs.csv") else ""
+    expect saved.contains(
+      `,nearest_distance,"later_harvest,'=kg","comparison_later_harvest,'=kg","difference_later_harvest,'=kg"`
+    )
+    expect saved.lines().has(`"'=E2","Tafo","C4","0.0636","","C4","Tafo","0.0636",287.5,300,-12.5`)
+  })
+}
