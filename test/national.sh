@@ -16,6 +16,10 @@ untrimmed_seconds=$(($(date +%s) - start))
 expect_checksum report '14134391 326490'
 expect_checksum pairs.csv '3695222113 10790783'
 
+"$PROGRAM" farms.csv --reuse 2 --pairs pairs.csv --harvests > report
+expect_checksum report '14134391 326490'
+expect_checksum pairs.csv '700588557 14185797'
+
 # This standard takes 74,238 of the 150,586 pairs, and blank harvests then leave the rest just short
 # of it. Trimming adds about half a second, where going over the kept pairs for each one would take
 # minutes. The time limit goes by the first run, since a development build's matching is slow.
