@@ -104,3 +104,12 @@ pub spec fn are_the_rows(farms: Farms, given: Rows, layout: Layout) -> Bool {
     and farms.enrolled.size() + farms.incomplete_enrolled.size
       == range_list(0, given.ids.size()).count(row => given.is_enrolled(row))
 }
+
+// Each farm's harvest is that of the row with its id.
+pub spec fn are_harvests_of(harvests: Column, group: Group, ids: Ids, by_row: Column) -> Bool {
+  every farm in 0..group.size() {
+    any row in 0..ids.size() {
+      group.ids.id(farm) == ids.id(row) and identical(harvests.value(farm), by_row.value(row))
+    }
+  }
+}

@@ -181,6 +181,17 @@ fn harvest_cells(amounts: (F64, F64)?) -> Text {
 }
 
 fn Sheet.whole_line(self, number: Size) -> List<u8> {
+  // It's the line that the farm has without harvests, with just its own pair's figures added.
+  claim if @harvests.is_empty() {
+    result == @line(number)
+  } else {
+    added = range_list(0, @harvests.size).flat_map(nth => {
+      [','] + harvest_cells(@roll.harvests_of(number, @harvests, nth)).bytes
+    })
+
+    result == @line(number)[..@line(number).size - 1] + added + ['\n']
+  }
+
   var line = @line(number)
   for nth in 0..@harvests.size {
     line = widened(line, harvest_cells(@roll.harvests_of(number, @harvests, nth)))

@@ -107,6 +107,22 @@ pub fn RollCall.entry(self, number: Size) -> Entry {
 // The harvests of an entry's farm and of its comparison, in the survey's `nth` season. Their
 // differences average to an effect, so only the pairs that passed the balance check have any.
 pub fn RollCall.harvests_of(self, number: Size, harvests: [Harvest], nth: Size) -> (F64, F64)? {
+  require nth < harvests.size and harvests.size == @findings.size
+
+  // They're the harvests of the farms that the entry names, and nothing else keeps them back.
+  claim match @entry(number).status {
+    :matched(partner) => {
+      own = harvests[nth].enrolled.value(number)
+      other = harvests[nth].outside.value(partner.outside)
+      has_passed = @entry(number).trimmed is none and @findings[nth].is_balanced()
+      match result {
+        some(both) => has_passed and identical(own, some(both.0)) and identical(other, some(both.1))
+        none => not has_passed or own is none or other is none
+      }
+    }
+    else => result is none
+  }
+
   entry = @entry(number)
   partner = try entry.comparison()
   if entry.trimmed is not none or not @findings[nth].is_balanced() { return none }

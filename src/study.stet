@@ -240,6 +240,14 @@ pub fn run(survey: Survey, limits: Limits, standard: Standard, trim: Percent = 0
     )
   }
 
+  // A harvest passes the balance check just when the kept pairs, and those that have it, are alike.
+  claim every index, harvest in survey.harvests {
+    harvested = with_both_harvests(result.comparison.kept_pairs(), harvest)
+    result.comparison.findings[index].is_balanced()
+      == (is_within(result.comparison.kept, standard)
+        and is_within(balance_of(survey.farms, harvested), standard))
+  }
+
   (draw, space) = parallel.both_complete(() => Draw.of(survey.farms), () => Space.of(survey.farms))
 
   // The national search takes longest, so it fills the cores that the rest leaves idle.

@@ -176,6 +176,8 @@ fn Sorted.incomplete_outside(self, given: Rows, layout: Layout) -> Map<Text, Int
 fn Sorted.farms(self, layout: Layout, take given: Rows) -> Farms {
   proved require @is_of(given) and are_distinct(@district_names)
   claim are_the_rows(result, old given, layout)
+  claim @has_ids_of(result.enrolled, :enrolled, (old given).ids)
+    and @has_ids_of(result.outside, :outside, (old given).ids)
 
   (incomplete_enrolled, incomplete_outside) = parallel.both_complete(
     () => @incomplete_enrolled(given, layout),
@@ -201,6 +203,14 @@ fn Sorted.farms(self, layout: Layout, take given: Rows) -> Farms {
 }
 
 fn Sorted.harvests(self, layout: Layout, take columns: List<Column>) -> List<Harvest> {
+  claim result.size == (old columns).size
+  claim every nth, harvest in result {
+    layout.harvests.get(nth) is some(place)
+      and layout.names.get(place) == harvest.name
+      and harvest.enrolled.is_selection((old columns)[nth], @listed(:enrolled))
+      and harvest.outside.is_selection((old columns)[nth], @listed(:outside))
+  }
+
   var harvests = List<Harvest>()
   for nth, column in take columns {
     harvests.push(Harvest {
@@ -228,8 +238,21 @@ pub fn Survey.of(layout: Layout, take given: Rows) -> Survey {
     are_the_rows(result.farms, without_harvests(old given), layout)
   }
 
+  // Each harvest stays with its farm, under its own column's name.
+  claim if succeeds {
+    (ids, by_row) = ((old given).ids, (old given).harvests)
+    result.harvests.size == by_row.size and every nth, harvest in result.harvests {
+      layout.harvests.get(nth) is some(place)
+        and layout.names.get(place) == harvest.name
+        and are_harvests_of(harvest.enrolled, result.farms.enrolled, ids, by_row[nth])
+        and are_harvests_of(harvest.outside, result.farms.outside, ids, by_row[nth])
+    }
+  }
+
   harvests = replace(edit given.harvests, [])
   sorted = Sorted.of(given, id_order.rows_of(given.ids))
+  proof listed_rows(sorted, given, :enrolled)
+  proof listed_rows(sorted, given, :outside)
   Survey {
     farms: sorted.farms(layout, given),
     harvests: sorted.harvests(layout, harvests),
