@@ -42,6 +42,22 @@ balance, and how the kept farms compare with the trimmed and the unmatched:
       F176  Tafo     higher earlier_yield_2024 than its comparison
       …
 
+To find the farms that did much better or worse than their comparisons, add `--harvests`:
+
+    tmp/farm-match examples/farms.csv --trim 10 --pairs tmp/pairs.csv --harvests
+
+The pairs file then ends with three columns for each later harvest. They hold the enrolled farm's
+harvest, its comparison's, and the first less the second, with no adjustment and up to six places:
+
+    farm,…,later_harvest_2026,comparison_later_harvest_2026,difference_later_harvest_2026
+    F048,…,380,297,83
+    F276,…,,,
+    F536,…,270,301,-31
+
+All three are empty for an unmatched farm, a pair with a blank harvest, or a trimmed pair such as
+F276's. The balance comes first here too: they're empty in every row unless the kept pairs meet the
+standard, and those that have the harvest do as well.
+
 ## Input
 A UTF-8 CSV file with a row for each farm. Use any units, and leave an unknown value blank.
 
@@ -64,7 +80,8 @@ lets you settle on the options before anyone has seen a result.
 | `--max-difference N` | 0.1 | The standard for means: the greatest gap, in standard deviations |
 | `--max-variance-ratio N` | 2 | The standard for variances: the greatest ratio, either way |
 | `--trim N` | 0 | The greatest percentage of the pairs that may be trimmed, from 0 to 50, rounded down to whole pairs |
-| `--pairs FILE` | | Saves a CSV of each enrolled farm's comparison or reason, and its nearest outside farm in any district. With `--trim` above 0, its last column is `trimmed_reason` |
+| `--pairs FILE` | | Saves a CSV of each enrolled farm's comparison or reason, and its nearest outside farm in any district. With `--trim` above 0, it gains the column `trimmed_reason` |
+| `--harvests` | | Adds each pair's later harvests and their difference to the pairs file, after its other columns. Needs `--pairs` |
 
 It exits with 0 if all went well, 1 if the kept pairs don't meet the standard or an estimate was
 withheld, 2 for bad input or options, and 3 if output couldn't be written. `--pairs` is refused if it
@@ -128,6 +145,7 @@ The best times measured on four 3.2 GHz cores with AVX-512:
 | The example's 600 farms | 0.002 s | 4 MB |
 | 800,000 farms in 60 districts, with `--reuse 2 --pairs`, which make 95 billion distances | 0.23 s | 108 MB |
 | The same with only AVX2 | 0.38 s | 109 MB |
+| The 800,000 with `--harvests` too | 0.28 s | 110 MB |
 | The 800,000 with `--max-variance-ratio 1.01 --trim 50` too, which trims 74,238 of 150,586 pairs | 0.8 s | 120 MB |
 | A million farms in one district, a tenth of them enrolled | 0.43 s | 153 MB |
 
@@ -154,6 +172,11 @@ cover every run that finishes, and don't rule out a crash.
   checked. There are figures for every measurement. Given the groups' means and variances, they're
   the textbook's to nine places, for means up to 1e12 and variances from 1e-18 to 1e18. Getting those
   means and variances from the pairs is only tested.
+- **A pair's harvests.** Each farm has the harvests of the row with its id. An entry is given its own
+  and its comparison's exactly when neither is blank, the pair is kept, and the balance figures meet
+  the standard, both for all the kept pairs and for those that have the harvest. Their cells are added
+  to the end of the line that the entry has without `--harvests`. Subtracting and printing them is
+  only tested.
 - **The allowance.** Every `--trim` gives the same estimate or none, and trims no more than it allows.
   Pairs are only trimmed if they fail the standard. That the right ones go is only tested.
 - **Clusters.** An outside farm makes one cluster, which counts all its pairs. That the interval then
@@ -187,9 +210,11 @@ standard.
   are compared with the CSV library, and harvests are varied so as to send a file to each reader.
 - Turning measurements into points whose distances are Mahalanobis distances, and that the limit
   allows enough for the error in that. So what's under Precision is tested, against exact fractions.
-- That each harvest stays with its farm, and the estimate and its interval, against a textbook case
-  and simulated surveys with a known effect. For drawn patterns of reuse and gaps between the groups,
-  the standard error is compared with the estimate's exact one, where harvests are equally noisy.
+- The estimate and its interval, against a textbook case and simulated surveys with a known effect.
+  For drawn patterns of reuse and gaps between the groups, the standard error is compared with the
+  estimate's exact one, where harvests are equally noisy.
+- The headings and figures that `--harvests` prints, against exact decimals that are looked up by each
+  row's ids, and that it changes neither the report nor the exit code (test/pair_harvests.py).
 - Which pairs are trimmed and in what order, ties included, that an unusual farm is the furthest from
   its group's mean, and that trimming stops at the goal. These are compared with slow, exact models
   (src/blame.tests, test/trimming.py).
@@ -201,6 +226,6 @@ standard.
   separate ones in Python (test/reference.py, test/draw.py, test/ties.py), and on the 800,000 farms
   with its earlier answers.
 
-To see what's claimed, start with src/filing.stet, src/draw.stet, src/fairness.stet, src/trimming.stet
-and `run` in src/study.stet. The lemmas in src/proofs/ and the searches in proofs/ only guide the
-prover.
+To see what's claimed, start with src/filing.stet, src/draw.stet, src/fairness.stet, src/trimming.stet,
+src/roll_call.stet and `run` in src/study.stet. The lemmas in src/proofs/ and the searches in proofs/
+only guide the prover.
