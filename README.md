@@ -154,62 +154,58 @@ or has a line break inside a cell. So does a district whose farms crowd together
 identical enrolled farms, which all want the same few of 60,000 comparisons, take up to 0.5 s.
 
 ## What's proved, and what isn't
-The proofs start from the rows as they've been read, and leave out how the report is laid out. They
-cover every run that finishes, and don't rule out a crash.
+The proofs start from the rows as they've been read, and stop at the answers that are to be printed.
+Reading the file, passing on the options and printing the answers are only tested. The proofs cover
+every run that finishes, and don't rule out a crash.
 
 **Proved**
-- **Harvests.** Whatever the harvests are, the rows give the same farms, and the matching and the
-  trimming depend on those farms alone. That a harvest cell changes no other cell as the file is read
-  is only tested.
-- **Districts.** Each complete farm has the id and the measurements of one row, and is filed under
-  the district that the row names. No complete row is left out.
-- **The roll call.** There are as many entries as enrolled rows, and each such row has one, with its
-  own district and its own comparison or reason. Each entry has a line of the pairs file, and each
-  unmatched or trimmed one has a row in the report's list of those.
-- **Balance.** A harvest gets an estimate exactly when the balance figures meet the standard, both for
-  all the kept pairs and for those that have the harvest, and those have two different outside farms.
-  Only a blank harvest leaves a kept pair out, and the estimate is handed just the pairs that were
-  checked. There are figures for every measurement. Given the groups' means and variances, they're
-  the textbook's to nine places, for means up to 1e12 and variances from 1e-18 to 1e18. Getting those
-  means and variances from the pairs is only tested.
-- **A pair's harvests.** Each farm has the harvests of the row with its id. An entry is given its own
-  and its comparison's exactly when neither is blank, the pair is kept, and the balance figures meet
-  the standard, both for all the kept pairs and for those that have the harvest. Their cells are added
-  to the end of the line that the entry has without `--harvests`. Subtracting and printing them is
-  only tested.
-- **The allowance.** Every `--trim` gives the same estimate or none, and trims no more than it allows.
-  Pairs are only trimmed if they fail the standard. That the right ones go is only tested.
-- **Clusters.** An outside farm makes one cluster, which counts all its pairs. That the interval then
-  allows enough for its reuse is only tested.
-- **The report is printed.** A study only ends with 0 or 1 once standard output has taken its text,
-  and the pairs are only saved if they were found not to overwrite it. Finding that is only tested.
+- **Harvests don't choose the pairs.** Later harvests change neither who is paired nor who is trimmed.
+- **No farm is lost.** Each complete row becomes a farm, with its own id, district and measurements.
+  That no outside farm is entered twice, which would get round the reuse limit, is only tested.
+- **Every enrolled farm is accounted for,** once, with its comparison or the reason that it has none.
+  Each gets a line of the pairs file, and each unmatched or trimmed one a row of the report.
+- **Balance comes first.** A pair is *usable* for a harvest if it isn't trimmed and neither farm left
+  that harvest blank. A harvest *passes* if the kept pairs meet the standard on every measurement, and
+  so do its usable pairs. It gets an estimate exactly when it passes and its usable pairs have at
+  least two different outside farms. The estimate is made from just those pairs.
+- **The balance figures** follow from the groups' means and variances by the textbook's formulas, to
+  nine places, for means up to 1e12 and variances from 1e-18 to 1e18. Working out those means and
+  variances is only tested.
+- **A pair's harvests.** `--harvests` looks up a pair's harvests exactly when the pair is usable and
+  the harvest passes. They're those two farms' own, and adding them changes no other cell of the line.
+  Subtracting them is only tested.
+- **Trimming keeps to its allowance.** Every `--trim` gives the same estimate or none, and trims no
+  more than it allows. Nothing is trimmed if the pairs already meet the standard. That it trims when
+  it should, and that the right pairs go, is only tested.
+- **Reuse is counted.** For the interval, the pairs that share an outside farm are counted as one
+  group. That the interval then allows enough for the reuse is only tested.
+- **Lost output isn't ignored.** A run can't succeed unless its write to standard output did, and the
+  pairs are only saved after a check that they won't overwrite the report. That the check is right,
+  and that the whole report is what's written, is only tested.
 
-**Proved, given checks on every run.** The checks are proved to be enough, and stop the program if
-they fail. That they pass is only tested. Distances here are between the farms' points, with their
-squares rounded to 32 bits.
-- **The search** finds just what measuring every pair in full would, ties included, so the one-byte
-  measurement never hides the nearest farm. It's checked that each point is in its cell of the grid,
-  and that no coordinate is large enough to overflow.
-- **Closest first.** A pair's distance is its true one. If a farm doesn't get a close outside farm
-  that it would rather have, that one is at the reuse limit, with farms that are at least as near.
-  It's checked that no farm is in a tree twice.
-- **The draw.** A tie in those distances goes to the lower lot. It's checked that each district's
-  farms are in the order of their lots, each once.
-- **Each reason is true:** the column is blank, the district has no usable outside farm, the nearest
-  is too far, or the close ones are all used up. Rounding a distance to 32 bits never takes it past
-  the limit.
+**Proved, given checks on every run.** These rely on the program's checks of its own working data,
+which stop it if they fail. That they pass is only tested. The rules hold for distances as the program
+measures them, and it's only tested that those are the farms' Mahalanobis distances.
+- **The quick search** finds the same nearest farm as measuring every pair in full would, ties included.
+- **Closest first.** A farm gets the nearest outside farm in its district that's within the distance
+  limit. It only misses one that has reached the reuse limit, with farms that are at least as near to it.
+- **The draw.** Within a district, a tie in distance goes to the lower lot.
+- **Each reason for going unmatched is true:** the column is blank, the district has no usable outside
+  farm, the nearest is too far, or the close ones are all used up.
 
-**Checked on every run,** by a check that's proved sufficient and can't be skipped: no outside farm
-exceeds the reuse limit, and each pair is in one district, with a measured distance within the limit
-to six significant digits or nine places. Each reason for trimming belongs to one pair, a farm that's
-called higher or lower than its comparison is so, and nothing is trimmed unless the rest then meet the
-standard.
+**Checked on every run,** by checks that are proved never to be skipped:
+- No outside farm exceeds the reuse limit.
+- Each pair is in one district, and within the distance limit to the precision given above.
+- Each reason for trimming belongs to one pair, and a farm that's called higher or lower than its
+  comparison is so.
+- Nothing is trimmed unless the rest then meet the standard.
 
 **Only tested**
-- Reading the file, and putting the ids in their order as text for the lists. The quick readers
-  are compared with the CSV library, and harvests are varied so as to send a file to each reader.
-- Turning measurements into points whose distances are Mahalanobis distances, and that the limit
-  allows enough for the error in that. So what's under Precision is tested, against exact fractions.
+- Reading the file. That includes telling earlier columns from later ones, refusing a repeated id,
+  and that a harvest cell changes no other cell as it's read. The quick readers for large files are
+  compared with the CSV library.
+- The distances, and all that's under Precision, against exact fractions. That includes a pair that's
+  exactly at the limit, and ties between distances that are equal on paper.
 - The estimate and its interval, against a textbook case and simulated surveys with a known effect.
   For drawn patterns of reuse and gaps between the groups, the standard error is compared with the
   estimate's exact one, where harvests are equally noisy.
@@ -218,9 +214,9 @@ standard.
 - Which pairs are trimmed and in what order, ties included, that an unusual farm is the furthest from
   its group's mean, and that trimming stops at the goal. These are compared with slow, exact models
   (src/blame.tests, test/trimming.py).
-- That the options reach the matching, the standard and the trimming as they were given.
 - That the pairing finishes, and soon, however the farms crowd together.
-- The wording and layout of the report and the pairs file, their printed numbers, and the exit code.
+- What's printed in the report and the pairs file: the ids, wording, numbers, order and layout.
+- The exit code.
 - The whole program. src/audit.tests checks each pair, tie, reason and balance table against the
   rows of generated files, with none of the program's code. The built program is compared with
   separate ones in Python (test/reference.py, test/draw.py, test/ties.py), and on the 800,000 farms
