@@ -40,6 +40,54 @@ fn Row.blank_column(self) -> Text? {
 
 fn Row.amount(self, index: Int) -> Int { @amounts[index] else panic("it's complete") }
 
+// The median of each measurement's amounts above 0, among the rows with no blank.
+fn medians_of(rows: [Row]) -> List<Int?> {
+  complete = rows.filter(row => row.blank_column() is none)
+  List.filled_by(3, index => {
+    amounts = complete.map(row => row.amount(index)).filter(amount => amount > 0).sorted()
+    amounts.get(amounts.size / 2)
+  })
+}
+
+// Says why the farm takes no part.
+fn Row.fault(self, medians: [Int?]) -> Text? {
+  if @blank_column() is some(column) { return "{column} is blank" }
+
+  for index, name in measurements {
+    if medians[index] is some(median) and @amount(index) > 10 * median {
+      return "{name} is over ten times the median"
+    }
+  }
+
+  none
+}
+
+fn usable_of(rows: [Row]) -> List<Row> {
+  medians = medians_of(rows)
+  rows.filter(row => row.fault(medians) is none)
+}
+
+// Puts zeros and codes for "unknown" in some cells, and in others an amount that's at ten times the
+// median or just over.
+pub fn add_codes(edit rng: random.Rng, edit rows: [Row]) {
+  share = [0.02, 0.1, 0.4][rng.below(3)]
+  for edit row in rows {
+    for edit amount in row.amounts {
+      if rng.chance(share) { amount = [0, 0, 99, 9999][rng.below(4)] }
+    }
+  }
+
+  medians = medians_of(rows)
+  for edit row in rows {
+    for index, edit amount in row.amounts {
+      median = medians[index] else continue
+      if amount is some(known) and known > median and rng.chance(share) {
+        amount = 10 * median + rng.below(2)
+      }
+    }
+  }
+}
+
 fn Row.lot(self) -> [u8; 32] { sha256.sha256(@id) }
 
 type Matrix = [[i128; 3]; 3]
@@ -116,12 +164,12 @@ fn Pair.is_surely_before(self, other: Pair) -> Bool {
   }
 }
 
-// The distance from each complete enrolled farm to the nearest outside one in its district.
+// The distance from each usable enrolled farm to the nearest outside one in its district.
 pub fn nearest_distances(rows: [Row]) -> List<F64> {
-  complete = rows.filter(row => row.blank_column() is none)
-  weights = Weights.of(complete)
-  complete.filter(row => row.is_enrolled).filter_map(row => {
-    nearby = complete.filter(other => not other.is_enrolled and other.district == row.district)
+  usable = usable_of(rows)
+  weights = Weights.of(usable)
+  usable.filter(row => row.is_enrolled).filter_map(row => {
+    nearby = usable.filter(other => not other.is_enrolled and other.district == row.district)
     nearby.map(other => Pair.of(row, other, weights).distance).min()
   })
 }
@@ -235,6 +283,31 @@ fn expect_reported(report: Str, lines: [Line]) {
   })
 }
 
+// The lines for blanks may come in any order, but the others follow them in the balance table's.
+fn expect_counted(report: Str, rows: [Row]) {
+  medians = medians_of(rows)
+  faults = rows.filter(row => not row.is_enrolled).filter_map(row => row.fault(medians))
+  var blanks = List<Text>(), large = List<Text>()
+  for name in ["district"] + measurements[..] {
+    add_count(edit blanks, "a blank {name}", faults.count(fault => fault == "{name} is blank"))
+    count = faults.count(fault => fault == "{name} is over ten times the median")
+    add_count(edit large, "{name} over ten times the median", count)
+  }
+
+  found: List<Text> =
+    report.lines().filter(line => line.contains("Set aside")).map(line => "{line}")
+  expect found.first_items(blanks.size).sorted() == blanks.sorted()
+  expect found[blanks.size..] == large
+  enrolled = rows.count(row => row.is_enrolled)
+  expect report.contains("  {enrolled} enrolled, {rows.size - enrolled} outside the program\n")
+}
+
+fn add_count(edit lines: List<Text>, cause: Str, count: Int) {
+  if count > 0 {
+    lines.push("  Set aside for {cause}: {count.with_noun("outside farm", "outside farms")}")
+  }
+}
+
 // Checks a balance table's figures, and returns whether the groups meet the usual standard. That's
 // decided in whole numbers, which needs groups of one size.
 fn expect_table(report: Str, title: Str, enrolled: [Row], outside: [Row]) -> Bool {
@@ -281,13 +354,15 @@ fn expect_verdict(report: Str, made: [Pair]) {
 pub fn expect_sound(rows: [Row], reuse: Int, max_distance: F64, report: Str, pairs_file: Str) {
   lines = lines_of(pairs_file)
   enrolled = rows.filter(row => row.is_enrolled)
+  medians = medians_of(rows)
   in_order =
-    enrolled.sorted_by(row => (row.blank_column() is not none, row.district[..], row.id[..]))
+    enrolled.sorted_by(row => (row.fault(medians) is not none, row.district[..], row.id[..]))
   expect lines.map(line => line.farm) == in_order.map(row => row.id)
   expect_reported(report, lines)
+  expect_counted(report, rows)
 
-  complete = rows.filter(row => row.blank_column() is none)
-  (weights, outside) = (Weights.of(complete), complete.filter(row => not row.is_enrolled))
+  usable = usable_of(rows)
+  (weights, outside) = (Weights.of(usable), usable.filter(row => not row.is_enrolled))
   by_id = Map.of(lines, line => (line.farm, line))
   made = enrolled.filter_map(row => {
     comparison = by_id[row.id].comparison
@@ -299,7 +374,7 @@ pub fn expect_sound(rows: [Row], reuse: Int, max_distance: F64, report: Str, pai
   _ = expect_table(
     report,
     "Balance before matching",
-    complete.filter(row => row.is_enrolled),
+    usable.filter(row => row.is_enrolled),
     outside,
   )
   expect_verdict(report, made)
@@ -307,8 +382,8 @@ pub fn expect_sound(rows: [Row], reuse: Int, max_distance: F64, report: Str, pai
   for row in enrolled {
     line = by_id[row.id]
     expect line.district == row.district
-    if row.blank_column() is some(column) {
-      expect line.reason == "{column} is blank" and line.nearest == ""
+    if row.fault(medians) is some(fault) {
+      expect line.reason == fault and line.comparison == "" and line.nearest == ""
     } else {
       anywhere = outside.map(other => Pair.of(row, other, weights))
       audit.expect_outcome(line, anywhere.filter(pair => pair.outside.district == row.district))

@@ -2,7 +2,7 @@
 import random
 import system { FakeDisk }
 import server/scenarios { CommandResult, read_file, run_command, write_file }
-import ./audit { Row, any_rows }
+import ./audit { Row, add_codes, any_rows }
 import ./samples { as_csv, header, sample_farms, varied_lines }
 
 // Only the acreages differ. The first two pairs lean one way and the last two the other.
@@ -231,6 +231,17 @@ test "every pair, tie and reason is borne out by the file's own rows" (
   with_farms("", () => expect_sound_run(rows, reuse, F64(reach % 12) / 4.0))
 }
 
+test "they're borne out when some amounts are codes, zeros or about ten times the median" (
+  seed: Int,
+  count: u8,
+  spread: Few,
+) with scenarios {
+  var rng = random.new(seed)
+  var rows = any_rows(edit rng, count / 4, spread * spread)
+  add_codes(edit rng, edit rows)
+  with_farms("", () => expect_sound_run(rows, 1, 2.0))
+}
+
 test "they're borne out when the limit is exactly some farm's nearest distance" (
   seed: Int,
   count: u8,
@@ -271,6 +282,18 @@ test "moving the decimal point, or counting from another zero, changes no pair" 
     expected = run_with_pairs().1
     exponent = [-1, -2, -7, -90, 80][rng.below(5)]
     write_file("farms.csv", in_other_units(rows, 7 * Int(10).pow(rng.below(15)), exponent))
+    expect run_with_pairs().1 == expected
+  })
+}
+
+test "moving the decimal point doesn't change who is set aside" (seed: Int, count: u8)
+    with scenarios {
+  var rng = random.new(seed)
+  var rows = any_rows(edit rng, count / 4, 99)
+  add_codes(edit rng, edit rows)
+  with_farms(in_other_units(rows, 0, 0), () => {
+    expected = run_with_pairs().1
+    write_file("farms.csv", in_other_units(rows, 0, [-1, -2, -3, -7, -90, 80][rng.below(6)]))
     expect run_with_pairs().1 == expected
   })
 }
