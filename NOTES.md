@@ -29,6 +29,9 @@
     figures for a harvest, or none.
 14. Adding `--harvests` to a run with `--pairs` changes no other cell, no line of the report and no
     exit code.
+15. A farm that's set aside is never paired, enters no distance or balance figure, and is listed or
+    counted with a true reason.
+16. Later harvests never decide who is set aside.
 
 ## Other rules that a user would notice
 - "Every other farm" means every farm outside the program, in any district. Pairs stay within a
@@ -49,14 +52,16 @@
   row is skipped.
 - A number has to be 0, or from 1e-100 to 1e100. A cell that can't be read, even a harvest, or a
   repeated id refuses the whole file.
-- A farm with a blank district or measurement takes no part. It's listed if it's enrolled, and
-  otherwise counted.
+- A farm that's set aside is blamed for its first blank, the district before the measurements. With
+  no blank, it's blamed for its first measurement in the balance table that's over ten times the median.
+  The counts of outside farms for those follow the counts for blanks, in the balance table's order.
+- A measurement with no value above 0 has no median, and sets nobody aside.
 - A blank harvest doesn't change the matching or the trimming. Its pair is left out of that estimate,
   and the remaining kept pairs have to meet the standard too, though not the trimming's goal.
 - The order of the rows changes nothing.
-- Enrolled farms are listed by district and then by id as text, with the incomplete ones last.
-- Distance uses the variances and correlations of all the complete farms. A measurement that's
-  constant, or follows from the others, is left out of it, but still has to meet the standard.
+- Enrolled farms are listed by district and then by id as text, with those set aside last.
+- Distance uses the variances and correlations of all the farms that take part. A measurement
+  that's constant, or follows from the others, is left out of it, but still has to meet the standard.
 - A balance table's standard deviation is pooled from the two groups that it compares, and a reused
   farm counts once for each pair. Its figures are judged to nine decimal places, so one that's
   exactly at a limit passes.
@@ -71,7 +76,7 @@
 - With fewer than two pairs, the report says that trimming doesn't reach the goal. So it does if the
   kept pairs would reach it on paper, but rounding in their balance table would fail the standard.
 - The exit code goes by the kept pairs.
-- "The average enrolled farm" counts only complete farms, even among the unmatched.
+- "The average enrolled farm" counts no farm that's set aside, even among the unmatched.
 - An estimate needs pairs with at least two different outside farms. It's printed to no finer than
   about a billionth of the average harvest.
 - A row of the report with a cell of over 120 bytes isn't lined up with the others.

@@ -73,6 +73,15 @@ A UTF-8 CSV file with a row for each farm. Use any units, and leave an unknown v
 Other columns are ignored. Without a `later_harvest` column, the report stops at the balance, which
 lets you settle on the options before anyone has seen a result.
 
+A farm is *set aside* if its district or a measurement is blank, or if a measurement is over ten times
+the median, as a code for "unknown" such as 9999 would be. It takes no part, and is listed if it's
+enrolled, or else counted. The median is of that measurement's values above 0, among all the farms
+with no blank district or measurement, and is the higher of two middle values. It's worked out once,
+before any farm is set aside. Exactly ten times passes, and later harvests aren't screened.
+
+The rule has limits. A smaller code, such as a yield of 999, isn't caught, and nor is one that makes up
+half of those values. A real farm that's over ten times the median is set aside too.
+
 | Option | Default | Meaning |
 |-|-|-|
 | `--reuse N` | 1 | The most pairs that one outside farm may be in |
@@ -134,8 +143,9 @@ would overwrite the farms or the report. To print the pairs ahead of the report,
     further digit makes it ten times as likely.
   - for equal gaps of a tenth of a standard deviation, in a column that's past the limit above. It's
     likelier in proportion for smaller gaps.
-- Trimming has none of these limits. It counts each measurement exactly, as the shortest decimal that
-  reads as the same 64-bit float. That's the one that was written, if it has up to 15 digits.
+- Trimming and the rule of ten times the median have none of these limits. They take each measurement
+  as the shortest decimal that reads as the same 64-bit float. That's the one that was written, if it
+  has up to 15 digits.
 
 ## Speed
 The best times measured on four 3.2 GHz cores with AVX-512:
@@ -159,8 +169,12 @@ Reading the file, passing on the options and printing the answers are only teste
 every run that finishes, and don't rule out a crash.
 
 **Proved**
-- **Harvests don't choose the pairs.** Later harvests change neither who is paired nor who is trimmed.
-- **No farm is lost.** Each complete row becomes a farm, with its own id, district and measurements.
+- **Harvests don't choose the pairs.** Later harvests don't change who is set aside, paired or trimmed.
+- **Who is set aside.** A row is set aside exactly when it has a blank district or measurement, or a
+  measurement that's over its ceiling. It's then in neither of the groups that are measured and paired.
+  If it's enrolled, it's listed with a column that is blank, or else with its first that's over. That a
+  ceiling is ten times the median, and the counts of outside farms, are only tested.
+- **No farm is lost.** Each other row becomes a farm, with its own id, district and measurements.
   That no outside farm is entered twice, which would get round the reuse limit, is only tested.
 - **Every enrolled farm is accounted for,** once, with its comparison or the reason that it has none.
   Each gets a line of the pairs file, and each unmatched or trimmed one a row of the report.
@@ -190,8 +204,8 @@ measures them, and it's only tested that those are the farms' Mahalanobis distan
 - **Closest first.** A farm gets the nearest outside farm in its district that's within the distance
   limit. It only misses one that has reached the reuse limit, with farms that are at least as near to it.
 - **The draw.** Within a district, a tie in distance goes to the lower lot.
-- **Each reason for going unmatched is true:** the column is blank, the district has no usable outside
-  farm, the nearest is too far, or the close ones are all used up.
+- **Each reason for going unmatched is true:** the district has no usable outside farm, the
+  nearest is too far, or the close ones are all used up.
 
 **Checked on every run,** by checks that are proved never to be skipped:
 - No outside farm exceeds the reuse limit.

@@ -93,6 +93,23 @@ pub simd fn Column.flag_blanks(self, edit flags: [Bool], start: Size) {
   }
 }
 
+pub spec fn Column.is_over(self, row: Int, ceiling: F64) -> Bool {
+  @value(row) is some(amount) and amount > ceiling
+}
+
+// Does the same for each row whose amount is over the ceiling.
+pub simd fn Column.flag_over(self, edit flags: [Bool], start: Size, ceiling: F64) {
+  claim every row, flag in flags { flag == ((old flags)[row] or @is_over(start + row, ceiling)) }
+
+  match self {
+    :counted(counts, per_unit) => {
+      part = counts[start..][..flags.size]
+      for row, edit flag in flags { flag = flag | (amount_of(part[row]) / per_unit > ceiling) }
+    }
+    :full(amounts) => for row, edit flag in flags { flag = flag | (amounts[start + row] > ceiling) }
+  }
+}
+
 // Fills `amounts` from the row `start` on. A blank comes out as a NaN.
 pub simd fn Column.copy_to(self, edit amounts: [F64], start: Size) {
   match self {

@@ -37,8 +37,12 @@ pub fn Group.district_of(self, farm: Size) -> District {
   @starts[1..].partition_point(end => end <= farm)
 }
 
-// A farm that can't be compared, with the first of the needed columns that it leaves blank.
-pub data Incomplete { id: Text, district: District, blank_column: Text }
+// The first of the needed columns that a farm leaves blank, or else the first of its measurements
+// that's over ten times the median.
+pub type Fault = blank(column: Text) | too_large(column: Text)
+
+// A farm that can't be compared.
+pub data Incomplete { id: Text, district: District, fault: Fault }
 
 // The districts are sorted by name, and the farms by district and then by id, which is the order
 // that they're listed in. Ties in the matching go by draw.stet instead.
@@ -48,7 +52,7 @@ pub data Farms {
   enrolled: Group,
   outside: Group,
   incomplete_enrolled: List<Incomplete> = [],
-  incomplete_outside: Map<Text, Int> = Map(),  // how many are set aside for each blank column
+  incomplete_outside: Map<Fault, Int> = Map(),  // how many are set aside for each fault
 }
 
 // Positions in `Farms.enrolled` and `Farms.outside`.

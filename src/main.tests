@@ -278,7 +278,9 @@ test "moving the decimal point, or counting from another zero, changes no pair" 
 ) with scenarios {
   var rng = random.new(seed)
   rows = any_rows(edit rng, count / 4, spread * spread)
-  with_farms(in_other_units(rows, 0, 0), () => {
+
+  // Counted from 1 or more, no amount is over ten times another.
+  with_farms(in_other_units(rows, 1, 0), () => {
     expected = run_with_pairs().1
     exponent = [-1, -2, -7, -90, 80][rng.below(5)]
     write_file("farms.csv", in_other_units(rows, 7 * Int(10).pow(rng.below(15)), exponent))

@@ -64,7 +64,7 @@ test "the file is what the CSV library would write, whatever the names" (seed: I
   farms.incomplete_enrolled.push(Incomplete {
     id: "x",
     district: 0,
-    blank_column: any_name(edit rng),
+    fault: :blank(any_name(edit rng)),
   })
 
   expect_plain_text(farms)
@@ -81,7 +81,7 @@ test "no row is lost between parts" {
   farms.incomplete_enrolled = List.filled_by(
     each(0, rows_per_part, 2 * rows_per_part + 1),
     number => {
-      Incomplete { id: "{number}", district: 0, blank_column: "acreage" }
+      Incomplete { id: "{number}", district: 0, fault: :blank("acreage") }
     },
   )
 

@@ -55,6 +55,10 @@ fn add_names(edit out: Text, label: Str, names: [Text]) {
   if not names.is_empty() { out.add("  {label}: {safe(names.join(", "))}\n") }
 }
 
+fn add_set_aside(edit out: Text, cause: Str, count: Int) {
+  out.add("  Set aside for {safe(cause)}: {counted(count, "outside farm")}\n")
+}
+
 fn add_farms(edit out: Text, given: Survey, found: Study) {
   farms = given.farms
   enrolled = farms.enrolled.size() + farms.incomplete_enrolled.size
@@ -65,8 +69,14 @@ fn add_farms(edit out: Text, given: Survey, found: Study) {
   add_names(edit out, "Measured on", farms.measurement_names)
   add_names(edit out, "Constant or redundant", found.redundant_measurements)
   add_names(edit out, "Ignored columns", given.ignored_columns)
-  for column, count in farms.incomplete_outside {
-    out.add("  Set aside for a blank {safe(column)}: {counted(count, "outside farm")}\n")
+  for fault, count in farms.incomplete_outside {
+    if fault is :blank(column) { add_set_aside(edit out, "a blank {column}", count) }
+  }
+
+  for column in farms.measurement_names {
+    if farms.incomplete_outside.get(:too_large(column)) is some(count) {
+      add_set_aside(edit out, "{column} over ten times the median", count)
+    }
   }
 }
 

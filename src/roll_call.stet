@@ -1,6 +1,6 @@
 // Accounts for each enrolled farm, whether or not it was complete enough to be measured.
 import ./blame
-import ./farms { District, Farms }
+import ./farms { District, Farms, Fault }
 import ./pairing { Outcome, Reason }
 import ./points { Hit }
 import ./study { Finding, Study }
@@ -10,7 +10,7 @@ import ./trimming { Trimming }
 // `outside` is a position in `Farms.outside`.
 pub data Neighbor { outside: Size, distance: F64 }
 
-pub type Status = matched(Neighbor) | unmatched(Reason) | incomplete(blank_column: Str)
+pub type Status = matched(Neighbor) | unmatched(Reason) | incomplete(read Fault)
 
 // A farm whose pair was trimmed still counts as matched.
 pub data Entry {
@@ -74,8 +74,8 @@ pub fn RollCall.entry(self, number: Size) -> Entry {
     farm = @farms.incomplete_enrolled[number - @farms.enrolled.size()]
     result.id == farm.id.bytes
       and result.district == farm.district
-      and result.status is :incomplete(column)
-      and column == farm.blank_column
+      and result.status is :incomplete(fault)
+      and fault == farm.fault
       and result.trimmed is none
   }
 
@@ -84,7 +84,7 @@ pub fn RollCall.entry(self, number: Size) -> Entry {
     return Entry {
       id: farm.id.bytes,
       district: farm.district,
-      status: :incomplete(farm.blank_column),
+      status: :incomplete(farm.fault),
       nearest_anywhere: none,
       trimmed: none,
     }
@@ -154,7 +154,8 @@ pub fn Entry.reason(self) -> Text? {
 
   match @status {
     :matched(_) => none
-    :incomplete(column) => "{column} is blank"
+    :incomplete(:blank(column)) => "{column} is blank"
+    :incomplete(:too_large(column)) => "{column} is over ten times the median"
     :unmatched(:no_outside_farms) => "its district has no usable outside farm"
     :unmatched(:none_close_enough(distance)) =>
       "the nearest in its district is too far ({distance.to_fixed(3)})"

@@ -12,7 +12,7 @@ test "each enrolled farm has a comparison or a reason" {
     [("Coast", 7.0), ("East", 4.0), ("North", 7.0)],
   )
 
-  farms.incomplete_enrolled.push(Incomplete { id: "x", district: 1, blank_column: "acreage" })
+  farms.incomplete_enrolled.push(Incomplete { id: "x", district: 1, fault: :blank("acreage") })
   found = study_of(farms, Limits { reuse: 1, max_distance: 1.0 })
   roll = RollCall.of(farms, found)
   all = List.filled_by(roll.size(), number => roll.entry(number))

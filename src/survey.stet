@@ -3,8 +3,9 @@ part filing, proofs/survey
 
 import parallel
 import ./buckets { Buckets }
+import ./ceilings { ceiling_of }
 import ./columns { Column }
-import ./farms { Farms, Group, Incomplete }
+import ./farms { Farms, Fault, Group, Incomplete }
 import ./id_order
 import ./ids { Ids }
 import ./rows { Layout, Rows }
@@ -22,28 +23,55 @@ const standings: [[Standing; 2]; 2] = [
   [:incomplete_outside, :incomplete_enrolled],
 ]
 
-// The rows' numbers, sorted by standing, then by district and then by id.
-type Sorted { district_names: List<Text>, rows: Buckets }
+// The rows' numbers, sorted by standing, then by district and then by id. `ceilings` has one for
+// each measurement.
+type Sorted { ceilings: List<F64>, district_names: List<Text>, rows: Buckets }
 
-// `ranks` has the position in `district_names` of each of the rows' own districts.
-fn classify(edit classes: [u32], first: Size, given: Rows, ranks: [Int]) {
-  claim every offset, class in classes {
-    row = first + offset
-    row < given.districts.size
-      and given.districts[row] < ranks.size
-      and class == Int(standing_of(given, row)) * ranks.size + ranks[given.districts[row]]
-  }
+// Says which of `count` rows, from `first` on, leave their district or a measurement blank.
+fn blanks_in(given: Rows, first: Size, count: Size) -> List<Bool> {
+  claim result.size == count
+  claim every offset, flag in result { flag == has_blank(given, first + offset) }
 
   nameless = given.district_names.get("") else u32.max_value()
-  var incomplete = given.districts[first..][..classes.size].map(district => district == nameless)
+  var flags = given.districts[first..][..count].map(district => district == nameless)
   for done, column in given.measurements {
-    invariant every offset, flag in incomplete {
+    invariant every offset, flag in flags {
       flag
         == (given.districts[first + offset] == nameless
           or any other in 0..done { given.measurements[other].value(first + offset) is none })
     }
 
-    column.flag_blanks(edit incomplete, first)
+    column.flag_blanks(edit flags, first)
+  }
+
+  flags
+}
+
+fn ceilings_of(given: Rows) -> List<F64> {
+  claim result.size == given.measurements.size
+
+  blanks = blanks_in(given, 0, given.districts.size)
+  parallel.map(given.measurements, column => ceiling_of(column, blanks))
+}
+
+// `ranks` has the position in `district_names` of each of the rows' own districts.
+fn classify(edit classes: [u32], first: Size, given: Rows, ceilings: [F64], ranks: [Int]) {
+  claim every offset, class in classes {
+    row = first + offset
+    row < given.districts.size
+      and given.districts[row] < ranks.size
+      and class == Int(standing_of(given, ceilings, row)) * ranks.size + ranks[given.districts[row]]
+  }
+
+  var incomplete = blanks_in(given, first, classes.size)
+  for done, column in given.measurements {
+    invariant every offset, flag in incomplete {
+      flag
+        == (has_blank(given, first + offset)
+          or any other in 0..done { is_too_large(given, ceilings, first + offset, other) })
+    }
+
+    column.flag_over(edit incomplete, first, ceilings[done])
   }
 
   for offset, edit class in classes {
@@ -53,13 +81,15 @@ fn classify(edit classes: [u32], first: Size, given: Rows, ranks: [Int]) {
 }
 
 // Numbers each row's standing and district together, in the order that they're sorted in.
-fn classes_of(given: Rows, district_names: [Text]) -> List<u32> {
+fn classes_of(given: Rows, ceilings: [F64], district_names: [Text]) -> List<u32> {
   proved require district_names.size == given.district_names.size
-  claim every row, class in result { is_class_of(class, given, row, district_names) }
+  claim every row, class in result { is_class_of(class, given, ceilings, row, district_names) }
 
   ranks = given.district_names.keys().map(name => rank_of(name, district_names))
   var classes = List.filled(given.districts.size, u32(0))
-  classes.parallel_chunks(8192, (first, edit part) => { classify(edit part, first, given, ranks) })
+  classes.parallel_chunks(8192, (first, edit part) => {
+    classify(edit part, first, given, ceilings, ranks)
+  })
 
   classes
 }
@@ -75,15 +105,18 @@ fn rank_of(name: Str, sorted_names: [Text]) -> Int {
 fn Sorted.of(given: Rows, by_id: [u32]) -> Sorted {
   proved require is_permutation(by_id.map(row => Int(row)), range_list(0, given.ids.size()))
   claim result.is_of(given) and are_distinct(result.district_names)
+  claim identical(result.ceilings, ceilings_of(given))
 
+  ceilings = ceilings_of(given)
   district_names = given.district_names.keys().sorted()
   classes = {
-    by_row = classes_of(given, district_names)
+    by_row = classes_of(given, ceilings, district_names)
     parallel.map(by_id, row => by_row[row])
   }
 
   class_count = Standing.all.size * district_names.size
   sorted = Sorted {
+    ceilings,
     district_names,
     rows: buckets.sort_as(by_id.size, class_count, nth => classes[nth], nth => by_id[nth]),
   }
@@ -138,36 +171,43 @@ fn Sorted.split(self, take columns: List<Column>) -> (List<Column>, List<Column>
 }
 
 // `names` are those of `given.district_names`.
-fn blank_column(given: Rows, layout: Layout, names: [Text], row: Size) -> Str {
+fn fault_of(given: Rows, ceilings: [F64], layout: Layout, names: [Text], row: Size) -> Fault {
   proved require names == given.district_names.keys()
-  claim leaves_blank(given, layout, row, result)
+  claim has_fault(given, ceilings, layout, row, result)
 
-  if names[given.districts[row]].is_empty() { return layout.names[layout.district] }
+  if names[given.districts[row]].is_empty() { return :blank(layout.names[layout.district]) }
+  if given.measurements.find_where(column => column.is_blank(row)) is some(nth) {
+    return :blank(layout.names[layout.measurements[nth]])
+  }
 
-  index =
-    given.measurements.find_where(column => column.is_blank(row)) else panic("it's incomplete")
-  layout.names[layout.measurements[index]]
+  for nth, column in given.measurements {
+    if column.amount(row) > ceilings[nth] {
+      return :too_large(layout.names[layout.measurements[nth]])
+    }
+  }
+
+  panic("a farm is only set aside for a fault")
 }
 
 fn Sorted.incomplete_enrolled(self, given: Rows, layout: Layout) -> List<Incomplete> {
   claim result.size == @listed(:incomplete_enrolled).size
   claim every nth, row in @listed(:incomplete_enrolled) {
-    is_listing_of(result[nth], @district_names, given, layout, row)
+    is_listing_of(result[nth], @district_names, given, @ceilings, layout, row)
   }
 
   names = given.district_names.keys()
   @rows_of(:incomplete_enrolled).map(row => Incomplete {
     id: given.ids.at(row),
     district: rank_of(names[given.districts[row]], @district_names),
-    blank_column: blank_column(given, layout, names, row),
+    fault: fault_of(given, @ceilings, layout, names, row),
   })
 }
 
-fn Sorted.incomplete_outside(self, given: Rows, layout: Layout) -> Map<Text, Int> {
+fn Sorted.incomplete_outside(self, given: Rows, layout: Layout) -> Map<Fault, Int> {
   names = given.district_names.keys()
-  var counts = Map<Text, Int>()
+  var counts = Map<Fault, Int>()
   for row in @rows_of(:incomplete_outside) {
-    counts.increment(blank_column(given, layout, names, row))
+    counts.increment(fault_of(given, @ceilings, layout, names, row))
   }
 
   counts
@@ -175,7 +215,7 @@ fn Sorted.incomplete_outside(self, given: Rows, layout: Layout) -> Map<Text, Int
 
 fn Sorted.farms(self, layout: Layout, take given: Rows) -> Farms {
   proved require @is_of(given) and are_distinct(@district_names)
-  claim are_the_rows(result, old given, layout)
+  claim are_the_rows(result, old given, @ceilings, layout)
   claim @has_ids_of(result.enrolled, :enrolled, (old given).ids)
     and @has_ids_of(result.outside, :outside, (old given).ids)
 
@@ -235,7 +275,8 @@ fn ignored_columns_of(layout: Layout) -> List<Text> {
 // Fails if an id is repeated.
 pub fn Survey.of(layout: Layout, take given: Rows) -> Survey {
   claim if succeeds {
-    are_the_rows(result.farms, without_harvests(old given), layout)
+    known = without_harvests(old given)
+    are_the_rows(result.farms, known, ceilings_of(known), layout)
   }
 
   // Each harvest stays with its farm, under its own column's name.

@@ -49,8 +49,8 @@ test "a farm with a blank measurement or district is kept apart" {
   expect farms.enrolled.size() == 0 and farms.outside.size() == 0
   expect farms.district_names == ["", "East"]
   expect farms.incomplete_enrolled
-    == [Incomplete { id: "a", district: 1, blank_column: "tree_age" }]
-  expect farms.incomplete_outside == Map.of_pairs([("district", 1)])
+    == [Incomplete { id: "a", district: 1, fault: :blank("tree_age") }]
+  expect farms.incomplete_outside == Map.of_pairs([(Fault.blank("district"), 1)])
 }
 
 test "a mistake is refused with its place" {

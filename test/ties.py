@@ -6,6 +6,7 @@ import itertools
 import math
 import os
 import random
+import statistics
 import subprocess
 from decimal import Decimal
 from fractions import Fraction
@@ -72,7 +73,10 @@ def run(*options):
     return {int(row["farm"]): row for row in csv.DictReader(open("pairs.csv"))}
 
 
-def check(farms):
+def check(everyone):
+    ceilings = [10 * statistics.median_high(x for x in column if x) for column in zip(*everyone)]
+    farms = [farm for farm in everyone if all(x <= most for x, most in zip(farm, ceilings))]
+    set_aside = dict(enumerate((farm for farm in everyone if farm not in farms), 10**6))
     names = rng.sample(range(10**6), len(farms))
     row_of = {name: row for row, name in enumerate(names)}
     enrolled, outside = names[: len(names) // 2], names[len(names) // 2 :]
@@ -80,6 +84,8 @@ def check(farms):
         out.write("farm,district,enrolled,earlier_yield,tree_age,acreage\n")
         for name, farm in zip(names, farms):
             print(name, "East", name in enrolled, *farm, sep=",", file=out)
+        for name, farm in set_aside.items():
+            print(name, "East", True, *farm, sep=",", file=out)
 
     squared = squared_distances(farms)
     apart = {(a, b): squared(row_of[a], row_of[b]) for a in enrolled for b in outside}
@@ -91,6 +97,7 @@ def check(farms):
         return apart[pair] < apart[other] * (1 - 1e-6)
 
     rows = run("--max-distance", "99")
+    assert all("over ten times" in rows[name]["unmatched_reason"] for name in set_aside)
     own = {a: (a, int(rows[a]["comparison"])) for a in enrolled}
     taken = {pair[1]: pair for pair in own.values()}
     for pair in apart:

@@ -28,6 +28,11 @@ def with_typos(lean):
     return [10 ** rng.choice([6, 20, 100]) if rng.random() < 0.02 else x for x in coarse(lean)]
 
 
+def with_tiny_typos(lean):
+    """These farms aren't set aside, so their amounts reach the trimming."""
+    return [Decimal(10) ** -rng.choice([6, 20, 100]) if rng.random() < 0.02 else x for x in coarse(lean)]
+
+
 def in_two_units(lean):
     """The first two measurements always tie."""
     amount, _, acres = coarse(lean)
@@ -130,7 +135,7 @@ def check(make):
     return [reason.split()[0] for reason in reasons.values()]
 
 
-for make in [coarse, with_long_decimals, with_typos, in_two_units]:
+for make in [coarse, with_long_decimals, with_typos, in_two_units, with_tiny_typos]:
     seen = Counter(word for _ in range(50) for word in check(make))
     print(make.__name__, dict(seen), flush=True)
     assert set(seen) == {"higher", "lower", "unusual"}

@@ -1,8 +1,14 @@
 part of survey
 
 // The class has the row's own standing, and the district that the row names.
-spec fn is_class_of(class: Int, given: Rows, row: Int, district_names: [Text]) -> Bool {
-  district = class - Int(standing_of(given, row)) * district_names.size
+spec fn is_class_of(
+  class: Int,
+  given: Rows,
+  ceilings: [F64],
+  row: Int,
+  district_names: [Text],
+) -> Bool {
+  district = class - Int(standing_of(given, ceilings, row)) * district_names.size
   0 <= district < district_names.size and district_names[district] == given.district_name(row)
 }
 
@@ -15,10 +21,11 @@ spec fn Sorted.is_of(self, given: Rows) -> Bool {
     })
     and (every class in 0..4 * districts {
       every at in Int(starts[class])..Int(starts[class + 1]) {
-        order[at] < given.ids.size() and is_class_of(class, given, order[at], @district_names)
+        order[at] < given.ids.size()
+          and is_class_of(class, given, @ceilings, order[at], @district_names)
       }
     })
-    and (every row in 0..given.ids.size() { @has(row, standing_of(given, row)) })
+    and (every row in 0..given.ids.size() { @has(row, standing_of(given, @ceilings, row)) })
     and starts[districts] - starts[0] + starts[3 * districts] - starts[2 * districts]
       == range_list(0, given.ids.size()).count(row => given.is_enrolled(row))
 }
@@ -34,7 +41,10 @@ proof fn classes_sort_rows(sorted: Sorted, given: Rows, keys: [Int], by_id: [u32
   require is_permutation(by_id.map(row => Int(row)), range_list(0, given.ids.size()))
   require sorted.rows.starts.size == 4 * sorted.district_names.size + 1
   require sorted.rows.sorts(keys, by_id)
-  require every nth, key in keys { is_class_of(key, given, by_id[nth], sorted.district_names) }
+  require every nth, key in keys {
+    is_class_of(key, given, sorted.ceilings, by_id[nth], sorted.district_names)
+  }
+
   claim sorted.is_of(given)
 
   spec (order, starts, districts) =
@@ -48,22 +58,30 @@ proof fn classes_sort_rows(sorted: Sorted, given: Rows, keys: [Int], by_id: [u32
     every at in Int(starts[class])..Int(starts[class + 1]) {
       at < order.size
         and order[at] < given.ids.size()
-        and is_class_of(class, given, order[at], sorted.district_names)
+        and is_class_of(class, given, sorted.ceilings, order[at], sorted.district_names)
     }
   } by {
     buckets.bucket_has_only_its_own(sorted.rows, keys, by_id, class, at)
   }
 
-  prove every nth in 0..keys.size { sorted.has(by_id[nth], standing_of(given, by_id[nth])) } by {
+  prove every nth in 0..keys.size {
+    sorted.has(by_id[nth], standing_of(given, sorted.ceilings, by_id[nth]))
+  } by {
     buckets.place_is_in_bucket(keys, nth)
   }
 
-  enrolled_classes(keys, numbers, given, sorted.district_names)
+  enrolled_classes(keys, numbers, given, sorted.ceilings, sorted.district_names)
 }
 
-proof fn enrolled_classes(keys: [Int], numbers: [Int], given: Rows, names: [Text]) {
+proof fn enrolled_classes(
+  keys: [Int],
+  numbers: [Int],
+  given: Rows,
+  ceilings: [F64],
+  names: [Text],
+) {
   require keys.size == numbers.size
-  require every nth, key in keys { is_class_of(key, given, numbers[nth], names) }
+  require every nth, key in keys { is_class_of(key, given, ceilings, numbers[nth], names) }
   claim buckets.count_below(keys, names.size)
       - buckets.count_below(keys, 0)
       + buckets.count_below(keys, 3 * names.size)
@@ -71,7 +89,7 @@ proof fn enrolled_classes(keys: [Int], numbers: [Int], given: Rows, names: [Text
     == numbers.count(row => given.is_enrolled(row))
 
   if keys.size > 0 {
-    enrolled_classes(keys[..keys.size - 1], numbers[..keys.size - 1], given, names)
+    enrolled_classes(keys[..keys.size - 1], numbers[..keys.size - 1], given, ceilings, names)
   }
 }
 
@@ -128,11 +146,11 @@ proof fn listed_row(sorted: Sorted, given: Rows, standing: Standing, nth: Int, d
 
   spec row = sorted.listed(standing)[nth]
   claim row < given.ids.size()
-    and standing_of(given, row) == standing
+    and standing_of(given, sorted.ceilings, row) == standing
     and sorted.district_names[district] == given.district_name(row)
 
   spec class = Int(standing) * sorted.district_names.size + district
-  prove is_class_of(class, given, row, sorted.district_names)
+  prove is_class_of(class, given, sorted.ceilings, row, sorted.district_names)
 }
 
 proof fn listed_rows(sorted: Sorted, given: Rows, standing: Standing) {
@@ -142,7 +160,7 @@ proof fn listed_rows(sorted: Sorted, given: Rows, standing: Standing) {
   claim listed.size
     == sorted.start(standing, sorted.district_names.size) - sorted.start(standing, 0)
   claim every nth, row in listed {
-    row < given.ids.size() and standing_of(given, row) == standing
+    row < given.ids.size() and standing_of(given, sorted.ceilings, row) == standing
   } by {
     listed_row(
       sorted,
@@ -154,7 +172,7 @@ proof fn listed_rows(sorted: Sorted, given: Rows, standing: Standing) {
   }
 
   claim every row in 0..given.ids.size() {
-    if standing_of(given, row) == standing {
+    if standing_of(given, sorted.ceilings, row) == standing {
       any nth in 0..listed.size { listed[nth] == row }
     }
   }
@@ -163,7 +181,7 @@ proof fn listed_rows(sorted: Sorted, given: Rows, standing: Standing) {
 proof fn group_is_its_rows(sorted: Sorted, given: Rows, group: Group, standing: Standing) {
   require sorted.is_of(given), sorted.has_ids_of(group, standing, given.ids)
   require sorted.has_columns_of(group.measurements, standing, given.measurements)
-  claim is_group_of(group, sorted.district_names, given, standing)
+  claim is_group_of(group, sorted.district_names, given, sorted.ceilings, standing)
   claim group.size()
     == sorted.start(standing, sorted.district_names.size) - sorted.start(standing, 0)
 
@@ -192,10 +210,10 @@ proof fn incomplete_are_their_rows(
 
   require sorted.is_of(given), farms.size == listed.size
   require every nth, row in listed {
-    is_listing_of(farms[nth], sorted.district_names, given, layout, row)
+    is_listing_of(farms[nth], sorted.district_names, given, sorted.ceilings, layout, row)
   }
 
-  claim are_incomplete_rows(farms, sorted.district_names, given, layout)
+  claim are_incomplete_rows(farms, sorted.district_names, given, sorted.ceilings, layout)
   claim farms.size
     == sorted.start(:incomplete_enrolled, sorted.district_names.size)
       - sorted.start(:incomplete_enrolled, 0)
