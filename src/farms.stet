@@ -6,7 +6,7 @@ import ./ids { Ids }
 // A position in `Farms.district_names`.
 pub type District = Size
 
-// The complete farms that are enrolled, or those that aren't. District `d` has the farms from
+// The usable farms that are enrolled, or those that aren't. District `d` has the farms from
 // `starts[d]` to `starts[d + 1]`, and there's a column for each of `Farms.measurement_names`.
 pub data Group { ids: Ids, starts: List<Size>, measurements: List<Column> }
 
@@ -41,8 +41,8 @@ pub fn Group.district_of(self, farm: Size) -> District {
 // that's over ten times the median.
 pub type Fault = blank(column: Text) | too_large(column: Text)
 
-// A farm that can't be compared.
-pub data Incomplete { id: Text, district: District, fault: Fault }
+// A farm that takes no part. The others are usable.
+pub data SetAside { id: Text, district: District, fault: Fault }
 
 // The districts are sorted by name, and the farms by district and then by id, which is the order
 // that they're listed in. Ties in the matching go by draw.stet instead.
@@ -51,8 +51,8 @@ pub data Farms {
   district_names: List<Text>,
   enrolled: Group,
   outside: Group,
-  incomplete_enrolled: List<Incomplete> = [],
-  incomplete_outside: Map<Fault, Int> = Map(),  // how many are set aside for each fault
+  set_aside_enrolled: List<SetAside> = [],
+  set_aside_outside: Map<Fault, Int> = Map(),  // how many are set aside for each fault
 }
 
 // Positions in `Farms.enrolled` and `Farms.outside`.

@@ -14,12 +14,12 @@ spec fn is_too_large(given: Rows, ceilings: [F64], row: Int, nth: Int) -> Bool {
 
 // No harvest sets a farm aside, or harvests would decide who can be matched.
 spec fn standing_of(given: Rows, ceilings: [F64], row: Int) -> Standing {
-  is_incomplete = has_blank(given, row)
+  is_set_aside = has_blank(given, row)
     or any nth in 0..given.measurements.size { is_too_large(given, ceilings, row, nth) }
   if given.is_enrolled(row) {
-    if is_incomplete { :incomplete_enrolled } else { :enrolled }
-  } else if is_incomplete {
-    :incomplete_outside
+    if is_set_aside { :set_aside_enrolled } else { :enrolled }
+  } else if is_set_aside {
+    :set_aside_outside
   } else {
     :outside
   }
@@ -88,7 +88,7 @@ spec fn has_fault(given: Rows, ceilings: [F64], layout: Layout, row: Int, fault:
 
 // It has the row's id and district, and the row really has the fault that it's blamed for.
 spec fn is_listing_of(
-  farm: Incomplete,
+  farm: SetAside,
   district_names: [Text],
   given: Rows,
   ceilings: [F64],
@@ -100,8 +100,8 @@ spec fn is_listing_of(
     and has_fault(given, ceilings, layout, row, farm.fault)
 }
 
-spec fn are_incomplete_rows(
-  farms: [Incomplete],
+spec fn are_set_aside_rows(
+  farms: [SetAside],
   district_names: [Text],
   given: Rows,
   ceilings: [F64],
@@ -109,12 +109,12 @@ spec fn are_incomplete_rows(
 ) -> Bool {
   (every farm in farms {
     any row in 0..given.ids.size() {
-      standing_of(given, ceilings, row) is :incomplete_enrolled
+      standing_of(given, ceilings, row) is :set_aside_enrolled
         and is_listing_of(farm, district_names, given, ceilings, layout, row)
     }
   })
     and every row in 0..given.ids.size() {
-      if standing_of(given, ceilings, row) is :incomplete_enrolled {
+      if standing_of(given, ceilings, row) is :set_aside_enrolled {
         any farm in farms {
           is_listing_of(farm, district_names, given, ceilings, layout, row)
         }
@@ -133,10 +133,8 @@ pub spec fn are_the_rows(farms: Farms, given: Rows, ceilings: [F64], layout: Lay
   are_distinct(farms.district_names)
     and is_group_of(farms.enrolled, farms.district_names, given, ceilings, :enrolled)
     and is_group_of(farms.outside, farms.district_names, given, ceilings, :outside)
-    and are_incomplete_rows(
-      farms.incomplete_enrolled, farms.district_names, given, ceilings, layout,
-    )
-    and farms.enrolled.size() + farms.incomplete_enrolled.size
+    and are_set_aside_rows(farms.set_aside_enrolled, farms.district_names, given, ceilings, layout)
+    and farms.enrolled.size() + farms.set_aside_enrolled.size
       == range_list(0, given.ids.size()).count(row => given.is_enrolled(row))
 }
 

@@ -1,6 +1,6 @@
 import random
 import ./blame { Reason }
-import ./farms { Incomplete }
+import ./farms { SetAside }
 import ./pairing { Limits }
 import ./samples { farms_with_acres, ids_of, study_of }
 
@@ -61,7 +61,7 @@ test "the file is what the CSV library would write, whatever the names" (seed: I
   farms.outside.ids = ids_of(List.filled_by(3, _ => any_name(edit rng)))
   farms.district_names = List.filled_by(3, _ => any_name(edit rng))
   farms.measurement_names = [any_name(edit rng)]
-  farms.incomplete_enrolled.push(Incomplete {
+  farms.set_aside_enrolled.push(SetAside {
     id: "x",
     district: 0,
     fault: :blank(any_name(edit rng)),
@@ -78,10 +78,10 @@ test "a row with an id that starts with ID is quoted" {
 
 test "no row is lost between parts" {
   var farms = farms_with_acres([], [("A", 1.0)])
-  farms.incomplete_enrolled = List.filled_by(
+  farms.set_aside_enrolled = List.filled_by(
     each(0, rows_per_part, 2 * rows_per_part + 1),
     number => {
-      Incomplete { id: "{number}", district: 0, fault: :blank("acreage") }
+      SetAside { id: "{number}", district: 0, fault: :blank("acreage") }
     },
   )
 

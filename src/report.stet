@@ -61,20 +61,20 @@ fn add_set_aside(edit out: Text, cause: Str, count: Int) {
 
 fn add_farms(edit out: Text, given: Survey, found: Study) {
   farms = given.farms
-  enrolled = farms.enrolled.size() + farms.incomplete_enrolled.size
-  outside = farms.outside.size() + farms.incomplete_outside.values().sum()
+  enrolled = farms.enrolled.size() + farms.set_aside_enrolled.size
+  outside = farms.outside.size() + farms.set_aside_outside.values().sum()
   out.add(
     "Farms\n  {enrolled.with_commas()} enrolled, {outside.with_commas()} outside the program\n"
   )
   add_names(edit out, "Measured on", farms.measurement_names)
   add_names(edit out, "Constant or redundant", found.redundant_measurements)
   add_names(edit out, "Ignored columns", given.ignored_columns)
-  for fault, count in farms.incomplete_outside {
+  for fault, count in farms.set_aside_outside {
     if fault is :blank(column) { add_set_aside(edit out, "a blank {column}", count) }
   }
 
   for column in farms.measurement_names {
-    if farms.incomplete_outside.get(:too_large(column)) is some(count) {
+    if farms.set_aside_outside.get(:too_large(column)) is some(count) {
       add_set_aside(edit out, "{column} over ten times the median", count)
     }
   }
@@ -235,7 +235,7 @@ fn trimmed_rows(roll: RollCall) -> List<List<Text>> {
   rows
 }
 
-// Shows whom the estimate speaks for, among the complete farms.
+// Shows whom the estimate speaks for, among the usable farms.
 fn add_average_farms(edit out: Text, roll: RollCall) {
   var kept = List<u32>(), trimmed = List<u32>(), unmatched = List<u32>()
   for farm in 0..roll.farms.enrolled.size() {

@@ -1,4 +1,4 @@
-// Accounts for each enrolled farm, whether or not it was complete enough to be measured.
+// Accounts for each enrolled farm, whether it was measured or set aside.
 import ./blame
 import ./farms { District, Farms, Fault }
 import ./pairing { Outcome, Reason }
@@ -10,7 +10,7 @@ import ./trimming { Trimming }
 // `outside` is a position in `Farms.outside`.
 pub data Neighbor { outside: Size, distance: F64 }
 
-pub type Status = matched(Neighbor) | unmatched(Reason) | incomplete(read Fault)
+pub type Status = matched(Neighbor) | unmatched(Reason) | set_aside(read Fault)
 
 // A farm whose pair was trimmed still counts as matched.
 pub data Entry {
@@ -21,7 +21,7 @@ pub data Entry {
   trimmed: blame.Reason?,
 }
 
-// The entries are made as they're asked for, and the incomplete farms come last.
+// The entries are made as they're asked for, and the farms that are set aside come last.
 pub data RollCall {
   farms: read Farms,
   outcomes: [Outcome],
@@ -42,9 +42,9 @@ pub fn RollCall.of(farms: Farms, found: Study) -> RollCall {
 
 pub fn RollCall.size(self) -> Size {
   // There's an entry for each enrolled farm.
-  claim result == @farms.enrolled.size() + @farms.incomplete_enrolled.size
+  claim result == @farms.enrolled.size() + @farms.set_aside_enrolled.size
 
-  @farms.enrolled.size() + @farms.incomplete_enrolled.size
+  @farms.enrolled.size() + @farms.set_aside_enrolled.size
 }
 
 pub spec fn RollCall.is_matched(self, number: Int) -> Bool {
@@ -71,20 +71,20 @@ pub fn RollCall.entry(self, number: Size) -> Entry {
       and result.nearest_anywhere?.outside == @nearest_anywhere[number].map(hit => Int(hit.index))
       and result.trimmed == @trimming.reasons.get(u32(number))
   } else {
-    farm = @farms.incomplete_enrolled[number - @farms.enrolled.size()]
+    farm = @farms.set_aside_enrolled[number - @farms.enrolled.size()]
     result.id == farm.id.bytes
       and result.district == farm.district
-      and result.status is :incomplete(fault)
+      and result.status is :set_aside(fault)
       and fault == farm.fault
       and result.trimmed is none
   }
 
   if number >= @farms.enrolled.size() {
-    farm = @farms.incomplete_enrolled[number - @farms.enrolled.size()]
+    farm = @farms.set_aside_enrolled[number - @farms.enrolled.size()]
     return Entry {
       id: farm.id.bytes,
       district: farm.district,
-      status: :incomplete(farm.fault),
+      status: :set_aside(farm.fault),
       nearest_anywhere: none,
       trimmed: none,
     }
@@ -154,8 +154,8 @@ pub fn Entry.reason(self) -> Text? {
 
   match @status {
     :matched(_) => none
-    :incomplete(:blank(column)) => "{column} is blank"
-    :incomplete(:too_large(column)) => "{column} is over ten times the median"
+    :set_aside(:blank(column)) => "{column} is blank"
+    :set_aside(:too_large(column)) => "{column} is over ten times the median"
     :unmatched(:no_outside_farms) => "its district has no usable outside farm"
     :unmatched(:none_close_enough(distance)) =>
       "the nearest in its district is too far ({distance.to_fixed(3)})"

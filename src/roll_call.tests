@@ -1,5 +1,5 @@
 import ./balance { Standard }
-import ./farms { Incomplete }
+import ./farms { SetAside }
 import ./pairing { Limits }
 import ./samples { column_of, farms_with_acres, study_of }
 import ./survey { Survey }
@@ -12,7 +12,7 @@ test "each enrolled farm has a comparison or a reason" {
     [("Coast", 7.0), ("East", 4.0), ("North", 7.0)],
   )
 
-  farms.incomplete_enrolled.push(Incomplete { id: "x", district: 1, fault: :blank("acreage") })
+  farms.set_aside_enrolled.push(SetAside { id: "x", district: 1, fault: :blank("acreage") })
   found = study_of(farms, Limits { reuse: 1, max_distance: 1.0 })
   roll = RollCall.of(farms, found)
   all = List.filled_by(roll.size(), number => roll.entry(number))

@@ -24,7 +24,7 @@ pub type Finding =
 // Whether the pairs passed the balance check, which comes before showing any of their harvests.
 pub fn Finding.is_balanced(self) -> Bool { self is :estimated(_, _) | :only_one_comparison }
 
-// `before` compares all the complete farms, `after` the pairs, and `kept` those that weren't
+// `before` compares all the usable farms, `after` the pairs, and `kept` those that weren't
 // trimmed. `findings` has one item for each of the survey's harvests.
 pub data Comparison {
   outcomes: List<Outcome>,

@@ -5,7 +5,7 @@ import parallel
 import ./buckets { Buckets }
 import ./ceilings { ceiling_of }
 import ./columns { Column }
-import ./farms { Farms, Fault, Group, Incomplete }
+import ./farms { Farms, Fault, Group, SetAside }
 import ./id_order
 import ./ids { Ids }
 import ./rows { Layout, Rows }
@@ -15,12 +15,12 @@ pub data Harvest { name: Text, enrolled: Column, outside: Column }
 
 pub data Survey { farms: Farms, harvests: List<Harvest>, ignored_columns: List<Text> }
 
-pub type Standing = enrolled | outside | incomplete_enrolled | incomplete_outside
+pub type Standing = enrolled | outside | set_aside_enrolled | set_aside_outside
 
-// By whether a farm is incomplete, and then by whether it's enrolled.
+// By whether a farm is set aside, and then by whether it's enrolled.
 const standings: [[Standing; 2]; 2] = [
   [:outside, :enrolled],
-  [:incomplete_outside, :incomplete_enrolled],
+  [:set_aside_outside, :set_aside_enrolled],
 ]
 
 // The rows' numbers, sorted by standing, then by district and then by id. `ceilings` has one for
@@ -63,19 +63,19 @@ fn classify(edit classes: [u32], first: Size, given: Rows, ceilings: [F64], rank
       and class == Int(standing_of(given, ceilings, row)) * ranks.size + ranks[given.districts[row]]
   }
 
-  var incomplete = blanks_in(given, first, classes.size)
+  var set_aside = blanks_in(given, first, classes.size)
   for done, column in given.measurements {
-    invariant every offset, flag in incomplete {
+    invariant every offset, flag in set_aside {
       flag
         == (has_blank(given, first + offset)
           or any other in 0..done { is_too_large(given, ceilings, first + offset, other) })
     }
 
-    column.flag_over(edit incomplete, first, ceilings[done])
+    column.flag_over(edit set_aside, first, ceilings[done])
   }
 
   for offset, edit class in classes {
-    standing = standings[Int(incomplete[offset])][Int(given.enrolled[first + offset])]
+    standing = standings[Int(set_aside[offset])][Int(given.enrolled[first + offset])]
     class = u32(Int(standing) * ranks.size + ranks[given.districts[first + offset]])
   }
 }
@@ -189,24 +189,24 @@ fn fault_of(given: Rows, ceilings: [F64], layout: Layout, names: [Text], row: Si
   panic("a farm is only set aside for a fault")
 }
 
-fn Sorted.incomplete_enrolled(self, given: Rows, layout: Layout) -> List<Incomplete> {
-  claim result.size == @listed(:incomplete_enrolled).size
-  claim every nth, row in @listed(:incomplete_enrolled) {
+fn Sorted.set_aside_enrolled(self, given: Rows, layout: Layout) -> List<SetAside> {
+  claim result.size == @listed(:set_aside_enrolled).size
+  claim every nth, row in @listed(:set_aside_enrolled) {
     is_listing_of(result[nth], @district_names, given, @ceilings, layout, row)
   }
 
   names = given.district_names.keys()
-  @rows_of(:incomplete_enrolled).map(row => Incomplete {
+  @rows_of(:set_aside_enrolled).map(row => SetAside {
     id: given.ids.at(row),
     district: rank_of(names[given.districts[row]], @district_names),
     fault: fault_of(given, @ceilings, layout, names, row),
   })
 }
 
-fn Sorted.incomplete_outside(self, given: Rows, layout: Layout) -> Map<Fault, Int> {
+fn Sorted.set_aside_outside(self, given: Rows, layout: Layout) -> Map<Fault, Int> {
   names = given.district_names.keys()
   var counts = Map<Fault, Int>()
-  for row in @rows_of(:incomplete_outside) {
+  for row in @rows_of(:set_aside_outside) {
     counts.increment(fault_of(given, @ceilings, layout, names, row))
   }
 
@@ -219,9 +219,9 @@ fn Sorted.farms(self, layout: Layout, take given: Rows) -> Farms {
   claim @has_ids_of(result.enrolled, :enrolled, (old given).ids)
     and @has_ids_of(result.outside, :outside, (old given).ids)
 
-  (incomplete_enrolled, incomplete_outside) = parallel.both_complete(
-    () => @incomplete_enrolled(given, layout),
-    () => @incomplete_outside(given, layout),
+  (set_aside_enrolled, set_aside_outside) = parallel.both_complete(
+    () => @set_aside_enrolled(given, layout),
+    () => @set_aside_outside(given, layout),
   )
 
   (given.districts, given.enrolled) = ([], [])
@@ -232,13 +232,13 @@ fn Sorted.farms(self, layout: Layout, take given: Rows) -> Farms {
     district_names: @district_names,
     enrolled: Group { ..enrolled, measurements: of_enrolled },
     outside: Group { ..outside, measurements: of_outside },
-    incomplete_enrolled,
-    incomplete_outside,
+    set_aside_enrolled,
+    set_aside_outside,
   }
 
   proof group_is_its_rows(self, old given, farms.enrolled, :enrolled)
   proof group_is_its_rows(self, old given, farms.outside, :outside)
-  proof incomplete_are_their_rows(self, old given, layout, farms.incomplete_enrolled)
+  proof set_aside_are_their_rows(self, old given, layout, farms.set_aside_enrolled)
   farms
 }
 

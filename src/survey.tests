@@ -48,9 +48,8 @@ test "a farm with a blank measurement or district is kept apart" {
   farms = parse(header + "a,East,1,5,NA,,9\nb,,0,5,6,7,9\n").farms
   expect farms.enrolled.size() == 0 and farms.outside.size() == 0
   expect farms.district_names == ["", "East"]
-  expect farms.incomplete_enrolled
-    == [Incomplete { id: "a", district: 1, fault: :blank("tree_age") }]
-  expect farms.incomplete_outside == Map.of_pairs([(Fault.blank("district"), 1)])
+  expect farms.set_aside_enrolled == [SetAside { id: "a", district: 1, fault: :blank("tree_age") }]
+  expect farms.set_aside_outside == Map.of_pairs([(Fault.blank("district"), 1)])
 }
 
 test "a mistake is refused with its place" {

@@ -69,7 +69,7 @@ pub type Space {
   pub readonly redundant: List<Text>,
 }
 
-// A measurement of all the complete farms. `first` is the first one's count, and `span` the
+// A measurement of all the usable farms. `first` is the first one's count, and `span` the
 // highest.
 type Counted { counter: Counter, counts: Column, first: Int, span: F64 }
 
@@ -81,7 +81,7 @@ fn Counted.of(column: Column) -> Counted {
   Counted { counter, counts: Column.of(amounts), first, span: amounts.max() else 0.0 }
 }
 
-// The variances and correlations are those of all the complete farms together.
+// The variances and correlations are those of all the usable farms together.
 pub fn Space.of(farms: Farms) -> Space {
   all = parallel.filled_by(farms.measurement_names.size, index => {
     Counted.of(farms.enrolled.measurements[index].followed_by(farms.outside.measurements[index]))

@@ -200,23 +200,18 @@ proof fn group_is_its_rows(sorted: Sorted, given: Rows, group: Group, standing: 
   prove every farm, row in listed { is_row(group, farm, sorted.district_names, given, row) }
 }
 
-proof fn incomplete_are_their_rows(
-  sorted: Sorted,
-  given: Rows,
-  layout: Layout,
-  farms: [Incomplete],
-) {
-  spec listed = sorted.listed(:incomplete_enrolled)
+proof fn set_aside_are_their_rows(sorted: Sorted, given: Rows, layout: Layout, farms: [SetAside]) {
+  spec listed = sorted.listed(:set_aside_enrolled)
 
   require sorted.is_of(given), farms.size == listed.size
   require every nth, row in listed {
     is_listing_of(farms[nth], sorted.district_names, given, sorted.ceilings, layout, row)
   }
 
-  claim are_incomplete_rows(farms, sorted.district_names, given, sorted.ceilings, layout)
+  claim are_set_aside_rows(farms, sorted.district_names, given, sorted.ceilings, layout)
   claim farms.size
-    == sorted.start(:incomplete_enrolled, sorted.district_names.size)
-      - sorted.start(:incomplete_enrolled, 0)
+    == sorted.start(:set_aside_enrolled, sorted.district_names.size)
+      - sorted.start(:set_aside_enrolled, 0)
 
-  listed_rows(sorted, given, :incomplete_enrolled)
+  listed_rows(sorted, given, :set_aside_enrolled)
 }
