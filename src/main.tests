@@ -1707,3 +1707,71 @@ test "a blank is named before a large value, and harvests aren't screened" with 
 
   expect_pairs_and_report(farms, "--harvests", pairs, stdout)
 }
+
+test "an odd space in a heading doesn't lose its column" with scenarios {
+  headings = "farm,district,enrolled,Earlier_ yield 2022,Earlier\u{a0}yield 2023,"
+    + "\"Earlier\r\nyield  2024\",tree_age,acreage,Later\tharvest\u{2003} 2026\n"
+  lines = """
+    E1,Tafo,yes,250,255,300,12,3,345
+    E2,Tafo,yes,300,290,352,20,5,398
+    E3,Tafo,yes,200,214,261,25,4,304
+    E4,Tafo,yes,280,271,319,16,2,361
+    C1,Tafo,no,252,254,251,12,3,260
+    C2,Tafo,no,297,292,305,20,5,303
+    C3,Tafo,no,201,212,209,25,4,211
+    C4,Tafo,no,278,272,273,16,2,270
+    C5,Tafo,no,120,140,330,30,1,290
+    C6,Tafo,no,330,250,390,8,7,350
+    C7,Tafo,no,180,260,150,22,6,190
+
+    """
+
+  stdout = """
+    Farms
+      4 enrolled, 7 outside the program
+      Measured on: earlier_yield_2022, earlier_yield_2023, earlier_yield_2024, tree_age, acreage
+
+    Matching (reuse limit 1, distance at most 9)
+      district  enrolled  matched  usable outside  used
+      Tafo             4        4               7     4
+      Matched 4 of 4 enrolled farms.
+      Pairs are 1.387 apart on average, and 1.663 at most.
+      With no districts or reuse limit, the average would be 1.387.
+
+    Unmatched enrolled farms: 0
+
+    Balance before matching
+      mean of             enrolled  outside  difference  variance ratio
+      earlier_yield_2022     257.5    236.9      +0.342           0.350  both differ
+      earlier_yield_2023     257.5    240.0      +0.414           0.413  both differ
+      earlier_yield_2024     308.0    272.6      +0.570           0.230  both differ
+      tree_age               18.25    19.00      -0.113           0.536  means differ
+      acreage                3.500    4.000      -0.281           0.357  both differ
+
+    Balance after matching
+      mean of             enrolled  outside  difference  variance ratio
+      earlier_yield_2022     257.5    257.0      +0.012           1.091  alike
+      earlier_yield_2023     257.5    257.5       0.000           0.901  alike
+      earlier_yield_2024     308.0    259.5      +1.238           0.888  means differ
+      tree_age               18.25    18.25       0.000           1.000  alike
+      acreage                3.500    3.500       0.000           1.000  alike
+      The standard: means within 0.1 standard deviations, variances within a factor of 2.
+      The pairs don't meet it.
+
+    Difference in later_harvest_2026
+      No estimate: the groups remain too different.
+      A larger --trim or --reuse, or a smaller --max-distance, may bring them closer.
+
+    """
+
+  with_farms(headings + lines, () => {
+    expect run_command("farms.csv --max-distance 9") == CommandResult { exit_code: 1, stdout }
+  })
+}
+
+test "headings that differ only in their spaces are refused" with scenarios {
+  headings = "farm,district,enrolled,earlier_yield_2024,Earlier\u{a0}yield 2024,tree_age,acreage\n"
+  with_farms(headings + "E1,Tafo,yes,250,255,12,3\nC1,Tafo,no,252,254,12,3\n", () => {
+    expect run_command("farms.csv") == refused("two columns have the same name, on line 1")
+  })
+}
