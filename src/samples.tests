@@ -129,6 +129,15 @@ pub fn as_csv(sample: [SampleFarm]) -> Text {
 
 fn one_of(edit rng: random.Rng, choices: [Str]) -> Text { choices[rng.below(choices.size)] }
 
+// One or more of Unicode's spaces.
+pub fn any_spaces(edit rng: random.Rng) -> Text {
+  kinds = (
+    " \t\n\u{b}\u{c}\r\u{85}\u{a0}\u{1680}\u{2000}\u{2001}\u{2002}\u{2003}\u{2004}\u{2005}"
+      + "\u{2006}\u{2007}\u{2008}\u{2009}\u{200a}\u{2028}\u{2029}\u{202f}\u{205f}\u{3000}"
+  ).char_list()
+  List.filled_by(1 + rng.below(3), _ => "{kinds[rng.below(kinds.size)]}").join("")
+}
+
 fn any_amount(edit rng: random.Rng) -> Text {
   match rng.below(8) {
     0 => one_of(edit rng, [

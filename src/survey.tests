@@ -1,5 +1,6 @@
+import random
 import ./rows { Problem }
-import ./samples { column_of }
+import ./samples { any_spaces, column_of }
 
 const header = "farm,district,enrolled,earlier_yield,tree_age,acreage,later_harvest\n"
 
@@ -78,4 +79,33 @@ test "any kind of space around a cell is trimmed" {
 test "a no-break space doesn't make another district" {
   expect parse(header + "a,East\u{a0},yes,1,2,3,4\nb,East,no,1,2,3,4").farms.district_names
     == ["East"]
+}
+
+// Writes each single underscore as any run of spaces, which any underscores may touch.
+fn respelled(edit rng: random.Rng, name: Str) -> Text {
+  words = name.split('_').list()
+  var heading = any_spaces(edit rng) + words[0]
+  for word in words[1..] {
+    for _ in 0..=rng.below(2) { heading.add("_".repeat(rng.below(3)) + any_spaces(edit rng)) }
+    heading.add("_".repeat(rng.below(3)) + word)
+  }
+
+  "\"{heading}{any_spaces(edit rng)}\""
+}
+
+test "the kind and number of spaces in a heading change nothing" (seed: Int) {
+  var rng = random.new(seed)
+  names = "farm district enrolled earlier_yield_1 tree_age acreage later_harvest_é my_notes".words()
+    .list()
+  lines = "\na,East,yes,1,2,3,4,x\nb,East,no,5,6,7,8,y\n"
+  headings = names.map(name => respelled(edit rng, name))
+  expect parse(headings.join(",") + lines) == parse(names.join(",") + lines)
+
+  twice = names.map(name => "{name}") + [headings[rng.below(headings.size)]]
+  expect refusal(twice.join(",")) == "two columns have the same name, on line 1"
+}
+
+test "underscores that touch no space stay as they're written" {
+  survey = parse(header.replace("\n", ",tree__age, _farm,acreage_ ,_ a__b _\n"))
+  expect survey.ignored_columns == ["tree__age", "_farm", "acreage_", "_a__b_"]
 }
