@@ -32,6 +32,7 @@
 15. A farm that's set aside is never paired, enters no distance or balance figure, and is listed or
     counted with a true reason.
 16. Later harvests never decide who is set aside.
+17. Blank rows, and the kind or number of spaces in a heading, change no answer.
 
 ## Other rules that a user would notice
 - "Every other farm" means every farm outside the program, in any district. Pairs stay within a
@@ -44,10 +45,12 @@
   which the officer can set. The defaults are the usual ones in published matching studies.
 - A column is earlier or later by its name. The program can't tell that a later harvest was typed
   into an `earlier_yield` column.
-- Column names ignore case, and a space counts as `_`. Two columns can't have the same name, even if
-  they're ignored.
-- Cells are trimmed of any kind of space. Ids and districts are otherwise compared exactly, so a
-  misspelled district shows up as its own row in the report.
+- Column names ignore case. Inside one, any run of spaces of any kind, with any underscores that touch
+  it, counts as one `_`. Other underscores stay. Two columns can't have the same name, even if they're
+  ignored.
+- Cells are trimmed of any kind of space, which means Unicode's white space and not its zero-width
+  characters. Ids and districts are otherwise compared exactly, so a misspelled district shows up as
+  its own row in the report.
 - `enrolled` may also be `true`, `false`, `1` or `0`. `NA` counts as a blank number, and a wholly blank
   row is skipped.
 - A number has to be 0, or from 1e-100 to 1e100. A cell that can't be read, even a harvest, or a

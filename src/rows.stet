@@ -41,6 +41,23 @@ pub data Layout {
   harvests: List<Int>,
 }
 
+// Each run of spaces inside a heading, with any underscores that touch it, becomes one underscore.
+fn name_in(heading: Str) -> Text {
+  var name = "", is_in_run = false
+  for char in unicode.trim(heading).chars {
+    if char.is_space() {
+      while name.ends_with("_") { _ = name.pop() }
+      name.push('_')
+      is_in_run = true
+    } else if char != '_' or not is_in_run {
+      name.push_char(char.lower_ascii())
+      is_in_run = false
+    }
+  }
+
+  name
+}
+
 // A column is only matched on if its name says that it's from before the lessons.
 fn Layout.of(names: [Text]) -> Layout {
   farm = find_column(names, "farm")
@@ -162,7 +179,7 @@ fn read_rows(edit reader: csv.Reader, layout: Layout) -> Rows {
 pub fn parse(text: Str) -> (Layout, Rows) {
   {
     var reader = csv.named_reader(text, ',')
-    reader.rename_columns(name => unicode.trim(name).lower_ascii().replace(" ", "_"))
+    reader.rename_columns(heading => name_in(heading))
     layout = Layout.of(reader.names)
     rows = read_rows(edit reader, layout)
     (layout, rows)
