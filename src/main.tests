@@ -1775,3 +1775,77 @@ test "headings that differ only in their spaces are refused" with scenarios {
     expect run_command("farms.csv") == refused("two columns have the same name, on line 1")
   })
 }
+
+test "NA is a blank district, but Na is a district and NA is an id" with scenarios {
+  farms = """
+    farm,district,enrolled,earlier_yield,tree_age,acreage,later_harvest
+    E1,Tafo,yes,250,12,3,310
+    E2,Tafo,yes,300,20,5,335
+    E3,Na,yes,200,25,4,243
+    E4,NA,yes,280,16,2,365
+    E5, NA ,yes,220,NA,6,270
+    C1,Tafo,no,252,12,3,262
+    C2,Tafo,no,297,20,5,301
+    NA,Na,no,201,25,4,204
+    C4,NA,no,279,16,2,290
+    C5,,no,223,9,6,215
+    C6,Tafo,no,150,28,6,160
+    C7,Tafo,no,310,10,1,305
+
+    """
+
+  pairs = """
+    farm,district,comparison,distance,unmatched_reason,nearest_anywhere,nearest_district,nearest_distance
+    E3,Na,NA,0.0254,,NA,Na,0.0254
+    E1,Tafo,C1,0.0508,,C1,Tafo,0.0508
+    E2,Tafo,C2,0.0762,,C2,Tafo,0.0762
+    E4,,,,district is blank,,,
+    E5,,,,district is blank,,,
+
+    """
+
+  stdout = """
+    Farms
+      5 enrolled, 7 outside the program
+      Measured on: earlier_yield, tree_age, acreage
+      Set aside for a blank district: 2 outside farms
+
+    Matching (reuse limit 1, distance at most 2)
+      district  enrolled  matched  usable outside  used
+                       2        0               0     0
+      Na               1        1               1     1
+      Tafo             2        2               4     2
+      Matched 3 of 5 enrolled farms.
+      Pairs are 0.051 apart on average, and 0.076 at most.
+      With no districts or reuse limit, the average would be 0.051.
+
+    Unmatched enrolled farms: 2
+      E4    district is blank
+      E5    district is blank
+
+    Balance before matching
+      mean of        enrolled  outside  difference  variance ratio
+      earlier_yield     250.0    242.0      +0.135           0.559  means differ
+      tree_age          19.00    19.00       0.000           0.694  alike
+      acreage           4.000    3.800      +0.130           0.270  both differ
+
+    Balance after matching
+      mean of        enrolled  outside  difference  variance ratio
+      earlier_yield     250.0    250.0       0.000           1.084  alike
+      tree_age          19.00    19.00       0.000           1.000  alike
+      acreage           4.000    4.000       0.000           1.000  alike
+      The standard: means within 0.1 standard deviations, variances within a factor of 2.
+      The pairs meet it.
+
+    Difference in later_harvest
+      Over 3 pairs, enrolled farms averaged 296.00 and their comparisons 255.67.
+      The pairs' remaining differences explain 0.00 of that gap.
+      Estimated difference: +40.33 (standard error 5.46)
+      95% confidence interval: +16.86 to +63.81
+
+    An estimate is for the matched farms, and allows only for what was measured.
+
+    """
+
+  expect_pairs_and_report(farms, "", pairs, stdout)
+}
