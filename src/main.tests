@@ -522,6 +522,24 @@ test "harvests change no pair, whichever reader they send the file to" (
   expect matching_of(lines, piece_size) == expected
 }
 
+test "NA is the same as a blank district or number, whichever reader it's sent to" (
+  seed: Int,
+  count: u8,
+  piece_size: PieceSize,
+) with Fs, Disk, FileInfo, FileControl = FakeDisk.new() {
+  var rng = random.new(seed)
+  lines = any_rows(edit rng, count / 4, 4).map(row => "{row.known()},")
+  spellings = ["NA", " NA", "NA\t", "\u{a0}NA\u{3000}", "\"NA\""]
+  respelled = lines.map(line => {
+    cells: List<Text> =
+      line.split(',').map(cell => if cell.is_empty() { spellings[rng.below(5)] } else { cell })
+    cells.join(",") + "\n"
+  })
+
+  expected = matching_of(lines.map(line => "{line}\n"), usual_piece_size)
+  expect matching_of(respelled, each(piece_size, usual_piece_size)) == expected
+}
+
 test "a harvest cell can decide which reader is used"
     with Fs, Disk, FileInfo, FileControl = FakeDisk.new() {
   spelling = each(Spelling.all)

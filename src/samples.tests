@@ -160,6 +160,8 @@ pub fn varied_lines(edit rng: random.Rng, count: Size) -> List<Text> {
       "East\u{a0}",
       "West",
       "",
+      " NA",
+      "Na",
       "Ahafo Ano South-Éast",
       long[..32],
       long + "1",
