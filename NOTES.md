@@ -51,8 +51,9 @@
 - Cells are trimmed of any kind of space, which means Unicode's white space and not its zero-width
   characters. Ids and districts are otherwise compared exactly, so a misspelled district shows up as
   its own row in the report.
-- `enrolled` may also be `true`, `false`, `1` or `0`. `NA` counts as a blank number, and a wholly blank
-  row is skipped.
+- `enrolled` may also be `true`, `false`, `1` or `0`.
+- `NA`, in capitals, counts as a blank number or district. It's still an id, and `Na` is a district.
+- A wholly blank row is skipped.
 - A number has to be 0, or from 1e-100 to 1e100. A cell that can't be read, even a harvest, or a
   repeated id refuses the whole file.
 - A farm that's set aside is blamed for its first blank, the district before the measurements. With

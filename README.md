@@ -59,7 +59,8 @@ F276's. The balance comes first here too: they're empty in every row unless the 
 standard, and those that have the harvest do as well.
 
 ## Input
-A UTF-8 CSV file with a row for each farm. Use any units, and leave an unknown value blank.
+A UTF-8 CSV file with a row for each farm. Use any units, and leave an unknown number or district
+blank, or write `NA`.
 
 | Column | Holds |
 |-|-|

@@ -169,7 +169,7 @@ pub fn parse(padded: [u8], layout: Layout) -> Rows? {
   text = try padded.utf8()
   cells = try Cells.of(padded, layout.names.size)
   var found = Rows { ids: try cells.ids(layout.farm, text) }
-  districts = try cells.look_up(layout.district, name => found.number_of(unicode.trim(name)))
+  districts = try cells.look_up(layout.district, cell => found.district_in(cell))
   found.districts = districts
   enrolled = try cells.look_up(
     layout.enrolled,

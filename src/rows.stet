@@ -93,10 +93,16 @@ fn bad_cell(reader: csv.Reader, column: Int, expected: Expected) -> Problem {
   :bad_cell(reader.line, reader.names[column], expected)
 }
 
+// Trims a district or a number, which comes out empty if it wasn't recorded.
+fn recorded_in(untrimmed: Str) -> Str {
+  cell = unicode.trim(untrimmed)
+  if cell == "NA" { "" } else { cell }
+}
+
 // Returns a NaN if the value wasn't recorded.
 pub fn amount_in(untrimmed: Str) -> F64 {
-  cell = unicode.trim(untrimmed)
-  if cell.is_empty() or cell == "NA" { return F64.nan() }
+  cell = recorded_in(untrimmed)
+  if cell.is_empty() { return F64.nan() }
 
   amount = cell.to_float() else fail Expected.number
   if amount < 0.0 { fail Expected.not_negative }
@@ -132,10 +138,12 @@ pub spec fn Rows.district_name(self, row: Int) -> Text {
 
 pub spec fn Rows.is_enrolled(self, row: Int) -> Bool { @enrolled.get(row) else false }
 
-pub fn Rows.number_of(edit self, district: Str) -> u32 {
+fn Rows.number_of(edit self, district: Str) -> u32 {
   next = u32(@district_names.size)
   @district_names.get_or_insert(district, next)
 }
+
+pub fn Rows.district_in(edit self, cell: Str) -> u32 { @number_of(recorded_in(cell)) }
 
 pub fn Rows.append(edit self, more: Rows) {
   numbers = more.district_names.map((name, _) => @number_of(name))
@@ -162,7 +170,7 @@ fn read_rows(edit reader: csv.Reader, layout: Layout) -> Rows {
     is_enrolled = yes_or_no_in(reader.row[layout.enrolled])
       else fail bad_cell(reader, layout.enrolled, :yes_or_no)
     rows.enrolled.push(is_enrolled)
-    district = rows.number_of(unicode.trim(reader.row[layout.district]))
+    district = rows.district_in(reader.row[layout.district])
     rows.districts.push(district)
     for index, column in layout.measurements {
       measurements[index].push(read_amount(reader, column))
