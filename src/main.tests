@@ -1867,3 +1867,72 @@ test "NA is a blank district, but Na is a district and NA is an id" with scenari
 
   expect_pairs_and_report(farms, "", pairs, stdout)
 }
+
+test "a blank row is skipped, however many cells it has and wherever it is" with scenarios {
+  lines = [
+    ",,,,,,",
+    " ",
+    "farm,district,enrolled,earlier_yield,tree_age,acreage,later_harvest",
+    "E1,Tafo,yes,250,12,3,310",
+    "\t",
+    "E2,Tafo,yes,300,20,5,335",
+    ",,",
+    "E3,Tafo,yes,200,25,4,243",
+    "C1,Tafo,no,252,12,3,262",
+    "\u{a0},\"\", ,,,,,,,,",
+    "C2,Tafo,no,297,20,5,301",
+    "C3,Tafo,no,201,25,4,204",
+    "C4,Tafo,no,150,28,6,160",
+    "C5,Tafo,no,310,10,1,305",
+    " ",
+  ]
+
+  stdout = """
+    Farms
+      3 enrolled, 5 outside the program
+      Measured on: earlier_yield, tree_age, acreage
+
+    Matching (reuse limit 1, distance at most 2)
+      district  enrolled  matched  usable outside  used
+      Tafo             3        3               5     3
+      Matched 3 of 3 enrolled farms.
+      Pairs are 0.051 apart on average, and 0.076 at most.
+      With no districts or reuse limit, the average would be 0.051.
+
+    Unmatched enrolled farms: 0
+
+    Balance before matching
+      mean of        enrolled  outside  difference  variance ratio
+      earlier_yield     250.0    242.0      +0.135           0.559  means differ
+      tree_age          19.00    19.00       0.000           0.694  alike
+      acreage           4.000    3.800      +0.130           0.270  both differ
+
+    Balance after matching
+      mean of        enrolled  outside  difference  variance ratio
+      earlier_yield     250.0    250.0       0.000           1.084  alike
+      tree_age          19.00    19.00       0.000           1.000  alike
+      acreage           4.000    4.000       0.000           1.000  alike
+      The standard: means within 0.1 standard deviations, variances within a factor of 2.
+      The pairs meet it.
+
+    Difference in later_harvest
+      Over 3 pairs, enrolled farms averaged 296.00 and their comparisons 255.67.
+      The pairs' remaining differences explain 0.00 of that gap.
+      Estimated difference: +40.33 (standard error 5.46)
+      95% confidence interval: +16.86 to +63.81
+
+    An estimate is for the matched farms, and allows only for what was measured.
+
+    """
+
+  with_farms(lines.join("\n"), () => {
+    expect run_command("farms.csv") == CommandResult { stdout }
+  })
+}
+
+test "a line number counts the blank rows" with scenarios {
+  with_farms(",,,,,,\n" + header + "E1,Tafo,yes,250,12,3,310\n \n,,\nC1,Tafo,no\n", () => {
+    expect run_command("farms.csv")
+      == refused("a row has a different number of cells than the header, on line 6")
+  })
+}
