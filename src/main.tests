@@ -3,7 +3,7 @@ import random
 import system { FakeDisk }
 import server/scenarios { CommandResult, read_file, run_command, write_file }
 import ./audit { Row, add_codes, any_rows }
-import ./samples { as_csv, header, sample_farms, varied_lines }
+import ./samples { any_spaces, as_csv, header, sample_farms, varied_lines }
 
 // Only the acreages differ. The first two pairs lean one way and the last two the other.
 const small_survey = header + """
@@ -538,6 +538,45 @@ test "NA is the same as a blank district or number, whichever reader it's sent t
 
   expected = matching_of(lines.map(line => "{line}\n"), usual_piece_size)
   expect matching_of(respelled, each(piece_size, usual_piece_size)) == expected
+}
+
+fn any_blank_row(edit rng: random.Rng) -> Text {
+  cells = List.filled_by(1 + rng.below(9), _ => match rng.below(4) {
+    0 => "\"{any_spaces(edit rng)}\""
+    1 => any_spaces(edit rng).replace("\r", "").replace("\n", "")
+    else => ""
+  })
+
+  cells.join(",") + ["\n", "\r\n"][rng.below(2)]
+}
+
+test "blank rows change nothing but the line numbers, whichever reader they're sent to" (
+  seed: Int,
+  count: u8,
+  piece_size: PieceSize,
+) with Fs, Disk, FileInfo, FileControl = FakeDisk.new() {
+  var rng = random.new(seed)
+  var lines = any_rows(edit rng, count / 8, 4).map(row => "{row.known()},1\n")
+  lines.insert(0, header)
+  expected = survey.parse(lines.join(""))
+  for _ in 0..=rng.below(6) {
+    lines.insert(rng.below(lines.size + 1), any_blank_row(edit rng))
+  }
+
+  text = each("", "\u{feff}") + lines.join("")
+  io.save("farms.csv", text)
+  expect read_survey("farms.csv", piece_size) == expected
+
+  // A row that's short of blank is still a mistake.
+  (line, complaint) = each(
+    (",,x", "a row has a different number of cells than the header, on line #"),
+    (",,,,,,,x", "a row has a different number of cells than the header, on line #"),
+    (",NA,,,,,", "line #: farm should be an id"),
+  )
+  io.save("farms.csv", text + line)
+  message = complaint.replace("#", "{text.count("\n") + 1}")
+  expect read_survey("farms.csv", piece_size) fails Failure { exit: :bad_input, message: found }
+    and found == message
 }
 
 test "a harvest cell can decide which reader is used"
