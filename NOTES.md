@@ -53,7 +53,8 @@
   its own row in the report.
 - `enrolled` may also be `true`, `false`, `1` or `0`.
 - `NA`, in capitals, counts as a blank number or district. It's still an id, and `Na` is a district.
-- A wholly blank row is skipped.
+- A row whose cells are all empty once trimmed is skipped, however many it has, even above the header.
+  So is one that also has zero-width characters. Line numbers in messages still count it.
 - A number has to be 0, or from 1e-100 to 1e100. A cell that can't be read, even a harvest, or a
   repeated id refuses the whole file.
 - A farm that's set aside is blamed for its first blank, the district before the measurements. With

@@ -567,7 +567,7 @@ test "blank rows change nothing but the line numbers, whichever reader they're s
   io.save("farms.csv", text)
   expect read_survey("farms.csv", piece_size) == expected
 
-  // A row that's short of blank is still a mistake.
+  // A row with anything in it is still read.
   (line, complaint) = each(
     (",,x", "a row has a different number of cells than the header, on line #"),
     (",,,,,,,x", "a row has a different number of cells than the header, on line #"),

@@ -4,7 +4,8 @@ import io
 import ./quick_rows { padding }
 import ./rows { Layout, Rows }
 
-// The file has a mistake, or a line break in a cell, so it has to be read from the start.
+// The file has a mistake, a line break in a cell or a blank row above its header, so it has to be
+// read from the start.
 pub data NotInPieces {}
 
 // Returns the position after the first LF from `start` on, or else the end of the file.

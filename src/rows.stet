@@ -89,8 +89,8 @@ pub fn Layout.is_used(self, column: Int) -> Bool {
   [@farm, @district, @enrolled].has(column) or @measurements.has(column) or @harvests.has(column)
 }
 
-fn bad_cell(reader: csv.Reader, column: Int, expected: Expected) -> Problem {
-  :bad_cell(reader.line, reader.names[column], expected)
+fn bad_cell(reader: csv.Reader, layout: Layout, column: Int, expected: Expected) -> Problem {
+  :bad_cell(reader.line, layout.names[column], expected)
 }
 
 // Trims a district or a number, which comes out empty if it wasn't recorded.
@@ -110,8 +110,8 @@ pub fn amount_in(untrimmed: Str) -> F64 {
   amount
 }
 
-fn read_amount(reader: csv.Reader, column: Int) -> F64 {
-  amount_in(reader.row[column]) catch expected { fail bad_cell(reader, column, expected) }
+fn read_amount(reader: csv.Reader, layout: Layout, column: Int) -> F64 {
+  amount_in(reader.row[column]) catch expected { fail bad_cell(reader, layout, column, expected) }
 }
 
 pub fn yes_or_no_in(cell: Str) -> Bool? {
@@ -154,29 +154,55 @@ pub fn Rows.append(edit self, more: Rows) {
   for index, edit column in @harvests { column.append(more.harvests[index]) }
 }
 
+// Skips any blank rows, and returns false if no other is left.
+fn next_row(edit reader: csv.Reader) -> Bool {
+  while reader.next() {
+    if not reader.row.all(cell => cell.is_blank()) { return true }
+  }
+
+  false
+}
+
+// The library's `named_reader` would take a blank row for the header, or refuse it for its width.
+fn read_names(edit reader: csv.Reader) -> List<Text> {
+  if not next_row(edit reader) { return [] }
+
+  names = reader.row.map(heading => name_in(heading))
+  named = names.filter(name => not name.is_empty())
+  if Set.of(named).size < named.size {
+    fail csv.ParseError { line: reader.line, kind: :duplicate_column }
+  }
+
+  names
+}
+
 fn read_rows(edit reader: csv.Reader, layout: Layout) -> Rows {
   var rows = Rows {}, lines = Map<Text, Int>()
   var measurements = layout.measurements.map(_ => List<F64>())
   var harvests = layout.harvests.map(_ => List<F64>())
-  while reader.next() {
-    if reader.row.all(cell => cell.is_blank()) { continue }
+  while next_row(edit reader) {
+    if reader.row.size != layout.names.size {
+      fail csv.ParseError { line: reader.line, kind: :wrong_cell_count }
+    }
 
     id = unicode.trim(reader.row[layout.farm])
-    if id.is_empty() { fail bad_cell(reader, layout.farm, :id) }
+    if id.is_empty() { fail bad_cell(reader, layout, layout.farm, :id) }
     first_line = lines.get_or_insert(id, reader.line)
     if first_line != reader.line { fail Problem.repeated_farm(reader.line, id, first_line) }
 
     rows.ids.push(id)
     is_enrolled = yes_or_no_in(reader.row[layout.enrolled])
-      else fail bad_cell(reader, layout.enrolled, :yes_or_no)
+      else fail bad_cell(reader, layout, layout.enrolled, :yes_or_no)
     rows.enrolled.push(is_enrolled)
     district = rows.district_in(reader.row[layout.district])
     rows.districts.push(district)
     for index, column in layout.measurements {
-      measurements[index].push(read_amount(reader, column))
+      measurements[index].push(read_amount(reader, layout, column))
     }
 
-    for index, column in layout.harvests { harvests[index].push(read_amount(reader, column)) }
+    for index, column in layout.harvests {
+      harvests[index].push(read_amount(reader, layout, column))
+    }
   }
 
   rows.measurements = measurements.map(amounts => Column.of(amounts))
@@ -186,9 +212,8 @@ fn read_rows(edit reader: csv.Reader, layout: Layout) -> Rows {
 
 pub fn parse(text: Str) -> (Layout, Rows) {
   {
-    var reader = csv.named_reader(text, ',')
-    reader.rename_columns(heading => name_in(heading))
-    layout = Layout.of(reader.names)
+    var reader = csv.reader(text, ',')
+    layout = Layout.of(read_names(edit reader))
     rows = read_rows(edit reader, layout)
     (layout, rows)
   } catch csv.ParseError(error) {
