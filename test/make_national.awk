@@ -2,6 +2,7 @@
 # districts of which the largest holds a fifth. About a fifth are enrolled, and a greater `pull`
 # makes those more surely the ones with higher yields.
 # Run it as: awk -v farms=800000 -v pull=1.2 -f make_national.awk
+# It has three earlier yields, unless you add -v yields=N.
 #
 # It has its own random numbers, so that every awk prints the same file.
 function uniform() {
@@ -27,7 +28,9 @@ BEGIN {
     up_to[rank] = up_to[rank - 1] + 1 / rank ^ 0.97
   }
 
-  printf "farm,district,enrolled,earlier_yield_2022,earlier_yield_2023,earlier_yield_2024,"
+  if (!yields) yields = 3
+  printf "farm,district,enrolled,"
+  for (year = 2025 - yields; year < 2025; year++) printf "earlier_yield_%d,", year
   print "tree_age,acreage,later_harvest_2025,later_harvest_2026"
   for (farm = 1; farm <= farms; farm++) ids[farm] = farm
   for (farm = 1; farm <= farms; farm++) {
@@ -40,7 +43,7 @@ BEGIN {
     vigor = normal() + richness[rank]
     enrolled = uniform() < 1 / (1 + exp(1.25 + 0.45 * pull - pull * vigor))
     printf "F%07d,%s,%s", id, names[rank], enrolled ? "yes" : "no"
-    for (year = 0; year < 3; year++) {
+    for (year = 0; year < yields; year++) {
       printf ",%s", or_blank(int(450 * exp(0.3 * vigor + 0.12 * normal())), 200)
     }
 

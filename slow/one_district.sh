@@ -1,0 +1,24 @@
+#!/bin/sh
+# 800,000 farms with 12 yields may take five times as long in one district as in 60, and have to get
+# the answers that they always did. It needs the machine to itself, and an empty folder to run in.
+set -eu
+
+expect_checksum() {
+  found=$(cksum < "$1")
+  [ "$found" = "$2" ] || { echo "expected $1 to have the checksum $2, but got $found"; exit 1; }
+}
+
+maker="$(dirname "$0")/../test/make_national.awk"
+awk -v farms=800000 -v pull=1.2 -v yields=12 -f "$maker" > sixty.csv
+expect_checksum sixty.csv '3475363128 70881299'
+awk -F, -v OFS=, 'NR > 1 { $2 = "A" } 1' sixty.csv > one.csv
+
+start=$(date +%s)
+"$PROGRAM" sixty.csv --max-distance 4 --pairs pairs.csv > report || [ $? = 1 ]
+allowed=$((5 * ($(date +%s) - start)))
+
+code=0
+timeout "$allowed" "$PROGRAM" one.csv --max-distance 4 --pairs pairs.csv > report || code=$?
+[ "$code" = 1 ] || { echo "expected exit code 1 within $allowed s, but got $code"; exit 1; }
+expect_checksum report '1030820190 620637'
+expect_checksum pairs.csv '999860248 7231647'
