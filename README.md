@@ -104,8 +104,9 @@ would overwrite the farms or the report. To print the pairs ahead of the report,
   distance is first worked out roughly, in one byte that's rounded down. Any that could be the
   nearest is then measured in full, so the rounding never changes an answer.
 - **Pairs** are made within each district, closest first. That needn't give the most pairs possible.
-  A farm's first choice comes from measuring it against its whole district in that way. A tree then
-  says whether a rival is closer to that one, and another gives the next choice if it's used up.
+  A farm's first choice comes from measuring it against its whole district in that way. While many
+  farms wait, so does each round's answer to whether a rival is closer to that one, and the next choice
+  if it's used up. Trees answer those for the last few farms, or for any that crowd together.
 - **Ties** are settled by a draw that anyone can repeat, and that no option changes. A farm's lot is
   the SHA-256 digest of its trimmed id in UTF-8, as `printf %s F4 | sha256sum` prints it. The lower
   digest comes first, byte by byte, so F4 (015b79…) comes before F1 (deae2d…). Of equally close pairs,
@@ -149,7 +150,8 @@ would overwrite the farms or the report. To print the pairs ahead of the report,
   has up to 15 digits.
 
 ## Speed
-The best times measured on four 3.2 GHz cores with AVX-512:
+These times are for a few yields, which is two or three. They're the best measured on four 3.2 GHz
+cores with AVX-512:
 
 | Survey | Time | Memory |
 |-|-|-|
@@ -160,9 +162,22 @@ The best times measured on four 3.2 GHz cores with AVX-512:
 | The 800,000 with `--max-variance-ratio 1.01 --trim 50` too, which trims 74,238 of 150,586 pairs | 0.8 s | 120 MB |
 | A million farms in one district, a tenth of them enrolled | 0.43 s | 153 MB |
 
-test/make_national.awk makes the second. A file takes a few times as long if it comes through a pipe
-or has a line break inside a cell. So does a district whose farms crowd together: 30,000 nearly
-identical enrolled farms, which all want the same few of 60,000 comparisons, take up to 0.5 s.
+test/make_national.awk makes the second. A file takes a few times as long if it comes through a pipe,
+or has a line break inside a cell or a blank row above its header. So does a district whose farms crowd
+together: 30,000 nearly identical enrolled farms, which all want the same few of 60,000 comparisons,
+take up to 0.5 s.
+
+Many yields take much longer. These are for 800,000 farms, on four 2.6 GHz cores with AVX-512:
+
+| Survey | Time | Memory |
+|-|-|-|
+| 3 yields in 60 districts, which is the second above | 0.29 s | 113 MB |
+| 12 yields in 60 districts, with `--max-distance 4` | 4.5 s | 240 MB |
+| The same in one district | 10.5 s | 355 MB |
+| 24 yields in 60 districts | 23 s | 386 MB |
+
+The scripts in slow/ compare one district's time with that of 60. Run each by its whole path from an
+empty folder, on an idle machine, with the built program's path in `PROGRAM`.
 
 ## What's proved, and what isn't
 The proofs start from the rows as they've been read, and stop at the answers that are to be printed.
@@ -229,7 +244,7 @@ measures them, and it's only tested that those are the farms' Mahalanobis distan
 - Which pairs are trimmed and in what order, ties included, that an unusual farm is the furthest from
   its group's mean, and that trimming stops at the goal. These are compared with slow, exact models
   (src/blame.tests, test/trimming.py).
-- That the pairing finishes, and soon, however the farms crowd together.
+- That the pairing finishes, and soon, however the farms crowd together or the districts are merged.
 - What's printed in the report and the pairs file: the ids, wording, numbers, order and layout.
 - The exit code.
 - The whole program. src/audit.tests checks each pair, tie, reason and balance table against the

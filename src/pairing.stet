@@ -1,5 +1,5 @@
 // Pairs the points of one district, closest pair first.
-part fairness, proofs/pairing
+part fairness, rounds, proofs/pairing
 
 import ./nearest
 import ./points { Hit, Points, distance_is_moderate, is_moderate, no_hit, point_in, sum_along }
@@ -98,9 +98,11 @@ fn Pool.remove(edit self, removed: u32) {
 }
 
 // `choices` has each enrolled point's outside point, or `no_hit` while it has none. An outside
-// point is free until its `uses` reach the limit. `position` is scratch space.
+// point is free until its `uses` reach the limit. `favorites` has each enrolled point's nearest
+// free one, as of its last search. `position` is scratch space.
 type Pairing {
   choices: List<Hit>,
+  favorites: List<Hit?>,
   uses: List<u32>,
   enrolled: Pool,
   outside: Pool,
@@ -113,11 +115,34 @@ fn Pairing.new(field: Field) -> Pairing {
 
   Pairing {
     choices: List.filled(field.enrolled.count(), no_hit),
+    favorites: field.favorites,
     uses: List.filled(field.outside.count(), u32(0)),
     enrolled: Pool.of(field.mirrored_enrolled),
     outside: Pool.of(field.outside),
     position: List.filled(field.outside.axes.size, F64(0)),
   }
+}
+
+// The two have to be each other's nearest, of those that are still free.
+fn Pairing.pair(edit self, field: Field, farm: u32, choice: Hit) {
+  proved require field.is_sound() and @is_sound(field)
+  proved require farm < @choices.size and @choices[farm].index == nobody
+  proved require @outside.is_nearest(
+    choice,
+    point_in(field.enrolled.axes, farm),
+    field.squared_reach,
+  )
+  proved require field.has_no_rival(@choices, farm, choice.index)
+  claim @is_sound(field) and identical(@choices, (old @choices).with_item_at(farm, choice))
+  claim every other in 0..@choices.size {
+    if other == farm or field.is_settled(old @choices, other) { field.is_settled(@choices, other) }
+  }
+
+  proof mutual_pair_is_fair(field, @choices, farm, choice)
+  @choices[farm] = choice
+  @enrolled.remove(farm)
+  @uses[choice.index] += 1
+  if @uses[choice.index] == field.reuse { @outside.remove(choice.index) }
 }
 
 // Pairs the farm with the nearest outside point that's free, if one is in reach. But if a waiting
@@ -133,7 +158,7 @@ fn Pairing.try_to_pair(edit self, field: Field, farm: u32) -> u32? {
 
   if @choices[farm].index != nobody { return none }
 
-  favorite = try field.favorites[farm]
+  favorite = try @favorites[farm]
   if not favorite.squared_distance <= field.squared_reach { return none }
   choice = if @outside.free.has(favorite.index) {
     favorite
@@ -149,17 +174,13 @@ fn Pairing.try_to_pair(edit self, field: Field, farm: u32) -> u32? {
     @enrolled.nearest(@position, choice.squared_distance) else panic("the farm itself is that near")
   if rival.index != farm { return rival.index }
 
-  proof mutual_pair_is_fair(field, @choices, farm, choice)
-  @choices[farm] = choice
-  @enrolled.remove(farm)
-  @uses[choice.index] += 1
-  if @uses[choice.index] == field.reuse { @outside.remove(choice.index) }
+  @pair(field, farm, choice)
   none
 }
 
 // Each farm on the chain waits for the rival after it. A farm only goes on once, so however the
 // farms crowd together, there are at most three tries for each.
-fn choices_in(field: Field) -> List<Hit> {
+fn choices_in(field: Field, most_for_the_trees: Size) -> List<Hit> {
   proved require field.is_sound()
   claim field.are_real(result) and field.are_stable(result)
 
@@ -168,6 +189,7 @@ fn choices_in(field: Field) -> List<Hit> {
   }
 
   var pairing = Pairing.new(field), chain = List<u32>()
+  pairing.pair_in_rounds(field, most_for_the_trees)
   for first in 0..field.enrolled.count() {
     invariant pairing.is_sound(field) and chain.size == 0
 
@@ -201,8 +223,14 @@ fn outcome_of(choice: Hit, favorite: Hit?, squared_reach: F32) -> Outcome {
 // and then by outside index, and taking each in turn if both its points are still free.
 //
 // That list would be far too large. But two free points that are each other's nearest are sure to
-// be taken from it, so this pairs those, and finds them by following a chain of nearest neighbors.
-pub fn closest_first(enrolled: Points, outside: Points, limits: Limits) -> List<Outcome> {
+// be taken from it, so this pairs those. It finds them in rounds while there are many, and then by
+// following a chain of nearest neighbors.
+pub fn closest_first(
+  enrolled: Points,
+  outside: Points,
+  limits: Limits,
+  most_for_the_trees: Size = usual_most_for_the_trees,
+) -> List<Outcome> {
   proved require enrolled.are_moderate() and outside.are_moderate()
   claim is_closest_first(result, enrolled, outside, limits.reuse, limits.squared_reach())
 
@@ -218,7 +246,7 @@ pub fn closest_first(enrolled: Points, outside: Points, limits: Limits) -> List<
     squared_reach: limits.squared_reach(),
   }
 
-  choices = choices_in(field)
+  choices = choices_in(field, most_for_the_trees)
   outcomes = List.filled_by(
     enrolled.count(),
     farm => outcome_of(choices[farm], favorites[farm], field.squared_reach),

@@ -53,6 +53,39 @@ test "gives what sorting all the pairs would" (
   expect closest_first(enrolled, outside, limits) == plain_closest_first(enrolled, outside, limits)
 }
 
+type Dimensions = Int where 1 <= it <= 14
+
+test "gives what sorting would, however many of the pairs are made in rounds" (
+  seed: Int,
+  counts: (Count, Count),
+  dimensions: Dimensions,
+  reuse: Small,
+  most_for_the_trees: Count,
+) {
+  var rng = random.new(seed)
+  (cut, total) = (1 + 2 * counts.0, 2 + 2 * (counts.0 + counts.1))
+  all = if rng.chance(0.5) {
+    grid_points(edit rng, total, dimensions, 2 + rng.below(3))
+  } else {
+    awkward_points(edit rng, total, dimensions)
+  }
+
+  (enrolled, outside) = (between(all, 0, cut), between(all, cut, total))
+  some_pair = squared_distance(enrolled.at(0), outside.at(0))
+  limits = Limits { reuse, max_distance: F64(some_pair).sqrt() }
+  expect closest_first(enrolled, outside, limits, most_for_the_trees / 2)
+    == plain_closest_first(enrolled, outside, limits)
+}
+
+test "gives what sorting would when the rounds use the grid, and the outside points run out" {
+  var rng = random.new(5)
+  enrolled = grid_points(edit rng, 200, 14, 3)
+  outside = grid_points(edit rng, 90, 14, 3)
+  limits = Limits { reuse: each(1, 2, 200), max_distance: each(3.0, 9.0) }
+  expect closest_first(enrolled, outside, limits, most_for_the_trees: 0)
+    == plain_closest_first(enrolled, outside, limits)
+}
+
 test "gives what sorting would when the points fill several blocks" {
   var rng = random.new(3)
   enrolled = grid_points(edit rng, 150, 3, 9)

@@ -1,6 +1,8 @@
 // Points, and the distances between them.
 part proofs/points
 
+import parallel
+
 // Each axis has one coordinate of every point.
 pub data Points { axes: List<List<F64>> } where axes.size > 0
 
@@ -17,6 +19,16 @@ pub inline fn Points.copy_to(self, edit position: [F64], index: Size) {
   claim identical(position, point_in(@axes, index))
 
   for axis, edit coordinate in position { coordinate = @axes[axis][index] }
+}
+
+pub fn Points.select(self, indexes: [u32]) -> Points {
+  proved require @are_moderate()
+  claim result.are_moderate() and result.axes.size == @axes.size and result.count() == indexes.size
+  claim every nth, index in indexes {
+    identical(point_in(result.axes, nth), point_in(@axes, index))
+  }
+
+  Points { axes: @axes.map(axis => parallel.map(indexes, index => axis[index])) }
 }
 
 // A point that a search has found.

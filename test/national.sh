@@ -29,3 +29,10 @@ timeout $((10 + 3 * untrimmed_seconds)) "$PROGRAM" farms.csv --reuse 2 --max-var
 [ "$code" = 1 ] || { echo "expected exit code 1 from trimming, but got $code"; exit 1; }
 expect_checksum report '1392288847 4208622'
 expect_checksum pairs.csv '3062274521 12451677'
+
+# With many yields, one district's pairs take many rounds. slow/one_district.sh has the full size.
+awk -v farms=20000 -v pull=1.2 -v yields=12 -f "$(dirname "$0")/make_national.awk" |
+  awk -F, -v OFS=, 'NR > 1 { $2 = "A" } 1' > farms.csv
+"$PROGRAM" farms.csv --max-distance 4 --pairs pairs.csv > report || [ $? = 1 ]
+expect_checksum report '29391345 32400'
+expect_checksum pairs.csv '1623025233 188947'

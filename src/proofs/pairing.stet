@@ -163,11 +163,48 @@ spec fn Pool.is_nearest(self, answer: Hit?, query: [F64], squared_reach: F32) ->
     }
 }
 
+// The answer needn't be free any more, but no point that is comes before it.
+spec fn Pool.has_none_before(self, answer: Hit?, query: [F64]) -> Bool {
+  (if answer is some(found) {
+    found.index < @points.count()
+      and found.squared_distance == @points.squared_to(found.index, query)
+  })
+    and every index in 0..@points.count() {
+      if @has(index) {
+        answer is some(found) and found.is_no_worse(index, @points.squared_to(index, query))
+      }
+    }
+}
+
+// They're all the free points, in order.
+spec fn Pool.are_left(self, indexes: [u32]) -> Bool {
+  (every later, index in indexes {
+    index < @points.count() and every earlier in 0..later { indexes[earlier] < index }
+  })
+    and every index in 0..@points.count() {
+      if @has(index) {
+        any left in indexes { left == index }
+      }
+    }
+}
+
+// No farm that's waiting is nearer to the outside point than this one.
+spec fn Field.has_no_rival(self, choices: [Hit], farm: Int, other: Int) -> Bool {
+  every rival, taken in choices {
+    taken.index != nobody
+      or is_no_further(@squared(farm, other), farm, @squared(rival, other), rival)
+  }
+}
+
 spec fn Pairing.is_sound(self, field: Field) -> Bool {
   field.are_fair(@choices)
     and @enrolled.is_of(field.mirrored_enrolled)
     and @outside.is_of(field.outside)
     and @uses.size == field.outside.count()
+    and @favorites.size == field.enrolled.count()
+    and (every farm, favorite in @favorites {
+      @outside.has_none_before(favorite, point_in(field.enrolled.axes, farm))
+    })
     and (every farm, choice in @choices { @enrolled.has(farm) == (choice.index == nobody) })
     and every other, used in @uses {
       used == times_chosen(@choices, other) <= field.reuse
