@@ -1,12 +1,7 @@
 # Notes
 
 ## Open questions
-- Should `--harvests` give figures for pairs that don't meet the standard? The ticket doesn't say, and
-  the average of a difference column is an effect, so rule 4 wins. A harvest's columns are there but
-  empty unless the kept pairs meet the standard, and those that have the harvest do too. A lone pair
-  can't meet it.
-- Should a trimmed pair have figures? It has none, for the same reason: pairs are only trimmed if they
-  fail the standard together, so a column with all of them would show the effect that was withheld.
+None.
 
 ## Rules that must always hold
 1. Later harvests never influence who is paired with whom.
@@ -87,6 +82,10 @@
 - A row of the report with a cell of over 120 bytes isn't lined up with the others.
 - `--harvests` subtracts and rounds exactly, in the decimals that were written if they have up to 15
   digits. Half a millionth rounds away from zero.
+- A harvest's columns are there but empty unless the kept pairs meet the standard, and those that have
+  the harvest do too, since the average of a difference column is an effect. A lone pair can't meet it.
+- A trimmed pair has no harvest figures, since a column with all the pairs would show the effect that
+  was withheld.
 - Pairs that meet the standard but all share one comparison have their figures, though no estimate.
 - The pairs file is saved even if the estimate is withheld, and can't be the input.
   Nor can it be the regular file that the report is going to, by any name: then neither is written,

@@ -231,9 +231,9 @@ measures them, and it's only tested that those are the farms' Mahalanobis distan
 - Nothing is trimmed unless the rest then meet the standard.
 
 **Only tested**
-- Reading the file. That includes telling earlier columns from later ones, refusing a repeated id,
-  and that a harvest cell changes no other cell as it's read. The quick readers for large files are
-  compared with the CSV library.
+- Reading the file. That includes telling earlier columns from later ones, spaces in headings, `NA`,
+  blank rows, refusing a repeated id, and that a harvest cell changes no other cell as it's read. The
+  quick readers for large files are compared with the CSV library.
 - The distances, and all that's under Precision, against exact fractions. That includes a pair that's
   exactly at the limit, and ties between distances that are equal on paper.
 - The estimate and its interval, against a textbook case and simulated surveys with a known effect.
