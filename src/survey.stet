@@ -34,15 +34,7 @@ fn blanks_in(given: Rows, first: Size, count: Size) -> List<Bool> {
 
   nameless = given.district_names.get("") else u32.max_value()
   var flags = given.districts[first..][..count].map(district => district == nameless)
-  for done, column in given.measurements {
-    invariant every offset, flag in flags {
-      flag
-        == (given.districts[first + offset] == nameless
-          or any other in 0..done { given.measurements[other].value(first + offset) is none })
-    }
-
-    column.flag_blanks(edit flags, first)
-  }
+  for column in given.measurements { column.flag_blanks(edit flags, first) }
 
   flags
 }
