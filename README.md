@@ -104,9 +104,9 @@ would overwrite the farms or the report. To print the pairs ahead of the report,
   distance is first worked out roughly, in one byte that's rounded down. Any that could be the
   nearest is then measured in full, so the rounding never changes an answer.
 - **Pairs** are made within each district, closest first. That needn't give the most pairs possible.
-  A farm's first choice comes from measuring it against its whole district in that way. While many
-  farms wait, so does each round's answer to whether a rival is closer to that one, and the next choice
-  if it's used up. Trees answer those for the last few farms, or for any that crowd together.
+  A farm's first choice comes from measuring it against its whole district in that way. The same
+  search then says whether a rival is closer to that one, and gives the next choice if it's used up, in
+  rounds for all the waiting farms. Trees take over for the last few, or if the farms crowd together.
 - **Ties** are settled by a draw that anyone can repeat, and that no option changes. A farm's lot is
   the SHA-256 digest of its trimmed id in UTF-8, as `printf %s F4 | sha256sum` prints it. The lower
   digest comes first, byte by byte, so F4 (015b79…) comes before F1 (deae2d…). Of equally close pairs,
