@@ -1,8 +1,6 @@
 import random
 import ./audit { Totals }
-import ./samples { farms_with_acres }
-
-const usual = Standard { max_difference: 0.1, max_variance_ratio: 2.0 }
+import ./samples { farms_with_acres, usual_standard }
 
 fn contrast_of(name: Str, enrolled: [F64], outside: [F64]) -> Contrast {
   contrast(name, Column.of(enrolled), Column.of(outside))
@@ -28,10 +26,10 @@ test "the limits are inclusive, and apply in both directions" {
 }
 
 test "groups with no spread are only alike if they're equal" {
-  expect contrast_of("", [0.1, 0.1, 0.1], [0.1, 0.1]).meets(usual)
-  expect not contrast_of("", [1.0, 1.0], [1.01, 1.01]).meets(usual)
-  expect not contrast_of("", [2.0, 2.0], [1.0, 3.0]).meets(usual)
-  expect not contrast_of("", [1.0, 3.0], [2.0, 2.0]).meets(usual)
+  expect contrast_of("", [0.1, 0.1, 0.1], [0.1, 0.1]).meets(usual_standard)
+  expect not contrast_of("", [1.0, 1.0], [1.01, 1.01]).meets(usual_standard)
+  expect not contrast_of("", [2.0, 2.0], [1.0, 3.0]).meets(usual_standard)
+  expect not contrast_of("", [1.0, 3.0], [2.0, 2.0]).meets(usual_standard)
 }
 
 test "a reused farm counts each time, and a wild unmatched one hides no gap" {
@@ -42,7 +40,7 @@ test "a reused farm counts each time, and a wild unmatched one hides no gap" {
 
   found = compare(farms, [0, 1, 2], [0, 0, 1]) else panic("there are three pairs")
   expect found.contrasts[0].outside_mean == 2.0 and found.contrasts[0].variance_ratio == 1.0
-  expect not found.meets(usual)
+  expect not found.meets(usual_standard)
   expect compare(farms, [0], [0]) is none
 }
 
@@ -89,7 +87,7 @@ test "rounding doesn't push a figure that's exactly at a limit past it" {
     ([9, 5, 4, 8, 6, 4, 5], [7, 8, 6, 9, 4, 4, 1]),
     ([4, 1, 3, 1, 8, 2, 6], [1, 3, 3, 5, 4, 4, 7]),
   )
-  expect contrast_in(first, second, 1.0, 0).has_close_variances(usual)
+  expect contrast_in(first, second, 1.0, 0).has_close_variances(usual_standard)
   expect contrast_in([8, 1, 4], [3, 9, 1], 1.0, 0).difference == 0.0
 }
 

@@ -3,7 +3,10 @@ import random
 import system { FakeDisk }
 import server/scenarios { CommandResult, read_file, run_command, write_file }
 import ./audit { Row, add_codes, any_rows }
-import ./samples { any_spaces, as_csv, header, sample_farms, varied_lines }
+import ./samples {
+  any_spaces, as_csv, header, header_without_harvests, sample_farms, scramble_harvests,
+  usual_standard, varied_lines,
+}
 
 // Only the acreages differ. The first two pairs lean one way and the last two the other.
 const small_survey = header + """
@@ -96,10 +99,7 @@ test "a withheld report gives away nothing about the harvests" (seed: Int) with 
   var sample = sample_farms(edit rng, 60)
   with_farms(as_csv(sample), () => {
     first = run_command("farms.csv")
-    for edit farm in sample {
-      farm.harvest = if rng.chance(0.3) { none } else { rng.float() }
-    }
-
+    scramble_harvests(edit rng, edit sample)
     if first.stdout.contains("don't meet it") {
       write_file("farms.csv", as_csv(sample))
       expect first.exit_code == 1 and run_command("farms.csv") == first
@@ -268,7 +268,7 @@ fn in_other_units(rows: [Row], zero: Int, exponent: Int) -> Text {
     "{row.id},{row.district},{row.is_enrolled},{cells.join(",")}\n"
   })
 
-  no_harvests + lines.join("")
+  header_without_harvests + lines.join("")
 }
 
 test "moving the decimal point, or counting from another zero, changes no pair" (
@@ -380,11 +380,9 @@ test "a lot is drawn from the trimmed id, in UTF-8" with scenarios {
   })
 }
 
-const no_harvests = "farm,district,enrolled,earlier_yield,tree_age,acreage\n"
-
 test "farms that are a year either side of an enrolled one tie" with scenarios {
   lines = "E,Tafo,yes,300,11,3\nA,Tafo,no,300,10,3\nB,Tafo,no,300,12,3\nC,Tafo,no,300,30,3\n"
-  with_farms(no_harvests + lines, () => {
+  with_farms(header_without_harvests + lines, () => {
     (exit_code, pairs, _) = run_with_pairs()
     expect exit_code == 1 and pairs == ["E,Tafo,A,0.1049,,A,Tafo,0.1049"]
   })
@@ -440,7 +438,7 @@ test "enrolled farms either side of an outside one tie, and so do the nearest an
     F4,Suhum,no,300,20,6.9
     """
 
-  with_farms(no_harvests + lines, () => {
+  with_farms(header_without_harvests + lines, () => {
     (exit_code, pairs, _) = run_with_pairs()
     expect exit_code == 1
       and pairs == [
@@ -452,7 +450,7 @@ test "enrolled farms either side of an outside one tie, and so do the nearest an
 }
 
 // The ages have a standard deviation of 10.
-const ages_survey = no_harvests + """
+const ages_survey = header_without_harvests + """
   E1,Tafo,yes,300,13,3
   F1,Tafo,no,300,21,3
   F2,Suhum,no,300,5,3
@@ -481,10 +479,9 @@ fn matching_of(lines: [Text], piece_size: Size) -> Text {
   io.save("farms.csv", header + lines.join(""))
   given = read_survey("farms.csv", piece_size)
   limits = Limits { reuse: 2, max_distance: 1.0 }
-  standard = Standard { max_difference: 0.1, max_variance_ratio: 2.0 }
-  found = study.run(given, limits, standard)
+  found = study.run(given, limits, usual_standard)
   roll = RollCall.of(given.farms, found)
-  text = report.text(given, found, roll, limits, standard).cut_text("Difference in").0
+  text = report.text(given, found, roll, limits, usual_standard).cut_text("Difference in").0
   "{text}{pairs_file.parts_of(roll, []).flatten().utf8_lossy()}{found.comparison.outcomes}"
 }
 
@@ -916,7 +913,7 @@ test "tied measurements go by the table's order, and tied pairs by the draw" wit
 
     """
 
-  with_farms(no_harvests + lines, () => {
+  with_farms(header_without_harvests + lines, () => {
     expect run_command("farms.csv --trim 50") == CommandResult { stdout }
   })
 }
@@ -1520,10 +1517,7 @@ test "a run that fails the standard saves the same pairs file, whatever the harv
   var sample = sample_farms(edit rng, 60)
   with_farms(as_csv(sample), () => {
     first = run_with_pairs("--harvests")
-    for edit farm in sample {
-      farm.harvest = if rng.chance(0.3) { none } else { rng.float() }
-    }
-
+    scramble_harvests(edit rng, edit sample)
     if first.2.contains("don't meet it") {
       write_file("farms.csv", as_csv(sample))
       expect run_with_pairs("--harvests") == first

@@ -1,7 +1,6 @@
-import ./balance { Standard }
 import ./farms { SetAside }
 import ./pairing { Limits }
-import ./samples { column_of, farms_with_acres, study_of }
+import ./samples { column_of, farms_with_acres, study_of, usual_standard }
 import ./survey { Survey }
 import ./trimming { Percent }
 
@@ -43,7 +42,7 @@ fn harvests_shown(
   found = study.run(
     Survey { farms, harvests, ignored_columns: [] },
     Limits { reuse: 2, max_distance: 1.0 },
-    Standard { max_difference: 0.1, max_variance_ratio: 2.0 },
+    usual_standard,
     trim,
   )
 

@@ -90,10 +90,11 @@ pub fn numbered_ids(prefix: Str, count: Size) -> Ids {
   ids_of(List.filled_by(count, index => "{prefix}{index}"))
 }
 
+pub const usual_standard = Standard { max_difference: 0.1, max_variance_ratio: 2.0 }
+
 // A study of farms that have no harvests.
 pub fn study_of(farms: Farms, limits: Limits) -> Study {
-  standard = Standard { max_difference: 0.1, max_variance_ratio: 2.0 }
-  study.run(Survey { farms, harvests: [], ignored_columns: [] }, limits, standard)
+  study.run(Survey { farms, harvests: [], ignored_columns: [] }, limits, usual_standard)
 }
 
 // None stands for a blank.
@@ -102,6 +103,7 @@ pub fn column_of(amounts: [F64?]) -> Column {
 }
 
 pub const header = "farm,district,enrolled,earlier_yield,tree_age,acreage,later_harvest\n"
+pub const header_without_harvests = "farm,district,enrolled,earlier_yield,tree_age,acreage\n"
 
 // `known` is a farm's line of CSV, up to its harvest.
 pub data SampleFarm { known: Text, harvest: F64? }
@@ -120,6 +122,13 @@ pub fn sample_farms(edit rng: random.Rng, count: Size) -> List<SampleFarm> {
       harvest: F64(earlier_yield) + 20.0 * rng.normal() + if is_enrolled { 40.0 } else { 0.0 },
     }
   })
+}
+
+// Blanks some of the harvests, and makes the rest unrelated to their farms.
+pub fn scramble_harvests(edit rng: random.Rng, edit sample: [SampleFarm]) {
+  for edit farm in sample {
+    farm.harvest = if rng.chance(0.3) { none } else { rng.float() }
+  }
 }
 
 pub fn as_csv(sample: [SampleFarm]) -> Text {

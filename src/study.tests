@@ -1,7 +1,8 @@
 import random
-import ./samples { SampleFarm, as_csv, column_of, farms_with_acres, sample_farms }
+import ./samples {
+  SampleFarm, as_csv, column_of, farms_with_acres, sample_farms, scramble_harvests, usual_standard,
+}
 
-const usual = Standard { max_difference: 0.1, max_variance_ratio: 2.0 }
 const twice = Limits { reuse: 2, max_distance: 1.0 }
 
 // Any one interval may miss, so this judges many surveys.
@@ -9,7 +10,8 @@ test "recovers the true effect from farms that chose to enroll" {
   var total = 0.0, covered = 0
   for seed in 0..100 {
     var rng = random.new(seed)
-    found = run(survey.parse(as_csv(sample_farms(edit rng, 1000))), twice, usual).comparison
+    found =
+      run(survey.parse(as_csv(sample_farms(edit rng, 1000))), twice, usual_standard).comparison
     expect found.before is some(before) and before.contrasts[0].difference > 0.5
     [:estimated(_, gain)] = found.findings else panic("no estimate")
     expect gain.high - gain.low < 15.0
@@ -23,14 +25,11 @@ test "recovers the true effect from farms that chose to enroll" {
 test "changing, blanking or sorting by the harvests changes no pair" (seed: Int, count: u8) {
   var rng = random.new(seed)
   var sample = sample_farms(edit rng, count / 2)
-  first = run(survey.parse(as_csv(sample)), twice, usual)
+  first = run(survey.parse(as_csv(sample)), twice, usual_standard)
 
-  for edit farm in sample {
-    farm.harvest = if rng.chance(0.3) { none } else { rng.float() }
-  }
-
+  scramble_harvests(edit rng, edit sample)
   sample.sort_by(farm => farm.harvest else 0.0)
-  second = run(survey.parse(as_csv(sample)), twice, usual)
+  second = run(survey.parse(as_csv(sample)), twice, usual_standard)
   expect second.comparison.outcomes == first.comparison.outcomes
   expect second.nearest_anywhere == first.nearest_anywhere
   expect second.redundant_measurements == first.redundant_measurements
@@ -62,7 +61,7 @@ test "an estimate never rests on groups whose means are far apart" (seed: Int, c
   }
 
   given = survey.parse(as_csv(sample))
-  found = run(given, twice, usual).comparison
+  found = run(given, twice, usual_standard).comparison
   if found.findings[0] is :estimated(used, _) {
     pairs = pairs_in(found.outcomes)
     harvest = given.harvests[0]
@@ -94,7 +93,8 @@ test "pairs that lack a harvest are left out, and the rest are checked again" {
     Harvest { name: "one", enrolled: column_of([2.0, none, none, none]), outside },
   ]
 
-  findings = run(Survey { farms, harvests, ignored_columns: [] }, twice, usual).comparison.findings
+  findings =
+    run(Survey { farms, harvests, ignored_columns: [] }, twice, usual_standard).comparison.findings
   expect findings[0] is :estimated(4, gain) and gain.difference == 3.0
   expect findings[1] is :estimated(2, gain) and gain.difference == 2.0
   expect findings[2] is :harvested_too_different(2, _)
@@ -112,8 +112,11 @@ test "missing harvests can't rescue pairs that fail the standard" {
       outside: column_of([1.0, 1.0, 1.0]),
     },
   ]
-  expect run(Survey { farms, harvests, ignored_columns: [] }, twice, usual).comparison.findings
-    == [:groups_too_different]
+  expect run(
+    Survey { farms, harvests, ignored_columns: [] },
+    twice,
+    usual_standard,
+  ).comparison.findings == [:groups_too_different]
 }
 
 test "the interval holds when farmers enrolled after a small dip in yield" {
@@ -130,7 +133,7 @@ test "the interval holds when farmers enrolled after a small dip in yield" {
 
     header = samples.header.replace("earlier_yield", "earlier_yield_1,earlier_yield_2")
     limits = Limits { reuse: 1, max_distance: 2.0 }
-    found = run(survey.parse(header + lines.join("")), limits, usual).comparison
+    found = run(survey.parse(header + lines.join("")), limits, usual_standard).comparison
     [:estimated(_, gain)] = found.findings else continue
     estimates += 1
     if gain.low <= 40.0 <= gain.high { covered += 1 }
@@ -152,7 +155,7 @@ test "the interval holds when farms are numbered village by village" {
     })
 
     limits = Limits { reuse: 1, max_distance: 2.0 }
-    found = run(survey.parse(samples.header + lines.join("")), limits, usual).comparison
+    found = run(survey.parse(samples.header + lines.join("")), limits, usual_standard).comparison
     [:estimated(_, gain)] = found.findings else panic("no estimate")
     if gain.low <= 40.0 <= gain.high { covered += 1 }
   }
@@ -162,7 +165,12 @@ test "the interval holds when farms are numbered village by village" {
 
 // The pairs are loose, so that they often need trimming.
 fn trimmed_study(sample: [SampleFarm], trim: Percent) -> Comparison {
-  run(survey.parse(as_csv(sample)), Limits { reuse: 2, max_distance: 3.0 }, usual, trim).comparison
+  run(
+    survey.parse(as_csv(sample)),
+    Limits { reuse: 2, max_distance: 3.0 },
+    usual_standard,
+    trim,
+  ).comparison
 }
 
 test "every allowance gives the same estimate or none, and trims no more than it allows" {
@@ -191,10 +199,7 @@ test "changing or blanking the harvests changes no trimmed pair" (seed: Int, tri
   var rng = random.new(seed)
   var sample = sample_farms(edit rng, 100)
   first = trimmed_study(sample, trim)
-  for edit farm in sample {
-    farm.harvest = if rng.chance(0.3) { none } else { rng.float() }
-  }
-
+  scramble_harvests(edit rng, edit sample)
   second = trimmed_study(sample, trim)
   expect second.trimming == first.trimming and second.kept == first.kept
 }

@@ -1,8 +1,6 @@
 import random
 import ./rows { Problem }
-import ./samples { any_spaces, column_of }
-
-const header = "farm,district,enrolled,earlier_yield,tree_age,acreage,later_harvest\n"
+import ./samples { any_spaces, column_of, header }
 
 fn refusal(text: Str) -> Text {
   _ = parse(text) catch problem { return problem.message() }
