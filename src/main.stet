@@ -130,7 +130,7 @@ fn run(options: Options) -> Exit {
   if found.comparison.is_balanced(standard) and has_all_estimates { :done } else { :withheld }
 }
 
-fn main() -> u8 {
+pub fn main() -> u8 {
   options = cli.read<Options>("farm-match") catch e { return cli.report(e) }
   exit = run(options) catch failure {
     return io.report(failure.exit.code, "farm-match: {system.unquoted_line(failure.message)}")

@@ -7,6 +7,7 @@ import ./samples {
   any_spaces, as_csv, header, header_without_harvests, sample_farms, scramble_harvests,
   usual_standard, varied_lines,
 }
+import ./end_to_end/command { Run, expect_pairs_and_report, refused, run_with_pairs, with_farms }
 
 // Only the acreages differ. The first two pairs lean one way and the last two the other.
 const small_survey = header + """
@@ -67,14 +68,6 @@ const small_report = """
   An estimate is for the matched farms, and allows only for what was measured.
 
   """
-
-fn with_farms(text: Str, scene: fn()) {
-  scenarios.run(main, autostart: false, files: [("farms.csv", text)], scene)
-}
-
-fn refused(message: Str) -> CommandResult {
-  CommandResult { exit_code: 2, stderr: "farm-match: {message}\n" }
-}
 
 test "a whole report" with scenarios {
   with_farms(small_survey, () => {
@@ -281,10 +274,10 @@ test "moving the decimal point, or counting from another zero, changes no pair" 
 
   // Counted from 1 or more, no amount is over ten times another.
   with_farms(in_other_units(rows, 1, 0), () => {
-    expected = run_with_pairs().1
+    expected = run_with_pairs().pairs
     exponent = [-1, -2, -7, -90, 80][rng.below(5)]
     write_file("farms.csv", in_other_units(rows, 7 * Int(10).pow(rng.below(15)), exponent))
-    expect run_with_pairs().1 == expected
+    expect run_with_pairs().pairs == expected
   })
 }
 
@@ -294,9 +287,9 @@ test "moving the decimal point doesn't change who is set aside" (seed: Int, coun
   var rows = any_rows(edit rng, count / 4, 99)
   add_codes(edit rng, edit rows)
   with_farms(in_other_units(rows, 0, 0), () => {
-    expected = run_with_pairs().1
+    expected = run_with_pairs().pairs
     write_file("farms.csv", in_other_units(rows, 0, [-1, -2, -3, -7, -90, 80][rng.below(6)]))
-    expect run_with_pairs().1 == expected
+    expect run_with_pairs().pairs == expected
   })
 }
 
@@ -315,14 +308,6 @@ test "a tie goes to the lower lot, in any order of rows" (seed: Int) with scenar
       "e9,A,o9,0.5153,,o9,A,0.5153",
     ]
   })
-}
-
-// Returns the exit code, the rows of the pairs file and the report.
-fn run_with_pairs(options: Str = "") -> (Int, List<Text>, Text) {
-  result = run_command("farms.csv --pairs pairs.csv {options}")
-  rows =
-    (read_file("pairs.csv") else panic("no pairs were saved")).lines()[1..].map(line => "{line}")
-  (result.exit_code, rows, result.stdout)
 }
 
 // Farms that all measure the same, numbered from 1 in the order of these harvests.
@@ -345,10 +330,10 @@ test "numbering the farms by harvest doesn't move the estimate" with scenarios {
 test "the draw picks the enrolled farms too, and they're still listed by id" with scenarios {
   enrolled = same_farms("E", "yes", [280, 300, 330, 310, 250, 270])
   with_farms(header + enrolled + same_farms("F", "no", [240, 265]), () => {
-    (exit_code, pairs, printed) = run_with_pairs()
+    result = run_with_pairs()
     used_up = "the close farms all reached the reuse limit"
-    expect exit_code == 0
-      and pairs == [
+    expect result.exit_code == 0
+      and result.pairs == [
         "E1,Tafo,F1,0.0000,,F2,Tafo,0.0000",
         "E2,Tafo,,,{used_up},F2,Tafo,0.0000",
         "E3,Tafo,F2,0.0000,,F2,Tafo,0.0000",
@@ -357,8 +342,10 @@ test "the draw picks the enrolled farms too, and they're still listed by id" wit
         "E6,Tafo,,,{used_up},F2,Tafo,0.0000",
       ]
 
-    expect printed.contains([2, 4, 5, 6].map(number => "  E{number}  Tafo  {used_up}\n").join(""))
-    expect printed.contains("Estimated difference: +52.50 (standard error 12.50)\n")
+    expect result.report.contains(
+      [2, 4, 5, 6].map(number => "  E{number}  Tafo  {used_up}\n").join("")
+    )
+    expect result.report.contains("Estimated difference: +52.50 (standard error 12.50)\n")
   })
 }
 
@@ -383,8 +370,8 @@ test "a lot is drawn from the trimmed id, in UTF-8" with scenarios {
 test "farms that are a year either side of an enrolled one tie" with scenarios {
   lines = "E,Tafo,yes,300,11,3\nA,Tafo,no,300,10,3\nB,Tafo,no,300,12,3\nC,Tafo,no,300,30,3\n"
   with_farms(header_without_harvests + lines, () => {
-    (exit_code, pairs, _) = run_with_pairs()
-    expect exit_code == 1 and pairs == ["E,Tafo,A,0.1049,,A,Tafo,0.1049"]
+    result = run_with_pairs()
+    expect result.exit_code == 1 and result.pairs == ["E,Tafo,A,0.1049,,A,Tafo,0.1049"]
   })
 }
 
@@ -411,9 +398,9 @@ test "equal and opposite gaps tie in several measurements, and in decimals" with
     """
 
   with_farms(header + lines, () => {
-    (exit_code, pairs, printed) = run_with_pairs()
-    expect exit_code == 0
-      and pairs == [
+    result = run_with_pairs()
+    expect result.exit_code == 0
+      and result.pairs == [
         "E1,Tafo,F2,0.1925,,F2,Tafo,0.1925",
         "E2,Tafo,F4,0.1970,,F4,Tafo,0.1970",
         "E3,Tafo,F6,0.5229,,F6,Tafo,0.5229",
@@ -422,7 +409,7 @@ test "equal and opposite gaps tie in several measurements, and in decimals" with
         "E6,Tafo,F11,0.5186,,F11,Tafo,0.5186",
       ]
 
-    expect printed.contains("Estimated difference: +37.89 (standard error 2.48)\n")
+    expect result.report.contains("Estimated difference: +37.89 (standard error 2.48)\n")
   })
 }
 
@@ -439,9 +426,9 @@ test "enrolled farms either side of an outside one tie, and so do the nearest an
     """
 
   with_farms(header_without_harvests + lines, () => {
-    (exit_code, pairs, _) = run_with_pairs()
-    expect exit_code == 1
-      and pairs == [
+    result = run_with_pairs()
+    expect result.exit_code == 1
+      and result.pairs == [
         "E2,Offinso,,,its district has no usable outside farm,F3,Juaboso,0.0821",
         "E1,Tafo,,,the close farms all reached the reuse limit,F1,Tafo,0.0410",
         "E3,Tafo,F1,0.0410,,F1,Tafo,0.0410",
@@ -1070,10 +1057,10 @@ test "the pairs file says why a pair was trimmed, if trimming is allowed" with s
 
 test "an odd column name in a reason breaks neither the pairs file nor the report" with scenarios {
   with_farms(lopsided_survey.replace("earlier_yield", "\"earlier_yield,\u{1b}kg\""), () => {
-    (_, pairs, printed) = run_with_pairs("--trim 20")
-    expect pairs[6].ends_with(",\"higher earlier_yield,\u{1b}kg than its comparison\"")
-    expect printed.contains("  E17  Suhum  higher earlier_yield,")
-      and not printed.contains("\u{1b}")
+    result = run_with_pairs("--trim 20")
+    expect result.pairs[6].ends_with(",\"higher earlier_yield,\u{1b}kg than its comparison\"")
+    expect result.report.contains("  E17  Suhum  higher earlier_yield,")
+      and not result.report.contains("\u{1b}")
   })
 }
 
@@ -1131,14 +1118,6 @@ const five_pairs_report = """
   An estimate is for the matched farms, and allows only for what was measured.
 
   """
-
-fn expect_pairs_and_report(farms: Str, options: Str, pairs: Str, stdout: Str, exit_code: Int = 0) {
-  with_farms(farms, () => {
-    expect run_command("farms.csv {options} --pairs pairs.csv")
-      == CommandResult { exit_code, stdout }
-    expect read_file("pairs.csv") == pairs
-  })
-}
 
 test "--harvests adds each pair's harvests and their difference" with scenarios {
   pairs = """
@@ -1480,14 +1459,16 @@ test "a survey with no later harvest gains no columns" with scenarios {
 test "a trimmed pair has no figures, and nor has any pair if the groups are too different"
     with scenarios {
   with_farms(lopsided_survey, () => {
-    (code, rows, _) = run_with_pairs("--trim 20 --harvests")
-    expect code == 0 and rows.count(row => not row.ends_with(",,,")) == 12
-    expect rows[4] == "E14,Suhum,F12,1.0485,,F07,Tafo,0.6493,lower acreage than its comparison,,,"
-    expect rows[5] == "E15,Suhum,F08,0.2844,,F08,Suhum,0.2844,,331,264,67"
+    result = run_with_pairs("--trim 20 --harvests")
+    expect result.exit_code == 0 and result.pairs.count(row => not row.ends_with(",,,")) == 12
+    expect result.pairs[4]
+      == "E14,Suhum,F12,1.0485,,F07,Tafo,0.6493,lower acreage than its comparison,,,"
+    expect result.pairs[5] == "E15,Suhum,F08,0.2844,,F08,Suhum,0.2844,,331,264,67"
 
     options = each("", "--trim 19")
-    (_, plain, printed) = run_with_pairs(options)
-    expect run_with_pairs("{options} --harvests") == (1, plain.map(row => "{row},,,"), printed)
+    plain = run_with_pairs(options)
+    expect run_with_pairs("{options} --harvests")
+      == Run { exit_code: 1, pairs: plain.pairs.map(row => "{row},,,"), report: plain.report }
   })
 }
 
@@ -1504,9 +1485,9 @@ test "a harvest whose blanks spoil the balance has no figures, but the others do
     """
 
   with_farms(farms, () => {
-    (code, rows, _) = run_with_pairs("--harvests")
-    expect code == 1
-    expect rows.map(row => row.split(',').list()[8..].join(","))
+    result = run_with_pairs("--harvests")
+    expect result.exit_code == 1
+    expect result.pairs.map(row => row.split(',').list()[8..].join(","))
       == [",,,321,301,20", ",,,331,302,29", ",,,341,303,38", ",,,371,304,67"]
   })
 }
@@ -1518,7 +1499,7 @@ test "a run that fails the standard saves the same pairs file, whatever the harv
   with_farms(as_csv(sample), () => {
     first = run_with_pairs("--harvests")
     scramble_harvests(edit rng, edit sample)
-    if first.2.contains("don't meet it") {
+    if first.report.contains("don't meet it") {
       write_file("farms.csv", as_csv(sample))
       expect run_with_pairs("--harvests") == first
     }
