@@ -1,4 +1,5 @@
-// These tests run the real main on a simulated machine.
+// How the command reads its file. These tests are here since some of them call main.stet's readers.
+// Those of the command's other subjects are in end_to_end/.
 import random
 import system { FakeDisk }
 import server/scenarios { CommandResult, run_command, write_file }
@@ -6,6 +7,42 @@ import ./audit { any_rows }
 import ./samples { any_spaces, header, usual_standard, varied_lines }
 import ./end_to_end/command { expect_pairs_and_report, refused, with_farms }
 import ./end_to_end/surveys { small_report, small_survey }
+
+type PieceSize = Int where 1 <= it <= 1000
+
+// Quotes hand a piece to the CSV library, and a line break that a piece ends at has the whole file
+// read again. The other spellings move the cuts, and change how a column is stored.
+table Spelling | cell: Str {
+  short        | "7"
+  blank        | ""
+  unknown      | "NA"
+  precise      | "0.1234567891"
+  huge         | "1e100"
+  padded       | "                                        7"
+  quoted       | "\"7\""
+  broken       | "\"7\n\n\n\n\n\n\n\n\n\n\n\n\n\n\n\n\n\n\n\n\""
+}
+
+// Runs the study on these lines, and returns all that it says before it comes to the harvests.
+fn matching_of(lines: [Text], piece_size: Size) -> Text {
+  io.save("farms.csv", header + lines.join(""))
+  given = read_survey("farms.csv", piece_size)
+  limits = Limits { reuse: 2, max_distance: 1.0 }
+  found = study.run(given, limits, usual_standard)
+  roll = RollCall.of(given.farms, found)
+  text = report.text(given, found, roll, limits, usual_standard).cut_text("Difference in").0
+  "{text}{pairs_file.parts_of(roll, []).flatten().utf8_lossy()}{found.comparison.outcomes}"
+}
+
+fn any_blank_row(edit rng: random.Rng) -> Text {
+  cells = List.filled_by(1 + rng.below(9), _ => match rng.below(4) {
+    0 => "\"{any_spaces(edit rng)}\""
+    1 => any_spaces(edit rng).replace("\r", "").replace("\n", "")
+    else => ""
+  })
+
+  cells.join(",") + ["\n", "\r\n"][rng.below(2)]
+}
 
 test "bad input is refused" with scenarios {
   with_farms("farm\n", () => {
@@ -17,22 +54,6 @@ test "bad input is refused" with scenarios {
     expect run_command("farms.csv --reuse 0") == refused("--reuse must be at least 1 (see --help)")
     expect run_command("farms.csv --max-variance-ratio 0.5")
       == refused("--max-variance-ratio: must be 1 or more (see --help)")
-  })
-}
-
-test "a file of several pieces is refused, or read, just as a small one is" with scenarios {
-  set_time_limit(120s)
-  lines = small_survey.lines()
-  notes = "x".repeat(usual_piece_size / 4)
-  large = lines[0] + ",\n" + lines[1..].map(line => "{line},{notes}\n").join("")
-  with_farms(large, () => {
-    expect run_command("farms.csv") == CommandResult { stdout: small_report }
-    write_file("farms.csv", large.replace(notes, "\"{notes}\n\""))
-    expect run_command("farms.csv") == CommandResult { stdout: small_report }
-    write_file("farms.csv", large.replace("s,West", "a,West"))
-    expect run_command("farms.csv") == refused("line 11: farm a is also on line 2")
-    write_file("farms.csv", large.replace("s,West,no", "s,West,maybe"))
-    expect run_command("farms.csv") == refused("line 11: enrolled should be yes or no")
   })
 }
 
@@ -52,119 +73,6 @@ test "damaged input is refused or reported on" (position: u16, new_byte: u8?) wi
       expect result.stderr.is_empty() and not result.stdout.contains("NaN")
     }
   })
-}
-
-// Runs the study on these lines, and returns all that it says before it comes to the harvests.
-fn matching_of(lines: [Text], piece_size: Size) -> Text {
-  io.save("farms.csv", header + lines.join(""))
-  given = read_survey("farms.csv", piece_size)
-  limits = Limits { reuse: 2, max_distance: 1.0 }
-  found = study.run(given, limits, usual_standard)
-  roll = RollCall.of(given.farms, found)
-  text = report.text(given, found, roll, limits, usual_standard).cut_text("Difference in").0
-  "{text}{pairs_file.parts_of(roll, []).flatten().utf8_lossy()}{found.comparison.outcomes}"
-}
-
-// Quotes hand a piece to the CSV library, and a line break that a piece ends at has the whole file
-// read again. The other spellings move the cuts, and change how a column is stored.
-table Spelling | cell: Str {
-  short        | "7"
-  blank        | ""
-  unknown      | "NA"
-  precise      | "0.1234567891"
-  huge         | "1e100"
-  padded       | "                                        7"
-  quoted       | "\"7\""
-  broken       | "\"7\n\n\n\n\n\n\n\n\n\n\n\n\n\n\n\n\n\n\n\n\""
-}
-
-type PieceSize = Int where 1 <= it <= 1000
-
-test "harvests change no pair, whichever reader they send the file to" (
-  seed: Int,
-  count: u8,
-  piece_size: PieceSize,
-  spellings: [Spelling; 2],
-) with Fs, Disk, FileInfo, FileControl = FakeDisk.new() {
-  var rng = random.new(seed)
-  known = if rng.chance(0.5) {
-    any_rows(edit rng, count, 4).map(row => row.known())
-  } else {
-    varied_lines(edit rng, count).map(line => "{line.cut_last(',').0}")
-  }
-
-  expected = matching_of(known.map(line => "{line},1\n"), usual_piece_size)
-  var lines = known.map(line => "{line},{spellings[Int(rng.chance(0.1))].cell}\n")
-  rng.shuffle(edit lines)
-  expect matching_of(lines, piece_size) == expected
-}
-
-test "NA is the same as a blank district or number, whichever reader it's sent to" (
-  seed: Int,
-  count: u8,
-  piece_size: PieceSize,
-) with Fs, Disk, FileInfo, FileControl = FakeDisk.new() {
-  var rng = random.new(seed)
-  lines = any_rows(edit rng, count / 4, 4).map(row => "{row.known()},")
-  spellings = ["NA", " NA", "NA\t", "\u{a0}NA\u{3000}", "\"NA\""]
-  respelled = lines.map(line => {
-    cells: List<Text> =
-      line.split(',').map(cell => if cell.is_empty() { spellings[rng.below(5)] } else { cell })
-    cells.join(",") + "\n"
-  })
-
-  expected = matching_of(lines.map(line => "{line}\n"), usual_piece_size)
-  expect matching_of(respelled, each(piece_size, usual_piece_size)) == expected
-}
-
-fn any_blank_row(edit rng: random.Rng) -> Text {
-  cells = List.filled_by(1 + rng.below(9), _ => match rng.below(4) {
-    0 => "\"{any_spaces(edit rng)}\""
-    1 => any_spaces(edit rng).replace("\r", "").replace("\n", "")
-    else => ""
-  })
-
-  cells.join(",") + ["\n", "\r\n"][rng.below(2)]
-}
-
-test "blank rows change nothing but the line numbers, whichever reader they're sent to" (
-  seed: Int,
-  count: u8,
-  piece_size: PieceSize,
-) with Fs, Disk, FileInfo, FileControl = FakeDisk.new() {
-  var rng = random.new(seed)
-  var lines = any_rows(edit rng, count / 8, 4).map(row => "{row.known()},1\n")
-  lines.insert(0, header)
-  expected = survey.parse(lines.join(""))
-  for _ in 0..=rng.below(6) {
-    lines.insert(rng.below(lines.size + 1), any_blank_row(edit rng))
-  }
-
-  text = each("", "\u{feff}") + lines.join("")
-  io.save("farms.csv", text)
-  expect read_survey("farms.csv", piece_size) == expected
-
-  // A row with anything in it is still read.
-  (line, complaint) = each(
-    (",,x", "a row has a different number of cells than the header, on line #"),
-    (",,,,,,,x", "a row has a different number of cells than the header, on line #"),
-    (",NA,,,,,", "line #: farm should be an id"),
-  )
-  io.save("farms.csv", text + line)
-  message = complaint.replace("#", "{text.count("\n") + 1}")
-  expect read_survey("farms.csv", piece_size) fails Failure { exit: :bad_input, message: found }
-    and found == message
-}
-
-test "a harvest cell can decide which reader is used"
-    with Fs, Disk, FileInfo, FileControl = FakeDisk.new() {
-  spelling = each(Spelling.all)
-  io.save("farms.csv", "{header}a,East,yes,1,2,3,{spelling.cell}\n")
-  if spelling is :broken {
-    expect read_in_pieces("farms.csv", 1) fails pieces.NotInPieces {}
-  } else {
-    expect read_in_pieces("farms.csv", 1) succeeds
-  }
 }
 
 test "an odd space in a heading doesn't lose its column" with scenarios {
@@ -309,6 +217,24 @@ test "NA is a blank district, but Na is a district and NA is an id" with scenari
   expect_pairs_and_report(farms, "", pairs, stdout)
 }
 
+test "NA is the same as a blank district or number, whichever reader it's sent to" (
+  seed: Int,
+  count: u8,
+  piece_size: PieceSize,
+) with Fs, Disk, FileInfo, FileControl = FakeDisk.new() {
+  var rng = random.new(seed)
+  lines = any_rows(edit rng, count / 4, 4).map(row => "{row.known()},")
+  spellings = ["NA", " NA", "NA\t", "\u{a0}NA\u{3000}", "\"NA\""]
+  respelled = lines.map(line => {
+    cells: List<Text> =
+      line.split(',').map(cell => if cell.is_empty() { spellings[rng.below(5)] } else { cell })
+    cells.join(",") + "\n"
+  })
+
+  expected = matching_of(lines.map(line => "{line}\n"), usual_piece_size)
+  expect matching_of(respelled, each(piece_size, usual_piece_size)) == expected
+}
+
 test "a blank row is skipped, however many cells it has and wherever it is" with scenarios {
   lines = [
     ",,,,,,",
@@ -376,4 +302,79 @@ test "a line number counts the blank rows" with scenarios {
     expect run_command("farms.csv")
       == refused("a row has a different number of cells than the header, on line 6")
   })
+}
+
+test "blank rows change nothing but the line numbers, whichever reader they're sent to" (
+  seed: Int,
+  count: u8,
+  piece_size: PieceSize,
+) with Fs, Disk, FileInfo, FileControl = FakeDisk.new() {
+  var rng = random.new(seed)
+  var lines = any_rows(edit rng, count / 8, 4).map(row => "{row.known()},1\n")
+  lines.insert(0, header)
+  expected = survey.parse(lines.join(""))
+  for _ in 0..=rng.below(6) {
+    lines.insert(rng.below(lines.size + 1), any_blank_row(edit rng))
+  }
+
+  text = each("", "\u{feff}") + lines.join("")
+  io.save("farms.csv", text)
+  expect read_survey("farms.csv", piece_size) == expected
+
+  // A row with anything in it is still read.
+  (line, complaint) = each(
+    (",,x", "a row has a different number of cells than the header, on line #"),
+    (",,,,,,,x", "a row has a different number of cells than the header, on line #"),
+    (",NA,,,,,", "line #: farm should be an id"),
+  )
+  io.save("farms.csv", text + line)
+  message = complaint.replace("#", "{text.count("\n") + 1}")
+  expect read_survey("farms.csv", piece_size) fails Failure { exit: :bad_input, message: found }
+    and found == message
+}
+
+test "a file of several pieces is refused, or read, just as a small one is" with scenarios {
+  set_time_limit(120s)
+  lines = small_survey.lines()
+  notes = "x".repeat(usual_piece_size / 4)
+  large = lines[0] + ",\n" + lines[1..].map(line => "{line},{notes}\n").join("")
+  with_farms(large, () => {
+    expect run_command("farms.csv") == CommandResult { stdout: small_report }
+    write_file("farms.csv", large.replace(notes, "\"{notes}\n\""))
+    expect run_command("farms.csv") == CommandResult { stdout: small_report }
+    write_file("farms.csv", large.replace("s,West", "a,West"))
+    expect run_command("farms.csv") == refused("line 11: farm a is also on line 2")
+    write_file("farms.csv", large.replace("s,West,no", "s,West,maybe"))
+    expect run_command("farms.csv") == refused("line 11: enrolled should be yes or no")
+  })
+}
+
+test "a harvest cell can decide which reader is used"
+    with Fs, Disk, FileInfo, FileControl = FakeDisk.new() {
+  spelling = each(Spelling.all)
+  io.save("farms.csv", "{header}a,East,yes,1,2,3,{spelling.cell}\n")
+  if spelling is :broken {
+    expect read_in_pieces("farms.csv", 1) fails pieces.NotInPieces {}
+  } else {
+    expect read_in_pieces("farms.csv", 1) succeeds
+  }
+}
+
+test "harvests change no pair, whichever reader they send the file to" (
+  seed: Int,
+  count: u8,
+  piece_size: PieceSize,
+  spellings: [Spelling; 2],
+) with Fs, Disk, FileInfo, FileControl = FakeDisk.new() {
+  var rng = random.new(seed)
+  known = if rng.chance(0.5) {
+    any_rows(edit rng, count, 4).map(row => row.known())
+  } else {
+    varied_lines(edit rng, count).map(line => "{line.cut_last(',').0}")
+  }
+
+  expected = matching_of(known.map(line => "{line},1\n"), usual_piece_size)
+  var lines = known.map(line => "{line},{spellings[Int(rng.chance(0.1))].cell}\n")
+  rng.shuffle(edit lines)
+  expect matching_of(lines, piece_size) == expected
 }
