@@ -57,6 +57,13 @@ test "bad input is refused" with scenarios {
   })
 }
 
+test "an id that's repeated with spaces around it is refused" with scenarios {
+  lines = "E1,Tafo,yes,250,12,3,310\nC1,Tafo,no,252,12,3,262\n E1 ,Suhum,no,297,20,5,301\n"
+  with_farms(header + lines, () => {
+    expect run_command("farms.csv") == refused("line 4: farm E1 is also on line 2")
+  })
+}
+
 test "damaged input is refused or reported on" (position: u16, new_byte: u8?) with scenarios {
   var input = copy small_survey.bytes
   index = Int(position) % input.size
@@ -72,6 +79,68 @@ test "damaged input is refused or reported on" (position: u16, new_byte: u8?) wi
       expect result.exit_code == if is_done { 0 } else { 1 }
       expect result.stderr.is_empty() and not result.stdout.contains("NaN")
     }
+  })
+}
+
+test "a spreadsheet's export is read, with its own order, spellings and line ends" with scenarios {
+  lines = """
+    Acreage,Officer,Enrolled,Farm,earlier_yield_kg,earlier_yield_bags,Tree Age,District,later_harvest
+    3,Ama,TRUE,E1,256,4,0,Tafo,310
+    5,Ama,1,E2,320,5,0,Tafo,355
+    4,Kofi,Yes,E3,192,3,0,Tafo,243
+    2,Kofi,true,E4,288,4.5,0,Tafo,338
+    3.1,Ama,FALSE,C1,256,4,0,Tafo,262
+    5,Ama,0,C2,320,5,0,Tafo,321
+    3.8,Kofi,No,C3,192,3,0,Tafo,204
+    2.2,Kofi,false,C4,288,4.5,0,Tafo,290
+    6,Kofi,no,C5,128,2,0,Tafo,140
+
+    """
+
+  stdout = """
+    Farms
+      4 enrolled, 5 outside the program
+      Measured on: earlier_yield_kg, earlier_yield_bags, tree_age, acreage
+      Constant or redundant: earlier_yield_bags, tree_age
+      Ignored columns: officer
+
+    Matching (reuse limit 1, distance at most 2)
+      district  enrolled  matched  usable outside  used
+      Tafo             4        4               5     4
+      Matched 4 of 4 enrolled farms.
+      Pairs are 0.099 apart on average, and 0.158 at most.
+      With no districts or reuse limit, the average would be 0.099.
+
+    Unmatched enrolled farms: 0
+
+    Balance before matching
+      mean of             enrolled  outside  difference  variance ratio
+      earlier_yield_kg       264.0    236.8      +0.407           0.503  means differ
+      earlier_yield_bags     4.125    3.700      +0.407           0.503  means differ
+      tree_age                   0        0       0.000           1.000  alike
+      acreage                3.500    4.020      -0.371           0.734  means differ
+
+    Balance after matching
+      mean of             enrolled  outside  difference  variance ratio
+      earlier_yield_kg       264.0    264.0       0.000           1.000  alike
+      earlier_yield_bags     4.125    4.125       0.000           1.000  alike
+      tree_age                   0        0       0.000           1.000  alike
+      acreage                3.500    3.525      -0.020           1.194  alike
+      The standard: means within 0.1 standard deviations, variances within a factor of 2.
+      The pairs meet it.
+
+    Difference in later_harvest
+      Over 4 pairs, enrolled farms averaged 311.50 and their comparisons 269.25.
+      The pairs' remaining differences explain -0.02 of that gap.
+      Estimated difference: +42.27 (standard error 3.50)
+      95% confidence interval: +31.12 to +53.41
+
+    An estimate is for the matched farms, and allows only for what was measured.
+
+    """
+
+  with_farms("\u{feff}" + lines.replace("\n", "\r\n"), () => {
+    expect run_command("farms.csv") == CommandResult { stdout }
   })
 }
 

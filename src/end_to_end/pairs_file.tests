@@ -292,6 +292,62 @@ test "a reused comparison's harvest is in each of its rows" with scenarios {
   expect_pairs_and_report(farms, "--reuse 2 --harvests", pairs, stdout)
 }
 
+test "pairs that all share one comparison have their figures, but no estimate" with scenarios {
+  farms = """
+    farm,district,enrolled,earlier_yield,tree_age,acreage,later_harvest
+    E1,Tafo,yes,250,12,3,310
+    E2,Tafo,yes,250,12,3,287.5
+    C1,Tafo,no,250,12,3,262
+    C2,Tafo,no,180,25,6,190
+    C3,Suhum,no,320,19,2,330
+    C4,Suhum,no,210,8,5,221
+
+    """
+
+  pairs = """
+    farm,district,comparison,distance,unmatched_reason,nearest_anywhere,nearest_district,nearest_distance,later_harvest,comparison_later_harvest,difference_later_harvest
+    E1,Tafo,C1,0.0000,,C1,Tafo,0.0000,310,262,48
+    E2,Tafo,C1,0.0000,,C1,Tafo,0.0000,287.5,262,25.5
+
+    """
+
+  stdout = """
+    Farms
+      2 enrolled, 4 outside the program
+      Measured on: earlier_yield, tree_age, acreage
+
+    Matching (reuse limit 2, distance at most 2)
+      district  enrolled  matched  usable outside  used
+      Suhum            0        0               2     0
+      Tafo             2        2               2     1
+      Matched 2 of 2 enrolled farms.
+      Pairs are 0.000 apart on average, and 0.000 at most.
+      With no districts or reuse limit, the average would be 0.000.
+
+    Unmatched enrolled farms: 0
+
+    Balance before matching
+      mean of        enrolled  outside  difference  variance ratio
+      earlier_yield     250.0    240.0      +0.234           0.000  both differ
+      tree_age          12.00    16.00      -0.751           0.000  both differ
+      acreage           3.000    4.000      -0.775           0.000  both differ
+
+    Balance after matching
+      mean of        enrolled  outside  difference  variance ratio
+      earlier_yield     250.0    250.0       0.000           1.000  alike
+      tree_age          12.00    12.00       0.000           1.000  alike
+      acreage           3.000    3.000       0.000           1.000  alike
+      The standard: means within 0.1 standard deviations, variances within a factor of 2.
+      The pairs meet it.
+
+    Difference in later_harvest
+      No estimate: it needs harvested pairs with two different outside farms.
+
+    """
+
+  expect_pairs_and_report(farms, "--reuse 2 --harvests", pairs, stdout, exit_code: 1)
+}
+
 test "figures have up to six places, and columns are named as in the report" with scenarios {
   farms = """
     farm,district,enrolled,Later Harvest Tonnes,earlier_yield,tree_age,acreage,later_harvest_grams
@@ -484,4 +540,72 @@ test "odd names are escaped, and a negative difference beside them isn't" with s
     )
     expect saved.lines().has(`"'=E2","Tafo","C4","0.0636","","C4","Tafo","0.0636",287.5,300,-12.5`)
   })
+}
+
+test "a row that's quoted has its empty trimmed_reason quoted, but not its figures" with scenarios {
+  farms = """
+    farm,district,enrolled,earlier_yield,tree_age,acreage,later_harvest
+    E1,Tafo,yes,250,12,3,310
+    =E2,Tafo,yes,300,20,5,287.4
+    E3,Tafo,yes,200,25,4,243
+    E4,Tafo,yes,280,16,2,365
+    C1,Tafo,no,252,12,3,262
+    C2,Tafo,no,297,20,5,301
+    ID7,Tafo,no,201,25,4,204
+    C4,Tafo,no,278,16,2,290
+    C5,Tafo,no,150,28,6,160
+
+    """
+
+  pairs = """
+    farm,district,comparison,distance,unmatched_reason,nearest_anywhere,nearest_district,nearest_distance,trimmed_reason,later_harvest,comparison_later_harvest,difference_later_harvest
+    "'=E2","Tafo","C2","0.0783","","C2","Tafo","0.0783","",287.4,301,-13.6
+    E1,Tafo,C1,0.0522,,C1,Tafo,0.0522,,310,262,48
+    "E3","Tafo","ID7","0.0261","","ID7","Tafo","0.0261","",243,204,39
+    E4,Tafo,C4,0.0522,,C4,Tafo,0.0522,,365,290,75
+
+    """
+
+  stdout = """
+    Farms
+      4 enrolled, 5 outside the program
+      Measured on: earlier_yield, tree_age, acreage
+
+    Matching (reuse limit 1, distance at most 2)
+      district  enrolled  matched  usable outside  used
+      Tafo             4        4               5     4
+      Matched 4 of 4 enrolled farms.
+      Pairs are 0.052 apart on average, and 0.078 at most.
+      With no districts or reuse limit, the average would be 0.052.
+
+    Unmatched enrolled farms: 0
+
+    Balance before matching
+      mean of        enrolled  outside  difference  variance ratio
+      earlier_yield     257.5    235.6      +0.418           0.527  means differ
+      tree_age          18.25    20.20      -0.323           0.733  means differ
+      acreage           3.500    4.000      -0.346           0.667  means differ
+
+    Balance after matching
+      mean of        enrolled  outside  difference  variance ratio
+      earlier_yield     257.5    257.0      +0.012           1.091  alike
+      tree_age          18.25    18.25       0.000           1.000  alike
+      acreage           3.500    3.500       0.000           1.000  alike
+      The standard: means within 0.1 standard deviations, variances within a factor of 2.
+      The pairs meet it.
+
+    Trimming (at most 10% of the pairs, goal for means 0.08)
+      None is needed.
+
+    Difference in later_harvest
+      Over 4 pairs, enrolled farms averaged 301.35 and their comparisons 264.25.
+      The pairs' remaining differences explain +0.51 of that gap.
+      Estimated difference: +36.59 (standard error 19.19)
+      95% confidence interval: -24.48 to +97.66
+
+    An estimate is for the matched farms, and allows only for what was measured.
+
+    """
+
+  expect_pairs_and_report(farms, "--trim 10 --harvests", pairs, stdout)
 }

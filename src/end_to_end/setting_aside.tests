@@ -1,6 +1,6 @@
 // Which farms take no part, and how they're listed or counted.
 import random
-import server/scenarios { write_file }
+import server/scenarios { CommandResult, run_command, write_file }
 import ../audit { add_codes, any_rows }
 import ./command { expect_pairs_and_report, run_with_pairs, with_farms }
 import ./surveys { in_other_units }
@@ -224,6 +224,67 @@ test "a blank is named before a large value, and harvests aren't screened" with 
     """
 
   expect_pairs_and_report(farms, "--harvests", pairs, stdout)
+}
+
+test "outside farms' blanks are counted in the order of their districts and ids" with scenarios {
+  farms = """
+    farm,district,enrolled,earlier_yield,tree_age,acreage,later_harvest
+    E1,Tafo,yes,250,12,3,310
+    E2,Tafo,yes,300,12,3,335
+    E3,Tafo,yes,200,12,3,243
+    C1,Tafo,no,252,14,3,262
+    C2,Tafo,no,297,14,3,301
+    C3,Tafo,no,201,14,3,204
+    C4,Tafo,no,,20,4,270
+    C5,Suhum,no,240,20,,236
+    C6,Suhum,no,230,NA,5,228
+    C7,Offinso,no,260,999,4,255
+    C8,Tafo,no,280,9,,281
+    C9,Tafo,no,170,30,7,175
+
+    """
+
+  stdout = """
+    Farms
+      3 enrolled, 9 outside the program
+      Measured on: earlier_yield, tree_age, acreage
+      Set aside for a blank acreage: 2 outside farms
+      Set aside for a blank tree_age: 1 outside farm
+      Set aside for a blank earlier_yield: 1 outside farm
+      Set aside for tree_age over ten times the median: 1 outside farm
+
+    Matching (reuse limit 1, distance at most 3)
+      district  enrolled  matched  usable outside  used
+      Tafo             3        3               4     3
+      Matched 3 of 3 enrolled farms.
+      Pairs are 2.001 apart on average, and 2.001 at most.
+      With no districts or reuse limit, the average would be 2.001.
+
+    Unmatched enrolled farms: 0
+
+    Balance before matching
+      mean of        enrolled  outside  difference  variance ratio
+      earlier_yield     250.0    230.0      +0.377           0.797  means differ
+      tree_age          12.00    18.00      -1.061           0.000  both differ
+      acreage           3.000    4.000      -0.707           0.000  both differ
+
+    Balance after matching
+      mean of        enrolled  outside  difference  variance ratio
+      earlier_yield     250.0    250.0       0.000           1.084  alike
+      tree_age          12.00    14.00   -Infinity           1.000  means differ
+      acreage           3.000    3.000       0.000           1.000  alike
+      The standard: means within 0.1 standard deviations, variances within a factor of 2.
+      The pairs don't meet it.
+
+    Difference in later_harvest
+      No estimate: the groups remain too different.
+      A larger --trim or --reuse, or a smaller --max-distance, may bring them closer.
+
+    """
+
+  with_farms(farms, () => {
+    expect run_command("farms.csv --max-distance 3") == CommandResult { exit_code: 1, stdout }
+  })
 }
 
 test "moving the decimal point doesn't change who is set aside" (seed: Int, count: u8)

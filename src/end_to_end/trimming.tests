@@ -1,7 +1,7 @@
 // Which pairs --trim lets go, and what the report and the pairs file then say.
 import server/scenarios { CommandResult, read_file, run_command }
 import ../samples { header, header_without_harvests }
-import ./command { run_with_pairs, with_farms }
+import ./command { expect_pairs_and_report, run_with_pairs, with_farms }
 import ./surveys { lopsided_survey, trimming_heading }
 
 const lopsided_matching = """
@@ -88,6 +88,27 @@ const lopsided_pairs = """
   E16,Tafo,F22,0.4918,,F22,Tafo,0.4918,
   E18,Tafo,F24,0.9807,,F12,Suhum,0.9213,
   E07,Tafo,,,tree_age is blank,,,,
+
+  """
+
+// E6 spoils the balance, E7 is set aside, E8 has no outside farm, and two lack a second harvest.
+const two_seasons_survey = """
+  farm,district,enrolled,earlier_yield,tree_age,acreage,later_harvest_2025,later_harvest_2026
+  E1,Tafo,yes,250,12,3,310,322
+  E2,Tafo,yes,300,20,5,335,351
+  E3,Tafo,yes,200,25,4,243,
+  E4,Suhum,yes,280,16,2,365,340
+  E5,Suhum,yes,220,9,6,270,
+  E6,Suhum,yes,330,18,4,390,395
+  E7,Suhum,yes,9999,14,3,305,310
+  E8,Offinso,yes,240,22,5,281,290
+  C1,Tafo,no,240,12,3,262,255
+  C2,Tafo,no,291,20,5,301,296
+  C3,Tafo,no,214,25,4,204,221
+  C4,Suhum,no,273,16,2,290,281
+  C5,Suhum,no,231,9,6,215,240
+  C6,Suhum,no,278,18,4,283,279
+  C7,Suhum,no,150,28,7,160,158
 
   """
 
@@ -411,4 +432,149 @@ test "an odd column name in a reason breaks neither the pairs file nor the repor
     expect result.report.contains("  E17  Suhum  higher earlier_yield,")
       and not result.report.contains("\u{1b}")
   })
+}
+
+test "without trimming, pairs that are too different show neither season's harvests"
+    with scenarios {
+  pairs = """
+    farm,district,comparison,distance,unmatched_reason,nearest_anywhere,nearest_district,nearest_distance,later_harvest_2025,comparison_later_harvest_2025,difference_later_harvest_2025,later_harvest_2026,comparison_later_harvest_2026,difference_later_harvest_2026
+    E8,Offinso,,,its district has no usable outside farm,C6,Suhum,0.9806,,,,,,
+    E4,Suhum,C4,0.1745,,C4,Suhum,0.1745,,,,,,
+    E5,Suhum,C5,0.2742,,C5,Suhum,0.2742,,,,,,
+    E6,Suhum,C6,1.2961,,C2,Tafo,0.9020,,,,,,
+    E1,Tafo,C1,0.2492,,C1,Tafo,0.2492,,,,,,
+    E2,Tafo,C2,0.2243,,C2,Tafo,0.2243,,,,,,
+    E3,Tafo,C3,0.3489,,C3,Tafo,0.3489,,,,,,
+    E7,Suhum,,,earlier_yield is over ten times the median,,,,,,,,,
+
+    """
+
+  stdout = """
+    Farms
+      8 enrolled, 7 outside the program
+      Measured on: earlier_yield, tree_age, acreage
+
+    Matching (reuse limit 1, distance at most 2)
+      district  enrolled  matched  usable outside  used
+      Offinso          1        0               0     0
+      Suhum            4        3               4     3
+      Tafo             3        3               3     3
+      Matched 6 of 8 enrolled farms.
+      Pairs are 0.428 apart on average, and 1.296 at most.
+      With no districts or reuse limit, the average would be 0.362.
+
+    Unmatched enrolled farms: 2
+      E8  Offinso  its district has no usable outside farm
+      E7  Suhum    earlier_yield is over ten times the median
+
+    Balance before matching
+      mean of        enrolled  outside  difference  variance ratio
+      earlier_yield     260.0    239.6      +0.434           0.901  means differ
+      tree_age          17.43    18.29      -0.138           0.687  means differ
+      acreage           4.143    4.429      -0.185           0.613  means differ
+
+    Balance after matching
+      mean of        enrolled  outside  difference  variance ratio
+      earlier_yield     263.3    254.5      +0.216           2.621  both differ
+      tree_age          16.67    16.67       0.000           1.000  alike
+      acreage           4.000    4.000       0.000           1.000  alike
+      The standard: means within 0.1 standard deviations, variances within a factor of 2.
+      The pairs don't meet it.
+
+    Difference in later_harvest_2025
+      No estimate: the groups remain too different.
+      A larger --trim or --reuse, or a smaller --max-distance, may bring them closer.
+
+    Difference in later_harvest_2026
+      No estimate: the groups remain too different.
+      A larger --trim or --reuse, or a smaller --max-distance, may bring them closer.
+
+    """
+
+  expect_pairs_and_report(two_seasons_survey, "--harvests", pairs, stdout, exit_code: 1)
+}
+
+test "trimming can earn one season's estimate and figures, and not the other's" with scenarios {
+  pairs = """
+    farm,district,comparison,distance,unmatched_reason,nearest_anywhere,nearest_district,nearest_distance,trimmed_reason,later_harvest_2025,comparison_later_harvest_2025,difference_later_harvest_2025,later_harvest_2026,comparison_later_harvest_2026,difference_later_harvest_2026
+    E8,Offinso,,,its district has no usable outside farm,C6,Suhum,0.9806,,,,,,,
+    E4,Suhum,C4,0.1745,,C4,Suhum,0.1745,,365,290,75,,,
+    E5,Suhum,C5,0.2742,,C5,Suhum,0.2742,,270,215,55,,,
+    E6,Suhum,C6,1.2961,,C2,Tafo,0.9020,higher earlier_yield than its comparison,,,,,,
+    E1,Tafo,C1,0.2492,,C1,Tafo,0.2492,,310,262,48,,,
+    E2,Tafo,C2,0.2243,,C2,Tafo,0.2243,,335,301,34,,,
+    E3,Tafo,C3,0.3489,,C3,Tafo,0.3489,,243,204,39,,,
+    E7,Suhum,,,earlier_yield is over ten times the median,,,,,,,,,,
+
+    """
+
+  stdout = """
+    Farms
+      8 enrolled, 7 outside the program
+      Measured on: earlier_yield, tree_age, acreage
+
+    Matching (reuse limit 1, distance at most 2)
+      district  enrolled  matched  usable outside  used
+      Offinso          1        0               0     0
+      Suhum            4        3               4     3
+      Tafo             3        3               3     3
+      Matched 6 of 8 enrolled farms.
+      Pairs are 0.428 apart on average, and 1.296 at most.
+      With no districts or reuse limit, the average would be 0.362.
+
+    Unmatched enrolled farms: 2
+      E8  Offinso  its district has no usable outside farm
+      E7  Suhum    earlier_yield is over ten times the median
+
+    Balance before matching
+      mean of        enrolled  outside  difference  variance ratio
+      earlier_yield     260.0    239.6      +0.434           0.901  means differ
+      tree_age          17.43    18.29      -0.138           0.687  means differ
+      acreage           4.143    4.429      -0.185           0.613  means differ
+
+    Balance after matching
+      mean of        enrolled  outside  difference  variance ratio
+      earlier_yield     263.3    254.5      +0.216           2.621  both differ
+      tree_age          16.67    16.67       0.000           1.000  alike
+      acreage           4.000    4.000       0.000           1.000  alike
+      The standard: means within 0.1 standard deviations, variances within a factor of 2.
+      The pairs don't meet it.
+
+    Trimming (at most 20% of the pairs, goal for means 0.08)
+      Trimmed 1 of 6 pairs.
+      E6  Suhum  higher earlier_yield than its comparison
+
+    Balance after trimming
+      mean of        enrolled  outside  difference  variance ratio
+      earlier_yield     250.0    249.8      +0.005           1.714  alike
+      tree_age          16.40    16.40       0.000           1.000  alike
+      acreage           4.000    4.000       0.000           1.000  alike
+      The kept pairs meet the standard.
+
+    The average enrolled farm
+                      kept  trimmed  unmatched
+      farms              5        1          1
+      earlier_yield  250.0    330.0      240.0
+      tree_age       16.40    18.00      22.00
+      acreage        4.000    4.000      5.000
+
+    Difference in later_harvest_2025
+      Over 5 pairs, enrolled farms averaged 304.60 and their comparisons 254.40.
+      The pairs' remaining differences explain +0.25 of that gap.
+      Estimated difference: +49.95 (standard error 9.02)
+      95% confidence interval: +24.92 to +74.98
+
+    Difference in later_harvest_2026
+      Left out for a blank harvest: 2 pairs.
+      No estimate: the pairs that remain are too different.
+      mean of        enrolled  outside  difference  variance ratio
+      earlier_yield     276.7    268.0      +0.340           0.947  means differ
+      tree_age          16.00    16.00       0.000           1.000  alike
+      acreage           3.333    3.333       0.000           1.000  alike
+
+    An estimate is for the kept farms, and allows only for what was measured.
+
+    """
+
+  expect_pairs_and_report(two_seasons_survey, "--trim 20 --harvests", pairs, stdout, exit_code: 1)
 }
