@@ -2,6 +2,7 @@
 // else, so no later harvest may be added to them.
 import ./columns { Column }
 import ./ids { Ids }
+import ./screening { Fault }
 
 // A position in `Farms.district_names`.
 pub type District = Size
@@ -36,10 +37,6 @@ pub fn Group.district_of(self, farm: Size) -> District {
 
   @starts[1..].partition_point(end => end <= farm)
 }
-
-// The first of the needed columns that a farm leaves blank, or else the first of its measurements
-// that's over ten times the median.
-pub type Fault = blank(column: Text) | too_large(column: Text)
 
 // A farm that takes no part. The others are usable.
 pub data SetAside { id: Text, district: District, fault: Fault }

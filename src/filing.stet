@@ -1,21 +1,8 @@
 // What it means for the farms to be the file's rows, for use in claims.
 part of survey
 
-spec fn has_blank(given: Rows, row: Int) -> Bool {
-  given.districts.get(row) == (given.district_names.get("") else u32.max_value())
-    or any column in given.measurements { column.value(row) is none }
-}
-
-spec fn is_too_large(given: Rows, ceilings: [F64], row: Int, nth: Int) -> Bool {
-  given.measurements.get(nth) is some(column)
-    and ceilings.get(nth) is some(ceiling)
-    and column.is_over(row, ceiling)
-}
-
-// No harvest sets a farm aside, or harvests would decide who can be matched.
-spec fn standing_of(given: Rows, ceilings: [F64], row: Int) -> Standing {
-  is_set_aside = has_blank(given, row)
-    or any nth in 0..given.measurements.size { is_too_large(given, ceilings, row, nth) }
+spec fn standing_of(given: Rows, screen: Screen, row: Int) -> Standing {
+  is_set_aside = screen.sets_aside(given, row)
   if given.is_enrolled(row) {
     if is_set_aside { :set_aside_enrolled } else { :enrolled }
   } else if is_set_aside {
@@ -44,46 +31,21 @@ pub spec fn is_group_of(
   group: Group,
   district_names: [Text],
   given: Rows,
-  ceilings: [F64],
+  screen: Screen,
   standing: Standing,
 ) -> Bool {
   group.is_cut_into(district_names.size)
     and (every farm in 0..group.size() {
       any row in 0..given.ids.size() {
-        standing_of(given, ceilings, row) == standing
+        standing_of(given, screen, row) == standing
           and is_row(group, farm, district_names, given, row)
       }
     })
     and every row in 0..given.ids.size() {
-      if standing_of(given, ceilings, row) == standing {
+      if standing_of(given, screen, row) == standing {
         any farm in 0..group.size() { is_row(group, farm, district_names, given, row) }
       }
     }
-}
-
-spec fn leaves_blank(given: Rows, layout: Layout, row: Int, name: Str) -> Bool {
-  (given.district_name(row) == "" and layout.names.get(layout.district) == name)
-    or any nth, column in given.measurements {
-      column.value(row) is none
-        and layout.measurements.get(nth) is some(place)
-        and layout.names.get(place) == name
-    }
-}
-
-// A measurement is only blamed for its size if the row has no blank, and no earlier one is too
-// large.
-spec fn has_fault(given: Rows, ceilings: [F64], layout: Layout, row: Int, fault: Fault) -> Bool {
-  match fault {
-    :blank(name) => leaves_blank(given, layout, row, name)
-    :too_large(name) => given.district_name(row) != ""
-      and (every column in given.measurements { column.value(row) is not none })
-      and any nth in 0..given.measurements.size {
-        is_too_large(given, ceilings, row, nth)
-          and (every earlier in 0..nth { not is_too_large(given, ceilings, row, earlier) })
-          and layout.measurements.get(nth) is some(place)
-          and layout.names.get(place) == name
-      }
-  }
 }
 
 // It has the row's id and district, and the row really has the fault that it's blamed for.
@@ -91,32 +53,32 @@ spec fn is_listing_of(
   farm: SetAside,
   district_names: [Text],
   given: Rows,
-  ceilings: [F64],
+  screen: Screen,
   layout: Layout,
   row: Int,
 ) -> Bool {
   farm.id.bytes == given.ids.id(row)
     and district_names.get(farm.district) == given.district_name(row)
-    and has_fault(given, ceilings, layout, row, farm.fault)
+    and screen.has_fault(given, layout, row, farm.fault)
 }
 
 spec fn are_set_aside_rows(
   farms: [SetAside],
   district_names: [Text],
   given: Rows,
-  ceilings: [F64],
+  screen: Screen,
   layout: Layout,
 ) -> Bool {
   (every farm in farms {
     any row in 0..given.ids.size() {
-      standing_of(given, ceilings, row) is :set_aside_enrolled
-        and is_listing_of(farm, district_names, given, ceilings, layout, row)
+      standing_of(given, screen, row) is :set_aside_enrolled
+        and is_listing_of(farm, district_names, given, screen, layout, row)
     }
   })
     and every row in 0..given.ids.size() {
-      if standing_of(given, ceilings, row) is :set_aside_enrolled {
+      if standing_of(given, screen, row) is :set_aside_enrolled {
         any farm in farms {
-          is_listing_of(farm, district_names, given, ceilings, layout, row)
+          is_listing_of(farm, district_names, given, screen, layout, row)
         }
       }
     }
@@ -129,11 +91,11 @@ spec fn are_distinct(names: [Text]) -> Bool {
 }
 
 // No enrolled row is lost or listed twice, and no farm is made up or filed in the wrong place.
-pub spec fn are_the_rows(farms: Farms, given: Rows, ceilings: [F64], layout: Layout) -> Bool {
+pub spec fn are_the_rows(farms: Farms, given: Rows, screen: Screen, layout: Layout) -> Bool {
   are_distinct(farms.district_names)
-    and is_group_of(farms.enrolled, farms.district_names, given, ceilings, :enrolled)
-    and is_group_of(farms.outside, farms.district_names, given, ceilings, :outside)
-    and are_set_aside_rows(farms.set_aside_enrolled, farms.district_names, given, ceilings, layout)
+    and is_group_of(farms.enrolled, farms.district_names, given, screen, :enrolled)
+    and is_group_of(farms.outside, farms.district_names, given, screen, :outside)
+    and are_set_aside_rows(farms.set_aside_enrolled, farms.district_names, given, screen, layout)
     and farms.enrolled.size() + farms.set_aside_enrolled.size
       == range_list(0, given.ids.size()).count(row => given.is_enrolled(row))
 }

@@ -1,8 +1,9 @@
 // Accounts for each enrolled farm, whether it was measured or set aside.
 import ./blame
-import ./farms { District, Farms, Fault }
+import ./farms { District, Farms }
 import ./pairing { Outcome, Reason }
 import ./points { Hit }
+import ./screening { Fault }
 import ./study { Finding, Study }
 import ./survey { Harvest }
 import ./trimming { Trimming }

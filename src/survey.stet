@@ -3,12 +3,12 @@ part filing, proofs/survey
 
 import parallel
 import ./buckets { Buckets }
-import ./ceilings { ceiling_of }
 import ./columns { Column }
-import ./farms { Farms, Fault, Group, SetAside }
+import ./farms { Farms, Group, SetAside }
 import ./id_order
 import ./ids { Ids }
 import ./rows { Layout, Rows }
+import ./screening { Fault, Screen }
 
 // One season's harvests, in the order of `Farms.enrolled` and `Farms.outside`.
 pub data Harvest { name: Text, enrolled: Column, outside: Column }
@@ -23,64 +23,34 @@ const standings: [[Standing; 2]; 2] = [
   [:set_aside_outside, :set_aside_enrolled],
 ]
 
-// The rows' numbers, sorted by standing, then by district and then by id. `ceilings` has one for
-// each measurement.
-type Sorted { ceilings: List<F64>, district_names: List<Text>, rows: Buckets }
-
-// Says which of `count` rows, from `first` on, leave their district or a measurement blank.
-fn blanks_in(given: Rows, first: Size, count: Size) -> List<Bool> {
-  claim result.size == count
-  claim every offset, flag in result { flag == has_blank(given, first + offset) }
-
-  nameless = given.district_names.get("") else u32.max_value()
-  var flags = given.districts[first..][..count].map(district => district == nameless)
-  for column in given.measurements { column.flag_blanks(edit flags, first) }
-
-  flags
-}
-
-fn ceilings_of(given: Rows) -> List<F64> {
-  claim result.size == given.measurements.size
-
-  blanks = blanks_in(given, 0, given.districts.size)
-  parallel.map(given.measurements, column => ceiling_of(column, blanks))
-}
+// The rows' numbers, sorted by standing, then by district and then by id.
+type Sorted { district_names: List<Text>, rows: Buckets }
 
 // `ranks` has the position in `district_names` of each of the rows' own districts.
-fn classify(edit classes: [u32], first: Size, given: Rows, ceilings: [F64], ranks: [Int]) {
+fn fill_classes(edit classes: [u32], first: Size, given: Rows, screen: Screen, ranks: [Int]) {
   claim every offset, class in classes {
     row = first + offset
     row < given.districts.size
       and given.districts[row] < ranks.size
-      and class == Int(standing_of(given, ceilings, row)) * ranks.size + ranks[given.districts[row]]
+      and class == Int(standing_of(given, screen, row)) * ranks.size + ranks[given.districts[row]]
   }
 
-  var set_aside = blanks_in(given, first, classes.size)
-  for done, column in given.measurements {
-    invariant every offset, flag in set_aside {
-      flag
-        == (has_blank(given, first + offset)
-          or any other in 0..done { is_too_large(given, ceilings, first + offset, other) })
-    }
-
-    column.flag_over(edit set_aside, first, ceilings[done])
-  }
-
+  is_set_aside = screen.flags_for(given, first, classes.size)
   for offset, edit class in classes {
-    standing = standings[Int(set_aside[offset])][Int(given.enrolled[first + offset])]
+    standing = standings[Int(is_set_aside[offset])][Int(given.enrolled[first + offset])]
     class = u32(Int(standing) * ranks.size + ranks[given.districts[first + offset]])
   }
 }
 
 // Numbers each row's standing and district together, in the order that they're sorted in.
-fn classes_of(given: Rows, ceilings: [F64], district_names: [Text]) -> List<u32> {
+fn classes_of(given: Rows, screen: Screen, district_names: [Text]) -> List<u32> {
   proved require district_names.size == given.district_names.size
-  claim every row, class in result { is_class_of(class, given, ceilings, row, district_names) }
+  claim every row, class in result { is_class_of(class, given, screen, row, district_names) }
 
   ranks = given.district_names.keys().map(name => rank_of(name, district_names))
   var classes = List.filled(given.districts.size, u32(0))
   classes.parallel_chunks(8192, (first, edit part) => {
-    classify(edit part, first, given, ceilings, ranks)
+    fill_classes(edit part, first, given, screen, ranks)
   })
 
   classes
@@ -94,21 +64,18 @@ fn rank_of(name: Str, sorted_names: [Text]) -> Int {
   rank
 }
 
-fn Sorted.of(given: Rows, by_id: [u32]) -> Sorted {
+fn Sorted.of(given: Rows, screen: Screen, by_id: [u32]) -> Sorted {
   proved require is_permutation(by_id.map(row => Int(row)), range_list(0, given.ids.size()))
-  claim result.is_of(given) and are_distinct(result.district_names)
-  claim identical(result.ceilings, ceilings_of(given))
+  claim result.is_of(given, screen) and are_distinct(result.district_names)
 
-  ceilings = ceilings_of(given)
   district_names = given.district_names.keys().sorted()
   classes = {
-    by_row = classes_of(given, ceilings, district_names)
+    by_row = classes_of(given, screen, district_names)
     parallel.map(by_id, row => by_row[row])
   }
 
   class_count = Standing.all.size * district_names.size
   sorted = Sorted {
-    ceilings,
     district_names,
     rows: buckets.sort_as(by_id.size, class_count, nth => classes[nth], nth => by_id[nth]),
   }
@@ -116,7 +83,7 @@ fn Sorted.of(given: Rows, by_id: [u32]) -> Sorted {
   spec keys = classes.map(class => Int(class))
   prove keys == range_list(0, by_id.size).map(nth => Int(classes[nth]))
   prove by_id == range_list(0, by_id.size).map(nth => by_id[nth])
-  proof classes_sort_rows(sorted, given, keys, by_id)
+  proof classes_sort_rows(sorted, given, screen, keys, by_id)
   sorted
 }
 
@@ -162,58 +129,39 @@ fn Sorted.split(self, take columns: List<Column>) -> (List<Column>, List<Column>
   (enrolled, outside)
 }
 
-// `names` are those of `given.district_names`.
-fn fault_of(given: Rows, ceilings: [F64], layout: Layout, names: [Text], row: Size) -> Fault {
-  proved require names == given.district_names.keys()
-  claim has_fault(given, ceilings, layout, row, result)
-
-  if names[given.districts[row]].is_empty() { return :blank(layout.names[layout.district]) }
-  if given.measurements.find_where(column => column.is_blank(row)) is some(nth) {
-    return :blank(layout.names[layout.measurements[nth]])
-  }
-
-  for nth, column in given.measurements {
-    if column.amount(row) > ceilings[nth] {
-      return :too_large(layout.names[layout.measurements[nth]])
-    }
-  }
-
-  panic("a farm is only set aside for a fault")
-}
-
-fn Sorted.set_aside_enrolled(self, given: Rows, layout: Layout) -> List<SetAside> {
+fn Sorted.set_aside_enrolled(self, given: Rows, screen: Screen, layout: Layout) -> List<SetAside> {
   claim result.size == @listed(:set_aside_enrolled).size
   claim every nth, row in @listed(:set_aside_enrolled) {
-    is_listing_of(result[nth], @district_names, given, @ceilings, layout, row)
+    is_listing_of(result[nth], @district_names, given, screen, layout, row)
   }
 
   names = given.district_names.keys()
   @rows_of(:set_aside_enrolled).map(row => SetAside {
     id: given.ids.at(row),
     district: rank_of(names[given.districts[row]], @district_names),
-    fault: fault_of(given, @ceilings, layout, names, row),
+    fault: screen.fault_of(given, layout, names, row),
   })
 }
 
-fn Sorted.set_aside_outside(self, given: Rows, layout: Layout) -> Map<Fault, Int> {
+fn Sorted.set_aside_outside(self, given: Rows, screen: Screen, layout: Layout) -> Map<Fault, Int> {
   names = given.district_names.keys()
   var counts = Map<Fault, Int>()
   for row in @rows_of(:set_aside_outside) {
-    counts.increment(fault_of(given, @ceilings, layout, names, row))
+    counts.increment(screen.fault_of(given, layout, names, row))
   }
 
   counts
 }
 
-fn Sorted.farms(self, layout: Layout, take given: Rows) -> Farms {
-  proved require @is_of(given) and are_distinct(@district_names)
-  claim are_the_rows(result, old given, @ceilings, layout)
+fn Sorted.farms(self, take given: Rows, screen: Screen, layout: Layout) -> Farms {
+  proved require @is_of(given, screen) and are_distinct(@district_names)
+  claim are_the_rows(result, old given, screen, layout)
   claim @has_ids_of(result.enrolled, :enrolled, (old given).ids)
     and @has_ids_of(result.outside, :outside, (old given).ids)
 
   (set_aside_enrolled, set_aside_outside) = parallel.both_complete(
-    () => @set_aside_enrolled(given, layout),
-    () => @set_aside_outside(given, layout),
+    () => @set_aside_enrolled(given, screen, layout),
+    () => @set_aside_outside(given, screen, layout),
   )
 
   (given.districts, given.enrolled) = ([], [])
@@ -228,9 +176,9 @@ fn Sorted.farms(self, layout: Layout, take given: Rows) -> Farms {
     set_aside_outside,
   }
 
-  proof group_is_its_rows(self, old given, farms.enrolled, :enrolled)
-  proof group_is_its_rows(self, old given, farms.outside, :outside)
-  proof set_aside_are_their_rows(self, old given, layout, farms.set_aside_enrolled)
+  proof group_is_its_rows(self, old given, screen, farms.enrolled, :enrolled)
+  proof group_is_its_rows(self, old given, screen, farms.outside, :outside)
+  proof set_aside_are_their_rows(self, old given, screen, layout, farms.set_aside_enrolled)
   farms
 }
 
@@ -268,7 +216,7 @@ fn ignored_columns_of(layout: Layout) -> List<Text> {
 pub fn Survey.of(layout: Layout, take given: Rows) -> Survey {
   claim if succeeds {
     known = without_harvests(old given)
-    are_the_rows(result.farms, known, ceilings_of(known), layout)
+    are_the_rows(result.farms, known, Screen.of(known), layout)
   }
 
   // Each harvest stays with its farm, under its own column's name.
@@ -283,11 +231,13 @@ pub fn Survey.of(layout: Layout, take given: Rows) -> Survey {
   }
 
   harvests = replace(edit given.harvests, [])
-  sorted = Sorted.of(given, id_order.rows_of(given.ids))
-  proof listed_rows(sorted, given, :enrolled)
-  proof listed_rows(sorted, given, :outside)
+  by_id = id_order.rows_of(given.ids)
+  screen = Screen.of(given)
+  sorted = Sorted.of(given, screen, by_id)
+  proof listed_rows(sorted, given, screen, :enrolled)
+  proof listed_rows(sorted, given, screen, :outside)
   Survey {
-    farms: sorted.farms(layout, given),
+    farms: sorted.farms(given, screen, layout),
     harvests: sorted.harvests(layout, harvests),
     ignored_columns: ignored_columns_of(layout),
   }
