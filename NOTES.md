@@ -39,8 +39,9 @@
 
 ### Setting farms aside
 - A farm is blamed for its first blank, the district before the measurements. With no blank, it's
-  blamed for its first measurement in the balance table that's over ten times the median. The counts of
-  outside farms for those follow the counts for blanks, in the balance table's order.
+  blamed for its first measurement in the balance table that's over ten times the median.
+- The report counts the outside farms' blanks first, in the order that they're met by district and then
+  by id. The counts for over ten times the median follow, in the balance table's order.
 - A measurement with no value above 0 has no median, and sets nobody aside.
 
 ### Matching

@@ -7,6 +7,7 @@ import ./effect { Effect }
 import ./farms { Farms }
 import ./pairing { Limits }
 import ./roll_call { Entry, RollCall }
+import ./screening { Fault }
 import ./study { Comparison, Finding, Study }
 import ./survey { Survey }
 import ./trimming
@@ -55,8 +56,16 @@ fn add_names(edit out: Text, label: Str, names: [Text]) {
   if not names.is_empty() { out.add("  {label}: {safe(names.join(", "))}\n") }
 }
 
-fn add_set_aside(edit out: Text, cause: Str, count: Int) {
-  out.add("  Set aside for {safe(cause)}: {counted(count, "outside farm")}\n")
+// The blanks come as they were first met, going by district and then by id, and the large amounts
+// follow in the balance table's order. Each order was set with its own rule, and NOTES.md has both.
+fn add_set_aside(edit out: Text, farms: Farms) {
+  blanks = farms.set_aside_outside.keys().filter(fault => fault is :blank(_))
+  large_amounts = farms.measurement_names.map(column => Fault.too_large(column))
+  for fault in blanks + large_amounts {
+    if farms.set_aside_outside.get(fault) is some(count) {
+      out.add("  Set aside for {safe(fault.as_phrase())}: {counted(count, "outside farm")}\n")
+    }
+  }
 }
 
 fn add_farms(edit out: Text, given: Survey, found: Study) {
@@ -69,15 +78,7 @@ fn add_farms(edit out: Text, given: Survey, found: Study) {
   add_names(edit out, "Measured on", farms.measurement_names)
   add_names(edit out, "Constant or redundant", found.redundant_measurements)
   add_names(edit out, "Ignored columns", given.ignored_columns)
-  for fault, count in farms.set_aside_outside {
-    if fault is :blank(column) { add_set_aside(edit out, "a blank {column}", count) }
-  }
-
-  for column in farms.measurement_names {
-    if farms.set_aside_outside.get(:too_large(column)) is some(count) {
-      add_set_aside(edit out, "{column} over ten times the median", count)
-    }
-  }
+  add_set_aside(edit out, farms)
 }
 
 type Tally { enrolled: Int = 0, matched: Int = 0, used: Int = 0 }

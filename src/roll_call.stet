@@ -155,8 +155,7 @@ pub fn Entry.reason(self) -> Text? {
 
   match @status {
     :matched(_) => none
-    :set_aside(:blank(column)) => "{column} is blank"
-    :set_aside(:too_large(column)) => "{column} is over ten times the median"
+    :set_aside(fault) => fault.as_sentence()
     :unmatched(:no_outside_farms) => "its district has no usable outside farm"
     :unmatched(:none_close_enough(distance)) =>
       "the nearest in its district is too far ({distance.to_fixed(3)})"

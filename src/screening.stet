@@ -13,6 +13,24 @@ import ./rows { Layout, Rows }
 // that's over its ceiling.
 pub type Fault = blank(column: Text) | too_large(column: Text)
 
+const over_ceiling = "over ten times the median"
+
+// Says why an enrolled farm has no comparison.
+pub fn Fault.as_sentence(self) -> Text {
+  match self {
+    :blank(column) => "{column} is blank"
+    :too_large(column) => "{column} is {over_ceiling}"
+  }
+}
+
+// Completes "Set aside for".
+pub fn Fault.as_phrase(self) -> Text {
+  match self {
+    :blank(column) => "a blank {column}"
+    :too_large(column) => "{column} {over_ceiling}"
+  }
+}
+
 // Says which of `count` rows, from `first` on, leave their district or a measurement blank.
 fn blanks_in(given: Rows, first: Size, count: Size) -> List<Bool> {
   claim result.size == count
