@@ -6,42 +6,48 @@ import ./figures
 import ./roll_call { Entry, RollCall }
 import ./survey { Harvest }
 
-const columns: List<Text> = [
-  "farm", "district", "comparison", "distance", "unmatched_reason",
-  "nearest_anywhere", "nearest_district", "nearest_distance",
-]
+// The columns that tell of the matching, in their order. Any harvests' columns follow them.
+type Heading =
+  | farm
+  | district
+  | comparison
+  | distance
+  | unmatched_reason
+  | nearest_anywhere
+  | nearest_district
+  | nearest_distance
+  | trimmed_reason
 
-fn has_trimmed_column(roll: RollCall) -> Bool { roll.trimming.percent > 0 }
-
-fn header(roll: RollCall) -> List<Text> {
-  if has_trimmed_column(roll) { columns + ["trimmed_reason"] } else { columns }
+fn headings_for(roll: RollCall) -> List<Heading> {
+  Heading.all.filter(heading => heading != :trimmed_reason or roll.trimming.percent > 0)
 }
 
-fn row(entry: Entry, roll: RollCall) -> List<Text> {
-  (farms, partner, nearest) = (roll.farms, entry.comparison(), entry.nearest_anywhere)
-  var cells: List<Text> = [
-    entry.id_text(),
-    farms.district_names[entry.district],
-    partner.map(farm => farms.outside.ids.at(farm.outside)) else "",
-    partner.map(farm => farm.distance.to_fixed(4)) else "",
-    entry.reason() else "",
-    nearest.map(farm => farms.outside.ids.at(farm.outside)) else "",
-    nearest.map(farm => farms.district_names[farms.outside.district_of(farm.outside)]) else "",
-    nearest.map(farm => farm.distance.to_fixed(4)) else "",
-  ]
-
-  if has_trimmed_column(roll) {
-    cells.push(entry.trimmed.map(reason => reason.text(farms)) else "")
-  }
-
-  cells
+// A farm's cells, made plainly. It's used for the rows that may need escaping, and `add_unescaped`
+// is tested against it.
+fn row(entry: Entry, farms: Farms, headings: [Heading]) -> List<Text> {
+  (partner, nearest) = (entry.comparison(), entry.nearest_anywhere)
+  headings.map(heading => match heading {
+    :farm => entry.id_text()
+    :district => farms.district_names[entry.district]
+    :comparison => partner.map(farm => farms.outside.ids.at(farm.outside)) else ""
+    :distance => partner.map(farm => farm.distance.to_fixed(4)) else ""
+    :unmatched_reason => entry.reason() else ""
+    :nearest_anywhere => nearest.map(farm => farms.outside.ids.at(farm.outside)) else ""
+    :nearest_district =>
+      nearest.map(farm => farms.district_names[farms.outside.district_of(farm.outside)]) else ""
+    :nearest_distance => nearest.map(farm => farm.distance.to_fixed(4)) else ""
+    :trimmed_reason => entry.trimmed.map(reason => reason.text(farms)) else ""
+  })
 }
 
-// Quotes the cells that need it, and guards any that a spreadsheet would run.
+// Joins the cells, with no line ending. It quotes those that need it, and guards any that a
+// spreadsheet would run.
 fn escaped(cells: [Text]) -> Text {
   var writer = csv.Writer.for_people(',', line_ending: :lf)
   writer.write_row(cells)
-  writer.take_text()
+  var joined = writer.take_text()
+  _ = joined.pop()
+  joined
 }
 
 const letter_or_digit = ascii_set_where(c => c is 'a'..='z' | 'A'..='Z' | '0'..='9')
@@ -84,11 +90,38 @@ inline fn add_distance(edit out: List<u8>, distance: F64) {
 }
 
 // `ordinary_districts` says whose names `escaped` would leave as they are.
-type Sheet { roll: read RollCall, harvests: [Harvest], ordinary_districts: List<Bool> }
+type Sheet {
+  roll: read RollCall,
+  headings: List<Heading>,
+  harvests: [Harvest],
+  ordinary_districts: List<Bool>,
+}
+
+fn Sheet.of(roll: RollCall, harvests: [Harvest]) -> Sheet {
+  ordinary_districts = roll.farms.district_names.map(name => escaped([name, ""]) == "{name},")
+  Sheet { roll, headings: headings_for(roll), harvests, ordinary_districts }
+}
+
+// The cells start with the farm's id and district, and then have its comparison or its reason.
+spec fn accounts_for(cells: [u8], entry: Entry, farms: Farms) -> Bool {
+  outcome = match entry.comparison() {
+    some(partner) => concat([farms.outside.ids.bytes_at(partner.outside)])
+    none => concat([",,", entry.reason() else ""])
+  }
+
+  cells.starts_with(concat([
+    entry.id,
+    ",",
+    farms.district_names[entry.district],
+    ",",
+    outcome,
+    ",",
+  ]))
+}
 
 // Adds the row without making a Text of each cell. Returns false if one of them may need escaping.
 inline fn Sheet.add_unescaped(self, edit out: List<u8>, entry: Entry) -> Bool {
-  claim if result and (old out).is_empty() { out.starts_with(opening_of(entry, @roll.farms)) }
+  claim if result and (old out).is_empty() { accounts_for(out, entry, @roll.farms) }
 
   // A reason for trimming has a column's name in it, which could be anything.
   if entry.trimmed is not none { return false }
@@ -117,8 +150,9 @@ inline fn Sheet.add_unescaped(self, edit out: List<u8>, entry: Entry) -> Bool {
   add_cell(edit out, nearest_id)
   add_cell(edit out, district_names[nearest_district])
   add_distance(edit out, nearest.distance)
-  if has_trimmed_column(@roll) { out.push(',') }
-  out.push('\n')
+
+  // The farm wasn't trimmed, so any cell after that one is empty.
+  for _ in Int(Heading.nearest_distance) + 1..@headings.size { out.push(',') }
   true
 }
 
@@ -127,51 +161,22 @@ inline fn add_cell(edit out: List<u8>, cell: [u8]) {
   out.push(',')
 }
 
-// How a row begins if nothing in it needs escaping.
-fn opening_of(entry: Entry, farms: Farms) -> List<u8> {
-  outcome = match entry.comparison() {
-    some(partner) => concat([farms.outside.ids.bytes_at(partner.outside)])
-    none => concat([",,", entry.reason() else ""])
-  }
-
-  concat([entry.id, ",", farms.district_names[entry.district], ",", outcome, ","])
-}
-
 const rows_per_part = 1024
 const usual_row_size = 80
 const rows_ahead = 16
 
-fn Sheet.line(self, number: Size) -> List<u8> {
-  // It has the farm's id and district, and its comparison or its reason.
-  claim result.starts_with(opening_of(@roll.entry(number), @roll.farms))
-    or result == escaped(row(@roll.entry(number), @roll)).bytes
+// The farm's cells under `headings`, joined and ready to write.
+fn Sheet.matching_cells(self, number: Size) -> List<u8> {
+  claim accounts_for(result, @roll.entry(number), @roll.farms)
+    or result == escaped(row(@roll.entry(number), @roll.farms, @headings)).bytes
 
   @roll.prefetch(number + rows_ahead)
   entry = @roll.entry(number)
   var out = List<u8>()
   out.reserve_exact(usual_row_size)
-  if @add_unescaped(edit out, entry) { out } else { escaped(row(entry, @roll)).into_bytes() }
-}
+  if @add_unescaped(edit out, entry) { return out }
 
-// Adds cells that are ready to write to a finished line. Escaping them all together could change
-// how its own cells are quoted.
-fn widened(take line: List<u8>, cells: Str) -> List<u8> {
-  claim result == (old line)[..(old line).size - 1] + [','] + cells.bytes + ['\n']
-
-  line[line.size - 1] = ','
-  line.extend(cells)
-  line.push('\n')
-  line
-}
-
-fn Sheet.header_line(self) -> List<u8> {
-  var line = escaped(header(@roll)).into_bytes()
-  for harvest in @harvests {
-    names = escaped([harvest.name, "comparison_{harvest.name}", "difference_{harvest.name}"])
-    line = widened(line, names.trim_suffix("\n"))
-  }
-
-  line
+  escaped(row(entry, @roll.farms, @headings)).into_bytes()
 }
 
 // A figure is a plain number, which needs no escaping.
@@ -180,39 +185,46 @@ fn harvest_cells(amounts: (F64, F64)?) -> Text {
   "{figures.text(own)},{figures.text(other)},{figures.difference(own, other)}"
 }
 
-fn Sheet.whole_line(self, number: Size) -> List<u8> {
-  // It's the line that the farm has without harvests, with just its own pair's figures added.
-  claim if @harvests.is_empty() {
-    result == @line(number)
-  } else {
-    added = range_list(0, @harvests.size).flat_map(nth => {
-      [','] + harvest_cells(@roll.harvests_of(number, @harvests, nth)).bytes
-    })
-
-    result == @line(number)[..@line(number).size - 1] + added + ['\n']
+// Each harvest's names are escaped by themselves, since one odd name can get all those beside it
+// quoted.
+fn Sheet.header_line(self) -> List<u8> {
+  var line = escaped(@headings.map(heading => "{heading.name}"))
+  for harvest in @harvests {
+    line.push(',')
+    line.add(escaped([harvest.name, "comparison_{harvest.name}", "difference_{harvest.name}"]))
   }
 
-  var line = @line(number)
+  line.push('\n')
+  line.into_bytes()
+}
+
+fn Sheet.line(self, number: Size) -> List<u8> {
+  // Harvests change none of the other cells, and add just the figures of the farm's own pair.
+  claim result
+    == @matching_cells(number)
+      + range_list(0, @harvests.size).flat_map(nth => {
+        [','] + harvest_cells(@roll.harvests_of(number, @harvests, nth)).bytes
+      })
+      + ['\n']
+
+  var line = @matching_cells(number)
   for nth in 0..@harvests.size {
-    line = widened(line, harvest_cells(@roll.harvests_of(number, @harvests, nth)))
+    line.push(',')
+    line.extend(harvest_cells(@roll.harvests_of(number, @harvests, nth)))
   }
 
+  line.push('\n')
   line
 }
 
 fn Sheet.part_from(self, start: Size) -> List<u8> {
-  claim result == range_list(start, min(start + rows_per_part, @roll.size()))
-    .flat_map(number => @whole_line(number))
+  claim result
+    == range_list(start, min(start + rows_per_part, @roll.size())).flat_map(number => @line(number))
 
   var out = List<u8>()
   out.reserve_exact(usual_row_size * rows_per_part)
-  for number in start..min(start + rows_per_part, @roll.size()) { out.extend(@whole_line(number)) }
+  for number in start..min(start + rows_per_part, @roll.size()) { out.extend(@line(number)) }
   out
-}
-
-fn Sheet.of(roll: RollCall, harvests: [Harvest]) -> Sheet {
-  ordinary_districts = roll.farms.district_names.map(name => escaped([name, ""]) == "{name},\n")
-  Sheet { roll, harvests, ordinary_districts }
 }
 
 // Returns the file in parts, which are made on all cores. `harvests` are all of the survey's, or

@@ -7,8 +7,12 @@ import ./samples { farms_with_acres, ids_of, study_of }
 // Has the CSV library write every row.
 fn plain_text(roll: RollCall) -> Text {
   var writer = csv.Writer.for_people(',', line_ending: :lf)
-  writer.write_row(header(roll))
-  for number in 0..roll.size() { writer.write_row(row(roll.entry(number), roll)) }
+  headings = headings_for(roll)
+  writer.write_row(headings.map(heading => "{heading.name}"))
+  for number in 0..roll.size() {
+    writer.write_row(row(roll.entry(number), roll.farms, headings))
+  }
+
   writer.take_text()
 }
 
