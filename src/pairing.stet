@@ -11,12 +11,16 @@ pub type ReuseLimit = Int where it >= 1
 // `reuse` is the most enrolled farms that one outside farm may be paired with.
 pub data Limits { reuse: ReuseLimit, max_distance: F64 }
 
-// The most that a pair can measure if it's at the limit on paper. Farms that are 0 apart on paper
-// are at the very same point.
+// How far past the limit a pair can measure if it's at the limit on paper: this share of the limit,
+// and this much more.
+const relative_leeway = 2.0 * most_relative_error
+const absolute_leeway = most_absolute_error
+
+// The limit with its leeway. Farms that are 0 apart on paper are at the very same point.
 fn Limits.reach(self) -> F64 {
   if @max_distance == 0.0 { return 0.0 }
 
-  @max_distance * (1.0 + 2.0 * most_relative_error) + most_absolute_error
+  @max_distance * (1.0 + relative_leeway) + absolute_leeway
 }
 
 // It's rounded just as a pair's squared distance is.
@@ -32,8 +36,11 @@ pub fn Limits.squared_reach(self) -> F32 {
   if squared >= 0.0 { squared } else { panic("a distance isn't negative") }
 }
 
-// Whether a measured distance is within the limit, to six significant digits or nine places.
-pub fn Limits.allows(self, distance: F64) -> Bool { distance <= @max_distance * 1.0000004 + 2e-10 }
+// Whether a measured distance is within the limit, to six significant digits or nine places. It has
+// twice the leeway of `reach`, since `squared_reach` may round that up.
+pub fn Limits.allows(self, distance: F64) -> Bool {
+  distance <= @max_distance * (1.0 + 2.0 * relative_leeway) + 2.0 * absolute_leeway
+}
 
 pub type Reason = no_outside_farms | none_close_enough(nearest_distance: F64) | close_ones_used_up
 
@@ -41,7 +48,8 @@ pub type Outcome = matched(outside: Size, distance: F64) | unmatched(Reason)
 
 const nobody = u32.max_value()
 
-// The points of a district, and each enrolled one's nearest outside one.
+// What never changes while a district is paired. `nearest_outside` has each enrolled point's
+// nearest outside one, whether or not that's still free.
 //
 // A search from the outside is made in a mirror, with every coordinate negated. It then does just
 // the subtractions that a search from the enrolled side does, so the two provably round alike.
@@ -49,7 +57,7 @@ type Field {
   enrolled: read Points,
   mirrored_enrolled: read Points,
   outside: read Points,
-  favorites: [Hit?],
+  nearest_outside: [Hit?],
   reuse: ReuseLimit,
   squared_reach: F32,
 }
@@ -115,12 +123,20 @@ fn Pairing.new(field: Field) -> Pairing {
 
   Pairing {
     choices: List.filled(field.enrolled.count(), no_hit),
-    favorites: field.favorites,
+    favorites: field.nearest_outside,
     uses: List.filled(field.outside.count(), u32(0)),
     enrolled: Pool.of(field.mirrored_enrolled),
     outside: Pool.of(field.outside),
     position: List.filled(field.outside.axes.size, F64(0)),
   }
+}
+
+// The favorite of a farm that has no pair yet, if it's in reach. It may have been used up.
+fn Pairing.favorite_in_reach(self, field: Field, farm: u32) -> Hit? {
+  if @choices[farm].index != nobody { return none }
+
+  favorite = try @favorites[farm]
+  if favorite.squared_distance <= field.squared_reach { favorite } else { none }
 }
 
 // The two have to be each other's nearest, of those that are still free.
@@ -156,10 +172,7 @@ fn Pairing.try_to_pair(edit self, field: Field, farm: u32) -> u32? {
     }
   }
 
-  if @choices[farm].index != nobody { return none }
-
-  favorite = try @favorites[farm]
-  if not favorite.squared_distance <= field.squared_reach { return none }
+  favorite = try @favorite_in_reach(field, farm)
   choice = if @outside.free.has(favorite.index) {
     favorite
   } else {
@@ -209,10 +222,10 @@ fn choices_in(field: Field, most_for_the_trees: Size) -> List<Hit> {
   take pairing.choices
 }
 
-fn outcome_of(choice: Hit, favorite: Hit?, squared_reach: F32) -> Outcome {
+fn outcome_of(choice: Hit, nearest_outside: Hit?, squared_reach: F32) -> Outcome {
   if choice.index != nobody { return :matched(choice.index, choice.distance()) }
 
-  match favorite {
+  match nearest_outside {
     none => :unmatched(:no_outside_farms)
     some(hit) if hit.squared_distance <= squared_reach => :unmatched(:close_ones_used_up)
     some(hit) => :unmatched(:none_close_enough(hit.distance()))
@@ -225,6 +238,9 @@ fn outcome_of(choice: Hit, favorite: Hit?, squared_reach: F32) -> Outcome {
 // That list would be far too large. But two free points that are each other's nearest are sure to
 // be taken from it, so this pairs those. It finds them in rounds while there are many, and then by
 // following a chain of nearest neighbors.
+//
+// Only tests pass `most_for_the_trees`, to bring the rounds into small districts. It changes no
+// outcome.
 pub fn closest_first(
   enrolled: Points,
   outside: Points,
@@ -235,13 +251,13 @@ pub fn closest_first(
   claim is_closest_first(result, enrolled, outside, limits.reuse, limits.squared_reach())
 
   if outside.count() > nobody { panic("there are too many farms to count") }
-  favorites = nearest.to_each(enrolled, outside)
+  nearest_outside = nearest.to_each(enrolled, outside)
   mirrored_enrolled = mirror_of(enrolled)
   field = Field {
     enrolled,
     mirrored_enrolled,
     outside,
-    favorites,
+    nearest_outside,
     reuse: limits.reuse,
     squared_reach: limits.squared_reach(),
   }
@@ -249,7 +265,7 @@ pub fn closest_first(
   choices = choices_in(field, most_for_the_trees)
   outcomes = List.filled_by(
     enrolled.count(),
-    farm => outcome_of(choices[farm], favorites[farm], field.squared_reach),
+    farm => outcome_of(choices[farm], nearest_outside[farm], field.squared_reach),
   )
   proof stable_is_closest_first(field, choices, outcomes)
   outcomes

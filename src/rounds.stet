@@ -2,7 +2,7 @@
 // The trees answer one farm at a time, and with many axes they can rule out few of their boxes.
 part of pairing
 
-// For this few farms, the trees are quicker than setting up another round.
+// For this few waiting farms, the trees are quicker than setting up another round.
 const usual_most_for_the_trees = 400
 
 // Finds each query's nearest free point, however far it is.
@@ -29,13 +29,6 @@ fn Pool.indexes_left(self) -> List<u32> {
   }
 
   left
-}
-
-// The favorite of a farm that has no pair yet, if it's in reach. It may have been used up.
-fn Pairing.hope_of(self, field: Field, farm: u32) -> Hit? {
-  favorite = try @favorites[farm]
-  is_hoping = @choices[farm].index == nobody and favorite.squared_distance <= field.squared_reach
-  if is_hoping { favorite } else { none }
 }
 
 // Gives a new favorite to each of these farms whose last one is used up.
@@ -73,13 +66,13 @@ fn Pairing.pair_mutual(edit self, field: Field, farms: [u32]) {
   proved require field.is_sound() and @is_sound(field)
   claim @is_sound(field)
 
-  var wanted = farms.filter_map(farm => @hope_of(field, farm)?.index)
+  var wanted = farms.filter_map(farm => @favorite_in_reach(field, farm)?.index)
   wanted.sort()
   wanted.dedup()
   suitors = @suitors_of(field, wanted)
   for nth, found in suitors {
     suitor = found else panic("some farm wants it")
-    favorite = @hope_of(field, suitor.index) else continue
+    favorite = @favorite_in_reach(field, suitor.index) else continue
     if favorite.index == wanted[nth] and @outside.free.has(favorite.index) {
       @pair(field, suitor.index, favorite)
     }
@@ -93,13 +86,13 @@ fn Pairing.pair_in_rounds(edit self, field: Field, most_for_the_trees: Size) {
 
   // As measured, the trees settle one farm in about the time that a round spends on this many.
   tree_cost = field.outside.axes.size.pow(2) / 2
-  var hoping = List.filled_by(@choices.size, farm => u32(farm))
-  hoping.retain(farm => @hope_of(field, farm) is not none)
-  while hoping.size > most_for_the_trees {
-    before = hoping.size
-    @renew_favorites(field, hoping)
-    @pair_mutual(field, hoping)
-    hoping.retain(farm => @hope_of(field, farm) is not none)
-    if (before - hoping.size) * tree_cost < before { break }
+  var waiting = List.filled_by(@choices.size, farm => u32(farm))
+  waiting.retain(farm => @favorite_in_reach(field, farm) is not none)
+  while waiting.size > most_for_the_trees {
+    before = waiting.size
+    @renew_favorites(field, waiting)
+    @pair_mutual(field, waiting)
+    waiting.retain(farm => @favorite_in_reach(field, farm) is not none)
+    if (before - waiting.size) * tree_cost < before { break }
   }
 }

@@ -22,9 +22,9 @@ spec fn Field.is_sound(self) -> Bool {
     and @enrolled.axes.size == @outside.axes.size
     and @squared_reach >= 0.0
     and @outside.count() <= nobody
-    and @favorites.size == @enrolled.count()
-    and every farm, favorite in @favorites {
-      @outside.is_nearest(favorite, point_in(@enrolled.axes, farm))
+    and @nearest_outside.size == @enrolled.count()
+    and every farm, found in @nearest_outside {
+      @outside.is_nearest(found, point_in(@enrolled.axes, farm))
     }
 }
 
@@ -239,12 +239,12 @@ proof fn mutual_pair_is_fair(field: Field, choices: [Hit], farm: Int, choice: Hi
 }
 
 proof fn stable_is_closest_first(field: Field, choices: [Hit], outcomes: [Outcome]) {
-  spec (favorites, reuse) = (field.favorites, field.reuse)
+  spec (nearest_outside, reuse) = (field.nearest_outside, field.reuse)
 
   require field.is_sound(), field.are_real(choices), field.are_stable(choices)
   require outcomes.size == choices.size
   require every farm, outcome in outcomes {
-    identical(outcome, outcome_of(choices[farm], favorites[farm], field.squared_reach))
+    identical(outcome, outcome_of(choices[farm], nearest_outside[farm], field.squared_reach))
   }
 
   claim is_closest_first(outcomes, field.enrolled, field.outside, reuse, field.squared_reach)
@@ -252,7 +252,7 @@ proof fn stable_is_closest_first(field: Field, choices: [Hit], outcomes: [Outcom
   prove every farm, outcome in outcomes {
     is_true(outcome, farm, field.enrolled, field.outside, field.squared_reach)
   } by {
-    outcome_is_true(field, farm, choices[farm], favorites[farm])
+    outcome_is_true(field, farm, choices[farm], nearest_outside[farm])
   }
 
   prove every farm in 0..outcomes.size {
@@ -275,12 +275,12 @@ proof fn stable_is_closest_first(field: Field, choices: [Hit], outcomes: [Outcom
   }
 }
 
-proof fn outcome_is_true(field: Field, farm: Int, choice: Hit, favorite: Hit?) {
+proof fn outcome_is_true(field: Field, farm: Int, choice: Hit, nearest_outside: Hit?) {
   require field.is_sound(),
     field.is_real(farm, choice),
-    field.outside.is_nearest(favorite, point_in(field.enrolled.axes, farm))
+    field.outside.is_nearest(nearest_outside, point_in(field.enrolled.axes, farm))
   claim is_true(
-    outcome_of(choice, favorite, field.squared_reach),
+    outcome_of(choice, nearest_outside, field.squared_reach),
     farm,
     field.enrolled,
     field.outside,
