@@ -20,7 +20,7 @@ pub data Balance { contrasts: List<Contrast> }
 
 // Drops the places past the ninth, which are rounding error. Left in, they could push a figure
 // that's exactly at a limit past it.
-pub fn rounded(figure: F64) -> F64 {
+pub fn to_nine_places(figure: F64) -> F64 {
   claim if figure.abs() <= 1e40 { (result - figure).abs() <= 5.1e-10 + 1e-15 * figure.abs() }
 
   if figure.abs() < 1e6 { (figure * 1e9).round() / 1e9 } else { figure }
@@ -30,7 +30,11 @@ pub fn rounded(figure: F64) -> F64 {
 fn ratio_of(first: F64, second: F64) -> F64 {
   claim if 1e-18 <= first <= 1e18 and 1e-18 <= second <= 1e18 { is_about(result, first / second) }
 
-  if first >= second { rounded(first / second) } else { 1.0 / rounded(second / first) }
+  if first >= second {
+    to_nine_places(first / second)
+  } else {
+    1.0 / to_nine_places(second / first)
+  }
 }
 
 type Moments { mean: F64, variance: F64 }
@@ -73,7 +77,7 @@ fn Contrast.of(name: Str, enrolled: Moments, outside: Moments) -> Contrast {
     name,
     enrolled_mean: enrolled.mean,
     outside_mean: outside.mean,
-    difference: if gap == 0.0 { 0.0 } else { rounded(gap / spread) },
+    difference: if gap == 0.0 { 0.0 } else { to_nine_places(gap / spread) },
     variance_ratio: if spread == 0.0 { 1.0 } else { ratio_of(enrolled.variance, outside.variance) },
   }
 }

@@ -4,18 +4,18 @@ import parallel
 import ./balance { Standard }
 import ./columns { Column }
 import ./draw
-import ./exact { Figures, Sums, Unit }
+import ./exact { Imbalance, Sums, Unit }
 import ./farms { Farms, Pair }
 
 // The first three are said of the enrolled farm.
-pub type Fault = higher | lower | unusual | unusual_comparison
+pub type Mismatch = higher | lower | unusual | unusual_comparison
 
 // `measurement` is a position in `Farms.measurement_names`.
-pub data Reason { measurement: Size, fault: Fault }
+pub data TrimReason { measurement: Size, mismatch: Mismatch }
 
-pub fn Reason.text(self, farms: Farms) -> Text {
+pub fn TrimReason.text(self, farms: Farms) -> Text {
   name = farms.measurement_names[@measurement]
-  match @fault {
+  match @mismatch {
     :higher => "higher {name} than its comparison"
     :lower => "lower {name} than its comparison"
     :unusual => "unusual {name}"
@@ -24,17 +24,17 @@ pub fn Reason.text(self, farms: Farms) -> Text {
 }
 
 // A farm that's called higher or lower than its comparison is so.
-pub fn Reason.fits(self, farms: Farms, pair: Pair) -> Bool {
+pub fn TrimReason.fits(self, farms: Farms, pair: Pair) -> Bool {
   own = farms.enrolled.measurements[@measurement].amount(pair.enrolled)
   compared = farms.outside.measurements[@measurement].amount(pair.outside)
-  match @fault {
+  match @mismatch {
     :higher => own > compared
     :lower => own < compared
     :unusual | :unusual_comparison => true
   }
 }
 
-pub data Culprit { pair: Pair, reason: Reason }
+pub data Culprit { pair: Pair, reason: TrimReason }
 
 // Pairs are numbered in the order of their enrolled farms' lots, so a tie goes to the highest
 // number. A queue has the numbers in the reverse of the order that they'd be trimmed in.
@@ -98,8 +98,8 @@ fn Measurement.of(enrolled: Column, outside: Column, pairs: [Pair]) -> Measureme
   }
 }
 
-fn Measurement.worst_pair(edit self, fault: Fault, is_trimmed: [Bool]) -> Size {
-  match fault {
+fn Measurement.worst_pair(edit self, mismatch: Mismatch, is_trimmed: [Bool]) -> Size {
+  match mismatch {
     :higher => @highest_gap.next(is_trimmed)
     :lower => @lowest_gap.next(is_trimmed)
     :unusual => @enrolled.furthest_from_mean(@unit, is_trimmed)
@@ -114,14 +114,14 @@ fn Measurement.remove(edit self, number: Size) {
 
 // Says why the next pair has to go, or returns none if the goal is reached. Of tied measurements,
 // it takes the first.
-fn reason_to_trim(all: [Figures], goal: Standard) -> Reason? {
-  var reason: Reason? = none, largest = goal.max_difference
-  for measurement, figures in all {
-    if figures.difference.abs() > largest {
-      largest = figures.difference.abs()
-      reason = Reason {
+fn reason_to_trim(all: [Imbalance], goal: Standard) -> TrimReason? {
+  var reason: TrimReason? = none, largest = goal.max_difference
+  for measurement, imbalance in all {
+    if imbalance.difference.abs() > largest {
+      largest = imbalance.difference.abs()
+      reason = TrimReason {
         measurement,
-        fault: if figures.difference > 0.0 { :higher } else { :lower },
+        mismatch: if imbalance.difference > 0.0 { :higher } else { :lower },
       }
     }
   }
@@ -129,11 +129,16 @@ fn reason_to_trim(all: [Figures], goal: Standard) -> Reason? {
   if reason is not none { return reason }
 
   var greatest = goal.max_variance_ratio
-  for measurement, figures in all {
-    if figures.ratio > greatest {
-      greatest = figures.ratio
-      fault: Fault = if figures.enrolled_varies_more { :unusual } else { :unusual_comparison }
-      reason = Reason { measurement, fault }
+  for measurement, imbalance in all {
+    if imbalance.ratio > greatest {
+      greatest = imbalance.ratio
+      mismatch: Mismatch = if imbalance.enrolled_varies_more {
+        :unusual
+      } else {
+        :unusual_comparison
+      }
+
+      reason = TrimReason { measurement, mismatch }
     }
   }
 
@@ -151,10 +156,10 @@ pub fn culprits(farms: Farms, pairs: [Pair], goal: Standard, most: Size) -> List
 
   var found = List<Culprit>(), is_trimmed = List.filled(drawn.size, false)
   while found.size <= most and drawn.size - found.size >= 2 {
-    figures = measurements.map(each => Figures.of(each.enrolled.sums, each.outside.sums))
-    reason = reason_to_trim(figures, goal) else return found
+    imbalances = measurements.map(each => Imbalance.of(each.enrolled.sums, each.outside.sums))
+    reason = reason_to_trim(imbalances, goal) else return found
 
-    number = measurements[reason.measurement].worst_pair(reason.fault, is_trimmed)
+    number = measurements[reason.measurement].worst_pair(reason.mismatch, is_trimmed)
     is_trimmed[number] = true
     for edit measurement in measurements { measurement.remove(number) }
     found.push(Culprit { pair: drawn[number], reason })

@@ -61,7 +61,7 @@ fn most_to_blame(kept: [Plain], blame: fn(Plain) -> Int) -> Int {
 }
 
 // Returns the position of the pair that goes next, and why.
-fn plain_step(kept: [Plain], tenths: Int, factor: Int) -> (Int, Reason)? {
+fn plain_step(kept: [Plain], tenths: Int, factor: Int) -> (Int, TrimReason)? {
   (n, count) = (kept.size, kept[0].enrolled.size)
   own = List.filled_by(count, at => Totals.of(kept.map(pair => pair.enrolled[at])))
   other = List.filled_by(count, at => Totals.of(kept.map(pair => pair.outside[at])))
@@ -76,7 +76,7 @@ fn plain_step(kept: [Plain], tenths: Int, factor: Int) -> (Int, Reason)? {
     way = (own[widest].sum - other[widest].sum).sign()
     return (
       most_to_blame(kept, pair => way * (pair.enrolled[widest] - pair.outside[widest])),
-      Reason { measurement: widest, fault: if way > 0 { :higher } else { :lower } },
+      TrimReason { measurement: widest, mismatch: if way > 0 { :higher } else { :lower } },
     )
   }
 
@@ -94,15 +94,20 @@ fn plain_step(kept: [Plain], tenths: Int, factor: Int) -> (Int, Reason)? {
 
   if own[worst].scatter > other[worst].scatter {
     at = most_to_blame(kept, pair => (n * pair.enrolled[worst] - own[worst].sum).abs())
-    (at, Reason { measurement: worst, fault: :unusual })
+    (at, TrimReason { measurement: worst, mismatch: :unusual })
   } else {
     at = most_to_blame(kept, pair => (n * pair.outside[worst] - other[worst].sum).abs())
-    (at, Reason { measurement: worst, fault: :unusual_comparison })
+    (at, TrimReason { measurement: worst, mismatch: :unusual_comparison })
   }
 }
 
-fn plain_culprits(pairs: [Plain], tenths: Int, factor: Int, most: Int) -> List<(Text, Reason)>? {
-  var kept = copy pairs, trimmed = List<(Text, Reason)>()
+fn plain_culprits(
+  pairs: [Plain],
+  tenths: Int,
+  factor: Int,
+  most: Int,
+) -> List<(Text, TrimReason)>? {
+  var kept = copy pairs, trimmed = List<(Text, TrimReason)>()
   loop {
     if kept.size < 2 { return none }
     (at, reason) = plain_step(kept, tenths, factor) else return trimmed

@@ -1,7 +1,7 @@
 // Keeps a measurement's sums exactly, in the decimals that were written. So farms can be taken out
 // one at a time, even wild ones, and leave no rounding error behind.
 import big { Integer }
-import ./balance { rounded }
+import ./balance { to_nine_places }
 
 // The last decimal place that any of the amounts has. `powers` has those of ten that they need.
 pub type Unit { exponent: Int, powers: List<Integer> }
@@ -62,9 +62,9 @@ fn quotient(above: Integer, below: Integer, if_both_zero: F64) -> F64 {
 
 // A balance table's figures, to nine places, but `ratio` is the larger variance over the smaller.
 // Figures that are equal on paper are equal here.
-pub data Figures { difference: F64, ratio: F64, enrolled_varies_more: Bool }
+pub data Imbalance { difference: F64, ratio: F64, enrolled_varies_more: Bool }
 
-pub fn Figures.of(enrolled: Sums, outside: Sums) -> Figures {
+pub fn Imbalance.of(enrolled: Sums, outside: Sums) -> Imbalance {
   require enrolled.size == outside.size and enrolled.size >= 2
 
   (first, second) = (enrolled.scatter(), outside.scatter())
@@ -82,9 +82,9 @@ pub fn Figures.of(enrolled: Sums, outside: Sums) -> Figures {
     quotient(second, first, 1.0)
   }
 
-  Figures {
-    difference: rounded(F64(gap.sign()) * squared_difference.sqrt()),
-    ratio: rounded(ratio),
+  Imbalance {
+    difference: to_nine_places(F64(gap.sign()) * squared_difference.sqrt()),
+    ratio: to_nine_places(ratio),
     enrolled_varies_more,
   }
 }

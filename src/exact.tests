@@ -7,9 +7,9 @@ fn sums_of(amounts: [F64], unit: Unit) -> Sums {
   sums
 }
 
-fn figures_of(enrolled: [F64], outside: [F64]) -> Figures {
+fn imbalance_of(enrolled: [F64], outside: [F64]) -> Imbalance {
   unit = Unit.of(enrolled + outside)
-  Figures.of(sums_of(enrolled, unit), sums_of(outside, unit))
+  Imbalance.of(sums_of(enrolled, unit), sums_of(outside, unit))
 }
 
 test "amounts are counted in the last place that any of them has" {
@@ -19,21 +19,21 @@ test "amounts are counted in the last place that any of them has" {
     == ["325", "0", "40000", "1" + "0".repeat(22)]
 }
 
-test "figures, worked by hand" {
+test "an imbalance, worked by hand" {
   // The variances are 1 and 7, so the pooled standard deviation is 2.
   (narrow, wide) = ([1.0, 2.0, 3.0], [1.0, 2.0, 6.0])
-  expect figures_of(narrow, wide)
-    == Figures { difference: -0.5, ratio: 7.0, enrolled_varies_more: false }
-  expect figures_of(wide, narrow)
-    == Figures { difference: 0.5, ratio: 7.0, enrolled_varies_more: true }
+  expect imbalance_of(narrow, wide)
+    == Imbalance { difference: -0.5, ratio: 7.0, enrolled_varies_more: false }
+  expect imbalance_of(wide, narrow)
+    == Imbalance { difference: 0.5, ratio: 7.0, enrolled_varies_more: true }
 }
 
 test "groups with no spread are only alike if they're equal" {
-  same = figures_of([0.1, 0.1], [0.1, 0.1])
+  same = imbalance_of([0.1, 0.1], [0.1, 0.1])
   expect same.difference == 0.0 and same.ratio == 1.0
-  apart = figures_of([0.1, 0.1], [0.2, 0.2])
+  apart = imbalance_of([0.1, 0.1], [0.2, 0.2])
   expect apart.difference == -F64.infinity() and apart.ratio == 1.0
-  expect figures_of([2.0, 2.0], [1.0, 3.0]).ratio == F64.infinity()
+  expect imbalance_of([2.0, 2.0], [1.0, 3.0]).ratio == F64.infinity()
 }
 
 test "amounts either side of the mean are equally far from it" {
@@ -61,8 +61,8 @@ test "the figures are the textbook's, and the same in any units and from any zer
   var rng = random.new(seed)
   n = 2 + rng.below(7)
   (enrolled, outside) = (List.filled_by(n, _ => rng.below(5)), List.filled_by(n, _ => rng.below(5)))
-  found = figures_of(enrolled.map(amount => F64(amount)), outside.map(amount => F64(amount)))
-  expect found == figures_of(
+  found = imbalance_of(enrolled.map(amount => F64(amount)), outside.map(amount => F64(amount)))
+  expect found == imbalance_of(
     enrolled.map(amount => F64.from_decimal(amount + zero, exponent)),
     outside.map(amount => F64.from_decimal(amount + zero, exponent)),
   )

@@ -5,7 +5,9 @@ import ./points { Points, point_in, squared_along }
 
 // The points are measured this many at a time.
 pub const run_size = 64
-pub const per_cache_line = 16
+
+// A run starts at a multiple of this many points, whose coordinates fill 128 bytes of an axis.
+pub const run_alignment = 16
 
 // A point's place on the last two axes, its tail, is stored as one byte.
 pub const tail_levels = 16
@@ -322,8 +324,8 @@ pub fn Grid.of(take points: Points, points_per_head: Size = usual_points_per_hea
 
 pub inline fn Grid.prefetch(self, run_start: Size) {
   for coordinates in @sorted {
-    for line in 0..run_size / per_cache_line {
-      coordinates.prefetch(run_start + line * per_cache_line)
+    for part in 0..run_size / run_alignment {
+      coordinates.prefetch(run_start + part * run_alignment)
     }
   }
 }
@@ -347,6 +349,6 @@ pub fn Grid.row_of(self, cell: u32) -> Size { cell >> row_bits(@tail_count) }
 pub fn Grid.run_around(self, cell: u32) -> Size {
   row = @row_of(cell)
   middle = (Int(@starts[row]) + @starts[row + 1]) / 2
-  start = max(0, min(middle - (run_size - per_cache_line) / 2, @indexes.size - 2 * run_size))
-  start - start % per_cache_line
+  start = max(0, min(middle - (run_size - run_alignment) / 2, @indexes.size - 2 * run_size))
+  start - start % run_alignment
 }

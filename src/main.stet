@@ -127,7 +127,7 @@ fn run(options: Options) -> Exit {
   }
 
   has_all_estimates = found.comparison.findings.all(finding => finding is :estimated(_, _))
-  if found.comparison.is_balanced(standard) and has_all_estimates { :done } else { :withheld }
+  if found.comparison.kept_pairs_meet(standard) and has_all_estimates { :done } else { :withheld }
 }
 
 pub fn main() -> u8 {

@@ -8,10 +8,10 @@ part proofs/nearest
 import masks
 import parallel
 import ./buckets
-import ./grid { Grid, Ruler, per_cache_line, run_size, tail_levels }
+import ./grid { Grid, Ruler, run_alignment, run_size, tail_levels }
 import ./points {
   Hit, Points, bits_are_in_order, distance_is_moderate, gap_along, is_moderate, most_axes, no_hit,
-  point_in, rounded, sum_along,
+  point_in, to_f32s, sum_along,
 }
 import ./steps {
   Steps, Sum, fits, least_scaled, most_steps, start_for, steps_across, steps_along, steps_to_level,
@@ -72,7 +72,7 @@ inline fn distances_to_run(
     }
   }
 
-  rounded(sums)
+  to_f32s(sums)
 }
 
 inline fn first_nearest(sums: [F32; run_size], indexes: [u32]) -> Hit {
@@ -447,7 +447,7 @@ inline fn Batch.scan_head(
 
   head = points.heads[number]
   shared = sums_for_head(@starts, to_heads, points, number)
-  var start: Size = head.start - head.start % per_cache_line
+  var start: Size = head.start - head.start % run_alignment
   while start < head.end {
     // Each point so far is beaten by a query's best, or has a look waiting in line.
     invariant promises(self, looks, old self, points, head.start, min(start, head.end))

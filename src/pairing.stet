@@ -42,9 +42,12 @@ pub fn Limits.allows(self, distance: F64) -> Bool {
   distance <= @max_distance * (1.0 + 2.0 * relative_leeway) + 2.0 * absolute_leeway
 }
 
-pub type Reason = no_outside_farms | none_close_enough(nearest_distance: F64) | close_ones_used_up
+pub type UnmatchedReason =
+  | no_outside_farms
+  | none_close_enough(nearest_distance: F64)
+  | close_ones_used_up
 
-pub type Outcome = matched(outside: Size, distance: F64) | unmatched(Reason)
+pub type Outcome = matched(outside: Size, distance: F64) | unmatched(UnmatchedReason)
 
 const nobody = u32.max_value()
 

@@ -1,5 +1,5 @@
 import random
-import ./blame { Reason }
+import ./blame { TrimReason }
 import ./farms { SetAside }
 import ./pairing { Limits }
 import ./samples { farms_with_acres, ids_of, study_of }
@@ -21,7 +21,7 @@ fn expect_plain_text(farms: Farms) {
   edit trimming = found.comparison.trimming
   trimming.percent = each(0, 50)
   if trimming.percent > 0 {
-    trimming.reasons[3] = Reason { measurement: 0, fault: :higher }
+    trimming.reasons[3] = TrimReason { measurement: 0, mismatch: :higher }
   }
 
   roll = RollCall.of(farms, found)

@@ -105,7 +105,7 @@ pub spec fn Points.squared_to(self, index: Int, query: [F64]) -> F32 {
   squared_along(point_in(@axes, index), query, @axes.size)
 }
 
-pub inline fn rounded<n>(sums: [F64; n]) -> [F32; n] {
+pub inline fn to_f32s<n>(sums: [F64; n]) -> [F32; n] {
   claim every at in 0..n { identical(result[at], F32(sums[at])) }
 
   var squares = [F32(0); n]

@@ -1,7 +1,7 @@
 // Accounts for each enrolled farm, whether it was measured or set aside.
 import ./blame
 import ./farms { District, Farms }
-import ./pairing { Outcome, Reason }
+import ./pairing { Outcome, UnmatchedReason }
 import ./points { Hit }
 import ./screening { Fault }
 import ./study { Finding, Study }
@@ -11,7 +11,7 @@ import ./trimming { Trimming }
 // `outside` is a position in `Farms.outside`.
 pub data Neighbor { outside: Size, distance: F64 }
 
-pub type Status = matched(Neighbor) | unmatched(Reason) | set_aside(read Fault)
+pub type Status = matched(Neighbor) | unmatched(UnmatchedReason) | set_aside(read Fault)
 
 // A farm whose pair was trimmed still counts as matched.
 pub data Entry {
@@ -19,7 +19,7 @@ pub data Entry {
   district: District,
   status: Status,
   nearest_anywhere: Neighbor?,
-  trimmed: blame.Reason?,
+  trimmed: blame.TrimReason?,
 }
 
 // The entries are made as they're asked for, and the farms that are set aside come last.
@@ -115,7 +115,7 @@ pub fn RollCall.harvests_of(self, number: Size, harvests: [Harvest], nth: Size) 
     :matched(partner) => {
       own = harvests[nth].enrolled.value(number)
       other = harvests[nth].outside.value(partner.outside)
-      has_passed = @entry(number).trimmed is none and @findings[nth].is_balanced()
+      has_passed = @entry(number).trimmed is none and @findings[nth].may_show_harvests()
       match result {
         some(both) => has_passed and identical(own, some(both.0)) and identical(other, some(both.1))
         none => not has_passed or own is none or other is none
@@ -126,7 +126,7 @@ pub fn RollCall.harvests_of(self, number: Size, harvests: [Harvest], nth: Size) 
 
   entry = @entry(number)
   partner = try entry.comparison()
-  if entry.trimmed is not none or not @findings[nth].is_balanced() { return none }
+  if entry.trimmed is not none or not @findings[nth].may_show_harvests() { return none }
 
   (enrolled, outside) = (harvests[nth].enrolled, harvests[nth].outside)
   if enrolled.is_blank(number) or outside.is_blank(partner.outside) { return none }

@@ -21,8 +21,8 @@ pub type Finding =
   | groups_too_different
   | harvested_too_different(pairs: Size, balance: Balance)
 
-// Whether the pairs passed the balance check, which comes before showing any of their harvests.
-pub fn Finding.is_balanced(self) -> Bool { self is :estimated(_, _) | :only_one_comparison }
+// Whether the kept pairs meet the standard, and those that have this harvest do too.
+pub fn Finding.may_show_harvests(self) -> Bool { self is :estimated(_, _) | :only_one_comparison }
 
 // `before` compares all the usable farms, `after` the pairs, and `kept` those that weren't
 // trimmed. `findings` has one item for each of the survey's harvests.
@@ -125,7 +125,7 @@ fn finding_for(
   // Nothing else can keep an estimate back, but for having only one outside farm to go by.
   claim (result is :estimated(_, _)) == earns_estimate(harvest, farms, pairs, after, standard)
 
-  claim result.is_balanced()
+  claim result.may_show_harvests()
     == (is_within(after, standard)
       and is_within(balance_of(farms, with_both_harvests(pairs, harvest)), standard))
 
@@ -243,7 +243,7 @@ pub fn run(survey: Survey, limits: Limits, standard: Standard, trim: Percent = 0
   // A harvest passes the balance check just when the kept pairs, and those that have it, are alike.
   claim every index, harvest in survey.harvests {
     harvested = with_both_harvests(result.comparison.kept_pairs(), harvest)
-    result.comparison.findings[index].is_balanced()
+    result.comparison.findings[index].may_show_harvests()
       == (is_within(result.comparison.kept, standard)
         and is_within(balance_of(survey.farms, harvested), standard))
   }
@@ -261,8 +261,7 @@ pub fn run(survey: Survey, limits: Limits, standard: Standard, trim: Percent = 0
 
 fn Comparison.kept_pairs(self) -> List<Pair> { kept_of(pairs_in(@outcomes), @trimming.reasons) }
 
-// Whether the kept pairs meet the standard.
-pub fn Comparison.is_balanced(self, standard: Standard) -> Bool {
+pub fn Comparison.kept_pairs_meet(self, standard: Standard) -> Bool {
   claim result == is_within(@kept, standard)
 
   balance.is_met(@kept, standard)

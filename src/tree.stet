@@ -7,7 +7,7 @@ import masks
 import sorted/numbers
 import ./points {
   Hit, Points, bits_are_in_order, distance_is_moderate, gap_along, is_moderate, most_axes, no_hit,
-  point_in, rounded, squared_along, sum_along,
+  point_in, to_f32s, squared_along, sum_along,
 }
 
 const leaf_size = 32
@@ -336,7 +336,7 @@ inline fn Tree.distances_to_leaf(self, number: Size, query: [F64]) -> [F32; leaf
     }
   }
 
-  rounded(sums)
+  to_f32s(sums)
 }
 
 inline fn Tree.search_leaf(self, number: Size, query: [F64], edit best: Hit) {
@@ -396,7 +396,7 @@ inline fn Level.distances_to_boxes(self, node: Size, query: [F64]) -> [F32; fan_
     }
   }
 
-  rounded(sums)
+  to_f32s(sums)
 }
 
 // A child's turn is its distance, with its slot in the last bits, so the nearest goes first.

@@ -1,6 +1,6 @@
 // Decides whether the pairs that spoil the balance are trimmed. It's given no later harvests.
-import ./balance { Balance, Standard, balance_of, rounded }
-import ./blame { Reason }
+import ./balance { Balance, Standard, balance_of, to_nine_places }
+import ./blame { TrimReason }
 import ./farms { Farms, Pair }
 
 const greatest_percent = 50
@@ -8,14 +8,14 @@ const greatest_percent = 50
 pub type Percent = Int where 0 <= it <= greatest_percent
 
 // The reason for each trimmed pair, by its farm's position in `Farms.enrolled`.
-pub type Reasons = Map<u32, Reason>
+pub type Reasons = Map<u32, TrimReason>
 
 // `percent` is the most that the officer allowed.
 pub data Trimming { percent: Percent, reasons: Reasons = Map() }
 
 // The closer means leave room for a few blank harvests.
 pub fn goal_for(standard: Standard) -> Standard {
-  max_difference = min(rounded(0.8 * standard.max_difference), standard.max_difference)
+  max_difference = min(to_nine_places(0.8 * standard.max_difference), standard.max_difference)
   Standard { ..standard, max_difference }
 }
 
