@@ -86,8 +86,28 @@ fn contrast(name: Str, enrolled: Column, outside: Column) -> Contrast {
   Contrast.of(name, Moments.of(enrolled), Moments.of(outside))
 }
 
-// Compares the farms at these positions. One that's listed twice counts twice. Returns none if a
-// group is too small to have a variance.
+// Gives `contrast_in` each measurement's name and its two whole columns, on all cores. Returns none
+// if the smaller group is too small to have a variance.
+inline fn compare_by(
+  farms: Farms,
+  smaller_size: Size,
+  contrast_in: pure fn(Str, Column, Column) -> Contrast,
+) -> Balance? {
+  if smaller_size < 2 { return none }
+
+  contrasts = parallel.filled_by(
+    farms.measurement_names.size,
+    index => contrast_in(
+      farms.measurement_names[index],
+      farms.enrolled.measurements[index],
+      farms.outside.measurements[index],
+    ),
+  )
+
+  Balance { contrasts }
+}
+
+// Compares the farms at these positions. One that's listed twice counts twice.
 pub fn compare(farms: Farms, enrolled: [u32], outside: [u32]) -> Balance? {
   claim (result is none) == (enrolled.size < 2 or outside.size < 2)
 
@@ -106,18 +126,9 @@ pub fn compare(farms: Farms, enrolled: [u32], outside: [u32]) -> Balance? {
     }
   }
 
-  if enrolled.size < 2 or outside.size < 2 { return none }
-
-  contrasts = parallel.filled_by(
-    farms.measurement_names.size,
-    index => contrast(
-      farms.measurement_names[index],
-      farms.enrolled.measurements[index].select(enrolled),
-      farms.outside.measurements[index].select(outside),
-    ),
-  )
-
-  Balance { contrasts }
+  compare_by(farms, min(enrolled.size, outside.size), (name, of_enrolled, of_outside) => {
+    contrast(name, of_enrolled.select(enrolled), of_outside.select(outside))
+  })
 }
 
 pub fn balance_of(farms: Farms, pairs: [Pair]) -> Balance? {
@@ -125,18 +136,7 @@ pub fn balance_of(farms: Farms, pairs: [Pair]) -> Balance? {
 }
 
 pub fn compare_all(farms: Farms) -> Balance? {
-  if farms.enrolled.size() < 2 or farms.outside.size() < 2 { return none }
-
-  contrasts = parallel.filled_by(
-    farms.measurement_names.size,
-    index => contrast(
-      farms.measurement_names[index],
-      farms.enrolled.measurements[index],
-      farms.outside.measurements[index],
-    ),
-  )
-
-  Balance { contrasts }
+  compare_by(farms, min(farms.enrolled.size(), farms.outside.size()), contrast)
 }
 
 pub fn Contrast.has_close_means(self, standard: Standard) -> Bool {

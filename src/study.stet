@@ -117,12 +117,7 @@ fn finding_for(
   after: Balance?,
   standard: Standard,
 ) -> Finding {
-  claim if result is :estimated(_, _) {
-    is_within(after, standard)
-      and is_within(balance_of(farms, with_both_harvests(pairs, harvest)), standard)
-  }
-
-  // Nothing else can keep an estimate back, but for having only one outside farm to go by.
+  // An estimate needs pairs that meet the standard and two outside farms, and nothing else.
   claim (result is :estimated(_, _)) == earns_estimate(harvest, farms, pairs, after, standard)
 
   claim result.may_show_harvests()
