@@ -105,18 +105,12 @@ fn Sheet.of(roll: RollCall, harvests: [Harvest]) -> Sheet {
 // The cells start with the farm's id and district, and then have its comparison or its reason.
 spec fn accounts_for(cells: [u8], entry: Entry, farms: Farms) -> Bool {
   outcome = match entry.comparison() {
-    some(partner) => concat([farms.outside.ids.bytes_at(partner.outside)])
-    none => concat([",,", entry.reason() else ""])
+    some(partner) => copy farms.outside.ids.id(partner.outside)
+    none => [',', ','] + (entry.reason() else "").bytes
   }
 
-  cells.starts_with(concat([
-    entry.id,
-    ",",
-    farms.district_names[entry.district],
-    ",",
-    outcome,
-    ",",
-  ]))
+  farms.district_names.get(entry.district) is some(district)
+    and cells.starts_with(entry.id + [','] + district.bytes + [','] + outcome + [','])
 }
 
 // Adds the row without making a Text of each cell. Returns false if one of them may need escaping.
@@ -151,8 +145,8 @@ inline fn Sheet.add_unescaped(self, edit out: List<u8>, entry: Entry) -> Bool {
   add_cell(edit out, district_names[nearest_district])
   add_distance(edit out, nearest.distance)
 
-  // The farm wasn't trimmed, so any cell after that one is empty.
-  for _ in Int(Heading.nearest_distance) + 1..@headings.size { out.push(',') }
+  // The farm wasn't trimmed, so any heading that's left gets an empty cell.
+  out.grow_by(@headings.size - 1 - Int(Heading.nearest_distance), ',')
   true
 }
 
