@@ -1,9 +1,9 @@
 #!/usr/bin/env python3
 """However the farms of a district crowd together, pairing them mustn't take much longer."""
 import itertools
-import os
 import random
-import subprocess
+
+from helpers import run
 
 ENROLLED, OUTSIDE = 20_000, 40_000
 
@@ -37,6 +37,5 @@ for enrolled_shape, outside_shape in itertools.product(SHAPES, SHAPES):
 
     options = ["--reuse", rng.choice(["1", "1", "3", "1000"]), "--max-distance", "9"]
     print(f"{enrolled_shape} against {outside_shape}", *options, flush=True)
-    command = [os.environ["PROGRAM"], "farms.csv", *options]
-    run = subprocess.run(command, capture_output=True, text=True, timeout=TIME_LIMIT)
-    assert f"Matched {ENROLLED:,} of {ENROLLED:,}" in run.stdout, run
+    report = run(*options, timeout=TIME_LIMIT).report
+    assert f"Matched {ENROLLED:,} of {ENROLLED:,}" in report, report

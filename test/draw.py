@@ -1,14 +1,6 @@
 #!/usr/bin/env python3
 """Pairs a large district of identical farms, where the draw alone decides."""
-import csv
-import hashlib
-import os
-import subprocess
-
-
-def lot(farm):
-    return hashlib.sha256(farm.encode()).digest()
-
+from helpers import lot, run_with_pairs
 
 enrolled = [f"E{number}" for number in range(2_000)]
 outside = [f"GH-ASH-{number}" for number in range(2_000)]
@@ -23,8 +15,8 @@ with open("farms.csv", "w", encoding="utf-8") as out:
     out.writelines(f"{farm},East,yes,300,10,2\n" for farm in enrolled)
     out.writelines(f"{farm},East,no,300,10,2\n" for farm in outside)
 
-subprocess.check_output([os.environ["PROGRAM"], "farms.csv", "--pairs", "pairs.csv"])
-rows = list(csv.DictReader(open("pairs.csv", encoding="utf-8")))
+done = run_with_pairs()
+assert done.exit_code == 0, done.report
 expected = zip(sorted(enrolled, key=lot), sorted(outside, key=lot))
-assert [(row["farm"], row["comparison"]) for row in rows] == sorted(expected)
-assert {row["nearest_anywhere"] for row in rows} == {min(outside, key=lot)}
+assert [(row["farm"], row["comparison"]) for row in done.pairs] == sorted(expected)
+assert {row["nearest_anywhere"] for row in done.pairs} == {min(outside, key=lot)}

@@ -1,12 +1,11 @@
 #!/usr/bin/env python3
 """Looks up and subtracts each pair's harvests in exact decimals, as a check on --harvests."""
-import csv
 import decimal
-import os
 import random
-import subprocess
 from collections import Counter
 from decimal import Decimal
+
+from helpers import rows_of, run_awk, run_with_pairs
 
 HARVESTS = ["later_harvest_2025", "later_harvest_2026"]
 
@@ -20,16 +19,10 @@ def figure(amount):
     return f"{rounded.normalize():f}" if rounded else "0"
 
 
-def run(options):
-    command = [os.environ["PROGRAM"], "farms.csv", "--pairs", "pairs.csv", *options]
-    done = subprocess.run(command, capture_output=True, text=True)
-    assert done.returncode == int("No estimate" in done.stdout) and not done.stderr, done
-    return done.stdout, list(csv.DictReader(open("pairs.csv")))
-
-
 def check(options):
-    farms = {row["farm"]: row for row in csv.DictReader(open("farms.csv"))}
-    report, expected = run(options)
+    farms = {row["farm"]: row for row in rows_of("farms.csv")}
+    exit_code, report, expected = run_with_pairs(*options)
+    assert exit_code == int("No estimate" in report), report
     for name in HARVESTS:
         finding = report.split(f"Difference in {name}\n")[1].split("\n\n")[0]
         for row in expected:
@@ -49,9 +42,9 @@ def check(options):
                 cells = [figure(own), figure(other), figure(own - other)]
             row.update(zip([name, f"comparison_{name}", f"difference_{name}"], cells))
 
-    second_report, found = run([*options, "--harvests"])
-    assert second_report == report and len(found) == len(expected), options
-    for row, wanted in zip(found, expected):
+    found = run_with_pairs(*options, "--harvests")
+    assert (found.exit_code, found.report, len(found.pairs)) == (exit_code, report, len(expected)), options
+    for row, wanted in zip(found.pairs, expected):
         assert list(row.items()) == list(wanted.items()), (options, row, wanted)
 
 
@@ -80,9 +73,7 @@ print(dict(seen), flush=True)
 assert len(seen) == 5
 
 # This one is read in many pieces, and its pairs are written in many parts. It needs trimming.
-maker = os.path.join(os.path.dirname(__file__), "make_national.awk")
-with open("farms.csv", "w") as out:
-    subprocess.run(["awk", "-v", "farms=60000", "-v", "pull=1.2", "-f", maker], stdout=out, check=True)
+run_awk("make_national.awk", farms=60000, pull=1.2)
 seen.clear()
 check(["--reuse", "2"])
 check(["--reuse", "2", "--trim", "20"])

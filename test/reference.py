@@ -1,11 +1,9 @@
 #!/usr/bin/env python3
 """Compares the built program, with its real vector instructions, against the textbook method."""
-import csv
-import hashlib
 import math
-import os
 import statistics
-import subprocess
+
+from helpers import lot, rows_of, run_awk, run_with_pairs
 
 REUSE, MAX_DISTANCE = 2, 0.6
 MEASUREMENTS = ["earlier_yield_2023", "earlier_yield_2024", "tree_age", "acreage"]
@@ -27,21 +25,19 @@ def distance(first, second):
     return math.sqrt(sum(a * w * b for a, row in zip(gaps, weights) for b, w in zip(gaps, row)))
 
 
-maker = os.path.join(os.path.dirname(__file__), "make_farms.awk")
-with open("farms.csv", "w") as out:
-    subprocess.run(["awk", "-v", "farms=2000", "-v", "districts=3", "-f", maker], stdout=out, check=True)
-options = ["--reuse", str(REUSE), "--max-distance", str(MAX_DISTANCE), "--pairs", "pairs.csv"]
-report = subprocess.check_output([os.environ["PROGRAM"], "farms.csv", *options], text=True)
-listed = {row["farm"]: row for row in csv.DictReader(open("pairs.csv"))}
+run_awk("make_farms.awk", farms=2000, districts=3)
+exit_code, report, rows = run_with_pairs("--reuse", str(REUSE), "--max-distance", str(MAX_DISTANCE))
+assert exit_code == 0, report
+listed = {row["farm"]: row for row in rows}
 
-everyone = list(csv.DictReader(open("farms.csv")))
+everyone = rows_of("farms.csv")
 farms = {farm["farm"]: farm for farm in everyone if farm["tree_age"]}
 columns = [[float(farm[name]) for farm in farms.values()] for name in MEASUREMENTS]
 weights = inverse([[statistics.covariance(a, b) for b in columns] for a in columns])
 enrolled = [name for name in farms if farms[name]["enrolled"] == "yes"]
 outside = [name for name in farms if farms[name]["enrolled"] == "no"]
 
-lots = {name: hashlib.sha256(name.encode()).digest() for name in farms}
+lots = {name: lot(name) for name in farms}
 pairs = [(distance(farms[a], farms[b]), lots[a], lots[b], a, b) for a in enrolled for b in outside]
 partners, nearest = {}, {}
 for apart, _, _, a, b in sorted(pairs):

@@ -1,15 +1,13 @@
 #!/usr/bin/env python3
 """Compares the pairs of awkward surveys with those that exact fractions give."""
-import csv
-import hashlib
 import itertools
 import math
-import os
 import random
 import statistics
-import subprocess
 from decimal import Decimal
 from fractions import Fraction
+
+from helpers import lot, run_with_pairs
 
 rng = random.Random(2027)
 
@@ -67,10 +65,8 @@ def squared_distances(farms):
     return lambda i, j: (n - 1) * sum((axis[i] - axis[j]) ** 2 / scatter for axis, scatter in axes)
 
 
-def run(*options):
-    command = [os.environ["PROGRAM"], "farms.csv", "--pairs", "pairs.csv", *options]
-    assert subprocess.run(command, stdout=subprocess.DEVNULL).returncode in (0, 1)
-    return {int(row["farm"]): row for row in csv.DictReader(open("pairs.csv"))}
+def rows_within(max_distance):
+    return {int(row["farm"]): row for row in run_with_pairs("--max-distance", repr(max_distance)).pairs}
 
 
 def check(everyone):
@@ -89,14 +85,13 @@ def check(everyone):
 
     squared = squared_distances(farms)
     apart = {(a, b): squared(row_of[a], row_of[b]) for a in enrolled for b in outside}
-    lot = {name: hashlib.sha256(str(name).encode()).digest() for name in names}
 
     def is_surely_before(pair, other):
         if apart[pair] == apart[other]:
-            return [lot[name] for name in pair] < [lot[name] for name in other]
+            return [lot(name) for name in pair] < [lot(name) for name in other]
         return apart[pair] < apart[other] * (1 - 1e-6)
 
-    rows = run("--max-distance", "99")
+    rows = rows_within(99)
     assert all("over ten times" in rows[name]["unmatched_reason"] for name in set_aside)
     own = {a: (a, int(rows[a]["comparison"])) for a in enrolled}
     taken = {pair[1]: pair for pair in own.values()}
@@ -107,10 +102,10 @@ def check(everyone):
 
     farm = rng.choice(enrolled)
     limit = math.sqrt(min(apart[farm, b] for b in outside))
-    assert "too far" not in run("--max-distance", repr(limit))[farm]["unmatched_reason"], limit
+    assert "too far" not in rows_within(limit)[farm]["unmatched_reason"], limit
     less = limit * (1 - 1e-6) - 1e-9
     if less > 0:
-        assert "too far" in run("--max-distance", repr(less))[farm]["unmatched_reason"], less
+        assert "too far" in rows_within(less)[farm]["unmatched_reason"], less
 
 
 KINDS = [

@@ -1,14 +1,12 @@
 #!/usr/bin/env python3
 """Compares the trimming of awkward surveys with a slow model that uses exact fractions."""
-import csv
-import hashlib
 import math
-import os
 import random
-import subprocess
 from collections import Counter
 from decimal import Decimal
 from fractions import Fraction
+
+from helpers import lot, run_with_pairs
 
 MEASUREMENTS = ["earlier_yield", "tree_age", "acreage"]
 
@@ -66,7 +64,7 @@ def next_to_go(pairs, max_difference, max_ratio):
     sides = [[[pair[side][at] for pair in pairs] for side in (1, 2)] for at in range(3)]
 
     def worst(blame):
-        lots = [hashlib.sha256(pair[0].encode()).digest() for pair in pairs]
+        lots = [lot(pair[0]) for pair in pairs]
         return max(zip(blame, lots, pairs))[2]
 
     differences = [difference(own, other) for own, other in sides]
@@ -111,27 +109,26 @@ def check(make):
 
     percent = rng.choice([10, 25, 50, 50])
     limit, ratio = rng.choice(["0.05", "0.1", "0.35"]), rng.choice(["1.2", "1.5", "2"])
-    command = [os.environ["PROGRAM"], "farms.csv", "--pairs", "pairs.csv", "--max-distance", "99"]
-    command += ["--reuse", rng.choice("13"), "--trim", str(percent)]
-    command += ["--max-difference", limit, "--max-variance-ratio", ratio]
-    run = subprocess.run(command, capture_output=True, text=True)
+    options = ["--max-distance", "99", "--reuse", rng.choice("13"), "--trim", str(percent)]
+    options += ["--max-difference", limit, "--max-variance-ratio", ratio]
+    run = run_with_pairs(*options)
 
     written = {farm: [Fraction(str(amount)) for amount in farms[farm]] for farm in farms}
-    rows = [row for row in csv.DictReader(open("pairs.csv")) if row["comparison"]]
+    rows = [row for row in run.pairs if row["comparison"]]
     pairs = [(row["farm"], written[row["farm"]], written[row["comparison"]]) for row in rows]
     standard = Fraction(limit), Fraction(ratio)
     reasons = expected_reasons(pairs, percent, *standard)
     trimmed = [row for row in rows if row["trimmed_reason"]]
-    assert {row["farm"]: row["trimmed_reason"] for row in trimmed} == reasons, (command, reasons)
+    assert {row["farm"]: row["trimmed_reason"] for row in trimmed} == reasons, (options, reasons)
 
-    lines = [" ".join(line.split()) for line in run.stdout.splitlines()]
+    lines = [" ".join(line.split()) for line in run.report.splitlines()]
     listed = [line for line in lines if "its comparison" in line or "unusual" in line]
     assert listed == ["{farm} {district} {trimmed_reason}".format(**row) for row in trimmed], run
 
     kept = [pair for pair in pairs if pair[0] not in reasons]
     is_balanced = not next_to_go(kept, *standard)
-    assert run.returncode == (0 if is_balanced else 1), run
-    assert (f"Over {len(kept)} pairs" in run.stdout) == is_balanced, run
+    assert run.exit_code == (0 if is_balanced else 1), run
+    assert (f"Over {len(kept)} pairs" in run.report) == is_balanced, run
     return [reason.split()[0] for reason in reasons.values()]
 
 
