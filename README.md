@@ -240,7 +240,7 @@ measures them, and it's only tested that those are the farms' Mahalanobis distan
   For drawn patterns of reuse and gaps between the groups, the standard error is compared with the
   estimate's exact one, where harvests are equally noisy.
 - The headings and figures that `--harvests` prints, against exact decimals that are looked up by each
-  row's ids, and that it changes neither the report nor the exit code (test/pair_harvests.py).
+  row's ids, and that it changes neither the report nor the exit code (test/harvest_columns.py).
 - Which pairs are trimmed and in what order, ties included, that an unusual farm is the furthest from
   its group's mean, and that trimming stops at the goal. These are compared with slow, exact models
   (src/blame.tests, test/trimming.py).

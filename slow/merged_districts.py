@@ -1,34 +1,33 @@
 #!/usr/bin/env python3
-"""Making a survey's districts one may take five times as long, whatever its yields and options.
+"""These drawn surveys may take five times as long in one district as in 60.
 
-It needs the machine to itself, and an empty folder to run in.
+That isn't true of every survey: one can take longer if most of its farms are enrolled, or many tie.
+The script needs the machine to itself, and an empty folder to run in.
 """
 import os
 import random
-import subprocess
+import sys
 import time
 
-MAKER = os.path.join(os.path.dirname(__file__), "../test/make_national.awk")
+sys.path.insert(0, os.path.join(os.path.dirname(__file__), "../test"))
+from helpers import run, run_awk
 
 rng = random.Random(2027)
 
 
 def seconds_for(file, options, timeout=None):
     start = time.monotonic()
-    command = [os.environ["PROGRAM"], file, *options]
-    run = subprocess.run(command, capture_output=True, text=True, timeout=timeout)
-    assert "Balance after matching" in run.stdout, run
+    report = run(*options, file=file, timeout=timeout).report
+    assert "Balance after matching" in report, report
     return time.monotonic() - start
 
 
 for yields in [6, 8, 10, 12, 16, 24]:
-    settings = ["farms=400000", f"yields={yields}", f"pull={rng.choice([0.5, 1.2, 3])}"]
-    with open("sixty.csv", "w") as out:
-        subprocess.run(["awk", *(f"-v{each}" for each in settings), "-f", MAKER], stdout=out, check=True)
-    with open("one.csv", "w") as out:
-        subprocess.run(["awk", "-F,", "-vOFS=,", 'NR > 1 { $2 = "A" } 1', "sixty.csv"], stdout=out, check=True)
+    settings = dict(farms=400000, yields=yields, pull=rng.choice([0.5, 1.2, 3]))
+    run_awk("make_national.awk", output="sixty.csv", **settings)
+    run_awk("merge_districts.awk", "sixty.csv", output="one.csv")
 
     options = ["--reuse", rng.choice(["1", "2", "1000"]), "--max-distance", rng.choice(["4", "9"])]
     sixty = seconds_for("sixty.csv", options)
-    print(*settings, *options, f"takes {sixty:.1f} s in 60 districts", flush=True)
+    print(settings, *options, f"takes {sixty:.1f} s in 60 districts", flush=True)
     print(f"  and {seconds_for('one.csv', options, timeout=5 * sixty):.1f} s in one", flush=True)

@@ -3,15 +3,12 @@
 # the answers that they always did. It needs the machine to itself, and an empty folder to run in.
 set -eu
 
-expect_checksum() {
-  found=$(cksum < "$1")
-  [ "$found" = "$2" ] || { echo "expected $1 to have the checksum $2, but got $found"; exit 1; }
-}
+tests="$(dirname "$0")/../test"
+. "$tests/helpers.sh"
 
-maker="$(dirname "$0")/../test/make_national.awk"
-awk -v farms=800000 -v pull=1.2 -v yields=12 -f "$maker" > sixty.csv
+awk -v farms=800000 -v pull=1.2 -v yields=12 -f "$tests/make_national.awk" > sixty.csv
 expect_checksum sixty.csv '3475363128 70881299'
-awk -F, -v OFS=, 'NR > 1 { $2 = "A" } 1' sixty.csv > one.csv
+awk -f "$tests/merge_districts.awk" sixty.csv > one.csv
 
 start=$(date +%s)
 "$PROGRAM" sixty.csv --max-distance 4 --pairs pairs.csv > report || [ $? = 1 ]

@@ -3,12 +3,10 @@
 # pairs, byte for byte.
 set -eu
 
-expect_checksum() {
-  found=$(cksum < "$1")
-  [ "$found" = "$2" ] || { echo "expected $1 to have the checksum $2, but got $found"; exit 1; }
-}
+tests=$(dirname "$0")
+. "$tests/helpers.sh"
 
-awk -v farms=800000 -v pull=1.2 -f "$(dirname "$0")/make_national.awk" > farms.csv
+awk -v farms=800000 -v pull=1.2 -f "$tests/make_national.awk" > farms.csv
 expect_checksum farms.csv '912386846 42145182'
 start=$(date +%s)
 "$PROGRAM" farms.csv --reuse 2 --pairs pairs.csv > report
@@ -31,8 +29,8 @@ expect_checksum report '1392288847 4208622'
 expect_checksum pairs.csv '3062274521 12451677'
 
 # With many yields, one district's pairs take many rounds. slow/one_district.sh has the full size.
-awk -v farms=20000 -v pull=1.2 -v yields=12 -f "$(dirname "$0")/make_national.awk" |
-  awk -F, -v OFS=, 'NR > 1 { $2 = "A" } 1' > farms.csv
+awk -v farms=20000 -v pull=1.2 -v yields=12 -f "$tests/make_national.awk" |
+  awk -f "$tests/merge_districts.awk" > farms.csv
 "$PROGRAM" farms.csv --max-distance 4 --pairs pairs.csv > report || [ $? = 1 ]
 expect_checksum report '29391345 32400'
 expect_checksum pairs.csv '1623025233 188947'
