@@ -19,9 +19,25 @@ def coarse(count):
     ]
 
 
-def with_a_typo():
+def with_a_rare_code():
+    """Its farm is set aside, and has to count in no distance."""
     farms = coarse(90)
     farms[0][rng.randrange(3)] = 10 ** rng.randint(4, 12) + 1
+    return farms
+
+
+def with_a_common_code():
+    """The code is the median, so its farms aren't set aside, and it dwarfs the others' gaps."""
+    farms, column, code = coarse(90), rng.randrange(3), 10 ** rng.randint(4, 12) + 1
+    for farm in farms[:45]:
+        farm[column] = code
+    return farms
+
+
+def with_a_typo():
+    """It's as large as a lone amount can be without setting its farm aside."""
+    farms, column = coarse(90), rng.randrange(3)
+    farms[0][column] = 10 * statistics.median_high(farm[column] for farm in farms[1:])
     return farms
 
 
@@ -69,10 +85,11 @@ def rows_within(max_distance):
     return {int(row["farm"]): row for row in run_with_pairs("--max-distance", repr(max_distance)).pairs}
 
 
-def check(everyone):
+def check(everyone, set_aside_count):
     ceilings = [10 * statistics.median_high(x for x in column if x) for column in zip(*everyone)]
     farms = [farm for farm in everyone if all(x <= most for x, most in zip(farm, ceilings))]
     set_aside = dict(enumerate((farm for farm in everyone if farm not in farms), 10**6))
+    assert len(set_aside) == set_aside_count, set_aside
     names = rng.sample(range(10**6), len(farms))
     row_of = {name: row for row, name in enumerate(names)}
     enrolled, outside = names[: len(names) // 2], names[len(names) // 2 :]
@@ -109,12 +126,14 @@ def check(everyone):
 
 
 KINDS = [
-    with_a_typo,
+    with_a_rare_code,
     with_a_long_decimal,
     in_tight_clumps,
     nearly_redundant,
     interchangeable,
     too_few_to_differ,
+    with_a_typo,
+    with_a_common_code,
 ]
 
 for make in KINDS:
@@ -122,4 +141,4 @@ for make in KINDS:
     for _ in range(12):
         farms = make()
         rng.shuffle(farms)
-        check(farms)
+        check(farms, set_aside_count=int(make is with_a_rare_code))

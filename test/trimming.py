@@ -22,12 +22,23 @@ def with_long_decimals(lean):
     return [rng.uniform(200, 400 + 50 * lean), rng.randint(5, 30), acres]
 
 
-def with_typos(lean):
+def with_rare_codes(lean):
+    """These farms are set aside, and have to count in no figure."""
     return [10 ** rng.choice([6, 20, 100]) if rng.random() < 0.02 else x for x in coarse(lean)]
 
 
+def with_common_codes(lean):
+    """The median is a code, so no farm is set aside, and the trimming gets huge amounts."""
+    amount, age, acres = coarse(lean)
+    return [10**100 if rng.random() < 0.75 else amount, age, acres]
+
+
+def with_typos(lean):
+    """They're far from the other amounts, but under ten times the median."""
+    return [5 * x if rng.random() < 0.02 else x for x in coarse(lean)]
+
+
 def with_tiny_typos(lean):
-    """These farms aren't set aside, so their amounts reach the trimming."""
     return [Decimal(10) ** -rng.choice([6, 20, 100]) if rng.random() < 0.02 else x for x in coarse(lean)]
 
 
@@ -129,10 +140,22 @@ def check(make):
     is_balanced = not next_to_go(kept, *standard)
     assert run.exit_code == (0 if is_balanced else 1), run
     assert (f"Over {len(kept)} pairs" in run.report) == is_balanced, run
-    return [reason.split()[0] for reason in reasons.values()]
+    set_aside = ["set aside" for row in run.pairs if "over ten times" in row["unmatched_reason"]]
+    return [reason.split()[0] for reason in reasons.values()] + set_aside
 
 
-for make in [coarse, with_long_decimals, with_typos, in_two_units, with_tiny_typos]:
+KINDS = [
+    coarse,
+    with_long_decimals,
+    with_rare_codes,
+    in_two_units,
+    with_tiny_typos,
+    with_typos,
+    with_common_codes,
+]
+
+for make in KINDS:
     seen = Counter(word for _ in range(50) for word in check(make))
     print(make.__name__, dict(seen), flush=True)
-    assert set(seen) == {"higher", "lower", "unusual"}
+    assert set(seen) - {"set aside"} == {"higher", "lower", "unusual"}
+    assert ("set aside" in seen) == (make is with_rare_codes)
