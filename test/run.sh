@@ -18,16 +18,21 @@ expect_text() {
   grep -qF -- "$2" "$1" || { echo "expected '$2' in $1, but got: $(cat "$1")"; exit 1; }
 }
 
-# The examples in README.md.
-cp "$(dirname "$0")/../examples/farms.csv" .
+# README.md's example has to end as it's shown there.
+project="$(dirname "$0")/.."
+cp "$project/examples/farms.csv" .
+expect_exit 0 "$PROGRAM" farms.csv --trim 10 --pairs pairs.csv
+expect_text out 'Trimmed 6 of 60 pairs.'
+expect_text out 'Over 54 pairs'
+sed -n '/^    Difference in/,/^    An estimate/p' "$project/README.md" | sed 's/^    //' > shown
+sed -n '/^Difference in/,$p' out | diff shown -
+
+# It also says that the example needs --trim, or else closer pairs.
 expect_exit 1 "$PROGRAM" farms.csv
 expect_text out 'No estimate: the groups remain too different.'
 expect_exit 0 "$PROGRAM" farms.csv --reuse 2 --max-distance 1 --pairs pairs.csv
 expect_text out 'Over 52 pairs'
 expect_text pairs.csv 'F382,Juaboso,,,tree_age is blank'
-expect_exit 0 "$PROGRAM" farms.csv --trim 10
-expect_text out 'Trimmed 6 of 60 pairs.'
-expect_text out 'Over 54 pairs'
 
 ln -s farms.csv link.csv
 expect_exit 2 "$PROGRAM" --pairs link.csv farms.csv
