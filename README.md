@@ -95,8 +95,8 @@ withheld, 2 for bad input or options, and 3 if its output couldn't be written.
 - With many yields, the default `--max-distance` matches few farms.
 
 **Precision**
-- Distances are good to six significant digits, or nine decimal places if that's coarser. Closer
-  ones may tie, and a pair that's over `--max-distance` by less than that may count as within it.
+- Distances are good to six significant digits, or nine decimal places if that's coarser. Two that
+  differ by less may tie, and a pair that's over `--max-distance` by less may count as within it.
 - For distances, a measurement is rounded at the fifteenth digit of the largest in its column.
   Trimming and ceilings are exact for any number of up to 15 digits.
 - Equal or opposite gaps are sure to tie for up to a million farms and six measurements, if each
@@ -137,8 +137,8 @@ run that finishes, and don't rule out a crash.
   and counts the ones that share an outside farm as one group.
 - The balance figures follow from the groups' means and variances by the textbook's formulas, to
   nine places, for means up to 1e12 and variances from 1e-18 to 1e18.
-- `--harvests` looks up a pair's own two harvests exactly when it's kept, has both, and passes those
-  two checks of the standard. It changes no other cell of the line.
+- `--harvests` looks up a pair's own two harvests exactly when the pair is kept and has both, and the
+  kept pairs and those with that harvest meet the standard. It changes no other cell of the line.
 - Every `--trim` gives the same estimate or none, and trims no more than it allows. Nothing is
   trimmed from pairs that already meet the standard.
 - A run can't succeed unless its write to standard output did, and the pairs are only saved after a
